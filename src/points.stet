@@ -1,0 +1,44 @@
+// A point in either list, and whether two of them could be the same thing.
+import ./units { Fit, Unit }
+
+// `either` is a BACnet value object, which may hold a reading or a setpoint.
+pub table Kind | spellings: Str {
+  measurement  | "measurement sensor status alarm input ai bi di mi msi analoginput binaryinput digitalinput multistateinput"
+  command      | "command cmd setpoint output ao bo do mo mso analogoutput binaryoutput digitaloutput multistateoutput"
+  either       | "either av bv mv msv analogvalue binaryvalue multistatevalue"
+}
+
+pub fn Kind.parse(spelling: Str) -> Kind? {
+  plain = spelling.lower_ascii().replace(" ", "").replace("-", "").replace("_", "")
+  for kind in Kind.all {
+    if kind.spellings.words().has(plain) { return kind }
+  }
+
+  none
+}
+
+// `id` is unique in its list. For a controller's point, `id` and `text` are both its name.
+pub data Point { id: Text, text: Text, kind: Kind, unit: Unit, unit_text: Text }
+
+pub table kind_fit(a: Kind, b: Kind) -> Fit {
+  :measurement | :measurement => :compatible
+  :command     | :command     => :compatible
+  :measurement | :command     => :incompatible
+  :command     | :measurement => :incompatible
+  _            | _            => :unsure
+}
+
+// Only compatible points are paired by the program. The engineer may also confirm unsure ones.
+pub fn fit(a: Point, b: Point) -> Fit {
+  claim if a.kind == :measurement and b.kind == :command { result == :incompatible }
+  claim if a.kind == :command and b.kind == :measurement { result == :incompatible }
+  claim if units.fit(a.unit, b.unit) == :incompatible { result == :incompatible }
+  claim (result == :compatible)
+    == (a.kind == b.kind and a.kind != :either and units.fit(a.unit, b.unit) == :compatible)
+
+  match (kind_fit(a.kind, b.kind), units.fit(a.unit, b.unit)) {
+    (:compatible, :compatible) => :compatible
+    (:incompatible, _) | (_, :incompatible) => :incompatible
+    else => :unsure
+  }
+}

@@ -1,0 +1,67 @@
+// Recognizes the units in a list, however they're spelled, by the quantity that they measure.
+import unicode
+
+// A quantity's name is also the word that a schedule uses for it. Spellings are as `normalize`
+// leaves them, and take in BACnet's names for units.
+pub table Quantity | spellings: Str {
+  temperature      | "f c k degf degc degk degreesf degreesc fahrenheit celsius kelvin ℉ ℃ degreesfahrenheit degreescelsius degreeskelvin"
+  pressure         | "psi psig psia psid pa kpa mpa bar bars mbar inwc inwg inh2o fth2o inhg mmhg pascals kilopascals inchesofwater poundsforcepersquareinch"
+  flow             | "gpm gph gal/min l/s lps l/min lpm l/h m3/h m3/hr m3/s cfm usgallonsperminute literspersecond cubicmetersperhour cubicfeetperminute"
+  power            | "w kw mw hp ton tons tr btu/h btu/hr btuh mbh watts kilowatts megawatts tonsrefrigeration btusperhour"
+  energy           | "wh kwh mwh btu kbtu mj gj tonh tonhr watthours kilowatthours tonhours"
+  current          | "a ma amp amps amperes milliamperes"
+  voltage          | "v kv mv vac vdc volt volts"
+  speed            | "hz rpm hertz revolutionsperminute"
+  percentage       | "% pct percent %open %rla %fla"
+  humidity         | "%rh rh percentrelativehumidity"
+  level            | "mm cm m in ft inches feet meters millimeters"
+  volume           | "gal l m3 gallons usgallons liters litres cubicmeters"
+  time             | "s sec min h hr hrs seconds minutes hours"
+  state            | "on/off off/on open/closed closed/open start/stop stop/start normal/alarm binary bool boolean"
+}
+
+pub type Unit = unstated | known(Quantity) | unfamiliar(Text)
+
+// The cases run from best to worst.
+pub type Fit = compatible | unsure | incompatible
+
+fn normalize(spelling: Str) -> Text {
+  var plain = ""
+  for char in unicode.lower(spelling).chars {
+    match char {
+      ' ' | '-' | '_' | '.' | '°' | 'º' => {}
+      '³' => plain.push('3')
+      else => plain.push_char(char)
+    }
+  }
+
+  plain
+}
+
+pub fn parse(spelling: Str) -> Unit {
+  plain = normalize(spelling)
+  if plain is "" | "none" | "nounits" | "n/a" { return :unstated }
+  for quantity in Quantity.all {
+    if quantity.spellings.words().has(plain) { return :known(quantity) }
+  }
+
+  :unfamiliar(plain)
+}
+
+pub fn fit(a: Unit, b: Unit) -> Fit {
+  claim if a == b { result == :compatible }
+  claim if a is :known(x) and b is :known(y) and x != y { result != :compatible }
+  claim if a is :known(x) and b is :known(y) and x != y and x != :humidity and y != :humidity {
+    result == :incompatible
+  }
+
+  if a == b { return :compatible }
+  match (a, b) {
+    // Controllers often show relative humidity as a plain percentage.
+    (:known(:humidity), :known(:percentage)) | (:known(:percentage), :known(:humidity)) => :unsure
+    (:known(_), :known(_)) => :incompatible
+    // Most lists leave the units of a two-state point blank.
+    (:known(:state), :unstated) | (:unstated, :known(:state)) => :compatible
+    else => :unsure
+  }
+}

@@ -1,0 +1,27 @@
+fn fit_of(a: Str, b: Str) -> Fit { fit(parse(a), parse(b)) }
+
+test "a unit is recognized however it's spelled" {
+  expect parse(each("°F", "deg F", "DEG_C", "degrees-fahrenheit", "K")) == :known(:temperature)
+  expect parse(each("GPM", "m³/h", "L/s")) == :known(:flow)
+  expect parse(each("in. w.c.", "kPa")) == :known(:pressure)
+  expect parse(each("", "-", "no-units")) == :unstated
+  expect parse("µS/cm") == :unfamiliar("µs/cm")
+}
+
+test "no spelling belongs to two quantities" {
+  for quantity in Quantity.all {
+    for spelling in quantity.spellings.words() { expect parse(spelling) == :known(quantity) }
+  }
+}
+
+test "units fit when they measure the same quantity" {
+  expect fit_of("°F", "degC") == :compatible
+  expect fit_of("on/off", "") == :compatible
+  expect fit_of("pH", "PH") == :compatible
+  expect fit_of("kW", "kWh") == :incompatible
+  expect fit_of("°F", each("psi", "%", "%RH", "on/off")) == :incompatible
+  expect fit_of("°F", each("", "furlongs")) == :unsure
+  expect fit_of("%RH", "%") == :unsure
+}
+
+test "the order of two units doesn't matter" (a: Unit, b: Unit) { expect fit(a, b) == fit(b, a) }
