@@ -42,3 +42,18 @@ pub fn fit(a: Point, b: Point) -> Fit {
     else => :unsure
   }
 }
+
+pub data Plant { schedule: List<Point>, controller: List<Point> }
+
+// A position in the schedule, and one in the controller's list.
+pub data Link { point: Size, name: Size }
+
+pub fn Plant.has(self, link: Link) -> Bool {
+  link.point < @schedule.size and link.name < @controller.size
+}
+
+pub fn Plant.fit(self, link: Link) -> Fit {
+  require @has(link)
+
+  fit(@schedule[link.point], @controller[link.name])
+}

@@ -1,0 +1,100 @@
+// Reads the engineer's three CSV files.
+import csv
+import unicode
+import ./points { Kind, Link, Plant, Point }
+import ./units
+
+pub data Mistake { line: Int, message: Text }
+
+pub data Confirmation { line: Int, link: Link }
+
+// Cells are trimmed, and found by their heading in lower case.
+type Row { line: Int, cells: Map<Text, Text> }
+
+fn Row.required(self, heading: Str) -> Text {
+  cell = @cells.get(heading) else panic("read_rows checks the headings")
+  if cell.is_empty() {
+    fail Mistake { line: @line, message: "the {heading} is blank" }
+  }
+
+  cell
+}
+
+fn read_rows(text: Str, required: [Str]) -> List<Row> {
+  var rows = List<Row>()
+  {
+    var reader = csv.named_reader(text, csv.guess_separator(text))
+    reader.rename_columns(heading => unicode.trim(heading).lower_ascii())
+    for heading in required {
+      if not reader.names.any(name => name == heading) {
+        fail Mistake { line: 1, message: "there's no column called \"{heading}\"" }
+      }
+    }
+
+    while reader.next() {
+      var cells = Map<Text, Text>()
+      for column, cell in reader.row { cells[reader.names[column]] = unicode.trim(cell) }
+
+      // A spreadsheet saves a blank row as a line of commas.
+      if cells.any((_, cell) => not cell.is_empty()) { rows.push(Row { line: reader.line, cells }) }
+    }
+  } catch csv.ParseError(e) {
+    fail Mistake { line: e.line, message: "{e.kind.message()}" }
+  }
+
+  rows
+}
+
+fn read_points(text: Str, id_heading: Str, text_heading: Str) -> List<Point> {
+  var listed = List<Point>(), line_of = Map<Text, Int>()
+  for row in read_rows(text, [id_heading, text_heading, "kind", "units"]) {
+    line = row.line
+    id = row.required(id_heading)
+    if line_of.get(id) is some(first) {
+      fail Mistake { line, message: "\"{id}\" is already on line {first}" }
+    }
+
+    kind_text = row.required("kind")
+    kind = Kind.parse(kind_text) else fail Mistake {
+      line,
+      message: "\"{kind_text}\" isn't a kind: use measurement, command, either, or a type such as AI",
+    }
+
+    unit_text = row.cells.get("units") else panic("read_rows checks the headings")
+    line_of[id] = line
+    listed.push(Point {
+      id,
+      text: row.required(text_heading),
+      kind,
+      unit: units.parse(unit_text),
+      unit_text,
+    })
+  }
+
+  listed
+}
+
+pub fn read_schedule(text: Str) -> List<Point> { read_points(text, "id", "description") }
+
+pub fn read_controller(text: Str) -> List<Point> { read_points(text, "name", "name") }
+
+// A pair that's given twice counts once.
+pub fn read_confirmed(text: Str, plant: Plant) -> List<Confirmation> {
+  var confirmed = List<Confirmation>(), seen = Set<Link>()
+  for row in read_rows(text, ["id", "name"]) {
+    line = row.line
+    id = row.required("id")
+    name = row.required("name")
+    link = Link {
+      point: plant.schedule.find_where(point => point.id == id)
+        else fail Mistake { line, message: "\"{id}\" isn't in the schedule" },
+      name: plant.controller.find_where(point => point.id == name)
+        else fail Mistake { line, message: "\"{name}\" isn't in the controller's list" },
+    }
+
+    if not seen.has(link) { confirmed.push(Confirmation { line, link }) }
+    seen.add(link)
+  }
+
+  confirmed
+}

@@ -1,0 +1,68 @@
+test "columns are found by their headings, as a spreadsheet saves them" {
+  listed = read_schedule(
+    "\u{feff}Units; Kind ;ID;Notes;Description\r\n°F;AI;T1;x; Supply, east \r\n;;;;\r\n"
+  )
+  expect listed == [
+    Point {
+      id: "T1",
+      text: "Supply, east",
+      kind: :measurement,
+      unit: :known(:temperature),
+      unit_text: "°F",
+    },
+  ]
+}
+
+test "a list may have no rows" { expect read_controller("name,kind,units\n").is_empty() }
+
+test "a mistake in a list is reported with its line" {
+  expect read_controller("") fails Mistake { line: 1, message: "there's no column called \"name\"" }
+  expect read_controller("name,kind\n") fails Mistake {
+    line: 1,
+    message: "there's no column called \"units\"",
+  }
+
+  expect read_controller("name,kind,units\nA,AI,\n\n A ,AO,\n") fails Mistake {
+    line: 4,
+    message: "\"A\" is already on line 2",
+  }
+
+  expect read_controller("name,kind,units\n,AI,\n") fails Mistake {
+    line: 2,
+    message: "the name is blank",
+  }
+
+  expect read_controller("name,kind,units\nA,,\n") fails Mistake {
+    line: 2,
+    message: "the kind is blank",
+  }
+
+  expect read_controller("name,kind,units\nA,trend,\n") fails Mistake { line: 2, .. }
+  expect read_controller("name,kind,units\nA,AI,\nB,AI\n") fails Mistake { line: 3, .. }
+}
+
+test "confirmed pairs have to be in the lists" {
+  plant = Plant {
+    schedule: read_schedule("id,description,kind,units\nT1,Supply,AI,F\n"),
+    controller: read_controller("name,kind,units\nRT,AI,F\nST,AI,F\n"),
+  }
+
+  expect read_confirmed("id,name\nT1,ST\nT1,ST\n", plant)
+    == [Confirmation { line: 2, link: Link { point: 0, name: 1 } }]
+  expect read_confirmed("id,name\nT2,ST\n", plant) fails Mistake {
+    line: 2,
+    message: "\"T2\" isn't in the schedule",
+  }
+
+  expect read_confirmed("id,name\nT1,st\n", plant) fails Mistake {
+    line: 2,
+    message: "\"st\" isn't in the controller's list",
+  }
+}
+
+test "any text is either read or refused" (rows: Text) {
+  _ = read_controller("name,kind,units\n{rows}") catch Mistake(mistake) {
+    expect mistake.line >= 1
+    return
+  }
+}
