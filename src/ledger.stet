@@ -1,0 +1,72 @@
+// The record of what has been settled. Only this module can change it, so its claims hold whatever
+// the search does.
+import ./points { Link, Plant }
+
+pub data Pair { link: Link }
+
+pub type Ledger {
+  pub readonly plant: Plant,
+  pub readonly confirmed: List<Link>,
+  pub readonly pairs: List<Pair>,
+}
+  claim every pair in @pairs {
+    @plant.has(pair.link) and @plant.fit(pair.link) != :incompatible
+  }
+  // No name is used twice, and no point gets two names.
+  claim every i in 0..@pairs.size {
+    every j in 0..i { are_apart(@pairs[i].link, @pairs[j].link) }
+  }
+  // The confirmed pairs come first, as they were given.
+  claim @confirmed.size <= @pairs.size
+    and every i in 0..@confirmed.size { @pairs[i].link == @confirmed[i] }
+
+spec fn are_apart(a: Link, b: Link) -> Bool { a.point != b.point and a.name != b.name }
+
+// Why the confirmed pair at position `at` can't stand.
+pub type Refusal = incompatible(at: Size) | overlaps(at: Size, earlier: Size)
+
+pub spec fn can_stand(plant: Plant, confirmed: [Link]) -> Bool {
+  every i in 0..confirmed.size {
+    plant.has(confirmed[i])
+      and plant.fit(confirmed[i]) != :incompatible
+      and every j in 0..i { are_apart(confirmed[i], confirmed[j]) }
+  }
+}
+
+pub fn Ledger.new(plant: Plant, confirmed: [Link]) -> Ledger {
+  claim succeeds == can_stand(plant, confirmed)
+  claim if succeeds { result.plant == plant and result.confirmed == confirmed }
+
+  for at, link in confirmed {
+    if plant.fit(link) == :incompatible { fail Refusal.incompatible(at) }
+    overlap =
+      confirmed[..at].find_where(other => other.point == link.point or other.name == link.name)
+    if overlap is some(earlier) { fail Refusal.overlaps(at, earlier) }
+  }
+
+  Ledger { plant, confirmed: copy confirmed, pairs: confirmed.map(link => Pair { link }) }
+}
+
+pub fn Ledger.is_point_open(self, point: Size) -> Bool {
+  @pairs.all(pair => pair.link.point != point)
+}
+
+pub fn Ledger.is_name_open(self, name: Size) -> Bool { @pairs.all(pair => pair.link.name != name) }
+
+pub fn Ledger.open_points(self) -> List<Size> {
+  var open = List<Size>()
+  for point in 0..@plant.schedule.size {
+    if @is_point_open(point) { open.push(point) }
+  }
+
+  open
+}
+
+pub fn Ledger.open_names(self) -> List<Size> {
+  var open = List<Size>()
+  for name in 0..@plant.controller.size {
+    if @is_name_open(name) { open.push(name) }
+  }
+
+  open
+}
