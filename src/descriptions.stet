@@ -1,0 +1,75 @@
+// Takes a schedule's description apart into words and equipment numbers.
+import unicode
+import ./names
+
+// The 2 of "chilled water pump 2". Its family is "chilled water pump", which is the words at
+// `first_word..end_word`. Each family is numbered on its own.
+pub data Numeral { value: Int, family: Text, first_word: Size, end_word: Size }
+
+pub data Description { words: List<Text>, numerals: List<Numeral> }
+
+// In a chiller plant this goes without saying, so either list may leave it out.
+pub const implied_word = "water"
+
+const number_words: List<Text> = "zero one two three four five six seven eight nine ten eleven twelve thirteen fourteen fifteen sixteen seventeen eighteen nineteen twenty".words()
+  .map(word => copy word)
+
+fn is_filler(word: Str) -> Bool { word is "the" | "sensor" | "transmitter" | "no" | "number" }
+
+fn is_preposition(word: Str) -> Bool { word is "on" | "of" | "for" | "at" }
+
+// Returns the phrases between punctuation and prepositions, with no filler in them.
+fn phrases(text: Str) -> List<List<Text>> {
+  var found = List<List<Text>>()
+  for clause in unicode.lower(text)
+      .replace(" - ", ",")
+      .replace("–", ",")
+      .replace("—", ",")
+      .split_in(ascii_set(",:;()")) {
+    found.push([])
+    words = names.cut(clause).spaced.words().map(word => copy word)
+    for at, word in words {
+      // The "on" that ends "chiller 1 on" is no preposition.
+      if is_preposition(word) and at + 1 < words.size {
+        found.push([])
+      } else if not is_filler(word) {
+        found[found.size - 1].push(word)
+      }
+    }
+  }
+
+  found
+}
+
+pub fn parse(text: Str) -> Description {
+  var words = List<Text>(), numerals = List<Numeral>(), first_word = 0
+  for phrase in phrases(text) {
+    var starts_family = true
+    for word in phrase {
+      number = word.to_int() else number_words.find(word)
+      if number is some(value) {
+        // The 2 of "tower 1-2" has no words of its own.
+        family = if numerals.last() is some(last) and first_word == words.size {
+          "{last.family} #"
+        } else {
+          words[first_word..].join(" ")
+        }
+
+        numerals.push(Numeral { value, family, first_word, end_word: words.size })
+        first_word = words.size
+      } else {
+        if starts_family { first_word = words.size }
+        words.push(word)
+      }
+
+      starts_family = false
+    }
+  }
+
+  Description { words, numerals }
+}
+
+// Says whether a word is the one that a number follows, as "pump" is in "water pump 2".
+pub fn Description.is_numbered(self, word: Size) -> Bool {
+  @numerals.any(numeral => numeral.end_word == word + 1)
+}

@@ -1,0 +1,56 @@
+// Cuts a controller's name where its own spelling shows a break. Cutting a run such as SWT any
+// further takes a description to compare it with, and is done in reading.stet.
+import unicode
+
+// A run of letters or of digits, at these bytes of `Name.spaced`.
+pub data Run { start: Size, end: Size, number: Int? }
+
+// `spaced` has the runs in lower case, with one space between them, as in "b 1 ch 02 swt".
+pub data Name { spaced: Text, runs: List<Run> }
+
+type Class = digit | upper | lower | separator
+
+fn classify(char: Char) -> Class {
+  if char.is_digit() { return :digit }
+  if not unicode.is_letter(char) { return :separator }
+  if unicode.lower_char(char) == char { :lower } else { :upper }
+}
+
+// Says whether a run starts at the middle one of three characters.
+table starts_run(before: Class, at: Class, after: Class) -> Bool {
+  :digit           | :digit | _      => false
+  :upper or :lower | :lower | _      => false
+  :upper           | :upper | :lower => true  // CHWPump
+  :upper           | :upper | _      => false
+  _                | _      | _      => true
+}
+
+pub fn cut(text: Str) -> Name {
+  chars = text.char_list()
+  classes = chars.map(classify)
+  var parts = List<Text>()
+  for at, class in classes {
+    if class == :separator { continue }
+    if starts_run(classes.get(at - 1) else :separator, class, classes.get(at + 1) else :separator) {
+      parts.push("")
+    }
+
+    parts[parts.size - 1].push_char(unicode.lower_char(chars[at]))
+  }
+
+  var runs = List<Run>(), start = 0
+  for part in parts {
+    // Digits that are too many for an Int are a serial number, and are compared as text.
+    runs.push(Run { start, end: start + part.size, number: part.to_int() })
+    start += part.size + 1
+  }
+
+  Name { spaced: parts.join(" "), runs }
+}
+
+pub fn Name.run_text(self, run: Size) -> Str { @spaced[@runs[run].start..@runs[run].end] }
+
+// Returns the letters just before a run, such as the "ch" of CH02, or "" if there are none.
+pub fn Name.stem(self, run: Size) -> Str {
+  if run > 0 and @runs[run - 1].number is none { @run_text(run - 1) } else { "" }
+}
