@@ -6,7 +6,8 @@ import ./names
 // `first_word..end_word`. Each family is numbered on its own.
 pub data Numeral { value: Int, family: Text, first_word: Size, end_word: Size }
 
-pub data Description { words: List<Text>, numerals: List<Numeral> }
+// The first `stated_words` were in the text. The implied word follows, unless it's among them.
+pub data Description { words: List<Text>, stated_words: Size, numerals: List<Numeral> }
 
 // In a chiller plant this goes without saying, so either list may leave it out.
 pub const implied_word = "water"
@@ -66,7 +67,9 @@ pub fn parse(text: Str) -> Description {
     }
   }
 
-  Description { words, numerals }
+  stated_words = words.size
+  words.push_unique(implied_word)
+  Description { words, stated_words, numerals }
 }
 
 // Says whether a word is the one that a number follows, as "pump" is in "water pump 2".

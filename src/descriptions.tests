@@ -1,4 +1,7 @@
-fn words_of(text: Str) -> Text { parse(text).words.join(" ") }
+fn words_of(text: Str) -> Text {
+  description = parse(text)
+  description.words[..description.stated_words].join(" ")
+}
 
 fn numerals_of(text: Str) -> Text {
   parse(text).numerals.map(numeral => "{numeral.family}={numeral.value}").join(", ")
@@ -8,6 +11,11 @@ test "filler is dropped" {
   expect words_of("Supply temperature sensor on chiller two") == "supply temperature chiller"
   expect words_of("Chiller No. 1 on") == "chiller on"
   expect words_of("CH-2 kW") == "ch kw"
+}
+
+test "water is implied" {
+  expect parse("Supply temp").words == ["supply", "temp", "water"]
+  expect parse("Water temp").words == ["water", "temp"]
 }
 
 test "a number belongs to the phrase before it" {

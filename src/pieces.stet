@@ -1,0 +1,116 @@
+// Finds every piece of a name that could stand for some of a description's words.
+import ./descriptions { Description }
+import ./glossary { Glossary }
+import ./names { Name }
+import ./units { Quantity }
+
+// `lesson` holds a position in the glossary.
+pub type Source = literal | lesson(Size) | guess
+
+// These bytes of `Name.spaced` stand for the words at these positions. A tag has no words.
+pub data Piece { start: Size, end: Size, words: List<Size>, source: Source }
+
+// An installer who has an abbreviation for a word seldom makes up a second. So a careful guess for
+// such a word has to be too long to be a coincidence.
+pub type Guessing = off | careful | free
+
+const min_second_abbreviation = 3
+
+fn occurrences(name: Name, letters: Str) -> List<Size> {
+  var starts = List<Size>(), from = 0
+  while name.spaced.bytes[from..].find_bytes(letters) is some(offset) {
+    starts.push(from + offset)
+    from += offset + 1
+  }
+
+  starts
+}
+
+// Returns a position for each word of the phrase, or none if the description lacks one.
+fn find_phrase(description: Description, first: Size, phrase: [Text]) -> List<Size>? {
+  var found: List<Size> = [first]
+  for word in phrase[1..] {
+    // A word that comes twice is looked for further on.
+    from = if found.last_where(at => description.words[at] == word) is some(at) {
+      at + 1
+    } else {
+      0
+    }
+
+    found.push(from + (try description.words[from..].find(word)))
+  }
+
+  found
+}
+
+// Returns the byte ranges that begin as the word does, and have more of its letters in order.
+fn spellings(name: Name, word: Str) -> List<(Size, Size)> {
+  letters = word.char_list()
+  var ranges = List<(Size, Size)>()
+
+  // HX is a heat exchanger.
+  for initial in 0..(if word.starts_with("ex") { 2 } else { 1 }) {
+    for start in occurrences(name, "{letters[initial]}") {
+      var end = start, next = initial
+      for char in name.spaced[start..].chars {
+        next += (letters[next..].find(char) else break) + 1
+        end += char.utf8_size()
+        ranges.push((start, end))
+      }
+    }
+  }
+
+  ranges
+}
+
+// Returns the byte ranges that are units of the quantity that the word names, as GPM is of flow.
+fn unit_spellings(name: Name, word: Str) -> List<(Size, Size)> {
+  var ranges = List<(Size, Size)>()
+  quantity = Quantity.from_name(word) else return ranges
+  for unit in quantity.spellings.words() {
+    if unit.char_count() == 1 { continue }
+    for start in occurrences(name, unit) { ranges.push((start, start + unit.size)) }
+  }
+
+  ranges
+}
+
+pub fn find(
+  description: Description,
+  name: Name,
+  glossary: Glossary,
+  guessing: Guessing,
+) -> List<Piece> {
+  var found = List<Piece>()
+  for at, word in description.words {
+    for start in occurrences(name, word) {
+      found.push(Piece { start, end: start + word.size, words: [at], source: :literal })
+    }
+
+    for lesson in glossary.abbreviations(word) {
+      :abbreviation(letters, phrase) = glossary.lessons[lesson] else panic("it's an abbreviation")
+      for start in occurrences(name, letters) {
+        words = find_phrase(description, at, phrase) else break
+        found.push(Piece { start, end: start + letters.size, words, source: :lesson(lesson) })
+      }
+    }
+
+    if guessing == :off { continue }
+    is_second = guessing == :careful and glossary.has_abbreviation(word)
+    for (start, end) in spellings(name, word) + unit_spellings(name, word) {
+      if is_second and name.spaced[start..end].char_count() < min_second_abbreviation { continue }
+      found.push(Piece { start, end, words: [at], source: :guess })
+    }
+  }
+
+  for lesson in glossary.tags {
+    :tag(letters) = glossary.lessons[lesson] else panic("it's a tag")
+    for at, run in name.runs {
+      if name.run_text(at) == letters {
+        found.push(Piece { start: run.start, end: run.end, words: [], source: :lesson(lesson) })
+      }
+    }
+  }
+
+  found
+}

@@ -1,0 +1,37 @@
+import ./glossary { Lesson }
+
+fn found(text: Str, name_text: Str, lessons: [Lesson], guessing: Guessing) -> Text {
+  description = descriptions.parse(text)
+  name = names.cut(name_text)
+  find(description, name, Glossary(lessons), guessing)
+    .map(piece => {
+      words = piece.words.map(at => description.words[at]).join("+")
+      "{name.spaced[piece.start..piece.end]}={words}"
+    })
+    .join(" ")
+}
+
+test "without guessing, only whole words and lessons are found" {
+  lessons: List<Lesson> = [
+    :abbreviation("lt", ["supply", "temp"]),
+    :tag("b"),
+    :abbreviation("r", ["return"]),
+  ]
+  expect found("Fan supply temp", "B_FANLT_RB", lessons, :off) == "fan=fan lt=supply+temp b="
+  expect found("Fan supply pressure", "LT", lessons, :off) == ""
+}
+
+test "a guess keeps the word's first letter, and the order of the rest" {
+  expect found("speed", "SPDE", [], :careful) == "s=speed sp=speed spd=speed"
+  expect found("speed", "PD", [], :careful) == ""
+  expect found("heat exchanger", "HX", [], :careful) == "h=heat x=exchanger"
+  expect found("kälte", "KÄL", [], :careful) == "k=kälte kä=kälte käl=kälte"
+}
+
+test "a unit may stand for its quantity" { expect found("flow", "GPM", [], :careful) == "gpm=flow" }
+
+test "a careful guess doesn't give a word a second short abbreviation" {
+  lessons: List<Lesson> = [:abbreviation("sup", ["supply"])]
+  expect found("supply", "SPLY", lessons, :careful) == "spl=supply sply=supply"
+  expect found("supply", "S", lessons, :free) == "s=supply"
+}
