@@ -54,3 +54,8 @@ pub fn Name.run_text(self, run: Size) -> Str { @spaced[@runs[run].start..@runs[r
 pub fn Name.stem(self, run: Size) -> Str {
   if run > 0 and @runs[run - 1].number is none { @run_text(run - 1) } else { "" }
 }
+
+// Returns the run of digits that directly follows this byte position, if there is one.
+pub fn Name.number_after(self, end: Size) -> Size? {
+  @runs.find_where(run => run.start == end + 1 and run.number is not none)
+}
