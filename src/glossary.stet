@@ -2,8 +2,12 @@
 
 pub type Lesson =
   | abbreviation(letters: Text, words: List<Text>)
-  | tag(letters: Text)    // a whole run that stands for nothing in the schedule
+  | tag(letters: Text)  // a whole run that stands for nothing in the schedule
   | omission(word: Text)  // a word that names leave out
+  | offset(family: Text, shift: Int)  // the controller's number is the schedule's plus `shift`
+  | renumbering(family: Text, from: Int, to: Int)  // for a family that no one offset fits
+  | omitted_number(family: Text, value: Int)  // a number that names leave out
+  | tag_number(stem: Text, value: Int)  // a number that stands for nothing, as the 1 of B1 may
 
 // Finds lessons by what they're about. Each number is a position in `lessons`.
 pub type Glossary {
@@ -11,6 +15,8 @@ pub type Glossary {
   pub readonly tags: List<Size> = [],
   by_first_word: Map<Text, List<Size>> = Map(),
   by_omitted_word: Map<Text, Size> = Map(),
+  by_family: Map<Text, List<Size>> = Map(),
+  by_stem: Map<Text, List<Size>> = Map(),
 }
 
 pub fn Glossary.new(lessons: [Lesson]) -> Glossary {
@@ -20,6 +26,10 @@ pub fn Glossary.new(lessons: [Lesson]) -> Glossary {
       :abbreviation(_, words) => glossary.by_first_word.get_or_insert(words[0], []).push(at)
       :tag(_) => glossary.tags.push(at)
       :omission(word) => glossary.by_omitted_word[word] = at
+      :offset(family, _) | :renumbering(family, _, _) | :omitted_number(family, _) => {
+        glossary.by_family.get_or_insert(family, []).push(at)
+      }
+      :tag_number(stem, _) => glossary.by_stem.get_or_insert(stem, []).push(at)
     }
   }
 
@@ -37,3 +47,20 @@ pub fn Glossary.has_abbreviation(self, word: Str) -> Bool {
 }
 
 pub fn Glossary.omission(self, word: Str) -> Size? { @by_omitted_word.get(word) }
+
+// Returns the lessons about how a family is numbered.
+pub fn Glossary.numbering(self, family: Str) -> [Size] {
+  found = @by_family.get(family) else return []
+  found
+}
+
+pub fn Glossary.omitted_number(self, family: Str, value: Int) -> Size? {
+  @numbering(family)
+    .first_where(at => @lessons[at] is :omitted_number(_, omitted) and omitted == value)
+}
+
+pub fn Glossary.tag_number(self, stem: Str, value: Int) -> Size? {
+  (try @by_stem.get(stem)).first_where(
+    at => @lessons[at] is :tag_number(_, tagged) and tagged == value
+  )
+}

@@ -59,3 +59,5 @@ pub fn Name.stem(self, run: Size) -> Str {
 pub fn Name.number_after(self, end: Size) -> Size? {
   @runs.find_where(run => run.start == end + 1 and run.number is not none)
 }
+
+pub fn Name.number(self, run: Size) -> Int { @runs[run].number else panic("the run is a number") }

@@ -1,0 +1,173 @@
+// Compares the equipment numbers in a description with those in a name.
+import ./descriptions { Description, Numeral }
+import ./glossary { Glossary }
+import ./names { Name }
+import ./reading { Reading }
+
+// All the numbers that each family has in the schedule, and each stem in the controller, in order.
+pub type Series { by_family: Map<Text, List<Int>>, by_stem: Map<Text, List<Int>> }
+
+pub fn Series.new(schedule: [Description], controller: [Name]) -> Series {
+  var by_family = Map<Text, List<Int>>(), by_stem = Map<Text, List<Int>>()
+  for description in schedule {
+    for numeral in description.numerals {
+      by_family.get_or_insert(numeral.family, []).push_unique(numeral.value)
+    }
+  }
+
+  for name in controller {
+    for at, run in name.runs {
+      if run.number is some(value) { by_stem.get_or_insert(name.stem(at), []).push_unique(value) }
+    }
+  }
+
+  for _, edit values in by_family { values.sort() }
+  for _, edit values in by_stem { values.sort() }
+  Series { by_family, by_stem }
+}
+
+// Returns the shift that lays one whole series on the other, if there's no other likely story.
+// 1-3 against 2-4 may as well be one machine missing and another added, and 1 against 7 is too
+// little to go on.
+fn line_up(scheduled: [Int], installed: [Int]) -> Int? {
+  if scheduled.size != installed.size { return none }
+  shift = (try installed.first()) - scheduled[0]
+  for at, value in scheduled {
+    if installed[at] - value != shift { return none }
+  }
+
+  if shift == 0 { return 0 }
+  are_apart =
+    installed[0] > scheduled[scheduled.size - 1] or installed[installed.size - 1] < scheduled[0]
+  if scheduled.size > 1 and (are_apart or (installed[0] == 0 and shift == -1)) {
+    shift
+  } else {
+    none
+  }
+}
+
+// What's known of a scheduled number. `learned` and `omitted` hold a position in the glossary.
+pub type Verdict =
+  | learned(Size)
+  | omitted(Size)
+  | lined_up
+  | equal    // nothing is known but that the name has the same number
+  | unequal  // nothing is known, and the name has another
+  | unpaired
+  | contradicted
+
+// `partner` is the run of the name that has this number's counterpart.
+pub data Check { partner: Size?, verdict: Verdict }
+
+pub data Numbers {
+  checks: List<Check>,      // one for each numeral
+  unread_runs: List<Size>,  // the name's numbers that nothing accounts for
+  tags: List<Size>,         // the lessons that account for others
+}
+
+// Returns the number that follows the letters for a numeral's last word, as 02 follows CH.
+fn anchor(numeral: Numeral, name: Name, reading: Reading) -> Size? {
+  if numeral.first_word == numeral.end_word { return none }
+  piece = try reading.pieces.first_where(piece => piece.words.has(numeral.end_word - 1))
+  name.number_after(piece.end)
+}
+
+// Returns a run for each numeral. Those with no anchor are taken in order, if the counts agree.
+fn Series.partners(
+  self,
+  description: Description,
+  name: Name,
+  reading: Reading,
+  glossary: Glossary,
+) -> List<Size?> {
+  var partners = List<Size?>(), numerals = List<Size>(), runs = List<Size>()
+  for at, numeral in description.numerals {
+    run = anchor(numeral, name, reading)
+    partners.push(if partners.has(run) { none } else { run })
+    if partners[at] is none and glossary.omitted_number(numeral.family, numeral.value) is none {
+      numerals.push(at)
+    }
+  }
+
+  for at, run in name.runs {
+    value = run.number else continue
+    if not partners.has(at) and glossary.tag_number(name.stem(at), value) is none { runs.push(at) }
+  }
+
+  // A number that never varies, such as the building's, is the likeliest to have no counterpart.
+  if runs.size > numerals.size {
+    runs.retain(at => @by_stem[name.stem(at)].size > 1)
+  } else if numerals.size > runs.size {
+    numerals.retain(at => @by_family[description.numerals[at].family].size > 1)
+  }
+
+  if runs.size == numerals.size {
+    for at, numeral in numerals { partners[numeral] = runs[at] }
+  }
+
+  partners
+}
+
+fn Series.verdict(self, numeral: Numeral, stem: Str, value: Int, glossary: Glossary) -> Verdict {
+  var is_irregular = false, is_contradicted = false
+  for lesson in glossary.numbering(numeral.family) {
+    match glossary.lessons[lesson] {
+      :offset(_, shift) => return if value - numeral.value == shift {
+        :learned(lesson)
+      } else {
+        :contradicted
+      }
+      :renumbering(_, from, to) => {
+        if from == numeral.value and to == value { return :learned(lesson) }
+        is_irregular = true
+        if from == numeral.value or to == value { is_contradicted = true }
+      }
+      else => {}
+    }
+  }
+
+  if is_irregular {
+    return if is_contradicted { :contradicted } else { :unequal }
+  }
+
+  if line_up(@by_family[numeral.family], @by_stem[stem]) is some(shift) {
+    return if value - numeral.value == shift { :lined_up } else { :contradicted }
+  }
+
+  if value == numeral.value { :equal } else { :unequal }
+}
+
+// The description and the name have to be among those that the series were made from.
+pub fn Series.compare(
+  self,
+  description: Description,
+  name: Name,
+  reading: Reading,
+  glossary: Glossary,
+) -> Numbers {
+  partners = @partners(description, name, reading, glossary)
+  var numbers = Numbers { checks: [], unread_runs: [], tags: [] }
+  for at, numeral in description.numerals {
+    verdict: Verdict = if partners[at] is some(run) {
+      @verdict(numeral, name.stem(run), name.number(run), glossary)
+    } else if glossary.omitted_number(numeral.family, numeral.value) is some(lesson) {
+      :omitted(lesson)
+    } else {
+      :unpaired
+    }
+
+    numbers.checks.push(Check { partner: partners[at], verdict })
+  }
+
+  for at, run in name.runs {
+    value = run.number else continue
+    if partners.has(at) { continue }
+    if glossary.tag_number(name.stem(at), value) is some(lesson) {
+      numbers.tags.push(lesson)
+    } else {
+      numbers.unread_runs.push(at)
+    }
+  }
+
+  numbers
+}

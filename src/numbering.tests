@@ -1,0 +1,67 @@
+import ./glossary { Lesson }
+
+// Compares the first description with the first name.
+fn compared(texts: [Str], name_texts: [Str], lessons: [Lesson]) -> Numbers {
+  schedule = texts.map(descriptions.parse)
+  controller = name_texts.map(names.cut)
+  known = Glossary(lessons)
+  cut = reading.read_as(schedule[0], controller[0], known, :by_spelling)
+  Series(schedule, controller).compare(schedule[0], controller[0], cut, known)
+}
+
+fn verdict_of(text: Str, name: Str, lessons: [Lesson]) -> Verdict {
+  compared([text], [name], lessons).checks[0].verdict
+}
+
+fn partners_of(texts: [Str], name_texts: [Str]) -> List<Size?> {
+  compared(texts, name_texts, []).checks.map(check => check.partner)
+}
+
+test "two series line up only if nothing else is likely" {
+  expect line_up([1, 2, 4], [11, 12, 14]) == 10
+  expect line_up([1, 2, 3], [0, 1, 2]) == -1
+  expect line_up([5], [5]) == 0
+  expect line_up([1, 2, 3], [2, 3, 4]) is none
+  expect line_up([1, 2, 3], [1, 2]) is none
+  expect line_up([1, 2, 3], [11, 12, 14]) is none
+  expect line_up([1], [7]) is none
+  expect line_up([0, Int.max_value()], [1, 2]) is none
+}
+
+test "a number goes with the one after the same word" {
+  expect partners_of(["Chiller 1 temp"], ["B1CH02T"]) == [3]
+  expect partners_of(["Cell 2 of tower 1"], ["T1C2"]) == [3, 1]
+}
+
+test "other numbers go in order, apart from those that never vary" {
+  expect partners_of(["Tower 1-2"], ["X3_4"]) == [1, 2]
+  expect partners_of(["Chiller 1"], ["B1EQ02", "B1EQ03"]) == [3]
+  expect partners_of(["Site 1 chiller 1", "Site 1 chiller 2"], ["EQ02"]) == [none, 1]
+  expect partners_of(["Chiller 1"], ["B1EQ02", "B2EQ03"]) == [none]
+}
+
+test "a learned offset decides" {
+  expect verdict_of("Chiller 1", "CH2", [:offset("chiller", 1)]) == :learned(0)
+  expect verdict_of("Chiller 1", "CH1", [:offset("chiller", 1)]) == :contradicted
+  expect verdict_of("Chiller 1", "CH2", [:offset("pump", 1)]) == :unequal
+  expect verdict_of("Chiller 1", "CH1", []) == :lined_up
+  expect compared(["Chiller 1", "Chiller 2"], ["CH1"], []).checks[0].verdict == :equal
+}
+
+test "irregular numbers are known one at a time" {
+  lessons: List<Lesson> = [:renumbering("chiller", 1, 2), :renumbering("chiller", 2, 1)]
+  expect verdict_of("Chiller 2", "CH1", lessons) == :learned(1)
+  expect verdict_of("Chiller 3", "CH1", lessons) == :contradicted
+  expect verdict_of("Chiller 3", "CH3", lessons) == :unequal
+}
+
+test "a tag's number is only that number" {
+  lessons: List<Lesson> = [:tag_number("b", 1), :omitted_number("site", 4)]
+  expect compared(["Site 4"], ["B1"], lessons) == Numbers {
+    checks: [Check { partner: none, verdict: :omitted(1) }],
+    unread_runs: [],
+    tags: [0],
+  }
+
+  expect compared(["Site 4"], ["B2"], lessons).unread_runs == [1]
+}
