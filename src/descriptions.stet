@@ -76,3 +76,8 @@ pub fn parse(text: Str) -> Description {
 pub fn Description.is_numbered(self, word: Size) -> Bool {
   @numerals.any(numeral => numeral.end_word == word + 1)
 }
+
+// Says whether a word names a piece of equipment, as both do in "water pump 2".
+pub fn Description.is_in_family(self, word: Size) -> Bool {
+  @numerals.any(numeral => numeral.first_word <= word < numeral.end_word)
+}

@@ -66,7 +66,7 @@ pub data Numbers {
 }
 
 // Returns the number that follows the letters for a numeral's last word, as 02 follows CH.
-fn anchor(numeral: Numeral, name: Name, reading: Reading) -> Size? {
+pub fn anchor(numeral: Numeral, name: Name, reading: Reading) -> Size? {
   if numeral.first_word == numeral.end_word { return none }
   piece = try reading.pieces.first_where(piece => piece.words.has(numeral.end_word - 1))
   name.number_after(piece.end)

@@ -1,0 +1,132 @@
+// Works out what settled pairs show about the installer's habits.
+import ./comparing { Comparison }
+import ./glossary { Lesson }
+import ./numbering
+
+// Returns the guessed abbreviations, and a renumbering for each number that's news.
+pub fn from_guesses(comparison: Comparison) -> List<Lesson> {
+  var lessons = comparison.guesses().map(((letters, words)) => Lesson.abbreviation(letters, words))
+  for at, check in comparison.numbers.checks {
+    run = check.partner else continue
+    if check.verdict is :learned(_) or is_serial_number(comparison, at) { continue }
+    numeral = comparison.description.numerals[at]
+    lessons.push(:renumbering(numeral.family, numeral.value, comparison.name.number(run)))
+  }
+
+  lessons
+}
+
+// The 201 of TT201 is no guide to the numbering of "chiller 2". It differs, and the letters before
+// it stand for something else.
+fn is_serial_number(comparison: Comparison, at: Size) -> Bool {
+  check = comparison.numbers.checks[at]
+  run = check.partner else return false
+  anchor =
+    numbering.anchor(comparison.description.numerals[at], comparison.name, comparison.reading)
+  check.verdict is :unequal | :contradicted
+    and anchor is none
+    and not has_unread_stem(comparison, run)
+}
+
+fn has_unread_stem(comparison: Comparison, run: Size) -> Bool {
+  run > 0
+    and comparison.reading.unread_letters.has(
+      (comparison.name.runs[run - 1].start, comparison.name.runs[run - 1].end)
+    )
+}
+
+// Joins the byte ranges that have only a space between them.
+fn stretches(ranges: [(Size, Size)]) -> List<(Size, Size)> {
+  var joined = List<(Size, Size)>()
+  for (start, end) in ranges {
+    if joined.last() is some((_, last_end)) and last_end + 1 == start {
+      joined[joined.size - 1].1 = end
+    } else {
+      joined.push((start, end))
+    }
+  }
+
+  joined
+}
+
+// A confirmed pair is right however it's spelled, so even its unread parts have to mean something.
+// Returns none if the name is too opaque to say what, as AI17 is.
+fn from_unread_parts(comparison: Comparison) -> List<Lesson>? {
+  name = comparison.name
+  description = comparison.description
+  var lessons = List<Lesson>()
+  var letters = copy comparison.reading.unread_letters, words = copy comparison.reading.unread_words
+
+  for run in comparison.numbers.unread_runs {
+    lessons.push(:tag_number(name.stem(run), name.number(run)))
+    if has_unread_stem(comparison, run) {
+      lessons.push(:tag(name.stem(run)))
+      letters.retain(((start, _)) => start != name.runs[run - 1].start)
+    }
+  }
+
+  for at, numeral in description.numerals {
+    if is_serial_number(comparison, at) { return none }
+    run = comparison.numbers.checks[at].partner else {
+      lessons.push(:omitted_number(numeral.family, numeral.value))
+      continue
+    }
+
+    // The letters before a machine's number name the machine, as EQ does in EQ02.
+    family = words.filter(word => numeral.first_word <= word < numeral.end_word)
+    if has_unread_stem(comparison, run) and not family.is_empty() {
+      lessons.push(:abbreviation(name.stem(run), comparison.words_at(family)))
+      letters.retain(((start, _)) => start != name.runs[run - 1].start)
+      words.retain(word => not family.has(word))
+    }
+  }
+
+  // Installers put the site first and the point's function last.
+  if not words.is_empty() and stretches(letters).last() is some((start, end)) {
+    lessons.push(:abbreviation(name.spaced[start..end], comparison.words_at(words)))
+    letters.retain(((other, _)) => other < start)
+    words.clear()
+  }
+
+  names_function = comparison.reading.pieces.any(
+    piece => piece.words.any(word => not description.is_in_family(word))
+  )
+  if not names_function and words.any(word => not description.is_in_family(word)) { return none }
+  for (start, end) in letters { lessons.push(:tag(name.spaced[start..end])) }
+  for word in words { lessons.push(:omission(description.words[word])) }
+  lessons
+}
+
+// The comparison has to be by spelling, with an empty glossary, so that it relies on nothing.
+pub fn from_confirmed(comparison: Comparison) -> List<Lesson> {
+  if from_unread_parts(comparison) is some(lessons) { return from_guesses(comparison) + lessons }
+  comparison.guesses().map(((letters, words)) => Lesson.abbreviation(letters, words))
+}
+
+// Merges what the pairs of one round taught, and lists the pairs behind each lesson. A family's
+// renumberings become an offset if they all have the same one.
+pub fn merge(taught: [(Size, List<Lesson>)]) -> Map<Lesson, List<Size>> {
+  var shifts = Map<Text, List<Int>>()
+  for (_, lessons) in taught {
+    for lesson in lessons {
+      if lesson is :renumbering(family, from, to) {
+        shifts.get_or_insert(family, []).push_unique(to - from)
+      }
+    }
+  }
+
+  var merged = Map<Lesson, List<Size>>()
+  for (pair, lessons) in taught {
+    for lesson in lessons {
+      general = match lesson {
+        :renumbering(family, from, to) if shifts[family].size == 1 =>
+          Lesson.offset(family, to - from)
+        else => lesson
+      }
+
+      merged.get_or_insert(general, []).push_unique(pair)
+    }
+  }
+
+  merged
+}

@@ -1,0 +1,54 @@
+import ./comparing { Parsed }
+import ./glossary { Glossary }
+import ./points { Link, Plant, Point }
+
+fn point(text: Str) -> Point {
+  Point { id: text, text, kind: :measurement, unit: :unstated, unit_text: "" }
+}
+
+fn taught_by(text: Str, name: Str) -> List<Lesson> {
+  parsed = Parsed(Plant { schedule: [point(text)], controller: [point(name)] })
+  from_confirmed(parsed.compare(Link { point: 0, name: 0 }, Glossary([]), :by_spelling))
+}
+
+test "a confirmed pair teaches abbreviations, numbers and tags" {
+  expect taught_by("Supply temperature sensor on chiller two", "B1CH02SWT") == [
+    :abbreviation("ch", ["chiller"]),
+    :abbreviation("s", ["supply"]),
+    :abbreviation("w", ["water"]),
+    :abbreviation("t", ["temperature"]),
+    :renumbering("chiller", 2, 2),
+    :tag_number("b", 1),
+    :tag("b"),
+  ]
+}
+
+test "it teaches abbreviations that no spelling suggests" {
+  expect taught_by("Chiller 1 supply temperature", "SITE_EQ11_LVG_H") == [
+    :renumbering("chiller", 1, 11),
+    :abbreviation("eq", ["chiller"]),
+    :abbreviation("lvg h", ["supply", "temperature"]),
+    :tag("site"),
+  ]
+}
+
+test "it teaches what names leave out" {
+  expect taught_by("Zone 4 run status", "STATUS")
+    == [:omitted_number("zone", 4), :omission("zone"), :omission("run")]
+}
+
+test "an opaque name teaches no numbering and no omissions" {
+  expect taught_by("Chiller 2 supply temperature", "AI17").is_empty()
+  expect taught_by("Chiller 2 supply temperature", "TT201")
+    == [:abbreviation("tt", ["temperature"])]
+}
+
+test "renumberings merge into an offset only when they agree" {
+  merged = merge([
+    (0, [:renumbering("pump", 1, 4), :renumbering("tower", 1, 2), :tag("b")]),
+    (1, [:renumbering("pump", 2, 5), :renumbering("tower", 2, 1), :tag("b")]),
+  ])
+  expect merged.keys()
+    == [:offset("pump", 3), :renumbering("tower", 1, 2), :tag("b"), :renumbering("tower", 2, 1)]
+  expect merged.values() == [[0, 1], [0], [0, 1], [1]]
+}
