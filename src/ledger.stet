@@ -1,13 +1,21 @@
 // The record of what has been settled. Only this module can change it, so its claims hold whatever
 // the search does.
+import ./glossary { Lesson }
 import ./points { Link, Plant }
 
-pub data Pair { link: Link }
+pub data Pair {
+  link: Link,
+  lessons_known: Size = 0,  // how many entries the glossary had when this was settled
+}
+
+// `cites` holds positions in `Ledger.pairs`.
+pub data Entry { lesson: Lesson, cites: List<Size> }
 
 pub type Ledger {
   pub readonly plant: Plant,
   pub readonly confirmed: List<Link>,
   pub readonly pairs: List<Pair>,
+  pub readonly entries: List<Entry> = [],
 }
   claim every pair in @pairs {
     @plant.has(pair.link) and @plant.fit(pair.link) != :incompatible
@@ -19,6 +27,17 @@ pub type Ledger {
   // The confirmed pairs come first, as they were given.
   claim @confirmed.size <= @pairs.size
     and every i in 0..@confirmed.size { @pairs[i].link == @confirmed[i] }
+  // Each lesson cites pairs that were settled before it was in the glossary, under any number.
+  claim every pair in @pairs { pair.lessons_known <= @entries.size }
+  claim every i in 0..@entries.size { is_independent(@entries[i], i, @pairs) }
+  claim every i in 0..@entries.size {
+    every j in 0..i { @entries[i].lesson != @entries[j].lesson }
+  }
+
+spec fn is_independent(entry: Entry, position: Int, pairs: [Pair]) -> Bool {
+  entry.cites.size > 0
+    and every cite in entry.cites { cite < pairs.size and pairs[cite].lessons_known <= position }
+}
 
 spec fn are_apart(a: Link, b: Link) -> Bool { a.point != b.point and a.name != b.name }
 
@@ -45,6 +64,15 @@ pub fn Ledger.new(plant: Plant, confirmed: [Link]) -> Ledger {
   }
 
   Ledger { plant, confirmed: copy confirmed, pairs: confirmed.map(link => Pair { link }) }
+}
+
+// A lesson that's already known keeps its first citations, since later pairs may have relied on it.
+pub fn Ledger.learn(edit self, take lesson: Lesson, take cites: List<Size>) {
+  require cites.size > 0 and cites.all(cite => cite < @pairs.size)
+  claim @plant == old @plant and @confirmed == old @confirmed and @pairs == old @pairs
+
+  if @entries.any(entry => entry.lesson == lesson) { return }
+  @entries.push(Entry { lesson, cites })
 }
 
 pub fn Ledger.is_point_open(self, point: Size) -> Bool {

@@ -2,8 +2,10 @@
 import cli
 import io
 import system
+import ./comparing { Parsed }
 import ./ledger { Ledger, Refusal }
 import ./lists { Confirmation, Mistake }
+import ./matching
 import ./points { Plant, Point }
 import ./report
 
@@ -74,7 +76,9 @@ fn read_inputs(options: Options) -> Ledger {
 }
 
 fn run(options: Options) {
-  output = report.as_text(read_inputs(options))
+  var settled = read_inputs(options)
+  matching.settle_all(edit settled, Parsed(settled.plant))
+  output = report.as_text(settled)
   io.with_stdout(printer => printer(output)) catch e {
     fail Failure.write_failed("the output is incomplete: {e.text()}")
   }

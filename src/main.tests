@@ -36,6 +36,16 @@ test "the spec's example" with scenarios {
       id  description                               name
       T2  Supply temperature sensor on chiller two  B1CH02SWT
 
+      Glossary: 7
+      entry  controller   schedule     learned_from
+      1      CH           chiller      B1CH02SWT
+      2      S            supply       B1CH02SWT
+      3      W            water        B1CH02SWT
+      4      T            temperature  B1CH02SWT
+      5      n            chiller n    B1CH02SWT
+      6      the 1 of B1  (nothing)    B1CH02SWT
+      7      B            (nothing)    B1CH02SWT
+
       Not paired: 2
       id  description                                 kind         units
       T1  Supply temperature sensor on chiller one    measurement  °F

@@ -1,10 +1,12 @@
 // Lays the result out as tables.
 import unicode
+import ./glossary { Lesson }
 import ./ledger { Ledger }
 import ./points { Point }
 
 pub table Section | title: Str                                  | headings: Str {
   pairs           | "Pairs"                                     | "id description name"
+  glossary        | "Glossary"                                  | "entry controller schedule learned_from"
   unpaired        | "Not paired"                                | "id description kind units"
   extra           | "In the controller but not in the schedule" | "name kind units"
 }
@@ -13,6 +15,7 @@ fn rows(section: Section, ledger: Ledger) -> List<List<Text>> {
   plant = ledger.plant
   match section {
     :pairs => pair_rows(ledger)
+    :glossary => glossary_rows(ledger)
     :unpaired => ledger.open_points().map(point => point_row(plant.schedule[point]))
     :extra => ledger.open_names().map(name => name_row(plant.controller[name]))
   }
@@ -23,6 +26,32 @@ fn pair_rows(ledger: Ledger) -> List<List<Text>> {
   for pair in ledger.pairs.sorted_by(pair => pair.link.point) {
     point = ledger.plant.schedule[pair.link.point]
     listed.push([point.id, point.text, ledger.plant.controller[pair.link.name].id])
+  }
+
+  listed
+}
+
+// Returns what the controller has, and what the schedule has in its place.
+fn sides(lesson: Lesson) -> (Text, Text) {
+  match lesson {
+    :abbreviation(letters, words) => (unicode.upper(letters), words.join(" "))
+    :tag(letters) => (unicode.upper(letters), "(nothing)")
+    :omission(word) => ("(nothing)", word)
+    :offset(family, 0) => ("n", "{family} n".trim())
+    :offset(family, shift) =>
+      (if shift > 0 { "n+{shift}" } else { "n{shift}" }, "{family} n".trim())
+    :renumbering(family, from, to) => ("{to}", "{family} {from}".trim())
+    :omitted_number(family, value) => ("(nothing)", "the {value} of {family} {value}")
+    :tag_number(stem, value) => ("the {value} of {unicode.upper(stem)}{value}", "(nothing)")
+  }
+}
+
+fn glossary_rows(ledger: Ledger) -> List<List<Text>> {
+  var listed = List<List<Text>>()
+  for at, entry in ledger.entries {
+    (written, meant) = sides(entry.lesson)
+    cited = entry.cites.map(cite => ledger.plant.controller[ledger.pairs[cite].link.name].id)
+    listed.push(["{at + 1}", written, meant, cited.join(", ")])
   }
 
   listed
