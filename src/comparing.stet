@@ -51,3 +51,41 @@ pub fn Comparison.guesses(self) -> List<(Text, List<Text>)> {
 pub fn Comparison.words_at(self, positions: [Size]) -> List<Text> {
   positions.map(at => @description.words[at])
 }
+
+pub fn Comparison.is_contradicted(self) -> Bool {
+  @numbers.checks.any(check => check.verdict == :contradicted)
+}
+
+// Says whether every letter, word and number is accounted for.
+pub fn Comparison.is_complete(self) -> Bool {
+  @reading.is_complete()
+    and @reading.pieces.any(piece => not piece.words.is_empty())
+    and @numbers.unread_runs.is_empty()
+    and @numbers.checks.all(check => check.verdict is :learned(_) | :omitted(_) | :lined_up)
+}
+
+// Counts the description's words and numbers that the name is known to have, with no guessing.
+pub fn Comparison.known_terms(self) -> Int {
+  words = @reading.pieces.sum(piece => {
+    if piece.source == :guess {
+      0
+    } else {
+      piece.words.count(word => word < @description.stated_words)
+    }
+  })
+
+  words + @numbers.checks.count(check => check.verdict is :learned(_) | :lined_up)
+}
+
+pub fn Comparison.lessons_used(self) -> List<Size> {
+  var used = @reading.omissions + @numbers.tags
+  for piece in @reading.pieces {
+    if piece.source is :lesson(lesson) { used.push(lesson) }
+  }
+
+  for check in @numbers.checks {
+    if check.verdict is :learned(lesson) | :omitted(lesson) { used.push(lesson) }
+  }
+
+  used
+}

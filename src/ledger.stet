@@ -3,9 +3,13 @@
 import ./glossary { Lesson }
 import ./points { Link, Plant }
 
+pub type Basis = confirmed | deduced(round: Int)
+
 pub data Pair {
   link: Link,
-  lessons_known: Size = 0,  // how many entries the glossary had when this was settled
+  basis: Basis = :confirmed,
+  lessons_known: Size = 0,     // how many entries the glossary had when this was settled
+  relies_on: List<Size> = [],  // the entries that were used to read it
 }
 
 // `cites` holds positions in `Ledger.pairs`.
@@ -20,6 +24,8 @@ pub type Ledger {
   claim every pair in @pairs {
     @plant.has(pair.link) and @plant.fit(pair.link) != :incompatible
   }
+  // Only the engineer may pair points that might not fit.
+  claim every i in @confirmed.size..@pairs.size { @plant.fit(@pairs[i].link) == :compatible }
   // No name is used twice, and no point gets two names.
   claim every i in 0..@pairs.size {
     every j in 0..i { are_apart(@pairs[i].link, @pairs[j].link) }
@@ -28,7 +34,10 @@ pub type Ledger {
   claim @confirmed.size <= @pairs.size
     and every i in 0..@confirmed.size { @pairs[i].link == @confirmed[i] }
   // Each lesson cites pairs that were settled before it was in the glossary, under any number.
-  claim every pair in @pairs { pair.lessons_known <= @entries.size }
+  claim every pair in @pairs {
+    pair.lessons_known <= @entries.size
+      and every used in pair.relies_on { used < pair.lessons_known }
+  }
   claim every i in 0..@entries.size { is_independent(@entries[i], i, @pairs) }
   claim every i in 0..@entries.size {
     every j in 0..i { @entries[i].lesson != @entries[j].lesson }
@@ -64,6 +73,15 @@ pub fn Ledger.new(plant: Plant, confirmed: [Link]) -> Ledger {
   }
 
   Ledger { plant, confirmed: copy confirmed, pairs: confirmed.map(link => Pair { link }) }
+}
+
+pub fn Ledger.settle(edit self, link: Link, basis: Basis, take relies_on: List<Size>) {
+  require @plant.has(link) and @plant.fit(link) == :compatible
+  require @is_point_open(link.point) and @is_name_open(link.name)
+  require relies_on.all(used => used < @entries.size)
+  claim @plant == old @plant and @confirmed == old @confirmed and @entries == old @entries
+
+  @pairs.push(Pair { link, basis, lessons_known: @entries.size, relies_on })
 }
 
 // A lesson that's already known keeps its first citations, since later pairs may have relied on it.

@@ -32,9 +32,10 @@ fn refused(message: Str) -> CommandResult {
 test "the spec's example" with scenarios {
   with_tool(() => {
     expect run_confirming("T2,B1CH02SWT").stdout == """
-      Pairs: 1
-      id  description                               name
-      T2  Supply temperature sensor on chiller two  B1CH02SWT
+      Pairs: 2
+      id  description                               name       basis      relies_on
+      T1  Supply temperature sensor on chiller one  B1CH01SWT  round 1    1 2 3 4 5 6 7
+      T2  Supply temperature sensor on chiller two  B1CH02SWT  confirmed
 
       Glossary: 7
       entry  controller   schedule     learned_from
@@ -46,14 +47,12 @@ test "the spec's example" with scenarios {
       6      the 1 of B1  (nothing)    B1CH02SWT
       7      B            (nothing)    B1CH02SWT
 
-      Not paired: 2
+      Not paired: 1
       id  description                                 kind         units
-      T1  Supply temperature sensor on chiller one    measurement  °F
       T3  Supply temperature sensor on chiller three  measurement  °F
 
-      In the controller but not in the schedule: 3
+      In the controller but not in the schedule: 2
       name       kind         units
-      B1CH01SWT  measurement  degF
       B1CH03SWT  command      degF
       B1CH03OP   measurement  psi
 

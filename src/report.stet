@@ -1,11 +1,11 @@
 // Lays the result out as tables.
 import unicode
 import ./glossary { Lesson }
-import ./ledger { Ledger }
+import ./ledger { Basis, Ledger }
 import ./points { Point }
 
 pub table Section | title: Str                                  | headings: Str {
-  pairs           | "Pairs"                                     | "id description name"
+  pairs           | "Pairs"                                     | "id description name basis relies_on"
   glossary        | "Glossary"                                  | "entry controller schedule learned_from"
   unpaired        | "Not paired"                                | "id description kind units"
   extra           | "In the controller but not in the schedule" | "name kind units"
@@ -21,11 +21,20 @@ fn rows(section: Section, ledger: Ledger) -> List<List<Text>> {
   }
 }
 
+fn basis_text(basis: Basis) -> Text {
+  match basis {
+    :confirmed => "confirmed"
+    :deduced(round) => "round {round}"
+  }
+}
+
 fn pair_rows(ledger: Ledger) -> List<List<Text>> {
   var listed = List<List<Text>>()
   for pair in ledger.pairs.sorted_by(pair => pair.link.point) {
     point = ledger.plant.schedule[pair.link.point]
-    listed.push([point.id, point.text, ledger.plant.controller[pair.link.name].id])
+    name = ledger.plant.controller[pair.link.name]
+    entries = pair.relies_on.map(at => "{at + 1}").join(" ")
+    listed.push([point.id, point.text, name.id, basis_text(pair.basis), entries])
   }
 
   listed

@@ -1,10 +1,7 @@
 import ./comparing { Parsed }
 import ./glossary { Glossary }
-import ./points { Link, Plant, Point }
-
-fn point(text: Str) -> Point {
-  Point { id: text, text, kind: :measurement, unit: :unstated, unit_text: "" }
-}
+import ./points { Link, Plant }
+import ./samples { point }
 
 fn taught_by(text: Str, name: Str) -> List<Lesson> {
   parsed = Parsed(Plant { schedule: [point(text)], controller: [point(name)] })

@@ -1,0 +1,99 @@
+import ./samples { settled }
+
+// Lists the pairs that the program made, in the order that it made them.
+fn made(ledger: Ledger) -> List<Text> {
+  ledger.pairs[ledger.confirmed.size..].map(pair => {
+    point = ledger.plant.schedule[pair.link.point]
+    name = ledger.plant.controller[pair.link.name]
+    "{point.id} = {name.id} {pair.basis}"
+  })
+}
+
+fn cited_for(ledger: Ledger, lesson: Lesson) -> List<Text> {
+  entry = ledger.entries.first_where(each => each.lesson == lesson) else return []
+  entry.cites.map(cite => ledger.plant.controller[ledger.pairs[cite].link.name].id)
+}
+
+test "one confirmed pair gives the offset for the rest" {
+  ledger = settled(
+    ["Chiller 1 supply temp", "Chiller 2 supply temp", "Chiller 3 supply temp"],
+    ["B1CH02SWT", "B1CH03SWT", "B2CH04SWT"],
+    1,
+  )
+  expect made(ledger) == ["Chiller 2 supply temp = B1CH03SWT deduced(1)"]
+}
+
+test "what one round teaches settles the next" {
+  ledger = settled(
+    [
+      "Chiller 1 supply temp|F",
+      "Chiller 1 return temp|F",
+      "Chiller 2 return temp|F",
+      "Chiller 2 oil temp|F",
+    ],
+    ["CH1ST|F", "CH1RT|F", "CH2RT|F", "CH2OT|F"],
+    1,
+  )
+  expect made(ledger) == [
+    "Chiller 1 return temp = CH1RT deduced(1)",
+    "Chiller 2 return temp = CH2RT deduced(2)",
+    "Chiller 2 oil temp = CH2OT deduced(3)",
+  ]
+  expect cited_for(ledger, :abbreviation("r", ["return"])) == ["CH1RT"]
+  expect cited_for(ledger, :abbreviation("o", ["oil"])) == ["CH2OT"]
+}
+
+test "kinds and units tell look-alikes apart, even with nothing confirmed" {
+  ledger = settled(
+    ["Static pressure|psi", "Speed|%|AO", "Speed percent|%"],
+    ["SP|%", "SP_|kPa", "SPD|%|AO"],
+    0,
+  )
+  expect made(ledger) == [
+    "Static pressure = SP_ deduced(1)",
+    "Speed = SPD deduced(1)",
+    "Speed percent = SP deduced(1)",
+  ]
+}
+
+test "a perfect name isn't paired unless its kind and units are known to fit" {
+  name = each("CH2ST|F|AO", "CH2ST|psi", "CH2ST|F|AV", "CH2ST")
+  ledger = settled(["Chiller 1 supply temp|F", "Chiller 2 supply temp|F"], ["CH1ST|F", name], 1)
+  expect made(ledger).is_empty()
+}
+
+test "a missing sensor isn't paired with an added one that happens to be left" {
+  ledger = settled(["Chiller 1 supply temp", "Chiller 1 return temp"], ["CH1ST", "CH1OILT"], 1)
+  expect made(ledger).is_empty()
+}
+
+test "two equally good names are both left" {
+  ledger =
+    settled(["Chiller 1 temp", "Chiller 2 temp"], ["CH1T", "CH2T", each("CH02_T", "CH02_T||AV")], 1)
+  expect made(ledger).is_empty()
+}
+
+test "whole series that line up give an offset" {
+  ledger = settled(["Tower 1 fan", "Tower 2 fan"], ["TWR12FAN", "TWR11FAN"], 0)
+  expect made(ledger) == ["Tower 1 fan = TWR11FAN deduced(1)", "Tower 2 fan = TWR12FAN deduced(1)"]
+  expect cited_for(ledger, :offset("tower", 10)) == ["TWR11FAN", "TWR12FAN"]
+}
+
+test "two families of pumps may share one series" {
+  ledger = settled(
+    [
+      "Chilled water pump 1 status",
+      "Condenser water pump 1 status",
+      "Chilled water pump 2 status",
+      "Condenser water pump 2 status",
+    ],
+    ["P1STS", "P3STS", "P4STS", "P2STS"],
+    2,
+  )
+  expect made(ledger) == [
+    "Chilled water pump 2 status = P2STS deduced(1)",
+    "Condenser water pump 2 status = P4STS deduced(1)",
+  ]
+}
+
+test "empty lists give nothing" { expect made(settled([], [], 0)).is_empty() }

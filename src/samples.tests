@@ -1,0 +1,21 @@
+// Builds small plants for tests. Each row is "text", or "text|units", or "text|units|kind".
+import ./comparing { Parsed }
+import ./ledger { Ledger }
+import ./matching
+import ./points { Kind, Link, Plant, Point }
+import ./units
+
+pub fn point(row: Str) -> Point {
+  cells = row.split('|').list()
+  unit_text = cells.get(1) else ""
+  kind = Kind.parse(cells.get(2) else "AI") else panic("the test names a kind")
+  Point { id: cells[0], text: cells[0], kind, unit: units.parse(unit_text), unit_text }
+}
+
+// The first `confirmed` rows of the two lists are confirmed as pairs.
+pub fn settled(schedule: [Str], controller: [Str], confirmed: Size) -> Ledger {
+  plant = Plant { schedule: schedule.map(point), controller: controller.map(point) }
+  var result = Ledger(plant, List.filled_by(confirmed, at => Link { point: at, name: at }))
+  matching.settle_all(edit result, Parsed(plant))
+  result
+}
