@@ -1,6 +1,6 @@
 // Compares a schedule point with a controller name, in both letters and numbers.
 import ./descriptions { Description }
-import ./glossary { Glossary }
+import ./glossary { Glossary, Lesson }
 import ./names { Name }
 import ./numbering { Numbers, Series }
 import ./points { Link, Plant }
@@ -36,16 +36,18 @@ pub fn Parsed.compare(self, link: Link, glossary: Glossary, mode: Mode) -> Compa
   Comparison { description, name, reading: cut, numbers }
 }
 
-// Returns the abbreviations that the reading had to guess, as letters and words.
-pub fn Comparison.guesses(self) -> List<(Text, List<Text>)> {
-  var guessed = List<(Text, List<Text>)>()
-  for piece in @reading.pieces {
-    if piece.source == :guess {
-      guessed.push((@name.spaced[piece.start..piece.end], @words_at(piece.words)))
-    }
-  }
+pub fn Comparison.guessed_abbreviations(self) -> List<Lesson> {
+  @reading.pieces
+    .filter(piece => piece.source == :guess)
+    .map(piece => Lesson.abbreviation(@name.spaced[piece.start..piece.end], @words_at(piece.words)))
+}
 
-  guessed
+pub fn Comparison.guessed_letters(self) -> Int {
+  @reading.pieces.sum(piece => if piece.source == :guess {
+    @name.spaced[piece.start..piece.end].char_count()
+  } else {
+    0
+  })
 }
 
 pub fn Comparison.words_at(self, positions: [Size]) -> List<Text> {
@@ -57,11 +59,14 @@ pub fn Comparison.is_contradicted(self) -> Bool {
 }
 
 // Says whether every letter, word and number is accounted for.
-pub fn Comparison.is_complete(self) -> Bool {
+pub fn Comparison.is_complete(self, trusts_equal_numbers: Bool = false) -> Bool {
   @reading.is_complete()
     and @reading.pieces.any(piece => not piece.words.is_empty())
     and @numbers.unread_runs.is_empty()
-    and @numbers.checks.all(check => check.verdict is :learned(_) | :omitted(_) | :lined_up)
+    and @numbers.checks.all(
+      check => check.verdict is :learned(_) | :omitted(_) | :lined_up
+        or (trusts_equal_numbers and check.verdict == :equal)
+    )
 }
 
 // Counts the description's words and numbers that the name is known to have, with no guessing.

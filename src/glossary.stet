@@ -64,3 +64,10 @@ pub fn Glossary.tag_number(self, stem: Str, value: Int) -> Size? {
     at => @lessons[at] is :tag_number(_, tagged) and tagged == value
   )
 }
+
+// Says whether the installer is known to number any family differently from the schedule.
+pub fn Glossary.has_shifted_numbers(self) -> Bool {
+  @lessons.any(
+    lesson => (lesson is :offset(_, shift) and shift != 0) or lesson is :renumbering(_, _, _)
+  )
+}

@@ -1,9 +1,12 @@
 // The record of what has been settled. Only this module can change it, so its claims hold whatever
 // the search does.
-import ./glossary { Lesson }
+import ./glossary { Glossary, Lesson }
 import ./points { Link, Plant }
 
-pub type Basis = confirmed | deduced(round: Int)
+pub type Basis =
+  | confirmed
+  | deduced(round: Int)
+  | spelled(guesses: List<Lesson>)  // chosen for how it's spelled, so nothing is learned from it
 
 pub data Pair {
   link: Link,
@@ -44,8 +47,11 @@ pub type Ledger {
   }
 
 spec fn is_independent(entry: Entry, position: Int, pairs: [Pair]) -> Bool {
-  entry.cites.size > 0
-    and every cite in entry.cites { cite < pairs.size and pairs[cite].lessons_known <= position }
+  entry.cites.size > 0 and every cite in entry.cites {
+    cite < pairs.size
+      and pairs[cite].lessons_known <= position
+      and pairs[cite].basis is not :spelled(_)
+  }
 }
 
 spec fn are_apart(a: Link, b: Link) -> Bool { a.point != b.point and a.name != b.name }
@@ -75,7 +81,7 @@ pub fn Ledger.new(plant: Plant, confirmed: [Link]) -> Ledger {
   Ledger { plant, confirmed: copy confirmed, pairs: confirmed.map(link => Pair { link }) }
 }
 
-pub fn Ledger.settle(edit self, link: Link, basis: Basis, take relies_on: List<Size>) {
+pub fn Ledger.settle(edit self, link: Link, take basis: Basis, take relies_on: List<Size>) {
   require @plant.has(link) and @plant.fit(link) == :compatible
   require @is_point_open(link.point) and @is_name_open(link.name)
   require relies_on.all(used => used < @entries.size)
@@ -86,12 +92,15 @@ pub fn Ledger.settle(edit self, link: Link, basis: Basis, take relies_on: List<S
 
 // A lesson that's already known keeps its first citations, since later pairs may have relied on it.
 pub fn Ledger.learn(edit self, take lesson: Lesson, take cites: List<Size>) {
-  require cites.size > 0 and cites.all(cite => cite < @pairs.size)
+  require cites.size > 0
+    and cites.all(cite => cite < @pairs.size and @pairs[cite].basis is not :spelled(_))
   claim @plant == old @plant and @confirmed == old @confirmed and @pairs == old @pairs
 
   if @entries.any(entry => entry.lesson == lesson) { return }
   @entries.push(Entry { lesson, cites })
 }
+
+pub fn Ledger.glossary(self) -> Glossary { Glossary(@entries.map(entry => entry.lesson)) }
 
 pub fn Ledger.is_point_open(self, point: Size) -> Bool {
   @pairs.all(pair => pair.link.point != point)

@@ -33,7 +33,7 @@ test "the spec's example" with scenarios {
   with_tool(() => {
     expect run_confirming("T2,B1CH02SWT").stdout == """
       Pairs: 2
-      id  description                               name       basis      relies_on
+      id  description                               name       basis      relies_on      guesses
       T1  Supply temperature sensor on chiller one  B1CH01SWT  round 1    1 2 3 4 5 6 7
       T2  Supply temperature sensor on chiller two  B1CH02SWT  confirmed
 

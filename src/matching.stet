@@ -20,33 +20,41 @@ fn learn_from_confirmed(edit ledger: Ledger, parsed: Parsed) {
   learn(edit ledger, taught)
 }
 
-// Nothing here is guessed, so the winners owe nothing to the abbreviations that they'll teach.
-fn glossary_candidates(ledger: Ledger, parsed: Parsed, glossary: Glossary) -> List<Candidate> {
+// Weighs each open point against each open name that isn't ruled out by its kind or its units.
+fn open_candidates(ledger: Ledger, weigh: fn(Link) -> Evidence?) -> List<Candidate> {
   open_names = ledger.open_names()
   var candidates = List<Candidate>()
   for point in ledger.open_points() {
     for name in open_names {
       link = Link { point, name }
-      if ledger.plant.fit(link) == :incompatible { continue }
-      comparison = parsed.compare(link, glossary, :by_glossary)
-      if comparison.is_contradicted() { continue }
-      evidence = Evidence {
-        is_complete: comparison.is_complete(),
-        known_terms: comparison.known_terms(),
+      if ledger.plant.fit(link) != :incompatible and weigh(link) is some(evidence) {
+        candidates.push(Candidate { link, evidence })
       }
-
-      candidates.push(Candidate { link, evidence })
     }
   }
 
   candidates
 }
 
+// Nothing here is guessed, so the winners owe nothing to the abbreviations that they'll teach.
+fn weigh_by_glossary(parsed: Parsed, link: Link, glossary: Glossary) -> Evidence? {
+  comparison = parsed.compare(link, glossary, :by_glossary)
+  if comparison.is_contradicted() { return none }
+  Evidence { is_complete: comparison.is_complete(), known_terms: comparison.known_terms() }
+}
+
+fn ascending(take entries: List<Size>) -> List<Size> {
+  entries.sort()
+  entries.dedup()
+  entries
+}
+
 // Settles the pairs that the glossary, kinds and units single out, and learns from them.
 fn play_round(edit ledger: Ledger, parsed: Parsed, round: Int) {
-  glossary = Glossary(ledger.entries.map(entry => entry.lesson))
+  glossary = ledger.glossary()
   var taught = List<(Size, List<Lesson>)>()
-  for winner in rivalry.undisputed(glossary_candidates(ledger, parsed, glossary)) {
+  candidates = open_candidates(ledger, link => weigh_by_glossary(parsed, link, glossary))
+  for winner in rivalry.undisputed(candidates) {
     link = winner.link
     if ledger.plant.fit(link) != :compatible { continue }
 
@@ -54,14 +62,47 @@ fn play_round(edit ledger: Ledger, parsed: Parsed, round: Int) {
     // So whatever the glossary can't read has to look like an abbreviation of the words left over.
     spelled = parsed.compare(link, glossary, :by_spelling)
     if not spelled.is_complete() { continue }
-    var used = parsed.compare(link, glossary, :by_glossary).lessons_used() + spelled.lessons_used()
-    used.sort()
-    used.dedup()
+    used = parsed.compare(link, glossary, :by_glossary).lessons_used() + spelled.lessons_used()
     taught.push((ledger.pairs.size, teaching.from_guesses(spelled)))
-    ledger.settle(link, :deduced(round), used)
+    ledger.settle(link, :deduced(round), ascending(used))
   }
 
   learn(edit ledger, taught)
+}
+
+// Settles the pairs that only their spelling singles out. This has to come after all the learning,
+// or a lesson could owe its match to the rivals that a guess at that same lesson had removed.
+fn settle_by_spelling(edit ledger: Ledger, parsed: Parsed) {
+  glossary = ledger.glossary()
+  trusts_equal_numbers = not glossary.has_shifted_numbers()
+  var candidates = open_candidates(ledger, link => {
+    spelled = parsed.compare(link, glossary, :by_spelling)
+    if not spelled.is_complete(trusts_equal_numbers) { return none }
+    Evidence {
+      is_complete: true,
+      known_terms: spelled.known_terms(),
+      guessed_letters: spelled.guessed_letters(),
+    }
+  })
+
+  loop {
+    settled = ledger.pairs.size
+    for winner in rivalry.undisputed(candidates) {
+      link = winner.link
+      if ledger.plant.fit(link) != :compatible { continue }
+      spelled = parsed.compare(link, glossary, :by_spelling)
+      ledger.settle(
+        link,
+        :spelled(teaching.from_guesses(spelled)),
+        ascending(spelled.lessons_used()),
+      )
+    }
+
+    if ledger.pairs.size == settled { break }
+    candidates.retain(
+      each => ledger.is_point_open(each.link.point) and ledger.is_name_open(each.link.name)
+    )
+  }
 }
 
 pub fn settle_all(edit ledger: Ledger, parsed: Parsed) {
@@ -75,4 +116,6 @@ pub fn settle_all(edit ledger: Ledger, parsed: Parsed) {
     if ledger.pairs.size == settled { break }
     round += 1
   }
+
+  settle_by_spelling(edit ledger, parsed)
 }

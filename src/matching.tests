@@ -5,7 +5,8 @@ fn made(ledger: Ledger) -> List<Text> {
   ledger.pairs[ledger.confirmed.size..].map(pair => {
     point = ledger.plant.schedule[pair.link.point]
     name = ledger.plant.controller[pair.link.name]
-    "{point.id} = {name.id} {pair.basis}"
+    basis = if pair.basis is :spelled(_) { "spelled" } else { "{pair.basis}" }
+    "{point.id} = {name.id} {basis}"
   })
 }
 
@@ -94,6 +95,33 @@ test "two families of pumps may share one series" {
     "Chilled water pump 2 status = P2STS deduced(1)",
     "Condenser water pump 2 status = P4STS deduced(1)",
   ]
+}
+
+test "a pair that's chosen for its spelling teaches nothing" {
+  ledger = settled(
+    ["Chiller 1 supply temp", "Chiller 1 return temp", "Chiller 1 oil temp"],
+    ["CH1ST", "CH1OT", "CH1RT"],
+    1,
+  )
+  expect made(ledger)
+    == ["Chiller 1 return temp = CH1RT spelled", "Chiller 1 oil temp = CH1OT spelled"]
+  expect ledger.pairs[1].basis == :spelled([:abbreviation("r", ["return"])])
+  expect ledger.entries.all(entry => entry.cites == [0])
+}
+
+test "a longer spelling goes first, and leaves the shorter one no rival" {
+  ledger = settled(["Chilled pump", "Condenser pump"], ["CP", "CHP"], 0)
+  expect made(ledger) == ["Chilled pump = CHP spelled", "Condenser pump = CP spelled"]
+}
+
+test "a name that spells two points is left" {
+  expect made(settled(["Chilled pump", "Condenser pump"], ["CP"], 0)).is_empty()
+}
+
+test "equal numbers are trusted only if the installer shifts none" {
+  schedule = ["Chiller 1 temp", "Tower 1 fan", "Tower 2 fan"]
+  expect made(settled(schedule, ["CH1T", "TWR2FAN"], 1)) == ["Tower 2 fan = TWR2FAN spelled"]
+  expect made(settled(schedule, ["CH2T", "TWR2FAN"], 1)).is_empty()
 }
 
 test "empty lists give nothing" { expect made(settled([], [], 0)).is_empty() }

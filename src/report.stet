@@ -5,7 +5,7 @@ import ./ledger { Basis, Ledger }
 import ./points { Point }
 
 pub table Section | title: Str                                  | headings: Str {
-  pairs           | "Pairs"                                     | "id description name basis relies_on"
+  pairs           | "Pairs"                                     | "id description name basis relies_on guesses"
   glossary        | "Glossary"                                  | "entry controller schedule learned_from"
   unpaired        | "Not paired"                                | "id description kind units"
   extra           | "In the controller but not in the schedule" | "name kind units"
@@ -25,7 +25,18 @@ fn basis_text(basis: Basis) -> Text {
   match basis {
     :confirmed => "confirmed"
     :deduced(round) => "round {round}"
+    :spelled(_) => "spelling"
   }
+}
+
+fn guesses_text(basis: Basis) -> Text {
+  :spelled(guesses) = basis else return ""
+  guesses
+    .map(guess => {
+      (written, meant) = sides(guess)
+      "{written}={meant}"
+    })
+    .join(", ")
 }
 
 fn pair_rows(ledger: Ledger) -> List<List<Text>> {
@@ -34,7 +45,14 @@ fn pair_rows(ledger: Ledger) -> List<List<Text>> {
     point = ledger.plant.schedule[pair.link.point]
     name = ledger.plant.controller[pair.link.name]
     entries = pair.relies_on.map(at => "{at + 1}").join(" ")
-    listed.push([point.id, point.text, name.id, basis_text(pair.basis), entries])
+    listed.push([
+      point.id,
+      point.text,
+      name.id,
+      basis_text(pair.basis),
+      entries,
+      guesses_text(pair.basis),
+    ])
   }
 
   listed

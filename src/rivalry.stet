@@ -2,7 +2,7 @@
 import ./points { Link }
 
 // Evidence compares field by field, and more is better.
-pub data Evidence { is_complete: Bool, known_terms: Int }
+pub data Evidence { is_complete: Bool, known_terms: Int, guessed_letters: Int = 0 }
 
 pub Evidence is Ordered
 

@@ -5,7 +5,7 @@ import ./numbering
 
 // Returns the guessed abbreviations, and a renumbering for each number that's news.
 pub fn from_guesses(comparison: Comparison) -> List<Lesson> {
-  var lessons = comparison.guesses().map(((letters, words)) => Lesson.abbreviation(letters, words))
+  var lessons = comparison.guessed_abbreviations()
   for at, check in comparison.numbers.checks {
     run = check.partner else continue
     if check.verdict is :learned(_) or is_serial_number(comparison, at) { continue }
@@ -100,7 +100,7 @@ fn from_unread_parts(comparison: Comparison) -> List<Lesson>? {
 // The comparison has to be by spelling, with an empty glossary, so that it relies on nothing.
 pub fn from_confirmed(comparison: Comparison) -> List<Lesson> {
   if from_unread_parts(comparison) is some(lessons) { return from_guesses(comparison) + lessons }
-  comparison.guesses().map(((letters, words)) => Lesson.abbreviation(letters, words))
+  comparison.guessed_abbreviations()
 }
 
 // Merges what the pairs of one round taught, and lists the pairs behind each lesson. A family's
