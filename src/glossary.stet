@@ -46,6 +46,10 @@ pub fn Glossary.has_abbreviation(self, word: Str) -> Bool {
   @abbreviations(word).any(at => @lessons[at] is :abbreviation(_, words) and words.size == 1)
 }
 
+pub fn Glossary.is_abbreviation(self, text: Str) -> Bool {
+  @lessons.any(lesson => lesson is :abbreviation(letters, _) and letters == text)
+}
+
 pub fn Glossary.omission(self, word: Str) -> Size? { @by_omitted_word.get(word) }
 
 // Returns the lessons about how a family is numbered.

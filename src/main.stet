@@ -4,6 +4,7 @@ import io
 import system
 import ./comparing { Parsed }
 import ./ledger { Ledger, Refusal }
+import ./leftovers
 import ./lists { Confirmation, Mistake }
 import ./matching
 import ./points { Plant, Point }
@@ -77,8 +78,9 @@ fn read_inputs(options: Options) -> Ledger {
 
 fn run(options: Options) {
   var settled = read_inputs(options)
-  matching.settle_all(edit settled, Parsed(settled.plant))
-  output = report.as_text(settled)
+  parsed = Parsed(settled.plant)
+  matching.settle_all(edit settled, parsed)
+  output = report.as_text(settled, leftovers.find(settled, parsed))
   io.with_stdout(printer => printer(output)) catch e {
     fail Failure.write_failed("the output is incomplete: {e.text()}")
   }

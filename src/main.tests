@@ -6,6 +6,7 @@ const schedule = """
   T1,Supply temperature sensor on chiller one,sensor,°F
   T2,Supply temperature sensor on chiller two,sensor,°F
   T3,Supply temperature sensor on chiller three,sensor,°F
+  F3,Flow on chiller three,sensor,gpm
   """
 
 const controller = """
@@ -47,11 +48,15 @@ test "the spec's example" with scenarios {
       6      the 1 of B1  (nothing)    B1CH02SWT
       7      B            (nothing)    B1CH02SWT
 
-      Not paired: 1
-      id  description                                 kind         units
-      T3  Supply temperature sensor on chiller three  measurement  °F
+      In doubt: 1
+      id  description                                 candidates  why
+      T3  Supply temperature sensor on chiller three  B1CH03SWT   the name reads well, but its kind or units are wrong
 
-      In the controller but not in the schedule: 2
+      Seemingly never installed: 1
+      id  description            kind         units  not_ruled_out
+      F3  Flow on chiller three  measurement  gpm
+
+      Unused controller names: 2
       name       kind         units
       B1CH03SWT  command      degF
       B1CH03OP   measurement  psi

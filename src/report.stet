@@ -2,23 +2,35 @@
 import unicode
 import ./glossary { Lesson }
 import ./ledger { Basis, Ledger }
-import ./points { Point }
+import ./leftovers { Leftover }
+import ./points { Plant, Point }
 
-pub table Section | title: Str                                  | headings: Str {
-  pairs           | "Pairs"                                     | "id description name basis relies_on guesses"
-  glossary        | "Glossary"                                  | "entry controller schedule learned_from"
-  unpaired        | "Not paired"                                | "id description kind units"
-  extra           | "In the controller but not in the schedule" | "name kind units"
+pub table Section | title: Str                  | headings: Str {
+  pairs           | "Pairs"                     | "id description name basis relies_on guesses"
+  glossary        | "Glossary"                  | "entry controller schedule learned_from"
+  doubts          | "In doubt"                  | "id description candidates why"
+  missing         | "Seemingly never installed" | "id description kind units not_ruled_out"
+  unused          | "Unused controller names"   | "name kind units"
 }
 
-fn rows(section: Section, ledger: Ledger) -> List<List<Text>> {
+// A row lists this many names, and counts the rest.
+const names_shown = 3
+
+fn rows(section: Section, ledger: Ledger, leftovers: [Leftover]) -> List<List<Text>> {
   plant = ledger.plant
   match section {
     :pairs => pair_rows(ledger)
     :glossary => glossary_rows(ledger)
-    :unpaired => ledger.open_points().map(point => point_row(plant.schedule[point]))
-    :extra => ledger.open_names().map(name => name_row(plant.controller[name]))
+    :doubts => leftovers.filter(each => each.reason != :missing).map(each => doubt_row(each, plant))
+    :missing =>
+      leftovers.filter(each => each.reason == :missing).map(each => missing_row(each, plant))
+    :unused => ledger.open_names().map(name => name_row(plant.controller[name]))
   }
+}
+
+fn name_list(names: [Size], plant: Plant) -> Text {
+  shown = names.first_items(names_shown).map(name => plant.controller[name].id).join(", ")
+  if names.size > names_shown { "{shown} and {names.size - names_shown} more" } else { shown }
 }
 
 fn basis_text(basis: Basis) -> Text {
@@ -77,25 +89,31 @@ fn glossary_rows(ledger: Ledger) -> List<List<Text>> {
   var listed = List<List<Text>>()
   for at, entry in ledger.entries {
     (written, meant) = sides(entry.lesson)
-    cited = entry.cites.map(cite => ledger.plant.controller[ledger.pairs[cite].link.name].id)
-    listed.push(["{at + 1}", written, meant, cited.join(", ")])
+    cited = entry.cites.map(cite => ledger.pairs[cite].link.name)
+    listed.push(["{at + 1}", written, meant, name_list(cited, ledger.plant)])
   }
 
   listed
 }
 
-fn point_row(point: Point) -> List<Text> {
-  [point.id, point.text, point.kind.name, point.unit_text]
+fn doubt_row(leftover: Leftover, plant: Plant) -> List<Text> {
+  point = plant.schedule[leftover.point]
+  [point.id, point.text, name_list(leftover.names, plant), leftover.reason.text]
+}
+
+fn missing_row(leftover: Leftover, plant: Plant) -> List<Text> {
+  point = plant.schedule[leftover.point]
+  [point.id, point.text, point.kind.name, point.unit_text, name_list(leftover.names, plant)]
 }
 
 fn name_row(name: Point) -> List<Text> { [name.id, name.kind.name, name.unit_text] }
 
 fn heading_row(section: Section) -> List<Text> { section.headings.words().map(word => copy word) }
 
-pub fn as_text(ledger: Ledger) -> Text {
+pub fn as_text(ledger: Ledger, leftovers: [Leftover]) -> Text {
   var parts = List<Text>()
   for section in Section.all {
-    body = rows(section, ledger)
+    body = rows(section, ledger, leftovers)
     var part = "{section.title}: {body.size}\n"
     if not body.is_empty() {
       part.add(unicode.format_table([heading_row(section)] + body, []))

@@ -1,0 +1,97 @@
+// Says why each unpaired point is unpaired: it's in doubt, or it seems never to have been
+// installed.
+import ./comparing { Comparison, Parsed }
+import ./glossary { Glossary }
+import ./ledger { Ledger }
+import ./points { Link }
+import ./units { Fit }
+
+// How a name stands to a point, from the closest to the farthest.
+pub table Reason | text: Str {
+  ambiguous      | "the name can be read more than one way, or has a rival"
+  unsure_fit     | "the name reads well, but its kind or units are uncertain"
+  clash          | "the name reads well, but its kind or units are wrong"
+  numbering      | "the name reads well, but the numbering is unknown"
+  partial        | "only part of the name can be read"
+  missing        | "no name resembles it"
+}
+
+// `names` has the unpaired names that the reason applies to, with the likeliest first. For a
+// missing point, those are the ones that at least aren't ruled out by their kind, units or numbers.
+pub data Leftover { point: Size, reason: Reason, names: List<Size> }
+
+fn words_read(comparison: Comparison) -> Int {
+  comparison.reading.pieces.sum(
+    piece => piece.words.count(word => word < comparison.description.stated_words)
+  )
+}
+
+// Says whether the name has something else in place of some of the description's words. That takes
+// the glossary, which knows either how the words would be written or what the letters mean.
+fn says_otherwise(comparison: Comparison, glossary: Glossary) -> Bool {
+  reading = comparison.reading
+  if reading.unread_letters.is_empty() or reading.unread_words.is_empty() { return false }
+  reading.unread_words.any(word => glossary.has_abbreviation(comparison.description.words[word]))
+    or reading.unread_letters.any(
+      ((start, end)) => glossary.is_abbreviation(comparison.name.spaced[start..end])
+    )
+}
+
+// At least half of the words and numbers have to be there.
+fn is_half_read(comparison: Comparison) -> Bool {
+  checks = comparison.numbers.checks
+  found = words_read(comparison) + checks.count(check => check.verdict is not :unequal | :unpaired)
+  found > 0 and 2 * found >= comparison.description.stated_words + checks.size
+}
+
+// Returns none if the name has nothing to do with the point.
+fn reason_for(comparison: Comparison, fit: Fit, glossary: Glossary) -> Reason? {
+  if comparison.is_contradicted() { return none }
+  if comparison.is_complete(trusts_equal_numbers: not glossary.has_shifted_numbers()) {
+    return match fit {
+      :compatible => :ambiguous
+      :unsure => :unsure_fit
+      :incompatible => :clash
+    }
+  }
+
+  if fit == :incompatible { return none }
+  if comparison.reading.is_complete() { return :numbering }
+  if is_half_read(comparison) and not says_otherwise(comparison, glossary) {
+    :partial
+  } else {
+    :missing
+  }
+}
+
+fn explain(
+  point: Size,
+  open_names: [Size],
+  ledger: Ledger,
+  parsed: Parsed,
+  glossary: Glossary,
+) -> Leftover {
+  claim result.point == point
+
+  var closest = Reason.missing, found = List<(Size, Int)>()
+  for name in open_names {
+    link = Link { point, name }
+    comparison = parsed.compare(link, glossary, :loosely)
+    reason = reason_for(comparison, ledger.plant.fit(link), glossary) else continue
+    if Int(reason) < Int(closest) {
+      closest = reason
+      found.clear()
+    }
+
+    if reason == closest { found.push((name, words_read(comparison))) }
+  }
+
+  found.sort_by(((_, words)) => -words)
+  Leftover { point, reason: closest, names: found.map(((name, _)) => name) }
+}
+
+pub fn find(ledger: Ledger, parsed: Parsed) -> List<Leftover> {
+  glossary = ledger.glossary()
+  open_names = ledger.open_names()
+  ledger.open_points().map(point => explain(point, open_names, ledger, parsed, glossary))
+}
