@@ -95,6 +95,9 @@ fn choose(
         for word in piece.words { longer.is_word_read[word] = true }
         longer.score.coverage += piece.end - piece.start + 2 * needed_words
         if piece.source == :guess { longer.score.negated_guesses -= 1 }
+
+        // It's a guess too that a word is implied, or the known W would be cut out of FLW.
+        longer.score.negated_guesses -= piece.words.count(word => word >= description.stated_words)
         longer.score.neatness += neatness(piece, previous, description, name)
         offer(edit beams[piece.end], longer)
       }

@@ -43,6 +43,10 @@ test "the glossary reads what it knows and leaves the rest" {
   expect shown("Return temperature", "RTEMP", lessons, :by_spelling) == "r=return temp=temperature"
 }
 
+test "the implied word isn't read into another word's abbreviation" {
+  expect shown("Flow", "FLW", [:abbreviation("w", ["water"])], :by_spelling) == "flw=flow"
+}
+
 test "a long, repetitive name doesn't take exponential time" {
   description = descriptions.parse("air ".repeat(40))
   expect read_as(description, names.cut("A".repeat(40)), Glossary([]), :by_spelling).is_complete()
