@@ -26,6 +26,11 @@ fn words_read(comparison: Comparison) -> Int {
   )
 }
 
+// Sorts first the names that have more of the words, and then those with fewer stray letters.
+fn distance(comparison: Comparison) -> (Int, Int) {
+  (-words_read(comparison), comparison.reading.unread_letters.sum(((start, end)) => end - start))
+}
+
 // Says whether the name has something else in place of some of the description's words. That takes
 // the glossary, which knows either how the words would be written or what the letters mean.
 fn says_otherwise(comparison: Comparison, glossary: Glossary) -> Bool {
@@ -73,7 +78,7 @@ fn explain(
 ) -> Leftover {
   claim result.point == point
 
-  var closest = Reason.missing, found = List<(Size, Int)>()
+  var closest = Reason.missing, found = List<(Size, (Int, Int))>()
   for name in open_names {
     link = Link { point, name }
     comparison = parsed.compare(link, glossary, :loosely)
@@ -83,10 +88,10 @@ fn explain(
       found.clear()
     }
 
-    if reason == closest { found.push((name, words_read(comparison))) }
+    if reason == closest { found.push((name, distance(comparison))) }
   }
 
-  found.sort_by(((_, words)) => -words)
+  found.sort_by(((_, key)) => key)
   Leftover { point, reason: closest, names: found.map(((name, _)) => name) }
 }
 

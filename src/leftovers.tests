@@ -26,3 +26,8 @@ test "a sensor that may be there isn't called missing" {
   expect explained("Chiller 2 return temp|F", ["CH2EWT|F"]) == "partial CH2EWT"
   expect explained("Chiller 2 main supply temp|F", ["CH2ST|F"]) == "partial CH2ST"
 }
+
+test "the likeliest candidate comes first" {
+  expect explained("Chiller 2 supply temp|F", ["CH2T|F", "CH2STXY|F", "CH2STX|F"])
+    == "partial CH2STX CH2STXY CH2T"
+}
