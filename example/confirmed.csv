@@ -1,0 +1,2 @@
+id,name
+TT-201,B1CH02SWT
