@@ -2,7 +2,7 @@
 import ./descriptions { Description }
 import ./glossary { Glossary, Lesson }
 import ./names { Name }
-import ./numbering { Numbers, Series }
+import ./numbering { Numbers, Series, Verdict }
 import ./points { Link, Plant }
 import ./reading { Mode, Reading }
 
@@ -54,32 +54,39 @@ pub fn Comparison.words_at(self, positions: [Size]) -> List<Text> {
   positions.map(at => @description.words[at])
 }
 
-pub fn Comparison.is_contradicted(self) -> Bool {
-  @numbers.checks.any(check => check.verdict == :contradicted)
-}
-
-// Says whether every letter, word and number is accounted for.
-pub fn Comparison.is_complete(self, trusts_equal_numbers: Bool = false) -> Bool {
+// Says whether every letter and word is accounted for, and every number has a counterpart.
+pub fn Comparison.is_fully_read(self) -> Bool {
   @reading.is_complete()
     and @reading.pieces.any(piece => not piece.words.is_empty())
     and @numbers.unread_runs.is_empty()
-    and @numbers.checks.all(
-      check => check.verdict is :learned(_) | :omitted(_) | :lined_up
-        or (trusts_equal_numbers and check.verdict == :equal)
-    )
+    and @numbers.checks.all(check => check.verdict != :unpaired)
 }
 
-// Counts the description's words and numbers that the name is known to have, with no guessing.
-pub fn Comparison.known_terms(self) -> Int {
+// The cases run from worst to best.
+pub type Agreement = ruled_out | unlikely | unknown | likely | certain
+
+table agreement_of(verdict: Verdict) -> Agreement {
+  :contradicted                           => :ruled_out
+  :unequal                                => :unlikely
+  :unknown or :unpaired                   => :unknown
+  :equal                                  => :likely
+  :learned(_) or :omitted(_) or :lined_up => :certain
+}
+
+// Says how well the numbers agree, which is as well as the worst of them does.
+pub fn Comparison.agreement(self) -> Agreement {
+  @numbers.checks.map(check => agreement_of(check.verdict)).min_by(each => Int(each)) else :certain
+}
+
+// Counts the description's words and numbers that the name has. A number that agrees counts for no
+// more than one that may, since machines of every family have the same few.
+pub fn Comparison.terms_read(self, counts_guesses: Bool) -> Int {
   words = @reading.pieces.sum(piece => {
-    if piece.source == :guess {
-      0
-    } else {
-      piece.words.count(word => word < @description.stated_words)
-    }
+    if piece.source == :guess and not counts_guesses { return 0 }
+    piece.words.count(word => word < @description.stated_words)
   })
 
-  words + @numbers.checks.count(check => check.verdict is :learned(_) | :lined_up)
+  words + @numbers.checks.count(check => check.partner is not none)
 }
 
 pub fn Comparison.lessons_used(self) -> List<Size> {

@@ -13,6 +13,7 @@ pub type Lesson =
 pub type Glossary {
   pub readonly lessons: List<Lesson> = [],
   pub readonly tags: List<Size> = [],
+  pub readonly has_shifted_numbers: Bool,  // some family is numbered differently from the schedule
   by_first_word: Map<Text, List<Size>> = Map(),
   by_omitted_word: Map<Text, Size> = Map(),
   by_family: Map<Text, List<Size>> = Map(),
@@ -20,7 +21,10 @@ pub type Glossary {
 }
 
 pub fn Glossary.new(lessons: [Lesson]) -> Glossary {
-  var glossary = Glossary { lessons: copy lessons }
+  has_shifted_numbers = lessons.any(
+    lesson => (lesson is :offset(_, shift) and shift != 0) or lesson is :renumbering(_, _, _)
+  )
+  var glossary = Glossary { lessons: copy lessons, has_shifted_numbers }
   for at, lesson in lessons {
     match lesson {
       :abbreviation(_, words) => glossary.by_first_word.get_or_insert(words[0], []).push(at)
@@ -66,12 +70,5 @@ pub fn Glossary.omitted_number(self, family: Str, value: Int) -> Size? {
 pub fn Glossary.tag_number(self, stem: Str, value: Int) -> Size? {
   (try @by_stem.get(stem)).first_where(
     at => @lessons[at] is :tag_number(_, tagged) and tagged == value
-  )
-}
-
-// Says whether the installer is known to number any family differently from the schedule.
-pub fn Glossary.has_shifted_numbers(self) -> Bool {
-  @lessons.any(
-    lesson => (lesson is :offset(_, shift) and shift != 0) or lesson is :renumbering(_, _, _)
   )
 }

@@ -20,15 +20,12 @@ pub table Reason | text: Str {
 // missing point, those are the ones that at least aren't ruled out by their kind, units or numbers.
 pub data Leftover { point: Size, reason: Reason, names: List<Size> }
 
-fn words_read(comparison: Comparison) -> Int {
-  comparison.reading.pieces.sum(
-    piece => piece.words.count(word => word < comparison.description.stated_words)
-  )
-}
-
 // Sorts first the names that have more of the words, and then those with fewer stray letters.
 fn distance(comparison: Comparison) -> (Int, Int) {
-  (-words_read(comparison), comparison.reading.unread_letters.sum(((start, end)) => end - start))
+  (
+    -comparison.terms_read(counts_guesses: true),
+    comparison.reading.unread_letters.sum(((start, end)) => end - start),
+  )
 }
 
 // Says whether the name has something else in place of some of the description's words. That takes
@@ -44,15 +41,15 @@ fn says_otherwise(comparison: Comparison, glossary: Glossary) -> Bool {
 
 // At least half of the words and numbers have to be there.
 fn is_half_read(comparison: Comparison) -> Bool {
-  checks = comparison.numbers.checks
-  found = words_read(comparison) + checks.count(check => check.verdict is not :unequal | :unpaired)
-  found > 0 and 2 * found >= comparison.description.stated_words + checks.size
+  found = comparison.terms_read(counts_guesses: true)
+  found > 0 and 2 * found >= comparison.description.stated_words + comparison.numbers.checks.size
 }
 
 // Returns none if the name has nothing to do with the point.
 fn reason_for(comparison: Comparison, fit: Fit, glossary: Glossary) -> Reason? {
-  if comparison.is_contradicted() { return none }
-  if comparison.is_complete(trusts_equal_numbers: not glossary.has_shifted_numbers()) {
+  agreement = comparison.agreement()
+  if agreement is :ruled_out | :unlikely { return none }
+  if comparison.is_fully_read() and agreement != :unknown {
     return match fit {
       :compatible => :ambiguous
       :unsure => :unsure_fit

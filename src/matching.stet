@@ -2,6 +2,7 @@
 import ./comparing { Parsed }
 import ./glossary { Glossary, Lesson }
 import ./ledger { Ledger }
+import ./pieces
 import ./points { Link }
 import ./rivalry { Candidate, Evidence }
 import ./teaching
@@ -39,8 +40,12 @@ fn open_candidates(ledger: Ledger, weigh: fn(Link) -> Evidence?) -> List<Candida
 // Nothing here is guessed, so the winners owe nothing to the abbreviations that they'll teach.
 fn weigh_by_glossary(parsed: Parsed, link: Link, glossary: Glossary) -> Evidence? {
   comparison = parsed.compare(link, glossary, :by_glossary)
-  if comparison.is_contradicted() { return none }
-  Evidence { is_complete: comparison.is_complete(), known_terms: comparison.known_terms() }
+  agreement = comparison.agreement()
+  if agreement == :ruled_out { return none }
+  Evidence {
+    is_complete: comparison.is_fully_read() and agreement == :certain,
+    known_terms: comparison.terms_read(counts_guesses: false),
+  }
 }
 
 fn ascending(take entries: List<Size>) -> List<Size> {
@@ -61,7 +66,7 @@ fn play_round(edit ledger: Ledger, parsed: Parsed, round: Int) {
     // Being the last two left isn't enough, since a sensor may be missing and another one added.
     // So whatever the glossary can't read has to look like an abbreviation of the words left over.
     spelled = parsed.compare(link, glossary, :by_spelling)
-    if not spelled.is_complete() { continue }
+    if not spelled.is_fully_read() or spelled.agreement() != :certain { continue }
     used = parsed.compare(link, glossary, :by_glossary).lessons_used() + spelled.lessons_used()
     taught.push((ledger.pairs.size, teaching.from_guesses(spelled)))
     ledger.settle(link, :deduced(round), ascending(used))
@@ -70,38 +75,64 @@ fn play_round(edit ledger: Ledger, parsed: Parsed, round: Int) {
   learn(edit ledger, taught)
 }
 
+// A name whose numbering is unknown can't be settled, but it's still a rival.
+fn weigh_by_spelling(parsed: Parsed, link: Link, glossary: Glossary) -> Evidence? {
+  spelled = parsed.compare(link, glossary, :by_spelling)
+  if not spelled.is_fully_read() or spelled.agreement() is :ruled_out | :unlikely { return none }
+  Evidence {
+    is_complete: true,
+    known_terms: spelled.terms_read(counts_guesses: false),
+    guessed_letters: spelled.guessed_letters(),
+  }
+}
+
+// Returns the links that spelling singles out, as each one takes rivals away from the rest.
+fn spelled_links(ledger: Ledger, parsed: Parsed, glossary: Glossary) -> List<Link> {
+  var candidates = open_candidates(ledger, link => weigh_by_spelling(parsed, link, glossary))
+  var links = List<Link>()
+  loop {
+    won = rivalry.undisputed(candidates)
+      .map(winner => winner.link)
+      .filter(
+        link => ledger.plant.fit(link) == :compatible
+          and parsed.compare(link, glossary, :by_spelling).agreement() != :unknown
+      )
+    if won.is_empty() { return links }
+    points = Set.of(won.map(link => link.point))
+    names = Set.of(won.map(link => link.name))
+    candidates.retain(each => not points.has(each.link.point) and not names.has(each.link.name))
+    links.append(won)
+  }
+}
+
+// Says whether a guess is short, and another spelling of its word is at least as common.
+fn is_outvoted(guess: Lesson, votes: Map<Lesson, Int>) -> Bool {
+  :abbreviation(letters, words) = guess else return false
+  letters.char_count() < pieces.min_second_abbreviation
+    and votes.any(
+      (other, count) => other != guess
+        and count >= votes[guess]
+        and other is :abbreviation(_, same)
+        and same == words
+    )
+}
+
 // Settles the pairs that only their spelling singles out. This has to come after all the learning,
 // or a lesson could owe its match to the rivals that a guess at that same lesson had removed.
 fn settle_by_spelling(edit ledger: Ledger, parsed: Parsed) {
   glossary = ledger.glossary()
-  trusts_equal_numbers = not glossary.has_shifted_numbers()
-  var candidates = open_candidates(ledger, link => {
+  links = spelled_links(ledger, parsed, glossary)
+  var votes = Map<Lesson, Int>()
+  for link in links {
+    for guess in parsed.compare(link, glossary, :by_spelling).guessed_abbreviations() {
+      votes.increment(guess)
+    }
+  }
+
+  for link in links {
     spelled = parsed.compare(link, glossary, :by_spelling)
-    if not spelled.is_complete(trusts_equal_numbers) { return none }
-    Evidence {
-      is_complete: true,
-      known_terms: spelled.known_terms(),
-      guessed_letters: spelled.guessed_letters(),
-    }
-  })
-
-  loop {
-    settled = ledger.pairs.size
-    for winner in rivalry.undisputed(candidates) {
-      link = winner.link
-      if ledger.plant.fit(link) != :compatible { continue }
-      spelled = parsed.compare(link, glossary, :by_spelling)
-      ledger.settle(
-        link,
-        :spelled(teaching.from_guesses(spelled)),
-        ascending(spelled.lessons_used()),
-      )
-    }
-
-    if ledger.pairs.size == settled { break }
-    candidates.retain(
-      each => ledger.is_point_open(each.link.point) and ledger.is_name_open(each.link.name)
-    )
+    if spelled.guessed_abbreviations().any(guess => is_outvoted(guess, votes)) { continue }
+    ledger.settle(link, :spelled(teaching.from_guesses(spelled)), ascending(spelled.lessons_used()))
   }
 }
 

@@ -120,8 +120,26 @@ test "a name that spells two points is left" {
 
 test "equal numbers are trusted only if the installer shifts none" {
   schedule = ["Chiller 1 temp", "Tower 1 fan", "Tower 2 fan"]
-  expect made(settled(schedule, ["CH1T", "TWR2FAN"], 1)) == ["Tower 2 fan = TWR2FAN spelled"]
-  expect made(settled(schedule, ["CH2T", "TWR2FAN"], 1)).is_empty()
+  expect made(settled(schedule, ["CH1T", "TWR1FAN"], 1)) == ["Tower 1 fan = TWR1FAN spelled"]
+  expect made(settled(schedule, ["CH2T", "TWR1FAN"], 1)).is_empty()
+}
+
+test "equal numbers aren't trusted when the series begin differently" {
+  expect made(settled(["Tower 1 fan", "Tower 2 fan"], ["TWR2FAN", "TWR3FAN"], 0)).is_empty()
+}
+
+test "numbers that happen to line up don't outweigh a better spelling" {
+  ledger = settled(["Chilled pump 1", "Chilled pump 2"], ["CHLP2", "CHLP3", "CP11", "CP12"], 0)
+  expect made(ledger).is_empty()
+}
+
+test "a short guess is dropped if other pairs spell its word another way" {
+  ledger = settled(
+    ["Chilled fan", "Chilled valve", "Chilled pump"],
+    ["CH_FAN", "CH_VALVE", "C_PUMP", "X_FAN", "X_VALVE", "X_PUMP"],
+    0,
+  )
+  expect made(ledger) == ["Chilled fan = CH_FAN spelled", "Chilled valve = CH_VALVE spelled"]
 }
 
 test "empty lists give nothing" { expect made(settled([], [], 0)).is_empty() }

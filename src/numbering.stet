@@ -51,8 +51,9 @@ pub type Verdict =
   | learned(Size)
   | omitted(Size)
   | lined_up
-  | equal    // nothing is known but that the name has the same number
-  | unequal  // nothing is known, and the name has another
+  | equal  // the numbers are probably the schedule's own, and this one agrees
+  | unequal
+  | unknown
   | unpaired
   | contradicted
 
@@ -68,7 +69,7 @@ pub data Numbers {
 // Returns the number that follows the letters for a numeral's last word, as 02 follows CH.
 pub fn anchor(numeral: Numeral, name: Name, reading: Reading) -> Size? {
   if numeral.first_word == numeral.end_word { return none }
-  piece = try reading.pieces.first_where(piece => piece.words.has(numeral.end_word - 1))
+  piece = try reading.pieces.first_where(piece => piece.words.has(Size(numeral.end_word - 1)))
   name.number_after(piece.end)
 }
 
@@ -127,13 +128,16 @@ fn Series.verdict(self, numeral: Numeral, stem: Str, value: Int, glossary: Gloss
   }
 
   if is_irregular {
-    return if is_contradicted { :contradicted } else { :unequal }
+    return if is_contradicted { :contradicted } else { :unknown }
   }
 
-  if line_up(@by_family[numeral.family], @by_stem[stem]) is some(shift) {
+  scheduled = @by_family[numeral.family]
+  installed = @by_stem[stem]
+  if line_up(scheduled, installed) is some(shift) {
     return if value - numeral.value == shift { :lined_up } else { :contradicted }
   }
 
+  if glossary.has_shifted_numbers or scheduled[0] != installed[0] { return :unknown }
   if value == numeral.value { :equal } else { :unequal }
 }
 

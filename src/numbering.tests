@@ -43,7 +43,7 @@ test "other numbers go in order, apart from those that never vary" {
 test "a learned offset decides" {
   expect verdict_of("Chiller 1", "CH2", [:offset("chiller", 1)]) == :learned(0)
   expect verdict_of("Chiller 1", "CH1", [:offset("chiller", 1)]) == :contradicted
-  expect verdict_of("Chiller 1", "CH2", [:offset("pump", 1)]) == :unequal
+  expect verdict_of("Chiller 1", "CH2", [:offset("pump", 1)]) == :unknown
   expect verdict_of("Chiller 1", "CH1", []) == :lined_up
   expect compared(["Chiller 1", "Chiller 2"], ["CH1"], []).checks[0].verdict == :equal
 }
@@ -52,7 +52,7 @@ test "irregular numbers are known one at a time" {
   lessons: List<Lesson> = [:renumbering("chiller", 1, 2), :renumbering("chiller", 2, 1)]
   expect verdict_of("Chiller 2", "CH1", lessons) == :learned(1)
   expect verdict_of("Chiller 3", "CH1", lessons) == :contradicted
-  expect verdict_of("Chiller 3", "CH3", lessons) == :unequal
+  expect verdict_of("Chiller 3", "CH3", lessons) == :unknown
 }
 
 test "a tag's number is only that number" {

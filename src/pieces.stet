@@ -14,7 +14,7 @@ pub data Piece { start: Size, end: Size, words: List<Size>, source: Source }
 // such a word has to be too long to be a coincidence.
 pub type Guessing = off | careful | free
 
-const min_second_abbreviation = 3
+pub const min_second_abbreviation = 3
 
 fn occurrences(name: Name, letters: Str) -> List<Size> {
   var starts = List<Size>(), from = 0

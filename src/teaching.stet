@@ -23,7 +23,8 @@ fn is_serial_number(comparison: Comparison, at: Size) -> Bool {
   run = check.partner else return false
   anchor =
     numbering.anchor(comparison.description.numerals[at], comparison.name, comparison.reading)
-  check.verdict is :unequal | :contradicted
+  check.verdict is :unequal | :unknown | :contradicted
+    and comparison.name.number(run) != comparison.description.numerals[at].value
     and anchor is none
     and not has_unread_stem(comparison, run)
 }
