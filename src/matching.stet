@@ -89,6 +89,14 @@ fn weigh_by_spelling(parsed: Parsed, link: Link, glossary: Glossary) -> Evidence
 // Returns the links that spelling singles out, as each one takes rivals away from the rest.
 fn spelled_links(ledger: Ledger, parsed: Parsed, glossary: Glossary) -> List<Link> {
   var candidates = open_candidates(ledger, link => weigh_by_spelling(parsed, link, glossary))
+
+  // CHP and CDP both spell "chilled pump", but only CDP can be the condenser's.
+  var readings = Map<Size, Int>()
+  for candidate in candidates { readings.increment(candidate.link.name) }
+  for edit candidate in candidates {
+    candidate.evidence.spells_nothing_else = readings[candidate.link.name] == 1
+  }
+
   var links = List<Link>()
   loop {
     won = rivalry.undisputed(candidates)

@@ -114,6 +114,11 @@ test "a longer spelling goes first, and leaves the shorter one no rival" {
   expect made(ledger) == ["Chilled pump = CHP spelled", "Condenser pump = CP spelled"]
 }
 
+test "a name that spells nothing else breaks a tie" {
+  ledger = settled(["Chilled pump", "Condenser pump"], ["CDP", "CHP"], 0)
+  expect made(ledger) == ["Chilled pump = CHP spelled", "Condenser pump = CDP spelled"]
+}
+
 test "a name that spells two points is left" {
   expect made(settled(["Chilled pump", "Condenser pump"], ["CP"], 0)).is_empty()
 }

@@ -2,7 +2,12 @@
 import ./points { Link }
 
 // Evidence compares field by field, and more is better.
-pub data Evidence { is_complete: Bool, known_terms: Int, guessed_letters: Int = 0 }
+pub data Evidence {
+  is_complete: Bool,
+  known_terms: Int,
+  guessed_letters: Int = 0,
+  spells_nothing_else: Bool = false,
+}
 
 pub Evidence is Ordered
 
