@@ -7,18 +7,20 @@ import ./points { Link }
 import ./rivalry { Candidate, Evidence }
 import ./teaching
 
-fn learn(edit ledger: Ledger, taught: [(Size, List<Lesson>)]) {
-  for lesson, cites in teaching.merge(taught) { ledger.learn(lesson, cites) }
+fn learn(edit ledger: Ledger, taught: [(Size, List<Lesson>)], shuffled: [Text] = []) {
+  for lesson, cites in teaching.merge(taught, shuffled) { ledger.learn(lesson, cites) }
 }
 
 fn learn_from_confirmed(edit ledger: Ledger, parsed: Parsed) {
   nothing = Glossary([])
-  var taught = List<(Size, List<Lesson>)>()
+  var taught = List<(Size, List<Lesson>)>(), shuffled = List<Text>()
   for pair, link in ledger.confirmed {
-    taught.push((pair, teaching.from_confirmed(parsed.compare(link, nothing, :by_spelling))))
+    comparison = parsed.compare(link, nothing, :by_spelling)
+    taught.push((pair, teaching.from_confirmed(comparison)))
+    shuffled.append(teaching.shuffled_families(comparison))
   }
 
-  learn(edit ledger, taught)
+  learn(edit ledger, taught, shuffled)
 }
 
 // Weighs each open point against each open name that isn't ruled out by its kind or its units.

@@ -80,6 +80,16 @@ test "whole series that line up give an offset" {
   expect cited_for(ledger, :offset("tower", 10)) == ["TWR11FAN", "TWR12FAN"]
 }
 
+test "a confirmed pair that goes against two matching series gives no offset" {
+  name = each("CH", "T")
+  ledger = settled(
+    ["Chiller 1 temp", "Chiller 2 temp", "Chiller 3 temp"],
+    ["{name}2", "{name}1", "{name}3"],
+    1,
+  )
+  expect made(ledger).is_empty()
+}
+
 test "two families of pumps may share one series" {
   ledger = settled(
     [

@@ -23,7 +23,7 @@ fn is_serial_number(comparison: Comparison, at: Size) -> Bool {
   run = check.partner else return false
   anchor =
     numbering.anchor(comparison.description.numerals[at], comparison.name, comparison.reading)
-  check.verdict is :unequal | :unknown | :contradicted
+  check.verdict is :unequal | :unknown
     and comparison.name.number(run) != comparison.description.numerals[at].value
     and anchor is none
     and not has_unread_stem(comparison, run)
@@ -104,9 +104,20 @@ pub fn from_confirmed(comparison: Comparison) -> List<Lesson> {
   comparison.guessed_abbreviations()
 }
 
+// Returns the families whose series line up in a way that this confirmed pair contradicts. If 1-3
+// face 1-3 and yet 1 is 2, machines were more likely swapped than shifted.
+pub fn shuffled_families(comparison: Comparison) -> List<Text> {
+  var families = List<Text>()
+  for at, check in comparison.numbers.checks {
+    if check.verdict == :contradicted { families.push(comparison.description.numerals[at].family) }
+  }
+
+  families
+}
+
 // Merges what the pairs of one round taught, and lists the pairs behind each lesson. A family's
-// renumberings become an offset if they all have the same one.
-pub fn merge(taught: [(Size, List<Lesson>)]) -> Map<Lesson, List<Size>> {
+// renumberings become an offset if they all have the same one, unless it's shuffled.
+pub fn merge(taught: [(Size, List<Lesson>)], shuffled: [Text]) -> Map<Lesson, List<Size>> {
   var shifts = Map<Text, List<Int>>()
   for (_, lessons) in taught {
     for lesson in lessons {
@@ -120,7 +131,7 @@ pub fn merge(taught: [(Size, List<Lesson>)]) -> Map<Lesson, List<Size>> {
   for (pair, lessons) in taught {
     for lesson in lessons {
       general = match lesson {
-        :renumbering(family, from, to) if shifts[family].size == 1 =>
+        :renumbering(family, from, to) if shifts[family].size == 1 and not shuffled.has(family) =>
           Lesson.offset(family, to - from)
         else => lesson
       }

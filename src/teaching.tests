@@ -41,10 +41,13 @@ test "an opaque name teaches no numbering and no omissions" {
 }
 
 test "renumberings merge into an offset only when they agree" {
-  merged = merge([
-    (0, [:renumbering("pump", 1, 4), :renumbering("tower", 1, 2), :tag("b")]),
-    (1, [:renumbering("pump", 2, 5), :renumbering("tower", 2, 1), :tag("b")]),
-  ])
+  merged = merge(
+    [
+      (0, [:renumbering("pump", 1, 4), :renumbering("tower", 1, 2), :tag("b")]),
+      (1, [:renumbering("pump", 2, 5), :renumbering("tower", 2, 1), :tag("b")]),
+    ],
+    [],
+  )
   expect merged.keys()
     == [:offset("pump", 3), :renumbering("tower", 1, 2), :tag("b"), :renumbering("tower", 2, 1)]
   expect merged.values() == [[0, 1], [0], [0, 1], [1]]
