@@ -36,6 +36,10 @@ pub fn Parsed.compare(self, link: Link, glossary: Glossary, mode: Mode) -> Compa
   Comparison { description, name, reading: cut, numbers }
 }
 
+pub fn Parsed.rules_out(self, link: Link, glossary: Glossary) -> Bool {
+  @series.rules_out(@descriptions[link.point], @names[link.name], glossary)
+}
+
 pub fn Comparison.guessed_abbreviations(self) -> List<Lesson> {
   @reading.pieces
     .filter(piece => piece.source == :guess)

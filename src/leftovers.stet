@@ -1,5 +1,6 @@
 // Says why each unpaired point is unpaired: it's in doubt, or it seems never to have been
 // installed.
+import parallel
 import ./comparing { Comparison, Parsed }
 import ./glossary { Glossary }
 import ./ledger { Ledger }
@@ -78,6 +79,7 @@ fn explain(
   var closest = Reason.missing, found = List<(Size, (Int, Int))>()
   for name in open_names {
     link = Link { point, name }
+    if parsed.rules_out(link, glossary) { continue }
     comparison = parsed.compare(link, glossary, :loosely)
     reason = reason_for(comparison, ledger.plant.fit(link), glossary) else continue
     if Int(reason) < Int(closest) {
@@ -95,5 +97,5 @@ fn explain(
 pub fn find(ledger: Ledger, parsed: Parsed) -> List<Leftover> {
   glossary = ledger.glossary()
   open_names = ledger.open_names()
-  ledger.open_points().map(point => explain(point, open_names, ledger, parsed, glossary))
+  parallel.map(ledger.open_points(), point => explain(point, open_names, ledger, parsed, glossary))
 }

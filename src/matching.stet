@@ -1,4 +1,5 @@
 // Settles pairs and learns from them, in turn.
+import parallel
 import ./comparing { Parsed }
 import ./glossary { Glossary, Lesson }
 import ./ledger { Ledger }
@@ -24,23 +25,26 @@ fn learn_from_confirmed(edit ledger: Ledger, parsed: Parsed) {
 }
 
 // Weighs each open point against each open name that isn't ruled out by its kind or its units.
-fn open_candidates(ledger: Ledger, weigh: fn(Link) -> Evidence?) -> List<Candidate> {
+fn open_candidates(ledger: Ledger, weigh: pure fn(Link) -> Evidence?) -> List<Candidate> {
   open_names = ledger.open_names()
-  var candidates = List<Candidate>()
-  for point in ledger.open_points() {
-    for name in open_names {
-      link = Link { point, name }
-      if ledger.plant.fit(link) != :incompatible and weigh(link) is some(evidence) {
-        candidates.push(Candidate { link, evidence })
+  parallel
+    .map(ledger.open_points(), point => {
+      var candidates = List<Candidate>()
+      for name in open_names {
+        link = Link { point, name }
+        if ledger.plant.fit(link) != :incompatible and weigh(link) is some(evidence) {
+          candidates.push(Candidate { link, evidence })
+        }
       }
-    }
-  }
 
-  candidates
+      candidates
+    })
+    .flat_map(candidates => candidates)
 }
 
 // Nothing here is guessed, so the winners owe nothing to the abbreviations that they'll teach.
 fn weigh_by_glossary(parsed: Parsed, link: Link, glossary: Glossary) -> Evidence? {
+  if parsed.rules_out(link, glossary) { return none }
   comparison = parsed.compare(link, glossary, :by_glossary)
   agreement = comparison.agreement()
   if agreement == :ruled_out { return none }
@@ -79,6 +83,7 @@ fn play_round(edit ledger: Ledger, parsed: Parsed, round: Int) {
 
 // A name whose numbering is unknown can't be settled, but it's still a rival.
 fn weigh_by_spelling(parsed: Parsed, link: Link, glossary: Glossary) -> Evidence? {
+  if parsed.rules_out(link, glossary) { return none }
   spelled = parsed.compare(link, glossary, :by_spelling)
   if not spelled.is_fully_read() or spelled.agreement() is :ruled_out | :unlikely { return none }
   Evidence {

@@ -141,6 +141,30 @@ fn Series.verdict(self, numeral: Numeral, stem: Str, value: Int, glossary: Gloss
   if value == numeral.value { :equal } else { :unequal }
 }
 
+// Says whether a name is about another machine, however its letters are read. That's much quicker
+// to see than the letters are to read.
+pub fn Series.rules_out(self, description: Description, name: Name, glossary: Glossary) -> Bool {
+  description.numerals.any(numeral => @has_only_others(numeral, name, glossary))
+}
+
+fn Series.has_only_others(self, numeral: Numeral, name: Name, glossary: Glossary) -> Bool {
+  if glossary.omitted_number(numeral.family, numeral.value) is not none { return false }
+  var has_other = false
+  for at, run in name.runs {
+    value = run.number else continue
+    verdict = @verdict(numeral, name.stem(at), value, glossary)
+    if glossary.tag_number(name.stem(at), value) is not none
+        and verdict is not :lined_up | :learned(_) {
+      continue
+    }
+
+    if verdict != :contradicted { return false }
+    has_other = true
+  }
+
+  has_other
+}
+
 // The description and the name have to be among those that the series were made from.
 pub fn Series.compare(
   self,

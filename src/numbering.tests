@@ -48,6 +48,15 @@ test "a learned offset decides" {
   expect compared(["Chiller 1", "Chiller 2"], ["CH1"], []).checks[0].verdict == :equal
 }
 
+test "a name is ruled out unread only if it has numbers, and they're all wrong" {
+  known = Glossary([:offset("chiller", 1), :tag_number("b", 1)])
+  description = descriptions.parse("Chiller 2")
+  controller = ["B1CH2", "B1CH3", "B1CH", "CH2T3"].map(names.cut)
+  series = Series([description], controller)
+  expect controller.map(name => series.rules_out(description, name, known))
+    == [true, false, false, false]
+}
+
 test "irregular numbers are known one at a time" {
   lessons: List<Lesson> = [:renumbering("chiller", 1, 2), :renumbering("chiller", 2, 1)]
   expect verdict_of("Chiller 2", "CH1", lessons) == :learned(1)

@@ -1,0 +1,28 @@
+#!/bin/sh
+# Runs a campus of 2,160 points, with every 37th sensor missing and one pair confirmed per family.
+set -eu
+
+awk 'BEGIN {
+  split("Chiller,Chilled water pump,Condenser water pump,Cooling tower", family, ",")
+  split("CH CHWP CDWP CT", family_code)
+  split("evaporator oil motor", part); split("EV O M", part_code)
+  split("supply return bearing", place); split("S R BRG", place_code)
+  split("temperature pressure alarm", what); split("T P ALM", what_code); split("F psi -", unit)
+  print "id,description,kind,units" > "schedule.csv"
+  print "name,kind,units" > "controller.csv"
+  print "id,name" > "confirmed.csv"
+  for (f = 1; f <= 4; f++) for (n = 1; n <= 20; n++)
+    for (a = 1; a <= 3; a++) for (b = 1; b <= 3; b++) for (c = 1; c <= 3; c++) {
+      id = "P" ++count
+      name = sprintf("B1%s%02d%s%s%s", family_code[f], n + f, part_code[a], place_code[b], what_code[c])
+      print id "," family[f] " " n " " part[a] " " place[b] " " what[c] ",AI," unit[c] > "schedule.csv"
+      if (n * a * b * c == 1) print id "," name > "confirmed.csv"
+      if (count % 37 == 0) { print id > "expected-missing"; continue }
+      print name ",AI," unit[c] > "controller.csv"
+      print id, name > "expected-pairs"
+    }
+}'
+
+"$PROGRAM" schedule.csv controller.csv confirmed.csv > report
+sed -n '/^Pairs/,/^$/p' report | sed -n 's/^\(P[0-9][0-9]*\) .* \(B1[A-Z0-9]*\) .*/\1 \2/p' | diff expected-pairs -
+sed -n '/^Seemingly/,/^$/p' report | sed -n 's/^\(P[0-9][0-9]*\) .*/\1/p' | diff expected-missing -
