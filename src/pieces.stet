@@ -75,6 +75,15 @@ fn unit_spellings(name: Name, word: Str) -> List<(Size, Size)> {
   ranges
 }
 
+// Says whether this byte is in a known tag that has its known number after it, as the B of B1 is.
+fn is_in_site_code(name: Name, byte: Size, glossary: Glossary) -> Bool {
+  run = name.runs.first_where(each => byte < each.end) else return false
+  number = name.number_after(run.end) else return false
+  stem = name.stem(number)
+  glossary.tag_number(stem, name.number(number)) is not none
+    and glossary.tags.any(lesson => glossary.lessons[lesson] is :tag(letters) and letters == stem)
+}
+
 pub fn find(
   description: Description,
   name: Name,
@@ -99,6 +108,7 @@ pub fn find(
     is_second = guessing == :careful and glossary.has_abbreviation(word)
     for (start, end) in spellings(name, word) + unit_spellings(name, word) {
       if is_second and name.spaced[start..end].char_count() < min_second_abbreviation { continue }
+      if is_in_site_code(name, start, glossary) { continue }
       found.push(Piece { start, end, words: [at], source: :guess })
     }
   }

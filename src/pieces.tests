@@ -35,3 +35,9 @@ test "a careful guess doesn't give a word a second short abbreviation" {
   expect found("supply", "SPLY", lessons, :careful) == "spl=supply sply=supply"
   expect found("supply", "S", lessons, :free) == "s=supply"
 }
+
+test "a known site code isn't guessed to be a word, though the same letter elsewhere may be" {
+  lessons: List<Lesson> = [:tag("b"), :tag_number("b", 1)]
+  expect found("bearing", "B1T", lessons, each(:careful, :free)) == "b="
+  expect found("bearing", "B_T", lessons, :careful) == "b=bearing b="
+}
