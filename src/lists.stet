@@ -8,7 +8,8 @@ pub data Mistake { line: Int, message: Text }
 
 pub data Confirmation { line: Int, link: Link }
 
-// Cells are trimmed, and found by their heading in lower case.
+// Cells are found by their heading in lower case. They're trimmed, and lose any ' that guards them
+// against being run as a formula.
 type Row { line: Int, cells: Map<Text, Text> }
 
 fn Row.required(self, heading: Str) -> Text {
@@ -33,7 +34,9 @@ fn read_rows(text: Str, required: [Str]) -> List<Row> {
 
     while reader.next() {
       var cells = Map<Text, Text>()
-      for column, cell in reader.row { cells[reader.names[column]] = unicode.trim(cell) }
+      for column, cell in reader.row {
+        cells[reader.names[column]] = unicode.trim(csv.unescape_formula(cell))
+      }
 
       // A spreadsheet saves a blank row as a line of commas.
       if cells.any((_, cell) => not cell.is_empty()) { rows.push(Row { line: reader.line, cells }) }

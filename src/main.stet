@@ -1,4 +1,4 @@
-// sensormatch SCHEDULE CONTROLLER [CONFIRMED]
+// sensormatch [--csv TABLE] SCHEDULE CONTROLLER [CONFIRMED]
 import cli
 import io
 import system
@@ -8,17 +8,18 @@ import ./leftovers
 import ./lists { Confirmation, Mistake }
 import ./matching
 import ./points { Plant, Point }
-import ./report
+import ./report { Section }
 
 // Pairs a controller's sensor names with the equipment schedule. Each file is CSV with a header.
 data Options {
   schedule: cli.File,    // columns: id, description, kind, units
   controller: cli.File,  // columns: name, kind, units
   confirmed: cli.File?,  // columns: id, name
+  csv: Section?,         // print just this table, in full, as CSV
 }
 
 Options is cli.Cli {
-  schedule as "SCHEDULE", controller as "CONTROLLER", confirmed as "CONFIRMED"
+  schedule as "SCHEDULE", controller as "CONTROLLER", confirmed as "CONFIRMED", csv as "--csv TABLE"
 }
 
 // Each case holds the message for the user.
@@ -80,7 +81,13 @@ fn run(options: Options) {
   var settled = read_inputs(options)
   parsed = Parsed(settled.plant)
   matching.settle_all(edit settled, parsed)
-  output = report.as_text(settled, leftovers.find(settled, parsed))
+  unpaired = leftovers.find(settled, parsed)
+  output = if options.csv is some(section) {
+    report.as_csv(section, settled, unpaired)
+  } else {
+    report.as_text(settled, unpaired)
+  }
+
   io.with_stdout(printer => printer(output)) catch e {
     fail Failure.write_failed("the output is incomplete: {e.text()}")
   }

@@ -80,6 +80,26 @@ test "a confirmed pair that would break a rule stops the run" with scenarios {
   })
 }
 
+test "a table can be printed as CSV" with scenarios {
+  with_tool(() => {
+    write_file("k", "id,name\nT2,B1CH02SWT\n")
+    expect run_command("--csv missing s c k").stdout
+      == "id,description,kind,units,not_ruled_out\nF3,Flow on chiller three,measurement,gpm,\n"
+    expect run_command("--csv other s c k").exit_code == 2
+  })
+}
+
+test "the pairs can be fed back as confirmed, even if a name looks like a formula" with scenarios {
+  with_tool(() => {
+    write_file("c", "name,kind,units\n=CH1ST,AI,F\n=CH2ST,AI,F\n")
+    write_file("k", "id,name\nT1,=CH1ST\n")
+    pairs = run_command("--csv pairs s c k").stdout
+    expect pairs.count("'=CH") == 2
+    write_file("k", pairs)
+    expect run_command("--csv pairs s c k").stdout.count("confirmed") == 2
+  })
+}
+
 test "each exit code" with scenarios {
   with_tool(() => {
     expect run_command("s c").exit_code == 0

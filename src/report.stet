@@ -1,4 +1,5 @@
 // Lays the result out as tables.
+import csv
 import unicode
 import ./glossary { Lesson }
 import ./ledger { Basis, Ledger }
@@ -13,22 +14,30 @@ pub table Section | title: Str                  | headings: Str {
   unused          | "Unused controller names"   | "name kind units"
 }
 
-// A row lists this many names, and counts the rest.
-const names_shown = 3
+// So that a row fits a screen, the text lists this many names, and counts the rest.
+const names_on_screen = 3
 
-fn rows(section: Section, ledger: Ledger, leftovers: [Leftover]) -> List<List<Text>> {
+fn rows(
+  section: Section,
+  ledger: Ledger,
+  leftovers: [Leftover],
+  names_shown: Size,
+) -> List<List<Text>> {
   plant = ledger.plant
   match section {
     :pairs => pair_rows(ledger)
-    :glossary => glossary_rows(ledger)
-    :doubts => leftovers.filter(each => each.reason != :missing).map(each => doubt_row(each, plant))
-    :missing =>
-      leftovers.filter(each => each.reason == :missing).map(each => missing_row(each, plant))
+    :glossary => glossary_rows(ledger, names_shown)
+    :doubts => leftovers
+      .filter(each => each.reason != :missing)
+      .map(each => doubt_row(each, plant, names_shown))
+    :missing => leftovers
+      .filter(each => each.reason == :missing)
+      .map(each => missing_row(each, plant, names_shown))
     :unused => ledger.open_names().map(name => name_row(plant.controller[name]))
   }
 }
 
-fn name_list(names: [Size], plant: Plant) -> Text {
+fn name_list(names: [Size], plant: Plant, names_shown: Size) -> Text {
   shown = names.first_items(names_shown).map(name => plant.controller[name].id).join(", ")
   if names.size > names_shown { "{shown} and {names.size - names_shown} more" } else { shown }
 }
@@ -85,25 +94,31 @@ fn sides(lesson: Lesson) -> (Text, Text) {
   }
 }
 
-fn glossary_rows(ledger: Ledger) -> List<List<Text>> {
+fn glossary_rows(ledger: Ledger, names_shown: Size) -> List<List<Text>> {
   var listed = List<List<Text>>()
   for at, entry in ledger.entries {
     (written, meant) = sides(entry.lesson)
     cited = entry.cites.map(cite => ledger.pairs[cite].link.name)
-    listed.push(["{at + 1}", written, meant, name_list(cited, ledger.plant)])
+    listed.push(["{at + 1}", written, meant, name_list(cited, ledger.plant, names_shown)])
   }
 
   listed
 }
 
-fn doubt_row(leftover: Leftover, plant: Plant) -> List<Text> {
+fn doubt_row(leftover: Leftover, plant: Plant, names_shown: Size) -> List<Text> {
   point = plant.schedule[leftover.point]
-  [point.id, point.text, name_list(leftover.names, plant), leftover.reason.text]
+  [point.id, point.text, name_list(leftover.names, plant, names_shown), leftover.reason.text]
 }
 
-fn missing_row(leftover: Leftover, plant: Plant) -> List<Text> {
+fn missing_row(leftover: Leftover, plant: Plant, names_shown: Size) -> List<Text> {
   point = plant.schedule[leftover.point]
-  [point.id, point.text, point.kind.name, point.unit_text, name_list(leftover.names, plant)]
+  [
+    point.id,
+    point.text,
+    point.kind.name,
+    point.unit_text,
+    name_list(leftover.names, plant, names_shown),
+  ]
 }
 
 fn name_row(name: Point) -> List<Text> { [name.id, name.kind.name, name.unit_text] }
@@ -113,7 +128,7 @@ fn heading_row(section: Section) -> List<Text> { section.headings.words().map(wo
 pub fn as_text(ledger: Ledger, leftovers: [Leftover]) -> Text {
   var parts = List<Text>()
   for section in Section.all {
-    body = rows(section, ledger, leftovers)
+    body = rows(section, ledger, leftovers, names_on_screen)
     var part = "{section.title}: {body.size}\n"
     if not body.is_empty() {
       part.add(unicode.format_table([heading_row(section)] + body, []))
@@ -123,4 +138,14 @@ pub fn as_text(ledger: Ledger, leftovers: [Leftover]) -> Text {
   }
 
   parts.join("\n")
+}
+
+pub fn as_csv(section: Section, ledger: Ledger, leftovers: [Leftover]) -> Text {
+  var writer = csv.Writer.for_people(',', line_ending: :lf)
+  writer.write_row(heading_row(section))
+  for row in rows(section, ledger, leftovers, ledger.plant.controller.size) {
+    writer.write_row(row)
+  }
+
+  writer.take_text()
 }
