@@ -2,6 +2,7 @@
 // the search does.
 import ./glossary { Glossary, Lesson }
 import ./points { Link, Plant }
+import ./units { Quantity }
 
 pub type Basis =
   | confirmed
@@ -56,6 +57,33 @@ spec fn is_independent(entry: Entry, position: Int, pairs: [Pair]) -> Bool {
 
 spec fn are_apart(a: Link, b: Link) -> Bool { a.point != b.point and a.name != b.name }
 
+pub proof fn measurements_never_meet_commands(ledger: Ledger, pair: Pair) {
+  require ledger.pairs.has(pair)
+
+  spec scheduled = ledger.plant.schedule[pair.link.point].kind
+  spec installed = ledger.plant.controller[pair.link.name].kind
+  claim not (scheduled == :measurement and installed == :command)
+  claim not (scheduled == :command and installed == :measurement)
+}
+
+// The one exception is a humidity that the engineer confirms against a plain percentage.
+pub proof fn quantities_never_differ(ledger: Ledger, at: Size, a: Quantity, b: Quantity) {
+  require at < ledger.pairs.size
+  require ledger.plant.schedule[ledger.pairs[at].link.point].unit == :known(a)
+  require ledger.plant.controller[ledger.pairs[at].link.name].unit == :known(b)
+  claim a == b
+    or (at < ledger.confirmed.size
+      and a is :humidity | :percentage
+      and b is :humidity | :percentage)
+}
+
+pub proof fn no_lesson_vouches_for_itself(ledger: Ledger, entry: Entry) {
+  require ledger.entries.has(entry)
+  claim every cite in entry.cites {
+    every used in ledger.pairs[cite].relies_on { ledger.entries[used].lesson != entry.lesson }
+  }
+}
+
 // Why the confirmed pair at position `at` can't stand.
 pub type Refusal = incompatible(at: Size) | overlaps(at: Size, earlier: Size)
 
@@ -109,6 +137,8 @@ pub fn Ledger.is_point_open(self, point: Size) -> Bool {
 pub fn Ledger.is_name_open(self, name: Size) -> Bool { @pairs.all(pair => pair.link.name != name) }
 
 pub fn Ledger.open_points(self) -> List<Size> {
+  claim every point in 0..@plant.schedule.size { result.has(point) == @is_point_open(point) }
+
   var open = List<Size>()
   for point in 0..@plant.schedule.size {
     if @is_point_open(point) { open.push(point) }
@@ -118,6 +148,8 @@ pub fn Ledger.open_points(self) -> List<Size> {
 }
 
 pub fn Ledger.open_names(self) -> List<Size> {
+  claim every name in 0..@plant.controller.size { result.has(name) == @is_name_open(name) }
+
   var open = List<Size>()
   for name in 0..@plant.controller.size {
     if @is_name_open(name) { open.push(name) }

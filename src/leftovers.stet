@@ -95,6 +95,8 @@ fn explain(
 }
 
 pub fn find(ledger: Ledger, parsed: Parsed) -> List<Leftover> {
+  claim result.map(leftover => leftover.point) == ledger.open_points()
+
   glossary = ledger.glossary()
   open_names = ledger.open_names()
   parallel.map(ledger.open_points(), point => explain(point, open_names, ledger, parsed, glossary))

@@ -15,8 +15,17 @@ pub data Candidate { link: Link, evidence: Evidence }
 
 // Returns the candidates that have more evidence than any other for their point or for their name.
 pub fn undisputed(candidates: [Candidate]) -> List<Candidate> {
-  by_point = leaders(candidates, link => link.point)
-  by_name = leaders(candidates, link => link.name)
+  claim every winner in result { candidates.has(winner) }
+  claim every winner in result {
+    every rival in candidates {
+      if rival.link.point == winner.link.point or rival.link.name == winner.link.name {
+        rival == winner or rival.evidence < winner.evidence
+      }
+    }
+  }
+
+  by_point = leaders(candidates, :point)
+  by_name = leaders(candidates, :name)
   var winners = List<Candidate>()
   for at, candidate in candidates {
     if by_point[candidate.link.point].is_only(at) and by_name[candidate.link.name].is_only(at) {
@@ -32,14 +41,35 @@ type Leader { at: Size, is_tied: Bool = false }
 
 fn Leader.is_only(self, at: Size) -> Bool { @at == at and not @is_tied }
 
-fn leaders(candidates: [Candidate], side: fn(Link) -> Size) -> Map<Size, Leader> {
+type Side = point | name
+
+fn Side.of(self, candidate: Candidate) -> Size {
+  if self == :point { candidate.link.point } else { candidate.link.name }
+}
+
+spec fn is_led(at: Int, candidates: [Candidate], side: Side, best: Map<Size, Leader>) -> Bool {
+  best.get(side.of(candidates[at])) is some(leader)
+    and leader.at < candidates.size
+    and candidates[at].evidence <= candidates[leader.at].evidence
+    and (at == leader.at
+      or leader.is_tied
+      or candidates[at].evidence < candidates[leader.at].evidence)
+}
+
+fn leaders(candidates: [Candidate], side: Side) -> Map<Size, Leader> {
+  claim every at in 0..candidates.size { is_led(at, candidates, side, result) }
+
   var best = Map<Size, Leader>()
   for at, candidate in candidates {
-    edit leader = best.get_or_insert(side(candidate.link), Leader { at })
-    if candidate.evidence > candidates[leader.at].evidence {
-      leader = Leader { at }
-    } else if leader.at != at and candidate.evidence == candidates[leader.at].evidence {
-      leader.is_tied = true
+    invariant every done in 0..at { is_led(done, candidates, side, best) }
+
+    key = side.of(candidate)
+    if best.get(key) is some(leader) and candidate.evidence <= candidates[leader.at].evidence {
+      if candidate.evidence == candidates[leader.at].evidence {
+        best[key] = Leader { at: leader.at, is_tied: true }
+      }
+    } else {
+      best[key] = Leader { at }
     }
   }
 
