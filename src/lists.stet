@@ -21,6 +21,14 @@ fn Row.required(self, heading: Str) -> Text {
   cell
 }
 
+// Excel on Windows saves the ° of °F as one byte, so a file that isn't UTF-8 is taken as Latin-1.
+pub fn decode(bytes: [u8]) -> Text {
+  if bytes.utf8() is some(text) { return text }
+  var text = ""
+  for byte in bytes { text.push_char(Char(byte)) }
+  text
+}
+
 fn read_rows(text: Str, required: [Str]) -> List<Row> {
   var rows = List<Row>()
   {

@@ -13,6 +13,11 @@ test "columns are found by their headings, as a spreadsheet saves them" {
   ]
 }
 
+test "a degree sign is read in UTF-8 and in Latin-1" {
+  expect decode("°F") == "°F"
+  expect decode([0xb0, 'F']) == "°F"
+}
+
 test "a list may have no rows" { expect read_controller("name,kind,units\n").is_empty() }
 
 test "a mistake in a list is reported with its line" {

@@ -26,8 +26,8 @@ Options is cli.Cli {
 type Failure = bad_list(Text) | read_failed(Text) | write_failed(Text)
 
 fn read_list<T: Owned>(file: cli.File, parse: fn(Str) -> T fails Mistake) -> T {
-  text = io.read_text(file.path()) catch e { fail Failure.read_failed("{e}") }
-  parse(text) catch mistake {
+  bytes = io.read(file.path()) catch e { fail Failure.read_failed("{e}") }
+  parse(lists.decode(bytes)) catch mistake {
     fail Failure.bad_list("{file.text()}: line {mistake.line}: {mistake.message}")
   }
 }
