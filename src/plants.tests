@@ -1,6 +1,7 @@
 // Tries the whole matcher on made-up plants, whose true pairs are known.
 import random
 import ./comparing { Parsed }
+import ./glossary { Glossary }
 import ./ledger { Ledger }
 import ./leftovers
 import ./matching
@@ -153,4 +154,86 @@ test "the order of the lists decides nothing" {
   })
 
   expect named_pairs(solved(turned, confirmed)) == named_pairs(solved(plant, site.confirmed))
+}
+
+// Few enough scraps that descriptions and names often overlap.
+const scraps: List<Str> = [
+  "chiller", "CH", "C", "temp", "T", "water", "W", "on", "Ä", "0", "1", "2", "two",
+  "9223372036854775807", " ", "_", ",",
+]
+
+fn jumbled_points(edit rng: random.Rng) -> List<Point> {
+  var listed = List<Point>()
+  for _ in 0..rng.below(7) {
+    var row = ""
+    for _ in 0..rng.below(6) {
+      row.add(scraps[rng.below(scraps.size)] + ["", " "][rng.below(2)])
+    }
+
+    listed.push(
+      samples.point(row + ["|F", "|F", "|C", "|psi", "|", "|F|AO", "|F|AV"][rng.below(7)])
+    )
+  }
+
+  listed
+}
+
+test "jumbled lists never trip the ledger's checks, and leave no point out" (
+  seed: u64,
+  confirms: List<(u8, u8)>,
+) {
+  var rng = random.new(seed)
+  plant = Plant { schedule: jumbled_points(edit rng), controller: jumbled_points(edit rng) }
+  var confirmed = List<Link>()
+  for (point, name) in confirms.first_items(3) {
+    link = Link { point: point % 4, name: name % 4 }
+    is_new = confirmed.all(other => other.point != link.point and other.name != link.name)
+    if plant.has(link) and plant.fit(link) != :incompatible and is_new { confirmed.push(link) }
+  }
+
+  result = solved(plant, confirmed)
+  left = leftovers.find(result, Parsed(plant)).map(leftover => leftover.point)
+  expect (result.pairs.map(pair => pair.link.point) + left).sorted()
+    == List.filled_by(plant.schedule.size, at => at)
+}
+
+test "a cited pair is settled again by just the lessons that came before" {
+  site = made_up(each(0..10), 1)
+  result = solved(site.plant, site.confirmed)
+  parsed = Parsed(site.plant)
+  for at, entry in result.entries {
+    for cite in entry.cites {
+      pair = result.pairs[cite]
+      :deduced(round) = pair.basis else continue
+      expect pair.lessons_known <= at
+      earlier = Glossary(result.entries[..pair.lessons_known].map(each => each.lesson))
+      taken = result.pairs.filter(
+        other => other.basis == :confirmed or (other.basis is :deduced(r) and r < round)
+      )
+      expect stands_out(pair.link, taken.map(other => other.link), site.plant, parsed, earlier)
+    }
+  }
+}
+
+// Says whether the glossary, with no guessing, reads a link better than any open rival.
+fn stands_out(link: Link, taken: [Link], plant: Plant, parsed: Parsed, known: Glossary) -> Bool {
+  rivals = List.filled_by(plant.schedule.size, point => Link { ..link, point })
+    + List.filled_by(plant.controller.size, name => Link { ..link, name })
+  own = strength(link, parsed, known)
+  rivals.all(
+    rival => rival == link
+      or taken.any(other => other.point == rival.point or other.name == rival.name)
+      or plant.fit(rival) == :incompatible
+      or parsed.compare(rival, known, :by_glossary).agreement() == :ruled_out
+      or parsed.rules_out(rival, known)
+      or strength(rival, parsed, known) < own
+  )
+}
+
+fn strength(link: Link, parsed: Parsed, known: Glossary) -> (Bool, Int) {
+  comparison = parsed.compare(link, known, :by_glossary)
+  (
+    comparison.is_fully_read() and comparison.agreement() == :certain,
+    comparison.terms_read(counts_guesses: false),
+  )
 }
