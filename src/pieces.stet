@@ -84,6 +84,19 @@ fn is_in_site_code(name: Name, byte: Size, glossary: Glossary) -> Bool {
     and glossary.tags.any(lesson => glossary.lessons[lesson] is :tag(letters) and letters == stem)
 }
 
+// Says whether a guess would break up a run that's known as a whole, as R for "run" would CHLR.
+fn splits_known_run(guess: Piece, name: Name, found: [Piece]) -> Bool {
+  guess.source == :guess
+    and found.any(
+      known => known.source != :guess
+        and not known.words.is_empty()
+        and known.start <= guess.start
+        and guess.end <= known.end
+        and guess.end - guess.start < known.end - known.start
+        and name.runs.any(run => run.start == known.start and run.end == known.end)
+    )
+}
+
 pub fn find(
   description: Description,
   name: Name,
@@ -122,5 +135,6 @@ pub fn find(
     }
   }
 
-  found
+  if guessing == :off { return found }
+  found.filter(piece => not splits_known_run(piece, name, found))
 }

@@ -41,3 +41,8 @@ test "a known site code isn't guessed to be a word, though the same letter elsew
   expect found("bearing", "B1T", lessons, each(:careful, :free)) == "b="
   expect found("bearing", "B_T", lessons, :careful) == "b=bearing b="
 }
+
+test "a run that's known as a whole isn't broken up by guesses" {
+  expect found("Chiller return", "CHLR", [:abbreviation("chlr", ["chiller"])], :free)
+    == "chlr=chiller chlr=chiller"
+}
