@@ -18,3 +18,26 @@
 5. Every learned abbreviation cites at least one match, and each was settled without relying on it.
 6. When two candidates are equally good, I'm told, and neither is picked for me.
 7. Every schedule point and every controller name is accounted for in the report.
+
+## Other rules
+- A point whose kind is `either`, or whose units are blank on one side only or unfamiliar and spelled
+  differently, is paired only if it's confirmed. Blank does fit on/off and the like.
+- An id or a name that's listed twice is refused. Both are compared exactly, apart from surrounding
+  spaces. A confirmed pair that's given twice counts once.
+- A file may be separated by commas, semicolons, tabs or bars. One that isn't UTF-8 is read as Latin-1.
+- Descriptions are English. "Water" may be left out of a name or a description. "The", "sensor",
+  "transmitter", "no", "number", "on", "of", "for" and "at" are ignored, and "zero" to "twenty" are numbers.
+- A guessed abbreviation keeps its word's first letter (or the X of "ex…") and the order of the rest, or
+  is a unit of the quantity, as GPM is of flow. A word that already has one gets a second only of three
+  letters or more.
+- The words before a number name its family, as in "condenser water pump 2", and each family has its own
+  offset. If confirmed pairs disagree about it, or suggest that machines were swapped, only the
+  confirmed machines' numbers are trusted.
+- With no confirmed pair, an offset is learned only if a family's numbers and the controller's form the
+  same series: equal, counted from 0, or not overlapping. Failing that, equal numbers can make a
+  `spelling` pair if both series begin alike and no family is known to be shifted.
+- A confirmed pair whose name says nothing about the point's function, such as `AI17` or `CH1_AI7`,
+  stands but teaches no numbering, prefix or omission.
+- A name with a different site number, such as `B2` where `B1` was confirmed, is only a candidate.
+- In `--csv` output, a cell that a spreadsheet could run as a formula gets a leading `'`. That is removed
+  again on input, so the pairs can be fed back as confirmed.
