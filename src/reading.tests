@@ -79,7 +79,12 @@ test "each letter is read or unread just once, and no word is read twice" (
   reading = read_as(description, name, Glossary([:abbreviation("w", ["chilled", "chilled"])]), mode)
   ranges = (reading.pieces.map(piece => (piece.start, piece.end)) + reading.unread_letters).sorted()
   expect ranges.map(((start, end)) => name.spaced[start..end]).join("")
-    == name.spaced.replace(" ", "").replace("2", "")
+    == name.spaced.words().filter(run => run.to_int() is none).join("")
   used = reading.pieces.flat_map(piece => piece.words) + reading.unread_words
   expect Set.of(used).size == used.size
+}
+
+test "digits that are too many for a number are left unread, as letters would be" {
+  serial = "2".repeat(20)
+  expect shown("", serial, [], :loosely) == "{serial}?"
 }
