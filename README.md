@@ -48,7 +48,7 @@ Proved, of the lists as they were read:
 - Confirmed pairs are accepted exactly when no two overlap and none has incompatible kinds or units.
   Once accepted, they all stand.
 - A pair that's picked from among candidates has more evidence than any rival for its point or its
-  name. How the evidence is weighed is only tested.
+  name. Finding the rivals and weighing their evidence are only tested.
 
 Checked each time that a pair or a glossary entry is recorded. The program would stop rather than break
 one of these, and it's proved that nothing gets past the checks:

@@ -114,6 +114,8 @@ pub fn Ledger.settle(edit self, link: Link, take basis: Basis, take relies_on: L
   require @is_point_open(link.point) and @is_name_open(link.name)
   require relies_on.all(used => used < @entries.size)
   claim @plant == old @plant and @confirmed == old @confirmed and @entries == old @entries
+  claim @pairs.size == old @pairs.size + 1 and @pairs[..old @pairs.size] == old @pairs
+  claim @pairs.last() is some(pair) and pair.link == link and pair.lessons_known == @entries.size
 
   @pairs.push(Pair { link, basis, lessons_known: @entries.size, relies_on })
 }
