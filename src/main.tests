@@ -118,3 +118,201 @@ test "a reader that goes away ends the tool with 141" with scenarios {
     expect process.wait_for_exit(1m) == 141
   })
 }
+
+test "a missing condenser sensor doesn't take the chilled water sensor's name" with scenarios {
+  with_tool(() => {
+    write_file(
+      "s",
+      """
+        id,description,kind,units
+        FT-1,CH-1 condenser water flow,sensor,gpm
+        TT-1,CH-1 chilled water supply temperature,sensor,°F
+        TT-2,CH-1 condenser water supply temperature,sensor,°F
+        FT-2,CH-2 condenser water flow,sensor,gpm
+        TT-3,CH-2 chilled water supply temperature,sensor,°F
+        TT-4,CH-2 condenser water supply temperature,sensor,°F
+        """,
+    )
+    write_file(
+      "c",
+      """
+        name,kind,units
+        CHLR1_CW_FLW,AI,gpm
+        CHLR1_CHW_ST,AI,degF
+        CHLR1_CW_ST,AI,degF
+        CHLR2_CW_FLW,AI,gpm
+        CHLR2_CHW_ST,AI,degF
+        """,
+    )
+    write_file("k", "id,name\nFT-1,CHLR1_CW_FLW\n")
+    expect run_command("--csv missing s c k").stdout
+      == "id,description,kind,units,not_ruled_out\nTT-4,CH-2 condenser water supply temperature,measurement,°F,\n"
+    expect run_command("--csv unused s c k").stdout == "name,kind,units\n"
+  })
+}
+
+test "CHLR is learned as the machine, though CH comes after the number" with scenarios {
+  with_tool(() => {
+    write_file(
+      "s",
+      """
+        id,description,kind,units
+        TT-1,CH-1 chilled water supply temperature,sensor,°F
+        TT-2,CH-2 chilled water supply temperature,sensor,°F
+        XS-1,CH-1 status,status,
+        XS-2,CH-2 status,status,
+        """,
+    )
+    write_file(
+      "c",
+      """
+        name,kind,units
+        CHLR1_CHWST,AI,degF
+        CHLR2_CHWST,AI,degF
+        CHLR1_STS,BI,
+        CHLR2_STS,BI,
+        """,
+    )
+    write_file("k", "id,name\nTT-1,CHLR1_CHWST\n")
+    expect run_command("--csv unused s c k").stdout == "name,kind,units\n"
+  })
+}
+
+test "a site code that's run into the machine's letters is learned with them" with scenarios {
+  with_tool(() => {
+    write_file(
+      "s",
+      """
+        id,description,kind,units
+        TT-1,Chiller 1 chilled water return temperature,sensor,°F
+        TT-2,Chiller 1 condenser water return temperature,sensor,°F
+        TT-3,Chiller 2 chilled water return temperature,sensor,°F
+        TT-4,Chiller 2 condenser water return temperature,sensor,°F
+        XS-1,Chiller 1 status,status,
+        XS-2,Chiller 2 status,status,
+        """,
+    )
+    write_file(
+      "c",
+      """
+        name,kind,units
+        CUPCH01CHWRT,AI,degF
+        CUPCH01CWRT,AI,degF
+        CUPCH02CHWRT,AI,degF
+        CUPCH01STS,BI,
+        CUPCH02STS,BI,
+        """,
+    )
+    write_file("k", "id,name\nTT-2,CUPCH01CWRT\n")
+    expect run_command("--csv missing s c k").stdout
+      == "id,description,kind,units,not_ruled_out\nTT-4,Chiller 2 condenser water return temperature,measurement,°F,\n"
+  })
+}
+
+test "PUMP is learned as the machine, though P comes after the number" with scenarios {
+  with_tool(() => {
+    write_file(
+      "s",
+      """
+        id,description,kind,units
+        PT-1,P-1 discharge pressure,sensor,psi
+        PT-2,P-2 discharge pressure,sensor,psi
+        XS-1,P-1 status,status,
+        XS-2,P-2 status,status,
+        """,
+    )
+    write_file(
+      "c",
+      """
+        name,kind,units
+        PUMP1_DP,AI,psi
+        PUMP2_DP,AI,psi
+        PUMP1_STS,BI,
+        PUMP2_STS,BI,
+        """,
+    )
+    write_file("k", "id,name\nPT-1,PUMP1_DP\n")
+    expect run_command("--csv unused s c k").stdout == "name,kind,units\n"
+  })
+}
+
+test "a name may put the function before the number" with scenarios {
+  with_tool(() => {
+    write_file(
+      "s",
+      """
+        id,description,kind,units
+        TT-1,Chiller 1 supply temperature,sensor,°F
+        TT-2,Chiller 2 supply temperature,sensor,°F
+        TT-3,Chiller 1 return temperature,sensor,°F
+        TT-4,Chiller 2 return temperature,sensor,°F
+        """,
+    )
+    write_file(
+      "c",
+      """
+        name,kind,units
+        SWT1,AI,degF
+        SWT2,AI,degF
+        RWT1,AI,degF
+        """,
+    )
+    write_file("k", "id,name\nTT-1,SWT1\n")
+    expect run_command("s c k").stdout == """
+      Pairs: 3
+      id    description                   name  basis      relies_on  guesses
+      TT-1  Chiller 1 supply temperature  SWT1  confirmed
+      TT-2  Chiller 2 supply temperature  SWT2  round 1    1 2 3 4 5
+      TT-3  Chiller 1 return temperature  RWT1  round 1    2 3 4 5
+
+      Glossary: 6
+      entry  controller  schedule     learned_from
+      1      S           supply       SWT1
+      2      W           water        SWT1
+      3      T           temperature  SWT1
+      4      n           chiller n    SWT1
+      5      (nothing)   chiller      SWT1
+      6      R           return       RWT1
+
+      In doubt: 0
+
+      Seemingly never installed: 1
+      id    description                   kind         units  not_ruled_out
+      TT-4  Chiller 2 return temperature  measurement  °F
+
+      Unused controller names: 0
+
+      """
+  })
+}
+
+test "the spec's name alone teaches its site, machine and function" with scenarios {
+  with_tool(() => {
+    write_file(
+      "s",
+      """
+        id,description,kind,units
+        TT-201,Supply temperature sensor on chiller two,sensor,°F
+        """,
+    )
+    write_file(
+      "c",
+      """
+        name,kind,units
+        B1CH02SWT,AI,degF
+        """,
+    )
+    write_file("k", "id,name\nTT-201,B1CH02SWT\n")
+    expect run_command("--csv glossary s c k").stdout == """
+      entry,controller,schedule,learned_from
+      1,CH,chiller,B1CH02SWT
+      2,S,supply,B1CH02SWT
+      3,W,water,B1CH02SWT
+      4,T,temperature,B1CH02SWT
+      5,n,chiller n,B1CH02SWT
+      "6","the 1 of B1","(nothing)","B1CH02SWT"
+      "7","B","(nothing)","B1CH02SWT"
+
+      """
+  })
+}

@@ -158,3 +158,27 @@ test "a short guess is dropped if other pairs spell its word another way" {
 }
 
 test "empty lists give nothing" { expect made(settled([], [], 0)).is_empty() }
+
+// Lists what's learned about letters from one confirmed pair.
+fn abbreviations_from(text: Str, name: Str) -> Text {
+  settled([text], [name], 1).entries
+    .filter_map(entry => match entry.lesson {
+      :abbreviation(letters, words) => "{letters}={words.join("+")}"
+      :tag(letters) => "{letters}="
+      :omission(word) => "={word}"
+      else => none
+    })
+    .join(" ")
+}
+
+test "the letters before a machine's number are the machine, and those after are the function" {
+  expect abbreviations_from("CH-1 condenser water flow", "CHLR1_CW_FLW")
+    == "c=condenser w=water flw=flow chlr=ch"
+  expect abbreviations_from("CH-1 chilled water supply temperature", "CHLR1_CHWST")
+    == "ch=chilled w=water s=supply t=temperature chlr=ch"
+  expect abbreviations_from("Chiller 1 condenser water return temperature", "CUPCH01CWRT")
+    == "c=condenser w=water r=return t=temperature cupch=chiller"
+  expect abbreviations_from("P-1 discharge pressure", "PUMP1_DP") == "d=discharge p=pressure pump=p"
+  expect abbreviations_from("CT-1 basin temperature", "TWR1_BSN_T")
+    == "bsn=basin t=temperature twr=ct"
+}
