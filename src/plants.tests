@@ -41,11 +41,17 @@ const families: List<Str> = [
   "cooling tower;fan status;fan speed|%|AO;basin temperature|F;fan alarm",
 ]
 
+// Each family's tag, and the ways that an installer might write it.
+const tags: List<Str> = ["CH CH CHL CHLR EQ", "P P PMP PUMP", "CWP CWP CDP", "CT CT CTWR TWR"]
+
+// How the schedule calls a machine: "chiller 1" or "CH 1".
+type Naming = by_words | by_tags
+
 // `true_names` has the name for each id that was installed.
 type Site { plant: Plant, confirmed: List<Link>, true_names: Map<Text, Text> }
 
 // One pair is confirmed in each of the first `confirmed_families`.
-fn made_up(seed: Int, confirmed_families: Int) -> Site {
+fn made_up(seed: Int, confirmed_families: Int, naming: Naming = :by_words) -> Site {
   var rng = random.new(seed), written = Map<Text, Text>()
   for habit in habits {
     words = habit.words().list()
@@ -59,11 +65,18 @@ fn made_up(seed: Int, confirmed_families: Int) -> Site {
   for rank, family in families {
     parts = family.split(';').list()
     shift = [0, 0, 1, -1, 10][rng.below(5)]
-    equipment = prefix + parts[0].words().map(word => written[word]).join("")
+    (machine, equipment) = match naming {
+      :by_words => (parts[0], prefix + parts[0].words().map(word => written[word]).join(""))
+      :by_tags => {
+        spellings = tags[rank].words().list()
+        (spellings[0], prefix + spellings[rng.between(1, spellings.size - 1)])
+      }
+    }
+
     for number in 1..=rng.between(2, 3) {
       for at, row in parts[1..] {
         planned = samples.point(row)
-        id = "{parts[0]} {number} {planned.text}"
+        id = "{machine} {number} {planned.text}"
         name = "{equipment}{(number + shift).zero_pad(2)}{gap}"
           + planned.text.words().map(word => written[word]).join(gap)
         is_confirmed = rank < confirmed_families and number == 1 and at == 0
@@ -108,10 +121,10 @@ fn named_pairs(result: Ledger) -> List<(Text, Text)> {
 
 // Checks that no pair is wrong and that no installed sensor is called missing. Returns the
 // percentage of the true pairs that were found.
-fn percent_found(confirmed_families: Int) -> Int {
+fn percent_found(confirmed_families: Int, naming: Naming = :by_words) -> Int {
   var installed = 0, paired = 0
   for seed in 0..200 {
-    site = made_up(seed, confirmed_families)
+    site = made_up(seed, confirmed_families, naming)
     result = solved(site.plant, site.confirmed)
     for (id, name) in named_pairs(result) {
       expect (seed, id, site.true_names.get(id)) == (seed, id, name)
@@ -132,6 +145,11 @@ fn percent_found(confirmed_families: Int) -> Int {
 test "one confirmed pair for each family finds every pair" {
   set_time_limit(120s)
   expect percent_found(4) == 100
+}
+
+test "so it does when the schedule calls machines by their tags" {
+  set_time_limit(120s)
+  expect percent_found(4, :by_tags) == 100
 }
 
 test "one confirmed pair in all finds nearly every pair" {
