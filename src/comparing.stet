@@ -5,6 +5,7 @@ import ./names { Name }
 import ./numbering { Numbers, Series, Verdict }
 import ./points { Link, Plant }
 import ./reading { Mode, Reading }
+import ./sides { Sides }
 
 // Both lists, taken apart once for all comparisons.
 pub type Parsed {
@@ -24,9 +25,29 @@ pub data Comparison {
   name: read Name,
   reading: Reading,
   numbers: Numbers,
+  sides: List<Sides> = [],  // one for each machine that the name gives before the function
 }
 
 pub fn Parsed.compare(self, link: Link, glossary: Glossary, mode: Mode) -> Comparison {
+  from self
+
+  plain = @compare_plainly(link, glossary, mode)
+
+  // Finding the sides takes guesses and time, so it's left to the readings that can settle a pair.
+  if mode != :by_spelling or not plain.reading.is_complete() { return plain }
+  @keep_to_sides(plain, glossary)
+}
+
+// Reads a confirmed pair with an empty glossary, so that it relies on nothing.
+pub fn Parsed.compare_confirmed(self, link: Link) -> Comparison {
+  from self
+
+  nothing = Glossary([])
+  @keep_to_sides(@compare_plainly(link, nothing, :by_spelling), nothing)
+}
+
+// Lets any letters stand for any word.
+fn Parsed.compare_plainly(self, link: Link, glossary: Glossary, mode: Mode) -> Comparison {
   from self
 
   description = @descriptions[link.point]
@@ -34,6 +55,57 @@ pub fn Parsed.compare(self, link: Link, glossary: Glossary, mode: Mode) -> Compa
   cut = reading.read_as(description, name, glossary, mode)
   numbers = @series.compare(description, name, cut, glossary)
   Comparison { description, name, reading: cut, numbers }
+}
+
+// Returns the run that's likeliest to have the number of the machine that this numeral counts.
+fn Parsed.machine_number(self, plain: Comparison, at: Size) -> Size? {
+  numeral = plain.description.numerals[at]
+  if numeral.first_word == numeral.end_word { return none }
+  name = plain.name
+  tag = plain.description.words[numeral.last_word()]
+
+  // A lone machine's number varies no more than the site's does, so it may have found no partner.
+  partner = plain.numbers.checks[at].partner
+  number = try (partner else plain.numbers.unread_runs.last())
+  if not name.letters_after(number).is_empty() or name.stem(number).starts_with(tag) {
+    return number
+  }
+
+  // The function may end with a number of its own, as in PUMP1_DP1.
+  plain.numbers.unread_runs.last_where(
+    run => name.stem(run).starts_with(tag)
+      and name.number(run) == numeral.value
+      and (partner is none or @series.varies(name.stem(run)))
+  )
+}
+
+// Spells the name again, with each machine's letters kept apart from the function's.
+fn Parsed.keep_to_sides(self, take plain: Comparison, glossary: Glossary) -> Comparison {
+  from plain
+
+  description = plain.description
+  name = plain.name
+  var found = List<Sides>()
+  for at, numeral in description.numerals {
+    partner = plain.numbers.checks[at].partner
+    number = @machine_number(plain, at) else continue
+    these = sides.around(number, numeral, description, name, plain.reading, glossary) else continue
+    is_likely = name.number(number) == numeral.value or not these.function_runs.is_empty()
+    if partner is not none or (is_likely and found.all(other => other.number != number)) {
+      found.push(these)
+    }
+  }
+
+  if found.is_empty() { return plain }
+  cut = reading.read_allowing(
+    description,
+    name,
+    glossary,
+    :by_spelling,
+    piece => found.all(each => each.allows(piece, description)),
+  )
+  numbers = @series.compare(description, name, cut, glossary, found)
+  Comparison { description, name, reading: cut, numbers, sides: found }
 }
 
 pub fn Parsed.rules_out(self, link: Link, glossary: Glossary) -> Bool {

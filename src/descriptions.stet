@@ -6,6 +6,11 @@ import ./names
 // `first_word..end_word`. Each family is numbered on its own.
 pub data Numeral { value: Int, family: Text, first_word: Size, end_word: Size }
 
+pub fn Numeral.has_word(self, word: Size) -> Bool { @first_word <= word < @end_word }
+
+// Returns the word that the number follows. The family has to have words of its own.
+pub fn Numeral.last_word(self) -> Size { @end_word - 1 }
+
 // The first `stated_words` were in the text. The implied word follows, unless it's among them.
 pub data Description { words: List<Text>, stated_words: Size, numerals: List<Numeral> }
 
@@ -79,5 +84,5 @@ pub fn Description.is_numbered(self, word: Size) -> Bool {
 
 // Says whether a word names a piece of equipment, as both do in "water pump 2".
 pub fn Description.is_in_family(self, word: Size) -> Bool {
-  @numerals.any(numeral => numeral.first_word <= word < numeral.end_word)
+  @numerals.any(numeral => numeral.has_word(word))
 }

@@ -13,10 +13,9 @@ fn learn(edit ledger: Ledger, taught: [(Size, List<Lesson>)], shuffled: [Text] =
 }
 
 fn learn_from_confirmed(edit ledger: Ledger, parsed: Parsed) {
-  nothing = Glossary([])
   var taught = List<(Size, List<Lesson>)>(), shuffled = List<Text>()
   for pair, link in ledger.confirmed {
-    comparison = parsed.compare(link, nothing, :by_spelling)
+    comparison = parsed.compare_confirmed(link)
     taught.push((pair, teaching.from_confirmed(comparison)))
     shuffled.append(teaching.shuffled_families(comparison))
   }

@@ -182,3 +182,47 @@ test "the letters before a machine's number are the machine, and those after are
   expect abbreviations_from("CT-1 basin temperature", "TWR1_BSN_T")
     == "bsn=basin t=temperature twr=ct"
 }
+
+test "the sides hold though the name leaves out a word, or uses another" {
+  expect abbreviations_from("CH-1 chilled water flow", "CHL1_FLW") == "flw=flow chl=ch =chilled"
+  expect abbreviations_from("CT-1 supply temperature", "TWR1_LWT")
+    == "twr=ct lwt=supply+temperature"
+  expect abbreviations_from("Cooling tower 1 supply temperature", "TWR1_LWT")
+    == "twr=tower lwt=supply+temperature =cooling"
+  expect abbreviations_from("CH-1 evaporator flow", "CHLR1_CHW_FLW")
+    == "flw=flow chlr=ch chw=evaporator"
+}
+
+test "the sides hold among other numbers" {
+  expect abbreviations_from("CH-1 condenser flow", "B1CHLR02CFLW")
+    == "c=condenser flw=flow b= chlr=ch"
+  expect abbreviations_from("CT-1 cell 2 temperature", "TWR1_C2_T") == "c=cell t=temperature twr=ct"
+  ledger =
+    settled(["P-1 discharge pressure", "P-2 discharge pressure"], ["PUMP1_DP1", "PUMP2_DP1"], 1)
+  expect cited_for(ledger, :abbreviation("pump", ["p"])) == ["PUMP1_DP1"]
+  expect made(ledger) == ["P-2 discharge pressure = PUMP2_DP1 deduced(1)"]
+}
+
+test "letters before the number may be the function" {
+  expect abbreviations_from("Chiller 1 supply temperature setpoint", "SWT1_SP")
+    == "s=supply w=water t=temperature sp=setpoint =chiller"
+  expect abbreviations_from("CT-1 fan speed command", "FAN1_SPD_CMD") == "spd=speed cmd=command =ct"
+  expect abbreviations_from("Chiller 1 supply temperature", "LWT1_CH")
+    == "ch=chiller lwt=supply+temperature"
+  expect abbreviations_from("P-1 supply temperature", "LWT1_P") == "lwt=supply+temperature"
+  expect abbreviations_from("Chiller 2 temperature", "TT201_T") == "tt=temperature"
+}
+
+test "letters that spell the machine and none of the function may be elsewhere" {
+  expect abbreviations_from("Chiller 1 status", each("B1_CH_STS", "CH_B1_STS"))
+    == "ch=chiller sts=status b="
+  expect abbreviations_from("Condenser water pump 1 status", "P1_CW_STS")
+    == "p=pump c=condenser w=water sts=status"
+  ledger =
+    settled(["Chiller 1 supply temp", "Chiller 1 return temp"], ["CH1_CHWST", "CH1_CHWRT"], 1)
+  expect made(ledger) == ["Chiller 1 return temp = CH1_CHWRT deduced(1)"]
+}
+
+test "an unconfirmed name isn't paired by reading it across its number" {
+  expect made(settled(["CH-1 chilled water flow"], ["CHL1_CHW_FLW"], 0)).is_empty()
+}

@@ -60,4 +60,9 @@ pub fn Name.number_after(self, end: Size) -> Size? {
   @runs.find_where(run => run.start == end + 1 and run.number is not none)
 }
 
+// Returns the runs of letters that come anywhere after this run.
+pub fn Name.letters_after(self, run: Size) -> List<Run> {
+  @runs[run + 1..].filter(each => each.number is none)
+}
+
 pub fn Name.number(self, run: Size) -> Int { @runs[run].number else panic("the run is a number") }

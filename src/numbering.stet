@@ -3,6 +3,7 @@ import ./descriptions { Description, Numeral }
 import ./glossary { Glossary }
 import ./names { Name }
 import ./reading { Reading }
+import ./sides { Sides }
 
 // All the numbers that each family has in the schedule, and each stem in the controller, in order.
 pub type Series { by_family: Map<Text, List<Int>>, by_stem: Map<Text, List<Int>> }
@@ -25,6 +26,9 @@ pub fn Series.new(schedule: [Description], controller: [Name]) -> Series {
   for _, edit values in by_stem { values.sort() }
   Series { by_family, by_stem }
 }
+
+// Says whether these letters are followed by more than one number in the controller's list.
+pub fn Series.varies(self, stem: Str) -> Bool { @by_stem[stem].size > 1 }
 
 // Returns the shift that lays one whole series on the other, if there's no other likely story.
 // 1-3 against 2-4 may as well be one machine missing and another added, and 1 against 7 is too
@@ -69,7 +73,7 @@ pub data Numbers {
 // Returns the number that follows the letters for a numeral's last word, as 02 follows CH.
 pub fn anchor(numeral: Numeral, name: Name, reading: Reading) -> Size? {
   if numeral.first_word == numeral.end_word { return none }
-  piece = try reading.pieces.first_where(piece => piece.words.has(Size(numeral.end_word - 1)))
+  piece = try reading.pieces.first_where(piece => piece.words.has(numeral.last_word()))
   name.number_after(piece.end)
 }
 
@@ -80,10 +84,12 @@ fn Series.partners(
   name: Name,
   reading: Reading,
   glossary: Glossary,
+  sides: [Sides],
 ) -> List<Size?> {
   var partners = List<Size?>(), numerals = List<Size>(), runs = List<Size>()
   for at, numeral in description.numerals {
-    run = anchor(numeral, name, reading)
+    run = sides.first_where(each => each.numeral == numeral)?.number
+      else anchor(numeral, name, reading)
     partners.push(if partners.has(run) { none } else { run })
     if partners[at] is none and glossary.omitted_number(numeral.family, numeral.value) is none {
       numerals.push(at)
@@ -97,7 +103,7 @@ fn Series.partners(
 
   // A number that never varies, such as the building's, is the likeliest to have no counterpart.
   if runs.size > numerals.size {
-    runs.retain(at => @by_stem[name.stem(at)].size > 1)
+    runs.retain(at => @varies(name.stem(at)))
   } else if numerals.size > runs.size {
     numerals.retain(at => @by_family[description.numerals[at].family].size > 1)
   }
@@ -172,8 +178,9 @@ pub fn Series.compare(
   name: Name,
   reading: Reading,
   glossary: Glossary,
+  sides: [Sides] = [],
 ) -> Numbers {
-  partners = @partners(description, name, reading, glossary)
+  partners = @partners(description, name, reading, glossary, sides)
   var numbers = Numbers { checks: [], unread_runs: [], tags: [] }
   for at, numeral in description.numerals {
     verdict: Verdict = if partners[at] is some(run) {

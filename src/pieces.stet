@@ -102,6 +102,7 @@ pub fn find(
   name: Name,
   glossary: Glossary,
   guessing: Guessing,
+  is_allowed: fn(Piece) -> Bool,
 ) -> List<Piece> {
   var found = List<Piece>()
   for at, word in description.words {
@@ -135,6 +136,7 @@ pub fn find(
     }
   }
 
+  found.retain(is_allowed)
   if guessing == :off { return found }
   found.filter(piece => not splits_known_run(piece, name, found))
 }

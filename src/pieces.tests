@@ -3,7 +3,7 @@ import ./glossary { Lesson }
 fn found(text: Str, name_text: Str, lessons: [Lesson], guessing: Guessing) -> Text {
   description = descriptions.parse(text)
   name = names.cut(name_text)
-  find(description, name, Glossary(lessons), guessing)
+  find(description, name, Glossary(lessons), guessing, _ => true)
     .map(piece => {
       words = piece.words.map(at => description.words[at]).join("+")
       "{name.spaced[piece.start..piece.end]}={words}"

@@ -6,10 +6,11 @@ import ./pieces { Guessing, Piece }
 
 // With `is_all_or_nothing`, a run is either read to its end or left alone, so that no stray letter
 // is taken for an abbreviation.
-pub table Mode | guessing: Guessing | is_all_or_nothing: Bool {
-  by_glossary  | :off               | false
-  by_spelling  | :careful           | true
-  loosely      | :free              | false
+pub table Mode    | guessing: Guessing | is_all_or_nothing: Bool {
+  by_glossary     | :off               | false
+  by_spelling     | :careful           | true
+  by_any_spelling | :free              | true
+  loosely         | :free              | false
 }
 
 pub data Reading {
@@ -20,7 +21,12 @@ pub data Reading {
 }
 
 // Scores compare field by field.
-type Score { coverage: Int = 0, negated_guesses: Int = 0, neatness: Int = 0 }
+type Score {
+  coverage: Int = 0,
+  negated_guesses: Int = 0,
+  neatness: Int = 0,
+  numbered_letters: Int = 0,
+}
 
 Score is Ordered
 
@@ -35,19 +41,21 @@ fn is_optional(word: Str, glossary: Glossary) -> Bool {
 }
 
 // Prefers words in the description's order, pieces that touch, and numbers after the same word.
-fn neatness(piece: Piece, previous: Piece?, description: Description, name: Name) -> Int {
+fn neatness(piece: Piece, previous: Piece?, is_numbered: Bool) -> Int {
   var points = 0
   if previous is some(before) {
     if before.end == piece.start { points += 1 }
     if before.words.last() is some(a) and piece.words.first() is some(b) and a < b { points += 1 }
   }
 
-  if name.number_after(piece.end) is not none
-      and piece.words.any(word => description.is_numbered(word)) {
-    points += 2
-  }
-
+  if is_numbered { points += 2 }
   points
+}
+
+// Returns the piece's word that has a number after it in both the description and the name.
+fn numbered_word(piece: Piece, description: Description, name: Name) -> Size? {
+  if name.number_after(piece.end) is none { return none }
+  piece.words.first_where(word => description.is_numbered(word))
 }
 
 // Of the attempts that have read the same words, only the best is worth keeping.
@@ -87,6 +95,7 @@ fn choose(
     for index, piece in candidates {
       if piece.start != at { continue }
       needed_words = piece.words.count(word => not is_optional(description.words[word], glossary))
+      numbered = numbered_word(piece, description, name)
       for attempt in beam {
         if piece.words.any(word => attempt.is_word_read[word]) { continue }
         previous = attempt.chosen.last().map(last => candidates[last])
@@ -98,7 +107,13 @@ fn choose(
 
         // It's a guess too that a word is implied, or the known W would be cut out of FLW.
         longer.score.negated_guesses -= piece.words.count(word => word >= description.stated_words)
-        longer.score.neatness += neatness(piece, previous, description, name)
+        longer.score.neatness += neatness(piece, previous, numbered is not none)
+
+        // The C2 of TWR1_C2 is "cell 2" sooner than "CT-1", which is short enough already.
+        if numbered is some(word) {
+          longer.score.numbered_letters += description.words[word].size
+        }
+
         offer(edit beams[piece.end], longer)
       }
     }
@@ -130,7 +145,17 @@ fn unread_letters(name: Name, chosen: [Piece]) -> List<(Size, Size)> {
 }
 
 pub fn read_as(description: Description, name: Name, glossary: Glossary, mode: Mode) -> Reading {
-  candidates = pieces.find(description, name, glossary, mode.guessing)
+  read_allowing(description, name, glossary, mode, _ => true)
+}
+
+pub fn read_allowing(
+  description: Description,
+  name: Name,
+  glossary: Glossary,
+  mode: Mode,
+  is_allowed: fn(Piece) -> Bool,
+) -> Reading {
+  candidates = pieces.find(description, name, glossary, mode.guessing, is_allowed)
   chosen = choose(candidates, description, name, glossary, mode)
   var unread_words = List<Size>(), omissions = List<Size>()
   for at, word in description.words {

@@ -74,7 +74,7 @@ fn from_unread_parts(comparison: Comparison) -> List<Lesson>? {
     }
 
     // The letters before a machine's number name the machine, as EQ does in EQ02.
-    family = words.filter(word => numeral.first_word <= word < numeral.end_word)
+    family = words.filter(word => numeral.has_word(word))
     if has_unread_stem(comparison, run) and not family.is_empty() {
       lessons.push(:abbreviation(name.stem(run), comparison.words_at(family)))
       letters.retain(((start, _)) => start != name.runs[run - 1].start)
@@ -83,10 +83,14 @@ fn from_unread_parts(comparison: Comparison) -> List<Lesson>? {
   }
 
   // Installers put the site first and the point's function last.
-  if not words.is_empty() and stretches(letters).last() is some((start, end)) {
-    lessons.push(:abbreviation(name.spaced[start..end], comparison.words_at(words)))
-    letters.retain(((other, _)) => other < start)
-    words.clear()
+  if stretches(letters).last() is some((start, end)) {
+    meant =
+      words.filter(word => comparison.sides.all(each => each.may_mean(start, word, description)))
+    if not meant.is_empty() {
+      lessons.push(:abbreviation(name.spaced[start..end], comparison.words_at(meant)))
+      letters.retain(((other, _)) => other < start)
+      words.retain(word => not meant.has(word))
+    }
   }
 
   names_function = comparison.reading.pieces.any(
@@ -98,7 +102,7 @@ fn from_unread_parts(comparison: Comparison) -> List<Lesson>? {
   lessons
 }
 
-// The comparison has to be by spelling, with an empty glossary, so that it relies on nothing.
+// The comparison has to come from `compare_confirmed`.
 pub fn from_confirmed(comparison: Comparison) -> List<Lesson> {
   if from_unread_parts(comparison) is some(lessons) { return from_guesses(comparison) + lessons }
   comparison.guessed_abbreviations()

@@ -1,11 +1,10 @@
 import ./comparing { Parsed }
-import ./glossary { Glossary }
 import ./points { Link, Plant }
 import ./samples { point }
 
 fn taught_by(text: Str, name: Str) -> List<Lesson> {
   parsed = Parsed(Plant { schedule: [point(text)], controller: [point(name)] })
-  from_confirmed(parsed.compare(Link { point: 0, name: 0 }, Glossary([]), :by_spelling))
+  from_confirmed(parsed.compare_confirmed(Link { point: 0, name: 0 }))
 }
 
 test "a confirmed pair teaches abbreviations, numbers and tags" {
