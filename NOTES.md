@@ -1,14 +1,9 @@
 # Notes
 
 ## Open questions
-- **What if a confirmed pair joins a measurement to a command, or incompatible units?** The spec says
-  both that confirmed pairs always stand and that such a pair is never made. The run is refused, with
-  the line at fault, so no report breaks either rule. The same goes for two confirmed pairs that share
-  a name or a schedule point.
-- **Is a match that was picked for its spelling "relying on" the abbreviation?** Taken as yes. If
-  `CT1SPD` can only be told from its rivals by guessing that SPD is "speed", it teaches nothing.
-  Spelling may hold back a match that teaches, but never chooses one.
-- **Are °F and °C incompatible?** Taken as no: units are compatible when they measure the same quantity.
+- **Rule 8 needs to know which letters are the machine, and some names don't show it.** `TWR1_CW_ST` for
+  "Cooling tower 1 supply temperature" has the same shape as `P1_CW_STS` for "Condenser pump 1 status",
+  and its C is read as "cooling". README.md lists such cases as the rule's limit. Is that acceptable?
 
 ## Rules that must always hold
 1. A measurement is never paired with a command.
@@ -18,8 +13,15 @@
 5. Every learned abbreviation cites at least one match, and each was settled without relying on it.
 6. When two candidates are equally good, I'm told, and neither is picked for me.
 7. Every schedule point and every controller name is accounted for in the report.
+8. When a name gives the machine, its number and then the function, I'm never taught the machine's
+   letters as part of the function, or the function's letters as the machine.
 
 ## Other rules
+- A confirmed pair that joins a measurement to a command, or incompatible units, refuses the run, with
+  the line at fault. So do two confirmed pairs that share a name or a schedule point.
+- A match that was picked for its spelling teaches nothing. Spelling may hold back a match that teaches,
+  but never chooses one.
+- Units are compatible when they measure the same quantity, so °F fits °C.
 - A point whose kind is `either`, or whose units are blank on one side only or unfamiliar and spelled
   differently, is paired only if it's confirmed. Blank does fit on/off and the like.
 - An id or a name that's listed twice is refused. Both are compared exactly, apart from surrounding
@@ -30,6 +32,9 @@
 - A guessed abbreviation keeps its word's first letter (or the X of "ex…") and the order of the rest, or
   is a unit of the quantity, as GPM is of flow. A word that already has one gets a second only of three
   letters or more.
+- Letters before a number are the machine, even if they spell a word of the function too, when they're
+  like its tag: CHL for CH-1, or TWR for CT-1. A one-letter tag also needs two of the function's words
+  after the number.
 - The words before a number name its family, as in "condenser water pump 2", and each family has its own
   offset. If confirmed pairs disagree about it, or suggest that machines were swapped, only the
   confirmed machines' numbers are trusted.

@@ -27,6 +27,26 @@ point blank. One confirmed pair for each type of equipment is a good start. It t
 to learn a site prefix such as `B1`, a word that names leave out, or an abbreviation that isn't spelled
 like its word.
 
+## Machine and function
+Where the letters after a machine's number can spell the point's own words, they stand for those words,
+and the letters just before the number stand for the machine, however unlike the schedule's word they
+look. So confirming "CH-1 condenser water flow" as `CHLR1_CW_FLW` teaches that CHLR is "ch" and C is
+"condenser". Only a confirmed pair teaches letters that don't spell the machine, so confirm one for each
+tag. Until then, that machine's sensors may be listed as in doubt or as never installed.
+
+The rule's limit is that it goes by spelling and by where the number is. In these cases any letters may
+be read as any word that they spell, so check the glossary, or confirm a plainer name:
+- The function comes before the number, as in `SWT1`. That includes `SWT1_SP`, `FAN1_STS` and
+  `TT201_SWT`, where the letters before the number spell a word that those after it lack, or are an
+  instrument's tag with a number of 100 or more.
+- Letters elsewhere spell the machine and none of the point's own words, as in `B1_CH_SWT` or
+  `P1_CW_STS`.
+- Another number follows letters that spell the machine, and may be taken for the machine's number, as
+  the first 1 of `B1BLR02SWT` is for "B-2".
+
+A name that has the function on both sides of the number, such as `FLW1_GPM`, does follow the rule, and
+teaches that FLW is the machine.
+
 ## What you get
 - **Pairs,** each with its basis and the glossary entries that it relies on:
   - `confirmed`: you said so.
@@ -63,5 +83,7 @@ Only tested:
   printing the report.
 - That the pairs are right and the missing sensors are missing. No program can be certain of that from
   names alone. On 200 made-up plants with missing and unscheduled sensors, no pair was wrong. One
-  confirmed pair for each type of equipment found every pair, and one in all found over 90%.
+  confirmed pair for each type of equipment found every pair, and one in all found over 90%. With
+  machines called by their tags, one confirmed pair for each type found every pair, and none was wrong.
+- That a machine's letters and its function's aren't taught as each other, on about 3,000 made-up names.
 - Speed: a plant of 2,160 points takes about two seconds. The time grows with the square of the size.
