@@ -85,5 +85,6 @@ Only tested:
   names alone. On 200 made-up plants with missing and unscheduled sensors, no pair was wrong. One
   confirmed pair for each type of equipment found every pair, and one in all found over 90%. With
   machines called by their tags, one confirmed pair for each type found every pair, and none was wrong.
-- That a machine's letters and its function's aren't taught as each other, on about 3,000 made-up names.
+- That a machine's letters and its function's aren't taught as each other, on made-up names from eight
+  kinds of machine and ten functions.
 - Speed: a plant of 2,160 points takes about two seconds. The time grows with the square of the size.
