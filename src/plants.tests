@@ -4,109 +4,9 @@ import ./comparing { Parsed }
 import ./glossary { Glossary }
 import ./ledger { Ledger }
 import ./leftovers
-import ./matching
 import ./points { Link, Plant, Point }
-import ./samples
-
-// Each word, and the ways that an installer might write it.
-const habits: List<Str> = [
-  "chiller CH CHL CHLR",
-  "chilled CH CHL",
-  "condenser C CD CND",
-  "water W",
-  "pump P PMP",
-  "cooling C",
-  "tower T TWR",
-  "supply S SUP",
-  "return R RET",
-  "temperature T TMP TEMP",
-  "oil O OIL",
-  "pressure P PR PRS",
-  "flow F FLW GPM",
-  "power KW PWR",
-  "status S ST STS",
-  "speed SPD",
-  "setpoint SP STPT",
-  "enable EN ENA",
-  "fan F FAN",
-  "basin B BSN",
-  "alarm A ALM",
-]
-
-// Each family, and its points.
-const families: List<Str> = [
-  "chiller;chilled water supply temperature|F;chilled water return temperature|F;condenser water supply temperature|F;condenser water return temperature|F;oil temperature|F;oil pressure|psi;condenser pressure|psi;chilled water flow|gpm;power|kW;status;alarm;enable||BO;supply temperature setpoint|F|AO",
-  "chilled water pump;status;speed|%|AO;enable||BO;power|kW",
-  "condenser water pump;status;speed|%|AO;enable||BO",
-  "cooling tower;fan status;fan speed|%|AO;basin temperature|F;fan alarm",
-]
-
-// Each family's tag, and the ways that an installer might write it.
-const tags: List<Str> = ["CH CH CHL CHLR EQ", "P P PMP PUMP", "CWP CWP CDP", "CT CT CTWR TWR"]
-
-// How the schedule calls a machine: "chiller 1" or "CH 1".
-type Naming = by_words | by_tags
-
-// `true_names` has the name for each id that was installed.
-type Site { plant: Plant, confirmed: List<Link>, true_names: Map<Text, Text> }
-
-// One pair is confirmed in each of the first `confirmed_families`.
-fn made_up(seed: Int, confirmed_families: Int, naming: Naming = :by_words) -> Site {
-  var rng = random.new(seed), written = Map<Text, Text>()
-  for habit in habits {
-    words = habit.words().list()
-    written[words[0]] = words[rng.between(1, words.size - 1)]
-  }
-
-  prefix = ["", "B1", "PLANT."][rng.below(3)]
-  gap = ["", "_", "-"][rng.below(3)]
-  var schedule = List<Point>(), controller = List<Point>(), true_names = Map<Text, Text>()
-  var confirmed_ids = List<Text>()
-  for rank, family in families {
-    parts = family.split(';').list()
-    shift = [0, 0, 1, -1, 10][rng.below(5)]
-    (machine, equipment) = match naming {
-      :by_words => (parts[0], prefix + parts[0].words().map(word => written[word]).join(""))
-      :by_tags => {
-        spellings = tags[rank].words().list()
-        (spellings[0], prefix + spellings[rng.between(1, spellings.size - 1)])
-      }
-    }
-
-    for number in 1..=rng.between(2, 3) {
-      for at, row in parts[1..] {
-        planned = samples.point(row)
-        id = "{machine} {number} {planned.text}"
-        name = "{equipment}{(number + shift).zero_pad(2)}{gap}"
-          + planned.text.words().map(word => written[word]).join(gap)
-        is_confirmed = rank < confirmed_families and number == 1 and at == 0
-        if is_confirmed { confirmed_ids.push(id) }
-
-        // Some are never installed, and others are installed but not in the schedule.
-        fate = if is_confirmed { 2 } else { rng.below(15) }
-        if fate != 0 { schedule.push(Point { ..planned, id, text: id }) }
-        if fate != 1 {
-          controller.push(Point { ..planned, id: name, text: name })
-          true_names[id] = name
-        }
-      }
-    }
-  }
-
-  rng.shuffle(edit controller)
-  confirmed = confirmed_ids.map(id => Link {
-    point: schedule.find_where(point => point.id == id) else panic("it's scheduled"),
-    name: controller.find_where(name => name.id == true_names[id]) else panic("it's installed"),
-  })
-
-  Site { plant: Plant { schedule, controller }, confirmed, true_names }
-}
-
-fn solved(plant: Plant, confirmed: [Link]) -> Ledger {
-  var result = Ledger(plant, confirmed)
-  matching.settle_all(edit result, Parsed(plant))
-  result
-}
+import ./samples { solved }
+import ./sites { Installer, Naming, made_up }
 
 fn named_pairs(result: Ledger) -> List<(Text, Text)> {
   result.pairs
@@ -119,8 +19,8 @@ fn named_pairs(result: Ledger) -> List<(Text, Text)> {
     .sorted()
 }
 
-// Checks that no pair is wrong and that no installed sensor is called missing. Returns the
-// percentage of the true pairs that were found.
+// Checks that no pair is wrong, that every glossary entry is true, and that no installed sensor is
+// called missing. Returns the percentage of the true pairs that were found.
 fn percent_found(confirmed_families: Int, naming: Naming = :by_words) -> Int {
   var installed = 0, paired = 0
   for seed in 0..200 {
@@ -129,6 +29,9 @@ fn percent_found(confirmed_families: Int, naming: Naming = :by_words) -> Int {
     for (id, name) in named_pairs(result) {
       expect (seed, id, site.true_names.get(id)) == (seed, id, name)
     }
+
+    untrue = result.entries.filter(entry => not site.installer.agrees_with(entry.lesson))
+    expect (seed, untrue) == (seed, [])
 
     for leftover in leftovers.find(result, Parsed(site.plant)) {
       id = site.plant.schedule[leftover.point].id
@@ -160,6 +63,29 @@ test "one confirmed pair in all finds nearly every pair" {
 test "with nothing confirmed, no pair is wrong" {
   set_time_limit(120s)
   expect percent_found(0) >= 25  // Two sites in three have a prefix, which takes a pair to learn.
+}
+
+test "a false glossary entry is told from a true one" {
+  installer = Installer {
+    prefix: "B1",
+    written: Map.of_pairs([("chilled", "CH"), ("water", "W")]),
+    shifts: Map.of_pairs([("chiller", 10)]),
+  }
+
+  expect installer.agrees_with(
+    each(:abbreviation("ch w", ["chilled", "water"]), :offset("chiller", 10), :tag("b"))
+  )
+  expect not installer.agrees_with(
+    each(
+      :abbreviation("c", ["chilled"]),
+      :abbreviation("chw", ["chilled"]),
+      :offset("chiller", 0),
+      :renumbering("chiller", 1, 2),
+      :tag("ch"),
+      :tag_number("b", 2),
+      :omission("chilled"),
+    )
+  )
 }
 
 test "the order of the lists decides nothing" {

@@ -15,7 +15,11 @@ pub fn point(row: Str) -> Point {
 // The first `confirmed` rows of the two lists are confirmed as pairs.
 pub fn settled(schedule: [Str], controller: [Str], confirmed: Size) -> Ledger {
   plant = Plant { schedule: schedule.map(point), controller: controller.map(point) }
-  var result = Ledger(plant, List.filled_by(confirmed, at => Link { point: at, name: at }))
+  solved(plant, List.filled_by(confirmed, at => Link { point: at, name: at }))
+}
+
+pub fn solved(plant: Plant, confirmed: [Link]) -> Ledger {
+  var result = Ledger(plant, confirmed)
   matching.settle_all(edit result, Parsed(plant))
   result
 }

@@ -1,0 +1,121 @@
+// Makes up plants for tests, along with their true pairs and the installer's true habits.
+import random
+import ./glossary { Lesson }
+import ./points { Link, Plant, Point }
+import ./samples
+
+// Each word, and the ways that an installer might write it.
+const habits: List<Str> = [
+  "chiller CH CHL CHLR",
+  "chilled CH CHL",
+  "condenser C CD CND",
+  "water W",
+  "pump P PMP",
+  "cooling C",
+  "tower T TWR",
+  "supply S SUP",
+  "return R RET",
+  "temperature T TMP TEMP",
+  "oil O OIL",
+  "pressure P PR PRS",
+  "flow F FLW GPM",
+  "power KW PWR",
+  "status S ST STS",
+  "speed SPD",
+  "setpoint SP STPT",
+  "enable EN ENA",
+  "fan F FAN",
+  "basin B BSN",
+  "alarm A ALM",
+]
+
+// Each family, and its points.
+const families: List<Str> = [
+  "chiller;chilled water supply temperature|F;chilled water return temperature|F;condenser water supply temperature|F;condenser water return temperature|F;oil temperature|F;oil pressure|psi;condenser pressure|psi;chilled water flow|gpm;power|kW;status;alarm;enable||BO;supply temperature setpoint|F|AO",
+  "chilled water pump;status;speed|%|AO;enable||BO;power|kW",
+  "condenser water pump;status;speed|%|AO;enable||BO",
+  "cooling tower;fan status;fan speed|%|AO;basin temperature|F;fan alarm",
+]
+
+// Each family's tag, and the ways that an installer might write it.
+const tags: List<Str> = ["CH CH CHL CHLR EQ", "P P PMP PUMP", "CWP CWP CDP", "CT CT CTWR TWR"]
+
+// How the schedule calls a machine: "chiller 1" or "CH 1".
+pub type Naming = by_words | by_tags
+
+// What a glossary is trying to find out. Words and families are in lower case.
+pub data Installer { prefix: Text, written: Map<Text, Text>, shifts: Map<Text, Int> }
+
+pub fn Installer.agrees_with(self, lesson: Lesson) -> Bool {
+  match lesson {
+    :abbreviation(letters, words) =>
+      letters.replace(" ", "").upper_ascii() == words.map(word => @written[word]).join("")
+    :tag(letters) => letters.upper_ascii() == @prefix.trim_chars(ascii_set("1."))
+    :tag_number(stem, value) => "{stem}{value}".upper_ascii() == @prefix
+    :offset(family, shift) => @shifts.get(family) == shift
+    :renumbering(family, from, to) => @shifts.get(family) == to - from
+    :omission(_) | :omitted_number(_, _) => false  // These installers leave nothing out.
+  }
+}
+
+// `true_names` has the name for each id that was installed.
+pub data Site {
+  plant: Plant,
+  confirmed: List<Link>,
+  true_names: Map<Text, Text>,
+  installer: Installer,
+}
+
+// One pair is confirmed in each of the first `confirmed_families`.
+pub fn made_up(seed: Int, confirmed_families: Int, naming: Naming = :by_words) -> Site {
+  var rng = random.new(seed), written = Map<Text, Text>()
+  for habit in habits {
+    words = habit.words().list()
+    written[words[0]] = words[rng.between(1, words.size - 1)]
+  }
+
+  prefix = ["", "B1", "PLANT."][rng.below(3)]
+  gap = ["", "_", "-"][rng.below(3)]
+  var schedule = List<Point>(), controller = List<Point>(), true_names = Map<Text, Text>()
+  var confirmed_ids = List<Text>(), shifts = Map<Text, Int>()
+  for rank, family in families {
+    parts = family.split(';').list()
+    shift = [0, 0, 1, -1, 10][rng.below(5)]
+    var machine = copy parts[0]
+    if naming == :by_tags {
+      spellings = tags[rank].words().list()
+      machine = spellings[0]
+      written[machine.lower_ascii()] = spellings[rng.between(1, spellings.size - 1)]
+    }
+
+    shifts[machine.lower_ascii()] = shift
+    equipment = prefix + machine.lower_ascii().words().map(word => written[word]).join("")
+    for number in 1..=rng.between(2, 3) {
+      for at, row in parts[1..] {
+        planned = samples.point(row)
+        id = "{machine} {number} {planned.text}"
+        name = "{equipment}{(number + shift).zero_pad(2)}{gap}"
+          + planned.text.words().map(word => written[word]).join(gap)
+        is_confirmed = rank < confirmed_families and number == 1 and at == 0
+        if is_confirmed { confirmed_ids.push(id) }
+
+        // Some are never installed, and others are installed but not in the schedule.
+        fate = if is_confirmed { 2 } else { rng.below(15) }
+        if fate != 0 { schedule.push(Point { ..planned, id, text: id }) }
+        if fate != 1 {
+          controller.push(Point { ..planned, id: name, text: name })
+          true_names[id] = name
+        }
+      }
+    }
+  }
+
+  rng.shuffle(edit controller)
+  confirmed = confirmed_ids.map(id => Link {
+    point: schedule.find_where(point => point.id == id) else panic("it's scheduled"),
+    name: controller.find_where(name => name.id == true_names[id]) else panic("it's installed"),
+  })
+
+  installer = Installer { prefix, written, shifts }
+  Site { plant: Plant { schedule, controller }, confirmed, true_names, installer }
+}
