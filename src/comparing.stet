@@ -1,5 +1,6 @@
 // Compares a schedule point with a controller name, in both letters and numbers.
 import ./descriptions { Description }
+import ./families { Families }
 import ./glossary { Glossary, Lesson }
 import ./names { Name }
 import ./numbering { Numbers, Series, Verdict }
@@ -12,12 +13,18 @@ pub type Parsed {
   pub readonly descriptions: List<Description>,
   pub readonly names: List<Name>,
   series: Series,
+  families: Families,
 }
 
 pub fn Parsed.new(plant: Plant) -> Parsed {
   schedule = plant.schedule.map(point => descriptions.parse(point.text))
   controller = plant.controller.map(point => names.cut(point.text))
-  Parsed { series: Series(schedule, controller), descriptions: schedule, names: controller }
+  Parsed {
+    series: Series(schedule, controller),
+    families: Families(schedule, controller),
+    descriptions: schedule,
+    names: controller,
+  }
 }
 
 pub data Comparison {
@@ -110,6 +117,20 @@ fn Parsed.keep_to_sides(self, take plain: Comparison, glossary: Glossary) -> Com
 
 pub fn Parsed.rules_out(self, link: Link, glossary: Glossary) -> Bool {
   @series.rules_out(@descriptions[link.point], @names[link.name], glossary)
+}
+
+// Says whether a machine is guessed from letters that another family has as good a claim to.
+pub fn Parsed.borrows_tag(self, comparison: Comparison, glossary: Glossary) -> Bool {
+  for at, numeral in comparison.description.numerals {
+    run = comparison.numbers.checks[at].partner else continue
+    is_guessed = comparison.reading.pieces.any(
+      piece => piece.source == :guess and piece.words.any(word => numeral.has_word(word))
+    )
+    stem = comparison.name.stem(run)
+    if is_guessed and @families.has_other_owner(stem, numeral.family, glossary) { return true }
+  }
+
+  false
 }
 
 pub fn Comparison.guessed_abbreviations(self) -> List<Lesson> {

@@ -72,6 +72,7 @@ fn play_round(edit ledger: Ledger, parsed: Parsed, round: Int) {
     // So whatever the glossary can't read has to look like an abbreviation of the words left over.
     spelled = parsed.compare(link, glossary, :by_spelling)
     if not spelled.is_fully_read() or spelled.agreement() != :certain { continue }
+    if parsed.borrows_tag(spelled, glossary) { continue }
     used = parsed.compare(link, glossary, :by_glossary).lessons_used() + spelled.lessons_used()
     taught.push((ledger.pairs.size, teaching.from_guesses(spelled)))
     ledger.settle(link, :deduced(round), ascending(used))
@@ -92,6 +93,11 @@ fn weigh_by_spelling(parsed: Parsed, link: Link, glossary: Glossary) -> Evidence
   }
 }
 
+fn may_guess(parsed: Parsed, link: Link, glossary: Glossary) -> Bool {
+  spelled = parsed.compare(link, glossary, :by_spelling)
+  spelled.agreement() != :unknown and not parsed.borrows_tag(spelled, glossary)
+}
+
 // Returns the links that spelling singles out, as each one takes rivals away from the rest.
 fn spelled_links(ledger: Ledger, parsed: Parsed, glossary: Glossary) -> List<Link> {
   var candidates = open_candidates(ledger, link => weigh_by_spelling(parsed, link, glossary))
@@ -107,10 +113,7 @@ fn spelled_links(ledger: Ledger, parsed: Parsed, glossary: Glossary) -> List<Lin
   loop {
     won = rivalry.undisputed(candidates)
       .map(winner => winner.link)
-      .filter(
-        link => ledger.plant.fit(link) == :compatible
-          and parsed.compare(link, glossary, :by_spelling).agreement() != :unknown
-      )
+      .filter(link => ledger.plant.fit(link) == :compatible and may_guess(parsed, link, glossary))
     if won.is_empty() { return links }
     points = Set.of(won.map(link => link.point))
     names = Set.of(won.map(link => link.name))

@@ -157,6 +157,23 @@ test "a short guess is dropped if other pairs spell its word another way" {
   expect made(ledger) == ["Chilled fan = CH_FAN spelled", "Chilled valve = CH_VALVE spelled"]
 }
 
+test "a missing sensor doesn't take the name of another family's unscheduled one" {
+  tag = each("CWP", "CP", "CH")
+  ledger = settled(
+    ["CHWP-1 status", "CWP-1 status", "CH-1 status", "CHWP-1 speed|%"],
+    ["CHWP1_STS", "{if tag == "CH" { "CWP" } else { tag }}1_STS", "CH1_STS", "{tag}1_SPD|%"],
+    3,
+  )
+  expect made(ledger).is_empty()
+}
+
+test "letters that spell two tags are guessed only once the other has its own" {
+  schedule = ["CHWP-1 speed|%", "CWP-1 status"]
+  expect made(settled(schedule, ["CP1_SPD|%"], 0)).is_empty()
+  expect made(settled(schedule, ["CP1_SPD|%", "CWP1_STS"], 0))
+    == ["CWP-1 status = CWP1_STS deduced(1)", "CHWP-1 speed = CP1_SPD deduced(2)"]
+}
+
 test "empty lists give nothing" { expect made(settled([], [], 0)).is_empty() }
 
 // Lists what's learned about letters from one confirmed pair.

@@ -6,7 +6,7 @@ import ./ledger { Ledger }
 import ./leftovers
 import ./points { Link, Plant, Point }
 import ./samples { solved }
-import ./sites { Installer, Naming, made_up }
+import ./sites { Design, Installer, made_up }
 
 fn named_pairs(result: Ledger) -> List<(Text, Text)> {
   result.pairs
@@ -21,10 +21,10 @@ fn named_pairs(result: Ledger) -> List<(Text, Text)> {
 
 // Checks that no pair is wrong, that every glossary entry is true, and that no installed sensor is
 // called missing. Returns the percentage of the true pairs that were found.
-fn percent_found(confirmed_families: Int, naming: Naming = :by_words) -> Int {
+fn percent_found(confirmed_families: Int, design: Design = sites.by_words) -> Int {
   var installed = 0, paired = 0
   for seed in 0..200 {
-    site = made_up(seed, confirmed_families, naming)
+    site = made_up(seed, confirmed_families, design)
     result = solved(site.plant, site.confirmed)
     for (id, name) in named_pairs(result) {
       expect (seed, id, site.true_names.get(id)) == (seed, id, name)
@@ -52,7 +52,7 @@ test "one confirmed pair for each family finds every pair" {
 
 test "so it does when the schedule calls machines by their tags" {
   set_time_limit(120s)
-  expect percent_found(4, :by_tags) == 100
+  expect percent_found(4, sites.by_tags) == 100
 }
 
 test "one confirmed pair in all finds nearly every pair" {
@@ -63,6 +63,12 @@ test "one confirmed pair in all finds nearly every pair" {
 test "with nothing confirmed, no pair is wrong" {
   set_time_limit(120s)
   expect percent_found(0) >= 25  // Two sites in three have a prefix, which takes a pair to learn.
+}
+
+test "families with look-alike tags aren't taken for each other" {
+  set_time_limit(120s)
+  (confirmed_families, least) = each((4, 100), (2, 80), (1, 75), (0, 10))
+  expect percent_found(confirmed_families, sites.by_alike_tags) >= least
 }
 
 test "a false glossary entry is told from a true one" {

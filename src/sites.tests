@@ -5,7 +5,7 @@ import ./points { Link, Plant, Point }
 import ./samples
 
 // Each word, and the ways that an installer might write it.
-const habits: List<Str> = [
+const chiller_habits: List<Str> = [
   "chiller CH CHL CHLR",
   "chilled CH CHL",
   "condenser C CD CND",
@@ -30,18 +30,34 @@ const habits: List<Str> = [
 ]
 
 // Each family, and its points.
-const families: List<Str> = [
+const chiller_families: List<Str> = [
   "chiller;chilled water supply temperature|F;chilled water return temperature|F;condenser water supply temperature|F;condenser water return temperature|F;oil temperature|F;oil pressure|psi;condenser pressure|psi;chilled water flow|gpm;power|kW;status;alarm;enable||BO;supply temperature setpoint|F|AO",
   "chilled water pump;status;speed|%|AO;enable||BO;power|kW",
   "condenser water pump;status;speed|%|AO;enable||BO",
   "cooling tower;fan status;fan speed|%|AO;basin temperature|F;fan alarm",
 ]
 
-// Each family's tag, and the ways that an installer might write it.
-const tags: List<Str> = ["CH CH CHL CHLR EQ", "P P PMP PUMP", "CWP CWP CDP", "CT CT CTWR TWR"]
+// `tags` has each family's tag, and then the ways that an installer might write it. With no tags,
+// the schedule says "chiller 1" and not "CH 1". One point in `odds` is left out of each list.
+pub data Design {
+  habits: List<Str> = chiller_habits,
+  families: List<Str> = chiller_families,
+  tags: List<Str> = [],
+  odds: Int = 15,
+}
 
-// How the schedule calls a machine: "chiller 1" or "CH 1".
-pub type Naming = by_words | by_tags
+pub const by_words = Design {}
+
+pub const by_tags = Design {
+  tags: ["CH CH CHL CHLR EQ", "P P PMP PUMP", "CWP CWP CDP", "CT CT CTWR TWR"],
+}
+
+// CH and CWP both spell CHWP. So many points are left out that one family's missing sensor often
+// faces another's unscheduled one.
+pub const by_alike_tags = Design {
+  tags: ["CH CH CHL CHLR", "CHWP CHWP CHP", "CWP CWP CDP CP", "CT CT CTWR"],
+  odds: 5,
+}
 
 // What a glossary is trying to find out. Words and families are in lower case.
 pub data Installer { prefix: Text, written: Map<Text, Text>, shifts: Map<Text, Int> }
@@ -67,9 +83,9 @@ pub data Site {
 }
 
 // One pair is confirmed in each of the first `confirmed_families`.
-pub fn made_up(seed: Int, confirmed_families: Int, naming: Naming = :by_words) -> Site {
+pub fn made_up(seed: Int, confirmed_families: Int, design: Design = by_words) -> Site {
   var rng = random.new(seed), written = Map<Text, Text>()
-  for habit in habits {
+  for habit in design.habits {
     words = habit.words().list()
     written[words[0]] = words[rng.between(1, words.size - 1)]
   }
@@ -78,12 +94,12 @@ pub fn made_up(seed: Int, confirmed_families: Int, naming: Naming = :by_words) -
   gap = ["", "_", "-"][rng.below(3)]
   var schedule = List<Point>(), controller = List<Point>(), true_names = Map<Text, Text>()
   var confirmed_ids = List<Text>(), shifts = Map<Text, Int>()
-  for rank, family in families {
+  for rank, family in design.families {
     parts = family.split(';').list()
     shift = [0, 0, 1, -1, 10][rng.below(5)]
     var machine = copy parts[0]
-    if naming == :by_tags {
-      spellings = tags[rank].words().list()
+    if not design.tags.is_empty() {
+      spellings = design.tags[rank].words().list()
       machine = spellings[0]
       written[machine.lower_ascii()] = spellings[rng.between(1, spellings.size - 1)]
     }
@@ -100,7 +116,7 @@ pub fn made_up(seed: Int, confirmed_families: Int, naming: Naming = :by_words) -
         if is_confirmed { confirmed_ids.push(id) }
 
         // Some are never installed, and others are installed but not in the schedule.
-        fate = if is_confirmed { 2 } else { rng.below(15) }
+        fate = if is_confirmed { 2 } else { rng.below(design.odds) }
         if fate != 0 { schedule.push(Point { ..planned, id, text: id }) }
         if fate != 1 {
           controller.push(Point { ..planned, id: name, text: name })
