@@ -35,6 +35,9 @@
 - A machine isn't guessed from letters that are another family's tag or abbreviation, as CWP would be for
   CHWP, or that also spell a family with no letters yet. So a schedule that has both "Chiller 1" and
   "CH-1" needs a confirmed pair for "Chiller".
+- Letters that also spell the word that another point has in the same place, as F does in "filter status"
+  and "fan status", aren't learned unless kind or units tell the two apart. They can still make a
+  `spelling` pair.
 - Letters before a number are the machine, even if they spell a word of the function too, when they're
   like its tag: CHL for CH-1, or TWR for CT-1. A one-letter tag also needs two of the function's words
   after the number.

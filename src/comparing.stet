@@ -7,6 +7,7 @@ import ./numbering { Numbers, Series, Verdict }
 import ./points { Link, Plant }
 import ./reading { Mode, Reading }
 import ./sides { Sides }
+import ./wordings { Wordings }
 
 // Both lists, taken apart once for all comparisons.
 pub type Parsed {
@@ -14,6 +15,7 @@ pub type Parsed {
   pub readonly names: List<Name>,
   series: Series,
   families: Families,
+  wordings: Wordings,
 }
 
 pub fn Parsed.new(plant: Plant) -> Parsed {
@@ -22,6 +24,7 @@ pub fn Parsed.new(plant: Plant) -> Parsed {
   Parsed {
     series: Series(schedule, controller),
     families: Families(schedule, controller),
+    wordings: Wordings(plant.schedule, schedule),
     descriptions: schedule,
     names: controller,
   }
@@ -131,6 +134,24 @@ pub fn Parsed.borrows_tag(self, comparison: Comparison, glossary: Glossary) -> B
   }
 
   false
+}
+
+// Returns the points that the name also spells, if one guess is taken for another word.
+pub fn Parsed.other_spellings(self, comparison: Comparison, glossary: Glossary) -> List<Size> {
+  var points = List<Size>()
+  for piece in comparison.reading.pieces {
+    if piece.source != :guess { continue }
+    word = piece.words[0]
+    for point in @wordings.alike(comparison.description, word) {
+      other = @descriptions[point]
+      if other.words.has(comparison.description.words[word]) { continue }
+      if reading.read_as(other, comparison.name, glossary, :by_spelling).is_complete() {
+        points.push(point)
+      }
+    }
+  }
+
+  points
 }
 
 pub fn Comparison.guessed_abbreviations(self) -> List<Lesson> {

@@ -1,10 +1,10 @@
 // Settles pairs and learns from them, in turn.
 import parallel
-import ./comparing { Parsed }
+import ./comparing { Comparison, Parsed }
 import ./glossary { Glossary, Lesson }
 import ./ledger { Ledger }
 import ./pieces
-import ./points { Link }
+import ./points { Link, Plant }
 import ./rivalry { Candidate, Evidence }
 import ./teaching
 
@@ -59,6 +59,23 @@ fn ascending(take entries: List<Size>) -> List<Size> {
   entries
 }
 
+// Being the last two left isn't enough, since a sensor may be missing and another one added. So
+// whatever the glossary can't read has to look like an abbreviation of the words left over, and not
+// of words that the schedule has in their place elsewhere.
+fn may_teach(
+  spelled: Comparison,
+  link: Link,
+  plant: Plant,
+  parsed: Parsed,
+  glossary: Glossary,
+) -> Bool {
+  spelled.is_fully_read()
+    and spelled.agreement() == :certain
+    and not parsed.borrows_tag(spelled, glossary)
+    and parsed.other_spellings(spelled, glossary)
+      .all(point => plant.fit(Link { ..link, point }) == :incompatible)
+}
+
 // Settles the pairs that the glossary, kinds and units single out, and learns from them.
 fn play_round(edit ledger: Ledger, parsed: Parsed, round: Int) {
   glossary = ledger.glossary()
@@ -68,11 +85,8 @@ fn play_round(edit ledger: Ledger, parsed: Parsed, round: Int) {
     link = winner.link
     if ledger.plant.fit(link) != :compatible { continue }
 
-    // Being the last two left isn't enough, since a sensor may be missing and another one added.
-    // So whatever the glossary can't read has to look like an abbreviation of the words left over.
     spelled = parsed.compare(link, glossary, :by_spelling)
-    if not spelled.is_fully_read() or spelled.agreement() != :certain { continue }
-    if parsed.borrows_tag(spelled, glossary) { continue }
+    if not may_teach(spelled, link, ledger.plant, parsed, glossary) { continue }
     used = parsed.compare(link, glossary, :by_glossary).lessons_used() + spelled.lessons_used()
     taught.push((ledger.pairs.size, teaching.from_guesses(spelled)))
     ledger.settle(link, :deduced(round), ascending(used))

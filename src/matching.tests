@@ -174,6 +174,15 @@ test "letters that spell two tags are guessed only once the other has its own" {
     == ["CWP-1 status = CWP1_STS deduced(1)", "CHWP-1 speed = CP1_SPD deduced(2)"]
 }
 
+test "letters that spell a word in the same place elsewhere teach nothing" {
+  schedule = ["AHU 1 status", "AHU 1 filter fault|A", "AHU 2 fan fault|{each("A", "psi")}"]
+  ledger = settled(schedule.map(row => row[..]), ["AHU1_STS", "AHU1_F_FLT|A"], 1)
+  is_rival = schedule[2].ends_with("A")
+  basis = if is_rival { "spelled" } else { "deduced(1)" }
+  expect made(ledger) == ["AHU 1 filter fault = AHU1_F_FLT {basis}"]
+  expect cited_for(ledger, :abbreviation("f", ["filter"])).is_empty() == is_rival
+}
+
 test "empty lists give nothing" { expect made(settled([], [], 0)).is_empty() }
 
 // Lists what's learned about letters from one confirmed pair.

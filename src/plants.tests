@@ -1,7 +1,7 @@
 // Tries the whole matcher on made-up plants, whose true pairs are known.
 import random
 import ./comparing { Parsed }
-import ./glossary { Glossary }
+import ./glossary { Glossary, Lesson }
 import ./ledger { Ledger }
 import ./leftovers
 import ./points { Link, Plant, Point }
@@ -19,30 +19,51 @@ fn named_pairs(result: Ledger) -> List<(Text, Text)> {
     .sorted()
 }
 
-// Checks that no pair is wrong, that every glossary entry is true, and that no installed sensor is
-// called missing. Returns the percentage of the true pairs that were found.
-fn percent_found(confirmed_families: Int, design: Design = sites.by_words) -> Int {
-  var installed = 0, paired = 0
+// What went wrong on 200 plants, each with its seed, and how many of the true pairs were found.
+data Marks {
+  wrong_pairs: List<(Int, Text, Text)> = [],
+  false_entries: List<(Int, Lesson)> = [],
+  wrongly_missing: List<(Int, Text)> = [],
+  percent_found: Int = 0,
+}
+
+fn mark(confirmed_families: Int, design: Design) -> Marks {
+  var marks = Marks {}, installed = 0, paired = 0
   for seed in 0..200 {
     site = made_up(seed, confirmed_families, design)
     result = solved(site.plant, site.confirmed)
     for (id, name) in named_pairs(result) {
-      expect (seed, id, site.true_names.get(id)) == (seed, id, name)
+      if site.true_names.get(id) == name {
+        paired += 1
+      } else {
+        marks.wrong_pairs.push((seed, id, name))
+      }
     }
 
-    untrue = result.entries.filter(entry => not site.installer.agrees_with(entry.lesson))
-    expect (seed, untrue) == (seed, [])
+    for entry in result.entries {
+      if not site.installer.agrees_with(entry.lesson) {
+        marks.false_entries.push((seed, entry.lesson))
+      }
+    }
 
     for leftover in leftovers.find(result, Parsed(site.plant)) {
       id = site.plant.schedule[leftover.point].id
-      if leftover.reason == :missing { expect (seed, site.true_names.get(id)) == (seed, none) }
+      if leftover.reason == :missing and site.true_names.has(id) {
+        marks.wrongly_missing.push((seed, id))
+      }
     }
 
     installed += site.plant.schedule.count(point => site.true_names.has(point.id))
-    paired += result.pairs.size
   }
 
-  paired * 100 / installed
+  Marks { ..marks, percent_found: paired * 100 / installed }
+}
+
+// Checks that nothing went wrong.
+fn percent_found(confirmed_families: Int, design: Design = sites.by_words) -> Int {
+  marks = mark(confirmed_families, design)
+  expect marks == Marks { percent_found: marks.percent_found }
+  marks.percent_found
 }
 
 test "one confirmed pair for each family finds every pair" {
@@ -69,6 +90,32 @@ test "families with look-alike tags aren't taken for each other" {
   set_time_limit(120s)
   (confirmed_families, least) = each((4, 100), (2, 80), (1, 75), (0, 10))
   expect percent_found(confirmed_families, sites.by_alike_tags) >= least
+}
+
+test "one confirmed pair for each family finds every pair of a heating plant" {
+  set_time_limit(120s)
+  expect percent_found(5, sites.heating_plant) == 100
+}
+
+// README.md gives this limit: the 1 of the site code B1 is taken for the number of boiler B-1.
+test "a heating plant's tags mislead only at a site called B1, and no pair is wrong" {
+  set_time_limit(120s)
+  marks = mark(5, sites.tagged_heating_plant)
+  expect marks.wrong_pairs == [] and marks.percent_found >= 95
+  for seed in marks.false_entries.map(each => each.0) + marks.wrongly_missing.map(each => each.0) {
+    expect made_up(seed, 5, sites.tagged_heating_plant).installer.prefix == "B1"
+  }
+}
+
+test "plants that once taught a look-alike word now have a true glossary" {
+  site = each(
+    made_up(332, 5, sites.tagged_heating_plant),
+    made_up(473, 0, sites.by_alike_tags),
+    made_up(each(128, 328, 474), 0, Design { odds: 5 }),
+  )
+  result = solved(site.plant, site.confirmed)
+  expect result.entries.all(entry => site.installer.agrees_with(entry.lesson))
+  expect named_pairs(result).all(((id, name)) => site.true_names.get(id) == name)
 }
 
 test "a false glossary entry is told from a true one" {

@@ -59,6 +59,52 @@ pub const by_alike_tags = Design {
   odds: 5,
 }
 
+pub const heating_plant = Design {
+  habits: [
+    "boiler B BLR",
+    "hot H",
+    "heating H HTG",
+    "water W WTR",
+    "pump P PMP",
+    "primary P PRI",
+    "secondary S SEC",
+    "air A",
+    "handler H HDL",
+    "exhaust E EX EXH",
+    "fan F FAN",
+    "supply S SUP",
+    "return R RTN",
+    "mixed M MIX",
+    "flue F FL",
+    "gas G GAS",
+    "temperature T TMP TEMP",
+    "pressure P PRES",
+    "static S STC",
+    "flow F FL FLW",
+    "humidity H HUM RH",
+    "damper D DMP DPR",
+    "valve V VLV",
+    "command C CMD",
+    "status S STAT",
+    "speed SP SPD",
+    "fault F FLT",
+    "filter FIL FLTR",
+    "current C CUR AMPS",
+  ],
+  families: [
+    "boiler;hot water supply temperature|F;hot water return temperature|F;flue gas temperature|F;gas pressure|psi;gas flow|cfm;status;fault;command||BO",
+    "primary hot water pump;status;fault;speed|%|AO;current|A",
+    "secondary hot water pump;status;fault;speed|%|AO;current|A",
+    "air handler;supply air temperature|F;return air temperature|F;mixed air temperature|F;return air humidity|%RH;static pressure|inwc;filter status;fan status;heating valve command|%|AO;exhaust damper command|%|AO",
+    "exhaust fan;status;fault;speed|%|AO",
+  ],
+}
+
+pub const tagged_heating_plant = Design {
+  ..heating_plant,
+  tags: ["B B BLR", "HWP HWP HP", "SHWP SHWP SP", "AHU AHU AH", "EF EF EXF"],
+}
+
 // What a glossary is trying to find out. Words and families are in lower case.
 pub data Installer { prefix: Text, written: Map<Text, Text>, shifts: Map<Text, Int> }
 
@@ -126,6 +172,7 @@ pub fn made_up(seed: Int, confirmed_families: Int, design: Design = by_words) ->
     }
   }
 
+  if Set.of(controller.map(name => name.id)).size < controller.size { panic("names are unique") }
   rng.shuffle(edit controller)
   confirmed = confirmed_ids.map(id => Link {
     point: schedule.find_where(point => point.id == id) else panic("it's scheduled"),
