@@ -107,6 +107,21 @@ test "a heating plant's tags mislead only at a site called B1, and no pair is wr
   }
 }
 
+// These marks are a measurement, and not a target. The wrong pair is one that the report says to
+// check: DR is "drain", whose sensor isn't scheduled. No pair teaches that I is "current".
+test "on plants that it was never tuned on, one pair is wrong and no glossary entry is" {
+  set_time_limit(120s)
+  is_tagged = each(false, true)
+  design = if is_tagged { sites.tagged_cold_store } else { sites.cold_store }
+  marks = mark(5, design)
+  wrong: List<(Int, Text, Text)> = [(65, "evaporator 2 defrost temperature", "B1EVAP12-DR-TEMP")]
+  expect marks.wrong_pairs == if is_tagged { [] } else { wrong }
+  expect marks.false_entries == [] and marks.percent_found >= 98
+  for (seed, id) in marks.wrongly_missing {
+    expect id.ends_with("current") and made_up(seed, 5, design).installer.written["current"] == "I"
+  }
+}
+
 test "plants that once taught a look-alike word now have a true glossary" {
   site = each(
     made_up(332, 5, sites.tagged_heating_plant),

@@ -105,6 +105,50 @@ pub const tagged_heating_plant = Design {
   tags: ["B B BLR", "HWP HWP HP", "SHWP SHWP SP", "AHU AHU AH", "EF EF EXF"],
 }
 
+// The matcher was never tuned on this plant. Before you tune on it, make up another to take its
+// place.
+pub const cold_store = Design {
+  habits: [
+    "compressor C CMP COMP",
+    "condenser CN CND COND",
+    "evaporator E EV EVAP",
+    "glycol G GLY",
+    "pump P PMP",
+    "circulation C CIRC",
+    "suction S SUC",
+    "discharge D DIS DSCH",
+    "oil O OIL",
+    "motor M MTR",
+    "liquid L LIQ",
+    "inlet I IN",
+    "outlet O OUT",
+    "coil C COIL",
+    "defrost D DEF",
+    "drain DR DRN",
+    "fan F FAN",
+    "temperature T TE TEMP",
+    "pressure P PRESS",
+    "level L LVL",
+    "current I CUR AMP",
+    "status S STS",
+    "speed SP SPD",
+    "start STA STRT",
+    "trip TR TRP",
+  ],
+  families: [
+    "compressor;suction pressure|kPa;discharge pressure|kPa;oil pressure|kPa;suction temperature|C;discharge temperature|C;motor temperature|C;motor current|A;status;trip;start||BO",
+    "condenser;inlet temperature|C;outlet temperature|C;liquid level|mm;liquid pressure|kPa;fan status;fan speed|%|AO",
+    "evaporator;inlet temperature|C;outlet temperature|C;coil temperature|C;defrost temperature|C;drain temperature|C;defrost status;fan status",
+    "glycol pump;status;trip;speed|%|AO;discharge pressure|kPa",
+    "circulation pump;status;trip;speed|%|AO;discharge pressure|kPa",
+  ],
+}
+
+pub const tagged_cold_store = Design {
+  ..cold_store,
+  tags: ["COMP COMP CMP", "COND COND CND CD", "EVAP EVAP EV", "GCP GCP GP", "CP CP CIRCP"],
+}
+
 // What a glossary is trying to find out. Words and families are in lower case.
 pub data Installer { prefix: Text, written: Map<Text, Text>, shifts: Map<Text, Int> }
 
