@@ -112,8 +112,7 @@ fn may_guess(parsed: Parsed, link: Link, glossary: Glossary) -> Bool {
   spelled.agreement() != :unknown and not parsed.borrows_tag(spelled, glossary)
 }
 
-// Returns the links that spelling singles out, as each one takes rivals away from the rest.
-fn spelled_links(ledger: Ledger, parsed: Parsed, glossary: Glossary) -> List<Link> {
+fn spelled_candidates(ledger: Ledger, parsed: Parsed, glossary: Glossary) -> List<Candidate> {
   var candidates = open_candidates(ledger, link => weigh_by_spelling(parsed, link, glossary))
 
   // CHP and CDP both spell "chilled pump", but only CDP can be the condenser's.
@@ -123,17 +122,7 @@ fn spelled_links(ledger: Ledger, parsed: Parsed, glossary: Glossary) -> List<Lin
     candidate.evidence.spells_nothing_else = readings[candidate.link.name] == 1
   }
 
-  var links = List<Link>()
-  loop {
-    won = rivalry.undisputed(candidates)
-      .map(winner => winner.link)
-      .filter(link => ledger.plant.fit(link) == :compatible and may_guess(parsed, link, glossary))
-    if won.is_empty() { return links }
-    points = Set.of(won.map(link => link.point))
-    names = Set.of(won.map(link => link.name))
-    candidates.retain(each => not points.has(each.link.point) and not names.has(each.link.name))
-    links.append(won)
-  }
+  candidates
 }
 
 // Says whether a guess is short, and another spelling of its word is at least as common.
@@ -148,21 +137,32 @@ fn is_outvoted(guess: Lesson, votes: Map<Lesson, Int>) -> Bool {
     )
 }
 
+// Leaves out the links that have an outvoted guess.
+fn upheld(links: [Link], parsed: Parsed, glossary: Glossary) -> Set<Link> {
+  guesses = links.map(link => parsed.compare(link, glossary, :by_spelling).guessed_abbreviations())
+  var votes = Map<Lesson, Int>(), kept = Set<Link>()
+  for guess in guesses.flat_map(each => each) { votes.increment(guess) }
+  for at, link in links {
+    if not guesses[at].any(guess => is_outvoted(guess, votes)) { kept.add(link) }
+  }
+
+  kept
+}
+
 // Settles the pairs that only their spelling singles out. This has to come after all the learning,
 // or a lesson could owe its match to the rivals that a guess at that same lesson had removed.
 fn settle_by_spelling(edit ledger: Ledger, parsed: Parsed) {
   glossary = ledger.glossary()
-  links = spelled_links(ledger, parsed, glossary)
-  var votes = Map<Lesson, Int>()
-  for link in links {
-    for guess in parsed.compare(link, glossary, :by_spelling).guessed_abbreviations() {
-      votes.increment(guess)
-    }
-  }
+  candidates = spelled_candidates(ledger, parsed, glossary)
+  proposed = rivalry.in_turn(
+    candidates,
+    link => ledger.plant.fit(link) == :compatible and may_guess(parsed, link, glossary),
+  )
 
-  for link in links {
+  // A link that's outvoted leaves its point and its name open, so their rivalries count again.
+  kept = upheld(proposed, parsed, glossary)
+  for link in rivalry.in_turn(candidates, link => kept.has(link)) {
     spelled = parsed.compare(link, glossary, :by_spelling)
-    if spelled.guessed_abbreviations().any(guess => is_outvoted(guess, votes)) { continue }
     ledger.settle(link, :spelled(teaching.from_guesses(spelled)), ascending(spelled.lessons_used()))
   }
 }

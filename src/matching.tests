@@ -157,6 +157,15 @@ test "a short guess is dropped if other pairs spell its word another way" {
   expect made(ledger) == ["Chilled fan = CH_FAN spelled", "Chilled valve = CH_VALVE spelled"]
 }
 
+test "a guess that's dropped breaks no tie" {
+  ledger = settled(
+    ["Chilled fan", "Chilled valve", "Chilled pump", "Chemical pump"],
+    ["CH_FAN", "CH_VALVE", "CD_PUMP", "CHP", "X_FAN", "X_VALVE"],
+    0,
+  )
+  expect made(ledger) == ["Chilled fan = CH_FAN spelled", "Chilled valve = CH_VALVE spelled"]
+}
+
 test "a missing sensor doesn't take the name of another family's unscheduled one" {
   tag = each("CWP", "CP", "CH")
   ledger = settled(

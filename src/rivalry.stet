@@ -36,6 +36,20 @@ pub fn undisputed(candidates: [Candidate]) -> List<Candidate> {
   winners
 }
 
+// Returns the winners in the order that they won, as each one takes rivals away from the rest. A
+// candidate that may not win is still a rival, and takes none away.
+pub fn in_turn(candidates: [Candidate], may_win: pure fn(Link) -> Bool) -> List<Link> {
+  var left = copy candidates, links = List<Link>()
+  loop {
+    won = undisputed(left).map(winner => winner.link).filter(link => may_win(link))
+    if won.is_empty() { return links }
+    points = Set.of(won.map(link => link.point))
+    names = Set.of(won.map(link => link.name))
+    left.retain(each => not points.has(each.link.point) and not names.has(each.link.name))
+    links.append(won)
+  }
+}
+
 // The position of the best candidate so far, and whether another is as good.
 type Leader { at: Size, is_tied: Bool = false }
 
