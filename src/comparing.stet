@@ -196,6 +196,8 @@ pub fn Comparison.agreement(self) -> Agreement {
   @numbers.checks.map(check => agreement_of(check.verdict)).min_by(each => Int(each)) else :certain
 }
 
+pub fn Comparison.is_certain(self) -> Bool { @is_fully_read() and @agreement() == :certain }
+
 // Counts the description's words and numbers that the name has. A number that agrees counts for no
 // more than one that may, since machines of every family have the same few.
 pub fn Comparison.terms_read(self, counts_guesses: Bool) -> Int {

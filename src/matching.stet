@@ -45,10 +45,9 @@ fn open_candidates(ledger: Ledger, weigh: pure fn(Link) -> Evidence?) -> List<Ca
 fn weigh_by_glossary(parsed: Parsed, link: Link, glossary: Glossary) -> Evidence? {
   if parsed.rules_out(link, glossary) { return none }
   comparison = parsed.compare(link, glossary, :by_glossary)
-  agreement = comparison.agreement()
-  if agreement == :ruled_out { return none }
+  if comparison.agreement() == :ruled_out { return none }
   Evidence {
-    is_complete: comparison.is_fully_read() and agreement == :certain,
+    is_complete: comparison.is_certain(),
     known_terms: comparison.terms_read(counts_guesses: false),
   }
 }
@@ -69,8 +68,7 @@ fn may_teach(
   parsed: Parsed,
   glossary: Glossary,
 ) -> Bool {
-  spelled.is_fully_read()
-    and spelled.agreement() == :certain
+  spelled.is_certain()
     and not parsed.borrows_tag(spelled, glossary)
     and parsed.other_spellings(spelled, glossary)
       .all(point => plant.fit(Link { ..link, point }) == :incompatible)
@@ -101,7 +99,7 @@ fn weigh_by_spelling(parsed: Parsed, link: Link, glossary: Glossary) -> Evidence
   spelled = parsed.compare(link, glossary, :by_spelling)
   if not spelled.is_fully_read() or spelled.agreement() is :ruled_out | :unlikely { return none }
   Evidence {
-    is_complete: true,
+    is_complete: parsed.compare(link, glossary, :by_glossary).is_certain(),
     known_terms: spelled.terms_read(counts_guesses: false),
     guessed_letters: spelled.guessed_letters(),
   }

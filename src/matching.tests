@@ -157,6 +157,11 @@ test "a short guess is dropped if other pairs spell its word another way" {
   expect made(ledger) == ["Chilled fan = CH_FAN spelled", "Chilled valve = CH_VALVE spelled"]
 }
 
+test "a guess doesn't win because two better names are tied" {
+  ledger = settled(["Chiller 1 temp", "Chiller 2 temp"], ["CH1T", "CH2T", "CH02_T", "CH2_W_T"], 1)
+  expect made(ledger).is_empty()
+}
+
 test "a guess that's dropped breaks no tie" {
   ledger = settled(
     ["Chilled fan", "Chilled valve", "Chilled pump", "Chemical pump"],

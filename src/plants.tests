@@ -1,10 +1,9 @@
 // Tries the whole matcher on made-up plants, whose true pairs are known.
-import random
 import ./comparing { Parsed }
 import ./glossary { Glossary, Lesson }
 import ./ledger { Ledger }
 import ./leftovers
-import ./points { Link, Plant, Point }
+import ./points { Link, Plant }
 import ./samples { solved }
 import ./sites { Design, Installer, made_up }
 
@@ -168,41 +167,11 @@ test "the order of the lists decides nothing" {
   expect named_pairs(solved(turned, confirmed)) == named_pairs(solved(plant, site.confirmed))
 }
 
-// Few enough scraps that descriptions and names often overlap.
-const scraps: List<Str> = [
-  "chiller", "CH", "C", "temp", "T", "water", "W", "on", "Ä", "0", "1", "2", "two",
-  "9223372036854775807", " ", "_", ",",
-]
-
-fn jumbled_points(edit rng: random.Rng) -> List<Point> {
-  var listed = List<Point>()
-  for _ in 0..rng.below(7) {
-    var row = ""
-    for _ in 0..rng.below(6) {
-      row.add(scraps[rng.below(scraps.size)] + ["", " "][rng.below(2)])
-    }
-
-    listed.push(
-      samples.point(row + ["|F", "|F", "|C", "|psi", "|", "|F|AO", "|F|AV"][rng.below(7)])
-    )
-  }
-
-  listed
-}
-
 test "jumbled lists never trip the ledger's checks, and leave no point out" (
   seed: u64,
   confirms: List<(u8, u8)>,
 ) {
-  var rng = random.new(seed)
-  plant = Plant { schedule: jumbled_points(edit rng), controller: jumbled_points(edit rng) }
-  var confirmed = List<Link>()
-  for (point, name) in confirms.first_items(3) {
-    link = Link { point: point % 4, name: name % 4 }
-    is_new = confirmed.all(other => other.point != link.point and other.name != link.name)
-    if plant.has(link) and plant.fit(link) != :incompatible and is_new { confirmed.push(link) }
-  }
-
+  (plant, confirmed) = sites.jumbled(seed, confirms)
   result = solved(plant, confirmed)
   left = leftovers.find(result, Parsed(plant)).map(leftover => leftover.point)
   expect (result.pairs.map(pair => pair.link.point) + left).sorted()

@@ -226,3 +226,39 @@ pub fn made_up(seed: Int, confirmed_families: Int, design: Design = by_words) ->
   installer = Installer { prefix, written, shifts }
   Site { plant: Plant { schedule, controller }, confirmed, true_names, installer }
 }
+
+// Few enough scraps that descriptions and names often overlap.
+const scraps: List<Str> = [
+  "chiller", "CH", "C", "temp", "T", "water", "W", "on", "Ä", "0", "1", "2", "two",
+  "9223372036854775807", " ", "_", ",",
+]
+
+fn jumbled_points(edit rng: random.Rng) -> List<Point> {
+  var listed = List<Point>()
+  for _ in 0..rng.below(7) {
+    var row = ""
+    for _ in 0..rng.below(6) {
+      row.add(scraps[rng.below(scraps.size)] + ["", " "][rng.below(2)])
+    }
+
+    listed.push(
+      samples.point(row + ["|F", "|F", "|C", "|psi", "|", "|F|AO", "|F|AV"][rng.below(7)])
+    )
+  }
+
+  listed
+}
+
+// Returns lists that make no sense, with up to three of the drawn pairs confirmed.
+pub fn jumbled(seed: u64, confirms: [(u8, u8)]) -> (Plant, List<Link>) {
+  var rng = random.new(seed)
+  plant = Plant { schedule: jumbled_points(edit rng), controller: jumbled_points(edit rng) }
+  var confirmed = List<Link>()
+  for (point, name) in confirms.first_items(3) {
+    link = Link { point: point % 4, name: name % 4 }
+    is_new = confirmed.all(other => other.point != link.point and other.name != link.name)
+    if plant.has(link) and plant.fit(link) != :incompatible and is_new { confirmed.push(link) }
+  }
+
+  (plant, confirmed)
+}
