@@ -1,5 +1,4 @@
 // Settles pairs and learns from them, in turn.
-import parallel
 import ./comparing { Comparison, Parsed }
 import ./glossary { Glossary, Lesson }
 import ./ledger { Ledger }
@@ -7,6 +6,7 @@ import ./pieces
 import ./points { Link, Plant }
 import ./rivalry { Candidate, Evidence }
 import ./teaching
+import ./weighing
 
 fn learn(edit ledger: Ledger, taught: [(Size, List<Lesson>)], shuffled: [Text] = []) {
   for lesson, cites in teaching.merge(taught, shuffled) { ledger.learn(lesson, cites) }
@@ -21,35 +21,6 @@ fn learn_from_confirmed(edit ledger: Ledger, parsed: Parsed) {
   }
 
   learn(edit ledger, taught, shuffled)
-}
-
-// Weighs each open point against each open name that isn't ruled out by its kind or its units.
-fn open_candidates(ledger: Ledger, weigh: pure fn(Link) -> Evidence?) -> List<Candidate> {
-  open_names = ledger.open_names()
-  parallel
-    .map(ledger.open_points(), point => {
-      var candidates = List<Candidate>()
-      for name in open_names {
-        link = Link { point, name }
-        if ledger.plant.fit(link) != :incompatible and weigh(link) is some(evidence) {
-          candidates.push(Candidate { link, evidence })
-        }
-      }
-
-      candidates
-    })
-    .flat_map(candidates => candidates)
-}
-
-// Nothing here is guessed, so the winners owe nothing to the abbreviations that they'll teach.
-fn weigh_by_glossary(parsed: Parsed, link: Link, glossary: Glossary) -> Evidence? {
-  if parsed.rules_out(link, glossary) { return none }
-  comparison = parsed.compare(link, glossary, :by_glossary)
-  if comparison.agreement() == :ruled_out { return none }
-  Evidence {
-    is_complete: comparison.is_certain(),
-    known_terms: comparison.terms_read(counts_guesses: false),
-  }
 }
 
 fn ascending(take entries: List<Size>) -> List<Size> {
@@ -78,7 +49,8 @@ fn may_teach(
 fn play_round(edit ledger: Ledger, parsed: Parsed, round: Int) {
   glossary = ledger.glossary()
   var taught = List<(Size, List<Lesson>)>()
-  candidates = open_candidates(ledger, link => weigh_by_glossary(parsed, link, glossary))
+  candidates =
+    weighing.open_candidates(ledger, link => weighing.by_glossary(parsed, link, glossary))
   for winner in rivalry.undisputed(candidates) {
     link = winner.link
     if ledger.plant.fit(link) != :compatible { continue }
@@ -93,34 +65,9 @@ fn play_round(edit ledger: Ledger, parsed: Parsed, round: Int) {
   learn(edit ledger, taught)
 }
 
-// A name whose numbering is unknown can't be settled, but it's still a rival.
-fn weigh_by_spelling(parsed: Parsed, link: Link, glossary: Glossary) -> Evidence? {
-  if parsed.rules_out(link, glossary) { return none }
-  spelled = parsed.compare(link, glossary, :by_spelling)
-  if not spelled.is_fully_read() or spelled.agreement() is :ruled_out | :unlikely { return none }
-  Evidence {
-    is_complete: parsed.compare(link, glossary, :by_glossary).is_certain(),
-    known_terms: spelled.terms_read(counts_guesses: false),
-    guessed_letters: spelled.guessed_letters(),
-  }
-}
-
 fn may_guess(parsed: Parsed, link: Link, glossary: Glossary) -> Bool {
   spelled = parsed.compare(link, glossary, :by_spelling)
   spelled.agreement() != :unknown and not parsed.borrows_tag(spelled, glossary)
-}
-
-fn spelled_candidates(ledger: Ledger, parsed: Parsed, glossary: Glossary) -> List<Candidate> {
-  var candidates = open_candidates(ledger, link => weigh_by_spelling(parsed, link, glossary))
-
-  // CHP and CDP both spell "chilled pump", but only CDP can be the condenser's.
-  var readings = Map<Size, Int>()
-  for candidate in candidates { readings.increment(candidate.link.name) }
-  for edit candidate in candidates {
-    candidate.evidence.spells_nothing_else = readings[candidate.link.name] == 1
-  }
-
-  candidates
 }
 
 // Says whether a guess is short, and another spelling of its word is at least as common.
@@ -151,15 +98,17 @@ fn upheld(links: [Link], parsed: Parsed, glossary: Glossary) -> Set<Link> {
 // or a lesson could owe its match to the rivals that a guess at that same lesson had removed.
 fn settle_by_spelling(edit ledger: Ledger, parsed: Parsed) {
   glossary = ledger.glossary()
-  candidates = spelled_candidates(ledger, parsed, glossary)
+  found = weighing.open_candidates(ledger, link => weighing.by_spelling(parsed, link, glossary))
+  candidates = weighing.mark_sole_spellings(found)
   proposed = rivalry.in_turn(
     candidates,
     link => ledger.plant.fit(link) == :compatible and may_guess(parsed, link, glossary),
   )
 
   // A link that's outvoted leaves its point and its name open, so their rivalries count again.
-  kept = upheld(proposed, parsed, glossary)
-  for link in rivalry.in_turn(candidates, link => kept.has(link)) {
+  kept = upheld(proposed.map(winner => winner.link), parsed, glossary)
+  for winner in rivalry.in_turn(candidates, link => kept.has(link)) {
+    link = winner.link
     spelled = parsed.compare(link, glossary, :by_spelling)
     ledger.settle(link, :spelled(teaching.from_guesses(spelled)), ascending(spelled.lessons_used()))
   }

@@ -13,21 +13,32 @@ pub Evidence is Ordered
 
 pub data Candidate { link: Link, evidence: Evidence }
 
+pub spec fn competes(a: Link, b: Link) -> Bool { a.point == b.point or a.name == b.name }
+
 // Returns the candidates that have more evidence than any other for their point or for their name.
 pub fn undisputed(candidates: [Candidate]) -> List<Candidate> {
   claim every winner in result { candidates.has(winner) }
   claim every winner in result {
     every rival in candidates {
-      if rival.link.point == winner.link.point or rival.link.name == winner.link.name {
-        rival == winner or rival.evidence < winner.evidence
-      }
+      if competes(rival.link, winner.link) { rival == winner or rival.evidence < winner.evidence }
     }
+  }
+
+  claim every i in 0..result.size {
+    every j in 0..i { not competes(result[i].link, result[j].link) }
   }
 
   by_point = leaders(candidates, :point)
   by_name = leaders(candidates, :name)
   var winners = List<Candidate>()
   for at, candidate in candidates {
+    invariant every winner in winners {
+      by_point.get(winner.link.point) is some(a)
+        and a.at < at
+        and by_name.get(winner.link.name) is some(b)
+        and b.at < at
+    }
+
     if by_point[candidate.link.point].is_only(at) and by_name[candidate.link.name].is_only(at) {
       winners.push(candidate)
     }
@@ -38,15 +49,37 @@ pub fn undisputed(candidates: [Candidate]) -> List<Candidate> {
 
 // Returns the winners in the order that they won, as each one takes rivals away from the rest. A
 // candidate that may not win is still a rival, and takes none away.
-pub fn in_turn(candidates: [Candidate], may_win: pure fn(Link) -> Bool) -> List<Link> {
-  var left = copy candidates, links = List<Link>()
+pub fn in_turn(candidates: [Candidate], may_win: pure fn(Link) -> Bool) -> List<Candidate> {
+  claim every winner in result { candidates.has(winner) and may_win(winner.link) }
+  claim every at in 0..result.size { wins_after(result[at], result[..at], candidates) }
+
+  var left = copy candidates, winners = List<Candidate>()
   loop {
-    won = undisputed(left).map(winner => winner.link).filter(link => may_win(link))
-    if won.is_empty() { return links }
-    points = Set.of(won.map(link => link.point))
-    names = Set.of(won.map(link => link.name))
+    invariant every each in left { candidates.has(each) and not is_beaten(each.link, winners) }
+    invariant every each in candidates { left.has(each) or is_beaten(each.link, winners) }
+    invariant every winner in winners { candidates.has(winner) and may_win(winner.link) }
+    invariant every at in 0..winners.size { wins_after(winners[at], winners[..at], candidates) }
+
+    won = undisputed(left).filter(winner => may_win(winner.link))
+    if won.is_empty() { return winners }
+    points = Set.of(won.map(winner => winner.link.point))
+    names = Set.of(won.map(winner => winner.link.name))
     left.retain(each => not points.has(each.link.point) and not names.has(each.link.name))
-    links.append(won)
+    winners.append(won)
+  }
+}
+
+// One of the winners has taken this link's point or its name.
+pub spec fn is_beaten(link: Link, winners: [Candidate]) -> Bool {
+  any winner in winners { competes(winner.link, link) }
+}
+
+// The winner has more evidence than any rival that the earlier winners have left.
+pub spec fn wins_after(winner: Candidate, earlier: [Candidate], candidates: [Candidate]) -> Bool {
+  not is_beaten(winner.link, earlier) and every rival in candidates {
+    if competes(rival.link, winner.link) and not is_beaten(rival.link, earlier) {
+      rival == winner or rival.evidence < winner.evidence
+    }
   }
 }
 
