@@ -13,6 +13,7 @@ pub data Pair {
   link: Link,
   basis: Basis = :confirmed,
   lessons_known: Size = 0,     // how many entries the glossary had when this was settled
+  pairs_known: Size = 0,       // how many pairs there were when it was weighed against its rivals
   relies_on: List<Size> = [],  // the entries that were used to read it
 }
 
@@ -109,15 +110,21 @@ pub fn Ledger.new(plant: Plant, confirmed: [Link]) -> Ledger {
   Ledger { plant, confirmed: copy confirmed, pairs: confirmed.map(link => Pair { link }) }
 }
 
-pub fn Ledger.settle(edit self, link: Link, take basis: Basis, take relies_on: List<Size>) {
+pub fn Ledger.settle(
+  edit self,
+  link: Link,
+  take basis: Basis,
+  take relies_on: List<Size>,
+  pairs_known: Size,
+) {
   require @plant.has(link) and @plant.fit(link) == :compatible
   require @is_point_open(link.point) and @is_name_open(link.name)
   require relies_on.all(used => used < @entries.size)
   claim @plant == old @plant and @confirmed == old @confirmed and @entries == old @entries
-  claim @pairs.size == old @pairs.size + 1 and @pairs[..old @pairs.size] == old @pairs
-  claim @pairs.last() is some(pair) and pair.link == link and pair.lessons_known == @entries.size
+  claim @pairs
+    == old @pairs + [Pair { link, basis, lessons_known: @entries.size, pairs_known, relies_on }]
 
-  @pairs.push(Pair { link, basis, lessons_known: @entries.size, relies_on })
+  @pairs.push(Pair { link, basis, lessons_known: @entries.size, pairs_known, relies_on })
 }
 
 // A lesson that's already known keeps its first citations, since later pairs may have relied on it.
@@ -125,12 +132,15 @@ pub fn Ledger.learn(edit self, take lesson: Lesson, take cites: List<Size>) {
   require cites.size > 0
     and cites.all(cite => cite < @pairs.size and @pairs[cite].basis is not :spelled(_))
   claim @plant == old @plant and @confirmed == old @confirmed and @pairs == old @pairs
+  claim (old @entries).is_prefix_of(@entries) and any entry in @entries { entry.lesson == lesson }
 
   if @entries.any(entry => entry.lesson == lesson) { return }
   @entries.push(Entry { lesson, cites })
 }
 
-pub fn Ledger.glossary(self) -> Glossary { Glossary(@entries.map(entry => entry.lesson)) }
+pub fn glossary_of(entries: [Entry]) -> Glossary { Glossary(entries.map(entry => entry.lesson)) }
+
+pub fn Ledger.glossary(self) -> Glossary { glossary_of(@entries) }
 
 pub fn Ledger.is_point_open(self, point: Size) -> Bool {
   @pairs.all(pair => pair.link.point != point)

@@ -1,5 +1,6 @@
 // Settles pairs and learns from them, in turn.
 import ./comparing { Comparison, Parsed }
+import ./fairness { are_fair }
 import ./glossary { Glossary, Lesson }
 import ./ledger { Ledger }
 import ./pieces
@@ -9,6 +10,9 @@ import ./teaching
 import ./weighing
 
 fn learn(edit ledger: Ledger, taught: [(Size, List<Lesson>)], shuffled: [Text] = []) {
+  claim ledger.plant == old ledger.plant and ledger.confirmed == old ledger.confirmed
+  claim ledger.pairs == old ledger.pairs and (old ledger.entries).is_prefix_of(ledger.entries)
+
   for lesson, cites in teaching.merge(taught, shuffled) { ledger.learn(lesson, cites) }
 }
 
@@ -47,11 +51,40 @@ fn may_teach(
 
 // Settles the pairs that the glossary, kinds and units single out, and learns from them.
 fn play_round(edit ledger: Ledger, parsed: Parsed, round: Int) {
+  claim ledger.plant == old ledger.plant and ledger.confirmed == old ledger.confirmed
+  claim (old ledger.pairs).is_prefix_of(ledger.pairs)
+    and (old ledger.entries).is_prefix_of(ledger.entries)
+  claim are_fair(old ledger.pairs.size, ledger.plant, parsed, ledger.pairs, ledger.entries)
+
+  spec before = ledger
   glossary = ledger.glossary()
+  pairs_known = ledger.pairs.size
   var taught = List<(Size, List<Lesson>)>()
   candidates =
     weighing.open_candidates(ledger, link => weighing.by_glossary(parsed, link, glossary))
-  for winner in rivalry.undisputed(candidates) {
+  winners = rivalry.undisputed(candidates)
+  prove every link: Link {
+    fairness.known_evidence(link, parsed, before.entries)
+      == weighing.by_glossary(parsed, link, glossary)
+  }
+
+  prove every winner in winners {
+    fairness.is_singled_out(winner.link, before.plant, parsed, before.pairs, before.entries)
+  }
+
+  for winner in winners {
+    invariant ledger.plant == before.plant
+      and ledger.confirmed == before.confirmed
+      and ledger.entries == before.entries
+    invariant before.pairs.is_prefix_of(ledger.pairs)
+    invariant every at in pairs_known..ledger.pairs.size {
+      pair = ledger.pairs[at]
+      pair.basis is :deduced(_)
+        and pair.pairs_known == pairs_known
+        and pair.lessons_known == before.entries.size
+        and fairness.is_singled_out(pair.link, before.plant, parsed, before.pairs, before.entries)
+    }
+
     link = winner.link
     if ledger.plant.fit(link) != :compatible { continue }
 
@@ -59,10 +92,12 @@ fn play_round(edit ledger: Ledger, parsed: Parsed, round: Int) {
     if not may_teach(spelled, link, ledger.plant, parsed, glossary) { continue }
     used = parsed.compare(link, glossary, :by_glossary).lessons_used() + spelled.lessons_used()
     taught.push((ledger.pairs.size, teaching.from_guesses(spelled)))
-    ledger.settle(link, :deduced(round), ascending(used))
+    ledger.settle(link, :deduced(round), ascending(used), pairs_known)
   }
 
   learn(edit ledger, taught)
+  prove ledger.pairs[..pairs_known] == before.pairs
+    and ledger.entries[..before.entries.size] == before.entries
 }
 
 fn may_guess(parsed: Parsed, link: Link, glossary: Glossary) -> Bool {
@@ -97,7 +132,13 @@ fn upheld(links: [Link], parsed: Parsed, glossary: Glossary) -> Set<Link> {
 // Settles the pairs that only their spelling singles out. This has to come after all the learning,
 // or a lesson could owe its match to the rivals that a guess at that same lesson had removed.
 fn settle_by_spelling(edit ledger: Ledger, parsed: Parsed) {
+  claim ledger.plant == old ledger.plant and ledger.confirmed == old ledger.confirmed
+  claim (old ledger.pairs).is_prefix_of(ledger.pairs) and ledger.entries == old ledger.entries
+  claim are_fair(old ledger.pairs.size, ledger.plant, parsed, ledger.pairs, ledger.entries)
+
+  spec before = ledger
   glossary = ledger.glossary()
+  pairs_known = ledger.pairs.size
   found = weighing.open_candidates(ledger, link => weighing.by_spelling(parsed, link, glossary))
   candidates = weighing.mark_sole_spellings(found)
   proposed = rivalry.in_turn(
@@ -107,24 +148,70 @@ fn settle_by_spelling(edit ledger: Ledger, parsed: Parsed) {
 
   // A link that's outvoted leaves its point and its name open, so their rivalries count again.
   kept = upheld(proposed.map(winner => winner.link), parsed, glossary)
-  for winner in rivalry.in_turn(candidates, link => kept.has(link)) {
+  winners = rivalry.in_turn(candidates, link => kept.has(link))
+  prove every link: Link {
+    fairness.spelled_evidence(link, parsed, before.entries)
+      == weighing.by_spelling(parsed, link, glossary)
+  }
+
+  for turn, winner in winners {
+    invariant ledger.plant == before.plant
+      and ledger.confirmed == before.confirmed
+      and ledger.entries == before.entries
+    invariant before.pairs.is_prefix_of(ledger.pairs) and ledger.pairs.size == pairs_known + turn
+    invariant every done in 0..turn { ledger.pairs[pairs_known + done].link == winners[done].link }
+    invariant are_fair(pairs_known, before.plant, parsed, ledger.pairs, before.entries)
+
+    spec earlier = ledger.pairs
+    proof fairness.winner_is_best_spelling(
+      turn, winners, found, candidates, before.plant, parsed, before.pairs, earlier, before.entries,
+    )
     link = winner.link
     spelled = parsed.compare(link, glossary, :by_spelling)
-    ledger.settle(link, :spelled(teaching.from_guesses(spelled)), ascending(spelled.lessons_used()))
+    ledger.settle(
+      link,
+      :spelled(teaching.from_guesses(spelled)),
+      ascending(spelled.lessons_used()),
+      pairs_known,
+    )
+    prove ledger.pairs[..pairs_known] == before.pairs
+      and ledger.pairs[..earlier.size] == earlier
+      and before.entries[..before.entries.size] == before.entries
+    prove fairness.is_fair(earlier.size, before.plant, parsed, ledger.pairs, before.entries)
+    proof fairness.stay_fair(
+      pairs_known, before.plant, parsed, earlier, before.entries, ledger.pairs, before.entries,
+    )
   }
 }
 
 pub fn settle_all(edit ledger: Ledger, parsed: Parsed) {
+  require ledger.pairs.size == ledger.confirmed.size
   claim ledger.plant == old ledger.plant and ledger.confirmed == old ledger.confirmed
+
+  // No rival is overlooked, and no tie is picked.
+  claim are_fair(ledger.confirmed.size, ledger.plant, parsed, ledger.pairs, ledger.entries)
 
   learn_from_confirmed(edit ledger, parsed)
   var round = 1
   loop {
+    invariant ledger.plant == old ledger.plant and ledger.confirmed == old ledger.confirmed
+    invariant are_fair(ledger.confirmed.size, ledger.plant, parsed, ledger.pairs, ledger.entries)
+
+    spec before = ledger
     settled = ledger.pairs.size
     play_round(edit ledger, parsed, round)
+    proof fairness.stay_fair(
+      ledger.confirmed.size, ledger.plant, parsed, before.pairs, before.entries, ledger.pairs,
+      ledger.entries,
+    )
     if ledger.pairs.size == settled { break }
     round += 1
   }
 
+  spec learned = ledger
   settle_by_spelling(edit ledger, parsed)
+  proof fairness.stay_fair(
+    ledger.confirmed.size, ledger.plant, parsed, learned.pairs, learned.entries, ledger.pairs,
+    ledger.entries,
+  )
 }

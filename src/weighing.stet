@@ -93,15 +93,19 @@ pub spec fn spells_nothing_else(link: Link, candidates: [Candidate]) -> Bool {
   }
 }
 
-// CHP and CDP both spell "chilled pump", but only CDP can be the condenser's.
-pub fn mark_sole_spellings(candidates: [Candidate]) -> List<Candidate> {
-  claim result.size == candidates.size and every at in 0..result.size {
-    result[at].link == candidates[at].link
-      and result[at].evidence == Evidence {
+pub spec fn are_marked(candidates: [Candidate], marked: [Candidate]) -> Bool {
+  marked.size == candidates.size and every at in 0..marked.size {
+    marked[at].link == candidates[at].link
+      and marked[at].evidence == Evidence {
         ..candidates[at].evidence,
         spells_nothing_else: spells_nothing_else(candidates[at].link, candidates),
       }
   }
+}
+
+// CHP and CDP both spell "chilled pump", but only CDP can be the condenser's.
+pub fn mark_sole_spellings(candidates: [Candidate]) -> List<Candidate> {
+  claim are_marked(candidates, result)
 
   var first_point = Map<Size, Size>(), contested = Set<Size>()
   for at, candidate in candidates {

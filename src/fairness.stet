@@ -1,0 +1,180 @@
+// Says what it takes for a pair to be picked fairly, in terms of the finished ledger alone.
+// matching.settle_all proves it of every pair that the engineer didn't confirm.
+import ./comparing { Parsed }
+import ./ledger { Entry, Pair }
+import ./points { Link, Plant }
+import ./rivalry { Candidate, Evidence, competes }
+import ./weighing { is_open }
+
+pub fn known_evidence(link: Link, parsed: Parsed, known: [Entry]) -> Evidence? {
+  weighing.by_glossary(parsed, link, ledger.glossary_of(known))
+}
+
+pub fn spelled_evidence(link: Link, parsed: Parsed, known: [Entry]) -> Evidence? {
+  weighing.by_spelling(parsed, link, ledger.glossary_of(known))
+}
+
+// With only the known entries and no guess, the link has more evidence than every open rival.
+pub spec fn is_singled_out(
+  link: Link,
+  plant: Plant,
+  parsed: Parsed,
+  taken: [Pair],
+  known: [Entry],
+) -> Bool {
+  opaque
+  known_evidence(link, parsed, known) is some(own) and every rival: Link {
+    if rival != link
+        and competes(rival, link)
+        and is_open(rival, plant, taken)
+        and known_evidence(rival, parsed, known) is some(other) {
+      other < own
+    }
+  }
+}
+
+spec fn spells_one_point(
+  link: Link,
+  plant: Plant,
+  parsed: Parsed,
+  taken: [Pair],
+  known: [Entry],
+) -> Bool {
+  every other: Link {
+    if other.name == link.name
+        and is_open(other, plant, taken)
+        and spelled_evidence(other, parsed, known) is not none {
+      other == link
+    }
+  }
+}
+
+// The link is spelled better than every rival that the `earlier` pairs left open. Of two names that
+// are spelled as well, the better is one that spelled no other point once the rounds had `taken`
+// theirs.
+pub spec fn is_best_spelling(
+  link: Link,
+  plant: Plant,
+  parsed: Parsed,
+  taken: [Pair],
+  earlier: [Pair],
+  known: [Entry],
+) -> Bool {
+  opaque
+  spelled_evidence(link, parsed, known) is some(own) and every rival: Link {
+    if rival != link
+        and competes(rival, link)
+        and is_open(rival, plant, earlier)
+        and spelled_evidence(rival, parsed, known) is some(other) {
+      other < own
+        or (other == own
+          and spells_one_point(link, plant, parsed, taken, known)
+          and not spells_one_point(rival, plant, parsed, taken, known))
+    }
+  }
+}
+
+pub spec fn is_fair(
+  at: Int,
+  plant: Plant,
+  parsed: Parsed,
+  pairs: [Pair],
+  entries: [Entry],
+) -> Bool {
+  if not (0 <= at < pairs.size) { return false }
+  pair = pairs[at]
+  if pair.pairs_known > at or pair.lessons_known > entries.size { return false }
+  taken = pairs[..pair.pairs_known]
+  known = entries[..pair.lessons_known]
+  match pair.basis {
+    :confirmed => false
+    :deduced(_) => is_singled_out(pair.link, plant, parsed, taken, known)
+    :spelled(_) => is_best_spelling(pair.link, plant, parsed, taken, pairs[..at], known)
+  }
+}
+
+pub spec fn are_fair(
+  from: Int,
+  plant: Plant,
+  parsed: Parsed,
+  pairs: [Pair],
+  entries: [Entry],
+) -> Bool {
+  every at in from..pairs.size { is_fair(at, plant, parsed, pairs, entries) }
+}
+
+proof fn stays_fair(
+  at: Int,
+  plant: Plant,
+  parsed: Parsed,
+  pairs: [Pair],
+  entries: [Entry],
+  later_pairs: [Pair],
+  later_entries: [Entry],
+) {
+  require is_fair(at, plant, parsed, pairs, entries)
+  require pairs.is_prefix_of(later_pairs) and entries.is_prefix_of(later_entries)
+  claim is_fair(at, plant, parsed, later_pairs, later_entries)
+
+  prove pairs[..at] == later_pairs[..at]
+  prove pairs[..pairs[at].pairs_known] == later_pairs[..pairs[at].pairs_known]
+  prove entries[..pairs[at].lessons_known] == later_entries[..pairs[at].lessons_known]
+}
+
+pub proof fn stay_fair(
+  from: Int,
+  plant: Plant,
+  parsed: Parsed,
+  pairs: [Pair],
+  entries: [Entry],
+  later_pairs: [Pair],
+  later_entries: [Entry],
+) {
+  require are_fair(from, plant, parsed, pairs, entries)
+  require pairs.is_prefix_of(later_pairs) and entries.is_prefix_of(later_entries)
+  claim every at in from..pairs.size { is_fair(at, plant, parsed, later_pairs, later_entries) } by {
+    stays_fair(at, plant, parsed, pairs, entries, later_pairs, later_entries)
+  }
+}
+
+pub proof fn winner_is_best_spelling(
+  turn: Int,
+  winners: [Candidate],
+  found: [Candidate],
+  marked: [Candidate],
+  plant: Plant,
+  parsed: Parsed,
+  taken: [Pair],
+  earlier: [Pair],
+  known: [Entry],
+) {
+  require every each in found {
+    is_open(each.link, plant, taken)
+      and spelled_evidence(each.link, parsed, known) == each.evidence
+      and not each.evidence.spells_nothing_else
+  }
+
+  require every link: Link {
+    if is_open(link, plant, taken) and spelled_evidence(link, parsed, known) is some(evidence) {
+      found.has(Candidate { link, evidence })
+    }
+  }
+
+  require weighing.are_marked(found, marked)
+  require 0 <= turn < winners.size
+    and marked.has(winners[turn])
+    and rivalry.wins_after(winners[turn], winners[..turn], marked)
+  require taken.is_prefix_of(earlier) and earlier.size == taken.size + turn
+  require every done in 0..turn { earlier[taken.size + done].link == winners[done].link }
+  claim is_best_spelling(winners[turn].link, plant, parsed, taken, earlier, known)
+
+  prove every link: Link {
+    weighing.spells_nothing_else(link, found) == spells_one_point(link, plant, parsed, taken, known)
+  }
+
+  prove every link: Link {
+    if is_open(link, plant, earlier) {
+      is_open(link, plant, taken) and not rivalry.is_beaten(link, winners[..turn])
+    }
+  }
+}
