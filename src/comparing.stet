@@ -155,6 +155,8 @@ pub fn Parsed.other_spellings(self, comparison: Comparison, glossary: Glossary) 
 }
 
 pub fn Comparison.guessed_abbreviations(self) -> List<Lesson> {
+  claim every guess in result { guess is :abbreviation(_, _) }
+
   @reading.pieces
     .filter(piece => piece.source == :guess)
     .map(piece => Lesson.abbreviation(@name.spaced[piece.start..piece.end], @words_at(piece.words)))

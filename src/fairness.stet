@@ -1,7 +1,8 @@
 // Says what it takes for a pair to be picked fairly, in terms of the finished ledger alone.
 // matching.settle_all proves it of every pair that the engineer didn't confirm.
 import ./comparing { Parsed }
-import ./ledger { Entry, Pair }
+import ./glossary { Lesson }
+import ./ledger { Entry, Ledger, Pair, is_known }
 import ./points { Link, Plant }
 import ./rivalry { Candidate, Evidence, competes }
 import ./weighing { is_open }
@@ -12,6 +13,22 @@ pub fn known_evidence(link: Link, parsed: Parsed, known: [Entry]) -> Evidence? {
 
 pub fn spelled_evidence(link: Link, parsed: Parsed, known: [Entry]) -> Evidence? {
   weighing.by_spelling(parsed, link, ledger.glossary_of(known))
+}
+
+pub fn guesses(link: Link, parsed: Parsed, known: [Entry]) -> List<Lesson>? {
+  parsed.compare(link, ledger.glossary_of(known), :by_spelling).guessed_abbreviations()
+}
+
+// Whatever was guessed in checking the pair's spelling is now among the known entries.
+pub spec fn is_absorbed(pair: Pair, parsed: Parsed, known: [Entry]) -> Bool {
+  pair.basis == :confirmed
+    or (pair.lessons_known <= known.size
+      and guesses(pair.link, parsed, known[..pair.lessons_known]) is some(guessed)
+      and every guess in guessed { is_known(guess, known) })
+}
+
+pub spec fn are_absorbed(pairs: [Pair], parsed: Parsed, known: [Entry]) -> Bool {
+  every pair in pairs { is_absorbed(pair, parsed, known) }
 }
 
 // With only the known entries and no guess, the link has more evidence than every open rival.
@@ -88,7 +105,8 @@ pub spec fn is_fair(
   known = entries[..pair.lessons_known]
   match pair.basis {
     :confirmed => false
-    :deduced(_) => is_singled_out(pair.link, plant, parsed, taken, known)
+    :deduced(_) =>
+      is_singled_out(pair.link, plant, parsed, taken, known) and are_absorbed(taken, parsed, known)
     :spelled(_) => is_best_spelling(pair.link, plant, parsed, taken, pairs[..at], known)
   }
 }
@@ -101,6 +119,39 @@ pub spec fn are_fair(
   entries: [Entry],
 ) -> Bool {
   every at in from..pairs.size { is_fair(at, plant, parsed, pairs, entries) }
+}
+
+// The pair was the engineer's, or was singled out by a glossary that lacked the lesson. Nor was the
+// lesson guessed for any of the pairs that had taken its rivals away.
+pub spec fn owes_nothing_to(lesson: Lesson, at: Int, settled: Ledger, parsed: Parsed) -> Bool {
+  if not (0 <= at < settled.pairs.size) { return false }
+  if at < settled.confirmed.size { return true }
+  pair = settled.pairs[at]
+  if pair.pairs_known > at { return false }
+  taken = settled.pairs[..pair.pairs_known]
+  known = settled.entries[..pair.lessons_known]
+  not is_known(lesson, known)
+    and is_singled_out(pair.link, settled.plant, parsed, taken, known)
+    and every other in taken {
+      other.basis == :confirmed
+        or (other.lessons_known <= known.size
+          and guesses(other.link, parsed, known[..other.lessons_known]) is some(guessed)
+          and not guessed.has(lesson))
+    }
+}
+
+pub proof fn citations_owe_nothing(settled: Ledger, parsed: Parsed) {
+  require are_fair(settled.confirmed.size, settled.plant, parsed, settled.pairs, settled.entries)
+  claim every entry in settled.entries {
+    every cite in entry.cites { owes_nothing_to(entry.lesson, cite, settled, parsed) }
+  }
+}
+
+pub proof fn stay_absorbed(pairs: [Pair], parsed: Parsed, known: [Entry], later: [Entry]) {
+  require are_absorbed(pairs, parsed, known) and known.is_prefix_of(later)
+  claim are_absorbed(pairs, parsed, later)
+
+  prove every size in 0..=known.size { known[..size] == later[..size] }
 }
 
 proof fn stays_fair(

@@ -36,8 +36,9 @@ pub type Ledger {
     every j in 0..i { are_apart(@pairs[i].link, @pairs[j].link) }
   }
   // The confirmed pairs come first, as they were given.
-  claim @confirmed.size <= @pairs.size
-    and every i in 0..@confirmed.size { @pairs[i].link == @confirmed[i] }
+  claim @confirmed.size <= @pairs.size and every i in 0..@confirmed.size {
+    @pairs[i].link == @confirmed[i] and @pairs[i].basis == :confirmed
+  }
   // Each lesson cites pairs that were settled before it was in the glossary, under any number.
   claim every pair in @pairs {
     pair.lessons_known <= @entries.size
@@ -54,6 +55,10 @@ spec fn is_independent(entry: Entry, position: Int, pairs: [Pair]) -> Bool {
       and pairs[cite].lessons_known <= position
       and pairs[cite].basis is not :spelled(_)
   }
+}
+
+pub spec fn is_known(lesson: Lesson, entries: [Entry]) -> Bool {
+  any entry in entries { entry.lesson == lesson }
 }
 
 spec fn are_apart(a: Link, b: Link) -> Bool { a.point != b.point and a.name != b.name }
@@ -132,7 +137,7 @@ pub fn Ledger.learn(edit self, take lesson: Lesson, take cites: List<Size>) {
   require cites.size > 0
     and cites.all(cite => cite < @pairs.size and @pairs[cite].basis is not :spelled(_))
   claim @plant == old @plant and @confirmed == old @confirmed and @pairs == old @pairs
-  claim (old @entries).is_prefix_of(@entries) and any entry in @entries { entry.lesson == lesson }
+  claim (old @entries).is_prefix_of(@entries) and is_known(lesson, @entries)
 
   if @entries.any(entry => entry.lesson == lesson) { return }
   @entries.push(Entry { lesson, cites })

@@ -1,8 +1,8 @@
 // Settles pairs and learns from them, in turn.
 import ./comparing { Comparison, Parsed }
-import ./fairness { are_fair }
+import ./fairness { are_absorbed, are_fair }
 import ./glossary { Glossary, Lesson }
-import ./ledger { Ledger }
+import ./ledger { Ledger, is_known }
 import ./pieces
 import ./points { Link, Plant }
 import ./rivalry { Candidate, Evidence }
@@ -12,6 +12,11 @@ import ./weighing
 fn learn(edit ledger: Ledger, taught: [(Size, List<Lesson>)], shuffled: [Text] = []) {
   claim ledger.plant == old ledger.plant and ledger.confirmed == old ledger.confirmed
   claim ledger.pairs == old ledger.pairs and (old ledger.entries).is_prefix_of(ledger.entries)
+  claim every each in taught {
+    every lesson in each.1 {
+      lesson is :renumbering(_, _, _) or is_known(lesson, ledger.entries)
+    }
+  }
 
   for lesson, cites in teaching.merge(taught, shuffled) { ledger.learn(lesson, cites) }
 }
@@ -51,6 +56,8 @@ fn may_teach(
 
 // Settles the pairs that the glossary, kinds and units single out, and learns from them.
 fn play_round(edit ledger: Ledger, parsed: Parsed, round: Int) {
+  proved require are_absorbed(ledger.pairs, parsed, ledger.entries)
+  claim are_absorbed(ledger.pairs, parsed, ledger.entries)
   claim ledger.plant == old ledger.plant and ledger.confirmed == old ledger.confirmed
   claim (old ledger.pairs).is_prefix_of(ledger.pairs)
     and (old ledger.entries).is_prefix_of(ledger.entries)
@@ -85,6 +92,14 @@ fn play_round(edit ledger: Ledger, parsed: Parsed, round: Int) {
         and fairness.is_singled_out(pair.link, before.plant, parsed, before.pairs, before.entries)
     }
 
+    invariant taught.size == ledger.pairs.size - pairs_known
+    invariant every at in pairs_known..ledger.pairs.size {
+      fairness.guesses(ledger.pairs[at].link, parsed, before.entries) is some(guessed)
+        and every guess in guessed {
+          guess is :abbreviation(_, _) and taught[at - pairs_known].1.has(guess)
+        }
+    }
+
     link = winner.link
     if ledger.plant.fit(link) != :compatible { continue }
 
@@ -92,10 +107,12 @@ fn play_round(edit ledger: Ledger, parsed: Parsed, round: Int) {
     if not may_teach(spelled, link, ledger.plant, parsed, glossary) { continue }
     used = parsed.compare(link, glossary, :by_glossary).lessons_used() + spelled.lessons_used()
     taught.push((ledger.pairs.size, teaching.from_guesses(spelled)))
+    prove fairness.guesses(link, parsed, before.entries) == spelled.guessed_abbreviations()
     ledger.settle(link, :deduced(round), ascending(used), pairs_known)
   }
 
   learn(edit ledger, taught)
+  proof fairness.stay_absorbed(before.pairs, parsed, before.entries, ledger.entries)
   prove ledger.pairs[..pairs_known] == before.pairs
     and ledger.entries[..before.entries.size] == before.entries
 }
@@ -191,11 +208,17 @@ pub fn settle_all(edit ledger: Ledger, parsed: Parsed) {
   // No rival is overlooked, and no tie is picked.
   claim are_fair(ledger.confirmed.size, ledger.plant, parsed, ledger.pairs, ledger.entries)
 
+  // No glossary entry had a part in choosing a pair that it cites.
+  claim every entry in ledger.entries {
+    every cite in entry.cites { fairness.owes_nothing_to(entry.lesson, cite, ledger, parsed) }
+  }
+
   learn_from_confirmed(edit ledger, parsed)
   var round = 1
   loop {
     invariant ledger.plant == old ledger.plant and ledger.confirmed == old ledger.confirmed
     invariant are_fair(ledger.confirmed.size, ledger.plant, parsed, ledger.pairs, ledger.entries)
+    invariant are_absorbed(ledger.pairs, parsed, ledger.entries)
 
     spec before = ledger
     settled = ledger.pairs.size
@@ -214,4 +237,5 @@ pub fn settle_all(edit ledger: Ledger, parsed: Parsed) {
     ledger.confirmed.size, ledger.plant, parsed, learned.pairs, learned.entries, ledger.pairs,
     ledger.entries,
   )
+  proof fairness.citations_owe_nothing(ledger, parsed)
 }

@@ -5,6 +5,8 @@ import ./numbering
 
 // Returns the guessed abbreviations, and a renumbering for each number that's news.
 pub fn from_guesses(comparison: Comparison) -> List<Lesson> {
+  claim every guess in comparison.guessed_abbreviations() { result.has(guess) }
+
   var lessons = comparison.guessed_abbreviations()
   for at, check in comparison.numbers.checks {
     run = check.partner else continue
@@ -119,9 +121,15 @@ pub fn shuffled_families(comparison: Comparison) -> List<Text> {
   families
 }
 
+spec fn are_merged(lessons: [Lesson], merged: Map<Lesson, List<Size>>) -> Bool {
+  every lesson in lessons { lesson is :renumbering(_, _, _) or merged.has(lesson) }
+}
+
 // Merges what the pairs of one round taught, and lists the pairs behind each lesson. A family's
 // renumberings become an offset if they all have the same one, unless it's shuffled.
 pub fn merge(taught: [(Size, List<Lesson>)], shuffled: [Text]) -> Map<Lesson, List<Size>> {
+  claim every each in taught { are_merged(each.1, result) }
+
   var shifts = Map<Text, List<Int>>()
   for (_, lessons) in taught {
     for lesson in lessons {
@@ -132,8 +140,13 @@ pub fn merge(taught: [(Size, List<Lesson>)], shuffled: [Text]) -> Map<Lesson, Li
   }
 
   var merged = Map<Lesson, List<Size>>()
-  for (pair, lessons) in taught {
-    for lesson in lessons {
+  for at, (pair, lessons) in taught {
+    invariant every each in taught[..at] { are_merged(each.1, merged) }
+
+    for done, lesson in lessons {
+      invariant every each in taught[..at] { are_merged(each.1, merged) }
+      invariant are_merged(lessons[..done], merged)
+
       general = match lesson {
         :renumbering(family, from, to) if shifts[family].size == 1 and not shuffled.has(family) =>
           Lesson.offset(family, to - from)
