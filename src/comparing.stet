@@ -4,6 +4,7 @@ import ./families { Families }
 import ./glossary { Glossary, Lesson }
 import ./names { Name }
 import ./numbering { Numbers, Series, Verdict }
+import ./pieces
 import ./points { Link, Plant }
 import ./reading { Mode, Reading }
 import ./sides { Sides }
@@ -40,6 +41,11 @@ pub data Comparison {
 
 pub fn Parsed.compare(self, link: Link, glossary: Glossary, mode: Mode) -> Comparison {
   from self
+  claim if mode == :by_glossary {
+    every piece in result.reading.pieces {
+      pieces.is_known(piece, @descriptions[link.point], @names[link.name], glossary)
+    }
+  }
 
   plain = @compare_plainly(link, glossary, mode)
 

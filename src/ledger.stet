@@ -143,7 +143,11 @@ pub fn Ledger.learn(edit self, take lesson: Lesson, take cites: List<Size>) {
   @entries.push(Entry { lesson, cites })
 }
 
-pub fn glossary_of(entries: [Entry]) -> Glossary { Glossary(entries.map(entry => entry.lesson)) }
+pub fn glossary_of(entries: [Entry]) -> Glossary {
+  claim result.lessons == entries.map(entry => entry.lesson)
+
+  Glossary(entries.map(entry => entry.lesson))
+}
 
 pub fn Ledger.glossary(self) -> Glossary { glossary_of(@entries) }
 

@@ -17,6 +17,8 @@ pub type Guessing = off | careful | free
 pub const min_second_abbreviation = 3
 
 fn occurrences(name: Name, letters: Str) -> List<Size> {
+  claim every start in result { appears_at(name.spaced.bytes, letters.bytes, start) }
+
   var starts = List<Size>(), from = 0
   while name.spaced.bytes[from..].find_bytes(letters) is some(offset) {
     starts.push(from + offset)
@@ -97,6 +99,30 @@ fn splits_known_run(guess: Piece, name: Name, found: [Piece]) -> Bool {
     )
 }
 
+// The name has a word of the description there, or the letters of an entry in the glossary.
+pub spec fn is_known(
+  piece: Piece,
+  description: Description,
+  name: Name,
+  glossary: Glossary,
+) -> Bool {
+  match piece.source {
+    :literal => piece.words is [word]
+      and description.words.get(word) is some(text)
+      and is_at(piece, name, text)
+    :lesson(at) => match glossary.lessons.get(at) {
+      some(:abbreviation(letters, _)) | some(:tag(letters)) => is_at(piece, name, letters)
+      else => false
+    }
+    :guess => false
+  }
+}
+
+spec fn is_at(piece: Piece, name: Name, letters: Str) -> Bool {
+  piece.end == piece.start + letters.size
+    and appears_at(name.spaced.bytes, letters.bytes, piece.start)
+}
+
 pub fn find(
   description: Description,
   name: Name,
@@ -104,6 +130,10 @@ pub fn find(
   guessing: Guessing,
   is_allowed: fn(Piece) -> Bool,
 ) -> List<Piece> {
+  claim if guessing == :off {
+    every piece in result { is_known(piece, description, name, glossary) }
+  }
+
   var found = List<Piece>()
   for at, word in description.words {
     for start in occurrences(name, word) {

@@ -83,6 +83,8 @@ fn choose(
   glossary: Glossary,
   mode: Mode,
 ) -> List<Piece> {
+  claim every piece in result { candidates.has(piece) }
+
   var beams = List.filled(name.spaced.size + 1, List<Attempt>())
   beams[0].push(Attempt {
     chosen: [],
@@ -155,6 +157,10 @@ pub fn read_allowing(
   mode: Mode,
   is_allowed: fn(Piece) -> Bool,
 ) -> Reading {
+  claim if mode == :by_glossary {
+    every piece in result.pieces { pieces.is_known(piece, description, name, glossary) }
+  }
+
   candidates = pieces.find(description, name, glossary, mode.guessing, is_allowed)
   chosen = choose(candidates, description, name, glossary, mode)
   var unread_words = List<Size>(), omissions = List<Size>()

@@ -3,11 +3,16 @@ import parallel
 import ./comparing { Parsed }
 import ./glossary { Glossary }
 import ./ledger { Ledger, Pair }
+import ./pieces
 import ./points { Link, Plant }
 import ./rivalry { Candidate, Evidence }
 
-// Nothing here is guessed, so the winners owe nothing to the abbreviations that they'll teach.
 pub fn by_glossary(parsed: Parsed, link: Link, glossary: Glossary) -> Evidence? {
+  // No letters are guessed, so the winners owe nothing to the abbreviations that they'll teach.
+  claim before pieces.find(_, _, consulted, guessing, _) {
+    guessing == :off and consulted.lessons == glossary.lessons
+  }
+
   if parsed.rules_out(link, glossary) { return none }
   comparison = parsed.compare(link, glossary, :by_glossary)
   if comparison.agreement() == :ruled_out { return none }
