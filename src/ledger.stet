@@ -122,8 +122,8 @@ pub fn Ledger.settle(
   take relies_on: List<Size>,
   pairs_known: Size,
 ) {
-  require @plant.has(link) and @plant.fit(link) == :compatible
-  require @is_point_open(link.point) and @is_name_open(link.name)
+  proved require @plant.has(link) and @plant.fit(link) == :compatible
+  proved require @is_point_open(link.point) and @is_name_open(link.name)
   require relies_on.all(used => used < @entries.size)
   claim @plant == old @plant and @confirmed == old @confirmed and @entries == old @entries
   claim @pairs
@@ -134,7 +134,7 @@ pub fn Ledger.settle(
 
 // A lesson that's already known keeps its first citations, since later pairs may have relied on it.
 pub fn Ledger.learn(edit self, take lesson: Lesson, take cites: List<Size>) {
-  require cites.size > 0
+  proved require cites.size > 0
     and cites.all(cite => cite < @pairs.size and @pairs[cite].basis is not :spelled(_))
   claim @plant == old @plant and @confirmed == old @confirmed and @pairs == old @pairs
   claim (old @entries).is_prefix_of(@entries) and is_known(lesson, @entries)

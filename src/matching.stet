@@ -10,6 +10,10 @@ import ./teaching
 import ./weighing
 
 fn learn(edit ledger: Ledger, taught: [(Size, List<Lesson>)], shuffled: [Text] = []) {
+  proved require every each in taught {
+    each.0 < ledger.pairs.size and ledger.pairs[each.0].basis is not :spelled(_)
+  }
+
   claim ledger.plant == old ledger.plant and ledger.confirmed == old ledger.confirmed
   claim ledger.pairs == old ledger.pairs and (old ledger.entries).is_prefix_of(ledger.entries)
   claim every each in taught {
@@ -79,7 +83,7 @@ fn play_round(edit ledger: Ledger, parsed: Parsed, round: Int) {
     fairness.is_singled_out(winner.link, before.plant, parsed, before.pairs, before.entries)
   }
 
-  for winner in winners {
+  for turn, winner in winners {
     invariant ledger.plant == before.plant
       and ledger.confirmed == before.confirmed
       and ledger.entries == before.entries
@@ -93,6 +97,11 @@ fn play_round(edit ledger: Ledger, parsed: Parsed, round: Int) {
     }
 
     invariant taught.size == ledger.pairs.size - pairs_known
+    invariant every at in 0..taught.size { taught[at].0 == pairs_known + at }
+    invariant every later in turn..winners.size {
+      weighing.is_open(winners[later].link, before.plant, ledger.pairs)
+    }
+
     invariant every at in pairs_known..ledger.pairs.size {
       fairness.guesses(ledger.pairs[at].link, parsed, before.entries) is some(guessed)
         and every guess in guessed {
@@ -136,6 +145,8 @@ fn is_outvoted(guess: Lesson, votes: Map<Lesson, Int>) -> Bool {
 
 // Leaves out the links that have an outvoted guess.
 fn upheld(links: [Link], parsed: Parsed, glossary: Glossary) -> Set<Link> {
+  claim every link in result { links.has(link) }
+
   guesses = links.map(link => parsed.compare(link, glossary, :by_spelling).guessed_abbreviations())
   var votes = Map<Lesson, Int>(), kept = Set<Link>()
   for guess in guesses.flat_map(each => each) { votes.increment(guess) }
@@ -180,6 +191,10 @@ fn settle_by_spelling(edit ledger: Ledger, parsed: Parsed) {
     invariant are_fair(pairs_known, before.plant, parsed, ledger.pairs, before.entries)
 
     spec earlier = ledger.pairs
+    prove every at in 0..earlier.size { not rivalry.competes(earlier[at].link, winner.link) } by {
+      if at >= pairs_known { prove winners[..turn].has(winners[at - pairs_known]) }
+    }
+
     proof fairness.winner_is_best_spelling(
       turn, winners, found, candidates, before.plant, parsed, before.pairs, earlier, before.entries,
     )

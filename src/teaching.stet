@@ -125,10 +125,17 @@ spec fn are_merged(lessons: [Lesson], merged: Map<Lesson, List<Size>>) -> Bool {
   every lesson in lessons { lesson is :renumbering(_, _, _) or merged.has(lesson) }
 }
 
+spec fn are_teachers(cites: [Size], taught: [(Size, List<Lesson>)]) -> Bool {
+  cites.size > 0 and every cite in cites {
+    any each in taught { each.0 == cite }
+  }
+}
+
 // Merges what the pairs of one round taught, and lists the pairs behind each lesson. A family's
 // renumberings become an offset if they all have the same one, unless it's shuffled.
 pub fn merge(taught: [(Size, List<Lesson>)], shuffled: [Text]) -> Map<Lesson, List<Size>> {
   claim every each in taught { are_merged(each.1, result) }
+  claim every _, cites in result { are_teachers(cites, taught) }
 
   var shifts = Map<Text, List<Int>>()
   for (_, lessons) in taught {
@@ -142,9 +149,11 @@ pub fn merge(taught: [(Size, List<Lesson>)], shuffled: [Text]) -> Map<Lesson, Li
   var merged = Map<Lesson, List<Size>>()
   for at, (pair, lessons) in taught {
     invariant every each in taught[..at] { are_merged(each.1, merged) }
+    invariant every _, cites in merged { are_teachers(cites, taught) }
 
     for done, lesson in lessons {
       invariant every each in taught[..at] { are_merged(each.1, merged) }
+      invariant every _, cites in merged { are_teachers(cites, taught) }
       invariant are_merged(lessons[..done], merged)
 
       general = match lesson {
