@@ -159,9 +159,14 @@ pub fn Ledger.is_name_open(self, name: Size) -> Bool { @pairs.all(pair => pair.l
 
 pub fn Ledger.open_points(self) -> List<Size> {
   claim every point in 0..@plant.schedule.size { result.has(point) == @is_point_open(point) }
+  claim result.size + @pairs.size == @plant.schedule.size by {
+    count_untaken(@pairs.map(pair => pair.link.point), @plant.schedule.size)
+  }
 
   var open = List<Size>()
   for point in 0..@plant.schedule.size {
+    invariant open.size == untaken(@pairs.map(pair => pair.link.point), point)
+
     if @is_point_open(point) { open.push(point) }
   }
 
@@ -170,11 +175,44 @@ pub fn Ledger.open_points(self) -> List<Size> {
 
 pub fn Ledger.open_names(self) -> List<Size> {
   claim every name in 0..@plant.controller.size { result.has(name) == @is_name_open(name) }
+  claim result.size + @pairs.size == @plant.controller.size by {
+    count_untaken(@pairs.map(pair => pair.link.name), @plant.controller.size)
+  }
 
   var open = List<Size>()
   for name in 0..@plant.controller.size {
+    invariant open.size == untaken(@pairs.map(pair => pair.link.name), name)
+
     if @is_name_open(name) { open.push(name) }
   }
 
   open
+}
+
+// Counts the rows below `end` that aren't taken.
+spec fn untaken(taken: [Size], end: Int) -> Int {
+  if end <= 0 { return 0 }
+  untaken(taken, end - 1) + if any row in taken { row == end - 1 } { 0 } else { 1 }
+}
+
+proof fn count_untaken(taken: [Size], end: Int) {
+  require end >= 0 and every i in 0..taken.size {
+    taken[i] < end and every j in 0..i { taken[i] != taken[j] }
+  }
+
+  claim untaken(taken, end) + taken.size == end
+  decreases taken.size
+
+  if taken.last() is some(row) {
+    count_untaken(taken[..taken.size - 1], end)
+    take_one(taken[..taken.size - 1], row, end)
+    prove taken[..taken.size - 1] + [row] == taken
+  } else {
+    prove every n in 0..=end { untaken(taken, n) == n }
+  }
+}
+
+proof fn take_one(taken: [Size], row: Size, end: Int) {
+  require not taken.has(row)
+  claim untaken(taken + [row], end) == untaken(taken, end) - if row < end { 1 } else { 0 }
 }

@@ -94,8 +94,20 @@ fn explain(
   Leftover { point, reason: closest, names: found.map(((name, _)) => name) }
 }
 
+// There's one leftover for each point that has no pair, and no other.
+pub spec fn explains_all(found: [Leftover], ledger: Ledger) -> Bool {
+  found.size + ledger.pairs.size == ledger.plant.schedule.size
+    and (every each in found { each.point < ledger.plant.schedule.size })
+    and every point in 0..ledger.plant.schedule.size {
+      if ledger.is_point_open(point) {
+        any each in found { each.point == point }
+      }
+    }
+}
+
 pub fn find(ledger: Ledger, parsed: Parsed) -> List<Leftover> {
   claim result.map(leftover => leftover.point) == ledger.open_points()
+  claim explains_all(result, ledger)
 
   glossary = ledger.glossary()
   open_names = ledger.open_names()

@@ -3,8 +3,8 @@ import csv
 import unicode
 import ./glossary { Lesson }
 import ./ledger { Basis, Ledger }
-import ./leftovers { Leftover }
-import ./points { Plant, Point }
+import ./leftovers { Leftover, explains_all }
+import ./points { Link, Plant, Point }
 
 pub table Section | title: Str                  | headings: Str {
   pairs           | "Pairs"                     | "id description name basis relies_on guesses"
@@ -17,12 +17,76 @@ pub table Section | title: Str                  | headings: Str {
 // So that a row fits a screen, the text lists this many names, and counts the rest.
 const names_on_screen = 3
 
+spec fn has_cell(table_rows: [List<Text>], column: Int, cell: Text) -> Bool {
+  any row in table_rows { row.get(column) == cell }
+}
+
+// Every point's id and every name is in a table. The tables have no rows to spare, so none is there
+// twice.
+pub proof fn everything_is_listed(ledger: Ledger, leftovers: [Leftover], names_shown: Size) {
+  require explains_all(leftovers, ledger)
+
+  claim if rows(:pairs, ledger, leftovers, names_shown) returns paired
+      and rows(:doubts, ledger, leftovers, names_shown) returns doubts
+      and rows(:missing, ledger, leftovers, names_shown) returns missing {
+    paired.size + doubts.size + missing.size == ledger.plant.schedule.size
+      and every point in ledger.plant.schedule {
+        has_cell(paired, 0, point.id)
+          or has_cell(doubts, 0, point.id)
+          or has_cell(missing, 0, point.id)
+      }
+  }
+
+  claim if rows(:pairs, ledger, leftovers, names_shown) returns paired
+      and rows(:unused, ledger, leftovers, names_shown) returns unused {
+    paired.size + unused.size == ledger.plant.controller.size
+      and every name in ledger.plant.controller {
+        has_cell(paired, 2, name.id) or has_cell(unused, 0, name.id)
+      }
+  }
+
+  prove leftovers.count(each => each.reason != :missing)
+      + leftovers.count(each => each.reason == :missing)
+    == leftovers.size
+  prove every point in 0..ledger.plant.schedule.size {
+    ledger.is_point_open(point) or any pair in ledger.pairs { pair.link.point == point }
+  }
+}
+
 fn rows(
   section: Section,
   ledger: Ledger,
   leftovers: [Leftover],
   names_shown: Size,
 ) -> List<List<Text>> {
+  proved require explains_all(leftovers, ledger)
+  claim if section == :pairs {
+    result.size == ledger.pairs.size and every pair in ledger.pairs {
+      any row in result { shows(row, pair.link, ledger.plant) }
+    }
+  }
+
+  claim if section == :doubts {
+    result.size == leftovers.count(each => each.reason != :missing)
+  }
+
+  claim if section == :missing {
+    result.size == leftovers.count(each => each.reason == :missing)
+  }
+
+  claim every each in leftovers {
+    if section == (if each.reason == :missing { Section.missing } else { :doubts }) {
+      has_cell(result, 0, ledger.plant.schedule[each.point].id)
+    }
+  }
+
+  claim if section == :unused {
+    result.size + ledger.pairs.size == ledger.plant.controller.size
+      and every name in 0..ledger.plant.controller.size {
+        if ledger.is_name_open(name) { has_cell(result, 0, ledger.plant.controller[name].id) }
+      }
+  }
+
   plant = ledger.plant
   match section {
     :pairs => pair_rows(ledger)
@@ -60,7 +124,18 @@ fn guesses_text(basis: Basis) -> Text {
     .join(", ")
 }
 
+spec fn shows(row: [Text], link: Link, plant: Plant) -> Bool {
+  plant.has(link)
+    and row.get(0) == plant.schedule[link.point].id
+    and row.get(2) == plant.controller[link.name].id
+}
+
 fn pair_rows(ledger: Ledger) -> List<List<Text>> {
+  claim result.size == ledger.pairs.size
+  claim every pair in ledger.pairs {
+    any row in result { shows(row, pair.link, ledger.plant) }
+  }
+
   var listed = List<List<Text>>()
   for pair in ledger.pairs.sorted_by(pair => pair.link.point) {
     point = ledger.plant.schedule[pair.link.point]
@@ -126,6 +201,8 @@ fn name_row(name: Point) -> List<Text> { [name.id, name.kind.name, name.unit_tex
 fn heading_row(section: Section) -> List<Text> { section.headings.words().map(word => copy word) }
 
 pub fn as_text(ledger: Ledger, leftovers: [Leftover]) -> Text {
+  proved require explains_all(leftovers, ledger)
+
   var parts = List<Text>()
   for section in Section.all {
     body = rows(section, ledger, leftovers, names_on_screen)
@@ -141,6 +218,8 @@ pub fn as_text(ledger: Ledger, leftovers: [Leftover]) -> Text {
 }
 
 pub fn as_csv(section: Section, ledger: Ledger, leftovers: [Leftover]) -> Text {
+  proved require explains_all(leftovers, ledger)
+
   var writer = csv.Writer.for_people(',', line_ending: :lf)
   writer.write_row(heading_row(section))
   for row in rows(section, ledger, leftovers, ledger.plant.controller.size) {
