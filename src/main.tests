@@ -1,5 +1,7 @@
 // These tests run the real main on a simulated machine.
+import csv
 import server/scenarios { CommandResult, run_command, start_command, write_file }
+import ./sites
 
 const schedule = """
   id,description,kind,units
@@ -314,5 +316,80 @@ test "the spec's name alone teaches its site, machine and function" with scenari
       "7","B","(nothing)","B1CH02SWT"
 
       """
+  })
+}
+
+fn write_csv(file: Str, rows: [List<Text>]) {
+  var writer = csv.Writer.for_programs(',')
+  for row in rows { writer.write_row(row) }
+  write_file(file, writer.take_text())
+}
+
+// Returns a table's rows without its headings, and checks that the text has the same ids and names.
+fn printed_rows(section: Section, text: Str) -> List<List<Text>> {
+  table_rows = csv.rows(run_command("--csv {section.name} s c k").stdout, ',')[1..]
+    .map(row => row.map(cell => copy csv.unescape_formula(cell)))
+  lines = text.split_text("\n\n").list()[Int(section)].lines()
+  expect lines[0] == "{section.title}: {table_rows.size}"
+  expect lines.size == if table_rows.is_empty() { 1 } else { table_rows.size + 2 }
+  for at, row in table_rows {
+    cells =
+      lines[at + 2].split_text("  ").map(cell => cell.trim()).filter(cell => not cell.is_empty())
+    expect cells[0] == row[0]
+    if section == :pairs { expect cells[2] == row[2] }
+  }
+
+  table_rows
+}
+
+type Mark = Int where 0 <= it < 7
+
+// Characters that CSV or a spreadsheet treats specially. They don't change how a name is read.
+const marks: List<Str> = ["", "=", "-", "\"", ",", ";", "@"]
+
+test "the printed report has every point and every name once, and keeps the rules on pairs" (
+  seed: u32,
+  mark: Mark,
+  is_all_confirmed: Bool,
+) with scenarios {
+  set_time_limit(120s)
+  site = sites.made_up(seed, if is_all_confirmed { 4 } else { 1 }, sites.by_alike_tags)
+  ids = site.plant.schedule.map(point => marks[mark] + point.id)
+  names = site.plant.controller.map(name => marks[mark] + name.id)
+  confirmed = site.confirmed.map(link => (ids[link.point], names[link.name]))
+  var points = List<List<Text>>(), installed = List<List<Text>>()
+  for at, point in site.plant.schedule {
+    points.push([ids[at], "{point.text}\n", point.kind.name, point.unit_text])
+  }
+
+  // Some names are given the wrong kind or the wrong units.
+  for at, name in site.plant.controller {
+    var row: List<Text> = [names[at], name.kind.name, name.unit_text]
+    if at % 9 < 2 and site.confirmed.all(link => link.name != at) {
+      if at % 9 == 0 {
+        row[1] = if name.kind == :command { "AI" } else { "AO" }
+      } else {
+        row[2] = "kWh"
+      }
+    }
+
+    installed.push(row)
+  }
+
+  with_tool(() => {
+    write_csv("s", [["id", "description", "kind", "units"]] + points)
+    write_csv("c", [["name", "kind", "units"]] + installed)
+    write_csv("k", [["id", "name"]] + confirmed.map(((id, name)) => [id, name]))
+    text = run_command("s c k").stdout
+    pairs = printed_rows(:pairs, text)
+    unpaired = printed_rows(:doubts, text) + printed_rows(:missing, text)
+    unused = printed_rows(:unused, text)
+    expect (pairs + unpaired).map(row => row[0]).sorted() == ids.sorted()
+    expect (pairs.map(row => row[2]) + unused.map(row => row[0])).sorted() == names.sorted()
+    expect pairs.filter(row => row[3] == "confirmed").map(row => (row[0], row[2])) == confirmed
+    for row in pairs {
+      point = points.first_where(each => each[0] == row[0]) else panic("it's scheduled")
+      expect installed.has([row[2], point[2], point[3]])
+    }
   })
 }
