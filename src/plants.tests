@@ -4,6 +4,7 @@ import ./glossary { Glossary, Lesson }
 import ./ledger { Ledger }
 import ./leftovers
 import ./points { Link, Plant }
+import ./reading { Mode }
 import ./samples { solved }
 import ./sites { Design, Installer, made_up }
 
@@ -217,4 +218,35 @@ fn strength(link: Link, parsed: Parsed, known: Glossary) -> (Bool, Int) {
     comparison.is_fully_read() and comparison.agreement() == :certain,
     comparison.terms_read(counts_guesses: false),
   )
+}
+
+test "an abbreviation cites only pairs that have its letters and its words" (seed: u32) {
+  site = made_up(seed, each(4, 1), sites.by_alike_tags)
+  result = solved(site.plant, site.confirmed)
+  parsed = Parsed(site.plant)
+  for entry in result.entries {
+    :abbreviation(letters, words) = entry.lesson else continue
+    for link in entry.cites.map(cite => result.pairs[cite].link) {
+      expect parsed.names[link.name].spaced.contains(letters)
+      expect words.all(word => parsed.descriptions[link.point].words.has(word))
+    }
+  }
+}
+
+// The proof that no rival is overlooked takes the weighing as it is, with this shortcut in it.
+test "a name that's skipped unread for its number would have been no rival" {
+  set_time_limit(120s)
+  site = made_up(each(0..20), each(4, 1), each(sites.by_words, sites.by_alike_tags))
+  known = solved(site.plant, site.confirmed).glossary()
+  parsed = Parsed(site.plant)
+  for point in 0..site.plant.schedule.size {
+    for name in 0..site.plant.controller.size {
+      link = Link { point, name }
+      if not parsed.rules_out(link, known) { continue }
+      for mode in [Mode.by_glossary, :by_spelling] {
+        comparison = parsed.compare(link, known, mode)
+        expect not comparison.is_fully_read() or comparison.agreement() == :ruled_out
+      }
+    }
+  }
 }
