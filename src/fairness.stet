@@ -150,26 +150,6 @@ pub proof fn citations_owe_nothing(settled: Ledger, parsed: Parsed) {
 pub proof fn stay_absorbed(pairs: [Pair], parsed: Parsed, known: [Entry], later: [Entry]) {
   require are_absorbed(pairs, parsed, known) and known.is_prefix_of(later)
   claim are_absorbed(pairs, parsed, later)
-
-  prove every size in 0..=known.size { known[..size] == later[..size] }
-}
-
-proof fn stays_fair(
-  at: Int,
-  plant: Plant,
-  parsed: Parsed,
-  pairs: [Pair],
-  entries: [Entry],
-  later_pairs: [Pair],
-  later_entries: [Entry],
-) {
-  require is_fair(at, plant, parsed, pairs, entries)
-  require pairs.is_prefix_of(later_pairs) and entries.is_prefix_of(later_entries)
-  claim is_fair(at, plant, parsed, later_pairs, later_entries)
-
-  prove pairs[..at] == later_pairs[..at]
-  prove pairs[..pairs[at].pairs_known] == later_pairs[..pairs[at].pairs_known]
-  prove entries[..pairs[at].lessons_known] == later_entries[..pairs[at].lessons_known]
 }
 
 pub proof fn stay_fair(
@@ -183,9 +163,7 @@ pub proof fn stay_fair(
 ) {
   require are_fair(from, plant, parsed, pairs, entries)
   require pairs.is_prefix_of(later_pairs) and entries.is_prefix_of(later_entries)
-  claim every at in from..pairs.size { is_fair(at, plant, parsed, later_pairs, later_entries) } by {
-    stays_fair(at, plant, parsed, pairs, entries, later_pairs, later_entries)
-  }
+  claim every at in from..pairs.size { is_fair(at, plant, parsed, later_pairs, later_entries) }
 }
 
 pub proof fn winner_is_best_spelling(

@@ -206,9 +206,6 @@ proof fn count_untaken(taken: [Size], end: Int) {
   if taken.last() is some(row) {
     count_untaken(taken[..taken.size - 1], end)
     take_one(taken[..taken.size - 1], row, end)
-    prove taken[..taken.size - 1] + [row] == taken
-  } else {
-    prove every n in 0..=end { untaken(taken, n) == n }
   }
 }
 

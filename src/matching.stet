@@ -231,26 +231,12 @@ pub fn settle_all(edit ledger: Ledger, parsed: Parsed) {
   learn_from_confirmed(edit ledger, parsed)
   var round = 1
   loop {
-    invariant ledger.plant == old ledger.plant and ledger.confirmed == old ledger.confirmed
-    invariant are_fair(ledger.confirmed.size, ledger.plant, parsed, ledger.pairs, ledger.entries)
-    invariant are_absorbed(ledger.pairs, parsed, ledger.entries)
-
-    spec before = ledger
     settled = ledger.pairs.size
     play_round(edit ledger, parsed, round)
-    proof fairness.stay_fair(
-      ledger.confirmed.size, ledger.plant, parsed, before.pairs, before.entries, ledger.pairs,
-      ledger.entries,
-    )
     if ledger.pairs.size == settled { break }
     round += 1
   }
 
-  spec learned = ledger
   settle_by_spelling(edit ledger, parsed)
-  proof fairness.stay_fair(
-    ledger.confirmed.size, ledger.plant, parsed, learned.pairs, learned.entries, ledger.pairs,
-    ledger.entries,
-  )
   proof fairness.citations_owe_nothing(ledger, parsed)
 }

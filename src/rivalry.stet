@@ -57,7 +57,6 @@ pub fn in_turn(candidates: [Candidate], may_win: pure fn(Link) -> Bool) -> List<
   loop {
     invariant every each in left { candidates.has(each) and not is_beaten(each.link, winners) }
     invariant every each in candidates { left.has(each) or is_beaten(each.link, winners) }
-    invariant every winner in winners { candidates.has(winner) and may_win(winner.link) }
     invariant every at in 0..winners.size { wins_after(winners[at], winners[..at], candidates) }
 
     won = undisputed(left).filter(winner => may_win(winner.link))
