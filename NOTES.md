@@ -4,6 +4,11 @@
 - **Rule 8 needs to know which letters are the machine, and some names don't show it.** `TWR1_CW_ST` for
   "Cooling tower 1 supply temperature" has the same shape as `P1_CW_STS` for "Condenser pump 1 status",
   and its C is read as "cooling". README.md lists such cases as the rule's limit. Is that acceptable?
+- **A site code can be taken for a machine.** At a site called `B1`, confirming "B-1" as `B1BLR01…` teaches
+  that BLR means nothing, and the other boilers' sensors are then listed as never installed. Should you be
+  able to name the site code?
+- **Does rule 5 cover offsets?** It's taken to be about abbreviations. With no confirmed pair, an offset
+  cites pairs that were chosen because the two series line up by that same offset.
 
 ## Rules that must always hold
 1. A measurement is never paired with a command.
@@ -21,6 +26,9 @@
   the line at fault. So do two confirmed pairs that share a name or a schedule point.
 - A match that was picked for its spelling teaches nothing. Spelling may hold back a match that teaches,
   but never chooses one.
+- Of two candidates, the better is the one that the glossary alone reads in full, and then the one with
+  more known words and numbers. Among spellings, it's then the one with more letters guessed, and last a
+  name that spells no other open point. If none of those differs, they're equally good.
 - Units are compatible when they measure the same quantity, so °F fits °C.
 - A point whose kind is `either`, or whose units are blank on one side only or unfamiliar and spelled
   differently, is paired only if it's confirmed. Blank does fit on/off and the like.

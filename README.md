@@ -64,27 +64,64 @@ The exit code is 0 for a report, 1 for a mistake in a list, 2 for a bad command 
 file, and 3 if the output was lost.
 
 ## How sure it is
-Proved, of the lists as they were read:
+### Proved
+These hold for any run that finishes, of the lists as they were read.
 - Confirmed pairs are accepted exactly when no two overlap and none has incompatible kinds or units.
   Once accepted, they all stand.
-- A pair that's picked from among candidates has more evidence than any rival for its point or its
-  name. Finding the rivals and weighing their evidence are only tested.
-
-Checked each time that a pair or a glossary entry is recorded. The program would stop rather than break
-one of these, and it's proved that nothing gets past the checks:
 - A measurement is never paired with a command.
 - Recognized units of different quantities are never paired, except that you may confirm %RH against %.
 - No row of either list is paired twice.
-- Every glossary entry cites at least one pair, each settled before that entry existed, and none by
-  spelling.
+- **No rival is overlooked, and no tie is picked.** Each pair that you didn't confirm has more evidence
+  than every other link to its point or its name, out of all those that kinds and units allow and that
+  no earlier pair had taken. NOTES.md says what counts as evidence.
+  - The proof takes the weighing as it is. That the evidence is measured well is only tested, and so is
+    giving none to a name with another machine's number. So is listing a tie as in doubt.
+- **No abbreviation had a part in choosing a pair that it cites.** Every glossary entry cites at least
+  one pair. Each is either yours, or beat all its rivals with no letters guessed, under a glossary that
+  lacked the entry. Nor was the abbreviation guessed for any earlier pair that took a rival away,
+  unless you confirmed that pair.
+  - Once a pair has won, its other letters are guessed, to see what it teaches. A poor guess can hold
+    the pair back.
+  - An offset isn't as independent. If towers 1 and 2 face only TWR11 and TWR12, that lining up both
+    chooses the pairs and is learned from them.
+  - That an entry is true, and that the pairs it cites have its letters and words, are only tested.
+- **Every point and every name is in the report's tables, once.** A point is under Pairs, In doubt or
+  Seemingly never installed, and a name is under Pairs or Unused. Each pair's row has its own id and
+  name.
+  - The proof stops at the rows. Laying them out as text or CSV is only tested, and so is choosing
+    between "in doubt" and "never installed".
 
-Only tested:
-- Reading the files, which includes recognizing kinds and units and refusing a repeated name, and
-  printing the report.
-- That the pairs are right and the missing sensors are missing. No program can be certain of that from
-  names alone. On 200 made-up plants with missing and unscheduled sensors, no pair was wrong. One
-  confirmed pair for each type of equipment found every pair, and one in all found over 90%. With
-  machines called by their tags, one confirmed pair for each type found every pair, and none was wrong.
+A program that paired nothing but your own pairs would meet all of these. That it finds pairs is tested.
+
+### Checked as it runs
+The entries that a pair is said to rely on were already in the glossary. The program would stop rather
+than record any other. That the list is complete is only tested.
+
+### Only tested
+- Reading the files, which includes recognizing kinds and units and refusing a repeated name.
+- That the printed text and CSV have every point and name once, on made-up plants whose ids have quotes,
+  commas and formula signs.
+- That you're told of a tie: a pair that's given a twin ends up in doubt, with both candidates.
 - That a machine's letters and its function's aren't taught as each other, on made-up names from eight
   kinds of machine and ten functions.
-- Speed: a plant of 2,160 points takes about two seconds. The time grows with the square of the size.
+- Speed: a plant of 2,160 points takes under a second on four cores, or about six if nothing is
+  confirmed and nothing can be paired. The time grows with the square of the size.
+- That the pairs are right, the glossary is true and the missing sensors are missing. No program can be
+  certain of that from names alone. Each row below is 200 made-up plants with missing and unscheduled
+  sensors, and one confirmed pair for each type of equipment.
+
+| Plants | Pairs found | Wrong pairs | False entries | Installed, but called missing |
+|-|-|-|-|-|
+| Chillers, by words or by tags | all | 0 | 0 | 0 |
+| Chillers with the look-alike tags CH, CHWP and CWP | all | 0 | 0 | 0 |
+| Heating, by words | all | 0 | 0 | 0 |
+| Heating, by tags | 95% or more | 0 | some at site `B1` | some at site `B1` |
+| Cold store, by words | 98% | 1, by `spelling` | 0 | some currents written `I` |
+| Cold store, by tags | 98% | 0 | 0 | some currents written `I` |
+
+The matcher was tuned on all but the cold store, so that's the best guide to a new plant, though the same
+code makes up its names. At site `B1`, the 1 is taken for the number of boiler B-1, as "Machine and
+function" warns. `I` isn't spelled like "current", so it takes a confirmed pair.
+
+Confirming less found less, and nothing wrong, on the chillers by words and with look-alike tags. One pair
+in all found at least 90% and 75% of their pairs, and none found at least 25% and 10%.
