@@ -125,3 +125,4 @@ function" warns. `I` isn't spelled like "current", so it takes a confirmed pair.
 
 Confirming less found less, and nothing wrong, on the chillers by words and with look-alike tags. One pair
 in all found at least 90% and 75% of their pairs, and none found at least 25% and 10%.
+In one run by hand on 600 heating plants, one confirmed pair in all gave one wrong `spelling` pair.
