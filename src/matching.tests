@@ -266,3 +266,29 @@ test "letters that spell the machine and none of the function may be elsewhere" 
 test "an unconfirmed name isn't paired by reading it across its number" {
   expect made(settled(["CH-1 chilled water flow"], ["CHL1_CHW_FLW"], 0)).is_empty()
 }
+
+test "machines that are confirmed as swapped aren't lined up under another wording" {
+  flow = each("Chiller # flow|gpm", "Flow chiller #|gpm", "CH-# flow|gpm")
+  flows = [flow.replace("#", "1"), flow.replace("#", "2")]
+  ledger = settled(
+    ["Supply temperature chiller 1|F", "Supply temperature chiller 2|F", flows[0], flows[1]],
+    ["CH2_SWT|F", "CH1_SWT|F", "CH1_FLW|gpm", "CH2_FLW|gpm"],
+    each(1, 2),
+  )
+  expect made(ledger).is_empty()
+}
+
+test "a meter's own number isn't taken for its chiller's" {
+  schedule = ["Chiller 2 power|kW", "Chiller 2 status", "Chiller 1 flow|gpm", "Chiller 2 flow|gpm"]
+  controller = ["MTR3_KW|kW", "CHLR2_STS", "CHLR1_FLW|gpm", "CHLR3_FLW|gpm"]
+  expect made(settled(schedule + ["Chiller 3 flow|gpm"], controller, each(1, 2))).is_empty()
+}
+
+test "a number that two confirmed machines share settles neither" {
+  ledger = settled(
+    ["Chiller 1 status", "Chiller 2 status", "Chiller 1 flow|gpm"],
+    ["B1CH01STS", "B2CH01STS", "B2CH01FLW|gpm"],
+    2,
+  )
+  expect made(ledger).is_empty()
+}
