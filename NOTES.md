@@ -51,10 +51,14 @@
   after the number.
 - The words before a number name its family, as in "condenser water pump 2", and each family has its own
   offset. If confirmed pairs disagree about it, or suggest that machines were swapped, only the
-  confirmed machines' numbers are trusted.
+  confirmed machines' numbers are trusted, and only after the letters that they were confirmed with. A
+  number that two machines of a family share, as in `B1CH01` and `B2CH01`, isn't trusted for either.
+- An offset carries over to other letters, as from `SWT1` to `RWT1`, unless another shift is known for
+  them or fits their numbers as well. So a meter's own number doesn't renumber its chiller.
 - With no confirmed pair, an offset is learned only if a family's numbers and the controller's form the
   same series: equal, counted from 0, or not overlapping. Failing that, equal numbers can make a
-  `spelling` pair if both series begin alike and no family is known to be shifted.
+  `spelling` pair if both series begin alike and no family is known to be shifted. Series aren't lined
+  up against a shift that's known for the same letters under another wording.
 - A confirmed pair whose name says nothing about the point's function, such as `AI17` or `CH1_AI7`,
   stands but teaches no numbering, prefix or omission.
 - A name with a different site number, such as `B2` where `B1` was confirmed, is only a candidate.

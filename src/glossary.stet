@@ -1,11 +1,12 @@
 // What has been learned of the installer's habits. All text here is in lower case.
 
+// A stem is the letters that a number follows in a name, as the "ch" of CH02.
 pub type Lesson =
   | abbreviation(letters: Text, words: List<Text>)
   | tag(letters: Text)  // a whole run that stands for nothing in the schedule
   | omission(word: Text)  // a word that names leave out
-  | offset(family: Text, shift: Int)  // the controller's number is the schedule's plus `shift`
-  | renumbering(family: Text, from: Int, to: Int)  // for a family that no one offset fits
+  | offset(family: Text, stems: List<Text>, shift: Int)  // names have the number plus `shift`
+  | renumbering(family: Text, stem: Text, from: Int, to: Int)  // where no one offset fits
   | omitted_number(family: Text, value: Int)  // a number that names leave out
   | tag_number(stem: Text, value: Int)  // a number that stands for nothing, as the 1 of B1 may
 
@@ -18,11 +19,12 @@ pub type Glossary {
   by_omitted_word: Map<Text, Size> = Map(),
   by_family: Map<Text, List<Size>> = Map(),
   by_stem: Map<Text, List<Size>> = Map(),
+  shifts_by_stem: Map<Text, List<Int>> = Map(),
 }
 
 pub fn Glossary.new(lessons: [Lesson]) -> Glossary {
   has_shifted_numbers = lessons.any(
-    lesson => (lesson is :offset(_, shift) and shift != 0) or lesson is :renumbering(_, _, _)
+    lesson => (lesson is :offset(_, _, shift) and shift != 0) or lesson is :renumbering(_, _, _, _)
   )
   var glossary = Glossary { lessons: copy lessons, has_shifted_numbers }
   for at, lesson in lessons {
@@ -30,9 +32,15 @@ pub fn Glossary.new(lessons: [Lesson]) -> Glossary {
       :abbreviation(_, words) => glossary.by_first_word.get_or_insert(words[0], []).push(at)
       :tag(_) => glossary.tags.push(at)
       :omission(word) => glossary.by_omitted_word[word] = at
-      :offset(family, _) | :renumbering(family, _, _) | :omitted_number(family, _) => {
+      :offset(family, stems, shift) => {
         glossary.by_family.get_or_insert(family, []).push(at)
+        for stem in stems { glossary.shifts_by_stem.get_or_insert(stem, []).push(shift) }
       }
+      :renumbering(family, stem, from, to) => {
+        glossary.by_family.get_or_insert(family, []).push(at)
+        glossary.shifts_by_stem.get_or_insert(stem, []).push(to - from)
+      }
+      :omitted_number(family, _) => glossary.by_family.get_or_insert(family, []).push(at)
       :tag_number(stem, _) => glossary.by_stem.get_or_insert(stem, []).push(at)
     }
   }
@@ -59,6 +67,12 @@ pub fn Glossary.omission(self, word: Str) -> Size? { @by_omitted_word.get(word) 
 // Returns the lessons about how a family is numbered.
 pub fn Glossary.numbering(self, family: Str) -> [Size] {
   found = @by_family.get(family) else return []
+  found
+}
+
+// Returns the shifts that are known of the numbers after these letters, in any family.
+pub fn Glossary.shifts_after(self, stem: Str) -> [Int] {
+  found = @shifts_by_stem.get(stem) else return []
   found
 }
 

@@ -18,7 +18,7 @@ fn learn(edit ledger: Ledger, taught: [(Size, List<Lesson>)], shuffled: [Text] =
   claim ledger.pairs == old ledger.pairs and (old ledger.entries).is_prefix_of(ledger.entries)
   claim every each in taught {
     every lesson in each.1 {
-      lesson is :renumbering(_, _, _) or is_known(lesson, ledger.entries)
+      lesson is :renumbering(_, _, _, _) or is_known(lesson, ledger.entries)
     }
   }
 

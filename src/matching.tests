@@ -77,7 +77,7 @@ test "two equally good names are both left" {
 test "whole series that line up give an offset" {
   ledger = settled(["Tower 1 fan", "Tower 2 fan"], ["TWR12FAN", "TWR11FAN"], 0)
   expect made(ledger) == ["Tower 1 fan = TWR11FAN deduced(1)", "Tower 2 fan = TWR12FAN deduced(1)"]
-  expect cited_for(ledger, :offset("tower", 10)) == ["TWR11FAN", "TWR12FAN"]
+  expect cited_for(ledger, :offset("tower", ["twr"], 10)) == ["TWR11FAN", "TWR12FAN"]
 }
 
 test "a confirmed pair that goes against two matching series gives no offset" {

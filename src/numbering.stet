@@ -115,32 +115,77 @@ fn Series.partners(
   partners
 }
 
-fn Series.verdict(self, numeral: Numeral, stem: Str, value: Int, glossary: Glossary) -> Verdict {
-  var is_irregular = false, is_contradicted = false
+// An offset carries over from SWT1 to RWT1, but not from a meter's own number to its chiller's.
+// Returns the other shifts that are known after this stem, or that fit its numbers as well.
+fn Series.rival_shifts(self, family: Str, stem: Str, offset: Int, glossary: Glossary) -> List<Int> {
+  scheduled = @by_family[family]
+  installed = @by_stem[stem]
+  var rivals = glossary.shifts_after(stem).filter(shift => shift != offset)
+  plain = line_up(scheduled, installed) else 0
+  if plain != offset
+      and count_fits(scheduled, installed, plain) >= count_fits(scheduled, installed, offset) {
+    rivals.push(plain)
+  }
+
+  rivals
+}
+
+fn count_fits(scheduled: [Int], installed: [Int], shift: Int) -> Int {
+  scheduled.count(planned => installed.any(value => value - planned == shift))
+}
+
+// Judges a number by a family's renumberings. Each holds only after its own stem, and only if no
+// other has either of its numbers, as when B1CH01 and B2CH01 are chillers 1 and 2.
+fn renumbered(numeral: Numeral, stem: Str, value: Int, glossary: Glossary) -> Verdict {
+  var agreeing: Size? = none, is_contradicted = false
   for lesson in glossary.numbering(numeral.family) {
-    match glossary.lessons[lesson] {
-      :offset(_, shift) => return if value - numeral.value == shift {
-        :learned(lesson)
-      } else {
-        :contradicted
-      }
-      :renumbering(_, from, to) => {
-        if from == numeral.value and to == value { return :learned(lesson) }
-        is_irregular = true
-        if from == numeral.value or to == value { is_contradicted = true }
-      }
-      else => {}
+    :renumbering(_, own_stem, from, to) = glossary.lessons[lesson] else continue
+    if own_stem != stem { continue }
+    if from == numeral.value and to == value {
+      agreeing = lesson
+    } else if from == numeral.value or to == value {
+      is_contradicted = true
     }
   }
 
-  if is_irregular {
-    return if is_contradicted { :contradicted } else { :unknown }
+  match (agreeing, is_contradicted) {
+    (some(lesson), false) => :learned(lesson)
+    (none, true) => :contradicted
+    else => :unknown
+  }
+}
+
+// `is_anchored` says that the stem reads, or may read, as the numeral's own machine.
+fn Series.verdict(
+  self,
+  numeral: Numeral,
+  stem: Str,
+  value: Int,
+  glossary: Glossary,
+  is_anchored: Bool,
+) -> Verdict {
+  seen = value - numeral.value
+  for lesson in glossary.numbering(numeral.family) {
+    match glossary.lessons[lesson] {
+      :offset(family, stems, shift) => {
+        if stems.all(own => own != stem) and (seen == shift or is_anchored) {
+          rivals = @rival_shifts(family, stem, shift, glossary)
+          if rivals.any(rival => seen == shift or seen == rival) { return :unknown }
+        }
+
+        return if seen == shift { :learned(lesson) } else { :contradicted }
+      }
+      :renumbering(_, _, _, _) => return renumbered(numeral, stem, value, glossary)
+      else => {}
+    }
   }
 
   scheduled = @by_family[numeral.family]
   installed = @by_stem[stem]
   if line_up(scheduled, installed) is some(shift) {
-    return if value - numeral.value == shift { :lined_up } else { :contradicted }
+    // These may be machines that were confirmed under another wording.
+    if glossary.shifts_after(stem).any(known => known != shift) { return :unknown }
+    return if seen == shift { :lined_up } else { :contradicted }
   }
 
   if glossary.has_shifted_numbers or scheduled[0] != installed[0] { return :unknown }
@@ -158,7 +203,7 @@ fn Series.has_only_others(self, numeral: Numeral, name: Name, glossary: Glossary
   var has_other = false
   for at, run in name.runs {
     value = run.number else continue
-    verdict = @verdict(numeral, name.stem(at), value, glossary)
+    verdict = @verdict(numeral, name.stem(at), value, glossary, is_anchored: true)
     if glossary.tag_number(name.stem(at), value) is not none
         and verdict is not :lined_up | :learned(_) {
       continue
@@ -184,7 +229,8 @@ pub fn Series.compare(
   var numbers = Numbers { checks: [], unread_runs: [], tags: [] }
   for at, numeral in description.numerals {
     verdict: Verdict = if partners[at] is some(run) {
-      @verdict(numeral, name.stem(run), name.number(run), glossary)
+      is_anchored = anchor(numeral, name, reading) == run
+      @verdict(numeral, name.stem(run), name.number(run), glossary, is_anchored)
     } else if glossary.omitted_number(numeral.family, numeral.value) is some(lesson) {
       :omitted(lesson)
     } else {

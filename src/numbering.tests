@@ -41,15 +41,15 @@ test "other numbers go in order, apart from those that never vary" {
 }
 
 test "a learned offset decides" {
-  expect verdict_of("Chiller 1", "CH2", [:offset("chiller", 1)]) == :learned(0)
-  expect verdict_of("Chiller 1", "CH1", [:offset("chiller", 1)]) == :contradicted
-  expect verdict_of("Chiller 1", "CH2", [:offset("pump", 1)]) == :unknown
+  expect verdict_of("Chiller 1", "CH2", [:offset("chiller", ["ch"], 1)]) == :learned(0)
+  expect verdict_of("Chiller 1", "CH1", [:offset("chiller", ["ch"], 1)]) == :contradicted
+  expect verdict_of("Chiller 1", "CH2", [:offset("pump", ["p"], 1)]) == :unknown
   expect verdict_of("Chiller 1", "CH1", []) == :lined_up
   expect compared(["Chiller 1", "Chiller 2"], ["CH1"], []).checks[0].verdict == :equal
 }
 
 test "a name is ruled out unread only if it has numbers, and they're all wrong" {
-  known = Glossary([:offset("chiller", 1), :tag_number("b", 1)])
+  known = Glossary([:offset("chiller", ["ch"], 1), :tag_number("b", 1)])
   description = descriptions.parse("Chiller 2")
   controller = ["B1CH2", "B1CH3", "B1CH", "CH2T3"].map(names.cut)
   series = Series([description], controller)
@@ -58,7 +58,7 @@ test "a name is ruled out unread only if it has numbers, and they're all wrong" 
 }
 
 test "irregular numbers are known one at a time" {
-  lessons: List<Lesson> = [:renumbering("chiller", 1, 2), :renumbering("chiller", 2, 1)]
+  lessons: List<Lesson> = [:renumbering("chiller", "ch", 1, 2), :renumbering("chiller", "ch", 2, 1)]
   expect verdict_of("Chiller 2", "CH1", lessons) == :learned(1)
   expect verdict_of("Chiller 3", "CH1", lessons) == :contradicted
   expect verdict_of("Chiller 3", "CH3", lessons) == :unknown

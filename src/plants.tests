@@ -141,14 +141,14 @@ test "a false glossary entry is told from a true one" {
   }
 
   expect installer.agrees_with(
-    each(:abbreviation("ch w", ["chilled", "water"]), :offset("chiller", 10), :tag("b"))
+    each(:abbreviation("ch w", ["chilled", "water"]), :offset("chiller", ["ch"], 10), :tag("b"))
   )
   expect not installer.agrees_with(
     each(
       :abbreviation("c", ["chilled"]),
       :abbreviation("chw", ["chilled"]),
-      :offset("chiller", 0),
-      :renumbering("chiller", 1, 2),
+      :offset("chiller", ["ch"], 0),
+      :renumbering("chiller", "ch", 1, 2),
       :tag("ch"),
       :tag_number("b", 2),
       :omission("chilled"),

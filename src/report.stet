@@ -160,10 +160,10 @@ fn sides(lesson: Lesson) -> (Text, Text) {
     :abbreviation(letters, words) => (unicode.upper(letters), words.join(" "))
     :tag(letters) => (unicode.upper(letters), "(nothing)")
     :omission(word) => ("(nothing)", word)
-    :offset(family, 0) => ("n", "{family} n".trim())
-    :offset(family, shift) =>
+    :offset(family, _, 0) => ("n", "{family} n".trim())
+    :offset(family, _, shift) =>
       (if shift > 0 { "n+{shift}" } else { "n{shift}" }, "{family} n".trim())
-    :renumbering(family, from, to) => ("{to}", "{family} {from}".trim())
+    :renumbering(family, _, from, to) => ("{to}", "{family} {from}".trim())
     :omitted_number(family, value) => ("(nothing)", "the {value} of {family} {value}")
     :tag_number(stem, value) => ("the {value} of {unicode.upper(stem)}{value}", "(nothing)")
   }

@@ -158,8 +158,8 @@ pub fn Installer.agrees_with(self, lesson: Lesson) -> Bool {
       letters.replace(" ", "").upper_ascii() == words.map(word => @written[word]).join("")
     :tag(letters) => letters.upper_ascii() == @prefix.trim_chars(ascii_set("1."))
     :tag_number(stem, value) => "{stem}{value}".upper_ascii() == @prefix
-    :offset(family, shift) => @shifts.get(family) == shift
-    :renumbering(family, from, to) => @shifts.get(family) == to - from
+    :offset(family, _, shift) => @shifts.get(family) == shift
+    :renumbering(family, _, from, to) => @shifts.get(family) == to - from
     :omission(_) | :omitted_number(_, _) => false  // These installers leave nothing out.
   }
 }

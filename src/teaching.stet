@@ -12,7 +12,8 @@ pub fn from_guesses(comparison: Comparison) -> List<Lesson> {
     run = check.partner else continue
     if check.verdict is :learned(_) or is_serial_number(comparison, at) { continue }
     numeral = comparison.description.numerals[at]
-    lessons.push(:renumbering(numeral.family, numeral.value, comparison.name.number(run)))
+    name = comparison.name
+    lessons.push(:renumbering(numeral.family, name.stem(run), numeral.value, name.number(run)))
   }
 
   lessons
@@ -122,7 +123,7 @@ pub fn shuffled_families(comparison: Comparison) -> List<Text> {
 }
 
 spec fn are_merged(lessons: [Lesson], merged: Map<Lesson, List<Size>>) -> Bool {
-  every lesson in lessons { lesson is :renumbering(_, _, _) or merged.has(lesson) }
+  every lesson in lessons { lesson is :renumbering(_, _, _, _) or merged.has(lesson) }
 }
 
 spec fn are_teachers(cites: [Size], taught: [(Size, List<Lesson>)]) -> Bool {
@@ -137,11 +138,12 @@ pub fn merge(taught: [(Size, List<Lesson>)], shuffled: [Text]) -> Map<Lesson, Li
   claim every each in taught { are_merged(each.1, result) }
   claim every _, cites in result { are_teachers(cites, taught) }
 
-  var shifts = Map<Text, List<Int>>()
+  var shifts = Map<Text, List<Int>>(), stems = Map<Text, List<Text>>()
   for (_, lessons) in taught {
     for lesson in lessons {
-      if lesson is :renumbering(family, from, to) {
+      if lesson is :renumbering(family, stem, from, to) {
         shifts.get_or_insert(family, []).push_unique(to - from)
+        stems.get_or_insert(family, []).push_unique(stem)
       }
     }
   }
@@ -157,8 +159,9 @@ pub fn merge(taught: [(Size, List<Lesson>)], shuffled: [Text]) -> Map<Lesson, Li
       invariant are_merged(lessons[..done], merged)
 
       general = match lesson {
-        :renumbering(family, from, to) if shifts[family].size == 1 and not shuffled.has(family) =>
-          Lesson.offset(family, to - from)
+        :renumbering(family, _, from, to)
+          if shifts[family].size == 1 and not shuffled.has(family) =>
+            Lesson.offset(family, stems[family], to - from)
         else => lesson
       }
 

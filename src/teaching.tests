@@ -13,7 +13,7 @@ test "a confirmed pair teaches abbreviations, numbers and tags" {
     :abbreviation("s", ["supply"]),
     :abbreviation("w", ["water"]),
     :abbreviation("t", ["temperature"]),
-    :renumbering("chiller", 2, 2),
+    :renumbering("chiller", "ch", 2, 2),
     :tag_number("b", 1),
     :tag("b"),
   ]
@@ -21,7 +21,7 @@ test "a confirmed pair teaches abbreviations, numbers and tags" {
 
 test "it teaches abbreviations that no spelling suggests" {
   expect taught_by("Chiller 1 supply temperature", "SITE_EQ11_LVG_H") == [
-    :renumbering("chiller", 1, 11),
+    :renumbering("chiller", "eq", 1, 11),
     :abbreviation("eq", ["chiller"]),
     :abbreviation("lvg h", ["supply", "temperature"]),
     :tag("site"),
@@ -42,12 +42,16 @@ test "an opaque name teaches no numbering and no omissions" {
 test "renumberings merge into an offset only when they agree" {
   merged = merge(
     [
-      (0, [:renumbering("pump", 1, 4), :renumbering("tower", 1, 2), :tag("b")]),
-      (1, [:renumbering("pump", 2, 5), :renumbering("tower", 2, 1), :tag("b")]),
+      (0, [:renumbering("pump", "p", 1, 4), :renumbering("tower", "twr", 1, 2), :tag("b")]),
+      (1, [:renumbering("pump", "p", 2, 5), :renumbering("tower", "twr", 2, 1), :tag("b")]),
     ],
     [],
   )
-  expect merged.keys()
-    == [:offset("pump", 3), :renumbering("tower", 1, 2), :tag("b"), :renumbering("tower", 2, 1)]
+  expect merged.keys() == [
+    :offset("pump", ["p"], 3),
+    :renumbering("tower", "twr", 1, 2),
+    :tag("b"),
+    :renumbering("tower", "twr", 2, 1),
+  ]
   expect merged.values() == [[0, 1], [0], [0, 1], [1]]
 }
