@@ -292,3 +292,18 @@ test "a number that two confirmed machines share settles neither" {
   )
   expect made(ledger).is_empty()
 }
+
+test "pump A isn't given the sensor of the pump that's confirmed as B" {
+  (a, b, first, second) = each(
+    ("Pump A", "Pump B", "P1", "P2"),
+    ("Pump 1", "Pump 2", "P_A", "P_B"),
+    ("Pump 1A", "Pump 1B", "P1", "P2"),
+    ("North chiller 1", "South chiller 1", "B1CH01", "B2CH01"),
+  )
+  ledger = settled(
+    ["{a} status", "{b} status", "{a} flow|gpm"],
+    ["{first}_STS", "{second}_STS", "{second}_FLW|gpm"],
+    2,
+  )
+  expect made(ledger).is_empty()
+}
