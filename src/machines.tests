@@ -42,6 +42,18 @@ fn Lists.confirm(edit self, point: Str, name: Str) {
   @confirmed += 1
 }
 
+// Some points are never installed, and others are installed but not in the schedule.
+fn Lists.add(edit self, point: Str, name: Str, is_clear: Bool, edit rng: random.Rng) {
+  fate = rng.below(5)
+  if fate != 0 { @schedule.push("{point}|{name.cut('|').1 else ""}") }
+  if fate != 1 {
+    @controller.push(name)
+    @true_names[point] = first_cell(name)
+  }
+
+  if fate > 1 and is_clear { @must_pair.push(point) }
+}
+
 // Every machine's status is confirmed, and maybe a meter that has a number of its own.
 fn draw(scheme: Scheme, edit rng: random.Rng) -> Lists {
   machines = prefixes(scheme, rng.between(2, 4), edit rng)
@@ -62,22 +74,30 @@ fn draw(scheme: Scheme, edit rng: random.Rng) -> Lists {
     wording = wordings[drawn].replace("F", word)
     is_clear = max(drawn, confirmed_wording) <= 1 and scheme != :by_site and not has_meter
     for at, machine in machines {
-      point = wording.replace("#", "{at + 1}")
-      name = "{machine}_{ending}"
-
-      // Some are never installed, and others are installed but not in the schedule.
-      fate = rng.below(5)
-      if fate != 0 { lists.schedule.push("{point}|{ending.cut('|').1 else ""}") }
-      if fate != 1 {
-        lists.controller.push(name)
-        lists.true_names[point] = first_cell(name)
-      }
-
-      if fate > 1 and is_clear { lists.must_pair.push(point) }
+      lists.add(wording.replace("#", "{at + 1}"), "{machine}_{ending}", is_clear, edit rng)
     }
   }
 
   lists
+}
+
+fn check_pairs(lists: Lists, seed: Int) {
+  result = settled(
+    lists.schedule.map(row => row[..]),
+    lists.controller.map(row => row[..]),
+    lists.confirmed,
+  )
+  plant = result.plant
+  wrong = result.pairs
+    .map(pair => (plant.schedule[pair.link.point].id, plant.controller[pair.link.name].id))
+    .filter(((id, name)) => lists.true_names.get(id) != name)
+  lost = leftovers.find(result, Parsed(plant))
+    .filter(leftover => leftover.reason == :missing)
+    .map(leftover => plant.schedule[leftover.point].id)
+    .filter(id => lists.true_names.has(id))
+  expect (seed, wrong, lost) == (seed, [], [])
+  paired = result.pairs.map(pair => plant.schedule[pair.link.point].id)
+  expect (seed, lists.must_pair.filter(id => not paired.has(id))) == (seed, [])
 }
 
 test "however machines are worded and numbered, none loses a sensor or takes another's" {
@@ -85,22 +105,29 @@ test "however machines are worded and numbered, none loses a sensor or takes ano
   scheme = each(Scheme.all)
   for seed in 0..500 {
     var rng = random.new(seed)
-    lists = draw(scheme, edit rng)
-    result = settled(
-      lists.schedule.map(row => row[..]),
-      lists.controller.map(row => row[..]),
-      lists.confirmed,
-    )
-    plant = result.plant
-    wrong = result.pairs
-      .map(pair => (plant.schedule[pair.link.point].id, plant.controller[pair.link.name].id))
-      .filter(((id, name)) => lists.true_names.get(id) != name)
-    lost = leftovers.find(result, Parsed(plant))
-      .filter(leftover => leftover.reason == :missing)
-      .map(leftover => plant.schedule[leftover.point].id)
-      .filter(id => lists.true_names.has(id))
-    expect (seed, wrong, lost) == (seed, [], [])
-    paired = result.pairs.map(pair => plant.schedule[pair.link.point].id)
-    expect (seed, lists.must_pair.filter(id => not paired.has(id))) == (seed, [])
+    check_pairs(draw(scheme, edit rng), seed)
+  }
+}
+
+test "nor does one when the two lists tell machines apart in different ways" {
+  set_time_limit(120s)
+  scheduled = each(
+    ["Pump 1", "Pump 2"],
+    ["Pump A", "Pump B"],
+    ["Pump 1A", "Pump 1B"],
+    ["North pump", "West pump"],
+    ["North pump 1", "West pump 1"],
+  )
+  installed = each(["PMP1", "PMP2"], ["PMP_A", "PMP_B"], ["PMP1_A", "PMP1_B"], ["X1PMP1", "X2PMP1"])
+  for seed in 0..50 {
+    var rng = random.new(seed), lists = Lists {}
+    for at, machine in scheduled { lists.confirm("{machine} status", "{installed[at]}_STS") }
+    for (word, ending) in functions {
+      for at, machine in scheduled {
+        lists.add("{machine} {word}", "{installed[at]}_{ending}", is_clear: false, edit rng)
+      }
+    }
+
+    check_pairs(lists, seed)
   }
 }
