@@ -61,6 +61,9 @@
   up against a shift that's known for the same letters under another wording.
 - A confirmed pair whose name says nothing about the point's function, such as `AI17` or `CH1_AI7`,
   stands but teaches no numbering, prefix or omission.
+- Names aren't taught to leave out a word or a number if that would let a confirmed name be read as
+  another scheduled point. So with "Pump A" and "Pump B" confirmed as `P1` and `P2`, their other points
+  stay in doubt.
 - A name with a different site number, such as `B2` where `B1` was confirmed, is only a candidate.
 - In `--csv` output, a cell that a spreadsheet could run as a formula gets a leading `'`. That is removed
   again on input, so the pairs can be fed back as confirmed.

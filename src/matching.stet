@@ -3,6 +3,7 @@ import ./comparing { Comparison, Parsed }
 import ./fairness { are_absorbed, are_fair }
 import ./glossary { Glossary, Lesson }
 import ./ledger { Ledger, is_known }
+import ./misreadings
 import ./pieces
 import ./points { Link, Plant }
 import ./rivalry { Candidate, Evidence }
@@ -33,7 +34,11 @@ fn learn_from_confirmed(edit ledger: Ledger, parsed: Parsed) {
     shuffled.append(teaching.shuffled_families(comparison))
   }
 
-  learn(edit ledger, taught, shuffled)
+  unsound = misreadings.unsound(teaching.merge(taught, shuffled), ledger, parsed)
+  sound = taught.map(
+    ((pair, lessons)) => (pair, lessons.filter(lesson => not unsound.has((pair, copy lesson))))
+  )
+  learn(edit ledger, sound, shuffled)
 }
 
 fn ascending(take entries: List<Size>) -> List<Size> {
