@@ -307,3 +307,14 @@ test "pump A isn't given the sensor of the pump that's confirmed as B" {
   )
   expect made(ledger).is_empty()
 }
+
+test "a word that's often filler isn't dropped where it says which point is meant" {
+  (point, own, other) = each(
+    ("no flow alarm", "NO_FLW_ALM", "FLW_ALM"),
+    ("on alarm", "ON_ALM", "ALM"),
+    ("flow sensor alarm", "FLW_SENSOR_ALM", "FLW_ALM"),
+  )
+  ledger =
+    settled(["Pump 1 flow alarm", "Pump 2 {point}"], ["P1_FLW_ALM", "P2_{own}", "P2_{other}"], 1)
+  expect made(ledger) == ["Pump 2 {point} = P2_{own} deduced(1)"]
+}
