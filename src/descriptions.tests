@@ -39,3 +39,47 @@ test "a family's words are in the description" (text: Text) {
     expect numeral.first_word <= numeral.end_word <= description.words.size
   }
 }
+
+// Functions that a schedule may list side by side. Many differ only in a word that's filler
+// elsewhere.
+const functions: List<Str> = [
+  "alarm",
+  "flow alarm",
+  "no flow alarm",
+  "no flow",
+  "flow",
+  "sensor alarm",
+  "flow sensor fault",
+  "flow transmitter failure",
+  "flow fault",
+  "command",
+  "on command",
+  "off command",
+  "on",
+  "on off command",
+  "on time",
+  "time",
+  "air on temperature",
+  "air temperature",
+  "compressor on status",
+]
+
+test "a function keeps all its words, wherever the machine is named" {
+  function = each(functions)
+  wording = each(
+    "Pump 2 F",
+    "Pump no. 2 F",
+    "Pump number two: F",
+    "Pump 2 F sensor",
+    "F, pump 2",
+    "F of pump 2",
+    "F on pump 2",
+    "F for the pump no 2",
+    "F sensor on pump two",
+    "F transmitter (pump 2)",
+  )
+  description = parse(wording.replace("F", function))
+  expect description.numerals.map(numeral => (numeral.family[..], numeral.value)) == [("pump", 2)]
+  expect description.words[..description.stated_words].filter(word => word != "pump").join(" ")
+    == function
+}
