@@ -35,8 +35,10 @@
 - An id or a name that's listed twice is refused. Both are compared exactly, apart from surrounding
   spaces. A confirmed pair that's given twice counts once.
 - A file may be separated by commas, semicolons, tabs or bars. One that isn't UTF-8 is read as Latin-1.
-- Descriptions are English. "Water" may be left out of a name or a description. "The", "sensor",
-  "transmitter", "no", "number", "on", "of", "for" and "at" are ignored, and "zero" to "twenty" are numbers.
+- Descriptions are English. "Water" may be left out of a name or a description. "Zero" to "twenty" are
+  numbers, and "the", "number", "of", "for" and "at" are ignored. So are "no" before a number, "sensor" and
+  "transmitter" unless it's their own alarm or fault, and "on" where it plainly leads to a place, as in
+  "sensor on roof", "on the roof" or "on pump 2".
 - A guessed abbreviation keeps its word's first letter (or the X of "ex…") and the order of the rest, or
   is a unit of the quantity, as GPM is of flow. A word that already has one gets a second only of three
   letters or more.

@@ -20,9 +20,28 @@ pub const implied_word = "water"
 const number_words: List<Text> = "zero one two three four five six seven eight nine ten eleven twelve thirteen fourteen fifteen sixteen seventeen eighteen nineteen twenty".words()
   .map(word => copy word)
 
-fn is_filler(word: Str) -> Bool { word is "the" | "sensor" | "transmitter" | "no" | "number" }
+fn number_in(word: Str) -> Int? { word.to_int() else number_words.find(word) }
 
-fn is_preposition(word: Str) -> Bool { word is "on" | "of" | "for" | "at" }
+fn is_instrument(word: Str) -> Bool { word is "sensor" | "transmitter" }
+
+// "No" is filler in "chiller no. 2" but not in "no flow", and "sensor" isn't in "sensor fault".
+fn is_filler(word: Str, after: [Text]) -> Bool {
+  if word is "the" | "number" { return true }
+  next = after.first() else return word == "no" or is_instrument(word)
+  if word == "no" { return number_in(next) is not none }
+  is_instrument(word) and next is not "alarm" | "error" | "fail" | "failure" | "fault"
+}
+
+fn may_be_preposition(word: Str) -> Bool { word is "on" | "of" | "for" | "at" }
+
+// "On" is a state, as in "on command", unless it plainly leads to a place: "sensor on roof", "on
+// the roof", "on pump 2" or "on pump A".
+fn is_preposition(word: Str, before: [Text], after: [Text]) -> Bool {
+  if not may_be_preposition(word) or after.is_empty() { return false }
+  if word != "on" or (before.last() is some(last) and is_instrument(last)) { return true }
+  place = after[..after.find_where(each => may_be_preposition(each)) else after.size]
+  place.any(each => each == "the" or each.size == 1 or number_in(each) is not none)
+}
 
 // Returns the phrases between punctuation and prepositions, with no filler in them.
 fn phrases(text: Str) -> List<List<Text>> {
@@ -35,10 +54,9 @@ fn phrases(text: Str) -> List<List<Text>> {
     found.push([])
     words = names.cut(clause).spaced.words().map(word => copy word)
     for at, word in words {
-      // The "on" that ends "chiller 1 on" is no preposition.
-      if is_preposition(word) and at + 1 < words.size {
+      if is_preposition(word, words[..at], words[at + 1..]) {
         found.push([])
-      } else if not is_filler(word) {
+      } else if not is_filler(word, words[at + 1..]) {
         found[found.size - 1].push(word)
       }
     }
@@ -52,8 +70,7 @@ pub fn parse(text: Str) -> Description {
   for phrase in phrases(text) {
     var starts_family = true
     for word in phrase {
-      number = word.to_int() else number_words.find(word)
-      if number is some(value) {
+      if number_in(word) is some(value) {
         // The 2 of "tower 1-2" has no words of its own.
         family = if numerals.last() is some(last) and first_word == words.size {
           "{last.family} #"

@@ -10,6 +10,9 @@ fn numerals_of(text: Str) -> Text {
 test "filler is dropped" {
   expect words_of("Supply temperature sensor on chiller two") == "supply temperature chiller"
   expect words_of("Chiller No. 1 on") == "chiller on"
+  expect words_of(each("Temperature sensor on roof", "Temperature on the roof"))
+    == "temperature roof"
+  expect words_of("Status on pump A") == "status pump a"
   expect words_of("CH-2 kW") == "ch kw"
 }
 
