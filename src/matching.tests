@@ -318,3 +318,14 @@ test "a word that's often filler isn't dropped where it says which point is mean
     settled(["Pump 1 flow alarm", "Pump 2 {point}"], ["P1_FLW_ALM", "P2_{own}", "P2_{other}"], 1)
   expect made(ledger) == ["Pump 2 {point} = P2_{own} deduced(1)"]
 }
+
+test "the site code B1 isn't taken for boiler B-1" {
+  (first, second) = each((1, 2), (2, 1))
+  ledger = settled(
+    ["B-{first} supply temperature", "B-{second} supply temperature"],
+    ["B1BLR0{first}SWT", "B1BLR0{second}SWT"],
+    1,
+  )
+  expect made(ledger) == ["B-{second} supply temperature = B1BLR0{second}SWT deduced(1)"]
+  expect cited_for(ledger, :abbreviation("blr", ["b"])) == ["B1BLR0{first}SWT"]
+}
