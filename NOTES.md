@@ -4,9 +4,9 @@
 - **Rule 8 needs to know which letters are the machine, and some names don't show it.** `TWR1_CW_ST` for
   "Cooling tower 1 supply temperature" has the same shape as `P1_CW_STS` for "Condenser pump 1 status",
   and its C is read as "cooling". README.md lists such cases as the rule's limit. Is that acceptable?
-- **A site code can be taken for a machine.** At a site called `B1`, confirming "B-1" as `B1BLR01…` teaches
-  that BLR means nothing, and the other boilers' sensors are then listed as never installed. Should you be
-  able to name the site code?
+- **Should you be able to name the site code?** It's told from a machine only on the evidence that
+  README.md lists. At a site called `C1`, confirming "Chiller 1" as `C1EQ01…` still teaches that EQ means
+  nothing, and the other chillers' sensors are then listed as never installed.
 - **Does rule 5 cover offsets?** It's taken to be about abbreviations. With no confirmed pair, an offset
   cites pairs that were chosen because the two series line up by that same offset.
 

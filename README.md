@@ -41,8 +41,9 @@ be read as any word that they spell, so check the glossary, or confirm a plainer
   instrument's tag with a number of 100 or more.
 - Letters elsewhere spell the machine and none of the point's own words, as in `B1_CH_SWT` or
   `P1_CW_STS`.
-- Another number follows letters that spell the machine, and may be taken for the machine's number, as
-  the first 1 of `B1BLR02SWT` is for "B-2".
+- Another number follows letters that spell the machine, and may be taken for the machine's number. A
+  site code is told apart, as in `B1BLR02SWT` for "B-2", but only if most names begin with it, both lists
+  have several boilers, there's no `B2`, and the machine's own letters have the B too.
 
 A name that has the function on both sides of the number, such as `FLW1_GPM`, does follow the rule, and
 teaches that FLW is the machine.
@@ -115,13 +116,12 @@ than record any other. That the list is complete is only tested.
 | Chillers, by words or by tags | all | 0 | 0 | 0 |
 | Chillers with the look-alike tags CH, CHWP and CWP | all | 0 | 0 | 0 |
 | Heating, by words | all | 0 | 0 | 0 |
-| Heating, by tags | 95% or more | 0 | some at site `B1` | some at site `B1` |
+| Heating, by tags | 99% | 0 | 0 | 0 |
 | Cold store, by words | 98% | 1, by `spelling` | 0 | some currents written `I` |
 | Cold store, by tags | 98% | 0 | 0 | some currents written `I` |
 
 The matcher was tuned on all but the cold store, so that's the best guide to a new plant, though the same
-code makes up its names. At site `B1`, the 1 is taken for the number of boiler B-1, as "Machine and
-function" warns. `I` isn't spelled like "current", so it takes a confirmed pair.
+code makes up its names. `I` isn't spelled like "current", so it takes a confirmed pair.
 
 Confirming less found less, and nothing wrong, on the chillers by words and with look-alike tags. One pair
 in all found at least 90% and 75% of their pairs, and none found at least 25% and 10%.

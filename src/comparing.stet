@@ -59,7 +59,45 @@ pub fn Parsed.compare_confirmed(self, link: Link) -> Comparison {
   from self
 
   nothing = Glossary([])
-  @keep_to_sides(@compare_plainly(link, nothing, :by_spelling), nothing)
+  plain = @compare_plainly(link, nothing, :by_spelling)
+  site = @mistaken_site_number(plain) else return @keep_to_sides(plain, nothing)
+  description = plain.description
+  name = plain.name
+  cut = reading.read_allowing(
+    description,
+    name,
+    nothing,
+    :by_spelling,
+    piece => piece.start > name.runs[site].end,
+  )
+  numbers = @series.compare(description, name, cut, nothing)
+  @keep_to_sides(Comparison { description, name, reading: cut, numbers }, nothing)
+}
+
+// Returns the 1 of B1BLR02SWT if it was taken for a boiler's number, but is the site's. Most names
+// have it and it never varies, while the boilers' numbers do, as do those after the like letters.
+fn Parsed.mistaken_site_number(self, plain: Comparison) -> Size? {
+  name = plain.name
+  for at, numeral in plain.description.numerals {
+    site = plain.numbers.checks[at].partner else continue
+    stem = name.stem(site)
+    if stem.is_empty() or @series.varies(stem) or not @series.has_several(numeral.family) {
+      continue
+    }
+
+    has_machine = plain.numbers.unread_runs.any(
+      run => run > site
+        and plain.has_unread_stem(run)
+        and name.stem(run).contains(stem)
+        and @series.varies(name.stem(run))
+    )
+    code = name.spaced[..name.runs[site].end]
+    if has_machine and 2 * @names.count(other => other.spaced.starts_with(code)) > @names.size {
+      return site
+    }
+  }
+
+  none
 }
 
 // Lets any letters stand for any word.
@@ -174,6 +212,11 @@ pub fn Comparison.guessed_letters(self) -> Int {
   } else {
     0
   })
+}
+
+// Says whether none of the letters just before this run could be read.
+pub fn Comparison.has_unread_stem(self, run: Size) -> Bool {
+  run > 0 and @reading.unread_letters.has((@name.runs[run - 1].start, @name.runs[run - 1].end))
 }
 
 pub fn Comparison.words_at(self, positions: [Size]) -> List<Text> {

@@ -30,6 +30,9 @@ pub fn Series.new(schedule: [Description], controller: [Name]) -> Series {
 // Says whether these letters are followed by more than one number in the controller's list.
 pub fn Series.varies(self, stem: Str) -> Bool { @by_stem[stem].size > 1 }
 
+// Says whether the schedule has more than one machine of this family.
+pub fn Series.has_several(self, family: Str) -> Bool { @by_family[family].size > 1 }
+
 // Returns the shift that lays one whole series on the other, if there's no other likely story.
 // 1-3 against 2-4 may as well be one machine missing and another added, and 1 against 7 is too
 // little to go on.
@@ -105,7 +108,7 @@ fn Series.partners(
   if runs.size > numerals.size {
     runs.retain(at => @varies(name.stem(at)))
   } else if numerals.size > runs.size {
-    numerals.retain(at => @by_family[description.numerals[at].family].size > 1)
+    numerals.retain(at => @has_several(description.numerals[at].family))
   }
 
   if runs.size == numerals.size {

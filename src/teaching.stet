@@ -29,14 +29,7 @@ fn is_serial_number(comparison: Comparison, at: Size) -> Bool {
   check.verdict is :unequal | :unknown
     and comparison.name.number(run) != comparison.description.numerals[at].value
     and anchor is none
-    and not has_unread_stem(comparison, run)
-}
-
-fn has_unread_stem(comparison: Comparison, run: Size) -> Bool {
-  run > 0
-    and comparison.reading.unread_letters.has(
-      (comparison.name.runs[run - 1].start, comparison.name.runs[run - 1].end)
-    )
+    and not comparison.has_unread_stem(run)
 }
 
 // Joins the byte ranges that have only a space between them.
@@ -63,7 +56,7 @@ fn from_unread_parts(comparison: Comparison) -> List<Lesson>? {
 
   for run in comparison.numbers.unread_runs {
     lessons.push(:tag_number(name.stem(run), name.number(run)))
-    if has_unread_stem(comparison, run) {
+    if comparison.has_unread_stem(run) {
       lessons.push(:tag(name.stem(run)))
       letters.retain(((start, _)) => start != name.runs[run - 1].start)
     }
@@ -78,7 +71,7 @@ fn from_unread_parts(comparison: Comparison) -> List<Lesson>? {
 
     // The letters before a machine's number name the machine, as EQ does in EQ02.
     family = words.filter(word => numeral.has_word(word))
-    if has_unread_stem(comparison, run) and not family.is_empty() {
+    if comparison.has_unread_stem(run) and not family.is_empty() {
       lessons.push(:abbreviation(name.stem(run), comparison.words_at(family)))
       letters.retain(((start, _)) => start != name.runs[run - 1].start)
       words.retain(word => not family.has(word))
