@@ -71,3 +71,7 @@ test "any text is either read or refused" (rows: Text) {
     return
   }
 }
+
+test "other columns are ignored, even if two have one heading" {
+  expect read_controller("name,notes,kind,units,notes\nA,x,AI,F,y\n").map(name => name.id) == ["A"]
+}
