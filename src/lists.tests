@@ -75,3 +75,22 @@ test "any text is either read or refused" (rows: Text) {
 test "other columns are ignored, even if two have one heading" {
   expect read_controller("name,notes,kind,units,notes\nA,x,AI,F,y\n").map(name => name.id) == ["A"]
 }
+
+table Other | heading: Str {
+  notes     | "notes"
+  shouted   | " NOTES"
+  blank     | ""
+  id        | "id"
+}
+
+test "no other column changes what's read, wherever it is" (others: List<(Other, u8)>) {
+  var headings: List<Str> = ["name", "kind", "units"], cells: List<Str> = ["A", "AI", "F"]
+  for (other, place) in others {
+    at = place % (headings.size + 1)
+    headings.insert(at, other.heading)
+    cells.insert(at, "x")
+  }
+
+  expect read_controller("{headings.join(",")}\n{cells.join(",")}\n")
+    == read_controller("name,kind,units\nA,AI,F\n")
+}
