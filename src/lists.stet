@@ -29,25 +29,40 @@ pub fn decode(bytes: [u8]) -> Text {
   text
 }
 
+fn find_column(headings: [Text], heading: Str) -> Size {
+  if headings.count(each => each == heading) > 1 {
+    fail Mistake { line: 1, message: "two columns are called \"{heading}\"" }
+  }
+
+  headings.find_where(each => each == heading)
+    else fail Mistake { line: 1, message: "there's no column called \"{heading}\"" }
+}
+
 fn read_rows(text: Str, required: [Str]) -> List<Row> {
   var rows = List<Row>()
   {
-    var reader = csv.named_reader(text, csv.guess_separator(text))
-    reader.rename_columns(heading => unicode.trim(heading).lower_ascii())
-    for heading in required {
-      if not reader.names.any(name => name == heading) {
-        fail Mistake { line: 1, message: "there's no column called \"{heading}\"" }
-      }
+    // A named reader would refuse a repeated heading, even of columns that aren't used.
+    var reader = csv.reader(text, csv.guess_separator(text)), headings = List<Text>()
+    if reader.next() {
+      headings = reader.row.map(cell => unicode.trim(cell).lower_ascii())
     }
 
+    var columns = Map<Text, Size>()
+    for heading in required { columns[heading] = find_column(headings, heading) }
+
     while reader.next() {
-      var cells = Map<Text, Text>()
-      for column, cell in reader.row {
-        cells[reader.names[column]] = unicode.trim(csv.unescape_formula(cell))
+      if reader.row.size != headings.size {
+        fail Mistake { line: reader.line, message: "{csv.ErrorKind.wrong_cell_count.message()}" }
       }
 
       // A spreadsheet saves a blank row as a line of commas.
-      if cells.any((_, cell) => not cell.is_empty()) { rows.push(Row { line: reader.line, cells }) }
+      if reader.row.all(cell => unicode.trim(cell).is_empty()) { continue }
+      var cells = Map<Text, Text>()
+      for heading, column in columns {
+        cells[heading] = unicode.trim(csv.unescape_formula(reader.row[column]))
+      }
+
+      rows.push(Row { line: reader.line, cells })
     }
   } catch csv.ParseError(e) {
     fail Mistake { line: e.line, message: "{e.kind.message()}" }

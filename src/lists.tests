@@ -27,6 +27,11 @@ test "a mistake in a list is reported with its line" {
     message: "there's no column called \"units\"",
   }
 
+  expect read_controller("name,kind,units,Units\n") fails Mistake {
+    line: 1,
+    message: "two columns are called \"units\"",
+  }
+
   expect read_controller("name,kind,units\nA,AI,\n\n A ,AO,\n") fails Mistake {
     line: 4,
     message: "\"A\" is already on line 2",
