@@ -99,3 +99,7 @@ test "no other column changes what's read, wherever it is" (others: List<(Other,
   expect read_controller("{headings.join(",")}\n{cells.join(",")}\n")
     == read_controller("name,kind,units\nA,AI,F\n")
 }
+
+test "a dash and a quote are read as Excel on Windows saves them" {
+  expect decode(['A', 0x96, 'B', 0x92, 's']) == "A–B’s"
+}
