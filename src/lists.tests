@@ -103,3 +103,11 @@ test "no other column changes what's read, wherever it is" (others: List<(Other,
 test "a dash and a quote are read as Excel on Windows saves them" {
   expect decode(['A', 0x96, 'B', 0x92, 's']) == "A–B’s"
 }
+
+test "no byte that Windows-1252 defines becomes a control character, or another's character" {
+  undefined: List<u8> = [0x81, 0x8d, 0x8f, 0x90, 0x9d]
+  bytes = List.filled_by(128, at => u8(0x80 + at)).filter(byte => not undefined.has(byte))
+  chars = decode(bytes).char_list()
+  expect chars.filter(char => 0x80 <= Int(char) < 0xa0) == []
+  expect Set.of(chars).size == bytes.size
+}
