@@ -34,7 +34,8 @@
   differently, is paired only if it's confirmed. Blank does fit on/off and the like.
 - An id or a name that's listed twice is refused. Both are compared exactly, apart from surrounding
   spaces. A confirmed pair that's given twice counts once.
-- A file may be separated by commas, semicolons, tabs or bars. One that isn't UTF-8 is read as Latin-1.
+- A file may be separated by commas, semicolons, tabs or bars. One that isn't UTF-8 is read as
+  Windows-1252.
 - Descriptions are English. "Water" may be left out of a name or a description. "Zero" to "twenty" are
   numbers, and "the", "number", "of", "for" and "at" are ignored. So are "no" before a number, "sensor" and
   "transmitter" unless it's their own alarm or fault, and "on" where it plainly leads to a place, as in

@@ -21,11 +21,18 @@ fn Row.required(self, heading: Str) -> Text {
   cell
 }
 
-// Excel on Windows saves the ° of °F as one byte, so a file that isn't UTF-8 is taken as Latin-1.
+// What Windows-1252 has at 0x80 to 0x9f. Its other bytes are as in Latin-1.
+const windows_extras: List<Char> =
+  "€\u{81}‚ƒ„…†‡ˆ‰Š‹Œ\u{8d}Ž\u{8f}\u{90}‘’“”•–—˜™š›œ\u{9d}žŸ".char_list()
+
+// Excel on Windows saves ° and – as one byte, so a file that isn't UTF-8 is taken as Windows-1252.
 pub fn decode(bytes: [u8]) -> Text {
   if bytes.utf8() is some(text) { return text }
   var text = ""
-  for byte in bytes { text.push_char(Char(byte)) }
+  for byte in bytes {
+    text.push_char(if byte is 0x80..=0x9f { windows_extras[byte - 0x80] } else { Char(byte) })
+  }
+
   text
 }
 
