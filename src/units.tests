@@ -25,3 +25,8 @@ test "units fit when they measure the same quantity" {
 }
 
 test "the order of two units doesn't matter" (a: Unit, b: Unit) { expect fit(a, b) == fit(b, a) }
+
+test "a degree sign alone is a unit, and doesn't fit a two-state point" {
+  expect fit_of(each("°", "º", "° "), each("", "on/off")) == :unsure
+  expect fit_of("°", "º") == :compatible
+}
