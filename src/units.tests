@@ -30,3 +30,19 @@ test "a degree sign alone is a unit, and doesn't fit a two-state point" {
   expect fit_of(each("°", "º", "° "), each("", "on/off")) == :unsure
   expect fit_of("°", "º") == :compatible
 }
+
+table Mark | text: Str | says_nothing: Bool {
+  space    | " "       | true
+  dash     | "-"       | true
+  line     | "_"       | true
+  dot      | "."       | true
+  degree   | "°"       | false
+  ordinal  | "º"       | false
+  cubed    | "³"       | false
+  percent  | "%"       | false
+}
+
+test "units made of marks are blank only if every mark is a placeholder" (marks: List<Mark>) {
+  expect (parse(marks.map(mark => mark.text).join("")) == :unstated)
+    == marks.all(mark => mark.says_nothing)
+}
