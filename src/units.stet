@@ -40,6 +40,10 @@ fn normalize(spelling: Str) -> Text {
 
 pub fn parse(spelling: Str) -> Unit {
   plain = normalize(spelling)
+  if plain.is_empty() and (spelling.contains("°") or spelling.contains("º")) {
+    return :unfamiliar("°")  // It may be an angle or a temperature.
+  }
+
   if plain is "" | "none" | "nounits" | "n/a" { return :unstated }
   for quantity in Quantity.all {
     if quantity.spellings.words().has(plain) { return :known(quantity) }
