@@ -33,6 +33,11 @@ pub fn fit(a: Point, b: Point) -> Fit {
   claim if a.kind == :measurement and b.kind == :command { result == :incompatible }
   claim if a.kind == :command and b.kind == :measurement { result == :incompatible }
   claim if units.fit(a.unit, b.unit) == :incompatible { result == :incompatible }
+  claim if result == :incompatible {
+    (a.kind != b.kind and a.kind != :either and b.kind != :either)
+      or units.fit(a.unit, b.unit) == :incompatible
+  }
+
   claim (result == :compatible)
     == (a.kind == b.kind and a.kind != :either and units.fit(a.unit, b.unit) == :compatible)
 

@@ -59,6 +59,16 @@ pub fn fit(a: Unit, b: Unit) -> Fit {
     result == :incompatible
   }
 
+  // A confirmed pair is refused for its units only if both are recognized, and they differ.
+  claim if result == :incompatible { a is :known(x) and b is :known(y) and x != y }
+  claim if a is :known(:humidity) and b is :known(:percentage) { result == :unsure }
+  claim if a is :known(:percentage) and b is :known(:humidity) { result == :unsure }
+
+  // Unlike units are paired unasked only if one is blank and the other is on/off or the like.
+  claim if result == :compatible and a != b {
+    a is :unstated | :known(:state) and b is :unstated | :known(:state)
+  }
+
   if a == b { return :compatible }
   match (a, b) {
     // Controllers often show relative humidity as a plain percentage.
