@@ -8,7 +8,17 @@
   README.md lists. At a site called `C1`, confirming "Chiller 1" as `C1EQ01…` still teaches that EQ means
   nothing, and the other chillers' sensors are then listed as never installed.
 - **Does rule 5 cover offsets?** It's taken to be about abbreviations. With no confirmed pair, an offset
-  cites pairs that were chosen because the two series line up by that same offset.
+  cites pairs that were chosen because the two series line up by that same offset. So new chillers 3 and 4
+  that were never installed are paired with the existing `CH1` and `CH2`. Should those be in doubt?
+- **Should one confirmed pair be enough for an offset?** It is now. Confirming chiller 1 as `CH101` lists
+  chillers 2 and 3 as never installed, though `CH201` and `CH301` are unused. Listing them as in doubt would
+  also put in doubt a missing sensor that only an unscheduled machine has.
+- **Should two numbers after the same letters be in doubt?** They're read in the description's order, so
+  with `C1_C1` confirmed, "Compressor 2 of chiller 1" is paired with `C2_C1` and not `C1_C2`.
+- **Should lettered machines be matched to numbered ones?** "Pump A" and "Pump B" against `P1` and `P2`
+  have to be confirmed point by point.
+- **May a confirmed pair overrule its units?** It can't now, so pump head in ft against psi, or a drive's
+  speed in % against Hz, refuses the run until you edit a list.
 
 ## Rules that must always hold
 1. A measurement is never paired with a command.

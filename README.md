@@ -58,7 +58,8 @@ teaches that FLW is the machine.
 - **In doubt:** points that may be installed, with the candidates and the reason. Confirm one and run
   again, and its siblings usually follow.
 - **Seemingly never installed:** points that no unused name resembles. `not_ruled_out` lists the unused
-  names that their kind, units and numbers would still allow.
+  names that their kind, units and numbers would still allow. A name with another machine's number
+  doesn't count, so if a whole machine is listed, look among the unused names and confirm one of its own.
 - **Unused controller names.**
 
 The exit code is 0 for a report, 1 for a mistake in a list, 2 for a bad command line or an unreadable
@@ -71,6 +72,7 @@ These hold for any run that finishes, of the lists as they were read.
   Once accepted, they all stand.
 - A measurement is never paired with a command.
 - Recognized units of different quantities are never paired, except that you may confirm %RH against %.
+  Blank or unfamiliar units are paired with different ones only if you confirm it, though blank fits on/off.
 - No row of either list is paired twice.
 - **No rival is overlooked, and no tie is picked.** Each pair that you didn't confirm has more evidence
   than every other link to its point or its name, out of all those that kinds and units allow and that
@@ -105,6 +107,8 @@ than record any other. That the list is complete is only tested.
 - That you're told of a tie: a pair that's given a twin ends up in doubt, with both candidates.
 - That a machine's letters and its function's aren't taught as each other, on made-up names from eight
   kinds of machine and ten functions.
+- That no sensor goes to another machine once each machine has a confirmed pair, on made-up machines that
+  are shifted, swapped, lettered, split between sites or worded in several ways.
 - Speed: a plant of 2,160 points takes under a second on four cores, or about six if nothing is
   confirmed and nothing can be paired. The time grows with the square of the size.
 - That the pairs are right, the glossary is true and the missing sensors are missing. No program can be
