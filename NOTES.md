@@ -1,35 +1,22 @@
 # Notes
 
 ## Open questions
-- **Rule 8 needs to know which letters are the machine, and some names don't show it.** `TWR1_CW_ST` for
-  "Cooling tower 1 supply temperature" has the same shape as `P1_CW_STS` for "Condenser pump 1 status",
-  and its C is read as "cooling". README.md lists such cases as the rule's limit. Is that acceptable?
-- **Should you be able to name the site code?** It's told from a machine only on the evidence that
-  README.md lists. At a site called `C1`, confirming "Chiller 1" as `C1EQ01…` still teaches that EQ means
-  nothing, and the other chillers' sensors are then listed as never installed.
-- **Does rule 5 cover offsets?** It's taken to be about abbreviations. With no confirmed pair, an offset
-  cites pairs that were chosen because the two series line up by that same offset. So new chillers 3 and 4
-  that were never installed are paired with the existing `CH1` and `CH2`. Should those be in doubt?
-- **Should one confirmed pair be enough for an offset?** It is now. Confirming chiller 1 as `CH101` lists
-  chillers 2 and 3 as never installed, though `CH201` and `CH301` are unused. Listing them as in doubt would
-  also put in doubt a missing sensor that only an unscheduled machine has.
-- **Should two numbers after the same letters be in doubt?** They're read in the description's order, so
-  with `C1_C1` confirmed, "Compressor 2 of chiller 1" is paired with `C2_C1` and not `C1_C2`.
-- **Should lettered machines be matched to numbered ones?** "Pump A" and "Pump B" against `P1` and `P2`
-  have to be confirmed point by point.
-- **May a confirmed pair overrule its units?** It can't now, so pump head in ft against psi, or a drive's
-  speed in % against Hz, refuses the run until you edit a list.
+None.
 
 ## Rules that must always hold
 1. A measurement is never paired with a command.
 2. Nothing is paired with a point whose units are incompatible.
 3. No controller name is used twice, and no schedule point gets two names.
 4. Every pair that I confirmed is in the result, as I gave it.
-5. Every learned abbreviation cites at least one match, and each was settled without relying on it.
+5. Every learned abbreviation cites at least one match, and each was settled without relying on it. This
+   doesn't cover offsets.
 6. When two candidates are equally good, I'm told, and neither is picked for me.
 7. Every schedule point and every controller name is accounted for in the report.
 8. When a name gives the machine, its number and then the function, I'm never taught the machine's
-   letters as part of the function, or the function's letters as the machine.
+   letters as part of the function, or the function's letters as the machine. README.md gives this rule's limit.
+9. A confirmed pair is refused for its units exactly when they're recognized, measure different things,
+   and are none of the three uncertain cases: %RH against %, a length against a pressure, and a
+   percentage against Hz or rpm.
 
 ## Other rules
 - A confirmed pair that joins a measurement to a command, or incompatible units, refuses the run, with
@@ -41,7 +28,8 @@
   name that spells no other open point. If none of those differs, they're equally good.
 - Units are compatible when they measure the same quantity, so °F fits °C.
 - A point whose kind is `either`, or whose units are blank on one side only or unfamiliar and spelled
-  differently, is paired only if it's confirmed. Blank does fit on/off and the like.
+  differently, is paired only if it's confirmed. So are rule 9's uncertain cases, in either direction.
+  Blank does fit on/off and the like.
 - An id or a name that's listed twice is refused. Both are compared exactly, apart from surrounding
   spaces. A confirmed pair that's given twice counts once.
 - A file may be separated by commas, semicolons, tabs or bars. One that isn't UTF-8 is read as
@@ -76,7 +64,8 @@
   stands but teaches no numbering, prefix or omission.
 - Names aren't taught to leave out a word or a number if that would let a confirmed name be read as
   another scheduled point. So with "Pump A" and "Pump B" confirmed as `P1` and `P2`, their other points
-  stay in doubt.
-- A name with a different site number, such as `B2` where `B1` was confirmed, is only a candidate.
+  stay in doubt, and are confirmed one by one.
+- A name with a different site number, such as `B2` where `B1` was confirmed, is only a candidate. The
+  site code can't be named.
 - In `--csv` output, a cell that a spreadsheet could run as a formula gets a leading `'`. That is removed
   again on input, so the pairs can be fed back as confirmed.
