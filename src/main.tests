@@ -319,6 +319,54 @@ test "the spec's name alone teaches its site, machine and function" with scenari
   })
 }
 
+test "chillers that aren't in yet don't take the old chillers' sensors" with scenarios {
+  with_tool(() => {
+    write_file(
+      "s",
+      """
+        id,description,kind,units
+        TT-31,Chiller 3 supply temperature,sensor,°F
+        TT-32,Chiller 3 return temperature,sensor,°F
+        TT-41,Chiller 4 supply temperature,sensor,°F
+        TT-42,Chiller 4 return temperature,sensor,°F
+        XS-1,Cooling tower 1 fan status,status,
+        XS-2,Cooling tower 2 fan status,status,
+        TT-5,Pump 1 supply temperature,sensor,°F
+        """,
+    )
+    write_file(
+      "c",
+      """
+        name,kind,units
+        CH1_SWT,AI,degF
+        CH1_RWT,AI,degF
+        CH2_SWT,AI,degF
+        CH2_RWT,AI,degF
+        CT11_FAN_STS,BI,
+        CT12_FAN_STS,BI,
+        P1_SWT,AI,degF
+        """,
+    )
+    write_file("k", "id,name\nTT-5,P1_SWT\n")
+    expect run_command("--csv unused s c k").stdout == """
+      name,kind,units
+      CH1_SWT,measurement,degF
+      CH1_RWT,measurement,degF
+      CH2_SWT,measurement,degF
+      CH2_RWT,measurement,degF
+
+      """
+    expect run_command("--csv doubts s c k").stdout == """
+      id,description,candidates,why
+      TT-31,Chiller 3 supply temperature,"CH1_SWT, CH2_SWT","the name reads well, but the numbering is unknown"
+      TT-32,Chiller 3 return temperature,"CH1_RWT, CH2_RWT","the name reads well, but the numbering is unknown"
+      TT-41,Chiller 4 supply temperature,"CH1_SWT, CH2_SWT","the name reads well, but the numbering is unknown"
+      TT-42,Chiller 4 return temperature,"CH1_RWT, CH2_RWT","the name reads well, but the numbering is unknown"
+
+      """
+  })
+}
+
 fn write_csv(file: Str, rows: [List<Text>]) {
   var writer = csv.Writer.for_programs(',')
   for row in rows { writer.write_row(row) }
