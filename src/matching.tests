@@ -329,3 +329,12 @@ test "the site code B1 isn't taken for boiler B-1" {
   expect made(ledger) == ["B-{second} supply temperature = B1BLR0{second}SWT deduced(1)"]
   expect cited_for(ledger, :abbreviation("blr", ["b"])) == ["B1BLR0{first}SWT"]
 }
+
+test "a confirmed pair is still read against a series that's too far off to be lined up" {
+  schedule = ["Chiller 4 supply temp", "Chiller 5 supply temp", "Chiller 6 supply temp"]
+  expect made(settled(schedule, ["ST1", "ST3", "ST2"], 1))
+    == ["Chiller 5 supply temp = ST2 deduced(1)", "Chiller 6 supply temp = ST3 deduced(1)"]
+
+  // These were more likely swapped than shifted.
+  expect made(settled(schedule, ["CH2ST", "CH1ST", "CH3ST"], 1)).is_empty()
+}

@@ -167,6 +167,12 @@ fn Series.verdict(
   glossary: Glossary,
   is_anchored: Bool,
 ) -> Verdict {
+  // With no lesson to go by, numbers agree only if they're equal, counted from 0 or tens apart.
+  claim if result is :lined_up | :equal {
+    (value - numeral.value) % 10 == 0
+      or (value == numeral.value - 1 and @by_stem.get(stem) is some(found) and found.first() == 0)
+  }
+
   seen = value - numeral.value
   for lesson in glossary.numbering(numeral.family) {
     match glossary.lessons[lesson] {
