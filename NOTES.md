@@ -17,6 +17,8 @@ None.
 9. A confirmed pair is refused for its units exactly when they're recognized, measure different things,
    and are none of the three uncertain cases: %RH against %, a length against a pressure, and a
    percentage against Hz or rpm.
+10. Unless I confirm one of its pairs, a family's numbers are never shifted, except from 0 or by a
+    multiple of ten.
 
 ## Other rules
 - A confirmed pair that joins a measurement to a command, or incompatible units, refuses the run, with
@@ -57,9 +59,9 @@ None.
 - An offset carries over to other letters, as from `SWT1` to `RWT1`, unless another shift is known for
   them or fits their numbers as well. So a meter's own number doesn't renumber its chiller.
 - With no confirmed pair, an offset is learned only if a family's numbers and the controller's form the
-  same series: equal, counted from 0, or not overlapping. Failing that, equal numbers can make a
-  `spelling` pair if both series begin alike and no family is known to be shifted. Series aren't lined
-  up against a shift that's known for the same letters under another wording.
+  same series, within the limit that README.md gives. A lone machine isn't shifted at all. Failing that,
+  equal numbers can make a `spelling` pair if both series begin alike and no family is known to be
+  shifted. Series aren't lined up against a shift that's known for the same letters under another wording.
 - A confirmed pair whose name says nothing about the point's function, such as `AI17` or `CH1_AI7`,
   stands but teaches no numbering, prefix or omission.
 - Names aren't taught to leave out a word or a number if that would let a confirmed name be read as

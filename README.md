@@ -48,6 +48,13 @@ be read as any word that they spell, so check the glossary, or confirm a plainer
 A name that has the function on both sides of the number, such as `FLW1_GPM`, does follow the rule, and
 teaches that FLW is the machine.
 
+## Numbering
+One confirmed pair is enough to show a family's offset. Until there is one, its series is lined up with
+the controller's only if they're equal, counted from 0, or apart by a multiple of ten without
+overlapping, as 1 and 2 are from 11 and 12. Any other shift makes no pair, not even by spelling. So
+chillers 3 and 4 against `CH1` and `CH2` are in doubt until you confirm one. The limit is that new
+chillers 11 and 12, which aren't in yet, would still be given the sensors of `CH1` and `CH2`.
+
 ## What you get
 - **Pairs,** each with its basis and the glossary entries that it relies on:
   - `confirmed`: you said so.

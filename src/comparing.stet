@@ -238,6 +238,7 @@ table agreement_of(verdict: Verdict) -> Agreement {
   :contradicted                           => :ruled_out
   :unequal                                => :unlikely
   :unknown or :unpaired                   => :unknown
+  :in_step or :out_of_step                => :unknown
   :equal                                  => :likely
   :learned(_) or :omitted(_) or :lined_up => :certain
 }

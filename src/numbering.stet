@@ -53,12 +53,20 @@ fn line_up(scheduled: [Int], installed: [Int]) -> Int? {
   }
 }
 
+// Installers count from 0, or give each family its own ten. After any other shift, the schedule's
+// machines may just as well be new ones that aren't in yet.
+fn is_customary(shift: Int, installed: [Int]) -> Bool {
+  shift % 10 == 0 or (shift == -1 and installed[0] == 0)
+}
+
 // What's known of a scheduled number. `learned` and `omitted` hold a position in the glossary.
 pub type Verdict =
   | learned(Size)
   | omitted(Size)
   | lined_up
-  | equal  // the numbers are probably the schedule's own, and this one agrees
+  | in_step      // the series would line up, but by a shift that takes a confirmed pair
+  | out_of_step  // they would, and this number doesn't keep to that shift
+  | equal        // the numbers are probably the schedule's own, and this one agrees
   | unequal
   | unknown
   | unpaired
@@ -194,6 +202,10 @@ fn Series.verdict(
   if line_up(scheduled, installed) is some(shift) {
     // These may be machines that were confirmed under another wording.
     if glossary.shifts_after(stem).any(known => known != shift) { return :unknown }
+    if not is_customary(shift, installed) {
+      return if seen == shift { :in_step } else { :out_of_step }
+    }
+
     return if seen == shift { :lined_up } else { :contradicted }
   }
 

@@ -109,7 +109,9 @@ pub fn from_confirmed(comparison: Comparison) -> List<Lesson> {
 pub fn shuffled_families(comparison: Comparison) -> List<Text> {
   var families = List<Text>()
   for at, check in comparison.numbers.checks {
-    if check.verdict == :contradicted { families.push(comparison.description.numerals[at].family) }
+    if check.verdict is :contradicted | :out_of_step {
+      families.push(comparison.description.numerals[at].family)
+    }
   }
 
   families
