@@ -367,6 +367,91 @@ test "chillers that aren't in yet don't take the old chillers' sensors" with sce
   })
 }
 
+test "a chiller that's there under an unforeseen number is in doubt" with scenarios {
+  with_tool(() => {
+    write_file(
+      "s",
+      """
+        id,description,kind,units
+        TT-11,Chiller 1 supply temperature,sensor,°F
+        TT-12,Chiller 1 return temperature,sensor,°F
+        TT-21,Chiller 2 supply temperature,sensor,°F
+        TT-22,Chiller 2 return temperature,sensor,°F
+        XS-1,Pump 1 status,status,
+        XA-1,Pump 1 alarm,alarm,
+        XS-2,Pump 2 status,status,
+        XA-2,Pump 2 alarm,alarm,
+        """,
+    )
+    write_file(
+      "c",
+      """
+        name,kind,units
+        CH101_SWT,AI,degF
+        CH101_RWT,AI,degF
+        CH201_SWT,AI,degF
+        CH201_RWT,AI,degF
+        P1_STS,BI,
+        P1_ALM,BI,
+        P2_STS,BI,
+        P3_STS,BI,
+        P3_ALM,BI,
+        """,
+    )
+    write_file("k", "id,name\nTT-11,CH101_SWT\nXS-1,P1_STS\n")
+    expect run_command("--csv doubts s c k").stdout == """
+      id,description,candidates,why
+      TT-21,Chiller 2 supply temperature,CH201_SWT,"the name reads well, but the numbering is unknown"
+      TT-22,Chiller 2 return temperature,CH201_RWT,"the name reads well, but the numbering is unknown"
+
+      """
+
+    // Pump 2 has another pair, so pump 3's alarm doesn't put its own in doubt.
+    expect run_command("--csv missing s c k").stdout
+      == "id,description,kind,units,not_ruled_out\nXA-2,Pump 2 alarm,measurement,,\n"
+  })
+}
+
+test "so is one whose site code was taken for its number" with scenarios {
+  with_tool(() => {
+    write_file(
+      "s",
+      """
+        id,description,kind,units
+        TT-11,Chiller 1 supply temperature,sensor,°F
+        TT-12,Chiller 1 return temperature,sensor,°F
+        TT-21,Chiller 2 supply temperature,sensor,°F
+        TT-22,Chiller 2 return temperature,sensor,°F
+        TT-31,Chiller 3 supply temperature,sensor,°F
+        TT-32,Chiller 3 return temperature,sensor,°F
+        JT-1,Chiller 1 power,sensor,kW
+        JT-2,Chiller 2 power,sensor,kW
+        JT-3,Chiller 3 power,sensor,kW
+        """,
+    )
+    write_file(
+      "c",
+      """
+        name,kind,units
+        C1EQ01SWT,AI,degF
+        C1EQ01RWT,AI,degF
+        C1EQ02SWT,AI,degF
+        C1EQ02RWT,AI,degF
+        C1EQ03SWT,AI,degF
+        C1EQ03RWT,AI,degF
+        """,
+    )
+    write_file("k", "id,name\nTT-11,C1EQ01SWT\n")
+    expect run_command("--csv missing s c k").stdout == """
+      id,description,kind,units,not_ruled_out
+      JT-1,Chiller 1 power,measurement,kW,
+      JT-2,Chiller 2 power,measurement,kW,
+      JT-3,Chiller 3 power,measurement,kW,
+
+      """
+  })
+}
+
 fn write_csv(file: Str, rows: [List<Text>]) {
   var writer = csv.Writer.for_programs(',')
   for row in rows { writer.write_row(row) }
