@@ -19,6 +19,8 @@ None.
    percentage against Hz or rpm.
 10. Unless I confirm one of its pairs, a family's numbers are never shifted, except from 0 or by a
     multiple of ten.
+11. A whole machine is never called "never installed" while an unused name reads as one of its points but
+    for a number that no scheduled machine has.
 
 ## Other rules
 - A confirmed pair that joins a measurement to a command, or incompatible units, refuses the run, with
@@ -62,6 +64,11 @@ None.
   same series, within the limit that README.md gives. A lone machine isn't shifted at all. Failing that,
   equal numbers can make a `spelling` pair if both series begin alike and no family is known to be
   shifted. Series aren't lined up against a shift that's known for the same letters under another wording.
+- For rule 11, a machine is all the numbers in a description, so compressor 2 of chiller 1 is one, and its
+  pairs count for chiller 1 too. The 2 of "chiller 1 temperature 2" is only the sensor's. A name's numbers
+  are a scheduled machine's if they agree with it after any offset, or if a paired name has the same ones
+  after the same letters. A name whose kind or units are wrong puts nothing in doubt, and a point that's
+  already in doubt over a name with its own number keeps that reason.
 - A confirmed pair whose name says nothing about the point's function, such as `AI17` or `CH1_AI7`,
   stands but teaches no numbering, prefix or omission.
 - Names aren't taught to leave out a word or a number if that would let a confirmed name be read as

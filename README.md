@@ -55,6 +55,10 @@ overlapping, as 1 and 2 are from 11 and 12. Any other shift makes no pair, not e
 chillers 3 and 4 against `CH1` and `CH2` are in doubt until you confirm one. The limit is that new
 chillers 11 and 12, which aren't in yet, would still be given the sensors of `CH1` and `CH2`.
 
+An offset can mislead, as when chiller 1 is `CH101` and chiller 2 is `CH201`. So if none of a machine's
+points is paired, each is in doubt when an unused name reads as it but for numbers that are no scheduled
+machine's. A sensor that's missing from a machine with other pairs is still listed as never installed.
+
 ## What you get
 - **Pairs,** each with its basis and the glossary entries that it relies on:
   - `confirmed`: you said so.
@@ -66,7 +70,7 @@ chillers 11 and 12, which aren't in yet, would still be given the sensors of `CH
   again, and its siblings usually follow.
 - **Seemingly never installed:** points that no unused name resembles. `not_ruled_out` lists the unused
   names that their kind, units and numbers would still allow. A name with another machine's number
-  doesn't count, so if a whole machine is listed, look among the unused names and confirm one of its own.
+  doesn't count.
 - **Unused controller names.**
 
 The exit code is 0 for a report, 1 for a mistake in a list, 2 for a bad command line or an unreadable

@@ -166,6 +166,21 @@ pub fn Parsed.rules_out(self, link: Link, glossary: Glossary) -> Bool {
   @series.rules_out(@descriptions[link.point], @names[link.name], glossary)
 }
 
+// Says whether all of the name's numbers would agree, if the description had these in place of its
+// own.
+pub fn Parsed.is_numbered_as(
+  self,
+  comparison: Comparison,
+  values: [Int],
+  glossary: Glossary,
+) -> Bool {
+  var other = copy comparison.description
+  for at, value in values { other.numerals[at].value = value }
+  numbers = @series.compare(other, comparison.name, comparison.reading, glossary)
+  numbers.unread_runs.is_empty()
+    and numbers.checks.all(check => agreement_of(check.verdict) is :likely | :certain)
+}
+
 // Says whether a machine is guessed from letters that another family has as good a claim to.
 pub fn Parsed.borrows_tag(self, comparison: Comparison, glossary: Glossary) -> Bool {
   for at, numeral in comparison.description.numerals {

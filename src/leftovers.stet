@@ -5,6 +5,7 @@ import ./comparing { Comparison, Parsed }
 import ./glossary { Glossary }
 import ./ledger { Ledger }
 import ./points { Link }
+import ./strays
 import ./units { Fit }
 
 // How a name stands to a point, from the closest to the farthest.
@@ -94,6 +95,16 @@ fn explain(
   Leftover { point, reason: closest, names: found.map(((name, _)) => name) }
 }
 
+// Puts a point in doubt if a stray reads as it, unless it has a closer name.
+fn with_strays(take leftover: Leftover, by_point: Map<Size, List<Size>>) -> Leftover {
+  claim result.point == leftover.point
+
+  found = by_point.get(leftover.point) else return leftover
+  if found.is_empty() or Int(leftover.reason) < Int(Reason.numbering) { return leftover }
+  closer: List<Size> = if leftover.reason == :numbering { leftover.names } else { [] }
+  Leftover { point: leftover.point, reason: :numbering, names: Set.of(closer + found).keys() }
+}
+
 // There's one leftover for each point that has no pair, and no other.
 pub spec fn explains_all(found: [Leftover], ledger: Ledger) -> Bool {
   found.size + ledger.pairs.size == ledger.plant.schedule.size
@@ -111,5 +122,9 @@ pub fn find(ledger: Ledger, parsed: Parsed) -> List<Leftover> {
 
   glossary = ledger.glossary()
   open_names = ledger.open_names()
-  parallel.map(ledger.open_points(), point => explain(point, open_names, ledger, parsed, glossary))
+  by_point = strays.find(ledger, parsed, glossary)
+  parallel.map(
+    ledger.open_points(),
+    point => with_strays(explain(point, open_names, ledger, parsed, glossary), by_point),
+  )
 }

@@ -9,7 +9,8 @@ fn explained(point: Str, names: [Str]) -> Text {
 
 test "a sensor is missing when no name could be it" {
   expect explained("Chiller 2 supply temp|F", []) == "missing"
-  expect explained("Chiller 2 supply temp|F", ["CH3ST|F", "CH2OP|psi"]) == "missing"
+  expect explained("Chiller 2 supply temp|F", ["CH01ST|F", "CH2OP|psi"]) == "missing"
+  expect explained("Chiller 1 return temp|F", ["CH3RT|F", "CH1OP|psi"]) == "missing"
 }
 
 test "a name that says something else doesn't hide a missing sensor, but is mentioned" {
@@ -21,6 +22,7 @@ test "a sensor that may be there isn't called missing" {
     == "ambiguous CH2ST CH02ST"
   expect explained("Chiller 2 supply temp|F", [each("CH2ST", "CH2ST|F|AV")]) == "unsure_fit CH2ST"
   expect explained("Chiller 2 supply temp|F", [each("CH2ST|psi", "CH2ST|F|AO")]) == "clash CH2ST"
+  expect explained("Chiller 2 supply temp|F", ["CH3ST|F", "CH2OP|psi"]) == "numbering CH3ST"
   expect explained("Tower 1 temp|F", ["TWR7T|F"]) == "numbering TWR7T"
   expect explained("Chiller 2 supply temp|F", ["B2CH2ST|F"]) == "partial B2CH2ST"
   expect explained("Chiller 2 return temp|F", ["CH2EWT|F"]) == "partial CH2EWT"

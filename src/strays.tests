@@ -14,7 +14,12 @@ const numberings: List<(List<Str>, Int)> = [
   (["CH11", "CH12", "CH13", "CH14", "CH15"], 5),
 ]
 
-const functions: List<(Str, Str)> = [("status", "STS|"), ("flow", "FLW|gpm"), ("speed", "SPD|Hz")]
+// The units all clash, so that no name is a partial match for another function.
+const functions: List<(Str, Str)> = [
+  ("status", "STS|on/off"),
+  ("flow", "FLW|gpm"),
+  ("speed", "SPD|Hz"),
+]
 
 // A point or a name, by its positions in a numbering and in `functions`.
 data Slot { machine: Size, function: Size }
@@ -57,7 +62,11 @@ test "a machine with no pair is in doubt just where a name that's no machine's r
     for leftover in leftovers.find(result, Parsed(result.plant)) {
       point = points[leftover.point]
       has_pair = result.pairs.any(pair => points[pair.link.point].machine == point.machine)
-      candidates = unowned.filter(name => not has_pair and names[name].function == point.function)
+
+      // At site C1, every name looks like chiller 1's with another site number, so is its
+      // candidate.
+      is_open = not has_pair or (point.machine == 0 and prefixes[0].starts_with("C1"))
+      candidates = unowned.filter(name => is_open and names[name].function == point.function)
       if candidates.is_empty() {
         expect (seed, point, leftover.reason) == (seed, point, :missing)
       } else {
@@ -66,4 +75,58 @@ test "a machine with no pair is in doubt just where a name that's no machine's r
       }
     }
   }
+}
+
+// Explains the last point. The first `confirmed` rows of the two lists are pairs.
+fn explained(schedule: [Str], controller: [Str], confirmed: Size) -> Text {
+  result = settled(schedule, controller, confirmed)
+  leftover = leftovers.find(result, Parsed(result.plant))
+      .first_where(each => each.point == schedule.size - 1)
+    else panic("it has no pair")
+  names = leftover.names.map(name => result.plant.controller[name].id)
+  "{leftover.reason.name} {names.join(" ")}".trim()
+}
+
+test "a machine's pair counts however it's worded, and so does a pair on one of its parts" {
+  (paired, name) = each(
+    ("Status of chiller 2", "CH2_STS"),
+    ("Run status chiller 2", "CH2_R_STS"),
+    ("Chiller 2 motor 1 status", "CH2_M1_STS"),
+  )
+  (first, second, ending) = each(
+    ("Chiller 1 flow", "Chiller 2 flow", "FLW"),
+    ("Flow chiller 1", "Flow chiller 2", "FLW"),
+    ("Chiller 1 flow 1", "Chiller 2 flow 1", "FLW1"),
+  )
+  names = ["CH1_{ending}", name, "CH3_{ending}"]
+  expect explained([first, paired, second], names.map(row => row[..]), 2) == "missing"
+}
+
+test "another family's pair or number doesn't count" {
+  schedule = [
+    "Status chilled pump 1",
+    "Status hot pump 2",
+    "Status hot pump 7",
+    "Status chilled pump 2",
+  ]
+  expect explained(schedule, ["CP1_STS", "HP2_STS", "CP7_STS"], 2) == "numbering CP7_STS"
+}
+
+test "a part that has no pair is a machine of its own" {
+  schedule = ["Chiller 1 motor 1 status", "Chiller 2 motor 2 status", "Chiller 1 motor 2 status"]
+  expect explained(schedule, ["CH1_M1_STS", "CH2_M2_STS", "CH2_M1_STS"], 1)
+    == "numbering CH2_M1_STS"
+}
+
+test "a name is no stray if it's numbered as another family's pair is" {
+  schedule = ["Chilled pump 1 flow", "Hot pump 1 status", "Chilled pump 2 flow"]
+  expect explained(schedule, ["P1_FLW", "P3_STS", "P3_FLW"], 2) == "missing"
+  expect explained(schedule, ["P1_FLW", "P3_STS", "P4_FLW"], 2) == "numbering P4_FLW"
+}
+
+test "a stray gives way to a name with the right number, and has to fit in kind and units" {
+  schedule = ["Chiller 1 flow|gpm", "Chiller 2 flow|gpm"]
+  expect explained(schedule, ["CH1_FLW|gpm", "CH2_FLW", "CH7_FLW|gpm"], 1) == "unsure_fit CH2_FLW"
+  expect explained(schedule, ["CH1_FLW|gpm", "CH7_FLW|psi", "CH8_FLW|gpm|AO"], 1) == "missing"
+  expect explained(schedule, ["CH1_FLW|gpm", "CH2_X|gpm", "CH7_FLW"], 1) == "numbering CH7_FLW"
 }
