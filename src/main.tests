@@ -452,6 +452,78 @@ test "so is one whose site code was taken for its number" with scenarios {
   })
 }
 
+test "C1_C1 doesn't show which number is the compressor's" with scenarios {
+  with_tool(() => {
+    write_file(
+      "s",
+      """
+        id,description,kind,units
+        IT-11,Compressor 1 of chiller 1 current,sensor,A
+        IT-12,Compressor 2 of chiller 1 current,sensor,A
+        IT-21,Compressor 1 of chiller 2 current,sensor,A
+        """,
+    )
+    write_file(
+      "c",
+      """
+        name,kind,units
+        C1_C1_AMPS,AI,A
+        C1_C2_AMPS,AI,A
+        C2_C1_AMPS,AI,A
+        """,
+    )
+    write_file("k", "id,name\nIT-11,C1_C1_AMPS\n")
+    expect run_command("--csv unused s c k").stdout == """
+      name,kind,units
+      C1_C2_AMPS,measurement,A
+      C2_C1_AMPS,measurement,A
+
+      """
+    expect run_command("--csv doubts s c k").stdout == """
+      id,description,candidates,why
+      IT-12,Compressor 2 of chiller 1 current,"C1_C2_AMPS, C2_C1_AMPS","the name reads well, but the numbering is unknown"
+      IT-21,Compressor 1 of chiller 2 current,"C1_C2_AMPS, C2_C1_AMPS","the name reads well, but the numbering is unknown"
+
+      """
+  })
+}
+
+test "C1_C2 does show it, and its siblings follow" with scenarios {
+  with_tool(() => {
+    write_file(
+      "s",
+      """
+        id,description,kind,units
+        IT-11,Compressor 1 of chiller 1 current,sensor,A
+        IT-12,Compressor 2 of chiller 1 current,sensor,A
+        IT-21,Compressor 1 of chiller 2 current,sensor,A
+        IT-22,Compressor 2 of chiller 2 current,sensor,A
+        IT-23,Compressor 3 of chiller 2 current,sensor,A
+        IT-13,Compressor 3 of chiller 1 current,sensor,A
+        """,
+    )
+    write_file(
+      "c",
+      """
+        name,kind,units
+        C1_C1_AMPS,AI,A
+        C1_C2_AMPS,AI,A
+        C2_C1_AMPS,AI,A
+        C2_C2_AMPS,AI,A
+        C2_C3_AMPS,AI,A
+        C3_C1_AMPS,AI,A
+        """,
+    )
+    write_file("k", "id,name\nIT-12,C1_C2_AMPS\n")
+    expect run_command("--csv unused s c k").stdout == """
+      name,kind,units
+      C3_C1_AMPS,measurement,A
+
+      """
+    expect run_command("--csv pairs s c k").stdout.contains("chiller 2 current,C2_C1_AMPS,")
+  })
+}
+
 fn write_csv(file: Str, rows: [List<Text>]) {
   var writer = csv.Writer.for_programs(',')
   for row in rows { writer.write_row(row) }
