@@ -1,0 +1,111 @@
+// Checks names that have two numbers after the same letters, whichever way round each list is.
+import random
+import ./comparing { Parsed }
+import ./ledger { Ledger }
+import ./leftovers
+import ./points { Link, Plant }
+import ./samples
+
+// The chiller's number is at #, and the compressor's at @.
+const wordings: List<Str> = [
+  "Compressor @ of chiller # F",
+  "Chiller # compressor @ F",
+  "F of compressor @, chiller #",
+]
+
+const namings: List<Str> = ["C#_C@_F", "C@_C#_F", "B1C0#C0@F", "EQ@_EQ#_F"]
+
+const functions: List<(Str, Str)> = [("current", "AMPS|A"), ("speed", "SPD|Hz")]
+
+data Slot { chiller: Int, compressor: Int, function: Size }
+
+fn Slot.fill(self, pattern: Str, function: Str) -> Text {
+  pattern.replace("F", function).replace("#", "{@chiller}").replace("@", "{@compressor}")
+}
+
+// Each function of 3 compressors on each of 3 chillers, in any order.
+fn all_slots(edit rng: random.Rng) -> List<Slot> {
+  var slots = List.filled_by(18, at => Slot {
+    chiller: at / 6 + 1,
+    compressor: at / 2 % 3 + 1,
+    function: at % 2,
+  })
+
+  rng.shuffle(edit slots)
+  slots
+}
+
+// A point's own name is in the same row. `renumber` gives the numbers that the name has.
+fn solved(
+  slots: [Slot],
+  naming: Str,
+  confirmed: [Size],
+  edit rng: random.Rng,
+  renumber: fn(Slot) -> Slot,
+) -> Ledger {
+  var plant = Plant { schedule: [], controller: [] }
+  for slot in slots {
+    (word, ending) = functions[slot.function]
+    text = slot.fill(wordings[rng.below(wordings.size)], word)
+    plant.schedule.push(samples.point("{text}|{ending.cut('|').1 else ""}"))
+    plant.controller.push(samples.point(renumber(slot).fill(naming, ending)))
+  }
+
+  samples.solved(plant, confirmed.map(at => Link { point: at, name: at }))
+}
+
+test "two numbers that differ are paired once a confirmed pair shows their order, and no sooner" {
+  set_time_limit(120s)
+  naming = each(namings)
+  for seed in 0..100 {
+    var rng = random.new(seed)
+    slots = all_slots(edit rng)
+    result = solved(slots, naming, [0], edit rng, slot => slot)
+    is_shown = slots[0].chiller != slots[0].compressor
+    expect result.pairs.all(pair => pair.link.point == pair.link.name)
+    expect result.entries.all(
+      entry => entry.lesson is not :renumbering(_, _, _, _)
+        and (entry.lesson is not :offset(_, _, _) or entry.lesson is :offset(_, _, 0))
+    )
+
+    left = leftovers.find(result, Parsed(result.plant))
+    for at, slot in slots {
+      turned = Slot { ..slot, chiller: slot.compressor, compressor: slot.chiller }
+      doubt = left.first_where(each => each.point == at)
+      if is_shown or turned == slot {
+        expect (seed, slot, doubt) == (seed, slot, none)
+      } else {
+        some(found) = doubt else panic("{slot} was paired, with seed {seed}")
+        expect found.reason == :numbering
+        expect Set.of(found.names.map(name => slots[name])) == Set.of([slot, turned])
+      }
+    }
+  }
+}
+
+// The last has chillers 1 and 2 swapped.
+const chiller_numbers: List<List<Int>> = [[11, 12, 13], [0, 1, 2], [4, 5, 6], [2, 1, 3]]
+
+test "under other numbers, no compressor takes another's sensor or is called missing" {
+  set_time_limit(120s)
+  naming = each(namings)
+  numbers = each(chiller_numbers)
+  for seed in 0..50 {
+    var rng = random.new(seed)
+    slots = all_slots(edit rng)
+
+    // A pair is confirmed on each chiller.
+    confirmed: List<Size> = [1, 2, 3].map(
+      chiller => slots.find_where(slot => slot.chiller == chiller) else panic("it's there")
+    )
+    result = solved(slots, naming, confirmed, edit rng, slot => Slot {
+      ..slot,
+      chiller: numbers[slot.chiller - 1],
+    })
+
+    expect (seed, result.pairs.filter(pair => pair.link.point != pair.link.name)) == (seed, [])
+    for leftover in leftovers.find(result, Parsed(result.plant)) {
+      expect (seed, leftover.reason, leftover.names.has(leftover.point)) == (seed, :numbering, true)
+    }
+  }
+}
