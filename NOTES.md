@@ -64,6 +64,10 @@ None.
   same series, within the limit that README.md gives. A lone machine isn't shifted at all. Failing that,
   equal numbers can make a `spelling` pair if both series begin alike and no family is known to be
   shifted. Series aren't lined up against a shift that's known for the same letters under another wording.
+- An order of two numbers holds for the same letters and families, however the description is worded.
+  Three numbers are treated alike. Confirmed pairs that disagree show no order, and nor does one with two
+  machines of one family, or with a spare number after those letters. A confirmed pair that doesn't show
+  whose number is whose teaches no offset, and if it fits the offsets in no order, they aren't trusted.
 - For rule 11, a machine is all the numbers in a description, so compressor 2 of chiller 1 is one, and its
   pairs count for chiller 1 too. The 2 of "chiller 1 temperature 2" is only the sensor's. A name's numbers
   are a scheduled machine's if they agree with it after any offset, or if a paired name has the same ones

@@ -59,6 +59,11 @@ An offset can mislead, as when chiller 1 is `CH101` and chiller 2 is `CH201`. So
 points is paired, each is in doubt when an unused name reads as it but for numbers that are no scheduled
 machine's. A sensor that's missing from a machine with other pairs is still listed as never installed.
 
+Where two numbers follow the same letters, as in `C1_C2_AMPS`, the description's word order is no guide.
+Confirm a pair whose two numbers differ and are the schedule's own, and its siblings follow that order.
+Until then, a point whose two numbers differ is in doubt, with the names in either order as candidates.
+If the controller shifts those numbers, no pair shows the order, and each has to be confirmed.
+
 ## What you get
 - **Pairs,** each with its basis and the glossary entries that it relies on:
   - `confirmed`: you said so.

@@ -54,24 +54,23 @@ pub fn Parsed.compare(self, link: Link, glossary: Glossary, mode: Mode) -> Compa
   @keep_to_sides(plain, glossary)
 }
 
-// Reads a confirmed pair with an empty glossary, so that it relies on nothing.
-pub fn Parsed.compare_confirmed(self, link: Link) -> Comparison {
+// Reads a confirmed pair with no glossary but the orders that confirmed pairs show.
+pub fn Parsed.compare_confirmed(self, link: Link, orders: Glossary = Glossary([])) -> Comparison {
   from self
 
-  nothing = Glossary([])
-  plain = @compare_plainly(link, nothing, :by_spelling)
-  site = @mistaken_site_number(plain) else return @keep_to_sides(plain, nothing)
+  plain = @compare_plainly(link, orders, :by_spelling)
+  site = @mistaken_site_number(plain) else return @keep_to_sides(plain, orders)
   description = plain.description
   name = plain.name
   cut = reading.read_allowing(
     description,
     name,
-    nothing,
+    orders,
     :by_spelling,
     piece => piece.start > name.runs[site].end,
   )
-  numbers = @series.compare(description, name, cut, nothing)
-  @keep_to_sides(Comparison { description, name, reading: cut, numbers }, nothing)
+  numbers = @series.compare(description, name, cut, orders)
+  @keep_to_sides(Comparison { description, name, reading: cut, numbers }, orders)
 }
 
 // Returns the 1 of B1BLR02SWT if it was taken for a boiler's number, but is the site's. Most names
@@ -178,7 +177,9 @@ pub fn Parsed.is_numbered_as(
   for at, value in values { other.numerals[at].value = value }
   numbers = @series.compare(other, comparison.name, comparison.reading, glossary)
   numbers.unread_runs.is_empty()
-    and numbers.checks.all(check => agreement_of(check.verdict) is :likely | :certain)
+    and numbers.checks.all(
+      check => check.verdict == :unordered or agreement_of(check.verdict) is :likely | :certain
+    )
 }
 
 // Says whether a machine is guessed from letters that another family has as good a claim to.
@@ -253,7 +254,7 @@ table agreement_of(verdict: Verdict) -> Agreement {
   :contradicted                           => :ruled_out
   :unequal                                => :unlikely
   :unknown or :unpaired                   => :unknown
-  :in_step or :out_of_step                => :unknown
+  :in_step or :out_of_step or :unordered  => :unknown
   :equal                                  => :likely
   :learned(_) or :omitted(_) or :lined_up => :certain
 }
@@ -277,7 +278,7 @@ pub fn Comparison.terms_read(self, counts_guesses: Bool) -> Int {
 }
 
 pub fn Comparison.lessons_used(self) -> List<Size> {
-  var used = @reading.omissions + @numbers.tags
+  var used = @reading.omissions + @numbers.tags + @numbers.orders
   for piece in @reading.pieces {
     if piece.source is :lesson(lesson) { used.push(lesson) }
   }

@@ -9,6 +9,8 @@ pub type Lesson =
   | renumbering(family: Text, stem: Text, from: Int, to: Int)  // where no one offset fits
   | omitted_number(family: Text, value: Int)  // a number that names leave out
   | tag_number(stem: Text, value: Int)  // a number that stands for nothing, as the 1 of B1 may
+  | order(stem: Text, families: List<Text>)  // whose numbers follow the same letters, from the left
+  | unplaced(stem: Text, from: List<(Text, Int)>, to: List<Int>)  // such numbers, in no known order
 
 // Finds lessons by what they're about. Each number is a position in `lessons`.
 pub type Glossary {
@@ -24,7 +26,8 @@ pub type Glossary {
 
 pub fn Glossary.new(lessons: [Lesson]) -> Glossary {
   has_shifted_numbers = lessons.any(
-    lesson => (lesson is :offset(_, _, shift) and shift != 0) or lesson is :renumbering(_, _, _, _)
+    lesson => (lesson is :offset(_, _, shift) and shift != 0)
+      or lesson is :renumbering(_, _, _, _) | :unplaced(_, _, _)
   )
   var glossary = Glossary { lessons: copy lessons, has_shifted_numbers }
   for at, lesson in lessons {
@@ -41,7 +44,10 @@ pub fn Glossary.new(lessons: [Lesson]) -> Glossary {
         glossary.shifts_by_stem.get_or_insert(stem, []).push(to - from)
       }
       :omitted_number(family, _) => glossary.by_family.get_or_insert(family, []).push(at)
-      :tag_number(stem, _) => glossary.by_stem.get_or_insert(stem, []).push(at)
+      :tag_number(stem, _) | :order(stem, _) => glossary.by_stem.get_or_insert(stem, []).push(at)
+      :unplaced(stem, from, to) => for (_, planned) in from {
+        glossary.shifts_by_stem.get_or_insert(stem, []).append(to.map(value => value - planned))
+      }
     }
   }
 
@@ -70,7 +76,13 @@ pub fn Glossary.numbering(self, family: Str) -> [Size] {
   found
 }
 
-// Returns the shifts that are known of the numbers after these letters, in any family.
+// Returns the lessons about the numbers after these letters that belong to no one family.
+pub fn Glossary.after_stem(self, stem: Str) -> [Size] {
+  found = @by_stem.get(stem) else return []
+  found
+}
+
+// Returns the shifts that are known or suspected of the numbers after these letters, in any family.
 pub fn Glossary.shifts_after(self, stem: Str) -> [Int] {
   found = @shifts_by_stem.get(stem) else return []
   found
@@ -82,7 +94,5 @@ pub fn Glossary.omitted_number(self, family: Str, value: Int) -> Size? {
 }
 
 pub fn Glossary.tag_number(self, stem: Str, value: Int) -> Size? {
-  (try @by_stem.get(stem)).first_where(
-    at => @lessons[at] is :tag_number(_, tagged) and tagged == value
-  )
+  @after_stem(stem).first_where(at => @lessons[at] is :tag_number(_, tagged) and tagged == value)
 }

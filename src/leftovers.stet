@@ -59,6 +59,9 @@ fn reason_for(comparison: Comparison, fit: Fit, glossary: Glossary) -> Reason? {
     }
   }
 
+  // A name in either order is a candidate, and one that clashes mustn't hide the other.
+  is_unordered = comparison.numbers.checks.any(check => check.verdict == :unordered)
+  if is_unordered and comparison.is_fully_read() { return :numbering }
   if fit == :incompatible { return none }
   if comparison.reading.is_complete() { return :numbering }
   if is_half_read(comparison) and not says_otherwise(comparison, glossary) {

@@ -521,6 +521,13 @@ test "C1_C2 does show it, and its siblings follow" with scenarios {
 
       """
     expect run_command("--csv pairs s c k").stdout.contains("chiller 2 current,C2_C1_AMPS,")
+    expect run_command("--csv glossary s c k").stdout
+      .contains(",Cn then Cn,chiller n then compressor n,C1_C2_AMPS\n")
+
+    // Numbers that aren't the schedule's own show no order, and so no offset.
+    write_file("k", "id,name\nIT-12,C3_C1_AMPS\n")
+    expect run_command("--csv glossary s c k").stdout
+      .contains(`,"C3 and C1, in some order",compressor 2 and chiller 1,C3_C1_AMPS`)
   })
 }
 

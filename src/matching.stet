@@ -26,10 +26,19 @@ fn learn(edit ledger: Ledger, taught: [(Size, List<Lesson>)], shuffled: [Text] =
   for lesson, cites in teaching.merge(taught, shuffled) { ledger.learn(lesson, cites) }
 }
 
+// One confirmed pair may show the order that another has to be read in.
+fn shown_orders(confirmed: [Link], parsed: Parsed) -> Glossary {
+  lessons = confirmed
+    .filter(link => parsed.descriptions[link.point].numerals.size > 1)
+    .flat_map(link => teaching.from_confirmed(parsed.compare_confirmed(link)))
+  Glossary(Set.of(lessons.filter(lesson => lesson is :order(_, _))).keys())
+}
+
 fn learn_from_confirmed(edit ledger: Ledger, parsed: Parsed) {
+  orders = shown_orders(ledger.confirmed, parsed)
   var taught = List<(Size, List<Lesson>)>(), shuffled = List<Text>()
   for pair, link in ledger.confirmed {
-    comparison = parsed.compare_confirmed(link)
+    comparison = parsed.compare_confirmed(link, orders)
     taught.push((pair, teaching.from_confirmed(comparison)))
     shuffled.append(teaching.shuffled_families(comparison))
   }

@@ -2,6 +2,7 @@
 import ./descriptions { Description, Numeral }
 import ./glossary { Glossary }
 import ./names { Name }
+import ./ordering { Group }
 import ./reading { Reading }
 import ./sides { Sides }
 
@@ -68,17 +69,20 @@ pub type Verdict =
   | out_of_step  // they would, and this number doesn't keep to that shift
   | equal        // the numbers are probably the schedule's own, and this one agrees
   | unequal
+  | unordered  // it's one of two after the same letters, which agree if they're in the right order
   | unknown
   | unpaired
   | contradicted
 
-// `partner` is the run of the name that has this number's counterpart.
-pub data Check { partner: Size?, verdict: Verdict }
+// `partner` is the run of the name that has this number's counterpart. Unless it `is_placed`, that
+// may as well be another run that follows the same letters.
+pub data Check { partner: Size?, verdict: Verdict, is_placed: Bool = true }
 
 pub data Numbers {
   checks: List<Check>,      // one for each numeral
   unread_runs: List<Size>,  // the name's numbers that nothing accounts for
   tags: List<Size>,         // the lessons that account for others
+  orders: List<Size> = [],  // the lessons that say whose number is whose
 }
 
 // Returns the number that follows the letters for a numeral's last word, as 02 follows CH.
@@ -237,6 +241,75 @@ fn Series.has_only_others(self, numeral: Numeral, name: Name, glossary: Glossary
   has_other
 }
 
+// Judges a group's numbers together, by the order that suits them best.
+fn Series.in_any_order(
+  self,
+  group: Group,
+  description: Description,
+  name: Name,
+  glossary: Glossary,
+) -> Verdict {
+  var verdicts = Map<(Size, Size), Verdict>()
+  for at in group.numerals {
+    for run in group.runs {
+      verdicts[(at, run)] = @verdict(
+        description.numerals[at],
+        group.stem,
+        name.number(run),
+        glossary,
+        is_anchored: true,
+      )
+    }
+  }
+
+  if group.may_agree((at, run) => verdicts[(at, run)] is :learned(_) | :lined_up | :equal) {
+    :unordered
+  } else if group.may_agree((at, run) => verdicts[(at, run)] is not :unequal | :contradicted) {
+    :unknown
+  } else if group.may_agree((at, run) => verdicts[(at, run)] != :contradicted) {
+    :unequal
+  } else {
+    :contradicted
+  }
+}
+
+// Judges again the numbers that follow the same letters, which were taken in the words' order.
+fn Series.reorder(
+  self,
+  edit numbers: Numbers,
+  group: Group,
+  description: Description,
+  name: Name,
+  glossary: Glossary,
+) {
+  if group.is_symmetric(description, name) { return }
+  if group.known_order(description, glossary) is some((lesson, numerals)) {
+    numbers.orders.push(lesson)
+    for place, at in numerals {
+      run = group.runs[place]
+      verdict = @verdict(
+        description.numerals[at],
+        group.stem,
+        name.number(run),
+        glossary,
+        is_anchored: true,
+      )
+      numbers.checks[at] = Check { partner: run, verdict }
+    }
+
+    return
+  }
+
+  // The numbers alone may still say whose is whose, which matters if the pair is confirmed.
+  own = group.own_order(description, name)
+  is_placed = own is not none or group.has_one_number(name)
+  verdict = @in_any_order(group, description, name, glossary)
+  for place, at in own else group.numerals {
+    partner: Size? = if own is none { numbers.checks[at].partner } else { group.runs[place] }
+    numbers.checks[at] = Check { partner, verdict, is_placed }
+  }
+}
+
 // The description and the name have to be among those that the series were made from.
 pub fn Series.compare(
   self,
@@ -269,6 +342,10 @@ pub fn Series.compare(
     } else {
       numbers.unread_runs.push(at)
     }
+  }
+
+  for group in ordering.groups(name, partners) {
+    @reorder(edit numbers, group, description, name, glossary)
   }
 
   numbers

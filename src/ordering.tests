@@ -109,3 +109,42 @@ test "under other numbers, no compressor takes another's sensor or is called mis
     }
   }
 }
+
+// Lists the pairs that the program made. The first `confirmed` rows of the two lists are pairs.
+fn made(schedule: [Str], controller: [Str], confirmed: Size) -> List<Text> {
+  result = samples.settled(schedule, controller, confirmed)
+  result.pairs[confirmed..].map(
+    pair => "{schedule[pair.link.point]} = {controller[pair.link.name]}"
+  )
+}
+
+test "confirmed pairs that disagree about the order show none" {
+  schedule = ["Cell 2 of chiller 1 amps", "Cell 3 of chiller 1 amps", "Cell 3 of chiller 2 amps"]
+  expect made(schedule, ["C1_C2_AMPS", "C3_C1_AMPS", "C2_C3_AMPS", "C3_C2_AMPS"], 2).is_empty()
+}
+
+test "three numbers have an order too" {
+  schedule = ["Cell 3 of circuit 2 of chiller 1 amps", "Cell 1 of circuit 3 of chiller 2 amps"]
+  expect made(schedule, ["C1_C2_C3_AMPS", "C1_C3_C2_AMPS", "C2_C3_C1_AMPS"], 1)
+    == ["Cell 1 of circuit 3 of chiller 2 amps = C2_C3_C1_AMPS"]
+}
+
+test "two machines of one family aren't taken in the words' order" {
+  schedule = ["Pump 1, pump 2 flow", "Pump 3, pump 4 flow"]
+  expect made(schedule, [each("P1_P2_FLW", "P2_P1_FLW"), "P3_P4_FLW", "P4_P3_FLW"], 1).is_empty()
+}
+
+test "a pair that shows no order leaves an offset standing, unless it goes against it" {
+  schedule = ["Cell 1 of chiller 1 amps", "Chiller 3 status", "Chiller 2 status"]
+  expect made(schedule, ["C11_C1_AMPS", "C13_STS", "C12_STS"], 2) == ["Chiller 2 status = C12_STS"]
+  expect made(schedule, ["C2_C4_AMPS", "C3_STS", "C2_STS"], 2).is_empty()
+}
+
+test "a name in either order is a candidate, even if its units are wrong" {
+  result = samples.settled(
+    ["Cell 1 of chiller 1 amps|A", "Cell 2 of chiller 1 amps|A"],
+    ["C1_C1_AMPS|A", "C1_C2_AMPS|psi", "C2_C1_AMPS|A"],
+    1,
+  )
+  expect leftovers.find(result, Parsed(result.plant)).map(each => each.names) == [[1, 2]]
+}

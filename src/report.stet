@@ -166,6 +166,14 @@ fn sides(lesson: Lesson) -> (Text, Text) {
     :renumbering(family, _, from, to) => ("{to}", "{family} {from}".trim())
     :omitted_number(family, value) => ("(nothing)", "the {value} of {family} {value}")
     :tag_number(stem, value) => ("the {value} of {unicode.upper(stem)}{value}", "(nothing)")
+    :order(stem, families) => (
+      families.map(_ => "{unicode.upper(stem)}n").join(" then "),
+      families.map(family => copy "{family} n".trim()).join(" then "),
+    )
+    :unplaced(stem, from, to) => (
+      to.map(value => "{unicode.upper(stem)}{value}").join(" and ") + ", in some order",
+      from.map(((family, value)) => copy "{family} {value}".trim()).join(" and "),
+    )
   }
 }
 

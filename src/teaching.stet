@@ -2,6 +2,7 @@
 import ./comparing { Comparison }
 import ./glossary { Lesson }
 import ./numbering
+import ./ordering
 
 // Returns the guessed abbreviations, and a renumbering for each number that's news.
 pub fn from_guesses(comparison: Comparison) -> List<Lesson> {
@@ -10,7 +11,10 @@ pub fn from_guesses(comparison: Comparison) -> List<Lesson> {
   var lessons = comparison.guessed_abbreviations()
   for at, check in comparison.numbers.checks {
     run = check.partner else continue
-    if check.verdict is :learned(_) or is_serial_number(comparison, at) { continue }
+    if check.verdict is :learned(_) or not check.is_placed or is_serial_number(comparison, at) {
+      continue
+    }
+
     numeral = comparison.description.numerals[at]
     name = comparison.name
     lessons.push(:renumbering(numeral.family, name.stem(run), numeral.value, name.number(run)))
@@ -98,9 +102,27 @@ fn from_unread_parts(comparison: Comparison) -> List<Lesson>? {
   lessons
 }
 
+// Returns what a confirmed pair shows of numbers that follow the same letters.
+fn from_groups(comparison: Comparison) -> List<Lesson> {
+  checks = comparison.numbers.checks
+  ordering.groups(comparison.name, checks.map(check => check.partner)).filter_map(group => {
+    check = checks[group.numerals[0]]
+    if check.is_placed {
+      return group.shown_order(comparison.description, comparison.name)
+    }
+
+    // Numbers that agree in some order are no news.
+    if check.verdict == :unordered { return none }
+    group.unplaced(comparison.description, comparison.name)
+  })
+}
+
 // The comparison has to come from `compare_confirmed`.
 pub fn from_confirmed(comparison: Comparison) -> List<Lesson> {
-  if from_unread_parts(comparison) is some(lessons) { return from_guesses(comparison) + lessons }
+  if from_unread_parts(comparison) is some(lessons) {
+    return from_guesses(comparison) + from_groups(comparison) + lessons
+  }
+
   comparison.guessed_abbreviations()
 }
 
@@ -115,6 +137,19 @@ pub fn shuffled_families(comparison: Comparison) -> List<Text> {
   }
 
   families
+}
+
+// Returns the families of an `unplaced` lesson whose numbers their shifts can't give in any order.
+fn families_at_odds(lesson: Lesson, shifts: Map<Text, List<Int>>) -> List<Text> {
+  :unplaced(_, from, to) = lesson else return []
+  var left = copy to
+  for (family, planned) in from {
+    some([shift]) = shifts.get(family) else continue
+    at = left.find_where(value => value - planned == shift) else return from.map(each => each.0)
+    _ = left.remove(at)
+  }
+
+  []
 }
 
 spec fn are_merged(lessons: [Lesson], merged: Map<Lesson, List<Size>>) -> Bool {
@@ -143,6 +178,8 @@ pub fn merge(taught: [(Size, List<Lesson>)], shuffled: [Text]) -> Map<Lesson, Li
     }
   }
 
+  irregular =
+    shuffled + taught.flat_map(each => each.1.flat_map(lesson => families_at_odds(lesson, shifts)))
   var merged = Map<Lesson, List<Size>>()
   for at, (pair, lessons) in taught {
     invariant every each in taught[..at] { are_merged(each.1, merged) }
@@ -155,7 +192,7 @@ pub fn merge(taught: [(Size, List<Lesson>)], shuffled: [Text]) -> Map<Lesson, Li
 
       general = match lesson {
         :renumbering(family, _, from, to)
-          if shifts[family].size == 1 and not shuffled.has(family) =>
+          if shifts[family].size == 1 and not irregular.has(family) =>
             Lesson.offset(family, stems[family], to - from)
         else => lesson
       }

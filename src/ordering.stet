@@ -1,0 +1,99 @@
+// Works out whose number is whose, where two in a name follow the same letters, as in C1_C2. The
+// letters can't tell, and the description's word order is no guide.
+import ./descriptions { Description }
+import ./glossary { Glossary, Lesson }
+import ./names { Name }
+
+// `numerals` has positions in the description, and `runs` all of the name's numbers after `stem`.
+pub data Group { stem: Text, numerals: List<Size>, runs: List<Size> }
+
+// Returns each set of numerals whose partners follow the same letters.
+pub fn groups(name: Name, partners: [Size?]) -> List<Group> {
+  var found = List<Group>()
+  if partners.size < 2 { return found }
+  for at, partner in partners {
+    stem = name.stem(partner else continue)
+    if stem.is_empty() { continue }
+    if found.find_where(group => group.stem == stem) is some(known) {
+      found[known].numerals.push(at)
+    } else {
+      found.push(Group { stem, numerals: [at], runs: name.numbers_after(stem) })
+    }
+  }
+
+  found.filter(group => group.numerals.size > 1)
+}
+
+fn Group.scheduled(self, description: Description) -> List<Int> {
+  @numerals.map(at => description.numerals[at].value)
+}
+
+fn Group.installed(self, name: Name) -> List<Int> { @runs.map(run => name.number(run)) }
+
+fn families(numerals: [Size], description: Description) -> List<Text> {
+  numerals.map(at => description.numerals[at].family)
+}
+
+// Says whether each numeral has the same counterpart in any order, as in C1_C1.
+pub fn Group.has_one_number(self, name: Name) -> Bool { Set.of(@installed(name)).size == 1 }
+
+// Says whether neither side has numbers that differ, so that no order is needed.
+pub fn Group.is_symmetric(self, description: Description, name: Name) -> Bool {
+  @has_one_number(name) and Set.of(@scheduled(description)).size == 1
+}
+
+// Returns the numerals in the name's order, if its numbers differ and are the schedule's own.
+pub fn Group.own_order(self, description: Description, name: Name) -> List<Size>? {
+  scheduled = @scheduled(description)
+  installed = @installed(name)
+  if Set.of(installed).size < installed.size or scheduled.sorted() != installed.sorted() {
+    return none
+  }
+
+  @numerals.sorted_by(at => installed.find(description.numerals[at].value) else panic("it's there"))
+}
+
+// Returns the lesson that gives the order, and the numerals in that order. Confirmed pairs that
+// disagree show none.
+pub fn Group.known_order(
+  self,
+  description: Description,
+  glossary: Glossary,
+) -> (Size, List<Size>)? {
+  if @runs.size != @numerals.size { return none }
+  own = families(@numerals, description).sorted()
+  var found: (Size, List<Size>)? = none
+  for lesson in glossary.after_stem(@stem) {
+    :order(_, ordered) = glossary.lessons[lesson] else continue
+    if ordered.sorted() != own { continue }
+    if found is not none { return none }
+    numerals = @numerals.sorted_by(
+      at => ordered.find(description.numerals[at].family) else panic("it's there")
+    )
+    found = (lesson, numerals)
+  }
+
+  found
+}
+
+// Returns the order that a confirmed pair shows. Two machines of one family have none to carry
+// over.
+pub fn Group.shown_order(self, description: Description, name: Name) -> Lesson? {
+  ordered = families(try @own_order(description, name), description)
+  if Set.of(ordered).size < ordered.size { return none }
+  :order(@stem, ordered)
+}
+
+// Returns all that a confirmed pair shows, if it doesn't show whose number is whose.
+pub fn Group.unplaced(self, description: Description, name: Name) -> Lesson {
+  machines =
+    @numerals.map(at => (copy description.numerals[at].family, description.numerals[at].value))
+  :unplaced(@stem, machines, @installed(name))
+}
+
+// Says whether every numeral has a run that it agrees with, and every run that's needed has a
+// numeral. With two of each, that's just when they agree in one order or the other.
+pub fn Group.may_agree(self, agrees: fn(Size, Size) -> Bool) -> Bool {
+  @numerals.all(at => @runs.any(run => agrees(at, run)))
+    and @runs.count(run => @numerals.any(at => agrees(at, run))) >= @numerals.size
+}
