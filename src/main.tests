@@ -531,6 +531,40 @@ test "C1_C2 does show it, and its siblings follow" with scenarios {
   })
 }
 
+test "\"on\" after a quantity leads to a place" with scenarios {
+  with_tool(() => {
+    write_file(
+      "s",
+      """
+        id,description,kind,units
+        TT-1,Chiller 1 supply temperature,sensor,°F
+        TT-2,Supply temperature on main header,sensor,°F
+        FT-1,Flow on bypass,sensor,gpm
+        PT-1,Differential pressure on secondary loop,sensor,psi
+        XC-1,Chiller 1 on command,command,
+        """,
+    )
+    write_file(
+      "c",
+      """
+        name,kind,units
+        CH1_SWT,AI,degF
+        MAIN_HDR_SWT,AI,degF
+        BYP_FLW,AI,gpm
+        SEC_LOOP_DP,AI,psi
+        CH1_CMD,BO,
+        CH1_ON_CMD,BO,
+        """,
+    )
+    write_file("k", "id,name\nTT-1,CH1_SWT\n")
+    expect run_command("--csv unused s c k").stdout == """
+      name,kind,units
+      CH1_CMD,command,
+
+      """
+  })
+}
+
 fn write_csv(file: Str, rows: [List<Text>]) {
   var writer = csv.Writer.for_programs(',')
   for row in rows { writer.write_row(row) }
