@@ -86,3 +86,22 @@ test "a function keeps all its words, wherever the machine is named" {
   expect description.words[..description.stated_words].filter(word => word != "pump").join(" ")
     == function
 }
+
+test "a quantity on a place reads just as it does at that place" {
+  quantity = each("Temperature", "Supply temperature", "pressure", "FLOW", "humidity", "Tank level")
+  place =
+    each("bypass", "main header", "the roof", "pump 2", "secondary loop, east", "inlet of pump 1")
+  expect parse("{quantity} on {place}") == parse("{quantity} at {place}")
+}
+
+test "\"on\" is kept if no word follows it, or if it doesn't come straight after a quantity" {
+  text = each(
+    "flow on",
+    "flow on, bypass",
+    "flow, on command",
+    "flow switch on status",
+    "power on status",
+    "air on temperature",
+  )
+  expect words_of(text) == text.replace(",", "")
+}
