@@ -41,7 +41,8 @@ None.
 - Descriptions are English. "Water" may be left out of a name or a description. "Zero" to "twenty" are
   numbers, and "the", "number", "of", "for" and "at" are ignored. So are "no" before a number, "sensor" and
   "transmitter" unless it's their own alarm or fault, and "on" where it plainly leads to a place, as in
-  "sensor on roof", "on the roof" or "on pump 2".
+  "sensor on roof", "on the roof" or "on pump 2". It also does straight after "temperature", "pressure",
+  "flow", "humidity" or "level", if a word follows.
 - A guessed abbreviation keeps its word's first letter (or the X of "ex…") and the order of the rest, or
   is a unit of the quantity, as GPM is of flow. A word that already has one gets a second only of three
   letters or more.

@@ -34,11 +34,16 @@ fn is_filler(word: Str, after: [Text]) -> Bool {
 
 fn may_be_preposition(word: Str) -> Bool { word is "on" | "of" | "for" | "at" }
 
-// "On" is a state, as in "on command", unless it plainly leads to a place: "sensor on roof", "on
-// the roof", "on pump 2" or "on pump A".
+// Says whether a word names something that has a place, and isn't switched on or off.
+fn has_place(word: Str) -> Bool {
+  is_instrument(word) or word is "temperature" | "pressure" | "flow" | "humidity" | "level"
+}
+
+// "On" is a state, as in "on command", unless it plainly leads to a place: "sensor on roof", "flow
+// on bypass", "on the roof", "on pump 2" or "on pump A".
 fn is_preposition(word: Str, before: [Text], after: [Text]) -> Bool {
   if not may_be_preposition(word) or after.is_empty() { return false }
-  if word != "on" or (before.last() is some(last) and is_instrument(last)) { return true }
+  if word != "on" or (before.last() is some(last) and has_place(last)) { return true }
   place = after[..after.find_where(each => may_be_preposition(each)) else after.size]
   place.any(each => each == "the" or each.size == 1 or number_in(each) is not none)
 }
