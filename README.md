@@ -87,7 +87,9 @@ These hold for any run that finishes, of the lists as they were read.
 - Confirmed pairs are accepted exactly when no two overlap and none has incompatible kinds or units.
   Once accepted, they all stand.
 - A measurement is never paired with a command.
-- Recognized units of different quantities are never paired, except that you may confirm %RH against %.
+- Recognized units of different quantities are never paired, except that you may confirm %RH against %,
+  a length against a pressure, or a percentage against Hz or rpm. A confirmed pair is refused for its
+  units exactly when they're any other two recognized quantities.
   Blank or unfamiliar units are paired with different ones only if you confirm it, though blank fits on/off.
 - No row of either list is paired twice.
 - **No rival is overlooked, and no tie is picked.** Each pair that you didn't confirm has more evidence

@@ -72,15 +72,12 @@ pub proof fn measurements_never_meet_commands(ledger: Ledger, pair: Pair) {
   claim not (scheduled == :command and installed == :measurement)
 }
 
-// The one exception is a humidity that the engineer confirms against a plain percentage.
+// The only exceptions are the uncertain cases that the engineer confirms.
 pub proof fn quantities_never_differ(ledger: Ledger, at: Size, a: Quantity, b: Quantity) {
   require at < ledger.pairs.size
   require ledger.plant.schedule[ledger.pairs[at].link.point].unit == :known(a)
   require ledger.plant.controller[ledger.pairs[at].link.name].unit == :known(b)
-  claim a == b
-    or (at < ledger.confirmed.size
-      and a is :humidity | :percentage
-      and b is :humidity | :percentage)
+  claim a == b or (at < ledger.confirmed.size and units.are_uncertain(a, b))
 }
 
 pub proof fn no_lesson_vouches_for_itself(ledger: Ledger, entry: Entry) {

@@ -565,6 +565,43 @@ test "\"on\" after a quantity leads to a place" with scenarios {
   })
 }
 
+test "head in ft and speed in % are paired with psi and Hz only if they're confirmed"
+    with scenarios {
+  with_tool(() => {
+    write_file(
+      "s",
+      """
+        id,description,kind,units
+        PT-1,Pump 1 head,sensor,ft
+        ST-1,Pump 1 speed,sensor,%
+        PT-2,Pump 2 head,sensor,ft
+        ST-2,Pump 2 speed,sensor,%
+        """,
+    )
+    write_file(
+      "c",
+      """
+        name,kind,units
+        P1_HEAD,AI,psi
+        P1_SPD,AI,Hz
+        P2_HEAD,AI,psi
+        P2_SPD,AI,Hz
+        """,
+    )
+    write_file("k", "id,name\nPT-1,P1_HEAD\nST-1,P1_SPD\n")
+    expect run_command("--csv doubts s c k").stdout == """
+      id,description,candidates,why
+      PT-2,Pump 2 head,P2_HEAD,"the name reads well, but its kind or units are uncertain"
+      ST-2,Pump 2 speed,P2_SPD,"the name reads well, but its kind or units are uncertain"
+
+      """
+    write_file("k", "id,name\nST-1,P1_HEAD\n")
+    expect run_command("s c k") == refused(
+      `k: line 2: "ST-1" (measurement, %) can't be paired with "P1_HEAD" (measurement, psi)`
+    )
+  })
+}
+
 fn write_csv(file: Str, rows: [List<Text>]) {
   var writer = csv.Writer.for_programs(',')
   for row in rows { writer.write_row(row) }

@@ -52,17 +52,24 @@ pub fn parse(spelling: Str) -> Unit {
   :unfamiliar(plain)
 }
 
+// The quantities that the engineer may confirm against each other, in either direction.
+pub spec fn are_uncertain(a: Quantity, b: Quantity) -> Bool {
+  cases: List<(Quantity, Quantity)> = [
+    (:humidity, :percentage),
+    (:level, :pressure),
+    (:percentage, :speed),
+  ]
+  cases.has((a, b)) or cases.has((b, a))
+}
+
 pub fn fit(a: Unit, b: Unit) -> Fit {
   claim if a == b { result == :compatible }
   claim if a is :known(x) and b is :known(y) and x != y { result != :compatible }
-  claim if a is :known(x) and b is :known(y) and x != y and x != :humidity and y != :humidity {
-    result == :incompatible
-  }
 
-  // A confirmed pair is refused for its units only if both are recognized, and they differ.
-  claim if result == :incompatible { a is :known(x) and b is :known(y) and x != y }
-  claim if a is :known(:humidity) and b is :known(:percentage) { result == :unsure }
-  claim if a is :known(:percentage) and b is :known(:humidity) { result == :unsure }
+  // A confirmed pair is refused for its units exactly when both are recognized, they differ, and
+  // they're none of the uncertain cases.
+  claim (result == :incompatible)
+    == (a is :known(x) and b is :known(y) and x != y and not are_uncertain(x, y))
 
   // Unlike units are paired unasked only if one is blank and the other is on/off or the like.
   claim if result == :compatible and a != b {
@@ -73,6 +80,9 @@ pub fn fit(a: Unit, b: Unit) -> Fit {
   match (a, b) {
     // Controllers often show relative humidity as a plain percentage.
     (:known(:humidity), :known(:percentage)) | (:known(:percentage), :known(:humidity)) => :unsure
+    // A schedule gives pump head in ft and drive speed in %, where a controller shows psi and Hz.
+    (:known(:level), :known(:pressure)) | (:known(:pressure), :known(:level)) => :unsure
+    (:known(:percentage), :known(:speed)) | (:known(:speed), :known(:percentage)) => :unsure
     (:known(_), :known(_)) => :incompatible
     // Most lists leave the units of a two-state point blank.
     (:known(:state), :unstated) | (:unstated, :known(:state)) => :compatible

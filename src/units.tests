@@ -24,6 +24,13 @@ test "units fit when they measure the same quantity" {
   expect fit_of("%RH", "%") == :unsure
 }
 
+test "a length may be a pressure, and a percentage a speed, but no more" {
+  expect fit_of(each("ft", "m", "in"), each("psi", "kPa", "ft H2O")) == :unsure
+  expect fit_of(each("%", "percent"), each("Hz", "rpm")) == :unsure
+  expect fit_of(each("ft", "psi"), each("%", "%RH", "Hz", "gpm")) == :incompatible
+  expect fit_of("%RH", each("Hz", "rpm")) == :incompatible
+}
+
 test "the order of two units doesn't matter" (a: Unit, b: Unit) { expect fit(a, b) == fit(b, a) }
 
 test "a degree sign alone is a unit, and doesn't fit a two-state point" {
