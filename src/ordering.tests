@@ -13,9 +13,9 @@ const wordings: List<Str> = [
   "F of compressor @, chiller #",
 ]
 
-const namings: List<Str> = ["C#_C@_F", "C@_C#_F", "B1C0#C0@F", "EQ@_EQ#_F"]
+const namings: List<Str> = ["C#_C@_F", "C@_C#_F", "B1C0#C0@F", "EQ@_EQ#_F", "FC#C@"]
 
-const functions: List<(Str, Str)> = [("current", "AMPS|A"), ("speed", "SPD|Hz")]
+const functions: List<(Str, Str, Str)> = [("current", "AMPS", "A"), ("speed", "SPD", "Hz")]
 
 data Slot { chiller: Int, compressor: Int, function: Size }
 
@@ -45,10 +45,10 @@ fn solved(
 ) -> Ledger {
   var plant = Plant { schedule: [], controller: [] }
   for slot in slots {
-    (word, ending) = functions[slot.function]
+    (word, letters, unit) = functions[slot.function]
     text = slot.fill(wordings[rng.below(wordings.size)], word)
-    plant.schedule.push(samples.point("{text}|{ending.cut('|').1 else ""}"))
-    plant.controller.push(samples.point(renumber(slot).fill(naming, ending)))
+    plant.schedule.push(samples.point("{text}|{unit}"))
+    plant.controller.push(samples.point("{renumber(slot).fill(naming, letters)}|{unit}"))
   }
 
   samples.solved(plant, confirmed.map(at => Link { point: at, name: at }))
