@@ -60,16 +60,6 @@ pub fn Name.number_after(self, end: Size) -> Size? {
   @runs.find_where(run => run.start == end + 1 and run.number is not none)
 }
 
-// Returns the runs of digits that have this stem.
-pub fn Name.numbers_after(self, stem: Str) -> List<Size> {
-  var found = List<Size>()
-  for at, run in @runs {
-    if run.number is not none and @stem(at) == stem { found.push(at) }
-  }
-
-  found
-}
-
 // Returns the runs of letters that come anywhere after this run.
 pub fn Name.letters_after(self, run: Size) -> List<Run> {
   @runs[run + 1..].filter(each => each.number is none)

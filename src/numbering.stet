@@ -254,7 +254,7 @@ fn Series.in_any_order(
     for run in group.runs {
       verdicts[(at, run)] = @verdict(
         description.numerals[at],
-        group.stem,
+        name.stem(run),
         name.number(run),
         glossary,
         is_anchored: true,
@@ -289,7 +289,7 @@ fn Series.reorder(
       run = group.runs[place]
       verdict = @verdict(
         description.numerals[at],
-        group.stem,
+        name.stem(run),
         name.number(run),
         glossary,
         is_anchored: true,
@@ -344,7 +344,7 @@ pub fn Series.compare(
     }
   }
 
-  for group in ordering.groups(name, partners) {
+  for group in ordering.groups(description, name, reading, partners) {
     @reorder(edit numbers, group, description, name, glossary)
   }
 

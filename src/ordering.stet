@@ -3,24 +3,47 @@
 import ./descriptions { Description }
 import ./glossary { Glossary, Lesson }
 import ./names { Name }
+import ./reading { Reading }
 
 // `numerals` has positions in the description, and `runs` all of the name's numbers after `stem`.
 pub data Group { stem: Text, numerals: List<Size>, runs: List<Size> }
 
-// Returns each set of numerals whose partners follow the same letters.
-pub fn groups(name: Name, partners: [Size?]) -> List<Group> {
-  var found = List<Group>()
-  if partners.size < 2 { return found }
-  for at, partner in partners {
-    stem = name.stem(partner else continue)
-    if stem.is_empty() { continue }
-    if found.find_where(group => group.stem == stem) is some(known) {
-      found[known].numerals.push(at)
-    } else {
-      found.push(Group { stem, numerals: [at], runs: name.numbers_after(stem) })
+// Returns a number's stem, without a function that runs into it, as AMPS does in AMPSC1.
+fn machine_letters(run: Size, description: Description, name: Name, reading: Reading) -> Str {
+  from name
+
+  if name.stem(run).is_empty() { return "" }
+  stem = name.runs[run - 1]
+  var start = stem.start
+  for piece in reading.pieces {
+    if piece.start == start and piece.words.all(word => not description.is_in_family(word)) {
+      start = piece.end
     }
   }
 
+  if start < stem.end { name.spaced[start..stem.end] } else { name.stem(run) }
+}
+
+// Returns each set of numerals whose partners follow the same letters.
+pub fn groups(
+  description: Description,
+  name: Name,
+  reading: Reading,
+  partners: [Size?],
+) -> List<Group> {
+  var found = List<Group>()
+  if partners.size < 2 { return found }
+  for at, run in name.runs {
+    if run.number is none { continue }
+    stem = machine_letters(at, description, name, reading)
+    if stem.is_empty() { continue }
+    if found.all(group => group.stem != stem) { found.push(Group { stem, numerals: [], runs: [] }) }
+    edit group = found.first_where(each => each.stem == stem) else panic("it was added")
+    group.runs.push(at)
+    if partners.find(at) is some(numeral) { group.numerals.push(numeral) }
+  }
+
+  for edit group in found { group.numerals.sort() }
   found.filter(group => group.numerals.size > 1)
 }
 

@@ -105,7 +105,9 @@ fn from_unread_parts(comparison: Comparison) -> List<Lesson>? {
 // Returns what a confirmed pair shows of numbers that follow the same letters.
 fn from_groups(comparison: Comparison) -> List<Lesson> {
   checks = comparison.numbers.checks
-  ordering.groups(comparison.name, checks.map(check => check.partner)).filter_map(group => {
+  partners = checks.map(check => check.partner)
+  groups = ordering.groups(comparison.description, comparison.name, comparison.reading, partners)
+  groups.filter_map(group => {
     check = checks[group.numerals[0]]
     if check.is_placed {
       return group.shown_order(comparison.description, comparison.name)
