@@ -1,7 +1,11 @@
 # Notes
 
 ## Open questions
-None.
+- **Should a number with no letters before it wait for an order too?** The rule on order is taken to be
+  about letters. So `1_2_AMPS` is still read in the description's order, as "Tower 1-2" has to be, and
+  with `1_1_AMPS` confirmed, "Compressor 2 of chiller 1" is paired with `2_1_AMPS`.
+- **At site C1, should a sensor that's missing from chiller 1 be "never installed"?** It's in doubt if
+  `C1EQ02…` has that sensor unused, since that looks like chiller 1's name with another site number.
 
 ## Rules that must always hold
 1. A measurement is never paired with a command.

@@ -92,6 +92,9 @@ These hold for any run that finishes, of the lists as they were read.
   units exactly when they're any other two recognized quantities.
   Blank or unfamiliar units are paired with different ones only if you confirm it, though blank fits on/off.
 - No row of either list is paired twice.
+- With no glossary entry for its family, a number is taken to agree with the controller's only if it's
+  equal, counted from 0, or apart by a multiple of ten. That no pair or offset comes about in some other
+  way is only tested, and so is the rule on overlapping.
 - **No rival is overlooked, and no tie is picked.** Each pair that you didn't confirm has more evidence
   than every other link to its point or its name, out of all those that kinds and units allow and that
   no earlier pair had taken. NOTES.md says what counts as evidence.
@@ -127,6 +130,11 @@ than record any other. That the list is complete is only tested.
   kinds of machine and ten functions.
 - That no sensor goes to another machine once each machine has a confirmed pair, on made-up machines that
   are shifted, swapped, lettered, split between sites or worded in several ways.
+- That no other shift is made unasked, on every series that the numbers 0 to 4, 11 and 12 can form.
+- That a machine with no pair is in doubt just where a name that's no machine's reads as its point, on
+  made-up chillers that are numbered in six ways.
+- That two numbers after the same letters wait for a confirmed order and then follow it, on made-up
+  compressors that are worded in three ways and named in five.
 - Speed: a plant of 2,160 points takes under a second on four cores, or about six if nothing is
   confirmed and nothing can be paired. The time grows with the square of the size.
 - That the pairs are right, the glossary is true and the missing sensors are missing. No program can be
