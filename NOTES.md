@@ -17,7 +17,8 @@
 6. When two candidates are equally good, I'm told, and neither is picked for me.
 7. Every schedule point and every controller name is accounted for in the report.
 8. When a name gives the machine, its number and then the function, I'm never taught the machine's
-   letters as part of the function, or the function's letters as the machine. README.md gives this rule's limit.
+   letters as part of the function, or the function's letters as the machine. README.md gives this rule's
+   limit.
 9. A confirmed pair is refused for its units exactly when they're recognized, measure different things,
    and are none of the three uncertain cases: %RH against %, a length against a pressure, and a
    percentage against Hz or rpm.
@@ -69,6 +70,8 @@
   same series, within the limit that README.md gives. A lone machine isn't shifted at all. Failing that,
   equal numbers can make a `spelling` pair if both series begin alike and no family is known to be
   shifted. Series aren't lined up against a shift that's known for the same letters under another wording.
+  Nor does that shift count as confirmed: "Supply temperature chiller 3" as `CH1_SWT` leaves "Chiller 3
+  flow" in doubt, since their families differ.
 - An order of two numbers holds for the same letters and families, however the description is worded.
   Three numbers are treated alike. Confirmed pairs that disagree show no order, and nor does one with two
   machines of one family, or with a spare number after those letters. A confirmed pair that doesn't show
