@@ -1,19 +1,17 @@
 # Notes
 
 ## Open questions
-- **Should a number with no letters before it wait for an order too?** The rule on order is taken to be
-  about letters. So `1_2_AMPS` is still read in the description's order, as "Tower 1-2" has to be, and
-  with `1_1_AMPS` confirmed, "Compressor 2 of chiller 1" is paired with `2_1_AMPS`.
-- **At site C1, should a sensor that's missing from chiller 1 be "never installed"?** It's in doubt if
-  `C1EQ02…` has that sensor unused, since that looks like chiller 1's name with another site number.
+- **Should a `means` hold back a short guess at the same word?** It's used like a learned entry, so it
+  does. After `means,LVG,supply`, SUP can still be guessed for "supply", but S takes a confirmed pair or a
+  `means` of its own, even at a site where no name has LVG.
 
 ## Rules that must always hold
 1. A measurement is never paired with a command.
 2. Nothing is paired with a point whose units are incompatible.
 3. No controller name is used twice, and no schedule point gets two names.
 4. Every pair that I confirmed is in the result, as I gave it.
-5. Every learned abbreviation cites at least one match, and each was settled without relying on it. This
-   doesn't cover offsets.
+5. Every glossary entry is either mine and marked "given", or learned and cites at least one match. A
+   learned abbreviation's matches were each settled without relying on it. That doesn't cover offsets.
 6. When two candidates are equally good, I'm told, and neither is picked for me.
 7. Every schedule point and every controller name is accounted for in the report.
 8. When a name gives the machine, its number and then the function, I'm never taught the machine's
@@ -25,7 +23,9 @@
 10. Unless I confirm one of its pairs, a family's numbers are never shifted, except from 0 or by a
     multiple of ten.
 11. A whole machine is never called "never installed" while an unused name reads as one of its points but
-    for a number that no scheduled machine has.
+    for a number that no scheduled machine has, unless I rejected that name for that point.
+12. A pair that I rejected is never made, and never offered as a candidate.
+13. No fact changes a kind or units that the controller's list states, or unseats a pair that I confirmed.
 
 ## Other rules
 - A confirmed pair that joins a measurement to a command, or incompatible units, refuses the run, with
@@ -55,8 +55,8 @@
   CHWP, or that also spell a family with no letters yet. So a schedule that has both "Chiller 1" and
   "CH-1" needs a confirmed pair for "Chiller".
 - Letters that also spell the word that another point has in the same place, as F does in "filter status"
-  and "fan status", aren't learned unless kind or units tell the two apart. They can still make a
-  `spelling` pair.
+  and "fan status", aren't learned unless kind, units or a `not` tell the two apart. They can still
+  make a `spelling` pair.
 - Letters before a number are the machine, even if they spell a word of the function too, when they're
   like its tag: CHL for CH-1, or TWR for CT-1. A one-letter tag also needs two of the function's words
   after the number.
@@ -86,7 +86,15 @@
 - Names aren't taught to leave out a word or a number if that would let a confirmed name be read as
   another scheduled point. So with "Pump A" and "Pump B" confirmed as `P1` and `P2`, their other points
   stay in doubt, and are confirmed one by one.
-- A name with a different site number, such as `B2` where `B1` was confirmed, is only a candidate. The
-  site code can't be named.
+- A name with a different site number, such as `B2` where `B1` was confirmed, is only a candidate,
+  unless I name its site code.
+- A pattern is matched against the name as it's listed, with its site code. A `units` row whose own value
+  counts as blank still wins over later rows.
+- A site code is taken off a confirmed name too.
+- A `means` counts as its word's first abbreviation, but a confirmed pair may teach a second of any
+  length. Its letters are found across a change of case, as DP is in `CH1_dP`, but not across a separator.
+  "Two" in its value is a number, and "the" or "sensor" alone is no word.
+- A point that a name is rejected for doesn't keep that name's letters from being learned, though the same
+  point on another machine still does. A rejection never lets names be taught to leave something out.
 - In `--csv` output, a cell that a spreadsheet could run as a formula gets a leading `'`. That is removed
   again on input, so the pairs can be fed back as confirmed.
