@@ -1,6 +1,7 @@
-// Reads the engineer's three CSV files.
+// Reads the engineer's CSV files.
 import csv
 import unicode
+import ./facts { Facts, Filling, Pattern }
 import ./points { Kind, Link, Plant, Point }
 import ./units
 
@@ -130,4 +131,29 @@ pub fn read_confirmed(text: Str, plant: Plant) -> List<Confirmation> {
   }
 
   confirmed
+}
+
+fn Row.pattern(self) -> Pattern { Pattern(@required("controller")) }
+
+fn Row.definite_kind(self) -> Kind {
+  value = @required("value")
+  if Kind.parse(value) is some(kind) and kind != :either { return kind }
+  fail Mistake {
+    line: @line,
+    message: "\"{value}\" isn't a kind to fill in: use measurement, command, or a type such as AI",
+  }
+}
+
+pub fn read_known(text: Str) -> Facts {
+  var known = Facts {}
+  for row in read_rows(text, ["fact", "controller", "value"]) {
+    fact = row.required("fact")
+    match fact.lower_ascii() {
+      "kind" => known.kinds.push(Filling { pattern: row.pattern(), value: row.definite_kind() })
+      "units" => known.units.push(Filling { pattern: row.pattern(), value: row.required("value") })
+      else => fail Mistake { line: row.line, message: "\"{fact}\" isn't a fact: use kind or units" }
+    }
+  }
+
+  known
 }

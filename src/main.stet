@@ -1,4 +1,4 @@
-// sensormatch [--csv TABLE] SCHEDULE CONTROLLER [CONFIRMED]
+// sensormatch [--csv TABLE] [--known FILE] SCHEDULE CONTROLLER [CONFIRMED]
 import cli
 import io
 import system
@@ -15,11 +15,16 @@ data Options {
   schedule: cli.File,    // columns: id, description, kind, units
   controller: cli.File,  // columns: name, kind, units
   confirmed: cli.File?,  // columns: id, name
+  known: cli.File?,      // what you already know, with the columns fact, controller, value
   csv: Section?,         // print just this table, in full, as CSV
 }
 
 Options is cli.Cli {
-  schedule as "SCHEDULE", controller as "CONTROLLER", confirmed as "CONFIRMED", csv as "--csv TABLE"
+  schedule as "SCHEDULE",
+  controller as "CONTROLLER",
+  confirmed as "CONFIRMED",
+  known as "--known FILE",
+  csv as "--csv TABLE"
 }
 
 // Each case holds the message for the user.
@@ -67,7 +72,7 @@ fn confirm(plant: Plant, text: Str) -> Ledger {
   }
 }
 
-fn read_inputs(options: Options) -> Ledger {
+fn read_lists(options: Options) -> Ledger {
   plant = Plant {
     schedule: read_list(options.schedule, lists.read_schedule),
     controller: read_list(options.controller, lists.read_controller),
@@ -75,6 +80,12 @@ fn read_inputs(options: Options) -> Ledger {
 
   if options.confirmed is some(file) { return read_list(file, text => confirm(plant, text)) }
   Ledger(plant, []) catch _ { panic("there's no pair to refuse") }
+}
+
+fn read_inputs(options: Options) -> Ledger {
+  listed = read_lists(options)
+  file = options.known else return listed
+  read_list(file, lists.read_known).apply(listed)
 }
 
 fn run(options: Options) {

@@ -676,3 +676,144 @@ test "the printed report has every point and every name once, and keeps the rule
     }
   })
 }
+
+test "a kind is filled in where the controller's list has AV or the like" with scenarios {
+  with_tool(() => {
+    write_file(
+      "s",
+      """
+        id,description,kind,units
+        TT-101,Chiller 1 supply temperature,sensor,°F
+        TC-101,Chiller 1 supply temperature setpoint,setpoint,°F
+        TT-201,Chiller 2 supply temperature,sensor,°F
+        TC-201,Chiller 2 supply temperature setpoint,setpoint,°F
+        """,
+    )
+    write_file(
+      "c",
+      """
+        name,kind,units
+        CH1_SWT,AV,degF
+        CH1_SWT_SP,AV,degF
+        CH2_SWT,AV,degF
+        CH2_SWT_SP,AV,degF
+        CH1_DMD_SP,AV,kW
+        CH1_SPD,AV,Hz
+        CH1_ISO_VLV,BO,
+        AHU1_MODE,MV,
+        """,
+    )
+    write_file(
+      "f",
+      """
+        fact,controller,value
+        kind,*_sp,command
+        Kind,CH*,AI
+        kind,BLR*,command
+        """,
+    )
+    write_file("k", "id,name\nTT-101,CH1_SWT\n")
+    expect run_command("--csv unused --known f s c k").stdout == """
+      name,kind,units
+      CH1_DMD_SP,command,kW
+      CH1_SPD,measurement,Hz
+      CH1_ISO_VLV,command,
+      AHU1_MODE,either,
+
+      """
+  })
+}
+
+test "units are filled in where they're blank, and are checked like any others" with scenarios {
+  with_tool(() => {
+    write_file(
+      "s",
+      """
+        id,description,kind,units
+        TT-101,Chiller 1 supply temperature,sensor,°F
+        FT-101,Chiller 1 flow,sensor,gpm
+        FT-201,Chiller 2 flow,sensor,gpm
+        FT-301,Chiller 3 flow,sensor,gpm
+        TT-201,Chiller 2 supply temperature,sensor,°F
+        TT-301,Chiller 3 supply temperature,sensor,°F
+        """,
+    )
+    write_file(
+      "c",
+      """
+        name,kind,units
+        CH1_SWT,AI,degF
+        CH2_SWT,AI,degF
+        CH3_SWT,AI,
+        CH1_FLW,AI,
+        CH2_FLW,AI,no-units
+        CH3_FLW,AI,psi
+        """,
+    )
+    write_file("f", "fact,controller,value\nunits,*FLW,gpm\nunits,SWT,degF\n")
+    write_file("k", "id,name\nTT-101,CH1_SWT\n")
+    expect run_command("--csv doubts --known f s c k").stdout == """
+      id,description,candidates,why
+      FT-301,Chiller 3 flow,CH3_FLW,"the name reads well, but its kind or units are wrong"
+      TT-301,Chiller 3 supply temperature,CH3_SWT,"the name reads well, but its kind or units are uncertain"
+
+      """
+  })
+}
+
+test "a confirmed name is never filled in" with scenarios {
+  with_tool(() => {
+    write_file(
+      "s",
+      """
+        id,description,kind,units
+        TC-101,Chiller 1 supply temperature setpoint,setpoint,°F
+        """,
+    )
+    write_file("c", "name,kind,units\nCH1_SWT_SP,AV,\n")
+    write_file("f", "fact,controller,value\nkind,*,measurement\nunits,*,psi\n")
+    write_file("k", "id,name\nTC-101,CH1_SWT_SP\n")
+    expect run_command("--csv pairs --known f s c k").stdout == """
+      id,description,name,basis,relies_on,guesses
+      TC-101,Chiller 1 supply temperature setpoint,CH1_SWT_SP,confirmed,,
+
+      """
+  })
+}
+
+// Runs the spec's example, with these rows in the file of facts.
+fn run_knowing(rows: Str) -> CommandResult {
+  write_file("k", "id,name\nT2,B1CH02SWT\n")
+  write_file("f", "fact,controller,value\n{rows}\n")
+  run_command("--known f s c k")
+}
+
+test "a file with no facts, or with patterns that match nothing, changes nothing" with scenarios {
+  with_tool(() => {
+    expect run_knowing(each("", "kind,BLR*,command\nunits,BLR*,psi"))
+      == run_confirming("T2,B1CH02SWT")
+  })
+}
+
+test "a mistake in a fact stops the run, and names the file and the line" with scenarios {
+  with_tool(() => {
+    (row, message) = each(
+      ("unit,*,psi", `"unit" isn't a fact: use kind or units`),
+      (",*,psi", "the fact is blank"),
+      ("kind,,AI", "the controller is blank"),
+      ("kind,*,", "the value is blank"),
+      ("units,,psi", "the controller is blank"),
+      ("units,*, ", "the value is blank"),
+      ("kind,*,AV", `"AV" isn't a kind to fill in: use measurement, command, or a type such as AI`),
+      ("kind,*,up", `"up" isn't a kind to fill in: use measurement, command, or a type such as AI`),
+    )
+    expect run_knowing("kind,*,AI\n{row}") == refused("f: line 3: {message}")
+  })
+}
+
+test "the file of facts has to be there, and have its headings" with scenarios {
+  with_tool(() => {
+    expect run_command("--known x s c").exit_code == 2
+    expect run_command("--known s s c") == refused(`s: line 1: there's no column called "fact"`)
+  })
+}

@@ -1,6 +1,7 @@
 // Builds small plants for tests. Each row is "text", or "text|units", or "text|units|kind".
 import ./comparing { Parsed }
 import ./ledger { Ledger }
+import ./lists
 import ./matching
 import ./points { Kind, Link, Plant, Point }
 import ./units
@@ -22,4 +23,9 @@ pub fn solved(plant: Plant, confirmed: [Link]) -> Ledger {
   var result = Ledger(plant, confirmed)
   matching.settle_all(edit result, Parsed(plant))
   result
+}
+
+// `rows` is a file of facts, without its headings.
+pub fn informed(listed: Ledger, rows: Str) -> Ledger {
+  lists.read_known("fact,controller,value\n{rows}\n").apply(listed)
 }

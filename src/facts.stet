@@ -1,0 +1,66 @@
+// Applies what the engineer already knows to the lists, before any matching.
+import glob
+import unicode
+import ./ledger { Ledger }
+import ./points { Kind, Plant, Point }
+import ./units
+
+// Stands for whole names, in any case. Only * is special.
+pub type Pattern { wildcard: Text }
+
+pub fn Pattern.new(text: Str) -> Pattern {
+  Pattern { wildcard: unicode.fold_simple(text).replace(`\`, `\\`).replace("?", `\?`) }
+}
+
+// The kind or the units to fill in, for the names that match.
+pub data Filling<T> { pattern: Pattern, value: T }
+
+// Each list is in the file's order.
+pub data Facts { kinds: List<Filling<Kind>> = [], units: List<Filling<Text>> = [] }
+
+fn first_match<T>(fillings: [Filling<T>], name: Str) -> read Filling<T>? {
+  from fillings
+
+  folded = unicode.fold_simple(name)
+  fillings.first_where(each => glob.matches_wildcard(each.pattern.wildcard, folded))
+}
+
+// The name is the same, and so are its kind and its units wherever the list states them.
+pub spec fn keeps_what_is_stated(listed: Point, filled: Point) -> Bool {
+  filled.id == listed.id
+    and (listed.kind == :either or filled.kind == listed.kind)
+    and (listed.unit == :unstated
+      or (filled.unit == listed.unit and filled.unit_text == listed.unit_text))
+}
+
+fn Facts.fill(self, edit name: Point) {
+  claim keeps_what_is_stated(old name, name)
+
+  if name.kind == :either and first_match(@kinds, name.id) is some(filling) {
+    name.kind = filling.value
+  }
+
+  if name.unit == :unstated and first_match(@units, name.id) is some(filling) {
+    name.unit = units.parse(filling.value)
+    name.unit_text = filling.value
+  }
+}
+
+// Starts a ledger afresh, from the same confirmed pairs and the lists with the facts applied.
+pub fn Facts.apply(self, listed: Ledger) -> Ledger {
+  claim result.confirmed == listed.confirmed
+  claim result.plant.schedule == listed.plant.schedule
+  claim result.plant.controller.size == listed.plant.controller.size
+    and every at, name in listed.plant.controller {
+      keeps_what_is_stated(name, result.plant.controller[at])
+    }
+
+  confirmed_names = Set.of(listed.confirmed.map(link => link.name))
+  var controller = copy listed.plant.controller
+  for at, edit name in controller {
+    if not confirmed_names.has(at) { @fill(edit name) }
+  }
+
+  plant = Plant { schedule: listed.plant.schedule, controller }
+  Ledger(plant, listed.confirmed) catch _ { panic("a confirmed name isn't filled in") }
+}
