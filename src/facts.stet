@@ -16,7 +16,11 @@ pub fn Pattern.new(text: Str) -> Pattern {
 pub data Filling<T> { pattern: Pattern, value: T }
 
 // Each list is in the file's order.
-pub data Facts { kinds: List<Filling<Kind>> = [], units: List<Filling<Text>> = [] }
+pub data Facts {
+  kinds: List<Filling<Kind>> = [],
+  units: List<Filling<Text>> = [],
+  site_codes: List<Text> = [],
+}
 
 fn first_match<T>(fillings: [Filling<T>], name: Str) -> read Filling<T>? {
   from fillings
@@ -46,6 +50,26 @@ fn Facts.fill(self, edit name: Point) {
   }
 }
 
+// Returns what follows the code, if the name begins with it and it doesn't end inside a number.
+fn after_site_code(name: Str, code: Str) -> Str? {
+  from name
+
+  var rest = name, ends_in_digit = false
+  for char in code.chars {
+    next = try rest.chars.first()
+    if unicode.fold_char(next) != unicode.fold_char(char) { return none }
+    rest = rest[next.utf8_size()..]
+    ends_in_digit = char.is_digit()
+  }
+
+  if ends_in_digit and rest.get(0) is some('0'..='9') { none } else { rest }
+}
+
+// Takes off the longest site code that applies.
+fn Facts.without_site_code(self, name: Str) -> Text {
+  @site_codes.filter_map(code => after_site_code(name, code)).min_by(rest => rest.size) else name
+}
+
 // Starts a ledger afresh, from the same confirmed pairs and the lists with the facts applied.
 pub fn Facts.apply(self, listed: Ledger) -> Ledger {
   claim result.confirmed == listed.confirmed
@@ -58,6 +82,7 @@ pub fn Facts.apply(self, listed: Ledger) -> Ledger {
   confirmed_names = Set.of(listed.confirmed.map(link => link.name))
   var controller = copy listed.plant.controller
   for at, edit name in controller {
+    name.text = @without_site_code(name.id)
     if not confirmed_names.has(at) { @fill(edit name) }
   }
 

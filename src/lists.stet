@@ -13,8 +13,12 @@ pub data Confirmation { line: Int, link: Link }
 // against being run as a formula.
 type Row { line: Int, cells: Map<Text, Text> }
 
+fn Row.cell(self, heading: Str) -> Text {
+  @cells.get(heading) else panic("read_rows checks the headings")
+}
+
 fn Row.required(self, heading: Str) -> Text {
-  cell = @cells.get(heading) else panic("read_rows checks the headings")
+  cell = @cell(heading)
   if cell.is_empty() {
     fail Mistake { line: @line, message: "the {heading} is blank" }
   }
@@ -94,7 +98,7 @@ fn read_points(text: Str, id_heading: Str, text_heading: Str) -> List<Point> {
       message: "\"{kind_text}\" isn't a kind: use measurement, command, either, or a type such as AI",
     }
 
-    unit_text = row.cells.get("units") else panic("read_rows checks the headings")
+    unit_text = row.cell("units")
     line_of[id] = line
     listed.push(Point {
       id,
@@ -144,6 +148,14 @@ fn Row.definite_kind(self) -> Kind {
   }
 }
 
+fn Row.site_code(self) -> Text {
+  if not @cell("value").is_empty() {
+    fail Mistake { line: @line, message: "a site has no value: its code goes under controller" }
+  }
+
+  @required("controller")
+}
+
 pub fn read_known(text: Str) -> Facts {
   var known = Facts {}
   for row in read_rows(text, ["fact", "controller", "value"]) {
@@ -151,7 +163,11 @@ pub fn read_known(text: Str) -> Facts {
     match fact.lower_ascii() {
       "kind" => known.kinds.push(Filling { pattern: row.pattern(), value: row.definite_kind() })
       "units" => known.units.push(Filling { pattern: row.pattern(), value: row.required("value") })
-      else => fail Mistake { line: row.line, message: "\"{fact}\" isn't a fact: use kind or units" }
+      "site" => known.site_codes.push(row.site_code())
+      else => fail Mistake {
+        line: row.line,
+        message: "\"{fact}\" isn't a fact: use kind, units or site",
+      }
     }
   }
 

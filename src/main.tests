@@ -798,12 +798,14 @@ test "a file with no facts, or with patterns that match nothing, changes nothing
 test "a mistake in a fact stops the run, and names the file and the line" with scenarios {
   with_tool(() => {
     (row, message) = each(
-      ("unit,*,psi", `"unit" isn't a fact: use kind or units`),
+      ("unit,*,psi", `"unit" isn't a fact: use kind, units or site`),
       (",*,psi", "the fact is blank"),
       ("kind,,AI", "the controller is blank"),
       ("kind,*,", "the value is blank"),
       ("units,,psi", "the controller is blank"),
       ("units,*, ", "the value is blank"),
+      ("site,,", "the controller is blank"),
+      ("site,B1,main", "a site has no value: its code goes under controller"),
       ("kind,*,AV", `"AV" isn't a kind to fill in: use measurement, command, or a type such as AI`),
       ("kind,*,up", `"up" isn't a kind to fill in: use measurement, command, or a type such as AI`),
     )
@@ -815,5 +817,54 @@ test "the file of facts has to be there, and have its headings" with scenarios {
   with_tool(() => {
     expect run_command("--known x s c").exit_code == 2
     expect run_command("--known s s c") == refused(`s: line 1: there's no column called "fact"`)
+  })
+}
+
+test "a name is read from just after its site code, and printed whole" with scenarios {
+  with_tool(() => {
+    write_file(
+      "s",
+      """
+        id,description,kind,units
+        TT-101,Chiller 1 supply temperature,sensor,°F
+        TT-102,Chiller 1 return temperature,sensor,°F
+        TT-201,Chiller 2 supply temperature,sensor,°F
+        TT-202,Chiller 2 return temperature,sensor,°F
+        TT-001,Outside air temperature,sensor,°F
+        JT-101,Chiller 1 power,sensor,kW
+        """,
+    )
+    write_file(
+      "c",
+      """
+        name,kind,units
+        B1CH01SWT,AI,degF
+        B1CH01RWT,AI,degF
+        B1CH02SWT,AI,degF
+        B1CH02RWT,AI,degF
+        B1CUP_OAT,AI,degF
+        B12CH01KW,AI,kW
+        """,
+    )
+    write_file("f", "fact,controller,value\nsite,b1,\nsite,B1CUP,\n")
+    expect run_command("--csv unused --known f s c").stdout == """
+      name,kind,units
+      B12CH01KW,measurement,kW
+
+      """
+  })
+}
+
+test "a site code makes no glossary entry, even from a confirmed name" with scenarios {
+  with_tool(() => {
+    expect run_knowing("site,B1,").stdout.contains("""
+      Glossary: 5
+      entry  controller  schedule     learned_from
+      1      CH          chiller      B1CH02SWT
+      2      S           supply       B1CH02SWT
+      3      W           water        B1CH02SWT
+      4      T           temperature  B1CH02SWT
+      5      n           chiller n    B1CH02SWT
+      """)
   })
 }

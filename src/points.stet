@@ -17,7 +17,8 @@ pub fn Kind.parse(spelling: Str) -> Kind? {
   none
 }
 
-// `id` is unique in its list. For a controller's point, `id` and `text` are both its name.
+// `id` is unique in its list. For a controller's point, `id` is its name, and `text` is that
+// without any site code that the engineer named.
 pub data Point { id: Text, text: Text, kind: Kind, unit: Unit, unit_text: Text }
 
 pub table kind_fit(a: Kind, b: Kind) -> Fit {

@@ -1,6 +1,7 @@
 // Builds small plants for tests. Each row is "text", or "text|units", or "text|units|kind".
 import ./comparing { Parsed }
 import ./ledger { Ledger }
+import ./leftovers
 import ./lists
 import ./matching
 import ./points { Kind, Link, Plant, Point }
@@ -14,18 +15,33 @@ pub fn point(row: Str) -> Point {
 }
 
 // The first `confirmed` rows of the two lists are confirmed as pairs.
-pub fn settled(schedule: [Str], controller: [Str], confirmed: Size) -> Ledger {
+pub fn settled(schedule: [Str], controller: [Str], confirmed: Size, facts: Str = "") -> Ledger {
   plant = Plant { schedule: schedule.map(point), controller: controller.map(point) }
-  solved(plant, List.filled_by(confirmed, at => Link { point: at, name: at }))
+  solved(plant, List.filled_by(confirmed, at => Link { point: at, name: at }), facts)
 }
 
-pub fn solved(plant: Plant, confirmed: [Link]) -> Ledger {
+pub fn solved(plant: Plant, confirmed: [Link], facts: Str = "") -> Ledger {
   var result = Ledger(plant, confirmed)
-  matching.settle_all(edit result, Parsed(plant))
+  if not facts.is_empty() { result = informed(result, facts) }
+  matching.settle_all(edit result, Parsed(result.plant))
   result
 }
 
 // `rows` is a file of facts, without its headings.
 pub fn informed(listed: Ledger, rows: Str) -> Ledger {
   lists.read_known("fact,controller,value\n{rows}\n").apply(listed)
+}
+
+// Lists the pairs that the program made, and then each point that's left, with its names.
+pub fn outcome(result: Ledger) -> List<Text> {
+  plant = result.plant
+  made = result.pairs[result.confirmed.size..].map(
+    pair => "{plant.schedule[pair.link.point].id} = {plant.controller[pair.link.name].id}"
+  )
+  left = leftovers.find(result, Parsed(plant)).map(leftover => {
+    words = [copy leftover.reason.name] + leftover.names.map(name => plant.controller[name].id)
+    "{plant.schedule[leftover.point].id}: {words.join(" ")}"
+  })
+
+  made + left
 }
