@@ -25,7 +25,7 @@ pub fn Parsed.new(plant: Plant) -> Parsed {
   Parsed {
     series: Series(schedule, controller),
     families: Families(schedule, controller),
-    wordings: Wordings(plant.schedule, schedule),
+    wordings: Wordings(plant, schedule),
     descriptions: schedule,
     names: controller,
   }

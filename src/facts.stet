@@ -2,7 +2,7 @@
 import glob
 import unicode
 import ./ledger { Ledger }
-import ./points { Kind, Plant, Point }
+import ./points { Kind, Link, Plant, Point }
 import ./units
 
 // Stands for whole names, in any case. Only * is special.
@@ -20,6 +20,7 @@ pub data Facts {
   kinds: List<Filling<Kind>> = [],
   units: List<Filling<Text>> = [],
   site_codes: List<Text> = [],
+  rejected: Set<Link> = Set(),
 }
 
 fn first_match<T>(fillings: [Filling<T>], name: Str) -> read Filling<T>? {
@@ -72,7 +73,8 @@ fn Facts.without_site_code(self, name: Str) -> Text {
 
 // Starts a ledger afresh, from the same confirmed pairs and the lists with the facts applied.
 pub fn Facts.apply(self, listed: Ledger) -> Ledger {
-  claim result.confirmed == listed.confirmed
+  proved require every link in listed.confirmed { not @rejected.has(link) }
+  claim result.confirmed == listed.confirmed and result.plant.rejected == @rejected
   claim result.plant.schedule == listed.plant.schedule
   claim result.plant.controller.size == listed.plant.controller.size
     and every at, name in listed.plant.controller {
@@ -86,6 +88,6 @@ pub fn Facts.apply(self, listed: Ledger) -> Ledger {
     if not confirmed_names.has(at) { @fill(edit name) }
   }
 
-  plant = Plant { schedule: listed.plant.schedule, controller }
+  plant = Plant { schedule: listed.plant.schedule, controller, rejected: @rejected }
   Ledger(plant, listed.confirmed) catch _ { panic("a confirmed name isn't filled in") }
 }

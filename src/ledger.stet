@@ -29,6 +29,8 @@ pub type Ledger {
   claim every pair in @pairs {
     @plant.has(pair.link) and @plant.fit(pair.link) != :incompatible
   }
+  // A pair that the engineer rejected is never made.
+  claim every pair in @pairs { not @plant.rejected.has(pair.link) }
   // Only the engineer may pair points that might not fit.
   claim every i in @confirmed.size..@pairs.size { @plant.fit(@pairs[i].link) == :compatible }
   // No name is used twice, and no point gets two names.
@@ -99,6 +101,7 @@ pub spec fn can_stand(plant: Plant, confirmed: [Link]) -> Bool {
 }
 
 pub fn Ledger.new(plant: Plant, confirmed: [Link]) -> Ledger {
+  proved require every link in confirmed { not plant.rejected.has(link) }
   claim succeeds == can_stand(plant, confirmed)
   claim if succeeds { result.plant == plant and result.confirmed == confirmed }
 
@@ -120,6 +123,7 @@ pub fn Ledger.settle(
   pairs_known: Size,
 ) {
   proved require @plant.has(link) and @plant.fit(link) == :compatible
+  proved require not @plant.rejected.has(link)
   proved require @is_point_open(link.point) and @is_name_open(link.name)
   require relies_on.all(used => used < @entries.size)
   claim @plant == old @plant and @confirmed == old @confirmed and @entries == old @entries

@@ -78,12 +78,12 @@ fn explain(
   parsed: Parsed,
   glossary: Glossary,
 ) -> Leftover {
-  claim result.point == point
+  claim result.point == point and ledger.plant.rejects_none(point, result.names)
 
   var closest = Reason.missing, found = List<(Size, (Int, Int))>()
   for name in open_names {
     link = Link { point, name }
-    if parsed.rules_out(link, glossary) { continue }
+    if ledger.plant.rejected.has(link) or parsed.rules_out(link, glossary) { continue }
     comparison = parsed.compare(link, glossary, :loosely)
     reason = reason_for(comparison, ledger.plant.fit(link), glossary) else continue
     if Int(reason) < Int(closest) {
@@ -122,6 +122,9 @@ pub spec fn explains_all(found: [Leftover], ledger: Ledger) -> Bool {
 pub fn find(ledger: Ledger, parsed: Parsed) -> List<Leftover> {
   claim result.map(leftover => leftover.point) == ledger.open_points()
   claim explains_all(result, ledger)
+
+  // A name that's rejected for a point is neither its candidate nor "not ruled out".
+  claim every leftover in result { ledger.plant.rejects_none(leftover.point, leftover.names) }
 
   glossary = ledger.glossary()
   open_names = ledger.open_names()

@@ -116,21 +116,23 @@ pub fn read_schedule(text: Str) -> List<Point> { read_points(text, "id", "descri
 
 pub fn read_controller(text: Str) -> List<Point> { read_points(text, "name", "name") }
 
+fn Row.link(self, id_heading: Str, name_heading: Str, plant: Plant) -> Link {
+  id = @required(id_heading)
+  name = @required(name_heading)
+  Link {
+    point: plant.schedule.find_where(point => point.id == id)
+      else fail Mistake { line: @line, message: "\"{id}\" isn't in the schedule" },
+    name: plant.controller.find_where(point => point.id == name)
+      else fail Mistake { line: @line, message: "\"{name}\" isn't in the controller's list" },
+  }
+}
+
 // A pair that's given twice counts once.
 pub fn read_confirmed(text: Str, plant: Plant) -> List<Confirmation> {
   var confirmed = List<Confirmation>(), seen = Set<Link>()
   for row in read_rows(text, ["id", "name"]) {
-    line = row.line
-    id = row.required("id")
-    name = row.required("name")
-    link = Link {
-      point: plant.schedule.find_where(point => point.id == id)
-        else fail Mistake { line, message: "\"{id}\" isn't in the schedule" },
-      name: plant.controller.find_where(point => point.id == name)
-        else fail Mistake { line, message: "\"{name}\" isn't in the controller's list" },
-    }
-
-    if not seen.has(link) { confirmed.push(Confirmation { line, link }) }
+    link = row.link("id", "name", plant)
+    if not seen.has(link) { confirmed.push(Confirmation { line: row.line, link }) }
     seen.add(link)
   }
 
@@ -156,7 +158,23 @@ fn Row.site_code(self) -> Text {
   @required("controller")
 }
 
-pub fn read_known(text: Str) -> Facts {
+fn Row.rejection(self, plant: Plant, confirmed: [Link]) -> Link {
+  link = @link("value", "controller", plant)
+  if confirmed.has(link) {
+    fail Mistake {
+      line: @line,
+      message: "\"{@cell("controller")}\" is also confirmed for \"{@cell("value")}\"",
+    }
+  }
+
+  link
+}
+
+pub fn read_known(text: Str, plant: Plant, confirmed: [Link]) -> Facts {
+  claim if succeeds {
+    every link in confirmed { not result.rejected.has(link) }
+  }
+
   var known = Facts {}
   for row in read_rows(text, ["fact", "controller", "value"]) {
     fact = row.required("fact")
@@ -164,9 +182,10 @@ pub fn read_known(text: Str) -> Facts {
       "kind" => known.kinds.push(Filling { pattern: row.pattern(), value: row.definite_kind() })
       "units" => known.units.push(Filling { pattern: row.pattern(), value: row.required("value") })
       "site" => known.site_codes.push(row.site_code())
+      "not" => known.rejected.add(row.rejection(plant, confirmed))
       else => fail Mistake {
         line: row.line,
-        message: "\"{fact}\" isn't a fact: use kind, units or site",
+        message: "\"{fact}\" isn't a fact: use kind, units, site or not",
       }
     }
   }

@@ -85,7 +85,7 @@ fn read_lists(options: Options) -> Ledger {
 fn read_inputs(options: Options) -> Ledger {
   listed = read_lists(options)
   file = options.known else return listed
-  read_list(file, lists.read_known).apply(listed)
+  read_list(file, text => lists.read_known(text, listed.plant, listed.confirmed)).apply(listed)
 }
 
 fn run(options: Options) {

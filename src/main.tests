@@ -798,12 +798,17 @@ test "a file with no facts, or with patterns that match nothing, changes nothing
 test "a mistake in a fact stops the run, and names the file and the line" with scenarios {
   with_tool(() => {
     (row, message) = each(
-      ("unit,*,psi", `"unit" isn't a fact: use kind, units or site`),
+      ("unit,*,psi", `"unit" isn't a fact: use kind, units, site or not`),
       (",*,psi", "the fact is blank"),
       ("kind,,AI", "the controller is blank"),
       ("kind,*,", "the value is blank"),
       ("units,,psi", "the controller is blank"),
       ("units,*, ", "the value is blank"),
+      ("not,,T1", "the controller is blank"),
+      ("not,B1CH01SWT,", "the value is blank"),
+      ("not,B1CH01SWT,t1", `"t1" isn't in the schedule`),
+      ("not,b1ch01swt,T1", `"b1ch01swt" isn't in the controller's list`),
+      ("NOT,B1CH02SWT,T2", `"B1CH02SWT" is also confirmed for "T2"`),
       ("site,,", "the controller is blank"),
       ("site,B1,main", "a site has no value: its code goes under controller"),
       ("kind,*,AV", `"AV" isn't a kind to fill in: use measurement, command, or a type such as AI`),
@@ -866,5 +871,39 @@ test "a site code makes no glossary entry, even from a confirmed name" with scen
       4      T           temperature  B1CH02SWT
       5      n           chiller n    B1CH02SWT
       """)
+  })
+}
+
+test "a rejected name is no rival, and doesn't keep its point from being never installed"
+    with scenarios {
+  with_tool(() => {
+    write_file(
+      "s",
+      """
+        id,description,kind,units
+        TT-101,Chiller 1 supply temperature,sensor,°F
+        TT-102,Chiller 1 return temperature,sensor,°F
+        TT-201,Chiller 2 supply temperature,sensor,°F
+        TT-202,Chiller 2 return temperature,sensor,°F
+        """,
+    )
+    write_file(
+      "c",
+      """
+        name,kind,units
+        CH1_SWT,AI,degF
+        CH1_RWT,AI,degF
+        CH2_SWT,AI,degF
+        CH02_SWT,AI,degF
+        CH2_RWT,AI,degF
+        """,
+    )
+    write_file("f", "fact,controller,value\nnot,CH02_SWT,TT-201\nnot,CH2_RWT,TT-202\n")
+    write_file("k", "id,name\nTT-101,CH1_SWT\nTT-102,CH1_RWT\n")
+    expect run_command("--csv missing --known f s c k").stdout == """
+      id,description,kind,units,not_ruled_out
+      TT-202,Chiller 2 return temperature,measurement,°F,CH02_SWT
+
+      """
   })
 }

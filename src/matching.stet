@@ -69,7 +69,7 @@ fn may_teach(
   spelled.is_certain()
     and not parsed.borrows_tag(spelled, glossary)
     and parsed.other_spellings(spelled, glossary)
-      .all(point => plant.fit(Link { ..link, point }) == :incompatible)
+      .all(point => not plant.allows(Link { ..link, point }))
 }
 
 // Settles the pairs that the glossary, kinds and units single out, and learns from them.

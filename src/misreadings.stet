@@ -11,6 +11,7 @@ fn is_omission(lesson: Lesson) -> Bool { lesson is :omission(_) | :omitted_numbe
 fn is_tag(lesson: Lesson) -> Bool { lesson is :tag(_) | :tag_number(_, _) }
 
 // Returns the omissions that let a confirmed pair's name be read in full as another point.
+// Rejecting the name for that point doesn't help, since its siblings would still be misread.
 fn misleading_omissions(link: Link, plant: Plant, parsed: Parsed, known: Glossary) -> Set<Lesson> {
   var found = Set<Lesson>()
   own = parsed.compare(link, known, :by_glossary).lessons_used()

@@ -49,7 +49,11 @@ pub fn fit(a: Point, b: Point) -> Fit {
   }
 }
 
-pub data Plant { schedule: List<Point>, controller: List<Point> }
+pub data Plant {
+  schedule: List<Point>,
+  controller: List<Point>,
+  rejected: Set<Link> = Set(),  // the links that the engineer says are no pair
+}
 
 // A position in the schedule, and one in the controller's list.
 pub data Link { point: Size, name: Size }
@@ -62,4 +66,15 @@ pub fn Plant.fit(self, link: Link) -> Fit {
   require @has(link)
 
   fit(@schedule[link.point], @controller[link.name])
+}
+
+// Says whether a link could be a pair, as far as kinds, units and the engineer's rejections go.
+pub fn Plant.allows(self, link: Link) -> Bool {
+  require @has(link)
+
+  @fit(link) != :incompatible and not @rejected.has(link)
+}
+
+pub spec fn Plant.rejects_none(self, point: Size, names: [Size]) -> Bool {
+  every name in names { not @rejected.has(Link { point, name }) }
 }

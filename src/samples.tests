@@ -29,7 +29,7 @@ pub fn solved(plant: Plant, confirmed: [Link], facts: Str = "") -> Ledger {
 
 // `rows` is a file of facts, without its headings.
 pub fn informed(listed: Ledger, rows: Str) -> Ledger {
-  lists.read_known("fact,controller,value\n{rows}\n").apply(listed)
+  lists.read_known("fact,controller,value\n{rows}\n", listed.plant, listed.confirmed).apply(listed)
 }
 
 // Lists the pairs that the program made, and then each point that's left, with its names.

@@ -9,7 +9,8 @@ import ./names { Name }
 import ./points { Kind, Link }
 import ./units { Unit }
 
-// All of a point but its numbers. Points that have the same shape have the same strays.
+// All of a point but its numbers. Points that have the same shape have the same strays,
+// but for those that are rejected.
 type Shape { words: List<Text>, families: List<Text>, kind: Kind, unit: Unit }
 
 fn shape_of(point: Size, ledger: Ledger, parsed: Parsed) -> Shape {
@@ -65,6 +66,8 @@ fn numbers_on(scheduled: Set<List<Label>>, own: [Label]) -> Set<List<Int>> {
 
 // Returns the strays that read as each point, for the points whose machine has no pair.
 pub fn find(ledger: Ledger, parsed: Parsed, glossary: Glossary) -> Map<Size, List<Size>> {
+  claim every point, names in result { ledger.plant.rejects_none(point, names) }
+
   scheduled = Set.of(parsed.descriptions.map(equipment.labels))
   unclaimed = unclaimed_names(ledger, parsed)
   groups = bare_points(ledger, parsed).group_by(point => shape_of(point, ledger, parsed)).values()
@@ -82,7 +85,10 @@ pub fn find(ledger: Ledger, parsed: Parsed, glossary: Glossary) -> Map<Size, Lis
 
   var by_point = Map<Size, List<Size>>()
   for at, alike in groups {
-    for point in alike { by_point[point] = found[at] }
+    for point in alike {
+      by_point[point] =
+        found[at].filter(name => not ledger.plant.rejected.has(Link { point, name }))
+    }
   }
 
   by_point

@@ -34,9 +34,9 @@ pub fn by_spelling(parsed: Parsed, link: Link, glossary: Glossary) -> Evidence? 
   }
 }
 
-// Neither end is in a pair yet, and kinds and units don't rule the link out.
+// Neither end is in a pair yet, and nothing rules the link out.
 pub spec fn is_open(link: Link, plant: Plant, taken: [Pair]) -> Bool {
-  plant.has(link) and plant.fit(link) != :incompatible and every pair in taken {
+  plant.has(link) and plant.allows(link) and every pair in taken {
     pair.link.point != link.point and pair.link.name != link.name
   }
 }
@@ -69,13 +69,13 @@ fn candidates_for(
     found.link.point == point
       and names.has(found.link.name)
       and plant.has(found.link)
-      and plant.fit(found.link) != :incompatible
+      and plant.allows(found.link)
       and weigh(found.link) == found.evidence
   }
 
   claim every name in names {
     link = Link { point, name }
-    if plant.has(link) and plant.fit(link) != :incompatible and weigh(link) is some(evidence) {
+    if plant.has(link) and plant.allows(link) and weigh(link) is some(evidence) {
       result.has(Candidate { link, evidence })
     }
   }
@@ -83,7 +83,7 @@ fn candidates_for(
   var candidates = List<Candidate>()
   for name in names {
     link = Link { point, name }
-    if plant.fit(link) != :incompatible and weigh(link) is some(evidence) {
+    if plant.allows(link) and weigh(link) is some(evidence) {
       candidates.push(Candidate { link, evidence })
     }
   }
