@@ -51,26 +51,29 @@ pub fn Parsed.compare(self, link: Link, glossary: Glossary, mode: Mode) -> Compa
 
   // Finding the sides takes guesses and time, so it's left to the readings that can settle a pair.
   if mode != :by_spelling or not plain.reading.is_complete() { return plain }
-  @keep_to_sides(plain, glossary)
+  @keep_to_sides(plain, glossary, mode)
 }
 
-// Reads a confirmed pair with no glossary but the orders that confirmed pairs show.
-pub fn Parsed.compare_confirmed(self, link: Link, orders: Glossary = Glossary([])) -> Comparison {
+// Reads a confirmed pair with no glossary but the given meanings, and the orders that confirmed
+// pairs show.
+pub fn Parsed.compare_confirmed(self, link: Link, known: Glossary = Glossary([])) -> Comparison {
   from self
 
-  plain = @compare_plainly(link, orders, :by_spelling)
-  site = @mistaken_site_number(plain) else return @keep_to_sides(plain, orders)
+  // The pair is right, so it may show a short abbreviation of a word that was given another.
+  mode = Mode.by_any_spelling
+  plain = @compare_plainly(link, known, mode)
+  site = @mistaken_site_number(plain) else return @keep_to_sides(plain, known, mode)
   description = plain.description
   name = plain.name
   cut = reading.read_allowing(
     description,
     name,
-    orders,
-    :by_spelling,
+    known,
+    mode,
     piece => piece.start > name.runs[site].end,
   )
-  numbers = @series.compare(description, name, cut, orders)
-  @keep_to_sides(Comparison { description, name, reading: cut, numbers }, orders)
+  numbers = @series.compare(description, name, cut, known)
+  @keep_to_sides(Comparison { description, name, reading: cut, numbers }, known, mode)
 }
 
 // Returns the 1 of B1BLR02SWT if it was taken for a boiler's number, but is the site's. Most names
@@ -133,7 +136,12 @@ fn Parsed.machine_number(self, plain: Comparison, at: Size) -> Size? {
 }
 
 // Spells the name again, with each machine's letters kept apart from the function's.
-fn Parsed.keep_to_sides(self, take plain: Comparison, glossary: Glossary) -> Comparison {
+fn Parsed.keep_to_sides(
+  self,
+  take plain: Comparison,
+  glossary: Glossary,
+  mode: Mode,
+) -> Comparison {
   from plain
 
   description = plain.description
@@ -154,7 +162,7 @@ fn Parsed.keep_to_sides(self, take plain: Comparison, glossary: Glossary) -> Com
     description,
     name,
     glossary,
-    :by_spelling,
+    mode,
     piece => found.all(each => each.allows(piece, description)),
   )
   numbers = @series.compare(description, name, cut, glossary, found)

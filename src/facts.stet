@@ -1,6 +1,7 @@
 // Applies what the engineer already knows to the lists, before any matching.
 import glob
 import unicode
+import ./glossary { Lesson }
 import ./ledger { Ledger }
 import ./points { Kind, Link, Plant, Point }
 import ./units
@@ -21,6 +22,7 @@ pub data Facts {
   units: List<Filling<Text>> = [],
   site_codes: List<Text> = [],
   rejected: Set<Link> = Set(),
+  meanings: Set<Lesson> = Set(),
 }
 
 fn first_match<T>(fillings: [Filling<T>], name: Str) -> read Filling<T>? {
@@ -74,7 +76,8 @@ fn Facts.without_site_code(self, name: Str) -> Text {
 // Starts a ledger afresh, from the same confirmed pairs and the lists with the facts applied.
 pub fn Facts.apply(self, listed: Ledger) -> Ledger {
   proved require every link in listed.confirmed { not @rejected.has(link) }
-  claim result.confirmed == listed.confirmed and result.plant.rejected == @rejected
+  claim result.confirmed == listed.confirmed
+  claim result.plant.rejected == @rejected and result.plant.given == @meanings
   claim result.plant.schedule == listed.plant.schedule
   claim result.plant.controller.size == listed.plant.controller.size
     and every at, name in listed.plant.controller {
@@ -88,6 +91,12 @@ pub fn Facts.apply(self, listed: Ledger) -> Ledger {
     if not confirmed_names.has(at) { @fill(edit name) }
   }
 
-  plant = Plant { schedule: listed.plant.schedule, controller, rejected: @rejected }
+  plant = Plant {
+    schedule: listed.plant.schedule,
+    controller,
+    rejected: @rejected,
+    given: @meanings,
+  }
+
   Ledger(plant, listed.confirmed) catch _ { panic("a confirmed name isn't filled in") }
 }

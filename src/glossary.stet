@@ -1,4 +1,4 @@
-// What has been learned of the installer's habits. All text here is in lower case.
+// What has been given or learned of the installer's habits. All text here is in lower case.
 
 // A stem is the letters that a number follows in a name, as the "ch" of CH02.
 pub type Lesson =

@@ -17,14 +17,14 @@ pub data Pair {
   relies_on: List<Size> = [],  // the entries that were used to read it
 }
 
-// `cites` holds positions in `Ledger.pairs`.
+// `cites` holds positions in `Ledger.pairs`. It's empty just if the entry was given.
 pub data Entry { lesson: Lesson, cites: List<Size> }
 
 pub type Ledger {
   pub readonly plant: Plant,
   pub readonly confirmed: List<Link>,
   pub readonly pairs: List<Pair>,
-  pub readonly entries: List<Entry> = [],
+  pub readonly entries: List<Entry>,
 }
   claim every pair in @pairs {
     @plant.has(pair.link) and @plant.fit(pair.link) != :incompatible
@@ -41,12 +41,17 @@ pub type Ledger {
   claim @confirmed.size <= @pairs.size and every i in 0..@confirmed.size {
     @pairs[i].link == @confirmed[i] and @pairs[i].basis == :confirmed
   }
-  // Each lesson cites pairs that were settled before it was in the glossary, under any number.
+  // The glossary opens with what the engineer gave, in order, and that cites nothing.
+  claim @plant.given.size <= @entries.size and every i in 0..@plant.given.size {
+    @entries[i].lesson == @plant.given.key_at(i) and @entries[i].cites.is_empty()
+  }
+  // Each other lesson cites pairs that were settled before it was in the glossary, under any
+  // number.
   claim every pair in @pairs {
     pair.lessons_known <= @entries.size
       and every used in pair.relies_on { used < pair.lessons_known }
   }
-  claim every i in 0..@entries.size { is_independent(@entries[i], i, @pairs) }
+  claim every i in @plant.given.size..@entries.size { is_independent(@entries[i], i, @pairs) }
   claim every i in 0..@entries.size {
     every j in 0..i { @entries[i].lesson != @entries[j].lesson }
   }
@@ -112,7 +117,12 @@ pub fn Ledger.new(plant: Plant, confirmed: [Link]) -> Ledger {
     if overlap is some(earlier) { fail Refusal.overlaps(at, earlier) }
   }
 
-  Ledger { plant, confirmed: copy confirmed, pairs: confirmed.map(link => Pair { link }) }
+  Ledger {
+    plant,
+    confirmed: copy confirmed,
+    pairs: confirmed.map(link => Pair { link }),
+    entries: plant.given.keys().map(lesson => Entry { lesson, cites: [] }),
+  }
 }
 
 pub fn Ledger.settle(
@@ -134,6 +144,7 @@ pub fn Ledger.settle(
 }
 
 // A lesson that's already known keeps its first citations, since later pairs may have relied on it.
+// One that was given stays so.
 pub fn Ledger.learn(edit self, take lesson: Lesson, take cites: List<Size>) {
   proved require cites.size > 0
     and cites.all(cite => cite < @pairs.size and @pairs[cite].basis is not :spelled(_))

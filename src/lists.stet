@@ -1,7 +1,9 @@
 // Reads the engineer's CSV files.
 import csv
 import unicode
+import ./descriptions
 import ./facts { Facts, Filling, Pattern }
+import ./glossary { Lesson }
 import ./points { Kind, Link, Plant, Point }
 import ./units
 
@@ -150,6 +152,26 @@ fn Row.definite_kind(self) -> Kind {
   }
 }
 
+fn Row.meaning(self) -> Lesson {
+  letters = @required("controller")
+  value = @required("value")
+  if not letters.chars.all(unicode.is_letter) {
+    fail Mistake { line: @line, message: "\"{letters}\" has something other than letters" }
+  }
+
+  // Digits that are too many for a numeral are a number all the same.
+  meant = descriptions.parse(value)
+  if not meant.numerals.is_empty() or value.chars.any(char => char.is_digit()) {
+    fail Mistake { line: @line, message: "\"{value}\" has a number" }
+  }
+
+  if meant.stated_words == 0 {
+    fail Mistake { line: @line, message: "\"{value}\" has no word that a name could stand for" }
+  }
+
+  :abbreviation(unicode.lower_simple(letters), copy meant.words[..meant.stated_words])
+}
+
 fn Row.site_code(self) -> Text {
   if not @cell("value").is_empty() {
     fail Mistake { line: @line, message: "a site has no value: its code goes under controller" }
@@ -181,11 +203,12 @@ pub fn read_known(text: Str, plant: Plant, confirmed: [Link]) -> Facts {
     match fact.lower_ascii() {
       "kind" => known.kinds.push(Filling { pattern: row.pattern(), value: row.definite_kind() })
       "units" => known.units.push(Filling { pattern: row.pattern(), value: row.required("value") })
+      "means" => known.meanings.add(row.meaning())
       "site" => known.site_codes.push(row.site_code())
       "not" => known.rejected.add(row.rejection(plant, confirmed))
       else => fail Mistake {
         line: row.line,
-        message: "\"{fact}\" isn't a fact: use kind, units, site or not",
+        message: "\"{fact}\" isn't a fact: use kind, units, means, site or not",
       }
     }
   }

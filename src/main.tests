@@ -798,12 +798,22 @@ test "a file with no facts, or with patterns that match nothing, changes nothing
 test "a mistake in a fact stops the run, and names the file and the line" with scenarios {
   with_tool(() => {
     (row, message) = each(
-      ("unit,*,psi", `"unit" isn't a fact: use kind, units, site or not`),
+      ("unit,*,psi", `"unit" isn't a fact: use kind, units, means, site or not`),
       (",*,psi", "the fact is blank"),
       ("kind,,AI", "the controller is blank"),
       ("kind,*,", "the value is blank"),
       ("units,,psi", "the controller is blank"),
       ("units,*, ", "the value is blank"),
+      ("means,,supply", "the controller is blank"),
+      ("means,LVG,", "the value is blank"),
+      ("means,LVG_T,supply", `"LVG_T" has something other than letters`),
+      ("means,L T,supply", `"L T" has something other than letters`),
+      ("means,CH1,chiller", `"CH1" has something other than letters`),
+      ("means,CH,chiller 1", `"chiller 1" has a number`),
+      ("means,CH,chiller two", `"chiller two" has a number`),
+      ("means,CH,99999999999999999999", `"99999999999999999999" has a number`),
+      ("means,CH,the sensor", `"the sensor" has no word that a name could stand for`),
+      ("means,CH,%", `"%" has no word that a name could stand for`),
       ("not,,T1", "the controller is blank"),
       ("not,B1CH01SWT,", "the value is blank"),
       ("not,B1CH01SWT,t1", `"t1" isn't in the schedule`),
@@ -905,5 +915,105 @@ test "a rejected name is no rival, and doesn't keep its point from being never i
       TT-202,Chiller 2 return temperature,measurement,°F,CH02_SWT
 
       """
+  })
+}
+
+test "given meanings open the glossary, once each, and aren't learned again" with scenarios {
+  with_tool(() => {
+    write_file(
+      "s",
+      """
+        id,description,kind,units
+        TT-001,Outside air temperature,sensor,°F
+        MT-001,Outside air humidity,sensor,%RH
+        """,
+    )
+    write_file("c", "name,kind,units\nAMB_T,AI,degF\nAMB_HUM,AI,%RH\n")
+    write_file(
+      "f",
+      """
+        fact,controller,value
+        means,amb,The outside air
+        means,T,temperature
+        means,LVG,supply
+        means,AMB,outside air
+        """,
+    )
+    write_file("k", "id,name\nTT-001,AMB_T\n")
+    expect run_command("--csv glossary --known f s c k").stdout == """
+      entry,controller,schedule,learned_from
+      1,AMB,outside air,given
+      2,T,temperature,given
+      3,LVG,supply,given
+      4,HUM,humidity,AMB_HUM
+
+      """
+  })
+}
+
+test "given meanings pair names that don't spell their words" with scenarios {
+  with_tool(() => {
+    write_file(
+      "s",
+      """
+        id,description,kind,units
+        XS-101,Chiller 1 status,status,
+        XA-101,Chiller 1 alarm,alarm,
+        JT-101,Chiller 1 power,sensor,kW
+        XS-201,Chiller 2 status,status,
+        XA-201,Chiller 2 alarm,alarm,
+        JT-201,Chiller 2 power,sensor,kW
+        """,
+    )
+    write_file(
+      "c",
+      """
+        name,kind,units
+        CH1_RUN,BI,
+        CH1_FLT,BI,
+        CH1_KW,AI,kW
+        CH2_RUN,BI,
+        CH2_FLT,BI,
+        CH2_KW,AI,kW
+        CH2_LOCAL,BI,
+        """,
+    )
+    write_file("f", "fact,controller,value\nmeans,RUN,status\nmeans,FLT,alarm\n")
+    write_file("k", "id,name\nJT-101,CH1_KW\n")
+    expect run_command("--csv unused --known f s c k").stdout == """
+      name,kind,units
+      CH2_LOCAL,measurement,
+
+      """
+  })
+}
+
+test "a pair can't be both confirmed and rejected" with scenarios {
+  with_tool(() => {
+    write_file(
+      "s",
+      """
+        id,description,kind,units
+        TT-101,Chiller 1 supply temperature,sensor,°F
+        TT-102,Chiller 1 return temperature,sensor,°F
+        TT-201,Chiller 2 supply temperature,sensor,°F
+        TT-202,Chiller 2 return temperature,sensor,°F
+        """,
+    )
+    write_file(
+      "c",
+      """
+        name,kind,units
+        CH1_SWT,AI,degF
+        CH1_RWT,AI,degF
+        CH2_SWT,AI,degF
+        CH02_SWT,AI,degF
+        CH2_RWT,AI,degF
+        """,
+    )
+    write_file("f", "fact,controller,value\nmeans,LVG,supply\nnot,CH1_RWT,TT-102\n")
+    write_file("k", "id,name\nTT-101,CH1_SWT\nTT-102,CH1_RWT\n")
+    expect run_command("--known f s c k")
+      == refused(`f: line 3: "CH1_RWT" is also confirmed for "TT-102"`)
   })
 }

@@ -27,18 +27,19 @@ fn learn(edit ledger: Ledger, taught: [(Size, List<Lesson>)], shuffled: [Text] =
 }
 
 // One confirmed pair may show the order that another has to be read in.
-fn shown_orders(confirmed: [Link], parsed: Parsed) -> Glossary {
+fn shown_orders(confirmed: [Link], parsed: Parsed, given: Glossary) -> List<Lesson> {
   lessons = confirmed
     .filter(link => parsed.descriptions[link.point].numerals.size > 1)
-    .flat_map(link => teaching.from_confirmed(parsed.compare_confirmed(link)))
-  Glossary(Set.of(lessons.filter(lesson => lesson is :order(_, _))).keys())
+    .flat_map(link => teaching.from_confirmed(parsed.compare_confirmed(link, given)))
+  Set.of(lessons.filter(lesson => lesson is :order(_, _))).keys()
 }
 
 fn learn_from_confirmed(edit ledger: Ledger, parsed: Parsed) {
-  orders = shown_orders(ledger.confirmed, parsed)
+  given = ledger.plant.given.keys()
+  known = Glossary(given + shown_orders(ledger.confirmed, parsed, Glossary(given)))
   var taught = List<(Size, List<Lesson>)>(), shuffled = List<Text>()
   for pair, link in ledger.confirmed {
-    comparison = parsed.compare_confirmed(link, orders)
+    comparison = parsed.compare_confirmed(link, known)
     taught.push((pair, teaching.from_confirmed(comparison)))
     shuffled.append(teaching.shuffled_families(comparison))
   }

@@ -37,7 +37,7 @@ pub fn unsound(
   parsed: Parsed,
 ) -> Set<(Size, Lesson)> {
   var found = Set<(Size, Lesson)>()
-  known = Glossary(teachers.keys())
+  known = Glossary(ledger.plant.given.keys() + teachers.keys())
   if not known.lessons.any(is_omission) { return found }
   misleading =
     parallel.map(ledger.confirmed, link => misleading_omissions(link, ledger.plant, parsed, known))

@@ -1,4 +1,5 @@
 // A point in either list, and whether two of them could be the same thing.
+import ./glossary { Lesson }
 import ./units { Fit, Unit }
 
 // `either` is a BACnet value object, which may hold a reading or a setpoint.
@@ -53,6 +54,7 @@ pub data Plant {
   schedule: List<Point>,
   controller: List<Point>,
   rejected: Set<Link> = Set(),  // the links that the engineer says are no pair
+  given: Set<Lesson> = Set(),   // the abbreviations that the engineer gave, in order
 }
 
 // A position in the schedule, and one in the controller's list.

@@ -178,11 +178,20 @@ fn sides(lesson: Lesson) -> (Text, Text) {
 }
 
 fn glossary_rows(ledger: Ledger, names_shown: Size) -> List<List<Text>> {
+  claim result.size == ledger.entries.size
+  claim every at in 0..ledger.plant.given.size { result[at].get(3) == "given" }
+
   var listed = List<List<Text>>()
   for at, entry in ledger.entries {
     (written, meant) = sides(entry.lesson)
     cited = entry.cites.map(cite => ledger.pairs[cite].link.name)
-    listed.push(["{at + 1}", written, meant, name_list(cited, ledger.plant, names_shown)])
+    source: Text = if cited.is_empty() {
+      "given"
+    } else {
+      name_list(cited, ledger.plant, names_shown)
+    }
+
+    listed.push(["{at + 1}", written, meant, source])
   }
 
   listed
