@@ -21,7 +21,12 @@ pub type Parsed {
 
 pub fn Parsed.new(plant: Plant) -> Parsed {
   schedule = plant.schedule.map(point => descriptions.parse(point.text))
-  controller = plant.controller.map(point => names.cut(point.text))
+  given_letters = Set.of(plant.given.filter_map(lesson => {
+    :abbreviation(letters, _) = lesson else return none
+    copy letters
+  }))
+
+  controller = plant.controller.map(point => names.cut(point.text, given_letters))
   Parsed {
     series: Series(schedule, controller),
     families: Families(schedule, controller),

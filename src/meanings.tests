@@ -102,3 +102,10 @@ test "true meanings lose no pair and lead to no false entry, and none is learned
     }
   }
 }
+
+test "given letters are found whatever their case in the name" {
+  name = each("P1_ONOFF", "P1_OnOff", "p1onOFF")
+  expect outcome(settled(["Pump 1 status"], [name], 0, "means,{each("OnOff", "onoff")},status"))
+    == ["Pump 1 status = {name}"]
+  expect outcome(settled(["Fan"], ["Lüfter"], 0, "means,LÜFTER,fan")) == ["Fan = Lüfter"]
+}

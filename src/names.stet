@@ -25,19 +25,39 @@ table starts_run(before: Class, at: Class, after: Class) -> Bool {
   _                | _      | _      => true
 }
 
-pub fn cut(text: Str) -> Name {
-  chars = text.char_list()
-  classes = chars.map(classify)
-  var parts = List<Text>()
-  for at, class in classes {
-    if class == :separator { continue }
-    if starts_run(classes.get(at - 1) else :separator, class, classes.get(at + 1) else :separator) {
-      parts.push("")
+// Joins each stretch of parts that spells one of these, as the D and the P of dP do.
+fn join_parts(parts: [Text], unbroken: Set<Text>) -> List<Text> {
+  if unbroken.is_empty() { return parts }
+  var joined = List<Text>(), start = 0
+  while start < parts.size {
+    var end = start + 1, letters = copy parts[start]
+    for last in start + 1..parts.size {
+      letters.add(parts[last])
+      if unbroken.has(letters) { end = last + 1 }
     }
 
-    parts[parts.size - 1].push_char(unicode.lower_char(chars[at]))
+    joined.push(parts[start..end].join(""))
+    start = end
   }
 
+  joined
+}
+
+// `unbroken` has letters in lower case, which a change of case isn't to cut apart.
+pub fn cut(text: Str, unbroken: Set<Text> = Set()) -> Name {
+  chars = text.char_list()
+  classes = chars.map(classify)
+  var touching = List<List<Text>>()  // the parts between one separator and the next
+  for at, class in classes {
+    if class == :separator { continue }
+    before = classes.get(at - 1) else :separator
+    if before == :separator { touching.push([]) }
+    edit last = touching[touching.size - 1]
+    if starts_run(before, class, classes.get(at + 1) else :separator) { last.push("") }
+    last[last.size - 1].push_char(unicode.lower_char(chars[at]))
+  }
+
+  parts = touching.flat_map(each => join_parts(each, unbroken))
   var runs = List<Run>(), start = 0
   for part in parts {
     // Digits that are too many for an Int are a serial number, and are compared as text.

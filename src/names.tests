@@ -18,3 +18,9 @@ test "the runs are the words of the spaced name" (text: Text) {
   expect name.runs.size == name.spaced.words().count()
   for run, word in name.spaced.words().list() { expect name.run_text(run) == word }
 }
+
+test "letters that are given a meaning aren't cut at a change of case" {
+  unbroken = Set.of<Text>(["dp", "onoff", "onoffsts", "st"])
+  expect cut("CH1dP_OnOffCmd.OnOffSts", unbroken).spaced == "ch 1 dp onoff cmd onoffsts"
+  expect cut("D_P ChwsTemp dPump", unbroken).spaced == "d p chws temp d pump"
+}
