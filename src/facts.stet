@@ -33,11 +33,17 @@ fn first_match<T>(fillings: [Filling<T>], name: Str) -> read Filling<T>? {
 }
 
 // The name is the same, and so are its kind and its units wherever the list states them.
-pub spec fn keeps_what_is_stated(listed: Point, filled: Point) -> Bool {
+spec fn keeps_what_is_stated(listed: Point, filled: Point) -> Bool {
   filled.id == listed.id
     and (listed.kind == :either or filled.kind == listed.kind)
     and (listed.unit == :unstated
       or (filled.unit == listed.unit and filled.unit_text == listed.unit_text))
+}
+
+pub spec fn only_fills_gaps(listed: Plant, filled: Plant) -> Bool {
+  filled.schedule == listed.schedule
+    and filled.controller.size == listed.controller.size
+    and every at, name in listed.controller { keeps_what_is_stated(name, filled.controller[at]) }
 }
 
 fn Facts.fill(self, edit name: Point) {
@@ -73,16 +79,12 @@ fn Facts.without_site_code(self, name: Str) -> Text {
   @site_codes.filter_map(code => after_site_code(name, code)).min_by(rest => rest.size) else name
 }
 
-// Starts a ledger afresh, from the same confirmed pairs and the lists with the facts applied.
-pub fn Facts.apply(self, listed: Ledger) -> Ledger {
-  proved require every link in listed.confirmed { not @rejected.has(link) }
-  claim result.confirmed == listed.confirmed
-  claim result.plant.rejected == @rejected and result.plant.given == @meanings
-  claim result.plant.schedule == listed.plant.schedule
-  claim result.plant.controller.size == listed.plant.controller.size
-    and every at, name in listed.plant.controller {
-      keeps_what_is_stated(name, result.plant.controller[at])
-    }
+fn Facts.informed_plant(self, listed: Ledger) -> Plant {
+  claim result.rejected == @rejected and result.given == @meanings
+  claim only_fills_gaps(listed.plant, result)
+
+  // No confirmed pair comes to be refused for its kinds or units.
+  claim ledger.can_stand(result, listed.confirmed)
 
   confirmed_names = Set.of(listed.confirmed.map(link => link.name))
   var controller = copy listed.plant.controller
@@ -91,12 +93,14 @@ pub fn Facts.apply(self, listed: Ledger) -> Ledger {
     if not confirmed_names.has(at) { @fill(edit name) }
   }
 
-  plant = Plant {
-    schedule: listed.plant.schedule,
-    controller,
-    rejected: @rejected,
-    given: @meanings,
-  }
+  Plant { schedule: listed.plant.schedule, controller, rejected: @rejected, given: @meanings }
+}
 
-  Ledger(plant, listed.confirmed) catch _ { panic("a confirmed name isn't filled in") }
+// Starts a ledger afresh, from the same confirmed pairs and the lists with the facts applied.
+pub fn Facts.apply(self, listed: Ledger) -> Ledger {
+  proved require every link in listed.confirmed { not @rejected.has(link) }
+  claim result.confirmed == listed.confirmed and only_fills_gaps(listed.plant, result.plant)
+  claim result.plant.rejected == @rejected and result.plant.given == @meanings
+
+  Ledger(@informed_plant(listed), listed.confirmed) catch _ { panic("the pairs can stand") }
 }

@@ -82,6 +82,8 @@ fn explain(
 
   var closest = Reason.missing, found = List<(Size, (Int, Int))>()
   for name in open_names {
+    invariant every each in found { not ledger.plant.rejected.has(Link { point, name: each.0 }) }
+
     link = Link { point, name }
     if ledger.plant.rejected.has(link) or parsed.rules_out(link, glossary) { continue }
     comparison = parsed.compare(link, glossary, :loosely)

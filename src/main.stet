@@ -66,6 +66,8 @@ fn explain(refusal: Refusal, plant: Plant, confirmed: [Confirmation]) -> Mistake
 }
 
 fn confirm(plant: Plant, text: Str) -> Ledger {
+  proved require plant.rejected.is_empty()
+
   confirmed = lists.read_confirmed(text, plant)
   Ledger(plant, confirmed.map(each => each.link)) catch refusal {
     fail explain(refusal, plant, confirmed)
