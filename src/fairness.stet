@@ -197,6 +197,7 @@ pub proof fn winner_is_best_spelling(
   require every done in 0..turn { earlier[taken.size + done].link == winners[done].link }
   claim is_best_spelling(winners[turn].link, plant, parsed, taken, earlier, known)
 
+  // The mark on a candidate means what the tie-break in `is_best_spelling` does.
   prove every link: Link {
     weighing.spells_nothing_else(link, found) == spells_one_point(link, plant, parsed, taken, known)
   }
