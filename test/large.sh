@@ -26,3 +26,22 @@ awk 'BEGIN {
 "$PROGRAM" schedule.csv controller.csv confirmed.csv > report
 sed -n '/^Pairs/,/^$/p' report | sed -n 's/^\(P[0-9][0-9]*\) .* \(B1[A-Z0-9]*\) .*/\1 \2/p' | diff expected-pairs -
 sed -n '/^Seemingly/,/^$/p' report | sed -n 's/^\(P[0-9][0-9]*\) .*/\1/p' | diff expected-missing -
+
+# The same campus with no kinds or units, another site code, and a twin for every name. Thousands of
+# facts make up for that, so the pairs are the same.
+awk 'BEGIN {
+  print "name,kind,units" > "vague.csv"
+  print "fact,controller,value\nsite,B1,\nsite,B2,\nmeans,BRG,bearing\nmeans,EV,evaporator"
+  print "units,*T,F\nunits,*P,psi"
+}
+NR == FNR { id[$2] = $1; next }
+FNR > 1 {
+  twin = "B2" substr($1, 3)
+  print $1 ",AV," > "vague.csv"
+  print twin ",AV," > "vague.csv"
+  print "kind,*" substr($1, 3) ",AI"
+  print "not," twin "," id[$1]
+}' expected-pairs FS=, controller.csv > known.csv
+
+"$PROGRAM" --known known.csv schedule.csv vague.csv confirmed.csv > report
+sed -n '/^Pairs/,/^$/p' report | sed -n 's/^\(P[0-9][0-9]*\) .* \(B[12][A-Z0-9]*\) .*/\1 \2/p' | diff expected-pairs -
