@@ -25,14 +25,48 @@ A kind is a measurement (`measurement`, `sensor`, `status`, `alarm`, `AI`, `BI`â
 (`command`, `setpoint`, `AO`, `BO`â€¦), or `either` (`AV`, `BV`, `MV`). Leave the units of a two-state
 point blank. One confirmed pair for each type of equipment is a good start. It takes a confirmed pair
 to learn a site prefix such as `B1`, a word that names leave out, or an abbreviation that isn't spelled
-like its word.
+like its word. You can also just say what the prefix or the abbreviation is.
+
+## What you already know
+`--known FILE` reads a fourth CSV file, with a fact in each row:
+
+    fact,controller,value
+    kind,*_SP,command
+    units,*FLW,gpm
+    means,LVG,supply
+    site,B1,
+    not,CH1_SWT,TT-101
+
+Case is ignored, except in the name and id of a `not`. A repeated fact counts once.
+
+- **`kind`** and **`units`** fill gaps in the controller's list: a kind that's `either`, and units that
+  count as blank, such as "no-units". The pattern has to match the whole name, and `*` stands for any
+  characters or none. For each of the two, the first matching row wins. A name that you confirmed is
+  never filled in. A pattern may match nothing, so the file can be reused at the installer's next site.
+- **`means`** says that the letters stand for a word or a phrase, however unlike it they look. These
+  entries open the glossary, marked "given". They're used like learned ones from the start, and in
+  reading your confirmed pairs. Letters may have several meanings, and a word several sets of letters,
+  though a second of under three letters has to be given too, or shown by a confirmed pair.
+- **`site`** names a site code. A name that begins with it is read from just after it, and printed whole.
+  Only the longest code that applies is taken off, and none ends inside a number, so `B1` doesn't apply to
+  `B12CH01`. Two names that then read alike are a tie.
+- **`not`** rejects a name for a schedule id. It's never that point's pair, candidate or `not_ruled_out`
+  name, and doesn't keep it from being "never installed". Nor is it a rival there, so rejecting one of two
+  tied names lets the other be paired. The name and the point stay free for other pairs.
+
+These refuse the run, with the file and the line:
+- An unknown fact, a `site` with a value, or any other blank cell.
+- A `kind` that's neither a measurement nor a command.
+- A `means` with anything but letters under `controller`, or whose value has a number or no word.
+- A `not` whose name or id isn't listed, or whose pair you also confirmed.
 
 ## Machine and function
 Where the letters after a machine's number can spell the point's own words, they stand for those words,
 and the letters just before the number stand for the machine, however unlike the schedule's word they
 look. So confirming "CH-1 condenser water flow" as `CHLR1_CW_FLW` teaches that CHLR is "ch" and C is
 "condenser". Only a confirmed pair teaches letters that don't spell the machine, so confirm one for each
-tag. Until then, that machine's sensors may be listed as in doubt or as never installed.
+tag, or give it a `means`. Until then, that machine's sensors may be listed as in doubt or as never
+installed.
 
 The rule's limit is that it goes by spelling and by where the number is. In these cases any letters may
 be read as any word that they spell, so check the glossary, or confirm a plainer name:
@@ -43,7 +77,8 @@ be read as any word that they spell, so check the glossary, or confirm a plainer
   `P1_CW_STS`.
 - Another number follows letters that spell the machine, and may be taken for the machine's number. A
   site code is told apart, as in `B1BLR02SWT` for "B-2", but only if most names begin with it, both lists
-  have several boilers, there's no `B2`, and the machine's own letters have the B too.
+  have several boilers, there's no `B2`, and the machine's own letters have the B too. Otherwise, name it
+  as a `site`.
 
 A name that has the function on both sides of the number, such as `FLW1_GPM`, does follow the rule, and
 teaches that FLW is the machine.
@@ -64,28 +99,39 @@ Confirm a pair whose two numbers differ and are the schedule's own, and its sibl
 Until then, a point whose two numbers differ is in doubt, with the names in either order as candidates.
 If the controller shifts those numbers, no pair shows the order, and each has to be confirmed.
 
+The limit is that numbers with no letters before them keep the description's order, as "Tower 1-2" has to.
+So with `1_1_AMPS` confirmed, "Compressor 2 of chiller 1" is paired with `2_1_AMPS`, even if the
+controller puts the chiller first.
+
 ## What you get
 - **Pairs,** each with its basis and the glossary entries that it relies on:
   - `confirmed`: you said so.
   - `round N`: the glossary, kinds and units singled it out, and its other letters look like its other
     words. Those letters are then learned.
   - `spelling`: it was singled out only by the guesses shown. Check these. Nothing is learned from them.
-- **Glossary,** with the matches that each entry was learned from.
+- **Glossary,** with the matches that each entry was learned from, or "given".
 - **In doubt:** points that may be installed, with the candidates and the reason. Confirm one and run
   again, and its siblings usually follow.
 - **Seemingly never installed:** points that no unused name resembles. `not_ruled_out` lists the unused
   names that their kind, units and numbers would still allow. A name with another machine's number
-  doesn't count.
+  doesn't count, and nor does one that you rejected.
 - **Unused controller names.**
 
-The exit code is 0 for a report, 1 for a mistake in a list, 2 for a bad command line or an unreadable
-file, and 3 if the output was lost.
+The exit code is 0 for a report, 1 for a mistake in a list or a fact, 2 for a bad command line or an
+unreadable file, and 3 if the output was lost.
 
 ## How sure it is
 ### Proved
-These hold for any run that finishes, of the lists as they were read.
+These hold for any run that finishes, of the lists and facts as they were read. Kinds and units include
+those that were filled in.
 - Confirmed pairs are accepted exactly when no two overlap and none has incompatible kinds or units.
-  Once accepted, they all stand.
+  Once accepted, they all stand. A `not` that rejects one refuses the run.
+- No fact changes a kind or units that the controller's list states, or unseats a confirmed pair. Which
+  gaps are filled, and with what, is only tested.
+- A pair that you rejected is never made, and its name is never among those found as that point's
+  candidates or as not ruled out. Printing those names is only tested.
+- The glossary opens with your meanings, in order, each marked "given" and citing nothing. None of them is
+  there a second time.
 - A measurement is never paired with a command.
 - Recognized units of different quantities are never paired, except that you may confirm %RH against %,
   a length against a pressure, or a percentage against Hz or rpm. A confirmed pair is refused for its
@@ -96,14 +142,14 @@ These hold for any run that finishes, of the lists as they were read.
   equal, counted from 0, or apart by a multiple of ten. That no pair or offset comes about in some other
   way is only tested, and so is the rule on overlapping.
 - **No rival is overlooked, and no tie is picked.** Each pair that you didn't confirm has more evidence
-  than every other link to its point or its name, out of all those that kinds and units allow and that
-  no earlier pair had taken. NOTES.md says what counts as evidence.
+  than every other link to its point or its name, out of all those that kinds and units allow, that
+  you didn't reject and that no earlier pair had taken. NOTES.md says what counts as evidence.
   - The proof takes the weighing as it is. That the evidence is measured well is only tested, and so is
     giving none to a name with another machine's number. So is listing a tie as in doubt.
-- **No abbreviation had a part in choosing a pair that it cites.** Every glossary entry cites at least
-  one pair. Each is either yours, or beat all its rivals with no letters guessed, under a glossary that
-  lacked the entry. Nor was the abbreviation guessed for any earlier pair that took a rival away,
-  unless you confirmed that pair.
+- **No abbreviation had a part in choosing a pair that it cites.** Every glossary entry that you didn't
+  give cites at least one pair. Each such pair is either yours, or beat all its rivals with no letters
+  guessed, under a glossary that lacked the entry. Nor was the abbreviation guessed for any earlier pair
+  that took a rival away, unless you confirmed that pair.
   - Once a pair has won, its other letters are guessed, to see what it teaches. A poor guess can hold
     the pair back.
   - An offset isn't as independent. If towers 1 and 2 face only TWR11 and TWR12, that lining up both
@@ -122,7 +168,12 @@ The entries that a pair is said to rely on were already in the glossary. The pro
 than record any other. That the list is complete is only tested.
 
 ### Only tested
-- Reading the files, which includes recognizing kinds and units and refusing a repeated name.
+- Reading the files, which includes recognizing kinds and units and refusing a repeated name or a
+  faulty fact.
+- That patterns match as described, against a slow model, and that a plant whose site codes are named is
+  matched as if its names had none.
+- That true meanings lose no pair and lead to no false entry, and that rejecting one of two tied names
+  lets the other be paired, on made-up plants.
 - That the printed text and CSV have every point and name once, on made-up plants whose ids have quotes,
   commas and formula signs.
 - That you're told of a tie: a pair that's given a twin ends up in doubt, with both candidates.
@@ -136,7 +187,8 @@ than record any other. That the list is complete is only tested.
 - That two numbers after the same letters wait for a confirmed order and then follow it, on made-up
   compressors that are worded in three ways and named in five.
 - Speed: a plant of 2,160 points takes under a second on four cores, or about six if nothing is
-  confirmed and nothing can be paired. The time grows with the square of the size.
+  confirmed and nothing can be paired. The time grows with the square of the size. With twice the names
+  and 4,200 facts, it takes about two seconds.
 - That the pairs are right, the glossary is true and the missing sensors are missing. No program can be
   certain of that from names alone. Each row below is 200 made-up plants with missing and unscheduled
   sensors, and one confirmed pair for each type of equipment.
@@ -151,7 +203,7 @@ than record any other. That the list is complete is only tested.
 | Cold store, by tags | 98% | 0 | 0 | some currents written `I` |
 
 The matcher was tuned on all but the cold store, so that's the best guide to a new plant, though the same
-code makes up its names. `I` isn't spelled like "current", so it takes a confirmed pair.
+code makes up its names. `I` isn't spelled like "current", so it takes a confirmed pair or a `means`.
 
 Confirming less found less, and nothing wrong, on the chillers by words and with look-alike tags. One pair
 in all found at least 90% and 75% of their pairs, and none found at least 25% and 10%.

@@ -148,3 +148,12 @@ test "a name in either order is a candidate, even if its units are wrong" {
   )
   expect leftovers.find(result, Parsed(result.plant)).map(each => each.names) == [[1, 2]]
 }
+
+test "numbers with no letters before them keep the description's order" {
+  result = samples.settled(
+    ["Compressor 1 of chiller 1 current", "Compressor 2 of chiller 1 current"],
+    ["1_1_AMPS", "1_2_AMPS", "2_1_AMPS"],
+    1,
+  )
+  expect samples.outcome(result) == ["Compressor 2 of chiller 1 current = 2_1_AMPS"]
+}
