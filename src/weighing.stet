@@ -34,11 +34,14 @@ pub fn by_spelling(parsed: Parsed, link: Link, glossary: Glossary) -> Evidence? 
   }
 }
 
-// Neither end is in a pair yet, and nothing rules the link out.
+// Neither end is in a pair yet, and neither kinds, units nor a rejection rule the link out.
 pub spec fn is_open(link: Link, plant: Plant, taken: [Pair]) -> Bool {
-  plant.has(link) and plant.allows(link) and every pair in taken {
-    pair.link.point != link.point and pair.link.name != link.name
-  }
+  plant.has(link)
+    and plant.fit(link) != :incompatible
+    and not plant.rejected.has(link)
+    and every pair in taken {
+      pair.link.point != link.point and pair.link.name != link.name
+    }
 }
 
 // Returns every open link that has any evidence, and no others.
