@@ -1,9 +1,9 @@
 # Notes
 
 ## Open questions
-- **Should a `means` hold back a short guess at the same word?** It's used like a learned entry, so it
-  does. After `means,LVG,supply`, SUP can still be guessed for "supply", but S takes a confirmed pair or a
-  `means` of its own, even at a site where no name has LVG.
+- **Should a tag be enough when the kind or units are uncertain?** For now it isn't. If TT101 is an `AV`, or
+  has no units, it may be a setpoint, so TT-101 is in doubt until it's confirmed or a `kind` or `units` fact
+  fills the gap.
 
 ## Rules that must always hold
 1. A measurement is never paired with a command.
@@ -26,15 +26,21 @@
     for a number that no scheduled machine has, unless I rejected that name for that point.
 12. A pair that I rejected is never made, and never offered as a candidate.
 13. No fact changes a kind or units that the controller's list states, or unseats a pair that I confirmed.
+14. A pair that's made by its tag teaches nothing, and no glossary entry cites it.
+15. Where no name is a tag and I gave no `means`, every report is as it was before tags were paired.
 
 ## Other rules
 - A confirmed pair that joins a measurement to a command, or incompatible units, refuses the run, with
   the line at fault. So do two confirmed pairs that share a name or a schedule point.
 - A match that was picked for its spelling teaches nothing. Spelling may hold back a match that teaches,
   but never chooses one.
-- Of two candidates, the better is the one that the glossary alone reads in full, and then the one with
-  more known words and numbers. Among spellings, it's then the one with more letters guessed, and last a
-  name that spells no other open point. If none of those differs, they're equally good.
+- Of two candidates, the better is the point's tag, then the one that the glossary alone reads in full, and
+  then the one with more known words and numbers. Among spellings, it's then the one with more letters
+  guessed, and last a name that spells no other open point. If none of those differs, they're equally good.
+- Any two tags are equally good, with or without a site code, and whatever the descriptions say. The rest
+  of a name is what the longest site code that applies leaves. A non-breaking space or hyphen is ignored in
+  a tag as a plain one is, but a dash isn't.
+- A pair that I confirmed stays `confirmed`, and teaches as usual, even if its name is its tag.
 - Units are compatible when they measure the same quantity, so °F fits °C.
 - A point whose kind is `either`, or whose units are blank on one side only or unfamiliar and spelled
   differently, is paired only if it's confirmed. So are rule 9's uncertain cases, in either direction.
@@ -80,7 +86,8 @@
   pairs count for chiller 1 too. The 2 of "chiller 1 temperature 2" is only the sensor's. A name's numbers
   are a scheduled machine's if they agree with it after any offset, or if a paired name has the same ones
   after the same letters. A name whose kind or units are wrong puts nothing in doubt, and a point that's
-  already in doubt over a name with its own number keeps that reason.
+  already in doubt over a name with its own number keeps that reason. A pair that's made by its tag shows
+  nothing of how its machine is numbered, so it doesn't count here as a pair.
 - A confirmed pair whose name says nothing about the point's function, such as `AI17` or `CH1_AI7`,
   stands but teaches no numbering, prefix or omission.
 - Names aren't taught to leave out a word or a number if that would let a confirmed name be read as
@@ -91,9 +98,11 @@
 - A pattern is matched against the name as it's listed, with its site code. A `units` row whose own value
   counts as blank still wins over later rows.
 - A site code is taken off a confirmed name too.
-- A `means` counts as its word's first abbreviation, but a confirmed pair may teach a second of any
-  length. Its letters are found across a change of case, as DP is in `CH1_dP`, but not across a separator.
-  "Two" in its value is a number, and "the" or "sensor" alone is no word.
+- A `means` holds back a short guess at its word only if some controller name, as listed, has its letters
+  in a row, in any case. That includes a site code, and a name that's already paired. A confirmed pair may
+  still teach a second abbreviation of any length. The letters are found across a change of case, as DP is
+  in `CH1_dP`, but not across a separator. "Two" in its value is a number, and "the" or "sensor" alone is
+  no word.
 - A point that a name is rejected for doesn't keep that name's letters from being learned, though the same
   point on another machine still does. A rejection never lets names be taught to leave something out.
 - In `--csv` output, a cell that a spreadsheet could run as a formula gets a leading `'`. That is removed
