@@ -45,8 +45,10 @@ Case is ignored, except in the name and id of a `not`. A repeated fact counts on
   never filled in. A pattern may match nothing, so the file can be reused at the installer's next site.
 - **`means`** says that the letters stand for a word or a phrase, however unlike it they look. These
   entries open the glossary, marked "given". They're used like learned ones from the start, and in
-  reading your confirmed pairs. Letters may have several meanings, and a word several sets of letters,
-  though a second of under three letters has to be given too, or shown by a confirmed pair.
+  reading your confirmed pairs. Letters may have several meanings, and a word several sets of letters.
+  If some name has the given letters in a row, in any case, a second set of under three letters has to be
+  given too, or shown by a confirmed pair. If none has, nothing is held back, so `means,LVG,supply` costs
+  no `SWT` pair at a site that has no LVG.
 - **`site`** names a site code. A name that begins with it is read from just after it, and printed whole.
   Only the longest code that applies is taken off, and none ends inside a number, so `B1` doesn't apply to
   `B12CH01`. Two names that then read alike are a tie.
@@ -172,8 +174,8 @@ than record any other. That the list is complete is only tested.
   faulty fact.
 - That patterns match as described, against a slow model, and that a plant whose site codes are named is
   matched as if its names had none.
-- That true meanings lose no pair and lead to no false entry, and that rejecting one of two tied names
-  lets the other be paired, on made-up plants.
+- That true meanings lose no pair and lead to no false entry, that meanings whose letters no name has
+  change no pair, and that rejecting one of two tied names lets the other be paired, on made-up plants.
 - That the printed text and CSV have every point and name once, on made-up plants whose ids have quotes,
   commas and formula signs.
 - That you're told of a tie: a pair that's given a twin ends up in doubt, with both candidates.

@@ -17,6 +17,7 @@ pub type Glossary {
   pub readonly lessons: List<Lesson> = [],
   pub readonly tags: List<Size> = [],
   pub readonly has_shifted_numbers: Bool,  // some family is numbered differently from the schedule
+  abbreviated_here: Set<Text> = Set(),     // the words whose abbreviation some name has
   by_first_word: Map<Text, List<Size>> = Map(),
   by_omitted_word: Map<Text, Size> = Map(),
   by_family: Map<Text, List<Size>> = Map(),
@@ -24,7 +25,8 @@ pub type Glossary {
   shifts_by_stem: Map<Text, List<Int>> = Map(),
 }
 
-pub fn Glossary.new(lessons: [Lesson]) -> Glossary {
+// `absent` has the given abbreviations whose letters no name has.
+pub fn Glossary.new(lessons: [Lesson], absent: Set<Lesson> = Set()) -> Glossary {
   has_shifted_numbers = lessons.any(
     lesson => (lesson is :offset(_, _, shift) and shift != 0)
       or lesson is :renumbering(_, _, _, _) | :unplaced(_, _, _)
@@ -32,7 +34,10 @@ pub fn Glossary.new(lessons: [Lesson]) -> Glossary {
   var glossary = Glossary { lessons: copy lessons, has_shifted_numbers }
   for at, lesson in lessons {
     match lesson {
-      :abbreviation(_, words) => glossary.by_first_word.get_or_insert(words[0], []).push(at)
+      :abbreviation(_, words) => {
+        glossary.by_first_word.get_or_insert(words[0], []).push(at)
+        if words is [word] and not absent.has(lesson) { glossary.abbreviated_here.add(word) }
+      }
       :tag(_) => glossary.tags.push(at)
       :omission(word) => glossary.by_omitted_word[word] = at
       :offset(family, stems, shift) => {
@@ -63,6 +68,9 @@ pub fn Glossary.abbreviations(self, word: Str) -> [Size] {
 pub fn Glossary.has_abbreviation(self, word: Str) -> Bool {
   @abbreviations(word).any(at => @lessons[at] is :abbreviation(_, words) and words.size == 1)
 }
+
+// Leaves out a given abbreviation that no name has, which may be from another site.
+pub fn Glossary.is_abbreviated_here(self, word: Str) -> Bool { @abbreviated_here.has(word) }
 
 pub fn Glossary.is_abbreviation(self, text: Str) -> Bool {
   @lessons.any(lesson => lesson is :abbreviation(letters, _) and letters == text)

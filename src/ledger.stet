@@ -18,7 +18,11 @@ pub data Pair {
 }
 
 // `cites` holds positions in `Ledger.pairs`. It's empty just if the entry was given.
-pub data Entry { lesson: Lesson, cites: List<Size> }
+pub data Entry {
+  lesson: Lesson,
+  cites: List<Size>,
+  is_absent: Bool = false,  // it was given, and no name has its letters
+}
 
 pub type Ledger {
   pub readonly plant: Plant,
@@ -117,11 +121,13 @@ pub fn Ledger.new(plant: Plant, confirmed: [Link]) -> Ledger {
     if overlap is some(earlier) { fail Refusal.overlaps(at, earlier) }
   }
 
+  absent = plant.absent_meanings()
   Ledger {
     plant,
     confirmed: copy confirmed,
     pairs: confirmed.map(link => Pair { link }),
-    entries: plant.given.keys().map(lesson => Entry { lesson, cites: [] }),
+    entries: plant.given.keys()
+      .map(lesson => Entry { lesson, cites: [], is_absent: absent.has(lesson) }),
   }
 }
 
@@ -158,7 +164,8 @@ pub fn Ledger.learn(edit self, take lesson: Lesson, take cites: List<Size>) {
 pub fn glossary_of(entries: [Entry]) -> Glossary {
   claim result.lessons == entries.map(entry => entry.lesson)
 
-  Glossary(entries.map(entry => entry.lesson))
+  absent = Set.of(entries.filter(entry => entry.is_absent).map(entry => entry.lesson))
+  Glossary(entries.map(entry => entry.lesson), absent)
 }
 
 pub fn Ledger.glossary(self) -> Glossary { glossary_of(@entries) }

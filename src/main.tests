@@ -1017,3 +1017,70 @@ test "a pair can't be both confirmed and rejected" with scenarios {
       == refused(`f: line 3: "CH1_RWT" is also confirmed for "TT-102"`)
   })
 }
+
+test "meanings from another site lose no pair" with scenarios {
+  with_tool(() => {
+    write_file(
+      "s",
+      """
+        id,description,kind,units
+        TT-101,Chiller 1 supply temperature,sensor,°F
+        TT-102,Chiller 1 return temperature,sensor,°F
+        TT-201,Chiller 2 supply temperature,sensor,°F
+        TT-202,Chiller 2 return temperature,sensor,°F
+        """,
+    )
+    write_file(
+      "c",
+      """
+        name,kind,units
+        CH1_SWT,AI,degF
+        CH1_RWT,AI,degF
+        CH2_SWT,AI,degF
+        CH2_RWT,AI,degF
+        """,
+    )
+    write_file("f", "fact,controller,value\nmeans,LVG,supply\nmeans,ENT,return\n")
+    expect run_command("--csv pairs --known f s c").stdout == """
+      id,description,name,basis,relies_on,guesses
+      "TT-101","Chiller 1 supply temperature","CH1_SWT","spelling","","CH=chiller, S=supply, W=water, T=temperature, 1=chiller 1"
+      "TT-102","Chiller 1 return temperature","CH1_RWT","spelling","","CH=chiller, R=return, W=water, T=temperature, 1=chiller 1"
+      "TT-201","Chiller 2 supply temperature","CH2_SWT","spelling","","CH=chiller, S=supply, W=water, T=temperature, 2=chiller 2"
+      "TT-202","Chiller 2 return temperature","CH2_RWT","spelling","","CH=chiller, R=return, W=water, T=temperature, 2=chiller 2"
+
+      """
+  })
+}
+
+test "a meaning holds back a short guess once any name has its letters" with scenarios {
+  with_tool(() => {
+    write_file(
+      "s",
+      """
+        id,description,kind,units
+        TT-101,Chiller 1 supply temperature,sensor,°F
+        TT-102,Chiller 1 return temperature,sensor,°F
+        TT-201,Chiller 2 supply temperature,sensor,°F
+        TT-202,Chiller 2 return temperature,sensor,°F
+        """,
+    )
+    write_file(
+      "c",
+      """
+        name,kind,units
+        CH1_SWT,AI,degF
+        CH1_RWT,AI,degF
+        CH2_SWT,AI,degF
+        CH2_RWT,AI,degF
+        Hx_Lvg_Pr,AI,psi
+        """,
+    )
+    write_file("f", "fact,controller,value\nmeans,LVG,supply\nmeans,ENT,return\n")
+    expect run_command("--csv doubts --known f s c").stdout == """
+      id,description,candidates,why
+      TT-101,Chiller 1 supply temperature,CH1_SWT,"the name can be read more than one way, or has a rival"
+      TT-201,Chiller 2 supply temperature,CH2_SWT,"the name can be read more than one way, or has a rival"
+
+      """
+  })
+}

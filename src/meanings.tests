@@ -49,11 +49,51 @@ test "letters may be given two meanings, and a word two sets of letters" {
     == ["East fan: ambiguous EAST_X", "East humidity: ambiguous EAST_X"]
 }
 
-test "as after a learned abbreviation, a second is guessed only of three letters or more" {
-  expect outcome(settled(["Supply fan"], ["SUP_FAN"], 0, "means,LVG,supply"))
+test "where a name has the given letters, a second abbreviation is guessed only of three or more" {
+  (letters, other) = each(
+    ("LVG", "LVG"),
+    ("lvg", "Hx_Lvg_Pr"),
+    ("LVG", "XlVgX"),
+    ("LVG", "SALVG1_X"),
+    ("ΠΡΟΣ", "προς"),
+    ("GİR", "GİR"),
+  )
+  rows = "means,{letters},supply\nsite,SALVG1,"
+  expect outcome(settled(["Supply fan"], ["SUP_FAN", "{other}|psi"], 0, rows))
     == ["Supply fan = SUP_FAN"]
-  expect outcome(settled(["Supply fan"], ["S_FAN"], 0, "means,LVG,supply"))
+  expect outcome(settled(["Supply fan"], ["S_FAN", "{other}|psi"], 0, rows))
     == ["Supply fan: ambiguous S_FAN"]
+}
+
+test "where no name has them in a row, a short one is guessed too, and they stay in the glossary" {
+  name = each("S_FAN", "SUP_FAN")
+  other = each("L_VG", "LV1G", "LV", "GVL")
+  result = settled(["Supply fan"], [name, "{other}|psi", "G|psi"], 0, "means,LVG,supply")
+  expect outcome(result) == ["Supply fan = {name}"]
+  expect result.entries[0].lesson == :abbreviation("lvg", ["supply"])
+    and result.entries[0].cites.is_empty()
+}
+
+test "a word's other abbreviation, given or learned, still holds back a short guess" {
+  (confirmed, rows) = each((0, "means,SUP,supply"), (1, ""))
+  result = settled(
+    ["Supply flow|gpm", "Supply fan"],
+    ["SUP_FLOW|gpm", "S_FAN"],
+    confirmed,
+    "means,LVG,supply\n{rows}",
+  )
+  expect outcome(result).last() == "Supply fan: ambiguous S_FAN"
+}
+
+test "meanings whose letters no name has change no pair, and nothing that's learned" (seed: u32) {
+  set_time_limit(120s)
+  site = sites.made_up(seed, each(4, 1, 0), sites.by_words)
+  rows = site.installer.written.keys().map(word => "means,QZQ,{word}").join("\n")
+  plain = solved(site.plant, site.confirmed)
+  told = solved(site.plant, site.confirmed, rows)
+  expect told.pairs.map(pair => (pair.link, copy pair.basis))
+    == plain.pairs.map(pair => (pair.link, copy pair.basis))
+  expect told.entries[told.plant.given.size..] == plain.entries
 }
 
 test "a meaning doesn't hide that pump A's name could be read as pump B's" {

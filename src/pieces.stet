@@ -149,7 +149,7 @@ pub fn find(
     }
 
     if guessing == :off { continue }
-    is_second = guessing == :careful and glossary.has_abbreviation(word)
+    is_second = guessing == :careful and glossary.is_abbreviated_here(word)
     for (start, end) in spellings(name, word) + unit_spellings(name, word) {
       if is_second and name.spaced[start..end].char_count() < min_second_abbreviation { continue }
       if is_in_site_code(name, start, glossary) { continue }
