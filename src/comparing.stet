@@ -8,12 +8,14 @@ import ./pieces
 import ./points { Link, Plant }
 import ./reading { Mode, Reading }
 import ./sides { Sides }
+import ./tags
 import ./wordings { Wordings }
 
 // Both lists, taken apart once for all comparisons.
 pub type Parsed {
   pub readonly descriptions: List<Description>,
   pub readonly names: List<Name>,
+  pub readonly tag_links: Set<Link>,  // those whose name is the point's tag on the drawings
   series: Series,
   families: Families,
   wordings: Wordings,
@@ -33,6 +35,7 @@ pub fn Parsed.new(plant: Plant) -> Parsed {
     wordings: Wordings(plant, schedule),
     descriptions: schedule,
     names: controller,
+    tag_links: tags.find(plant),
   }
 }
 

@@ -21,7 +21,7 @@ pub fn guesses(link: Link, parsed: Parsed, known: [Entry]) -> List<Lesson>? {
 
 // Whatever was guessed in checking the pair's spelling is now among the known entries.
 pub spec fn is_absorbed(pair: Pair, parsed: Parsed, known: [Entry]) -> Bool {
-  pair.basis == :confirmed
+  pair.basis is :confirmed | :tagged
     or (pair.lessons_known <= known.size
       and guesses(pair.link, parsed, known[..pair.lessons_known]) is some(guessed)
       and every guess in guessed { is_known(guess, known) })
@@ -29,6 +29,13 @@ pub spec fn is_absorbed(pair: Pair, parsed: Parsed, known: [Entry]) -> Bool {
 
 pub spec fn are_absorbed(pairs: [Pair], parsed: Parsed, known: [Entry]) -> Bool {
   every pair in pairs { is_absorbed(pair, parsed, known) }
+}
+
+// The name is the point's tag, and no open rival is a tag too.
+pub spec fn is_only_tag(link: Link, plant: Plant, parsed: Parsed, taken: [Pair]) -> Bool {
+  parsed.tag_links.has(link) and every rival in parsed.tag_links {
+    if competes(rival, link) and is_open(rival, plant, taken) { rival == link }
+  }
 }
 
 // With only the known entries and no guess, the link has more evidence than every open rival.
@@ -105,6 +112,7 @@ pub spec fn is_fair(
   known = entries[..pair.lessons_known]
   match pair.basis {
     :confirmed => false
+    :tagged => is_only_tag(pair.link, plant, parsed, taken)
     :deduced(_) =>
       is_singled_out(pair.link, plant, parsed, taken, known) and are_absorbed(taken, parsed, known)
     :spelled(_) => is_best_spelling(pair.link, plant, parsed, taken, pairs[..at], known)
@@ -133,7 +141,7 @@ pub spec fn owes_nothing_to(lesson: Lesson, at: Int, settled: Ledger, parsed: Pa
   not is_known(lesson, known)
     and is_singled_out(pair.link, settled.plant, parsed, taken, known)
     and every other in taken {
-      other.basis == :confirmed
+      other.basis is :confirmed | :tagged
         or (other.lessons_known <= known.size
           and guesses(other.link, parsed, known[..other.lessons_known]) is some(guessed)
           and not guessed.has(lesson))

@@ -6,6 +6,7 @@ import ./units { Quantity }
 
 pub type Basis =
   | confirmed
+  | tagged  // the name is the point's tag on the drawings, so nothing is learned from it
   | deduced(round: Int)
   | spelled(guesses: List<Lesson>)  // chosen for how it's spelled, so nothing is learned from it
 
@@ -64,7 +65,7 @@ spec fn is_independent(entry: Entry, position: Int, pairs: [Pair]) -> Bool {
   entry.cites.size > 0 and every cite in entry.cites {
     cite < pairs.size
       and pairs[cite].lessons_known <= position
-      and pairs[cite].basis is not :spelled(_)
+      and pairs[cite].basis is not :tagged | :spelled(_)
   }
 }
 
@@ -153,7 +154,7 @@ pub fn Ledger.settle(
 // One that was given stays so.
 pub fn Ledger.learn(edit self, take lesson: Lesson, take cites: List<Size>) {
   proved require cites.size > 0
-    and cites.all(cite => cite < @pairs.size and @pairs[cite].basis is not :spelled(_))
+    and cites.all(cite => cite < @pairs.size and @pairs[cite].basis is not :tagged | :spelled(_))
   claim @plant == old @plant and @confirmed == old @confirmed and @pairs == old @pairs
   claim (old @entries).is_prefix_of(@entries) and is_known(lesson, @entries)
 

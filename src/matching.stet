@@ -12,7 +12,7 @@ import ./weighing
 
 fn learn(edit ledger: Ledger, taught: [(Size, List<Lesson>)], shuffled: [Text] = []) {
   proved require every each in taught {
-    each.0 < ledger.pairs.size and ledger.pairs[each.0].basis is not :spelled(_)
+    each.0 < ledger.pairs.size and ledger.pairs[each.0].basis is not :tagged | :spelled(_)
   }
 
   claim ledger.plant == old ledger.plant and ledger.confirmed == old ledger.confirmed
@@ -49,6 +49,17 @@ fn learn_from_confirmed(edit ledger: Ledger, parsed: Parsed) {
     ((pair, lessons)) => (pair, lessons.filter(lesson => not unsound.has((pair, copy lesson))))
   )
   learn(edit ledger, sound, shuffled)
+}
+
+// Settles each name that's its point's tag, unless another tag is a rival for either.
+fn settle_by_tag(edit ledger: Ledger, parsed: Parsed) {
+  pairs_known = ledger.pairs.size
+  candidates = weighing.open_candidates(ledger, link => weighing.by_tag(parsed, link))
+  for winner in rivalry.undisputed(candidates) {
+    if ledger.plant.fit(winner.link) == :compatible {
+      ledger.settle(winner.link, :tagged, [], pairs_known)
+    }
+  }
 }
 
 fn ascending(take entries: List<Size>) -> List<Size> {
@@ -125,7 +136,7 @@ fn play_round(edit ledger: Ledger, parsed: Parsed, round: Int) {
     }
 
     link = winner.link
-    if ledger.plant.fit(link) != :compatible { continue }
+    if ledger.plant.fit(link) != :compatible or winner.evidence.is_tag { continue }
 
     spelled = parsed.compare(link, glossary, :by_spelling)
     if not may_teach(spelled, link, ledger.plant, parsed, glossary) { continue }
@@ -141,7 +152,9 @@ fn play_round(edit ledger: Ledger, parsed: Parsed, round: Int) {
     and ledger.entries[..before.entries.size] == before.entries
 }
 
+// Spelling doesn't break a tie between tags.
 fn may_guess(parsed: Parsed, link: Link, glossary: Glossary) -> Bool {
+  if parsed.tag_links.has(link) { return false }
   spelled = parsed.compare(link, glossary, :by_spelling)
   spelled.agreement() != :unknown and not parsed.borrows_tag(spelled, glossary)
 }
@@ -244,6 +257,7 @@ pub fn settle_all(edit ledger: Ledger, parsed: Parsed) {
   }
 
   learn_from_confirmed(edit ledger, parsed)
+  settle_by_tag(edit ledger, parsed)
   var round = 1
   loop {
     settled = ledger.pairs.size

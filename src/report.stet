@@ -109,6 +109,7 @@ fn name_list(names: [Size], plant: Plant, names_shown: Size) -> Text {
 fn basis_text(basis: Basis) -> Text {
   match basis {
     :confirmed => "confirmed"
+    :tagged => "tag"
     :deduced(round) => "round {round}"
     :spelled(_) => "spelling"
   }

@@ -3,7 +3,8 @@ import ./points { Link }
 
 // Evidence compares field by field, and more is better.
 pub data Evidence {
-  is_complete: Bool,  // the glossary alone reads the whole name, and its numbers are certain
+  is_tag: Bool = false,  // the name is the point's tag on the drawings
+  is_complete: Bool,     // the glossary alone reads the whole name, and its numbers are certain
   known_terms: Int,
   guessed_letters: Int = 0,
   spells_nothing_else: Bool = false,

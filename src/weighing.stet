@@ -7,12 +7,20 @@ import ./pieces
 import ./points { Link, Plant }
 import ./rivalry { Candidate, Evidence }
 
+// Every tag is as good as another, and better than any description. So one that can't be settled is
+// still a rival that nothing else can beat.
+pub fn by_tag(parsed: Parsed, link: Link) -> Evidence? {
+  if not parsed.tag_links.has(link) { return none }
+  Evidence { is_tag: true, is_complete: false, known_terms: 0 }
+}
+
 pub fn by_glossary(parsed: Parsed, link: Link, glossary: Glossary) -> Evidence? {
   // No letters are guessed, so the winners owe nothing to the abbreviations that they'll teach.
   claim before pieces.find(_, _, consulted, guessing, _) {
     guessing == :off and consulted.lessons == glossary.lessons
   }
 
+  if by_tag(parsed, link) is some(evidence) { return evidence }
   if parsed.rules_out(link, glossary) { return none }
   comparison = parsed.compare(link, glossary, :by_glossary)
   if comparison.agreement() == :ruled_out { return none }
@@ -24,6 +32,7 @@ pub fn by_glossary(parsed: Parsed, link: Link, glossary: Glossary) -> Evidence? 
 
 // A name whose numbering is unknown can't be settled, but it's still a rival.
 pub fn by_spelling(parsed: Parsed, link: Link, glossary: Glossary) -> Evidence? {
+  if by_tag(parsed, link) is some(evidence) { return evidence }
   if parsed.rules_out(link, glossary) { return none }
   spelled = parsed.compare(link, glossary, :by_spelling)
   if not spelled.is_fully_read() or spelled.agreement() is :ruled_out | :unlikely { return none }
