@@ -4,7 +4,7 @@ import parallel
 import ./comparing { Comparison, Parsed }
 import ./glossary { Glossary }
 import ./ledger { Ledger }
-import ./points { Link }
+import ./points { Link, Plant }
 import ./strays
 import ./units { Fit }
 
@@ -110,6 +110,35 @@ fn with_strays(take leftover: Leftover, by_point: Map<Size, List<Size>>) -> Left
   Leftover { point: leftover.point, reason: :numbering, names: Set.of(closer + found).keys() }
 }
 
+// Puts a point in doubt over its tags. One that could be its pair counts for more than any reading,
+// but one of the wrong kind or units mustn't hide a tie between other names.
+fn with_tags(
+  take leftover: Leftover,
+  open_names: [Size],
+  plant: Plant,
+  parsed: Parsed,
+) -> Leftover {
+  point = leftover.point
+  tags = open_names.filter(name => {
+    link = Link { point, name }
+    parsed.tag_links.has(link) and not plant.rejected.has(link)
+  })
+
+  allowed = tags.filter(name => plant.allows(Link { point, name }))
+  if not allowed.is_empty() {
+    any_fits = allowed.any(name => plant.fit(Link { point, name }) == :compatible)
+    return Leftover {
+      point,
+      reason: if any_fits { :ambiguous } else { :unsure_fit },
+      names: allowed,
+    }
+  }
+
+  if tags.is_empty() or Int(leftover.reason) < Int(Reason.clash) { return leftover }
+  others: List<Size> = if leftover.reason == :clash { leftover.names } else { [] }
+  Leftover { point, reason: :clash, names: Set.of(tags + others).keys() }
+}
+
 // There's one leftover for each point that has no pair, and no other.
 pub spec fn explains_all(found: [Leftover], ledger: Ledger) -> Bool {
   found.size + ledger.pairs.size == ledger.plant.schedule.size
@@ -131,8 +160,8 @@ pub fn find(ledger: Ledger, parsed: Parsed) -> List<Leftover> {
   glossary = ledger.glossary()
   open_names = ledger.open_names()
   by_point = strays.find(ledger, parsed, glossary)
-  parallel.map(
-    ledger.open_points(),
-    point => with_strays(explain(point, open_names, ledger, parsed, glossary), by_point),
-  )
+  parallel.map(ledger.open_points(), point => {
+    described = with_strays(explain(point, open_names, ledger, parsed, glossary), by_point)
+    with_tags(described, open_names, ledger.plant, parsed)
+  })
 }

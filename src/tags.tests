@@ -1,4 +1,7 @@
+import random
+import ./comparing { Parsed }
 import ./ledger { Ledger }
+import ./leftovers
 import ./points { Point }
 import ./samples { outcome, solved }
 import ./sites
@@ -56,15 +59,33 @@ test "a tag that's rejected, or whose kind or units are wrong, leaves the point 
 
 test "a tag whose kind or units are uncertain waits for a fact, and keeps other names off" {
   name = each("TT101|F|AV", "TT101")
-  expect settled(["TT-101: Supply temp|F"], [name, "ST|F"]).pairs == []
+  expect outcome(settled(["TT-101: Supply temp|F"], [name, "ST|F"])) == ["TT-101: unsure_fit TT101"]
   expect outcome(settled(["TT-101: Supply temp|F"], [name, "ST|F"], 0, "kind,TT*,AI\nunits,TT*,F"))
     == ["TT-101 = TT101"]
 }
 
-test "of two tags, neither is picked, and nor is anything else" {
-  expect settled(["TT-101: Supply temp"], ["TT101", each("TT_101", "tt101||AV"), "ST"]).pairs == []
-  expect settled(["P-1: Pump 1", "P1: Fan", "A: Pressure 1"], ["P1"]).pairs == []
-  expect settled(["P-1: Pump 1", "B1-P-1: Fan"], ["P1", "B1P1"], 0, "site,B1,").pairs == []
+test "of two tags, neither is picked, nor is anything else, and both are candidates" {
+  expect outcome(settled(["TT-101: Supply temp"], ["TT101", each("TT_101", "TT_101||AV"), "ST"]))
+    == ["TT-101: ambiguous TT101 TT_101"]
+  expect outcome(settled(["P-1: Pump 1", "P1: Fan", "A: Pressure 1"], ["P1"]))
+    == ["P-1: ambiguous P1", "P1: ambiguous P1", "A: ambiguous P1"]
+  expect outcome(settled(["P-1: Pump 1", "B1-P-1: Fan"], ["P1", "B1P1"], 0, "site,B1,"))
+    == ["P-1: ambiguous P1 B1P1", "B1-P-1: ambiguous B1P1"]
+}
+
+test "a point whose tag has the wrong kind or units is in doubt, whatever its number" {
+  schedule = ["A: Chiller 1 supply temp|F", "TT-201: Chiller 2 supply temp|F"]
+  tag = each("TT201|psi", "TT201|F|AO")
+  expect outcome(settled(schedule, ["CH1ST|F", tag], 1)) == ["TT-201: clash TT201"]
+  expect outcome(settled(schedule, ["CH1ST|F", "CH2ST|gpm", tag], 1))
+    == ["TT-201: clash TT201 CH2ST"]
+  expect outcome(settled(schedule, ["CH1ST|F", "CH2ST|F", "CH02ST|F", tag], 1))
+    == ["TT-201: ambiguous CH2ST CH02ST"]
+}
+
+test "a tag that's rejected or taken puts nothing in doubt" {
+  expect outcome(settled(["TT-101: Fan"], ["TT101"], 0, "not,TT101,TT-101")) == ["TT-101: missing"]
+  expect outcome(settled(["A: Flow", "TT-101: Fan"], ["TT101"], 1)) == ["TT-101: missing"]
 }
 
 test "a tag has no rival in one that's rejected, confirmed elsewhere or of the wrong kind" {
@@ -106,4 +127,64 @@ test "points that are named by their tags are all paired, and the rest teach the
       expect entry.cites.all(cite => not tagged.has(result.pairs[cite].link))
     }
   }
+}
+
+// Says whether a name is an id's tag, in the ticket's words, where the only site code is B1.
+fn is_slowly_tag(id: Str, name: Str) -> Bool {
+  wanted = bare(id)
+  rest = name.upper_ascii().strip_prefix("B1").map(text => copy text) else ""
+  wanted.bytes.any(byte => byte.is_letter())
+    and wanted.bytes.any(byte => byte.is_digit())
+    and (bare(name) == wanted or (bare(rest) == wanted and not rest.starts_with("1")))
+}
+
+fn bare(text: Str) -> Text {
+  text.upper_ascii().replace(" ", "").replace("-", "").replace("_", "").replace(".", "")
+}
+
+// Few enough spellings that tags are often tied, and often read as a description too.
+fn crowded(edit rng: random.Rng) -> List<Point> {
+  var listed = List<Point>()
+  for _ in 0..rng.below(6) {
+    parts = [["", "", "B1", "b1_"], ["P", "p-", "T.", ""], ["1", " 1", "2", ""]]
+    id = parts.map(choices => choices[rng.below(4)]).join("")
+    row = ["Pump 1", "Pump 2", "Temp 1"][rng.below(3)]
+      + ["|F", "|F", "|F", "|psi", "|F|AO", "|F|AV"][rng.below(6)]
+    if listed.all(point => point.id != id) { listed.push(Point { ..samples.point(row), id }) }
+  }
+
+  listed
+}
+
+test "tags are paired or offered just as a slow model says" {
+  set_time_limit(120s)
+  var paired = 0, offered = 0
+  for seed in 0..10000 {
+    var rng = random.new(seed)
+    plant = Plant { schedule: crowded(edit rng), controller: crowded(edit rng) }
+    links = List.filled_by(25, at => Link { point: at / 5, name: at % 5 }).filter(link => {
+      plant.has(link)
+        and plant.fit(link) != :incompatible
+        and is_slowly_tag(plant.schedule[link.point].id, plant.controller[link.name].id)
+    })
+
+    result = solved(plant, [], "site,B1,")
+    left = leftovers.find(result, Parsed(result.plant))
+    expect result.pairs.all(pair => (pair.basis == :tagged) == links.has(pair.link))
+    for link in links {
+      rivals = links.filter(other => other.point == link.point or other.name == link.name)
+      if rivals == [link] and plant.fit(link) == :compatible {
+        expect result.pairs.any(pair => pair.link == link)
+        paired += 1
+      } else {
+        expect result.is_name_open(link.name)
+        expect left.any(
+          each => each.point == link.point and each.reason != :missing and each.names.has(link.name)
+        )
+        offered += 1
+      }
+    }
+  }
+
+  expect paired > 300 and offered > 300
 }
