@@ -4,7 +4,7 @@ import parallel
 import ./comparing { Parsed }
 import ./equipment { Label }
 import ./glossary { Glossary }
-import ./ledger { Ledger }
+import ./ledger { Ledger, Pair }
 import ./names { Name }
 import ./points { Kind, Link }
 import ./units { Unit }
@@ -33,10 +33,16 @@ fn numbers_in(name: Name) -> List<(Text, Int)> {
   found
 }
 
+// A pair that was made by its tag shows nothing of how its machine is numbered, so doesn't count
+// here.
+fn numbered_pairs(ledger: Ledger) -> List<Pair> {
+  ledger.pairs.filter(pair => pair.basis != :tagged)
+}
+
 // Returns the unused names, apart from those that are numbered just as a paired machine's name is.
 fn unclaimed_names(ledger: Ledger, parsed: Parsed) -> List<Size> {
   claimed = Set.of(
-    ledger.pairs
+    numbered_pairs(ledger)
       .filter(pair => not parsed.descriptions[pair.link.point].numerals.is_empty())
       .map(pair => numbers_in(parsed.names[pair.link.name]))
   )
@@ -45,7 +51,9 @@ fn unclaimed_names(ledger: Ledger, parsed: Parsed) -> List<Size> {
 
 // Returns the unpaired points of the machines that have no pair, even on one of their parts.
 fn bare_points(ledger: Ledger, parsed: Parsed) -> List<Size> {
-  paired = Set.of(ledger.pairs.map(pair => equipment.labels(parsed.descriptions[pair.link.point])))
+  paired = Set.of(
+    numbered_pairs(ledger).map(pair => equipment.labels(parsed.descriptions[pair.link.point]))
+  )
   ledger.open_points().filter(point => {
     machine = equipment.machine(parsed.descriptions[point])
     not machine.is_empty() and not paired.any(labels => machine.all(label => labels.has(label)))

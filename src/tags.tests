@@ -100,6 +100,13 @@ test "a tag teaches nothing, even if it spells its description" {
   expect result.pairs.map(pair => pair.basis) == [:tagged, :tagged] and result.entries == []
 }
 
+test "nor does it show how its machine is numbered, so the other sensors stay in doubt" {
+  tag = each("FT201", "CH201_FLW")
+  schedule = ["A: Chiller 1 status", "B: Chiller 2 status", "{tag}: Chiller 2 flow|gpm"]
+  expect outcome(settled(schedule, ["CH101_STS", "CH201_STS", "{tag}|gpm"], 1))
+    == ["{tag} = {tag}", "B: numbering CH201_STS"]
+}
+
 test "points that are named by their tags are all paired, and the rest teach the truth" {
   set_time_limit(120s)
   for seed in 0..100 {
