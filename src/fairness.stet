@@ -110,9 +110,10 @@ pub spec fn is_fair(
   if pair.pairs_known > at or pair.lessons_known > entries.size { return false }
   taken = pairs[..pair.pairs_known]
   known = entries[..pair.lessons_known]
+  if (pair.basis == :tagged) != parsed.tag_links.has(pair.link) { return false }
   match pair.basis {
     :confirmed => false
-    :tagged => is_only_tag(pair.link, plant, parsed, taken)
+    :tagged => is_only_tag(pair.link, plant, parsed, taken) and pair.relies_on.is_empty()
     :deduced(_) =>
       is_singled_out(pair.link, plant, parsed, taken, known) and are_absorbed(taken, parsed, known)
     :spelled(_) => is_best_spelling(pair.link, plant, parsed, taken, pairs[..at], known)
@@ -152,6 +153,73 @@ pub proof fn citations_owe_nothing(settled: Ledger, parsed: Parsed) {
   require are_fair(settled.confirmed.size, settled.plant, parsed, settled.pairs, settled.entries)
   claim every entry in settled.entries {
     every cite in entry.cites { owes_nothing_to(entry.lesson, cite, settled, parsed) }
+  }
+}
+
+// Once the confirmed pairs have left a tag open, its point and its name go to nothing but each
+// other. So of two tags that compete, neither is paired.
+pub spec fn tags_prevail(settled: Ledger, parsed: Parsed) -> Bool {
+  every tag in parsed.tag_links {
+    if is_open(tag, settled.plant, settled.pairs[..settled.confirmed.size]) {
+      every pair in settled.pairs {
+        if competes(pair.link, tag) { pair.link == tag and pair.basis == :tagged }
+      }
+    }
+  }
+}
+
+pub proof fn fair_pairs_yield_to_tags(settled: Ledger, parsed: Parsed) {
+  require are_fair(settled.confirmed.size, settled.plant, parsed, settled.pairs, settled.entries)
+  claim tags_prevail(settled, parsed)
+
+  prove every tag in parsed.tag_links {
+    if is_open(tag, settled.plant, settled.pairs[..settled.confirmed.size]) {
+      yield_to(tag, settled.pairs, settled.pairs.size)
+    }
+  } by {
+    first_pairs_yield(tag, settled.pairs.size, settled, parsed)
+  }
+}
+
+spec fn yield_to(tag: Link, pairs: [Pair], end: Int) -> Bool {
+  every at in 0..end {
+    if competes(pairs[at].link, tag) { pairs[at].link == tag and pairs[at].basis == :tagged }
+  }
+}
+
+proof fn first_pairs_yield(tag: Link, end: Int, settled: Ledger, parsed: Parsed) {
+  require are_fair(settled.confirmed.size, settled.plant, parsed, settled.pairs, settled.entries)
+  require parsed.tag_links.has(tag) and 0 <= end <= settled.pairs.size
+  require is_open(tag, settled.plant, settled.pairs[..settled.confirmed.size])
+  claim yield_to(tag, settled.pairs, end)
+  decreases end
+
+  if end <= settled.confirmed.size { return }
+  first_pairs_yield(tag, end - 1, settled, parsed)
+  pair = settled.pairs[end - 1]
+  if not competes(pair.link, tag) { return }
+  earlier = settled.pairs[..end - 1]
+  prove is_fair(end - 1, settled.plant, parsed, settled.pairs, settled.entries)
+  taken = settled.pairs[..pair.pairs_known]
+  known = settled.entries[..pair.lessons_known]
+  prove is_open(tag, settled.plant, earlier) and is_open(tag, settled.plant, taken)
+  no_reading_beats_a_tag(pair.link, tag, settled.plant, parsed, taken, earlier, known)
+}
+
+proof fn no_reading_beats_a_tag(
+  link: Link,
+  tag: Link,
+  plant: Plant,
+  parsed: Parsed,
+  taken: [Pair],
+  earlier: [Pair],
+  known: [Entry],
+) {
+  require parsed.tag_links.has(tag) and competes(link, tag)
+  require is_open(tag, plant, taken) and is_open(tag, plant, earlier)
+  claim if not parsed.tag_links.has(link) { not is_singled_out(link, plant, parsed, taken, known) }
+  claim if not parsed.tag_links.has(link) {
+    not is_best_spelling(link, plant, parsed, taken, earlier, known)
   }
 }
 

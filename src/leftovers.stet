@@ -110,6 +110,15 @@ fn with_strays(take leftover: Leftover, by_point: Map<Size, List<Size>>) -> Left
   Leftover { point: leftover.point, reason: :numbering, names: Set.of(closer + found).keys() }
 }
 
+// If the name is the point's tag and isn't rejected, the point is in doubt. The name is a candidate
+// too, unless its kind or units are wrong.
+spec fn heeds_tag(leftover: Leftover, name: Size, plant: Plant, parsed: Parsed) -> Bool {
+  link = Link { point: leftover.point, name }
+  if parsed.tag_links.has(link) and not plant.rejected.has(link) {
+    leftover.reason != :missing and (plant.fit(link) == :incompatible or leftover.names.has(name))
+  }
+}
+
 // Puts a point in doubt over its tags. One that could be its pair counts for more than any reading,
 // but one of the wrong kind or units mustn't hide a tie between other names.
 fn with_tags(
@@ -118,6 +127,13 @@ fn with_tags(
   plant: Plant,
   parsed: Parsed,
 ) -> Leftover {
+  claim result.point == leftover.point
+  claim if plant.rejects_none(leftover.point, leftover.names) {
+    plant.rejects_none(result.point, result.names)
+  }
+
+  claim every name in open_names { heeds_tag(result, name, plant, parsed) }
+
   point = leftover.point
   tags = open_names.filter(name => {
     link = Link { point, name }
@@ -156,6 +172,11 @@ pub fn find(ledger: Ledger, parsed: Parsed) -> List<Leftover> {
 
   // A name that's rejected for a point is neither its candidate nor "not ruled out".
   claim every leftover in result { ledger.plant.rejects_none(leftover.point, leftover.names) }
+
+  // No point is called never installed while its tag is among the unused names.
+  claim every leftover in result {
+    every name in ledger.open_names() { heeds_tag(leftover, name, ledger.plant, parsed) }
+  }
 
   glossary = ledger.glossary()
   open_names = ledger.open_names()

@@ -53,13 +53,42 @@ fn learn_from_confirmed(edit ledger: Ledger, parsed: Parsed) {
 
 // Settles each name that's its point's tag, unless another tag is a rival for either.
 fn settle_by_tag(edit ledger: Ledger, parsed: Parsed) {
+  claim ledger.plant == old ledger.plant and ledger.confirmed == old ledger.confirmed
+  claim (old ledger.pairs).is_prefix_of(ledger.pairs) and ledger.entries == old ledger.entries
+  claim every at in old ledger.pairs.size..ledger.pairs.size { ledger.pairs[at].basis == :tagged }
+  claim are_fair(old ledger.pairs.size, ledger.plant, parsed, ledger.pairs, ledger.entries)
+
+  spec before = ledger
   pairs_known = ledger.pairs.size
   candidates = weighing.open_candidates(ledger, link => weighing.by_tag(parsed, link))
-  for winner in rivalry.undisputed(candidates) {
+  winners = rivalry.undisputed(candidates)
+  prove every winner in winners {
+    fairness.is_only_tag(winner.link, before.plant, parsed, before.pairs)
+  }
+
+  for turn, winner in winners {
+    invariant ledger.plant == before.plant
+      and ledger.confirmed == before.confirmed
+      and ledger.entries == before.entries
+    invariant before.pairs.is_prefix_of(ledger.pairs)
+    invariant every at in pairs_known..ledger.pairs.size {
+      pair = ledger.pairs[at]
+      pair.basis == :tagged
+        and pair.pairs_known == pairs_known
+        and pair.relies_on.is_empty()
+        and fairness.is_only_tag(pair.link, before.plant, parsed, before.pairs)
+    }
+
+    invariant every later in turn..winners.size {
+      weighing.is_open(winners[later].link, before.plant, ledger.pairs)
+    }
+
     if ledger.plant.fit(winner.link) == :compatible {
       ledger.settle(winner.link, :tagged, [], pairs_known)
     }
   }
+
+  prove ledger.pairs[..pairs_known] == before.pairs
 }
 
 fn ascending(take entries: List<Size>) -> List<Size> {
@@ -117,6 +146,7 @@ fn play_round(edit ledger: Ledger, parsed: Parsed, round: Int) {
     invariant every at in pairs_known..ledger.pairs.size {
       pair = ledger.pairs[at]
       pair.basis is :deduced(_)
+        and not parsed.tag_links.has(pair.link)
         and pair.pairs_known == pairs_known
         and pair.lessons_known == before.entries.size
         and fairness.is_singled_out(pair.link, before.plant, parsed, before.pairs, before.entries)
@@ -136,7 +166,7 @@ fn play_round(edit ledger: Ledger, parsed: Parsed, round: Int) {
     }
 
     link = winner.link
-    if ledger.plant.fit(link) != :compatible or winner.evidence.is_tag { continue }
+    if ledger.plant.fit(link) != :compatible or parsed.tag_links.has(link) { continue }
 
     spelled = parsed.compare(link, glossary, :by_spelling)
     if not may_teach(spelled, link, ledger.plant, parsed, glossary) { continue }
@@ -256,6 +286,16 @@ pub fn settle_all(edit ledger: Ledger, parsed: Parsed) {
     every cite in entry.cites { fairness.owes_nothing_to(entry.lesson, cite, ledger, parsed) }
   }
 
+  // No entry cites a name that's its point's tag, unless the engineer confirmed it.
+  claim every entry in ledger.entries {
+    every cite in entry.cites {
+      cite < ledger.confirmed.size or not parsed.tag_links.has(ledger.pairs[cite].link)
+    }
+  }
+
+  // The tag counts for more than the description.
+  claim fairness.tags_prevail(ledger, parsed)
+
   learn_from_confirmed(edit ledger, parsed)
   settle_by_tag(edit ledger, parsed)
   var round = 1
@@ -268,4 +308,5 @@ pub fn settle_all(edit ledger: Ledger, parsed: Parsed) {
 
   settle_by_spelling(edit ledger, parsed)
   proof fairness.citations_owe_nothing(ledger, parsed)
+  proof fairness.fair_pairs_yield_to_tags(ledger, parsed)
 }
