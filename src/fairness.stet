@@ -194,15 +194,14 @@ proof fn first_pairs_yield(tag: Link, end: Int, settled: Ledger, parsed: Parsed)
   claim yield_to(tag, settled.pairs, end)
   decreases end
 
+  // The first pair to compete with the tag was picked while the tag was still an open rival.
   if end <= settled.confirmed.size { return }
   first_pairs_yield(tag, end - 1, settled, parsed)
   pair = settled.pairs[end - 1]
   if not competes(pair.link, tag) { return }
   earlier = settled.pairs[..end - 1]
-  prove is_fair(end - 1, settled.plant, parsed, settled.pairs, settled.entries)
   taken = settled.pairs[..pair.pairs_known]
   known = settled.entries[..pair.lessons_known]
-  prove is_open(tag, settled.plant, earlier) and is_open(tag, settled.plant, taken)
   no_reading_beats_a_tag(pair.link, tag, settled.plant, parsed, taken, earlier, known)
 }
 

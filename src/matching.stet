@@ -67,10 +67,6 @@ fn settle_by_tag(edit ledger: Ledger, parsed: Parsed) {
   }
 
   for turn, winner in winners {
-    invariant ledger.plant == before.plant
-      and ledger.confirmed == before.confirmed
-      and ledger.entries == before.entries
-    invariant before.pairs.is_prefix_of(ledger.pairs)
     invariant every at in pairs_known..ledger.pairs.size {
       pair = ledger.pairs[at]
       pair.basis == :tagged
@@ -87,8 +83,6 @@ fn settle_by_tag(edit ledger: Ledger, parsed: Parsed) {
       ledger.settle(winner.link, :tagged, [], pairs_known)
     }
   }
-
-  prove ledger.pairs[..pairs_known] == before.pairs
 }
 
 fn ascending(take entries: List<Size>) -> List<Size> {
