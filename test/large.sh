@@ -45,3 +45,13 @@ FNR > 1 {
 
 "$PROGRAM" --known known.csv schedule.csv vague.csv confirmed.csv > report
 sed -n '/^Pairs/,/^$/p' report | sed -n 's/^\(P[0-9][0-9]*\) .* \(B[12][A-Z0-9]*\) .*/\1 \2/p' | diff expected-pairs -
+
+# The same campus with a name for every point's tag as well. The tags take every point that isn't
+# confirmed, even those that were missing.
+{ cat controller.csv; awk -F, 'NR > 1 { print "p_" substr($1, 2) "," $3 "," $4 }' schedule.csv; } > tags.csv
+awk -F, 'NR == FNR { confirmed[$1] = $2; next }
+FNR > 1 { print $1, ($1 in confirmed ? confirmed[$1] " confirmed" : "p_" substr($1, 2) " tag") }' \
+  confirmed.csv schedule.csv > expected-pairs
+
+"$PROGRAM" --csv pairs schedule.csv tags.csv confirmed.csv > report
+awk -F, 'NR > 1 { print $1, $3, $4 }' report | diff expected-pairs -
