@@ -2,8 +2,8 @@
 
 ## Open questions
 - **Should a tag be enough when the kind or units are uncertain?** For now it isn't. If TT101 is an `AV`, or
-  has no units, it may be a setpoint, so TT-101 is in doubt until it's confirmed or a `kind` or `units` fact
-  fills the gap.
+  has no units, it may be a setpoint or another quantity. So TT-101 is in doubt, and isn't given `CH1_SWT`
+  either, until I confirm a pair, reject TT101, or fill the gap with a `kind` or `units` fact.
 
 ## Rules that must always hold
 1. A measurement is never paired with a command.
@@ -38,8 +38,8 @@
   then the one with more known words and numbers. Among spellings, it's then the one with more letters
   guessed, and last a name that spells no other open point. If none of those differs, they're equally good.
 - Any two tags are equally good, with or without a site code, and whatever the descriptions say. The rest
-  of a name is what the longest site code that applies leaves. A non-breaking space or hyphen is ignored in
-  a tag as a plain one is, but a dash isn't.
+  of a name is what the longest site code that applies leaves. A tab, or a non-breaking space or hyphen, is
+  ignored in a tag as a plain one is, but a dash isn't.
 - A pair that I confirmed stays `confirmed`, and teaches as usual, even if its name is its tag.
 - Units are compatible when they measure the same quantity, so °F fits °C.
 - A point whose kind is `either`, or whose units are blank on one side only or unfamiliar and spelled

@@ -27,6 +27,26 @@ point blank. One confirmed pair for each type of equipment is a good start. It t
 to learn a site prefix such as `B1`, a word that names leave out, or an abbreviation that isn't spelled
 like its word. You can also just say what the prefix or the abbreviation is.
 
+## Names that are the drawing's tag
+A name that's just a point's id is paired with it, with no need to confirm it. Case, spaces, hyphens,
+underscores and full stops are ignored in both, so `tt101` and `TT_101` are TT-101's tag, but `TT0101`,
+`TT101A` and `AI_TT101` aren't. Once you name B1 as a `site`, so is `B1_TT101`. Only an id with both a letter
+and a digit counts, and others, such as 7 or OAT, are matched by their descriptions.
+
+The tag counts for more than the description. If the controller has `CH1_SWT`, `tt101` and `XS411`, then
+`CH1_SWT` stays free, and these are the pairs:
+
+    id      description                   name   basis  relies_on  guesses
+    TT-101  Chiller 1 supply temperature  tt101  tag
+    XS-411  Chilled water pump 1 status   XS411  tag
+
+Such a pair teaches no abbreviation, prefix, omission or numbering. Your confirmed pairs and your `not`s
+come first, and a tag isn't paired in these cases either:
+- Two names are one point's tag, or one name is two points' tag. That's a tie, so they're in doubt.
+- Its kind or units are uncertain, as an `AV`'s kind is. The point gets no other name, and is in doubt until
+  you confirm a pair or fill the gap with a fact.
+- Its kind or units are wrong. The point is matched by its description, and failing that is in doubt.
+
 ## What you already know
 `--known FILE` reads a fourth CSV file, with a fact in each row:
 
@@ -95,6 +115,7 @@ chillers 11 and 12, which aren't in yet, would still be given the sensors of `CH
 An offset can mislead, as when chiller 1 is `CH101` and chiller 2 is `CH201`. So if none of a machine's
 points is paired, each is in doubt when an unused name reads as it but for numbers that are no scheduled
 machine's. A sensor that's missing from a machine with other pairs is still listed as never installed.
+Pairs by tag don't count here, since they show nothing of a machine's number.
 
 Where two numbers follow the same letters, as in `C1_C2_AMPS`, the description's word order is no guide.
 Confirm a pair whose two numbers differ and are the schedule's own, and its siblings follow that order.
@@ -108,6 +129,7 @@ controller puts the chiller first.
 ## What you get
 - **Pairs,** each with its basis and the glossary entries that it relies on:
   - `confirmed`: you said so.
+  - `tag`: the name is the point's id. It relies on nothing, and nothing is learned from it.
   - `round N`: the glossary, kinds and units singled it out, and its other letters look like its other
     words. Those letters are then learned.
   - `spelling`: it was singled out only by the guesses shown. Check these. Nothing is learned from them.
@@ -140,6 +162,14 @@ those that were filled in.
   units exactly when they're any other two recognized quantities.
   Blank or unfamiliar units are paired with different ones only if you confirm it, though blank fits on/off.
 - No row of either list is paired twice.
+- **A tag counts for more than a description, and teaches nothing.** These take the tags as they were found.
+  Finding them is only tested, and so is that a tag with no rival does get paired.
+  - A pair that you didn't confirm has the basis `tag` exactly when its name is its point's tag. It then
+    relies on no glossary entry, and no entry cites it.
+  - A point and its tag are never paired with anything but each other, unless you confirmed one of them
+    elsewhere, you rejected the pair, or their kinds or units are wrong. So two such tags that compete are
+    both left unpaired.
+  - A point is never found to be "never installed" while its tag is unused, unless you rejected it.
 - With no glossary entry for its family, a number is taken to agree with the controller's only if it's
   equal, counted from 0, or apart by a multiple of ten. That no pair or offset comes about in some other
   way is only tested, and so is the rule on overlapping.
@@ -161,7 +191,7 @@ those that were filled in.
   Seemingly never installed, and a name is under Pairs or Unused. Each pair's row has its own id and
   name.
   - The proof stops at the rows. Laying them out as text or CSV is only tested, and so is choosing
-    between "in doubt" and "never installed".
+    between "in doubt" and "never installed" for a point with no unused tag.
 
 A program that paired nothing but your own pairs would meet all of these. That it finds pairs is tested.
 
@@ -176,6 +206,7 @@ than record any other. That the list is complete is only tested.
   matched as if its names had none.
 - That true meanings lose no pair and lead to no false entry, that meanings whose letters no name has
   change no pair, and that rejecting one of two tied names lets the other be paired, on made-up plants.
+- That tags are found, paired and offered as a slow model says, on small lists that are crowded with them.
 - That the printed text and CSV have every point and name once, on made-up plants whose ids have quotes,
   commas and formula signs.
 - That you're told of a tie: a pair that's given a twin ends up in doubt, with both candidates.
