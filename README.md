@@ -146,52 +146,53 @@ unreadable file, and 3 if the output was lost.
 
 ## How sure it is
 ### Proved
-These hold for any run that finishes, of the lists and facts as they were read. Kinds and units include
-those that were filled in.
-- Confirmed pairs are accepted exactly when no two overlap and none has incompatible kinds or units.
-  Once accepted, they all stand. A `not` that rejects one refuses the run.
+These hold for any run that finishes. The proofs start from the lists and facts as they were read, with any
+kinds and units that were filled in. They stop short of printing the report, which is only tested.
+- Confirmed pairs are accepted exactly when no two share a point or a name, and none has incompatible kinds or
+  units. Once accepted, they all stand. A `not` that rejects one refuses the run.
 - No fact changes a kind or units that the controller's list states, or unseats a confirmed pair. Which
   gaps are filled, and with what, is only tested.
-- A pair that you rejected is never made, and its name is never among those found as that point's
-  candidates or as not ruled out. Printing those names is only tested.
+- A pair that you rejected is never made, and its name is never that point's candidate or "not ruled out".
 - The glossary opens with your meanings, in order, each marked "given" and citing nothing. None of them is
   there a second time.
 - A measurement is never paired with a command.
 - Recognized units of different quantities are never paired, except that you may confirm %RH against %,
-  a length against a pressure, or a percentage against Hz or rpm. A confirmed pair is refused for its
-  units exactly when they're any other two recognized quantities.
-  Blank or unfamiliar units are paired with different ones only if you confirm it, though blank fits on/off.
-- No row of either list is paired twice.
-- **A tag counts for more than a description, and teaches nothing.** These take the tags as they were found.
-  Finding them is only tested, and so is that a tag with no rival does get paired.
-  - A pair that you didn't confirm has the basis `tag` exactly when its name is its point's tag. It then
-    relies on no glossary entry, and no entry cites it.
+  a length against a pressure, or a percentage against Hz or rpm. A confirmed pair is refused for its units
+  exactly when they're any other two recognized quantities.
+- Blank or unfamiliar units are paired with different ones only if you confirm it, though blank fits on/off.
+- No point or name is paired twice.
+- **A tag counts for more than a description.** Recognizing a name as a tag is only tested, and so is that a
+  tag with no rival does get paired.
+  - A pair that you didn't confirm has the basis `tag` exactly when its name is its point's tag.
   - A point and its tag are never paired with anything but each other, unless you confirmed one of them
     elsewhere, you rejected the pair, or their kinds or units are wrong. So two such tags that compete are
     both left unpaired.
-  - A point is never found to be "never installed" while its tag is unused, unless you rejected it.
-- With no glossary entry for its family, a number is taken to agree with the controller's only if it's
-  equal, counted from 0, or apart by a multiple of ten. That no pair or offset comes about in some other
-  way is only tested, and so is the rule on overlapping.
-- **No rival is overlooked, and no tie is picked.** Each pair that you didn't confirm has more evidence
-  than every other link to its point or its name, out of all those that kinds and units allow, that
-  you didn't reject and that no earlier pair had taken. NOTES.md says what counts as evidence.
-  - The proof takes the weighing as it is. That the evidence is measured well is only tested, and so is
-    giving none to a name with another machine's number. So is listing a tie as in doubt.
+  - A point is never called "never installed" while its tag is unused, unless you rejected it.
+- **A pair by tag should teach nothing.** What's proved is just that it relies on no glossary entry, and that
+  no entry cites it. The number in its name can still change how other machines are numbered, and so cause a
+  wrong pair: see bug 1 in [REVIEWS.md](REVIEWS.md).
+- Until the glossary has a family's numbering, a machine's number agrees with the controller's only if
+  it's equal, counted from 0, or apart by a multiple of ten. That's proved of comparing two numbers. That
+  every pair and offset keeps to it is only tested, and so is the rule against series that overlap.
+- **No rival is overlooked, and no tie is picked.** Each pair that you didn't confirm scored higher than
+  every rival. A rival is another name for its point, or another point for its name, that kinds and units
+  allow, that you didn't reject and that no earlier pair had taken. NOTES.md says which of two scores higher.
+  - That the scores are sensible is only tested. So are giving none to a name with another machine's
+    number, and listing a tie as in doubt.
 - **No abbreviation had a part in choosing a pair that it cites.** Every glossary entry that you didn't
-  give cites at least one pair. Each such pair is either yours, or beat all its rivals with no letters
-  guessed, under a glossary that lacked the entry. Nor was the abbreviation guessed for any earlier pair
-  that took a rival away, unless you confirmed that pair.
+  give cites at least one pair. Either you confirmed that pair, or it beat all its rivals before the entry
+  was in the glossary, with no letters guessed. Nor was the abbreviation guessed for any unconfirmed pair
+  that had taken a rival away.
   - Once a pair has won, its other letters are guessed, to see what it teaches. A poor guess can hold
     the pair back.
-  - An offset isn't as independent. If towers 1 and 2 face only TWR11 and TWR12, that lining up both
-    chooses the pairs and is learned from them.
+  - This doesn't cover offsets. If towers 1 and 2 face only TWR11 and TWR12, lining them up both chooses
+    the pairs and gives the offset that cites them.
   - That an entry is true, and that the pairs it cites have its letters and words, are only tested.
 - **Every point and every name is in the report's tables, once.** A point is under Pairs, In doubt or
   Seemingly never installed, and a name is under Pairs or Unused. Each pair's row has its own id and
   name.
-  - The proof stops at the rows. Laying them out as text or CSV is only tested, and so is choosing
-    between "in doubt" and "never installed" for a point with no unused tag.
+  - For a point with no unused tag, the choice between "in doubt" and "never installed" is only tested, and
+    can be wrong: see bug 2 in [REVIEWS.md](REVIEWS.md).
 
 A program that paired nothing but your own pairs would meet all of these. That it finds pairs is tested.
 
