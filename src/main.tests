@@ -1295,3 +1295,68 @@ test "a tag may follow a site code that's named" with scenarios {
       """
   })
 }
+
+test "a chiller's power and energy aren't its cooling load" with scenarios {
+  with_tool(() => {
+    write_file(
+      "s",
+      """
+        id,description,kind,units
+        FT-1,Chiller 1 flow,sensor,gpm
+        JT-1,Chiller 1 power,sensor,kW
+        JQ-1,Chiller 1 energy,sensor,kWh
+        JT-2,Chiller 2 power,sensor,kW
+        """,
+    )
+    write_file(
+      "c",
+      """
+        name,kind,units
+        CH1_FLW,AI,gpm
+        CH1_KW,AI,kW
+        CH1_TONS,AI,tons
+        CH1_KWH,AI,kWh
+        CH1_TONHR,AI,ton-hr
+        CH2_KW,AI,kW
+        CH2_MBH,AI,MBH
+        """,
+    )
+    write_file("k", "id,name\nFT-1,CH1_FLW\n")
+    expect run_command("--csv unused s c k").stdout == """
+      name,kind,units
+      CH1_TONS,measurement,tons
+      CH1_TONHR,measurement,ton-hr
+      CH2_MBH,measurement,MBH
+
+      """
+  })
+}
+
+test "kW is paired with tons only if it's confirmed" with scenarios {
+  with_tool(() => {
+    write_file(
+      "s",
+      """
+        id,description,kind,units
+        QT-1,Chiller 1 load,sensor,kW
+        QT-2,Chiller 2 load,sensor,kW
+        QT-3,Chiller 3 load,sensor,MBH
+        """,
+    )
+    write_file(
+      "c",
+      """
+        name,kind,units
+        CH1_LOAD,AI,tons
+        CH2_LOAD,AI,tons
+        CH3_LOAD,AI,tons
+        """,
+    )
+    write_file("k", "id,name\nQT-1,CH1_LOAD\n")
+    expect run_command("--csv doubts s c k").stdout == """
+      id,description,candidates,why
+      QT-2,Chiller 2 load,CH2_LOAD,"the name reads well, but its kind or units are uncertain"
+
+      """
+  })
+}
