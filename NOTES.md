@@ -19,7 +19,7 @@
    limit.
 9. A confirmed pair is refused for its units exactly when they're recognized, measure different things,
    and are none of the three uncertain cases: %RH against %, a length against a pressure, and a
-   percentage against Hz or rpm.
+   percentage against Hz or rpm. Tons or Btu are never paired with watts or watt-hours unless I confirm it.
 10. Unless I confirm one of its pairs, a family's numbers are never shifted, except from 0 or by a
     multiple of ten.
 11. A whole machine is never called "never installed" while an unused name reads as one of its points but
@@ -41,7 +41,10 @@
   of a name is what the longest site code that applies leaves. A tab, or a non-breaking space or hyphen, is
   ignored in a tag as a plain one is, but a dash isn't.
 - A pair that I confirmed stays `confirmed`, and teaches as usual, even if its name is its tag.
-- Units are compatible when they measure the same quantity, so °F fits °C.
+- Units are compatible when they measure the same quantity, so °F fits °C. But one that's built on the ton or
+  the Btu, MBH included, is uncertain against those of its quantity that aren't, such as kW, hp or MJ.
+- TONS doesn't spell "power" for a point in kW, nor KW for one in tons, if the name's units are uncertain in that
+  way. So it's no rival to the name with the point's own units, though a name such as `CH1_POWER` would be.
 - A point whose kind is `either`, or whose units are blank on one side only or unfamiliar and spelled
   differently, is paired only if it's confirmed. So are rule 9's uncertain cases, in either direction.
   Blank does fit on/off and the like.

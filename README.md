@@ -159,6 +159,8 @@ kinds and units that were filled in. They stop short of printing the report, whi
 - Recognized units of different quantities are never paired, except that you may confirm %RH against %,
   a length against a pressure, or a percentage against Hz or rpm. A confirmed pair is refused for its units
   exactly when they're any other two recognized quantities.
+- Tons or Btu, MBH included, are paired with other units of power or energy only if you confirm it. Telling
+  them apart by their spelling is only tested, on every spelling that's recognized.
 - Blank or unfamiliar units are paired with different ones only if you confirm it, though blank fits on/off.
 - No point or name is paired twice.
 - **A tag counts for more than a description.** Recognizing a name as a tag is only tested, and so is that a

@@ -9,6 +9,7 @@ import ./points { Link, Plant }
 import ./reading { Mode, Reading }
 import ./sides { Sides }
 import ./tags
+import ./units { Unit }
 import ./wordings { Wordings }
 
 // Both lists, taken apart once for all comparisons.
@@ -16,6 +17,8 @@ pub type Parsed {
   pub readonly descriptions: List<Description>,
   pub readonly names: List<Name>,
   pub readonly tag_links: Set<Link>,  // those whose name is the point's tag on the drawings
+  point_units: List<Unit>,
+  name_units: List<Unit>,
   series: Series,
   families: Families,
   wordings: Wordings,
@@ -36,6 +39,8 @@ pub fn Parsed.new(plant: Plant) -> Parsed {
     descriptions: schedule,
     names: controller,
     tag_links: tags.find(plant),
+    point_units: plant.schedule.map(point => point.unit),
+    name_units: plant.controller.map(name => name.unit),
   }
 }
 
@@ -210,6 +215,16 @@ pub fn Parsed.borrows_tag(self, comparison: Comparison, glossary: Glossary) -> B
   }
 
   false
+}
+
+// Says whether a word is guessed from units that aren't the point's, as "power" in kW is from TONS.
+pub fn Parsed.borrows_units(self, link: Link, comparison: Comparison) -> Bool {
+  own = @point_units[link.point]
+  units.is_one_thermal(own, @name_units[link.name])
+    and comparison.guessed_abbreviations().any(
+      guess => guess is :abbreviation(letters, _)
+        and units.is_one_thermal(own, units.parse(letters))
+    )
 }
 
 // Returns the points that the name also spells, if one guess is taken for another word.

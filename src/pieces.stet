@@ -69,9 +69,11 @@ fn spellings(name: Name, word: Str) -> List<(Size, Size)> {
 fn unit_spellings(name: Name, word: Str) -> List<(Size, Size)> {
   var ranges = List<(Size, Size)>()
   quantity = Quantity.from_name(word) else return ranges
-  for unit in quantity.spellings.words() {
-    if unit.char_count() == 1 { continue }
-    for start in occurrences(name, unit) { ranges.push((start, start + unit.size)) }
+  for spelled in [quantity.spellings, quantity.thermal_form()?.spellings else ""] {
+    for unit in spelled.words() {
+      if unit.char_count() == 1 { continue }
+      for start in occurrences(name, unit) { ranges.push((start, start + unit.size)) }
+    }
   }
 
   ranges

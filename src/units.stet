@@ -1,14 +1,17 @@
 // Recognizes the units in a list, however they're spelled, by the quantity that they measure.
 import unicode
 
-// A quantity's name is also the word that a schedule uses for it. Spellings are as `normalize`
-// leaves them, and take in BACnet's names for units.
+// A quantity's name is also the word that a schedule uses for it, and for its thermal form, which
+// has the units that are built on the ton or the Btu. Spellings are as `normalize` leaves them, and
+// take in BACnet's names for units.
 pub table Quantity | spellings: Str {
   temperature      | "f c k degf degc degk degreesf degreesc fahrenheit celsius kelvin ℉ ℃ degreesfahrenheit degreescelsius degreeskelvin"
   pressure         | "psi psig psia psid pa kpa mpa bar bars mbar inwc inwg inh2o fth2o inhg mmhg pascals kilopascals inchesofwater poundsforcepersquareinch"
   flow             | "gpm gph gal/min l/s lps l/min lpm l/h m3/h m3/hr m3/s cfm usgallonsperminute literspersecond cubicmetersperhour cubicfeetperminute"
-  power            | "w kw mw hp ton tons tr btu/h btu/hr btuh mbh watts kilowatts megawatts tonsrefrigeration btusperhour"
-  energy           | "wh kwh mwh btu kbtu mj gj tonh tonhr watthours kilowatthours tonhours"
+  power            | "w kw mw hp watts kilowatts megawatts"
+  thermal_power    | "ton tons tr btu/h btu/hr btuh mbh tonsrefrigeration btusperhour"
+  energy           | "wh kwh mwh mj gj watthours kilowatthours"
+  thermal_energy   | "btu kbtu tonh tonhr tonhours"
   current          | "a ma amp amps amperes milliamperes"
   voltage          | "v kv mv vac vdc volt volts"
   speed            | "hz rpm hertz revolutionsperminute"
@@ -18,6 +21,12 @@ pub table Quantity | spellings: Str {
   volume           | "gal l m3 gallons usgallons liters litres cubicmeters"
   time             | "s sec min h hr hrs seconds minutes hours"
   state            | "on/off off/on open/closed closed/open start/stop stop/start normal/alarm binary bool boolean"
+}
+
+pub table Quantity.thermal_form(self) -> Quantity? {
+  :power  => :thermal_power
+  :energy => :thermal_energy
+  else    => none
 }
 
 pub type Unit = unstated | known(Quantity) | unfamiliar(Text)
@@ -58,8 +67,16 @@ pub spec fn are_uncertain(a: Quantity, b: Quantity) -> Bool {
     (:humidity, :percentage),
     (:level, :pressure),
     (:percentage, :speed),
+    (:power, :thermal_power),
+    (:energy, :thermal_energy),
   ]
   cases.has((a, b)) or cases.has((b, a))
+}
+
+// Says whether the units measure the same quantity, and just one is built on the ton or the Btu.
+pub fn is_one_thermal(a: Unit, b: Unit) -> Bool {
+  (:known(x), :known(y)) = (a, b) else return false
+  x.thermal_form() == y or y.thermal_form() == x
 }
 
 pub fn fit(a: Unit, b: Unit) -> Fit {
@@ -77,6 +94,9 @@ pub fn fit(a: Unit, b: Unit) -> Fit {
   }
 
   if a == b { return :compatible }
+
+  // A chiller's tons are its cooling load, but its kW may be that or the power that it draws.
+  if is_one_thermal(a, b) { return :unsure }
   match (a, b) {
     // Controllers often show relative humidity as a plain percentage.
     (:known(:humidity), :known(:percentage)) | (:known(:percentage), :known(:humidity)) => :unsure

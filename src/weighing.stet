@@ -36,6 +36,7 @@ pub fn by_spelling(parsed: Parsed, link: Link, glossary: Glossary) -> Evidence? 
   if parsed.rules_out(link, glossary) { return none }
   spelled = parsed.compare(link, glossary, :by_spelling)
   if not spelled.is_fully_read() or spelled.agreement() is :ruled_out | :unlikely { return none }
+  if parsed.borrows_units(link, spelled) { return none }
   Evidence {
     is_complete: parsed.compare(link, glossary, :by_glossary).is_certain(),
     known_terms: spelled.terms_read(counts_guesses: false),
