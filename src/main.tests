@@ -1360,3 +1360,35 @@ test "kW is paired with tons only if it's confirmed" with scenarios {
       """
   })
 }
+
+test "a remark in a description doesn't make its sensor never installed" with scenarios {
+  with_tool(() => {
+    write_file(
+      "s",
+      """
+        id,description,kind,units
+        FT-1,Chiller 1 flow,sensor,gpm
+        XS-1,Chiller 1 status,status,
+        FT-2,Chiller 2 flow (insertion magnetic meter by others),sensor,gpm
+        FT-3,Chiller 3 flow (see drawing M-401),sensor,gpm
+        FT-4,Chiller 4 flow - by chiller vendor via BACnet interface,sensor,gpm
+        """,
+    )
+    write_file(
+      "c",
+      """
+        name,kind,units
+        CH1_FLW,AI,gpm
+        CH2_FLW,AI,gpm
+        CH3_FLW,AI,gpm
+        CH4_FLW,AI,gpm
+        """,
+    )
+    write_file("k", "id,name\nFT-1,CH1_FLW\n")
+    expect run_command("--csv missing s c k").stdout == """
+      id,description,kind,units,not_ruled_out
+      XS-1,Chiller 1 status,measurement,,
+
+      """
+  })
+}
