@@ -28,6 +28,8 @@
 13. No fact changes a kind or units that the controller's list states, or unseats a pair that I confirmed.
 14. A pair that's made by its tag teaches nothing, and no glossary entry cites it.
 15. Where no name is a tag and I gave no `means`, every report is as it was before tags were paired.
+16. A point is never "never installed" while the glossary reads a whole unused name as words and numbers that
+    its description has, if kind and units allow that name and I haven't rejected it.
 
 ## Other rules
 - A confirmed pair that joins a measurement to a command, or incompatible units, refuses the run, with
@@ -91,6 +93,10 @@
   after the same letters. A name whose kind or units are wrong puts nothing in doubt, and a point that's
   already in doubt over a name with its own number keeps that reason. A pair that's made by its tag shows
   nothing of how its machine is numbered, so it doesn't count here as a pair.
+- For rule 16, a number is read with its family's offset, or else as itself, and a known prefix stands for
+  nothing. Once CH3 is known to be "chiller 3", it isn't read as the 3 of "Chiller 2 flow (see note 3)". The
+  reason given is "only part of the name can be read". A point that's in doubt for a closer reason keeps that
+  reason, and its candidates.
 - A confirmed pair whose name says nothing about the point's function, such as `AI17` or `CH1_AI7`,
   stands but teaches no numbering, prefix or omission.
 - Names aren't taught to leave out a word or a number if that would let a confirmed name be read as

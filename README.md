@@ -135,7 +135,8 @@ controller puts the chiller first.
   - `spelling`: it was singled out only by the guesses shown. Check these. Nothing is learned from them.
 - **Glossary,** with the matches that each entry was learned from, or "given".
 - **In doubt:** points that may be installed, with the candidates and the reason. Confirm one and run
-  again, and its siblings usually follow.
+  again, and its siblings usually follow. However long a description is, its point is here if the glossary
+  reads a whole unused name as words and numbers that it has, as `CH2_FLW` is for "Chiller 2 flow (by others)".
 - **Seemingly never installed:** points that no unused name resembles. `not_ruled_out` lists the unused
   names that their kind, units and numbers would still allow. A name with another machine's number
   doesn't count, and nor does one that you rejected.
@@ -193,8 +194,9 @@ kinds and units that were filled in. They stop short of printing the report, whi
 - **Every point and every name is in the report's tables, once.** A point is under Pairs, In doubt or
   Seemingly never installed, and a name is under Pairs or Unused. Each pair's row has its own id and
   name.
-  - For a point with no unused tag, the choice between "in doubt" and "never installed" is only tested, and
-    can be wrong: see bug 2 in [REVIEWS.md](REVIEWS.md).
+- **A point isn't called "never installed" while the glossary reads a whole unused name as it,** if kind and
+  units allow the name and you didn't reject it. Recognizing such a name is only tested, and so is the rest of the
+  choice between "in doubt" and "never installed".
 
 A program that paired nothing but your own pairs would meet all of these. That it finds pairs is tested.
 

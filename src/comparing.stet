@@ -186,6 +186,26 @@ pub fn Parsed.rules_out(self, link: Link, glossary: Glossary) -> Bool {
   @series.rules_out(@descriptions[link.point], @names[link.name], glossary)
 }
 
+// Says whether the glossary reads the whole name as words and numbers that the description has,
+// whatever else it has.
+pub fn Parsed.reads_whole(self, link: Link, glossary: Glossary) -> Bool {
+  description = @descriptions[link.point]
+  name = @names[link.name]
+  var has_number = false
+  for at, run in name.runs {
+    value = run.number else continue
+    if @series.has_number(description, name, at, glossary) {
+      has_number = true
+    } else if glossary.tag_number(name.stem(at), value) is none {
+      return false
+    }
+  }
+
+  known = pieces.find(description, name, glossary, :off, _ => true)
+  has_word = known.any(piece => piece.words.any(word => word < description.stated_words))
+  (has_word or has_number) and reading.can_cover(known, name)
+}
+
 // Says whether all of the name's numbers would agree, if the description had these in place of its
 // own.
 pub fn Parsed.is_numbered_as(

@@ -23,6 +23,15 @@ pub type Glossary {
   by_family: Map<Text, List<Size>> = Map(),
   by_stem: Map<Text, List<Size>> = Map(),
   shifts_by_stem: Map<Text, List<Int>> = Map(),
+  machines_by_stem: Map<Text, List<Text>> = Map(),
+}
+
+// Returns the word that a family's numbers follow, as "pump" is for "water pump".
+pub fn machine_word(family: Str) -> Str { family.cut_last(' ').1 else family }
+
+fn Glossary.add_shift(edit self, family: Str, stem: Str, shift: Int) {
+  @shifts_by_stem.get_or_insert(stem, []).push(shift)
+  @machines_by_stem.get_or_insert(stem, []).push_unique(machine_word(family))
 }
 
 // `absent` has the given abbreviations whose letters no name has.
@@ -42,11 +51,11 @@ pub fn Glossary.new(lessons: [Lesson], absent: Set<Lesson> = Set()) -> Glossary 
       :omission(word) => glossary.by_omitted_word[word] = at
       :offset(family, stems, shift) => {
         glossary.by_family.get_or_insert(family, []).push(at)
-        for stem in stems { glossary.shifts_by_stem.get_or_insert(stem, []).push(shift) }
+        for stem in stems { glossary.add_shift(family, stem, shift) }
       }
       :renumbering(family, stem, from, to) => {
         glossary.by_family.get_or_insert(family, []).push(at)
-        glossary.shifts_by_stem.get_or_insert(stem, []).push(to - from)
+        glossary.add_shift(family, stem, to - from)
       }
       :omitted_number(family, _) => glossary.by_family.get_or_insert(family, []).push(at)
       :tag_number(stem, _) | :order(stem, _) => glossary.by_stem.get_or_insert(stem, []).push(at)
@@ -94,6 +103,16 @@ pub fn Glossary.after_stem(self, stem: Str) -> [Size] {
 pub fn Glossary.shifts_after(self, stem: Str) -> [Int] {
   found = @shifts_by_stem.get(stem) else return []
   found
+}
+
+// Returns the words for the machines whose numbers are known to follow these letters.
+pub fn Glossary.machines_after(self, stem: Str) -> [Text] {
+  found = @machines_by_stem.get(stem) else return []
+  found
+}
+
+pub fn Glossary.has_offset(self, family: Str, shift: Int) -> Bool {
+  @numbering(family).any(at => @lessons[at] is :offset(_, _, known) and known == shift)
 }
 
 pub fn Glossary.omitted_number(self, family: Str, value: Int) -> Size? {

@@ -71,6 +71,41 @@ fn reason_for(comparison: Comparison, fit: Fit, glossary: Glossary) -> Reason? {
   }
 }
 
+// The name could be the point's pair, and the glossary reads all of it as the point.
+fn is_read_whole(link: Link, plant: Plant, parsed: Parsed, glossary: Glossary) -> Bool {
+  plant.has(link) and plant.allows(link) and parsed.reads_whole(link, glossary)
+}
+
+// Returns the reason and the distance. A name that the glossary reads whole is at least a partial
+// match, however little of the description it has, and whatever other machines that mentions.
+fn judge(link: Link, plant: Plant, parsed: Parsed, glossary: Glossary) -> (Reason, (Int, Int))? {
+  claim if is_read_whole(link, plant, parsed, glossary) {
+    result is some((reason, _)) and reason != :missing
+  }
+
+  is_whole = is_read_whole(link, plant, parsed, glossary)
+  is_ruled_out = parsed.rules_out(link, glossary)
+  if is_ruled_out and not is_whole { return none }
+  comparison = parsed.compare(link, glossary, :loosely)
+  reason = if is_ruled_out { none } else { reason_for(comparison, plant.fit(link), glossary) }
+  if is_whole and reason is none | some(:missing) { return (:partial, distance(comparison)) }
+  (try reason, distance(comparison))
+}
+
+// If the name is read whole, the point is in doubt, and over that name unless another is closer.
+spec fn heeds_reading(
+  leftover: Leftover,
+  name: Size,
+  plant: Plant,
+  parsed: Parsed,
+  glossary: Glossary,
+) -> Bool {
+  opaque
+  if is_read_whole(Link { point: leftover.point, name }, plant, parsed, glossary) {
+    leftover.reason != :missing and (leftover.reason != :partial or leftover.names.has(name))
+  }
+}
+
 fn explain(
   point: Size,
   open_names: [Size],
@@ -79,21 +114,26 @@ fn explain(
   glossary: Glossary,
 ) -> Leftover {
   claim result.point == point and ledger.plant.rejects_none(point, result.names)
+  claim every name in open_names { heeds_reading(result, name, ledger.plant, parsed, glossary) }
 
   var closest = Reason.missing, found = List<(Size, (Int, Int))>()
-  for name in open_names {
+  for at, name in open_names {
     invariant every each in found { not ledger.plant.rejected.has(Link { point, name: each.0 }) }
+    invariant every done in open_names[..at] {
+      if is_read_whole(Link { point, name: done }, ledger.plant, parsed, glossary) {
+        closest != :missing and (closest != :partial or any each in found { each.0 == done })
+      }
+    }
 
     link = Link { point, name }
-    if ledger.plant.rejected.has(link) or parsed.rules_out(link, glossary) { continue }
-    comparison = parsed.compare(link, glossary, :loosely)
-    reason = reason_for(comparison, ledger.plant.fit(link), glossary) else continue
+    if ledger.plant.rejected.has(link) { continue }
+    (reason, rank) = judge(link, ledger.plant, parsed, glossary) else continue
     if Int(reason) < Int(closest) {
       closest = reason
       found.clear()
     }
 
-    if reason == closest { found.push((name, distance(comparison))) }
+    if reason == closest { found.push((name, rank)) }
   }
 
   found.sort_by(((_, key)) => key)
@@ -103,6 +143,7 @@ fn explain(
 // Puts a point in doubt if a stray reads as it, unless it has a closer name.
 fn with_strays(take leftover: Leftover, by_point: Map<Size, List<Size>>) -> Leftover {
   claim result.point == leftover.point
+  claim result == leftover or result.reason == :numbering
 
   found = by_point.get(leftover.point) else return leftover
   if found.is_empty() or Int(leftover.reason) < Int(Reason.numbering) { return leftover }
@@ -128,6 +169,7 @@ fn with_tags(
   parsed: Parsed,
 ) -> Leftover {
   claim result.point == leftover.point
+  claim result == leftover or result.reason is not :partial | :missing
   claim if plant.rejects_none(leftover.point, leftover.names) {
     plant.rejects_none(result.point, result.names)
   }
@@ -155,6 +197,23 @@ fn with_tags(
   Leftover { point, reason: :clash, names: Set.of(tags + others).keys() }
 }
 
+fn account_for(
+  point: Size,
+  open_names: [Size],
+  strays_by_point: Map<Size, List<Size>>,
+  ledger: Ledger,
+  parsed: Parsed,
+  glossary: Glossary,
+) -> Leftover {
+  proved require every each, names in strays_by_point { ledger.plant.rejects_none(each, names) }
+  claim result.point == point and ledger.plant.rejects_none(point, result.names)
+  claim every name in open_names { heeds_tag(result, name, ledger.plant, parsed) }
+  claim every name in open_names { heeds_reading(result, name, ledger.plant, parsed, glossary) }
+
+  described = with_strays(explain(point, open_names, ledger, parsed, glossary), strays_by_point)
+  with_tags(described, open_names, ledger.plant, parsed)
+}
+
 // There's one leftover for each point that has no pair, and no other.
 pub spec fn explains_all(found: [Leftover], ledger: Ledger) -> Bool {
   found.size + ledger.pairs.size == ledger.plant.schedule.size
@@ -178,11 +237,18 @@ pub fn find(ledger: Ledger, parsed: Parsed) -> List<Leftover> {
     every name in ledger.open_names() { heeds_tag(leftover, name, ledger.plant, parsed) }
   }
 
+  // Nor is it while the glossary reads a whole unused name as that point.
+  claim every leftover in result {
+    every name in ledger.open_names() {
+      heeds_reading(leftover, name, ledger.plant, parsed, ledger.glossary())
+    }
+  }
+
   glossary = ledger.glossary()
   open_names = ledger.open_names()
   by_point = strays.find(ledger, parsed, glossary)
-  parallel.map(ledger.open_points(), point => {
-    described = with_strays(explain(point, open_names, ledger, parsed, glossary), by_point)
-    with_tags(described, open_names, ledger.plant, parsed)
-  })
+  parallel.map(
+    ledger.open_points(),
+    point => account_for(point, open_names, by_point, ledger, parsed, glossary),
+  )
 }

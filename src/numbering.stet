@@ -1,6 +1,6 @@
 // Compares the equipment numbers in a description with those in a name.
 import ./descriptions { Description, Numeral }
-import ./glossary { Glossary }
+import ./glossary { Glossary, machine_word }
 import ./names { Name }
 import ./ordering { Group }
 import ./reading { Reading }
@@ -239,6 +239,38 @@ fn Series.has_only_others(self, numeral: Numeral, name: Name, glossary: Glossary
   }
 
   has_other
+}
+
+// Says whether the glossary can read a name's number as this one. With no lesson to the contrary, a
+// number reads as itself.
+fn Series.may_read(self, numeral: Numeral, stem: Str, value: Int, glossary: Glossary) -> Bool {
+  seen = value - numeral.value
+  match @verdict(numeral, stem, value, glossary, is_anchored: true) {
+    :learned(_) | :lined_up => true
+    :contradicted => seen == 0 and glossary.numbering(numeral.family).is_empty()
+    else => seen == 0
+      or glossary.has_offset(numeral.family, seen)
+      or glossary.shifts_after(stem).has(seen)
+  }
+}
+
+// Says whether the glossary reads this run as one of the description's numbers. Once CH3 is known
+// to be "chiller 3", it isn't the 3 of "chiller 2, see note 3".
+pub fn Series.has_number(
+  self,
+  description: Description,
+  name: Name,
+  run: Size,
+  glossary: Glossary,
+) -> Bool {
+  stem = name.stem(run)
+  machines = glossary.machines_after(stem)
+  owners = description.numerals.filter(
+    numeral => machines.has(machine_word(numeral.family))
+      or (description.words.get(numeral.end_word) is some(next) and machines.has(next))
+  )
+  numerals = if owners.is_empty() { description.numerals[..] } else { owners[..] }
+  numerals.any(numeral => @may_read(numeral, stem, name.number(run), glossary))
 }
 
 // Judges a group's numbers together, by the order that suits them best.

@@ -177,3 +177,23 @@ pub fn read_allowing(
 }
 
 pub fn Reading.is_complete(self) -> Bool { @unread_letters.is_empty() and @unread_words.is_empty() }
+
+// Says whether these pieces can be laid end to end over all of a name's letters. The likeliest
+// reading may leave some out, when a long description has other words to offer.
+pub fn can_cover(candidates: [Piece], name: Name) -> Bool {
+  var is_reached = List.filled(name.spaced.size + 2, false)
+  is_reached[0] = true
+  for run in name.runs {
+    for at in run.start..run.end {
+      if not is_reached[at] { continue }
+      if run.number is not none { is_reached[run.end] = true }
+      for piece in candidates {
+        if piece.start == at { is_reached[piece.end] = true }
+      }
+    }
+
+    is_reached[run.end + 1] = is_reached[run.end]
+  }
+
+  is_reached[name.spaced.size]
+}
