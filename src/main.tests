@@ -1392,3 +1392,34 @@ test "a remark in a description doesn't make its sensor never installed" with sc
       """
   })
 }
+
+test "TWR11 for tower 1-1 shows no offset" with scenarios {
+  with_tool(() => {
+    write_file(
+      "s",
+      """
+        id,description,kind,units
+        SC-1,Tower 1-1 speed,command,%
+        SC-2,Tower 1-2 speed,command,%
+        SC-3,Tower 2-1 speed,command,%
+        SC-4,Tower 2-2 speed,command,%
+        """,
+    )
+    write_file(
+      "c",
+      """
+        name,kind,units
+        TWR11_SPD,AO,%
+        TWR12_SPD,AO,%
+        TWR21_SPD,AO,%
+        TWR22_SPD,AO,%
+        """,
+    )
+    write_file("k", "id,name\nSC-1,TWR11_SPD\n")
+    expect run_command("--csv pairs s c k").stdout == """
+      id,description,name,basis,relies_on,guesses
+      SC-1,Tower 1-1 speed,TWR11_SPD,confirmed,,
+
+      """
+  })
+}
