@@ -87,6 +87,10 @@
   Three numbers are treated alike. Confirmed pairs that disagree show no order, and nor does one with two
   machines of one family, or with a spare number after those letters. A confirmed pair that doesn't show
   whose number is whose teaches no offset, and if it fits the offsets in no order, they aren't trusted.
+- A confirmed name runs numbers together if one of its numbers is just the digits of two or more of the
+  description's, in any order and with any zeros before each, and none of those has a place of its own in the
+  name, as the cell has in `TWR11_C1`. The glossary then has an entry for that machine alone, and no series is
+  lined up after those letters.
 - For rule 11, a machine is all the numbers in a description, so compressor 2 of chiller 1 is one, and its
   pairs count for chiller 1 too. The 2 of "chiller 1 temperature 2" is only the sensor's. A name's numbers
   are a scheduled machine's if they agree with it after any offset, or if a paired name has the same ones

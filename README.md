@@ -126,6 +126,10 @@ The limit is that numbers with no letters before them keep the description's ord
 So with `1_1_AMPS` confirmed, "Compressor 2 of chiller 1" is paired with `2_1_AMPS`, even if the
 controller puts the chiller first.
 
+Nor are two numbers read apart where a name runs them together. Confirming "Tower 1-1 speed" as `TWR11_SPD`
+shows no offset, so only that tower's other sensors follow. The other towers' points are in doubt, with the
+name that has their own digits among the candidates, and it takes a confirmed pair for each tower.
+
 ## What you get
 - **Pairs,** each with its basis and the glossary entries that it relies on:
   - `confirmed`: you said so.
@@ -224,6 +228,8 @@ than record any other. That the list is complete is only tested.
   made-up chillers that are numbered in six ways.
 - That two numbers after the same letters wait for a confirmed order and then follow it, on made-up
   compressors that are worded in three ways and named in five.
+- That a name which runs two numbers together gives no sensor to another machine, and is its own point's
+  candidate, on made-up towers that are worded in four ways and named in six.
 - Speed: a plant of 2,160 points takes under a second on four cores, or about six if nothing is
   confirmed and nothing can be paired. The time grows with the square of the size. With twice the names
   and 4,200 facts, it takes about two seconds.

@@ -67,8 +67,8 @@ pub fn Parsed.compare(self, link: Link, glossary: Glossary, mode: Mode) -> Compa
   @keep_to_sides(plain, glossary, mode)
 }
 
-// Reads a confirmed pair with no glossary but the given meanings, and the orders that confirmed
-// pairs show.
+// Reads a confirmed pair with no glossary but the given meanings, and the orders and joined numbers
+// that confirmed pairs show.
 pub fn Parsed.compare_confirmed(self, link: Link, known: Glossary = Glossary([])) -> Comparison {
   from self
 
@@ -135,6 +135,7 @@ fn Parsed.machine_number(self, plain: Comparison, at: Size) -> Size? {
 
   // A lone machine's number varies no more than the site's does, so it may have found no partner.
   partner = plain.numbers.checks[at].partner
+  if partner is none and plain.numbers.is_joined(at) { return none }
   number = try (partner else plain.numbers.unread_runs.last())
   if not name.letters_after(number).is_empty() or name.stem(number).starts_with(tag) {
     return number
@@ -180,6 +181,14 @@ fn Parsed.keep_to_sides(
   )
   numbers = @series.compare(description, name, cut, glossary, found)
   Comparison { description, name, reading: cut, numbers, sides: found }
+}
+
+// Returns the lesson for any numbers that the name runs together, though the glossary knows of
+// none.
+pub fn Parsed.joined_numbers(self, comparison: Comparison) -> Lesson? {
+  partners = comparison.numbers.checks.map(check => check.partner)
+  joint = try @series.joint(comparison.description, comparison.name, comparison.reading, partners)
+  joint.lesson(comparison.description, comparison.name)
 }
 
 pub fn Parsed.rules_out(self, link: Link, glossary: Glossary) -> Bool {
@@ -304,7 +313,7 @@ pub type Agreement = ruled_out | unlikely | unknown | likely | certain
 table agreement_of(verdict: Verdict) -> Agreement {
   :contradicted                           => :ruled_out
   :unequal                                => :unlikely
-  :unknown or :unpaired                   => :unknown
+  :unknown or :unpaired or :joined        => :unknown
   :in_step or :out_of_step or :unordered  => :unknown
   :equal                                  => :likely
   :learned(_) or :omitted(_) or :lined_up => :certain

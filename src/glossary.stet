@@ -11,11 +11,13 @@ pub type Lesson =
   | tag_number(stem: Text, value: Int)  // a number that stands for nothing, as the 1 of B1 may
   | order(stem: Text, families: List<Text>)  // whose numbers follow the same letters, from the left
   | unplaced(stem: Text, from: List<(Text, Int)>, to: List<Int>)  // such numbers, in no known order
+  | joined(stem: Text, from: List<(Text, Int)>, to: Int)  // one machine's numbers, run together
 
 // Finds lessons by what they're about. Each number is a position in `lessons`.
 pub type Glossary {
   pub readonly lessons: List<Lesson> = [],
   pub readonly tags: List<Size> = [],
+  pub readonly joined: List<Size> = [],
   pub readonly has_shifted_numbers: Bool,  // some family is numbered differently from the schedule
   abbreviated_here: Set<Text> = Set(),     // the words whose abbreviation some name has
   by_first_word: Map<Text, List<Size>> = Map(),
@@ -24,6 +26,8 @@ pub type Glossary {
   by_stem: Map<Text, List<Size>> = Map(),
   shifts_by_stem: Map<Text, List<Int>> = Map(),
   machines_by_stem: Map<Text, List<Text>> = Map(),
+  joined_families: Set<Text> = Set(),
+  joined_stems: Set<Text> = Set(),
 }
 
 // Returns the word that a family's numbers follow, as "pump" is for "water pump".
@@ -38,7 +42,7 @@ fn Glossary.add_shift(edit self, family: Str, stem: Str, shift: Int) {
 pub fn Glossary.new(lessons: [Lesson], absent: Set<Lesson> = Set()) -> Glossary {
   has_shifted_numbers = lessons.any(
     lesson => (lesson is :offset(_, _, shift) and shift != 0)
-      or lesson is :renumbering(_, _, _, _) | :unplaced(_, _, _)
+      or lesson is :renumbering(_, _, _, _) | :unplaced(_, _, _) | :joined(_, _, _)
   )
   var glossary = Glossary { lessons: copy lessons, has_shifted_numbers }
   for at, lesson in lessons {
@@ -61,6 +65,11 @@ pub fn Glossary.new(lessons: [Lesson], absent: Set<Lesson> = Set()) -> Glossary 
       :tag_number(stem, _) | :order(stem, _) => glossary.by_stem.get_or_insert(stem, []).push(at)
       :unplaced(stem, from, to) => for (_, planned) in from {
         glossary.shifts_by_stem.get_or_insert(stem, []).append(to.map(value => value - planned))
+      }
+      :joined(stem, from, _) => {
+        glossary.joined.push(at)
+        glossary.joined_stems.add(stem)
+        for (family, _) in from { glossary.joined_families.add(family) }
       }
     }
   }
@@ -110,6 +119,10 @@ pub fn Glossary.machines_after(self, stem: Str) -> [Text] {
   found = @machines_by_stem.get(stem) else return []
   found
 }
+
+pub fn Glossary.is_joined_family(self, family: Str) -> Bool { @joined_families.has(family) }
+
+pub fn Glossary.is_joined_stem(self, stem: Str) -> Bool { @joined_stems.has(stem) }
 
 pub fn Glossary.has_offset(self, family: Str, shift: Int) -> Bool {
   @numbering(family).any(at => @lessons[at] is :offset(_, _, known) and known == shift)

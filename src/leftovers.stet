@@ -22,10 +22,12 @@ pub table Reason | text: Str {
 // missing point, those are the ones that at least aren't ruled out by their kind, units or numbers.
 pub data Leftover { point: Size, reason: Reason, names: List<Size> }
 
-// Sorts first the names that have more of the words, and then those with fewer stray letters.
+// Sorts first the names that have more of the words, or the point's own digits run together, and
+// then those with fewer stray letters.
 fn distance(comparison: Comparison) -> (Int, Int) {
+  joined = comparison.numbers.checks.count(check => check.verdict == :joined)
   (
-    -comparison.terms_read(counts_guesses: true),
+    -comparison.terms_read(counts_guesses: true) - joined,
     comparison.reading.unread_letters.sum(((start, end)) => end - start),
   )
 }

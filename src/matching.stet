@@ -26,17 +26,24 @@ fn learn(edit ledger: Ledger, taught: [(Size, List<Lesson>)], shuffled: [Text] =
   for lesson, cites in teaching.merge(taught, shuffled) { ledger.learn(lesson, cites) }
 }
 
-// One confirmed pair may show the order that another has to be read in.
-fn shown_orders(confirmed: [Link], parsed: Parsed, given: Glossary) -> List<Lesson> {
-  lessons = confirmed
-    .filter(link => parsed.descriptions[link.point].numerals.size > 1)
-    .flat_map(link => teaching.from_confirmed(parsed.compare_confirmed(link, given)))
-  Set.of(lessons.filter(lesson => lesson is :order(_, _))).keys()
+// One confirmed pair may show the order that another has to be read in, or that its own numbers are
+// run together.
+fn shown_layouts(confirmed: [Link], parsed: Parsed, given: Glossary) -> List<Lesson> {
+  var found = Set<Lesson>()
+  for link in confirmed {
+    if parsed.descriptions[link.point].numerals.size < 2 { continue }
+    comparison = parsed.compare_confirmed(link, given)
+    if teaching.is_opaque(comparison) { continue }
+    found.extend(teaching.from_confirmed(comparison).filter(lesson => lesson is :order(_, _)))
+    if parsed.joined_numbers(comparison) is some(lesson) { found.add(lesson) }
+  }
+
+  found.keys()
 }
 
 fn learn_from_confirmed(edit ledger: Ledger, parsed: Parsed) {
   given = ledger.plant.given.keys()
-  known = Glossary(given + shown_orders(ledger.confirmed, parsed, Glossary(given)))
+  known = Glossary(given + shown_layouts(ledger.confirmed, parsed, Glossary(given)))
   var taught = List<(Size, List<Lesson>)>(), shuffled = List<Text>()
   for pair, link in ledger.confirmed {
     comparison = parsed.compare_confirmed(link, known)

@@ -1,6 +1,7 @@
 // Compares the equipment numbers in a description with those in a name.
 import ./descriptions { Description, Numeral }
 import ./glossary { Glossary, machine_word }
+import ./joining { Joint }
 import ./names { Name }
 import ./ordering { Group }
 import ./reading { Reading }
@@ -70,6 +71,8 @@ pub type Verdict =
   | equal        // the numbers are probably the schedule's own, and this one agrees
   | unequal
   | unordered  // it's one of two after the same letters, which agree if they're in the right order
+  // the name's number is this one run together with another, in a way that isn't confirmed
+  | joined
   | unknown
   | unpaired
   | contradicted
@@ -83,6 +86,11 @@ pub data Numbers {
   unread_runs: List<Size>,  // the name's numbers that nothing accounts for
   tags: List<Size>,         // the lessons that account for others
   orders: List<Size> = [],  // the lessons that say whose number is whose
+  joint: Joint? = none,     // of its numerals, only the lead has a partner
+}
+
+pub fn Numbers.is_joined(self, at: Size) -> Bool {
+  @joint is some(joint) and joint.numerals.has(at)
 }
 
 // Returns the number that follows the letters for a numeral's last word, as 02 follows CH.
@@ -128,6 +136,66 @@ fn Series.partners(
   }
 
   partners
+}
+
+// Says whether the `other` run is likely to count a machine too, as the 1 does in TWR11_1 and
+// EQ1_EQ11, but not in B1_TWR11 or TWR11_SPD1.
+fn Series.is_place(self, other: Size, run: Size, name: Name) -> Bool {
+  stem = name.stem(other)
+  stem == name.stem(run) or (other > run and (stem.is_empty() or @varies(stem)))
+}
+
+// Returns a run that's just the digits of several numerals, none of which has a place of its own
+// elsewhere.
+pub fn Series.joint(
+  self,
+  description: Description,
+  name: Name,
+  reading: Reading,
+  partners: [Size?],
+) -> Joint? {
+  anchors = description.numerals.map(numeral => anchor(numeral, name, reading))
+  all: List<Size> = List.filled_by(partners.size, at => at)
+  for run in 0..name.runs.size {
+    owner = partners.find(run)
+    if owner is some(at) and description.numerals[at].value == name.number(run) { continue }
+    loose = all.filter(at => {
+      other = partners[at] else return true
+      other == run or (other != anchors[at] and not @is_place(other, run, name))
+    })
+
+    // In "Building 1 tower 1-1", TWR11 is sooner the last two.
+    choices = loose.sorted_by(at => at < (owner else 0))
+    numerals: List<Size> = joining.numerals_in(run, choices, description, name) else continue
+    if owner is some(at) and not numerals.has(at) { continue }
+    lead = numerals.min_by(at => (anchors[at] != run, at)) else panic("a run has digits")
+    return Joint { run, numerals, lead }
+  }
+
+  none
+}
+
+// Judges again the numbers that may be run together. Only a confirmed machine's are certain, but a
+// name that has a point's own digits, with its machine's first, is never ruled out.
+fn rejoin(edit numbers: Numbers, description: Description, name: Name, glossary: Glossary) {
+  for run, each in name.runs {
+    value = each.number else continue
+    known = joining.precedent(description.numerals, name.stem(run), value, glossary)
+    is_refused = known.is_disputed and known.lesson is none
+    if numbers.joint is some(joint) and joint.run == run {
+      verdict: Verdict = match known.lesson {
+        some(lesson) if not known.is_disputed => :learned(lesson)
+        _ if joint.numerals[0] == joint.lead => :joined
+        _ if is_refused => :contradicted
+        else => :unknown
+      }
+
+      for at in joint.numerals { numbers.checks[at].verdict = verdict }
+    } else if is_refused {
+      at = numbers.checks.find_where(check => check.partner == run) else 0
+      numbers.checks[at].verdict = :contradicted
+    }
+  }
 }
 
 // An offset carries over from SWT1 to RWT1, but not from a meter's own number to its chiller's.
@@ -201,6 +269,7 @@ fn Series.verdict(
     }
   }
 
+  if glossary.is_joined_stem(stem) { return :unknown }
   scheduled = @by_family[numeral.family]
   installed = @by_stem[stem]
   if line_up(scheduled, installed) is some(shift) {
@@ -220,7 +289,8 @@ fn Series.verdict(
 // Says whether a name is about another machine, however its letters are read. That's much quicker
 // to see than the letters are to read.
 pub fn Series.rules_out(self, description: Description, name: Name, glossary: Glossary) -> Bool {
-  description.numerals.any(numeral => @has_only_others(numeral, name, glossary))
+  not joining.is_known(description, name, glossary)
+    and description.numerals.any(numeral => @has_only_others(numeral, name, glossary))
 }
 
 fn Series.has_only_others(self, numeral: Numeral, name: Name, glossary: Glossary) -> Bool {
@@ -263,6 +333,11 @@ pub fn Series.has_number(
   run: Size,
   glossary: Glossary,
 ) -> Bool {
+  if joining.is_known(description, name, glossary) {
+    choices: List<Size> = List.filled_by(description.numerals.size, at => at)
+    if joining.numerals_in(run, choices, description, name) is not none { return true }
+  }
+
   stem = name.stem(run)
   machines = glossary.machines_after(stem)
   owners = description.numerals.filter(
@@ -351,8 +426,17 @@ pub fn Series.compare(
   glossary: Glossary,
   sides: [Sides] = [],
 ) -> Numbers {
-  partners = @partners(description, name, reading, glossary, sides)
+  var partners = @partners(description, name, reading, glossary, sides)
   var numbers = Numbers { checks: [], unread_runs: [], tags: [] }
+  may_join = joining.is_known(description, name, glossary)
+  if may_join and @joint(description, name, reading, partners) is some(joint) {
+    for at in joint.numerals {
+      partners[at] = if at == joint.lead { joint.run } else { none }
+    }
+
+    numbers.joint = joint
+  }
+
   for at, numeral in description.numerals {
     verdict: Verdict = if partners[at] is some(run) {
       is_anchored = anchor(numeral, name, reading) == run
@@ -380,5 +464,6 @@ pub fn Series.compare(
     @reorder(edit numbers, group, description, name, glossary)
   }
 
+  if may_join { rejoin(edit numbers, description, name, glossary) }
   numbers
 }

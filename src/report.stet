@@ -155,6 +155,10 @@ fn pair_rows(ledger: Ledger) -> List<List<Text>> {
   listed
 }
 
+fn machine_text(numbers: [(Text, Int)]) -> Text {
+  numbers.map(((family, value)) => copy "{family} {value}".trim()).join(" and ")
+}
+
 // Returns what the controller has, and what the schedule has in its place.
 fn sides(lesson: Lesson) -> (Text, Text) {
   match lesson {
@@ -173,8 +177,9 @@ fn sides(lesson: Lesson) -> (Text, Text) {
     )
     :unplaced(stem, from, to) => (
       to.map(value => "{unicode.upper(stem)}{value}").join(" and ") + ", in some order",
-      from.map(((family, value)) => copy "{family} {value}".trim()).join(" and "),
+      machine_text(from),
     )
+    :joined(_, from, to) => ("{to}", machine_text(from))
   }
 }
 

@@ -161,8 +161,8 @@ pub fn Installer.agrees_with(self, lesson: Lesson) -> Bool {
     :offset(family, _, shift) => @shifts.get(family) == shift
     :renumbering(family, _, from, to) => @shifts.get(family) == to - from
     :omission(_) | :omitted_number(_, _) => false  // These installers leave nothing out.
-    // Nor do they put two numbers after the same letters.
-    :order(_, _) | :unplaced(_, _, _) => false
+    // Nor do they put two numbers after the same letters, or run two together.
+    :order(_, _) | :unplaced(_, _, _) | :joined(_, _, _) => false
   }
 }
 

@@ -11,6 +11,7 @@ pub fn from_guesses(comparison: Comparison) -> List<Lesson> {
   var lessons = comparison.guessed_abbreviations()
   for at, check in comparison.numbers.checks {
     run = check.partner else continue
+    if comparison.numbers.is_joined(at) { continue }
     if check.verdict is :learned(_) or not check.is_placed or is_serial_number(comparison, at) {
       continue
     }
@@ -69,7 +70,10 @@ fn from_unread_parts(comparison: Comparison) -> List<Lesson>? {
   for at, numeral in description.numerals {
     if is_serial_number(comparison, at) { return none }
     run = comparison.numbers.checks[at].partner else {
-      lessons.push(:omitted_number(numeral.family, numeral.value))
+      if not comparison.numbers.is_joined(at) {
+        lessons.push(:omitted_number(numeral.family, numeral.value))
+      }
+
       continue
     }
 
@@ -121,12 +125,17 @@ fn from_groups(comparison: Comparison) -> List<Lesson> {
 
 // The comparison has to come from `compare_confirmed`.
 pub fn from_confirmed(comparison: Comparison) -> List<Lesson> {
-  if from_unread_parts(comparison) is some(lessons) {
-    return from_guesses(comparison) + from_groups(comparison) + lessons
+  unread = from_unread_parts(comparison) else return comparison.guessed_abbreviations()
+  var lessons = from_guesses(comparison) + from_groups(comparison)
+  if comparison.numbers.joint is some(joint) {
+    lessons.push(joint.lesson(comparison.description, comparison.name))
   }
 
-  comparison.guessed_abbreviations()
+  lessons + unread
 }
+
+// Says whether a confirmed name says too little to teach any numbering, as AI17 and TT201 do.
+pub fn is_opaque(comparison: Comparison) -> Bool { from_unread_parts(comparison) is none }
 
 // Returns the families whose series line up in a way that this confirmed pair contradicts. If 1-3
 // face 1-3 and yet 1 is 2, machines were more likely swapped than shifted.
