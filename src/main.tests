@@ -1423,3 +1423,63 @@ test "TWR11 for tower 1-1 shows no offset" with scenarios {
       """
   })
 }
+
+test "a confirmed number counts at the end of a name too" with scenarios {
+  with_tool(() => {
+    write_file(
+      "s",
+      """
+        id,description,kind,units
+        FT-1,Chiller 1 flow,sensor,gpm
+        JT-1,Chiller 1 power,sensor,kW
+        FT-2,Chiller 2 flow,sensor,gpm
+        JT-2,Chiller 2 power,sensor,kW
+        """,
+    )
+    write_file(
+      "c",
+      """
+        name,kind,units
+        CH_FLW1,AI,gpm
+        CH_FLW2,AI,gpm
+        CH_FLW3,AI,gpm
+        CH_KW1,AI,kW
+        """,
+    )
+    write_file("k", "id,name\nFT-1,CH_FLW2\nFT-2,CH_FLW3\n")
+    expect run_command("--csv pairs s c k").stdout == """
+      id,description,name,basis,relies_on,guesses
+      FT-1,Chiller 1 flow,CH_FLW2,confirmed,,
+      FT-2,Chiller 2 flow,CH_FLW3,confirmed,,
+
+      """
+  })
+}
+
+test "so a sensor that has that number isn't called never installed" with scenarios {
+  with_tool(() => {
+    write_file(
+      "s",
+      """
+        id,description,kind,units
+        FT-1,Chiller 1 flow,sensor,gpm
+        JT-1,Chiller 1 power,sensor,kW
+        XS-2,Pump 1 status,status,
+        JT-2,Pump 1 power,sensor,kW
+        """,
+    )
+    write_file(
+      "c",
+      """
+        name,kind,units
+        CH_FLW_11,AI,gpm
+        CH_KW_11,AI,kW
+        P_STS_1,BI,
+        P_KW_1,AI,kW
+        """,
+    )
+    write_file("k", "id,name\nFT-1,CH_FLW_11\nXS-2,P_STS_1\n")
+    expect run_command("--csv missing s c k").stdout == "id,description,kind,units,not_ruled_out\n"
+    expect run_command("--csv unused s c k").stdout == "name,kind,units\nCH_KW_11,measurement,kW\n"
+  })
+}
