@@ -131,3 +131,74 @@ test "nor does one when the two lists tell machines apart in different ways" {
     check_pairs(lists, seed)
   }
 }
+
+// Each has the machine's letters at M, the function's at F and the machine's number at #.
+const layouts: List<Str> = ["M_F#", "M_F_#", "MF#", "#_M_F", "F#_M", "B1_M_F#"]
+
+fn laid_out(layout: Str, machine: Str, ending: Str, number: Int) -> Text {
+  (letters, units) = ending.cut('|')
+  name = layout.replace("#", "{number}").replace("M", machine).replace("F", letters)
+  "{name}|{units else ""}"
+}
+
+test "nor when a machine's number is apart from its letters" {
+  set_time_limit(120s)
+  layout = each(layouts)
+  for seed in 0..400 {
+    var rng = random.new(seed), lists = Lists {}
+    count = rng.between(1, 3)
+    shift = [0, 1, -1, 2, 10, 100][rng.below(6)]
+    var numbers = List.filled_by(count, at => at + 1 + shift)
+    if rng.below(4) == 0 { rng.shuffle(edit numbers) }
+    status = wordings[rng.below(wordings.size)].replace("F", "status")
+    for at, number in numbers {
+      lists.confirm(status.replace("#", "{at + 1}"), laid_out(layout, "CHLR", "STS", number))
+    }
+
+    // The pump's numbers follow the same letters, and so do those of a chiller that's not
+    // scheduled.
+    has_pump = rng.below(2) == 0
+    if has_pump {
+      lists.confirm("Pump 1 status", laid_out(layout, "PMP", "STS", 1))
+    }
+
+    for (word, ending) in functions {
+      wording = wordings[rng.below(wordings.size)].replace("F", word)
+      for at, number in numbers {
+        name = laid_out(layout, "CHLR", ending, number)
+        lists.add(wording.replace("#", "{at + 1}"), name, is_clear: false, edit rng)
+      }
+
+      if has_pump {
+        lists.add("Pump 1 {word}", laid_out(layout, "PMP", ending, 1), is_clear: false, edit rng)
+      }
+
+      if shift > 0 and rng.below(2) == 0 {
+        lists.controller.push(laid_out(layout, "CHLR", ending, shift))
+      }
+    }
+
+    check_pairs(lists, seed)
+  }
+}
+
+test "one such pair shows the offset, even under a tag that the name doesn't spell" {
+  (machine, letters) = each(("Chiller ", "CH"), ("CH-", "CHLR"), ("Pump ", "P"))
+  layout = each("M_F#", "#_M_F")
+  schedule = ["{machine}1 flow", "{machine}2 flow"]
+  controller = [2, 3, 1].map(number => laid_out(layout, letters, "FLW", number))
+  result = settled(schedule.map(row => row[..]), controller.map(row => row[..]), 1)
+  expect result.pairs.map(pair => pair.link.name) == [0, 1]
+}
+
+test "an instrument's own number still says nothing of its machine's" {
+  schedule = ["Chiller 1 temperature|F", "Chiller 1 status", "Chiller 2 status"]
+  result = settled(schedule, [each("TT17|F", "CH_TT201|F"), "CH1_STS", "CH2_STS"], 1)
+  expect result.pairs.map(pair => (pair.link.point, pair.link.name)) == [(0, 0), (1, 1), (2, 2)]
+}
+
+test "nor does it show an offset, if other instruments share it" {
+  schedule = ["Chiller 1 temperature|F", "Chiller 2 temperature|F"]
+  expect settled(schedule, ["CH_TT101|F", "CH_TT102|F", "CH_TT105|F", "CH_FT101|gpm"], 1).pairs.size
+    == 1
+}
