@@ -112,6 +112,10 @@ overlapping, as 1 and 2 are from 11 and 12. Any other shift makes no pair, not e
 chillers 3 and 4 against `CH1` and `CH2` are in doubt until you confirm one. The limit is that new
 chillers 11 and 12, which aren't in yet, would still be given the sensors of `CH1` and `CH2`.
 
+The machine's number may be apart from its letters, as in `CH_FLW2` or `2_CH_FLW`. The limit is that the confirmed
+name has to spell the machine, or have letters that you gave a `means`. In `FLW2` or `EQ_FLW2`, a number that differs
+from the schedule's is taken for the instrument's own, as in `TT201`, and shows nothing.
+
 An offset can mislead, as when chiller 1 is `CH101` and chiller 2 is `CH201`. So if none of a machine's
 points is paired, each is in doubt when an unused name reads as it but for numbers that are no scheduled
 machine's. A sensor that's missing from a machine with other pairs is still listed as never installed.
@@ -222,7 +226,7 @@ than record any other. That the list is complete is only tested.
 - That a machine's letters and its function's aren't taught as each other, on made-up names from eight
   kinds of machine and ten functions.
 - That no sensor goes to another machine once each machine has a confirmed pair, on made-up machines that
-  are shifted, swapped, lettered, split between sites or worded in several ways.
+  are shifted, swapped, lettered, split between sites, worded in several ways or numbered apart from their letters.
 - That no other shift is made unasked, on every series that the numbers 0 to 4, 11 and 12 can form.
 - That a machine with no pair is in doubt just where a name that's no machine's reads as its point, on
   made-up chillers that are numbered in six ways.

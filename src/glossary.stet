@@ -25,6 +25,7 @@ pub type Glossary {
   by_family: Map<Text, List<Size>> = Map(),
   by_stem: Map<Text, List<Size>> = Map(),
   shifts_by_stem: Map<Text, List<Int>> = Map(),
+  shifts_by_machine: Map<Text, List<Int>> = Map(),
   machines_by_stem: Map<Text, List<Text>> = Map(),
   joined_families: Set<Text> = Set(),
   joined_stems: Set<Text> = Set(),
@@ -35,6 +36,7 @@ pub fn machine_word(family: Str) -> Str { family.cut_last(' ').1 else family }
 
 fn Glossary.add_shift(edit self, family: Str, stem: Str, shift: Int) {
   @shifts_by_stem.get_or_insert(stem, []).push(shift)
+  @shifts_by_machine.get_or_insert(machine_word(family), []).push_unique(shift)
   @machines_by_stem.get_or_insert(stem, []).push_unique(machine_word(family))
 }
 
@@ -71,6 +73,14 @@ pub fn Glossary.new(lessons: [Lesson], absent: Set<Lesson> = Set()) -> Glossary 
         glossary.joined_stems.add(stem)
         for (family, _) in from { glossary.joined_families.add(family) }
       }
+    }
+  }
+
+  for lesson in lessons {
+    :abbreviation(letters, words) = lesson else continue
+    shifts = copy glossary.shifts_of(words[words.size - 1])
+    if not shifts.is_empty() {
+      glossary.shifts_by_machine.get_or_insert(letters, []).append(shifts)
     }
   }
 
@@ -111,6 +121,13 @@ pub fn Glossary.after_stem(self, stem: Str) -> [Size] {
 // Returns the shifts that are known or suspected of the numbers after these letters, in any family.
 pub fn Glossary.shifts_after(self, stem: Str) -> [Int] {
   found = @shifts_by_stem.get(stem) else return []
+  found
+}
+
+// Returns the shifts of the families that end with this word, or with one that these letters stand
+// for.
+pub fn Glossary.shifts_of(self, machine: Str) -> [Int] {
+  found = @shifts_by_machine.get(machine) else return []
   found
 }
 

@@ -8,7 +8,12 @@ import ./reading { Reading }
 import ./sides { Sides }
 
 // All the numbers that each family has in the schedule, and each stem in the controller, in order.
-pub type Series { by_family: Map<Text, List<Int>>, by_stem: Map<Text, List<Int>> }
+// `recurring` has the numbers that follow more than one stem.
+pub type Series {
+  by_family: Map<Text, List<Int>>,
+  by_stem: Map<Text, List<Int>>,
+  recurring: Set<Int>,
+}
 
 pub fn Series.new(schedule: [Description], controller: [Name]) -> Series {
   var by_family = Map<Text, List<Int>>(), by_stem = Map<Text, List<Int>>()
@@ -26,7 +31,14 @@ pub fn Series.new(schedule: [Description], controller: [Name]) -> Series {
 
   for _, edit values in by_family { values.sort() }
   for _, edit values in by_stem { values.sort() }
-  Series { by_family, by_stem }
+  var seen = Set<Int>(), recurring = Set<Int>()
+  for _, values in by_stem {
+    for value in values {
+      if seen.has(value) { recurring.add(value) } else { seen.add(value) }
+    }
+  }
+
+  Series { by_family, by_stem, recurring }
 }
 
 // Says whether these letters are followed by more than one number in the controller's list.
@@ -79,7 +91,12 @@ pub type Verdict =
 
 // `partner` is the run of the name that has this number's counterpart. Unless it `is_placed`, that
 // may as well be another run that follows the same letters.
-pub data Check { partner: Size?, verdict: Verdict, is_placed: Bool = true }
+pub data Check {
+  partner: Size?,
+  verdict: Verdict,
+  is_placed: Bool = true,
+  is_recurring: Bool = false,  // other letters have the partner's number after them too
+}
 
 pub data Numbers {
   checks: List<Check>,      // one for each numeral
@@ -98,6 +115,28 @@ pub fn anchor(numeral: Numeral, name: Name, reading: Reading) -> Size? {
   if numeral.first_word == numeral.end_word { return none }
   piece = try reading.pieces.first_where(piece => piece.words.has(numeral.last_word()))
   name.number_after(piece.end)
+}
+
+// Returns the letters for a numeral's last word, if no number follows them, as none follows CH in
+// CH_FLW2. Letters that begin with the word will do, as CHLR does for CH-1.
+pub fn letters_apart(
+  numeral: Numeral,
+  description: Description,
+  name: Name,
+  reading: Reading,
+) -> Str? {
+  from name
+
+  if numeral.first_word == numeral.end_word { return none }
+  (start, end) = if reading.pieces.first_where(each => each.words.has(numeral.last_word()))
+      is some(piece) {
+    (piece.start, piece.end)
+  } else {
+    word = description.words[numeral.last_word()]
+    try reading.unread_letters.first_where(((from, to)) => name.spaced[from..to].starts_with(word))
+  }
+
+  if name.number_after(end) is none { name.spaced[start..end] } else { none }
 }
 
 // Returns a run for each numeral. Those with no anchor are taken in order, if the counts agree.
@@ -126,7 +165,17 @@ fn Series.partners(
 
   // A number that never varies, such as the building's, is the likeliest to have no counterpart.
   if runs.size > numerals.size {
+    last = runs[runs.size - 1]
     runs.retain(at => @varies(name.stem(at)))
+
+    // Nor does a lone machine's vary, and the 2 of B1_CH_FLW2 mustn't be taken to mean nothing.
+    if runs.is_empty() and numerals is [only] and last == name.runs.size - 1 {
+      numeral = description.numerals[only]
+      if name.number(last) != numeral.value
+          and letters_apart(numeral, description, name, reading) is not none {
+        runs.push(last)
+      }
+    }
   } else if numerals.size > runs.size {
     numerals.retain(at => @has_several(description.numerals[at].family))
   }
@@ -238,7 +287,9 @@ fn renumbered(numeral: Numeral, stem: Str, value: Int, glossary: Glossary) -> Ve
   }
 }
 
-// `is_anchored` says that the stem reads, or may read, as the numeral's own machine.
+// `is_anchored` says that the stem reads, or may read, as the numeral's own machine. If the
+// machine's letters are elsewhere in the name, `machine_shifts` has the shifts that are known for
+// them.
 fn Series.verdict(
   self,
   numeral: Numeral,
@@ -246,6 +297,7 @@ fn Series.verdict(
   value: Int,
   glossary: Glossary,
   is_anchored: Bool,
+  machine_shifts: [Int] = [],
 ) -> Verdict {
   // With no lesson to go by, numbers agree only if they're equal, counted from 0 or tens apart.
   claim if result is :lined_up | :equal {
@@ -274,7 +326,11 @@ fn Series.verdict(
   installed = @by_stem[stem]
   if line_up(scheduled, installed) is some(shift) {
     // These may be machines that were confirmed under another wording.
-    if glossary.shifts_after(stem).any(known => known != shift) { return :unknown }
+    if glossary.shifts_after(stem).any(known => known != shift)
+        or machine_shifts.any(known => known != shift) {
+      return :unknown
+    }
+
     if not is_customary(shift, installed) {
       return if seen == shift { :in_step } else { :out_of_step }
     }
@@ -295,10 +351,11 @@ pub fn Series.rules_out(self, description: Description, name: Name, glossary: Gl
 
 fn Series.has_only_others(self, numeral: Numeral, name: Name, glossary: Glossary) -> Bool {
   if glossary.omitted_number(numeral.family, numeral.value) is not none { return false }
+  machine_shifts = glossary.shifts_of(machine_word(numeral.family))
   var has_other = false
   for at, run in name.runs {
     value = run.number else continue
-    verdict = @verdict(numeral, name.stem(at), value, glossary, is_anchored: true)
+    verdict = @verdict(numeral, name.stem(at), value, glossary, is_anchored: true, machine_shifts)
     if glossary.tag_number(name.stem(at), value) is not none
         and verdict is not :lined_up | :learned(_) {
       continue
@@ -440,14 +497,22 @@ pub fn Series.compare(
   for at, numeral in description.numerals {
     verdict: Verdict = if partners[at] is some(run) {
       is_anchored = anchor(numeral, name, reading) == run
-      @verdict(numeral, name.stem(run), name.number(run), glossary, is_anchored)
+      letters = if is_anchored { none } else { letters_apart(numeral, description, name, reading) }
+      elsewhere: List<Int> = if letters is some(apart) {
+        glossary.shifts_of(machine_word(numeral.family)) + glossary.shifts_of(apart)
+      } else {
+        []
+      }
+
+      @verdict(numeral, name.stem(run), name.number(run), glossary, is_anchored, elsewhere)
     } else if glossary.omitted_number(numeral.family, numeral.value) is some(lesson) {
       :omitted(lesson)
     } else {
       :unpaired
     }
 
-    numbers.checks.push(Check { partner: partners[at], verdict })
+    is_recurring = partners[at] is some(run) and @recurring.has(name.number(run))
+    numbers.checks.push(Check { partner: partners[at], verdict, is_recurring })
   }
 
   for at, run in name.runs {

@@ -15,7 +15,7 @@ pub data Sides {
 }
 
 // Instruments are numbered from here up, as in TT201.
-const first_loop_number = 100
+pub const first_loop_number = 100
 
 fn is_inside(piece: Piece, run: Run) -> Bool { run.start <= piece.start and piece.end <= run.end }
 

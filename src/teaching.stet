@@ -3,6 +3,7 @@ import ./comparing { Comparison }
 import ./glossary { Lesson }
 import ./numbering
 import ./ordering
+import ./sides { first_loop_number }
 
 // Returns the guessed abbreviations, and a renumbering for each number that's news.
 pub fn from_guesses(comparison: Comparison) -> List<Lesson> {
@@ -24,9 +25,9 @@ pub fn from_guesses(comparison: Comparison) -> List<Lesson> {
   lessons
 }
 
-// The 201 of TT201 is no guide to the numbering of "chiller 2". It differs, and the letters before
-// it stand for something else.
-fn is_serial_number(comparison: Comparison, at: Size) -> Bool {
+// Says whether a number differs from the schedule's, and the letters before it stand for something
+// other than its machine.
+fn is_out_of_place(comparison: Comparison, at: Size) -> Bool {
   check = comparison.numbers.checks[at]
   run = check.partner else return false
   anchor =
@@ -35,6 +36,25 @@ fn is_serial_number(comparison: Comparison, at: Size) -> Bool {
     and comparison.name.number(run) != comparison.description.numerals[at].value
     and anchor is none
     and not comparison.has_unread_stem(run)
+}
+
+// Says whether such a number looks like an instrument's, as the 201 of CH_TT201 does.
+fn is_loop_number(comparison: Comparison, at: Size) -> Bool {
+  run = comparison.numbers.checks[at].partner else return false
+  is_out_of_place(comparison, at)
+    and not comparison.name.stem(run).is_empty()
+    and comparison.description.numerals[at].value < first_loop_number <= comparison.name.number(run)
+}
+
+// The 17 of TT17 is no guide to the numbering of "chiller 2", but that of CH_FLW17 is, since the
+// name has the machine's letters. Even so, a loop number that no other letters have is just the
+// sensor's.
+fn is_serial_number(comparison: Comparison, at: Size) -> Bool {
+  if not is_out_of_place(comparison, at) { return false }
+  numeral = comparison.description.numerals[at]
+  numbering.letters_apart(numeral, comparison.description, comparison.name, comparison.reading)
+      is none
+    or (is_loop_number(comparison, at) and not comparison.numbers.checks[at].is_recurring)
 }
 
 // Joins the byte ranges that have only a space between them.
@@ -138,11 +158,13 @@ pub fn from_confirmed(comparison: Comparison) -> List<Lesson> {
 pub fn is_opaque(comparison: Comparison) -> Bool { from_unread_parts(comparison) is none }
 
 // Returns the families whose series line up in a way that this confirmed pair contradicts. If 1-3
-// face 1-3 and yet 1 is 2, machines were more likely swapped than shifted.
+// face 1-3 and yet 1 is 2, machines were more likely swapped than shifted. Nor does a loop number
+// show an offset, as the next may be the same machine's.
 pub fn shuffled_families(comparison: Comparison) -> List<Text> {
   var families = List<Text>()
   for at, check in comparison.numbers.checks {
-    if check.verdict is :contradicted | :out_of_step {
+    if check.verdict is :contradicted | :out_of_step
+        or (is_loop_number(comparison, at) and not is_serial_number(comparison, at)) {
       families.push(comparison.description.numerals[at].family)
     }
   }
