@@ -1483,3 +1483,30 @@ test "so a sensor that has that number isn't called never installed" with scenar
     expect run_command("--csv unused s c k").stdout == "name,kind,units\nCH_KW_11,measurement,kW\n"
   })
 }
+
+test "a name that's paired by its tag doesn't renumber the pumps" with scenarios {
+  with_tool(() => {
+    write_file(
+      "s",
+      """
+        id,description,kind,units
+        P-0,Header pressure,sensor,psi
+        XS-1,Pump 1 status,status,
+        XS-2,Pump 2 status,status,
+        """,
+    )
+    write_file(
+      "c",
+      """
+        name,kind,units
+        P0,AI,psi
+        P1_STS,BI,
+        """,
+    )
+    expect run_command("--csv missing s c").stdout == """
+      id,description,kind,units,not_ruled_out
+      XS-2,Pump 2 status,measurement,,
+
+      """
+  })
+}
