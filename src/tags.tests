@@ -1,5 +1,6 @@
 import random
 import ./comparing { Parsed }
+import ./glossary { Lesson }
 import ./ledger { Ledger }
 import ./leftovers
 import ./points { Point }
@@ -194,4 +195,38 @@ test "tags are paired or offered just as a slow model says" {
   }
 
   expect paired > 300 and offered > 300
+}
+
+// Settles a few pumps, along with sensors whose names are these tags. Returns all that's said of
+// the pumps.
+fn pumps_beside(tags: [Text], seed: Int) -> (List<Text>, List<Lesson>) {
+  var rng = random.new(seed), schedule = List<Text>(), controller = List<Text>()
+  (machine, letters) = [("Pump ", "P"), ("CHWP-", "CP"), ("B-", "B1BLR")][rng.below(3)]
+  shift = [0, 0, -1, 1, 10][rng.below(5)]
+  confirmed = rng.below(2)
+  for number in 1..=3 {
+    fate = if number == 1 and confirmed > 0 { 2 } else { rng.below(4) }
+    if fate != 0 { schedule.push("X{number}: {machine}{number} status") }
+    if fate != 1 { controller.push("{letters}{number + shift}_STS") }
+  }
+
+  if rng.below(2) == 0 { schedule.push("Y: CWP-1 flow|gpm") }
+  for tag in tags {
+    schedule.push("{tag}: Header pressure|psi")
+    controller.push("{tag}|psi")
+  }
+
+  result = settled(schedule.map(row => row[..]), controller.map(row => row[..]), confirmed)
+  expect result.pairs.count(pair => pair.basis == :tagged) == tags.size
+  (outcome(result)[tags.size..].map(line => copy line), result.entries.map(entry => entry.lesson))
+}
+
+test "whatever letters and numbers the paired tags have, the rest is matched as if they weren't there" {
+  set_time_limit(120s)
+  letters = each("P", "CP", "CWP", "B", "B1BLR")
+  numbers: List<Int> = each([0], [1], [2], [4], [11], [1, 2], [0, 1, 2, 3, 4])
+  for seed in 0..200 {
+    tags = numbers.map(number => "{letters}{number}")
+    expect (seed, pumps_beside(tags, seed)) == (seed, pumps_beside([], seed))
+  }
 }
