@@ -26,7 +26,7 @@
     for a number that no scheduled machine has, unless I rejected that name for that point.
 12. A pair that I rejected is never made, and never offered as a candidate.
 13. No fact changes a kind or units that the controller's list states, or unseats a pair that I confirmed.
-14. A pair that's made by its tag teaches nothing, and no glossary entry cites it.
+14. A pair that's made by its tag teaches nothing, numbering included, and no glossary entry cites it.
 15. Where no name is a tag and I gave no `means`, every report is as it was before tags were paired.
 16. A point is never "never installed" while the glossary reads a whole unused name as words and numbers that
     its description has, if kind and units allow that name and I haven't rejected it.
@@ -42,6 +42,8 @@
 - Any two tags are equally good, with or without a site code, and whatever the descriptions say. The rest
   of a name is what the longest site code that applies leaves. A tab, or a non-breaking space or hyphen, is
   ignored in a tag as a plain one is, but a dash isn't.
+- A name that's paired by its tag is no part of any series of numbers, but its point's machine still is one of
+  the schedule's. A tag that isn't paired counts as any other name.
 - A pair that I confirmed stays `confirmed`, and teaches as usual, even if its name is its tag.
 - Units are compatible when they measure the same quantity, so °F fits °C. But one that's built on the ton or
   the Btu, MBH included, is uncertain against those of its quantity that aren't, such as kW, hp or MJ.

@@ -179,9 +179,8 @@ kinds and units that were filled in. They stop short of printing the report, whi
     elsewhere, you rejected the pair, or their kinds or units are wrong. So two such tags that compete are
     both left unpaired.
   - A point is never called "never installed" while its tag is unused, unless you rejected it.
-- **A pair by tag should teach nothing.** What's proved is just that it relies on no glossary entry, and that
-  no entry cites it. The number in its name can still change how other machines are numbered, and so cause a
-  wrong pair: see bug 1 in [REVIEWS.md](REVIEWS.md).
+- **A pair by tag relies on no glossary entry, and no entry cites it.** That its name has no say in how
+  machines are numbered is only tested.
 - Until the glossary has a family's numbering, a machine's number agrees with the controller's only if
   it's equal, counted from 0, or apart by a multiple of ten. That's proved of comparing two numbers. That
   every pair and offset keeps to it is only tested, and so is the rule against series that overlap.

@@ -2,10 +2,11 @@
 import ./descriptions { Description }
 import ./families { Families }
 import ./glossary { Glossary, Lesson }
+import ./ledger { Ledger }
 import ./names { Name }
 import ./numbering { Numbers, Series, Verdict }
 import ./pieces
-import ./points { Link, Plant }
+import ./points { Link }
 import ./reading { Mode, Reading }
 import ./sides { Sides }
 import ./tags
@@ -19,12 +20,18 @@ pub type Parsed {
   pub readonly tag_links: Set<Link>,  // those whose name is the point's tag on the drawings
   point_units: List<Unit>,
   name_units: List<Unit>,
+  untagged: List<Name>,  // the names that weren't paired by their tags
   series: Series,
   families: Families,
   wordings: Wordings,
 }
 
-pub fn Parsed.new(plant: Plant) -> Parsed {
+// A name that's paired by its tag shows none of the installer's habits, so it's left out of all
+// that is gathered from the controller's list, and can't be compared.
+pub fn Parsed.new(ledger: Ledger) -> Parsed {
+  claim result.tag_links == tags.find(ledger.plant)
+
+  plant = ledger.plant
   schedule = plant.schedule.map(point => descriptions.parse(point.text))
   given_letters = Set.of(plant.given.filter_map(lesson => {
     :abbreviation(letters, _) = lesson else return none
@@ -32,9 +39,16 @@ pub fn Parsed.new(plant: Plant) -> Parsed {
   }))
 
   controller = plant.controller.map(point => names.cut(point.text, given_letters))
+  tagged = Set.of(ledger.pairs.filter(pair => pair.basis == :tagged).map(pair => pair.link.name))
+  var untagged = List<Name>()
+  for at, name in controller {
+    if not tagged.has(at) { untagged.push(name) }
+  }
+
   Parsed {
-    series: Series(schedule, controller),
-    families: Families(schedule, controller),
+    series: Series(schedule, untagged),
+    families: Families(schedule, untagged),
+    untagged,
     wordings: Wordings(plant, schedule),
     descriptions: schedule,
     names: controller,
@@ -107,7 +121,8 @@ fn Parsed.mistaken_site_number(self, plain: Comparison) -> Size? {
         and @series.varies(name.stem(run))
     )
     code = name.spaced[..name.runs[site].end]
-    if has_machine and 2 * @names.count(other => other.spaced.starts_with(code)) > @names.size {
+    if has_machine
+        and 2 * @untagged.count(other => other.spaced.starts_with(code)) > @untagged.size {
       return site
     }
   }

@@ -115,5 +115,5 @@ test "a plant whose site codes are named is matched as if its names had none" (s
   plain = solved(site.plant, site.confirmed)
   named = solved(coded, site.confirmed, "site,Z1,\nsite,Z1X,\nsite,Z12_,")
   expect named.pairs == plain.pairs and named.entries == plain.entries
-  expect leftovers.find(named, Parsed(named.plant)) == leftovers.find(plain, Parsed(plain.plant))
+  expect leftovers.find(named, Parsed(named)) == leftovers.find(plain, Parsed(plain))
 }

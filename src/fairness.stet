@@ -32,8 +32,8 @@ pub spec fn are_absorbed(pairs: [Pair], parsed: Parsed, known: [Entry]) -> Bool 
 }
 
 // The name is the point's tag, and no open rival is a tag too.
-pub spec fn is_only_tag(link: Link, plant: Plant, parsed: Parsed, taken: [Pair]) -> Bool {
-  parsed.tag_links.has(link) and every rival in parsed.tag_links {
+pub spec fn is_only_tag(link: Link, plant: Plant, tag_links: Set<Link>, taken: [Pair]) -> Bool {
+  tag_links.has(link) and every rival in tag_links {
     if competes(rival, link) and is_open(rival, plant, taken) { rival == link }
   }
 }
@@ -113,7 +113,7 @@ pub spec fn is_fair(
   if (pair.basis == :tagged) != parsed.tag_links.has(pair.link) { return false }
   match pair.basis {
     :confirmed => false
-    :tagged => is_only_tag(pair.link, plant, parsed, taken) and pair.relies_on.is_empty()
+    :tagged => is_only_tag(pair.link, plant, parsed.tag_links, taken) and pair.relies_on.is_empty()
     :deduced(_) =>
       is_singled_out(pair.link, plant, parsed, taken, known) and are_absorbed(taken, parsed, known)
     :spelled(_) => is_best_spelling(pair.link, plant, parsed, taken, pairs[..at], known)

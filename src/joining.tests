@@ -51,7 +51,7 @@ test "no cell takes another's sensor, and each is paired or in doubt over its ow
     rng.shuffle(edit truth)
     result = samples.solved(plant, truth.first_items(rng.between(1, 3)))
     wrong = result.pairs.map(pair => pair.link).filter(link => not truth.has(link))
-    lost = leftovers.find(result, Parsed(plant)).filter(
+    lost = leftovers.find(result, Parsed(result)).filter(
       each => truth.any(
         link => link.point == each.point
           and (each.reason == :missing or not each.names.has(link.name))

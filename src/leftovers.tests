@@ -3,7 +3,7 @@ import ./samples { settled }
 // Explains the second point, given that chiller 1's supply temperature is confirmed.
 fn explained(point: Str, names: [Str]) -> Text {
   ledger = settled(["Chiller 1 supply temp|F", point], ["CH1ST|F"] + names, 1)
-  [leftover] = find(ledger, Parsed(ledger.plant)) else panic("one point is left")
+  [leftover] = find(ledger, Parsed(ledger)) else panic("one point is left")
   "{leftover.reason.name} {leftover.names.map(name => ledger.plant.controller[name].id).join(" ")}".trim()
 }
 

@@ -91,7 +91,7 @@ fn check_pairs(lists: Lists, seed: Int) {
   wrong = result.pairs
     .map(pair => (plant.schedule[pair.link.point].id, plant.controller[pair.link.name].id))
     .filter(((id, name)) => lists.true_names.get(id) != name)
-  lost = leftovers.find(result, Parsed(plant))
+  lost = leftovers.find(result, Parsed(result))
     .filter(leftover => leftover.reason == :missing)
     .map(leftover => plant.schedule[leftover.point].id)
     .filter(id => lists.true_names.has(id))

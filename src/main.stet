@@ -2,7 +2,6 @@
 import cli
 import io
 import system
-import ./comparing { Parsed }
 import ./ledger { Ledger, Refusal }
 import ./leftovers
 import ./lists { Confirmation, Mistake }
@@ -92,8 +91,7 @@ fn read_inputs(options: Options) -> Ledger {
 
 fn run(options: Options) {
   var settled = read_inputs(options)
-  parsed = Parsed(settled.plant)
-  matching.settle_all(edit settled, parsed)
+  parsed = matching.settle_all(edit settled)
   unpaired = leftovers.find(settled, parsed)
   output = if options.csv is some(section) {
     report.as_csv(section, settled, unpaired)

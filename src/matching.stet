@@ -7,6 +7,7 @@ import ./misreadings
 import ./pieces
 import ./points { Link, Plant }
 import ./rivalry { Candidate, Evidence }
+import ./tags
 import ./teaching
 import ./weighing
 
@@ -42,6 +43,9 @@ fn shown_layouts(confirmed: [Link], parsed: Parsed, given: Glossary) -> List<Les
 }
 
 fn learn_from_confirmed(edit ledger: Ledger, parsed: Parsed) {
+  claim ledger.plant == old ledger.plant and ledger.confirmed == old ledger.confirmed
+  claim ledger.pairs == old ledger.pairs
+
   given = ledger.plant.given.keys()
   known = Glossary(given + shown_layouts(ledger.confirmed, parsed, Glossary(given)))
   var taught = List<(Size, List<Lesson>)>(), shuffled = List<Text>()
@@ -59,18 +63,23 @@ fn learn_from_confirmed(edit ledger: Ledger, parsed: Parsed) {
 }
 
 // Settles each name that's its point's tag, unless another tag is a rival for either.
-fn settle_by_tag(edit ledger: Ledger, parsed: Parsed) {
+fn settle_by_tag(edit ledger: Ledger, tag_links: Set<Link>) {
   claim ledger.plant == old ledger.plant and ledger.confirmed == old ledger.confirmed
   claim (old ledger.pairs).is_prefix_of(ledger.pairs) and ledger.entries == old ledger.entries
-  claim every at in old ledger.pairs.size..ledger.pairs.size { ledger.pairs[at].basis == :tagged }
-  claim are_fair(old ledger.pairs.size, ledger.plant, parsed, ledger.pairs, ledger.entries)
+  claim every at in old ledger.pairs.size..ledger.pairs.size {
+    pair = ledger.pairs[at]
+    pair.basis == :tagged
+      and pair.pairs_known == old ledger.pairs.size
+      and pair.relies_on.is_empty()
+      and fairness.is_only_tag(pair.link, ledger.plant, tag_links, old ledger.pairs)
+  }
 
   spec before = ledger
   pairs_known = ledger.pairs.size
-  candidates = weighing.open_candidates(ledger, link => weighing.by_tag(parsed, link))
+  candidates = weighing.open_candidates(ledger, link => weighing.by_tag(tag_links, link))
   winners = rivalry.undisputed(candidates)
   prove every winner in winners {
-    fairness.is_only_tag(winner.link, before.plant, parsed, before.pairs)
+    fairness.is_only_tag(winner.link, before.plant, tag_links, before.pairs)
   }
 
   for turn, winner in winners {
@@ -79,7 +88,7 @@ fn settle_by_tag(edit ledger: Ledger, parsed: Parsed) {
       pair.basis == :tagged
         and pair.pairs_known == pairs_known
         and pair.relies_on.is_empty()
-        and fairness.is_only_tag(pair.link, before.plant, parsed, before.pairs)
+        and fairness.is_only_tag(pair.link, before.plant, tag_links, before.pairs)
     }
 
     invariant every later in turn..winners.size {
@@ -275,39 +284,54 @@ fn settle_by_spelling(edit ledger: Ledger, parsed: Parsed) {
   }
 }
 
-pub fn settle_all(edit ledger: Ledger, parsed: Parsed) {
+// Returns the lists as they were parsed for the search.
+pub fn settle_all(edit ledger: Ledger) -> Parsed {
   require ledger.pairs.size == ledger.confirmed.size
   claim ledger.plant == old ledger.plant and ledger.confirmed == old ledger.confirmed
 
   // No rival is overlooked, and no tie is picked.
-  claim are_fair(ledger.confirmed.size, ledger.plant, parsed, ledger.pairs, ledger.entries)
+  claim are_fair(ledger.confirmed.size, ledger.plant, result, ledger.pairs, ledger.entries)
 
   // No glossary entry had a part in choosing a pair that it cites.
   claim every entry in ledger.entries {
-    every cite in entry.cites { fairness.owes_nothing_to(entry.lesson, cite, ledger, parsed) }
+    every cite in entry.cites { fairness.owes_nothing_to(entry.lesson, cite, ledger, result) }
   }
 
   // No entry cites a name that's its point's tag, unless the engineer confirmed it.
   claim every entry in ledger.entries {
     every cite in entry.cites {
-      cite < ledger.confirmed.size or not parsed.tag_links.has(ledger.pairs[cite].link)
+      cite < ledger.confirmed.size or not result.tag_links.has(ledger.pairs[cite].link)
     }
   }
 
   // The tag counts for more than the description.
-  claim fairness.tags_prevail(ledger, parsed)
+  claim fairness.tags_prevail(ledger, result)
 
+  settle_by_tag(edit ledger, tags.find(ledger.plant))
+  parsed = Parsed(ledger)
   learn_from_confirmed(edit ledger, parsed)
-  settle_by_tag(edit ledger, parsed)
   var round = 1
   loop {
+    invariant are_fair(ledger.confirmed.size, ledger.plant, parsed, ledger.pairs, ledger.entries)
+
+    spec earlier = ledger
     settled = ledger.pairs.size
     play_round(edit ledger, parsed, round)
+    proof fairness.stay_fair(
+      ledger.confirmed.size, ledger.plant, parsed, earlier.pairs, earlier.entries, ledger.pairs,
+      ledger.entries,
+    )
     if ledger.pairs.size == settled { break }
     round += 1
   }
 
+  spec rounds = ledger
   settle_by_spelling(edit ledger, parsed)
+  proof fairness.stay_fair(
+    ledger.confirmed.size, ledger.plant, parsed, rounds.pairs, rounds.entries, ledger.pairs,
+    ledger.entries,
+  )
   proof fairness.citations_owe_nothing(ledger, parsed)
   proof fairness.fair_pairs_yield_to_tags(ledger, parsed)
+  parsed
 }

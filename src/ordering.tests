@@ -68,7 +68,7 @@ test "two numbers that differ are paired once a confirmed pair shows their order
         and (entry.lesson is not :offset(_, _, _) or entry.lesson is :offset(_, _, 0))
     )
 
-    left = leftovers.find(result, Parsed(result.plant))
+    left = leftovers.find(result, Parsed(result))
     for at, slot in slots {
       turned = Slot { ..slot, chiller: slot.compressor, compressor: slot.chiller }
       doubt = left.first_where(each => each.point == at)
@@ -104,7 +104,7 @@ test "under other numbers, no compressor takes another's sensor or is called mis
     })
 
     expect (seed, result.pairs.filter(pair => pair.link.point != pair.link.name)) == (seed, [])
-    for leftover in leftovers.find(result, Parsed(result.plant)) {
+    for leftover in leftovers.find(result, Parsed(result)) {
       expect (seed, leftover.reason, leftover.names.has(leftover.point)) == (seed, :numbering, true)
     }
   }
@@ -146,7 +146,7 @@ test "a name in either order is a candidate, even if its units are wrong" {
     ["C1_C1_AMPS|A", "C1_C2_AMPS|psi", "C2_C1_AMPS|A"],
     1,
   )
-  expect leftovers.find(result, Parsed(result.plant)).map(each => each.names) == [[1, 2]]
+  expect leftovers.find(result, Parsed(result)).map(each => each.names) == [[1, 2]]
 }
 
 test "numbers with no letters before them keep the description's order" {

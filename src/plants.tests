@@ -46,7 +46,7 @@ fn mark(confirmed_families: Int, design: Design) -> Marks {
       }
     }
 
-    for leftover in leftovers.find(result, Parsed(site.plant)) {
+    for leftover in leftovers.find(result, Parsed(result)) {
       id = site.plant.schedule[leftover.point].id
       if leftover.reason == :missing and site.true_names.has(id) {
         marks.wrongly_missing.push((seed, id))
@@ -170,7 +170,7 @@ test "jumbled lists never trip the ledger's checks, and leave no point out" (
 ) {
   (plant, confirmed) = sites.jumbled(seed, confirms)
   result = solved(plant, confirmed)
-  left = leftovers.find(result, Parsed(plant)).map(leftover => leftover.point)
+  left = leftovers.find(result, Parsed(result)).map(leftover => leftover.point)
   expect (result.pairs.map(pair => pair.link.point) + left).sorted()
     == List.filled_by(plant.schedule.size, at => at)
 }
@@ -178,7 +178,7 @@ test "jumbled lists never trip the ledger's checks, and leave no point out" (
 test "a cited pair is settled again by just the lessons that came before" {
   site = made_up(each(0..10), 1)
   result = solved(site.plant, site.confirmed)
-  parsed = Parsed(site.plant)
+  parsed = Parsed(result)
   for at, entry in result.entries {
     for cite in entry.cites {
       pair = result.pairs[cite]
@@ -219,7 +219,7 @@ fn strength(link: Link, parsed: Parsed, known: Glossary) -> (Bool, Int) {
 test "an abbreviation cites only pairs that have its letters and its words" (seed: u32) {
   site = made_up(seed, each(4, 1), sites.by_alike_tags)
   result = solved(site.plant, site.confirmed)
-  parsed = Parsed(site.plant)
+  parsed = Parsed(result)
   for entry in result.entries {
     :abbreviation(letters, words) = entry.lesson else continue
     for link in entry.cites.map(cite => result.pairs[cite].link) {
@@ -233,8 +233,9 @@ test "an abbreviation cites only pairs that have its letters and its words" (see
 test "a name that's skipped unread for its number would have been no rival" {
   set_time_limit(120s)
   site = made_up(each(0..20), each(4, 1), each(sites.by_words, sites.by_alike_tags))
-  known = solved(site.plant, site.confirmed).glossary()
-  parsed = Parsed(site.plant)
+  result = solved(site.plant, site.confirmed)
+  known = result.glossary()
+  parsed = Parsed(result)
   for point in 0..site.plant.schedule.size {
     for name in 0..site.plant.controller.size {
       link = Link { point, name }

@@ -57,7 +57,7 @@ fn rejection(link: Link, plant: Plant) -> Text {
 // Returns the links that were made unasked, and those that are offered.
 fn proposed(result: Ledger) -> List<Link> {
   result.pairs[result.confirmed.size..].map(pair => pair.link)
-    + leftovers.find(result, Parsed(result.plant))
+    + leftovers.find(result, Parsed(result))
       .flat_map(leftover => leftover.names.map(name => Link { point: leftover.point, name }))
 }
 

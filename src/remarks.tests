@@ -43,7 +43,7 @@ test "however many remarks a description has, its point is in doubt over a name 
     }
 
     result = solved(plant, teachers)
-    lost = leftovers.find(result, Parsed(plant)).filter(
+    lost = leftovers.find(result, Parsed(result)).filter(
       each => each.reason == :missing
         and known.any(link => link.point == each.point and result.is_name_open(link.name))
     )

@@ -1,4 +1,3 @@
-import ./comparing { Parsed }
 import ./lists
 import ./matching
 
@@ -14,6 +13,6 @@ test "the example plant gives the report that's kept beside it" {
   }
 
   var settled = Ledger(plant, lists.read_confirmed(confirmed, plant).map(each => each.link))
-  matching.settle_all(edit settled, Parsed(plant))
-  expect as_text(settled, leftovers.find(settled, Parsed(plant))) == expected
+  parsed = matching.settle_all(edit settled)
+  expect as_text(settled, leftovers.find(settled, parsed)) == expected
 }

@@ -23,7 +23,7 @@ pub fn settled(schedule: [Str], controller: [Str], confirmed: Size, facts: Str =
 pub fn solved(plant: Plant, confirmed: [Link], facts: Str = "") -> Ledger {
   var result = Ledger(plant, confirmed)
   if not facts.is_empty() { result = informed(result, facts) }
-  matching.settle_all(edit result, Parsed(result.plant))
+  _ = matching.settle_all(edit result)
   result
 }
 
@@ -38,7 +38,7 @@ pub fn outcome(result: Ledger) -> List<Text> {
   made = result.pairs[result.confirmed.size..].map(
     pair => "{plant.schedule[pair.link.point].id} = {plant.controller[pair.link.name].id}"
   )
-  left = leftovers.find(result, Parsed(plant)).map(leftover => {
+  left = leftovers.find(result, Parsed(result)).map(leftover => {
     words = [copy leftover.reason.name] + leftover.names.map(name => plant.controller[name].id)
     "{plant.schedule[leftover.point].id}: {words.join(" ")}"
   })

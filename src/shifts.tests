@@ -39,7 +39,7 @@ test "a whole series is paired unasked only if it's equal, from 0 or tens apart"
     expect (first, paired(result, scheduled, installed)) == (first, if is_plain { all } else { [] })
 
     // The rest are in doubt, with their own names among the candidates, until one is confirmed.
-    for leftover in leftovers.find(result, Parsed(result.plant)) {
+    for leftover in leftovers.find(result, Parsed(result)) {
       expect (first, leftover.reason, leftover.names.has(leftover.point))
         == (first, :numbering, true)
     }

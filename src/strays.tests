@@ -59,7 +59,7 @@ test "a machine with no pair is in doubt just where a name that's no machine's r
       name => names[name].machine >= regular
         or points.all(point => point.machine != names[name].machine)
     )
-    for leftover in leftovers.find(result, Parsed(result.plant)) {
+    for leftover in leftovers.find(result, Parsed(result)) {
       point = points[leftover.point]
       has_pair = result.pairs.any(pair => points[pair.link.point].machine == point.machine)
 
@@ -80,7 +80,7 @@ test "a machine with no pair is in doubt just where a name that's no machine's r
 // Explains the last point. The first `confirmed` rows of the two lists are pairs.
 fn explained(schedule: [Str], controller: [Str], confirmed: Size) -> Text {
   result = settled(schedule, controller, confirmed)
-  leftover = leftovers.find(result, Parsed(result.plant))
+  leftover = leftovers.find(result, Parsed(result))
       .first_where(each => each.point == schedule.size - 1)
     else panic("it has no pair")
   names = leftover.names.map(name => result.plant.controller[name].id)

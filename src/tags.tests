@@ -177,7 +177,7 @@ test "tags are paired or offered just as a slow model says" {
     })
 
     result = solved(plant, [], "site,B1,")
-    left = leftovers.find(result, Parsed(result.plant))
+    left = leftovers.find(result, Parsed(result))
     expect result.pairs.all(pair => (pair.basis == :tagged) == links.has(pair.link))
     for link in links {
       rivals = links.filter(other => other.point == link.point or other.name == link.name)

@@ -1,9 +1,10 @@
 import ./comparing { Parsed }
+import ./ledger { Ledger }
 import ./points { Link, Plant }
 import ./samples { point }
 
 fn taught_by(text: Str, name: Str) -> List<Lesson> {
-  parsed = Parsed(Plant { schedule: [point(text)], controller: [point(name)] })
+  parsed = Parsed(Ledger(Plant { schedule: [point(text)], controller: [point(name)] }, []))
   from_confirmed(parsed.compare_confirmed(Link { point: 0, name: 0 }))
 }
 

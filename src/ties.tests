@@ -8,7 +8,7 @@ import ./sites
 
 // Returns the names that the report gives as candidates for a point that's in doubt.
 fn candidates(result: Ledger, point: Size) -> List<Size> {
-  left = leftovers.find(result, Parsed(result.plant))
+  left = leftovers.find(result, Parsed(result))
   doubt = left.first_where(each => each.point == point and each.reason != :missing) else return []
   doubt.names
 }

@@ -9,8 +9,8 @@ import ./rivalry { Candidate, Evidence }
 
 // Every tag is as good as another, and better than any description. So one that can't be settled is
 // still a rival that nothing else can beat.
-pub fn by_tag(parsed: Parsed, link: Link) -> Evidence? {
-  if not parsed.tag_links.has(link) { return none }
+pub fn by_tag(tag_links: Set<Link>, link: Link) -> Evidence? {
+  if not tag_links.has(link) { return none }
   Evidence { is_tag: true, is_complete: false, known_terms: 0 }
 }
 
@@ -20,7 +20,7 @@ pub fn by_glossary(parsed: Parsed, link: Link, glossary: Glossary) -> Evidence? 
     guessing == :off and consulted.lessons == glossary.lessons
   }
 
-  if by_tag(parsed, link) is some(evidence) { return evidence }
+  if by_tag(parsed.tag_links, link) is some(evidence) { return evidence }
   if parsed.rules_out(link, glossary) { return none }
   comparison = parsed.compare(link, glossary, :by_glossary)
   if comparison.agreement() == :ruled_out { return none }
@@ -32,7 +32,7 @@ pub fn by_glossary(parsed: Parsed, link: Link, glossary: Glossary) -> Evidence? 
 
 // A name whose numbering is unknown can't be settled, but it's still a rival.
 pub fn by_spelling(parsed: Parsed, link: Link, glossary: Glossary) -> Evidence? {
-  if by_tag(parsed, link) is some(evidence) { return evidence }
+  if by_tag(parsed.tag_links, link) is some(evidence) { return evidence }
   if parsed.rules_out(link, glossary) { return none }
   spelled = parsed.compare(link, glossary, :by_spelling)
   if not spelled.is_fully_read() or spelled.agreement() is :ruled_out | :unlikely { return none }
