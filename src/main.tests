@@ -1510,3 +1510,16 @@ test "a name that's paired by its tag doesn't renumber the pumps" with scenarios
       """
   })
 }
+
+test "a meaning from another site doesn't make a sensor never installed" with scenarios {
+  with_tool(() => {
+    write_file("s", "id,description,kind,units\nTT-101,Chiller 1 supply temperature,sensor,°F\n")
+    write_file("c", "name,kind,units\nCH1_LWT,AI,degF\n")
+    write_file("f", "fact,controller,value\nmeans,LVG,supply\n")
+    expect run_command("--csv doubts --known f s c").stdout == """
+      id,description,candidates,why
+      TT-101,Chiller 1 supply temperature,CH1_LWT,only part of the name can be read
+
+      """
+  })
+}
