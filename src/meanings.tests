@@ -1,6 +1,8 @@
 // Checks that the meanings that the engineer gives are used as learned ones are.
+import ./comparing { Parsed }
 import ./glossary { Lesson }
 import ./ledger { Ledger }
+import ./leftovers
 import ./samples { outcome, settled, solved }
 import ./sites
 
@@ -94,6 +96,16 @@ test "meanings whose letters no name has change no pair, and nothing that's lear
   expect told.pairs.map(pair => (pair.link, copy pair.basis))
     == plain.pairs.map(pair => (pair.link, copy pair.basis))
   expect told.entries[told.plant.given.size..] == plain.entries
+}
+
+test "nor do they change any doubt or missing sensor" (seed: u32) {
+  set_time_limit(120s)
+  site = sites.made_up(seed, each(5, 1, 0), each(sites.by_words, sites.tagged_cold_store))
+  rows =
+    site.installer.written.keys().map(word => "means,QZQ,{word}\nmeans,ZQZ,{word} side").join("\n")
+  plain = solved(site.plant, site.confirmed)
+  told = solved(site.plant, site.confirmed, rows)
+  expect leftovers.find(told, Parsed(told)) == leftovers.find(plain, Parsed(plain))
 }
 
 test "a meaning doesn't hide that pump A's name could be read as pump B's" {
