@@ -68,7 +68,7 @@ Case is ignored, except in the name and id of a `not`. A repeated fact counts on
   reading your confirmed pairs. Letters may have several meanings, and a word several sets of letters.
   If some name has the given letters in a row, in any case, a second set of under three letters has to be
   given too, or shown by a confirmed pair. If none has, nothing is held back, so `means,LVG,supply` costs
-  no `SWT` pair at a site that has no LVG.
+  no `SWT` pair at a site that has no LVG, and changes no doubt and no missing sensor.
 - **`site`** names a site code. A name that begins with it is read from just after it, and printed whole.
   Only the longest code that applies is taken off, and none ends inside a number, so `B1` doesn't apply to
   `B12CH01`. Two names that then read alike are a tie.
@@ -217,7 +217,7 @@ than record any other. That the list is complete is only tested.
 - That patterns match as described, against a slow model, and that a plant whose site codes are named is
   matched as if its names had none.
 - That true meanings lose no pair and lead to no false entry, that meanings whose letters no name has
-  change no pair, and that rejecting one of two tied names lets the other be paired, on made-up plants.
+  change no pair, doubt or missing sensor, and that rejecting one of two tied names lets the other be paired, on made-up plants.
 - That tags are found, paired and offered as a slow model says, on small lists that are crowded with them.
 - That the printed text and CSV have every point and name once, on made-up plants whose ids have quotes,
   commas and formula signs.

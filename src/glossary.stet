@@ -79,7 +79,7 @@ pub fn Glossary.new(lessons: [Lesson], absent: Set<Lesson> = Set()) -> Glossary 
   for lesson in lessons {
     :abbreviation(letters, words) = lesson else continue
     shifts = copy glossary.shifts_of(words[words.size - 1])
-    if not shifts.is_empty() {
+    if not shifts.is_empty() and not absent.has(lesson) {
       glossary.shifts_by_machine.get_or_insert(letters, []).append(shifts)
     }
   }
@@ -91,10 +91,6 @@ pub fn Glossary.new(lessons: [Lesson], absent: Set<Lesson> = Set()) -> Glossary 
 pub fn Glossary.abbreviations(self, word: Str) -> [Size] {
   found = @by_first_word.get(word) else return []
   found
-}
-
-pub fn Glossary.has_abbreviation(self, word: Str) -> Bool {
-  @abbreviations(word).any(at => @lessons[at] is :abbreviation(_, words) and words.size == 1)
 }
 
 // Leaves out a given abbreviation that no name has, which may be from another site.

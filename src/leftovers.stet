@@ -37,7 +37,7 @@ fn distance(comparison: Comparison) -> (Int, Int) {
 fn says_otherwise(comparison: Comparison, glossary: Glossary) -> Bool {
   reading = comparison.reading
   if reading.unread_letters.is_empty() or reading.unread_words.is_empty() { return false }
-  reading.unread_words.any(word => glossary.has_abbreviation(comparison.description.words[word]))
+  reading.unread_words.any(word => glossary.is_abbreviated_here(comparison.description.words[word]))
     or reading.unread_letters.any(
       ((start, end)) => glossary.is_abbreviation(comparison.name.spaced[start..end])
     )
