@@ -1523,3 +1523,35 @@ test "a meaning from another site doesn't make a sensor never installed" with sc
       """
   })
 }
+
+test "a tag splits its digits where the id does, if both split them" with scenarios {
+  with_tool(() => {
+    write_file(
+      "s",
+      """
+        id,description,kind,units
+        TT-1-11,Lobby temperature,sensor,°F
+        TT-11-1,Library temperature,sensor,°F
+        TT-2-12,Kitchen temperature,sensor,°F
+        TT-3-12,Garage temperature,sensor,°F
+        """,
+    )
+    write_file(
+      "c",
+      """
+        name,kind,units
+        TT_11_1,AI,degF
+        TT1.11,AI,degF
+        TT212,AI,degF
+        TT31.2,AI,degF
+        """,
+    )
+    expect run_command("--csv pairs s c").stdout == """
+      id,description,name,basis,relies_on,guesses
+      TT-1-11,Lobby temperature,TT1.11,tag,,
+      TT-11-1,Library temperature,TT_11_1,tag,,
+      TT-2-12,Kitchen temperature,TT212,tag,,
+
+      """
+  })
+}
