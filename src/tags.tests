@@ -28,6 +28,24 @@ test "case, spaces, hyphens, underscores and full stops are ignored in both, and
   expect not is_paired_by_tag(id, each("TT0101", "TT101A", "AI_TT101", "TT/101", "TT10", "T101"))
 }
 
+// Writes TT1111, with the separator after each of the first three digits whose bit is set.
+fn split_by(bits: Int, separator: Str) -> Text {
+  "TT" + [1, 2, 4].map(bit => if bits / bit % 2 == 1 { "1{separator}" } else { "1" }).join("") + "1"
+}
+
+test "digits are split in the same places, by any separators, unless one has them unsplit" {
+  (in_id, in_name) = each(("-", "-"), ("-", "_"), (".", " - "), ("\u{a0}", "\u{2011}"))
+  site = each("", "B1_")
+  for planned in 0..8 {
+    for listed in 0..8 {
+      is_tag =
+        is_paired_by_tag(split_by(planned, in_id), site + split_by(listed, in_name), "site,B1,")
+      expect (planned, listed, is_tag)
+        == (planned, listed, planned == listed or planned * listed == 0)
+    }
+  }
+}
+
 test "an id needs both a letter and a digit" {
   id = each("7", "OAT", "1-01", "#7", "-")
   expect not is_paired_by_tag(id, id)
@@ -143,7 +161,27 @@ fn is_slowly_tag(id: Str, name: Str) -> Bool {
   rest = name.upper_ascii().strip_prefix("B1").map(text => copy text) else ""
   wanted.bytes.any(byte => byte.is_letter())
     and wanted.bytes.any(byte => byte.is_digit())
-    and (bare(name) == wanted or (bare(rest) == wanted and not rest.starts_with("1")))
+    and (is_written_alike(id, name) or (is_written_alike(id, rest) and not rest.starts_with("1")))
+}
+
+fn is_written_alike(id: Str, name: Str) -> Bool {
+  bare(id) == bare(name)
+    and (splits(id).is_empty() or splits(name).is_empty() or splits(id) == splits(name))
+}
+
+// Returns all that comes before each place where separators stand between two digits.
+fn splits(text: Str) -> Set<Text> {
+  var found = Set<Text>()
+  for at, byte in text.bytes {
+    before = bare(text[..at])
+    if " -_.".has(byte)
+        and before.bytes.last() is some('0'..='9')
+        and bare(text[at..]).get(0) is some('0'..='9') {
+      found.add(before)
+    }
+  }
+
+  found
 }
 
 fn bare(text: Str) -> Text {
@@ -154,8 +192,12 @@ fn bare(text: Str) -> Text {
 fn crowded(edit rng: random.Rng) -> List<Point> {
   var listed = List<Point>()
   for _ in 0..rng.below(6) {
-    parts = [["", "", "B1", "b1_"], ["P", "p-", "T.", ""], ["1", " 1", "2", ""]]
-    id = parts.map(choices => choices[rng.below(4)]).join("")
+    parts = [
+      ["", "", "B1", "b1_"],
+      ["P", "p-", "T.", ""],
+      ["1", " 1", "2", "", "1-11", "11.1", "111"],
+    ]
+    id = parts.map(choices => choices[rng.below(choices.size)]).join("")
     row = ["Pump 1", "Pump 2", "Temp 1"][rng.below(3)]
       + ["|F", "|F", "|F", "|psi", "|F|AO", "|F|AV"][rng.below(6)]
     if listed.all(point => point.id != id) { listed.push(Point { ..samples.point(row), id }) }
