@@ -31,7 +31,9 @@ like its word. You can also just say what the prefix or the abbreviation is.
 A name that's just a point's id is paired with it, with no need to confirm it. Case, spaces, hyphens,
 underscores and full stops are ignored in both, so `tt101` and `TT_101` are TT-101's tag, but `TT0101`,
 `TT101A` and `AI_TT101` aren't. Once you name B1 as a `site`, so is `B1_TT101`. Only an id with both a letter
-and a digit counts, and others, such as 7 or OAT, are matched by their descriptions.
+and a digit counts, and others, such as 7 or OAT, are matched by their descriptions. Where both the id and the name
+have a separator between digits, they have to split their digits in the same places, by any separators. So `TT1.11`
+and `TT111` are TT-1-11's tag, but `TT_11_1` isn't.
 
 The tag counts for more than the description. If the controller has `CH1_SWT`, `tt101` and `XS411`, then
 `CH1_SWT` stays free, and these are the pairs:
