@@ -81,13 +81,15 @@ pub fn Parsed.compare(self, link: Link, glossary: Glossary, mode: Mode) -> Compa
   @keep_to_sides(plain, glossary, mode)
 }
 
+// A confirmed pair is right, so it may show a short abbreviation of a word that was given another.
+const confirmed_mode = Mode.by_any_spelling
+
 // Reads a confirmed pair with no glossary but the given meanings, and the orders and joined numbers
 // that confirmed pairs show.
 pub fn Parsed.compare_confirmed(self, link: Link, known: Glossary = Glossary([])) -> Comparison {
   from self
 
-  // The pair is right, so it may show a short abbreviation of a word that was given another.
-  mode = Mode.by_any_spelling
+  mode = confirmed_mode
   plain = @compare_plainly(link, known, mode)
   site = @mistaken_site_number(plain) else return @keep_to_sides(plain, known, mode)
   description = plain.description
@@ -137,7 +139,7 @@ fn Parsed.compare_plainly(self, link: Link, glossary: Glossary, mode: Mode) -> C
   description = @descriptions[link.point]
   name = @names[link.name]
   cut = reading.read_as(description, name, glossary, mode)
-  numbers = @series.compare(description, name, cut, glossary)
+  numbers = @series.compare(description, name, cut, glossary, [], mode == confirmed_mode)
   Comparison { description, name, reading: cut, numbers }
 }
 
@@ -194,7 +196,7 @@ fn Parsed.keep_to_sides(
     mode,
     piece => found.all(each => each.allows(piece, description)),
   )
-  numbers = @series.compare(description, name, cut, glossary, found)
+  numbers = @series.compare(description, name, cut, glossary, found, mode == confirmed_mode)
   Comparison { description, name, reading: cut, numbers, sides: found }
 }
 

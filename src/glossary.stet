@@ -100,6 +100,13 @@ pub fn Glossary.is_abbreviation(self, text: Str) -> Bool {
   @lessons.any(lesson => lesson is :abbreviation(letters, _) and letters == text)
 }
 
+// Says whether these letters end with the word, or with an abbreviation of it.
+pub fn Glossary.ends_with_word(self, text: Str, word: Str) -> Bool {
+  text.ends_with(word)
+    or @abbreviations(word)
+      .any(at => @lessons[at] is :abbreviation(letters, _) and text.ends_with(letters))
+}
+
 pub fn Glossary.omission(self, word: Str) -> Size? { @by_omitted_word.get(word) }
 
 // Returns the lessons about how a family is numbered.

@@ -202,3 +202,8 @@ test "nor does it show an offset, if other instruments share it" {
   expect settled(schedule, ["CH_TT101|F", "CH_TT102|F", "CH_TT105|F", "CH_FT101|gpm"], 1).pairs.size
     == 1
 }
+
+test "an unconfirmed number at the end of a name isn't held against a point, where none varies" {
+  result = settled(["Pump 1 status", "Pump 2 power|kW"], ["B1_P_STS_0", "B1_P_KW_1|kW"], 0)
+  expect leftovers.find(result, Parsed(result)).all(each => each.names.has(each.point))
+}

@@ -136,7 +136,15 @@ pub fn letters_apart(
     try reading.unread_letters.first_where(((from, to)) => name.spaced[from..to].starts_with(word))
   }
 
-  if name.number_after(end) is none { name.spaced[start..end] } else { none }
+  // The TW of TWR1_SPD is only part of the machine's letters, but the CH of CHFLW2 may be all of
+  // them.
+  run = name.runs.first_where(each => end <= each.end) else panic("letters are in a run")
+  if name.number_after(run.end) is some(number)
+      and (end == run.end or number < name.runs.size - 1) {
+    return none
+  }
+
+  name.spaced[start..end]
 }
 
 // Returns a run for each numeral. Those with no anchor are taken in order, if the counts agree.
@@ -147,6 +155,7 @@ fn Series.partners(
   reading: Reading,
   glossary: Glossary,
   sides: [Sides],
+  is_confirmed: Bool,
 ) -> List<Size?> {
   var partners = List<Size?>(), numerals = List<Size>(), runs = List<Size>()
   for at, numeral in description.numerals {
@@ -169,7 +178,7 @@ fn Series.partners(
     runs.retain(at => @varies(name.stem(at)))
 
     // Nor does a lone machine's vary, and the 2 of B1_CH_FLW2 mustn't be taken to mean nothing.
-    if runs.is_empty() and numerals is [only] and last == name.runs.size - 1 {
+    if is_confirmed and runs.is_empty() and numerals is [only] and last == name.runs.size - 1 {
       numeral = description.numerals[only]
       if name.number(last) != numeral.value
           and letters_apart(numeral, description, name, reading) is not none {
@@ -351,13 +360,19 @@ pub fn Series.rules_out(self, description: Description, name: Name, glossary: Gl
 
 fn Series.has_only_others(self, numeral: Numeral, name: Name, glossary: Glossary) -> Bool {
   if glossary.omitted_number(numeral.family, numeral.value) is not none { return false }
-  machine_shifts = glossary.shifts_of(machine_word(numeral.family))
+  machine = machine_word(numeral.family)
   var has_other = false
   for at, run in name.runs {
     value = run.number else continue
-    verdict = @verdict(numeral, name.stem(at), value, glossary, is_anchored: true, machine_shifts)
-    if glossary.tag_number(name.stem(at), value) is not none
-        and verdict is not :lined_up | :learned(_) {
+    stem = name.stem(at)
+    machine_shifts: [Int] = if glossary.ends_with_word(stem, machine) {
+      []
+    } else {
+      glossary.shifts_of(machine)
+    }
+
+    verdict = @verdict(numeral, stem, value, glossary, is_anchored: true, machine_shifts)
+    if glossary.tag_number(stem, value) is not none and verdict is not :lined_up | :learned(_) {
       continue
     }
 
@@ -482,8 +497,9 @@ pub fn Series.compare(
   reading: Reading,
   glossary: Glossary,
   sides: [Sides] = [],
+  is_confirmed: Bool = false,
 ) -> Numbers {
-  var partners = @partners(description, name, reading, glossary, sides)
+  var partners = @partners(description, name, reading, glossary, sides, is_confirmed)
   var numbers = Numbers { checks: [], unread_runs: [], tags: [] }
   may_join = joining.is_known(description, name, glossary)
   if may_join and @joint(description, name, reading, partners) is some(joint) {
