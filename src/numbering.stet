@@ -271,8 +271,15 @@ fn Series.rival_shifts(self, family: Str, stem: Str, offset: Int, glossary: Glos
   rivals
 }
 
+// Both series are in order.
 fn count_fits(scheduled: [Int], installed: [Int], shift: Int) -> Int {
-  scheduled.count(planned => installed.any(value => value - planned == shift))
+  var fits = 0, next = 0
+  for planned in scheduled {
+    while next < installed.size and installed[next] - planned < shift { next += 1 }
+    if next < installed.size and installed[next] - planned == shift { fits += 1 }
+  }
+
+  fits
 }
 
 // Judges a number by a family's renumberings. Each holds only after its own stem, and only if no

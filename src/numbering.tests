@@ -28,6 +28,18 @@ test "two series line up only if nothing else is likely" {
   expect line_up([0, Int.max_value()], [1, 2]) is none
 }
 
+test "the numbers that fit a shift are counted as a plain search counts them" (
+  a: List<u8>,
+  b: List<u8>,
+  step: u8,
+) {
+  scheduled = Set.of(a.map(each => Int(each) % 8)).keys().sorted()
+  installed = Set.of(b.map(each => Int(each) % 8)).keys().sorted()
+  shift = Int(step) % 7 - 3
+  expect count_fits(scheduled, installed, shift)
+    == scheduled.count(each => installed.has(each + shift))
+}
+
 test "a number goes with the one after the same word" {
   expect partners_of(["Chiller 1 temp"], ["B1CH02T"]) == [3]
   expect partners_of(["Cell 2 of tower 1"], ["T1C2"]) == [3, 1]
