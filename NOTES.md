@@ -79,9 +79,9 @@
   number that two machines of a family share, as in `B1CH01` and `B2CH01`, isn't trusted for either.
 - An offset carries over to other letters, as from `SWT1` to `RWT1`, unless another shift is known for
   them or fits their numbers as well. So a meter's own number doesn't renumber its chiller.
-- Where a machine's number is apart from its letters, one of 100 or more after the function's letters, as in
-  `CH_TT201`, shows no offset unless the series line up. It's the sensor's own if no other letters have that
-  number, and otherwise holds for that machine alone, as a swapped one's does.
+- A number after the function's letters shows no offset if it's 100 or more, as in `CH_TT201`, or if the name's
+  other letters don't spell the machine, as in `EQ_FLW2`, unless the series line up. It's the sensor's own if both
+  are so, or if no other letters have that number. Otherwise it holds for its machine alone, as a swapped one does.
 - With no confirmed pair, an offset is learned only if a family's numbers and the controller's form the
   same series, within the limit that README.md gives. A lone machine isn't shifted at all. Failing that,
   equal numbers can make a `spelling` pair if both series begin alike and no family is known to be

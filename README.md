@@ -114,9 +114,9 @@ overlapping, as 1 and 2 are from 11 and 12. Any other shift makes no pair, not e
 chillers 3 and 4 against `CH1` and `CH2` are in doubt until you confirm one. The limit is that new
 chillers 11 and 12, which aren't in yet, would still be given the sensors of `CH1` and `CH2`.
 
-The machine's number may be apart from its letters, as in `CH_FLW2` or `2_CH_FLW`. The limit is that the confirmed
-name has to spell the machine, or have letters that you gave a `means`. In `FLW2` or `EQ_FLW2`, a number that differs
-from the schedule's is taken for the instrument's own, as in `TT201`, and shows nothing.
+The machine's number may be apart from its letters, as in `CH_FLW2` or `2_CH_FLW`. Confirm a pair for each family
+of such names, since their series run together. The limit is a name with no letters for the machine, as `FLW2` is for
+chiller 1. Its number is taken for the sensor's own, like that of `TT201`, and usually shows nothing.
 
 An offset can mislead, as when chiller 1 is `CH101` and chiller 2 is `CH201`. So if none of a machine's
 points is paired, each is in doubt when an unused name reads as it but for numbers that are no scheduled

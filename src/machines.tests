@@ -193,7 +193,7 @@ test "one such pair shows the offset, even under a tag that the name doesn't spe
 
 test "an instrument's own number still says nothing of its machine's" {
   schedule = ["Chiller 1 temperature|F", "Chiller 1 status", "Chiller 2 status"]
-  result = settled(schedule, [each("TT17|F", "CH_TT201|F"), "CH1_STS", "CH2_STS"], 1)
+  result = settled(schedule, [each("TT17|F", "CH_TT201|F", "CUP_TT2|F"), "CH1_STS", "CH2_STS"], 1)
   expect result.pairs.map(pair => (pair.link.point, pair.link.name)) == [(0, 0), (1, 1), (2, 2)]
 }
 
@@ -206,4 +206,16 @@ test "nor does it show an offset, if other instruments share it" {
 test "an unconfirmed number at the end of a name isn't held against a point, where none varies" {
   result = settled(["Pump 1 status", "Pump 2 power|kW"], ["B1_P_STS_0", "B1_P_KW_1|kW"], 0)
   expect leftovers.find(result, Parsed(result)).all(each => each.names.has(each.point))
+}
+
+test "letters that don't spell the machine may be its own, if other names have the same number" {
+  layout = each("M_F_#", "#_M_F")
+  names = [("EQ", "FLW|gpm", 11), ("P", "STS", 1), ("EQ", "KW|kW", 11), ("P", "KW|kW", 1)].map(
+    ((machine, ending, number)) => laid_out(layout, machine, ending, number)
+  )
+  schedule = ["Chiller 1 flow|gpm", "Pump 1 status", "Chiller 1 power|kW", "Pump 1 power|kW"]
+  result = settled(schedule, names.map(row => row[..]), 2)
+  expect result.pairs.all(pair => pair.link.point == pair.link.name)
+  expect leftovers.find(result, Parsed(result))
+    .all(each => each.reason == :numbering and each.names == [2])
 }

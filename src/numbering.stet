@@ -8,12 +8,14 @@ import ./reading { Reading }
 import ./sides { Sides }
 
 // All the numbers that each family has in the schedule, and each stem in the controller, in order.
-// `recurring` has the numbers that follow more than one stem.
+// `recurring` has the numbers that follow more than one stem, and whether that's at the names' end.
 pub type Series {
   by_family: Map<Text, List<Int>>,
   by_stem: Map<Text, List<Int>>,
-  recurring: Set<Int>,
+  recurring: Set<(Int, Bool)>,
 }
+
+fn placed(name: Name, run: Size) -> (Int, Bool) { (name.number(run), run == name.runs.size - 1) }
 
 pub fn Series.new(schedule: [Description], controller: [Name]) -> Series {
   var by_family = Map<Text, List<Int>>(), by_stem = Map<Text, List<Int>>()
@@ -23,21 +25,20 @@ pub fn Series.new(schedule: [Description], controller: [Name]) -> Series {
     }
   }
 
+  var first_stem = Map<(Int, Bool), Text>(), recurring = Set<(Int, Bool)>()
   for name in controller {
     for at, run in name.runs {
-      if run.number is some(value) { by_stem.get_or_insert(name.stem(at), []).push_unique(value) }
+      value = run.number else continue
+      stem = name.stem(at)
+      by_stem.get_or_insert(stem, []).push_unique(value)
+      if first_stem.get_or_insert(placed(name, at), stem) != stem {
+        recurring.add(placed(name, at))
+      }
     }
   }
 
   for _, edit values in by_family { values.sort() }
   for _, edit values in by_stem { values.sort() }
-  var seen = Set<Int>(), recurring = Set<Int>()
-  for _, values in by_stem {
-    for value in values {
-      if seen.has(value) { recurring.add(value) } else { seen.add(value) }
-    }
-  }
-
   Series { by_family, by_stem, recurring }
 }
 
@@ -534,7 +535,7 @@ pub fn Series.compare(
       :unpaired
     }
 
-    is_recurring = partners[at] is some(run) and @recurring.has(name.number(run))
+    is_recurring = partners[at] is some(run) and @recurring.has(placed(name, run))
     numbers.checks.push(Check { partner: partners[at], verdict, is_recurring })
   }
 

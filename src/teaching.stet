@@ -25,37 +25,36 @@ pub fn from_guesses(comparison: Comparison) -> List<Lesson> {
   lessons
 }
 
-// Says whether a number differs from the schedule's, and the letters before it stand for something
-// other than its machine.
-fn is_out_of_place(comparison: Comparison, at: Size) -> Bool {
+// How much a confirmed name's number shows of the installer's numbering.
+type Scope = sensor | machine | family
+
+// A number that differs from the schedule's, and follows the function's letters, may be the
+// sensor's own, as in TT17. It's the machine's if the name has the machine's letters, as CH_FLW17
+// does. In CH_TT201 and EQ_FLW17 that's less sure, so it takes other names with that number, and
+// shows no offset.
+fn scope(comparison: Comparison, at: Size) -> Scope {
+  Comparison { description, name, reading, .. } = comparison
   check = comparison.numbers.checks[at]
-  run = check.partner else return false
-  anchor =
-    numbering.anchor(comparison.description.numerals[at], comparison.name, comparison.reading)
-  check.verdict is :unequal | :unknown
-    and comparison.name.number(run) != comparison.description.numerals[at].value
-    and anchor is none
+  numeral = description.numerals[at]
+  run = check.partner else return :family
+  is_out_of_place = check.verdict is :unequal | :unknown
+    and name.number(run) != numeral.value
+    and numbering.anchor(numeral, name, reading) is none
     and not comparison.has_unread_stem(run)
+  if not is_out_of_place { return :family }
+
+  is_bare = name.stem(run).is_empty()
+  is_loop_number = not is_bare and numeral.value < first_loop_number <= name.number(run)
+  is_spelled = numbering.letters_apart(numeral, description, name, reading) is not none
+  if is_spelled and not is_loop_number { return :family }
+  has_spare_letters = (is_bare or name.letters_after(run).is_empty())
+    and reading.unread_words.any(word => numeral.has_word(word))
+    and reading.unread_letters.any(((_, end)) => name.number_after(end) is none)
+  may_be_named = is_spelled or (has_spare_letters and not is_loop_number)
+  if may_be_named and (check.is_recurring or is_bare) { :machine } else { :sensor }
 }
 
-// Says whether such a number looks like an instrument's, as the 201 of CH_TT201 does.
-fn is_loop_number(comparison: Comparison, at: Size) -> Bool {
-  run = comparison.numbers.checks[at].partner else return false
-  is_out_of_place(comparison, at)
-    and not comparison.name.stem(run).is_empty()
-    and comparison.description.numerals[at].value < first_loop_number <= comparison.name.number(run)
-}
-
-// The 17 of TT17 is no guide to the numbering of "chiller 2", but that of CH_FLW17 is, since the
-// name has the machine's letters. Even so, a loop number that no other letters have is just the
-// sensor's.
-fn is_serial_number(comparison: Comparison, at: Size) -> Bool {
-  if not is_out_of_place(comparison, at) { return false }
-  numeral = comparison.description.numerals[at]
-  numbering.letters_apart(numeral, comparison.description, comparison.name, comparison.reading)
-      is none
-    or (is_loop_number(comparison, at) and not comparison.numbers.checks[at].is_recurring)
-}
+fn is_serial_number(comparison: Comparison, at: Size) -> Bool { scope(comparison, at) == :sensor }
 
 // Joins the byte ranges that have only a space between them.
 fn stretches(ranges: [(Size, Size)]) -> List<(Size, Size)> {
@@ -157,14 +156,12 @@ pub fn from_confirmed(comparison: Comparison) -> List<Lesson> {
 // Says whether a confirmed name says too little to teach any numbering, as AI17 and TT201 do.
 pub fn is_opaque(comparison: Comparison) -> Bool { from_unread_parts(comparison) is none }
 
-// Returns the families whose series line up in a way that this confirmed pair contradicts. If 1-3
-// face 1-3 and yet 1 is 2, machines were more likely swapped than shifted. Nor does a loop number
-// show an offset, as the next may be the same machine's.
+// Returns the families for which this confirmed pair shows no offset. If 1-3 face 1-3 and yet 1 is
+// 2, machines were more likely swapped than shifted.
 pub fn shuffled_families(comparison: Comparison) -> List<Text> {
   var families = List<Text>()
   for at, check in comparison.numbers.checks {
-    if check.verdict is :contradicted | :out_of_step
-        or (is_loop_number(comparison, at) and not is_serial_number(comparison, at)) {
+    if check.verdict is :contradicted | :out_of_step or scope(comparison, at) == :machine {
       families.push(comparison.description.numerals[at].family)
     }
   }
