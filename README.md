@@ -234,7 +234,7 @@ than record any other. That the list is complete is only tested.
 - That two numbers after the same letters wait for a confirmed order and then follow it, on made-up
   compressors that are worded in three ways and named in five.
 - That a name which runs two numbers together gives no sensor to another machine, and is its own point's
-  candidate, on made-up towers that are worded in four ways and named in six.
+  candidate, on made-up towers that are worded in four ways and named in seven.
 - Speed: a plant of 2,160 points takes under a second on four cores, or about six if nothing is
   confirmed and nothing can be paired. The time grows with the square of the size. With twice the names
   and 4,200 facts, it takes about two seconds.

@@ -2,6 +2,7 @@
 import ./descriptions { Description }
 import ./families { Families }
 import ./glossary { Glossary, Lesson }
+import ./joining { Joint }
 import ./ledger { Ledger }
 import ./names { Name }
 import ./numbering { Numbers, Series, Verdict }
@@ -200,12 +201,10 @@ fn Parsed.keep_to_sides(
   Comparison { description, name, reading: cut, numbers, sides: found }
 }
 
-// Returns the lesson for any numbers that the name runs together, though the glossary knows of
-// none.
-pub fn Parsed.joined_numbers(self, comparison: Comparison) -> Lesson? {
+// Returns any numbers that the name runs together, even if the glossary knows of no such name.
+pub fn Parsed.joint(self, comparison: Comparison) -> Joint? {
   partners = comparison.numbers.checks.map(check => check.partner)
-  joint = try @series.joint(comparison.description, comparison.name, comparison.reading, partners)
-  joint.lesson(comparison.description, comparison.name)
+  @series.joint(comparison.description, comparison.name, comparison.reading, partners)
 }
 
 pub fn Parsed.rules_out(self, link: Link, glossary: Glossary) -> Bool {

@@ -13,7 +13,9 @@ const wordings: List<Str> = [
   "CT-#.@ F",
 ]
 
-const namings: List<Str> = ["TWR#@_F", "B1_TWR#@_F", "TWR#0@F", "TWR0#0@_F", "TWR@#_F", "F_TWR#@"]
+const namings: List<Str> = [
+  "TWR#@_F", "B1_TWR#@_F", "TWR#0@F", "TWR0#0@_F", "TWR@#_F", "F_TWR#@", "TWR#@_F1",
+]
 
 const functions: List<(Str, Str, Str)> = [("speed", "SPD", "Hz"), ("current", "CUR", "A")]
 

@@ -34,9 +34,9 @@ fn shown_layouts(confirmed: [Link], parsed: Parsed, given: Glossary) -> List<Les
   for link in confirmed {
     if parsed.descriptions[link.point].numerals.size < 2 { continue }
     comparison = parsed.compare_confirmed(link, given)
-    if teaching.is_opaque(comparison) { continue }
     found.extend(teaching.from_confirmed(comparison).filter(lesson => lesson is :order(_, _)))
-    if parsed.joined_numbers(comparison) is some(lesson) { found.add(lesson) }
+    joint = parsed.joint(comparison) else continue
+    if teaching.from_joint(comparison, joint) is some(lesson) { found.add(lesson) }
   }
 
   found.keys()

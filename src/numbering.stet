@@ -251,6 +251,7 @@ fn rejoin(edit numbers: Numbers, description: Description, name: Name, glossary:
 
       for at in joint.numerals { numbers.checks[at].verdict = verdict }
     } else if is_refused {
+      // The name is another machine's, so any numeral will do to say so if the run has no partner.
       at = numbers.checks.find_where(check => check.partner == run) else 0
       numbers.checks[at].verdict = :contradicted
     }

@@ -1,6 +1,7 @@
 // Works out what settled pairs show about the installer's habits.
 import ./comparing { Comparison }
 import ./glossary { Lesson }
+import ./joining { Joint }
 import ./numbering
 import ./ordering
 import ./sides { first_loop_number }
@@ -153,8 +154,13 @@ pub fn from_confirmed(comparison: Comparison) -> List<Lesson> {
   lessons + unread
 }
 
-// Says whether a confirmed name says too little to teach any numbering, as AI17 and TT201 do.
-pub fn is_opaque(comparison: Comparison) -> Bool { from_unread_parts(comparison) is none }
+// Returns the lesson for numbers that a confirmed name runs together. The 201 of TT201 is sooner
+// the sensor's own.
+pub fn from_joint(comparison: Comparison, joint: Joint) -> Lesson? {
+  owner = comparison.numbers.checks.find_where(check => check.partner == joint.run)
+  if owner is some(at) and is_serial_number(comparison, at) { return none }
+  joint.lesson(comparison.description, comparison.name)
+}
 
 // Returns the families for which this confirmed pair shows no offset. If 1-3 face 1-3 and yet 1 is
 // 2, machines were more likely swapped than shifted.
