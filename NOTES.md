@@ -1,9 +1,11 @@
 # Notes
 
 ## Open questions
-- **Should a tag be enough when the kind or units are uncertain?** For now it isn't. If TT101 is an `AV`, or
-  has no units, it may be a setpoint or another quantity. So TT-101 is in doubt, and isn't given `CH1_SWT`
-  either, until I confirm a pair, reject TT101, or fill the gap with a `kind` or `units` fact.
+- **Should a tag that's only in doubt have a say in numbering?** For now it has, as any unpaired name does. So if
+  P0 is an `AV`, P-0 is in doubt, and pump 2 can still get `P1_STS` until I reject that or fill the gap with a fact.
+- **Should a remark's number count as the machine's, for rule 15?** For now it doesn't, once the glossary
+  knows whose number follows those letters. So "Chiller 2 flow (see note 3)" can be never installed beside
+  `CH3_FLW`.
 
 ## Rules that must always hold
 1. A measurement is never paired with a command.
@@ -27,8 +29,7 @@
 12. A pair that I rejected is never made, and never offered as a candidate.
 13. No fact changes a kind or units that the controller's list states, or unseats a pair that I confirmed.
 14. A pair that's made by its tag teaches nothing, numbering included, and no glossary entry cites it.
-15. Where no name is a tag and I gave no `means`, every report is as it was before tags were paired.
-16. A point is never "never installed" while the glossary reads a whole unused name as words and numbers that
+15. A point is never "never installed" while the glossary reads a whole unused name as words and numbers that
     its description has, if kind and units allow that name and I haven't rejected it.
 
 ## Other rules
@@ -74,11 +75,12 @@
   like its tag: CHL for CH-1, or TWR for CT-1. A one-letter tag also needs two of the function's words
   after the number.
 - The words before a number name its family, as in "condenser water pump 2", and each family has its own
-  offset. If confirmed pairs disagree about it, or suggest that machines were swapped, only the
-  confirmed machines' numbers are trusted, and only after the letters that they were confirmed with. A
-  number that two machines of a family share, as in `B1CH01` and `B2CH01`, isn't trusted for either.
-- An offset carries over to other letters, as from `SWT1` to `RWT1`, unless another shift is known for
-  them or fits their numbers as well. So a meter's own number doesn't renumber its chiller.
+  offset. "No. 1 pump" has no such words, so its offset can be lost. If confirmed pairs disagree about it, or
+  suggest that machines were swapped, only the confirmed machines' numbers are trusted, and only after the
+  letters that they were confirmed with. A number that two machines of a family share, as in `B1CH01` and
+  `B2CH01`, isn't trusted for either.
+- An offset carries over to other letters, as from `SWT1` to `RWT1` or `CH_FLW2` to `CH_KW2`, unless another
+  shift is known for them or fits their numbers as well. So a meter's own number doesn't renumber its chiller.
 - A number after the function's letters shows no offset if it's 100 or more, as in `CH_TT201`, or if the name's
   other letters don't spell the machine, as in `EQ_FLW2`, unless the series line up. It's the sensor's own if both
   are so, or if no other letters have that number. Otherwise it holds for its machine alone, as a swapped one does.
@@ -102,20 +104,20 @@
   after the same letters. A name whose kind or units are wrong puts nothing in doubt, and a point that's
   already in doubt over a name with its own number keeps that reason. A pair that's made by its tag shows
   nothing of how its machine is numbered, so it doesn't count here as a pair.
-- For rule 16, a number is read with its family's offset, or else as itself, and a known prefix stands for
-  nothing. Once CH3 is known to be "chiller 3", it isn't read as the 3 of "Chiller 2 flow (see note 3)". The
-  reason given is "only part of the name can be read". A point that's in doubt for a closer reason keeps that
-  reason, and its candidates.
+- For rule 15, a number is read with its family's offset, or else as itself, and a known prefix stands for
+  nothing. The reason given is "only part of the name can be read". A point that's in doubt for a closer reason
+  keeps that reason, and its candidates.
 - A confirmed pair whose name says nothing about the point's function, such as `AI17` or `CH1_AI7`,
   stands but teaches no numbering, prefix or omission.
 - Names aren't taught to leave out a word or a number if that would let a confirmed name be read as
-  another scheduled point. So with "Pump A" and "Pump B" confirmed as `P1` and `P2`, their other points
-  stay in doubt, and are confirmed one by one.
+  another scheduled point. So with the statuses of "Pump A" and "Pump B" confirmed as `P1_STS` and `P2_STS`, their
+  other points stay in doubt, and are confirmed one by one. That doesn't protect lettered machines whose scheduled
+  points differ.
 - A name with a different site number, such as `B2` where `B1` was confirmed, is only a candidate,
   unless I name its site code.
 - A pattern is matched against the name as it's listed, with its site code. A `units` row whose own value
   counts as blank still wins over later rows.
-- A site code is taken off a confirmed name too.
+- A site code is taken off a confirmed name too. A prefix that I haven't named may be read as a word.
 - A `means` holds back a short guess at its word only if some controller name, as listed, has its letters
   in a row, in any case. That includes a site code, and a name that's already paired. A confirmed pair may
   still teach a second abbreviation of any length. The letters are found across a change of case, as DP is

@@ -108,15 +108,15 @@ A name that has the function on both sides of the number, such as `FLW1_GPM`, do
 teaches that FLW is the machine.
 
 ## Numbering
-One confirmed pair is enough to show a family's offset. Until there is one, its series is lined up with
+One confirmed pair is usually enough to show a family's offset. Until there is one, its series is lined up with
 the controller's only if they're equal, counted from 0, or apart by a multiple of ten without
 overlapping, as 1 and 2 are from 11 and 12. Any other shift makes no pair, not even by spelling. So
 chillers 3 and 4 against `CH1` and `CH2` are in doubt until you confirm one. The limit is that new
 chillers 11 and 12, which aren't in yet, would still be given the sensors of `CH1` and `CH2`.
 
 The machine's number may be apart from its letters, as in `CH_FLW2` or `2_CH_FLW`. Confirm a pair for each family
-of such names, since their series run together. The limit is a name with no letters for the machine, as `FLW2` is for
-chiller 1. Its number is taken for the sensor's own, like that of `TT201`, and usually shows nothing.
+of such names, since their series run together. The limit is a name with no letters for the machine, as `FLW2`
+is for chiller 1. Its number is taken for the sensor's own, like that of `TT201`, and usually shows nothing.
 
 An offset can mislead, as when chiller 1 is `CH101` and chiller 2 is `CH201`. So if none of a machine's
 points is paired, each is in doubt when an unused name reads as it but for numbers that are no scheduled
@@ -135,6 +135,16 @@ controller puts the chiller first.
 Nor are two numbers read apart where a name runs them together. Confirming "Tower 1-1 speed" as `TWR11_SPD`
 shows no offset, so only that tower's other sensors follow. The other towers' points are in doubt, with the
 name that has their own digits among the candidates, and it takes a confirmed pair for each tower.
+
+## Other limits
+- Wording such as "No. 1 pump" can lose a confirmed offset, and so give a sensor to the wrong machine. Write
+  "Pump 1".
+- Lettered machines whose scheduled points differ can get each other's sensors. With "Pump A speed" confirmed as
+  `P1_SPD` and "Pump B status" as `P2_STS`, "Pump A current" can get `P2_AMPS`.
+- A device number for each machine, as in `DEV5001_FC1_ZT`, makes a large plant slow. 2,160 points take about
+  eight seconds in place of a tenth, and the time grows with the cube of the size.
+- A prefix such as `CUP` can be read as a word, such as "condenser", and cause wrong pairs, until you name it as a
+  `site`.
 
 ## What you get
 - **Pairs,** each with its basis and the glossary entries that it relies on:
@@ -219,8 +229,11 @@ than record any other. That the list is complete is only tested.
 - That patterns match as described, against a slow model, and that a plant whose site codes are named is
   matched as if its names had none.
 - That true meanings lose no pair and lead to no false entry, that meanings whose letters no name has
-  change no pair, doubt or missing sensor, and that rejecting one of two tied names lets the other be paired, on made-up plants.
-- That tags are found, paired and offered as a slow model says, on small lists that are crowded with them.
+  change no pair, doubt or missing sensor, and that rejecting one of two tied names lets the other be paired,
+  on made-up plants.
+- That tags are found, paired and offered as a slow model says, on small lists that are crowded with them, and
+  that paired tags change nothing else, on made-up pumps whose letters and numbers they share.
+- That remarks don't make an installed sensor "never installed", on made-up plants whose glossary reads its name.
 - That the printed text and CSV have every point and name once, on made-up plants whose ids have quotes,
   commas and formula signs.
 - That you're told of a tie: a pair that's given a twin ends up in doubt, with both candidates.
@@ -228,6 +241,7 @@ than record any other. That the list is complete is only tested.
   kinds of machine and ten functions.
 - That no sensor goes to another machine once each machine has a confirmed pair, on made-up machines that
   are shifted, swapped, lettered, split between sites, worded in several ways or numbered apart from their letters.
+  That leaves out the cases under "Other limits".
 - That no other shift is made unasked, on every series that the numbers 0 to 4, 11 and 12 can form.
 - That a machine with no pair is in doubt just where a name that's no machine's reads as its point, on
   made-up chillers that are numbered in six ways.
@@ -235,9 +249,10 @@ than record any other. That the list is complete is only tested.
   compressors that are worded in three ways and named in five.
 - That a name which runs two numbers together gives no sensor to another machine, and is its own point's
   candidate, on made-up towers that are worded in four ways and named in seven.
-- Speed: a plant of 2,160 points takes under a second on four cores, or about six if nothing is
-  confirmed and nothing can be paired. The time grows with the square of the size. With twice the names
-  and 4,200 facts, it takes about two seconds.
+- Speed: a plant of 2,160 points takes under a second on four cores, or about six if nothing is confirmed and
+  nothing can be paired. The time grows with the square of the size, unless each machine has a device number.
+  With twice the names and 4,200 facts, it takes about two seconds. Where names run two numbers together, it
+  takes 10 to 20.
 - That the pairs are right, the glossary is true and the missing sensors are missing. No program can be
   certain of that from names alone. Each row below is 200 made-up plants with missing and unscheduled
   sensors, and one confirmed pair for each type of equipment.
