@@ -142,7 +142,7 @@ name that has their own digits among the candidates, and it takes a confirmed pa
 - Lettered machines whose scheduled points differ can get each other's sensors. With "Pump A speed" confirmed as
   `P1_SPD` and "Pump B status" as `P2_STS`, "Pump A current" can get `P2_AMPS`.
 - A device number for each machine, as in `DEV5001_FC1_ZT`, makes a large plant slow. 2,160 points take about
-  eight seconds in place of a tenth, and the time grows with the cube of the size.
+  eight seconds in place of a tenth, and the time grows faster than the square of the size.
 - A prefix such as `CUP` can be read as a word, such as "condenser", and cause wrong pairs, until you name it as a
   `site`.
 
