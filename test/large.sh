@@ -55,3 +55,25 @@ FNR > 1 { print $1, ($1 in confirmed ? confirmed[$1] " confirmed" : "p_" substr(
 
 "$PROGRAM" --csv pairs schedule.csv tags.csv confirmed.csv > report
 awk -F, 'NR > 1 { print $1, $3, $4 }' report | diff expected-pairs -
+
+# 2,160 points on one family of machines, whose numbers end their names and are one too high. Every
+# tenth machine's descriptions have a remark, so those points are in doubt over their own names.
+awk 'BEGIN {
+  split("zone temperature,flow,speed,power", what, ","); split("ZT FLW SPD KW", code); split("F gpm Hz kW", unit)
+  print "id,description,kind,units" > "schedule.csv"
+  print "name,kind,units" > "controller.csv"
+  print "id,name\nP1,FC_ZT2" > "confirmed.csv"
+  count = 0
+  for (n = 1; n <= 540; n++) for (c = 1; c <= 4; c++) {
+    id = "P" ++count
+    name = "FC_" code[c] (n + 1)
+    remark = n % 10 == 0 ? " (by the vendor via its own gateway and wiring)" : ""
+    print id ",Fan coil " n " " what[c] remark ",AI," unit[c] > "schedule.csv"
+    print name ",AI," unit[c] > "controller.csv"
+    print id, name > (remark == "" ? "expected-pairs" : "expected-doubts")
+  }
+}'
+
+"$PROGRAM" schedule.csv controller.csv confirmed.csv > report
+sed -n '/^Pairs/,/^$/p' report | sed -n 's/^\(P[0-9][0-9]*\) .* \(FC_[A-Z0-9]*\) .*/\1 \2/p' | diff expected-pairs -
+sed -n '/^In doubt/,/^$/p' report | sed -n 's/^\(P[0-9][0-9]*\) .*)  *\(FC_[A-Z0-9]*\).*/\1 \2/p' | diff expected-doubts -
