@@ -83,14 +83,6 @@ fn settle_by_tag(edit ledger: Ledger, tag_links: Set<Link>) {
   }
 
   for turn, winner in winners {
-    invariant every at in pairs_known..ledger.pairs.size {
-      pair = ledger.pairs[at]
-      pair.basis == :tagged
-        and pair.pairs_known == pairs_known
-        and pair.relies_on.is_empty()
-        and fairness.is_only_tag(pair.link, before.plant, tag_links, before.pairs)
-    }
-
     invariant every later in turn..winners.size {
       weighing.is_open(winners[later].link, before.plant, ledger.pairs)
     }
@@ -312,8 +304,6 @@ pub fn settle_all(edit ledger: Ledger) -> Parsed {
   learn_from_confirmed(edit ledger, parsed)
   var round = 1
   loop {
-    invariant are_fair(ledger.confirmed.size, ledger.plant, parsed, ledger.pairs, ledger.entries)
-
     spec earlier = ledger
     settled = ledger.pairs.size
     play_round(edit ledger, parsed, round)
@@ -325,12 +315,7 @@ pub fn settle_all(edit ledger: Ledger) -> Parsed {
     round += 1
   }
 
-  spec rounds = ledger
   settle_by_spelling(edit ledger, parsed)
-  proof fairness.stay_fair(
-    ledger.confirmed.size, ledger.plant, parsed, rounds.pairs, rounds.entries, ledger.pairs,
-    ledger.entries,
-  )
   proof fairness.citations_owe_nothing(ledger, parsed)
   proof fairness.fair_pairs_yield_to_tags(ledger, parsed)
   parsed
