@@ -1,12 +1,5 @@
 # Notes
 
-## Open questions
-- **Should a tag that's only in doubt have a say in numbering?** For now it has, as any unpaired name does. So if
-  P0 is an `AV`, P-0 is in doubt, and pump 2 can still get `P1_STS` until I reject that or fill the gap with a fact.
-- **Should a remark's number count as the machine's, for rule 15?** For now it doesn't, once the glossary
-  knows whose number follows those letters. So "Chiller 2 flow (see note 3)" can be never installed beside
-  `CH3_FLW`.
-
 ## Rules that must always hold
 1. A measurement is never paired with a command.
 2. Nothing is paired with a point whose units are incompatible.
@@ -30,7 +23,9 @@
 13. No fact changes a kind or units that the controller's list states, or unseats a pair that I confirmed.
 14. A pair that's made by its tag teaches nothing, numbering included, and no glossary entry cites it.
 15. A point is never "never installed" while the glossary reads a whole unused name as words and numbers that
-    its description has, if kind and units allow that name and I haven't rejected it.
+    its description has, if kind and units allow that name and I haven't rejected it. A remark's number
+    isn't the machine's, once the glossary knows whose number follows those letters. So "Chiller 2 flow (see
+    note 3)" can be never installed beside `CH3_FLW`.
 
 ## Other rules
 - A confirmed pair that joins a measurement to a command, or incompatible units, refuses the run, with
