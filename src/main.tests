@@ -32,6 +32,49 @@ fn refused(message: Str) -> CommandResult {
   CommandResult { exit_code: 1, stderr: "sensormatch: {message}\n" }
 }
 
+// What the engineer supplies. Each file is given without its headings.
+pub data Files { schedule: Text, controller: Text, confirmed: Text? = none, facts: Text? = none }
+
+// Runs the command on these files, whose names are s, c, k and f.
+pub fn Files.run(self, options: Str = "") -> CommandResult {
+  var result = CommandResult {}, arguments = "{options} s c"
+  scenarios.run(main, autostart: false, () => {
+    write_file("s", "id,description,kind,units\n{@schedule}\n")
+    write_file("c", "name,kind,units\n{@controller}\n")
+    if @confirmed is some(rows) {
+      write_file("k", "id,name\n{rows}\n")
+      arguments.add(" k")
+    }
+
+    if @facts is some(rows) {
+      write_file("f", "fact,controller,value\n{rows}\n")
+      arguments = "--known f {arguments}"
+    }
+
+    result = run_command(arguments)
+  })
+
+  result
+}
+
+table expected_headings(section: Section) -> Str {
+  :pairs    => "id,description,name,basis,relies_on,guesses"
+  :glossary => "entry,controller,schedule,learned_from"
+  :doubts   => "id,description,candidates,why"
+  :missing  => "id,description,kind,units,not_ruled_out"
+  :unused   => "name,kind,units"
+}
+
+// Returns the rows that `--csv` prints, and checks all else about the run.
+pub fn Files.rows(self, section: Section) -> Text {
+  result = @run("--csv {section.name}")
+  headings = "{expected_headings(section)}\n"
+  rows = result.stdout.trim_prefix(headings).trim_end()
+  expect result
+    == CommandResult { stdout: if rows.is_empty() { headings } else { "{headings}{rows}\n" } }
+  rows
+}
+
 test "the spec's example" with scenarios {
   with_tool(() => {
     expect run_confirming("T2,B1CH02SWT").stdout == """
@@ -1554,4 +1597,36 @@ test "a tag splits its digits where the id does, if both split them" with scenar
 
       """
   })
+}
+
+test "the lists may be separated by semicolons, and be in different units of one quantity"
+    with scenarios {
+  with_tool(() => {
+    write_file(
+      "s",
+      """
+        id;description;kind;units
+        TT-1;Supply temperature, chiller 1;sensor;°C
+        TT-2;Supply temperature, chiller 2;sensor;°C
+        """,
+    )
+    write_file("c", "name;kind;units\nCH1_SWT;AI;degF\nCH2_SWT;AI;degF\nCH2_SWT_SP;AO;degF\n")
+    write_file("k", "id,name\nTT-1,CH1_SWT\n")
+    expect run_command("--csv unused s c k")
+      == CommandResult { stdout: "name,kind,units\nCH2_SWT_SP,command,degF\n" }
+  })
+}
+
+test "a refusal names the line of the confirmed pair that's at fault" with scenarios {
+  files = Files {
+    schedule: """
+      TT-1,Chiller 1 supply temperature,sensor,°F
+      TT-2,Chiller 2 supply temperature,sensor,°F
+      """,
+    controller: "CH1_SWT,AI,degF\nCH2_SWT,AO,degF",
+    confirmed: "TT-1,CH1_SWT\nTT-2,CH2_SWT",
+  }
+
+  expect files.run()
+    == refused(`k: line 3: "TT-2" (measurement, °F) can't be paired with "CH2_SWT" (command, degF)`)
 }
