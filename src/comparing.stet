@@ -5,10 +5,11 @@ import ./glossary { Glossary, Lesson }
 import ./joining { Joint }
 import ./ledger { Ledger }
 import ./names { Name }
-import ./numbering { Numbers, Series, Verdict }
+import ./numbering { Numbers }
 import ./pieces
 import ./points { Link }
 import ./reading { Mode, Reading }
+import ./series { Series, Verdict }
 import ./sides { Sides }
 import ./tags
 import ./units { Unit }
@@ -102,7 +103,7 @@ pub fn Parsed.compare_confirmed(self, link: Link, known: Glossary = Glossary([])
     mode,
     piece => piece.start > name.runs[site].end,
   )
-  numbers = @series.compare(description, name, cut, known)
+  numbers = numbering.compare(@series, description, name, cut, known)
   @keep_to_sides(Comparison { description, name, reading: cut, numbers }, known, mode)
 }
 
@@ -140,7 +141,7 @@ fn Parsed.compare_plainly(self, link: Link, glossary: Glossary, mode: Mode) -> C
   description = @descriptions[link.point]
   name = @names[link.name]
   cut = reading.read_as(description, name, glossary, mode)
-  numbers = @series.compare(description, name, cut, glossary, [], mode == confirmed_mode)
+  numbers = numbering.compare(@series, description, name, cut, glossary, [], mode == confirmed_mode)
   Comparison { description, name, reading: cut, numbers }
 }
 
@@ -197,18 +198,21 @@ fn Parsed.keep_to_sides(
     mode,
     piece => found.all(each => each.allows(piece, description)),
   )
-  numbers = @series.compare(description, name, cut, glossary, found, mode == confirmed_mode)
+  numbers =
+    numbering.compare(@series, description, name, cut, glossary, found, mode == confirmed_mode)
   Comparison { description, name, reading: cut, numbers, sides: found }
 }
 
 // Returns any numbers that the name runs together, even if the glossary knows of no such name.
 pub fn Parsed.joint(self, comparison: Comparison) -> Joint? {
   partners = comparison.numbers.checks.map(check => check.partner)
-  @series.joint(comparison.description, comparison.name, comparison.reading, partners)
+  numbering.find_joint(
+    @series, comparison.description, comparison.name, comparison.reading, partners,
+  )
 }
 
 pub fn Parsed.rules_out(self, link: Link, glossary: Glossary) -> Bool {
-  @series.rules_out(@descriptions[link.point], @names[link.name], glossary)
+  numbering.rules_out(@series, @descriptions[link.point], @names[link.name], glossary)
 }
 
 // Says whether the glossary reads the whole name as words and numbers that the description has,
@@ -219,7 +223,7 @@ pub fn Parsed.reads_whole(self, link: Link, glossary: Glossary) -> Bool {
   var has_number = false
   for at, run in name.runs {
     value = run.number else continue
-    if @series.has_number(description, name, at, glossary) {
+    if numbering.has_number(@series, description, name, at, glossary) {
       has_number = true
     } else if glossary.tag_number(name.stem(at), value) is none {
       return false
@@ -241,7 +245,7 @@ pub fn Parsed.is_numbered_as(
 ) -> Bool {
   var other = copy comparison.description
   for at, value in values { other.numerals[at].value = value }
-  numbers = @series.compare(other, comparison.name, comparison.reading, glossary)
+  numbers = numbering.compare(@series, other, comparison.name, comparison.reading, glossary)
   numbers.unread_runs.is_empty()
     and numbers.checks.all(
       check => check.verdict == :unordered or agreement_of(check.verdict) is :likely | :certain

@@ -5,90 +5,8 @@ import ./joining { Joint }
 import ./names { Name }
 import ./ordering { Group }
 import ./reading { Reading }
+import ./series { MachineLetters, Series, Verdict }
 import ./sides { Sides }
-
-// All the numbers that each family has in the schedule, and each stem in the controller, in order.
-// `recurring` has the numbers that follow more than one stem, and whether that's at the names' end.
-pub type Series {
-  by_family: Map<Text, List<Int>>,
-  by_stem: Map<Text, List<Int>>,
-  recurring: Set<(Int, Bool)>,
-}
-
-fn placed(name: Name, run: Size) -> (Int, Bool) { (name.number(run), run == name.runs.size - 1) }
-
-pub fn Series.new(schedule: [Description], controller: [Name]) -> Series {
-  var by_family = Map<Text, List<Int>>(), by_stem = Map<Text, List<Int>>()
-  for description in schedule {
-    for numeral in description.numerals {
-      by_family.get_or_insert(numeral.family, []).push_unique(numeral.value)
-    }
-  }
-
-  var first_stem = Map<(Int, Bool), Text>(), recurring = Set<(Int, Bool)>()
-  for name in controller {
-    for at, run in name.runs {
-      value = run.number else continue
-      stem = name.stem(at)
-      by_stem.get_or_insert(stem, []).push_unique(value)
-      if first_stem.get_or_insert(placed(name, at), stem) != stem {
-        recurring.add(placed(name, at))
-      }
-    }
-  }
-
-  for _, edit values in by_family { values.sort() }
-  for _, edit values in by_stem { values.sort() }
-  Series { by_family, by_stem, recurring }
-}
-
-// Says whether these letters are followed by more than one number in the controller's list.
-pub fn Series.varies(self, stem: Str) -> Bool { @by_stem[stem].size > 1 }
-
-// Says whether the schedule has more than one machine of this family.
-pub fn Series.has_several(self, family: Str) -> Bool { @by_family[family].size > 1 }
-
-// Returns the shift that lays one whole series on the other, if there's no other likely story.
-// 1-3 against 2-4 may as well be one machine missing and another added, and 1 against 7 is too
-// little to go on.
-fn line_up(scheduled: [Int], installed: [Int]) -> Int? {
-  if scheduled.size != installed.size { return none }
-  shift = (try installed.first()) - scheduled[0]
-  for at, value in scheduled {
-    if installed[at] - value != shift { return none }
-  }
-
-  if shift == 0 { return 0 }
-  are_apart =
-    installed[0] > scheduled[scheduled.size - 1] or installed[installed.size - 1] < scheduled[0]
-  if scheduled.size > 1 and (are_apart or (installed[0] == 0 and shift == -1)) {
-    shift
-  } else {
-    none
-  }
-}
-
-// Installers count from 0, or give each family its own ten. After any other shift, the schedule's
-// machines may just as well be new ones that aren't in yet.
-fn is_customary(shift: Int, installed: [Int]) -> Bool {
-  shift % 10 == 0 or (shift == -1 and installed[0] == 0)
-}
-
-// What's known of a scheduled number. `learned` and `omitted` hold a position in the glossary.
-pub type Verdict =
-  | learned(Size)
-  | omitted(Size)
-  | lined_up
-  | in_step      // the series would line up, but by a shift that takes a confirmed pair
-  | out_of_step  // they would, and this number doesn't keep to that shift
-  | equal        // the numbers are probably the schedule's own, and this one agrees
-  | unequal
-  | unordered  // it's one of two after the same letters, which agree if they're in the right order
-  // the name's number is this one run together with another, in a way that isn't confirmed
-  | joined
-  | unknown
-  | unpaired
-  | contradicted
 
 // `partner` is the run of the name that has this number's counterpart. Unless it `is_placed`, that
 // may as well be another run that follows the same letters.
@@ -148,9 +66,23 @@ pub fn letters_apart(
   name.spaced[start..end]
 }
 
+// Says where the name has the letters for a numeral's machine, if this run has its number.
+fn machine_letters(
+  numeral: Numeral,
+  run: Size,
+  description: Description,
+  name: Name,
+  reading: Reading,
+) -> MachineLetters {
+  from name
+
+  if anchor(numeral, name, reading) == run { return :before_number }
+  :apart(letters_apart(numeral, description, name, reading) else return :nowhere)
+}
+
 // Returns a run for each numeral. Those with no anchor are taken in order, if the counts agree.
-fn Series.partners(
-  self,
+fn find_partners(
+  series: Series,
   description: Description,
   name: Name,
   reading: Reading,
@@ -176,7 +108,7 @@ fn Series.partners(
   // A number that never varies, such as the building's, is the likeliest to have no counterpart.
   if runs.size > numerals.size {
     last = runs[runs.size - 1]
-    runs.retain(at => @varies(name.stem(at)))
+    runs.retain(at => series.varies(name.stem(at)))
 
     // Nor does a lone machine's vary, and the 2 of B1_CH_FLW2 mustn't be taken to mean nothing.
     if is_confirmed and runs.is_empty() and numerals is [only] and last == name.runs.size - 1 {
@@ -187,7 +119,7 @@ fn Series.partners(
       }
     }
   } else if numerals.size > runs.size {
-    numerals.retain(at => @has_several(description.numerals[at].family))
+    numerals.retain(at => series.has_several(description.numerals[at].family))
   }
 
   if runs.size == numerals.size {
@@ -199,15 +131,15 @@ fn Series.partners(
 
 // Says whether the `other` run is likely to count a machine too, as the 1 does in TWR11_1 and
 // EQ1_EQ11, but not in B1_TWR11 or TWR11_SPD1.
-fn Series.is_place(self, other: Size, run: Size, name: Name) -> Bool {
+fn is_place(series: Series, other: Size, run: Size, name: Name) -> Bool {
   stem = name.stem(other)
-  stem == name.stem(run) or (other > run and (stem.is_empty() or @varies(stem)))
+  stem == name.stem(run) or (other > run and (stem.is_empty() or series.varies(stem)))
 }
 
 // Returns a run that's just the digits of several numerals, none of which has a place of its own
 // elsewhere.
-pub fn Series.joint(
-  self,
+pub fn find_joint(
+  series: Series,
   description: Description,
   name: Name,
   reading: Reading,
@@ -220,7 +152,7 @@ pub fn Series.joint(
     if owner is some(at) and description.numerals[at].value == name.number(run) { continue }
     loose = all.filter(at => {
       other = partners[at] else return true
-      other == run or (other != anchors[at] and not @is_place(other, run, name))
+      other == run or (other != anchors[at] and not is_place(series, other, run, name))
     })
 
     // In "Building 1 tower 1-1", TWR11 is sooner the last two.
@@ -258,129 +190,20 @@ fn rejoin(edit numbers: Numbers, description: Description, name: Name, glossary:
   }
 }
 
-// An offset carries over from SWT1 to RWT1, but not from a meter's own number to its chiller's.
-// Returns the other shifts that are known after this stem, or that fit its numbers as well.
-fn Series.rival_shifts(self, family: Str, stem: Str, offset: Int, glossary: Glossary) -> List<Int> {
-  scheduled = @by_family[family]
-  installed = @by_stem[stem]
-  var rivals = glossary.shifts_after(stem).filter(shift => shift != offset)
-  plain = line_up(scheduled, installed) else 0
-  if plain != offset
-      and count_fits(scheduled, installed, plain) >= count_fits(scheduled, installed, offset) {
-    rivals.push(plain)
-  }
-
-  rivals
-}
-
-// Both series are in order.
-fn count_fits(scheduled: [Int], installed: [Int], shift: Int) -> Int {
-  var fits = 0, next = 0
-  for planned in scheduled {
-    while next < installed.size and installed[next] - planned < shift { next += 1 }
-    if next < installed.size and installed[next] - planned == shift { fits += 1 }
-  }
-
-  fits
-}
-
-// Judges a number by a family's renumberings. Each holds only after its own stem, and only if no
-// other has either of its numbers, as when B1CH01 and B2CH01 are chillers 1 and 2.
-fn renumbered(numeral: Numeral, stem: Str, value: Int, glossary: Glossary) -> Verdict {
-  var agreeing: Size? = none, is_contradicted = false
-  for lesson in glossary.numbering(numeral.family) {
-    :renumbering(_, own_stem, from, to) = glossary.lessons[lesson] else continue
-    if own_stem != stem { continue }
-    if from == numeral.value and to == value {
-      agreeing = lesson
-    } else if from == numeral.value or to == value {
-      is_contradicted = true
-    }
-  }
-
-  match (agreeing, is_contradicted) {
-    (some(lesson), false) => :learned(lesson)
-    (none, true) => :contradicted
-    else => :unknown
-  }
-}
-
-// `is_anchored` says that the stem reads, or may read, as the numeral's own machine. If the
-// machine's letters are elsewhere in the name, `machine_shifts` has the shifts that are known for
-// them.
-fn Series.verdict(
-  self,
-  numeral: Numeral,
-  stem: Str,
-  value: Int,
-  glossary: Glossary,
-  is_anchored: Bool,
-  machine_shifts: [Int] = [],
-) -> Verdict {
-  // With no lesson to go by, numbers agree only if they're equal, counted from 0 or tens apart.
-  claim if result is :lined_up | :equal {
-    (value - numeral.value) % 10 == 0
-      or (value == numeral.value - 1 and @by_stem.get(stem) is some(found) and found.first() == 0)
-  }
-
-  seen = value - numeral.value
-  for lesson in glossary.numbering(numeral.family) {
-    match glossary.lessons[lesson] {
-      :offset(family, stems, shift) => {
-        if stems.all(own => own != stem) and (seen == shift or is_anchored) {
-          rivals = @rival_shifts(family, stem, shift, glossary)
-          if rivals.any(rival => seen == shift or seen == rival) { return :unknown }
-        }
-
-        return if seen == shift { :learned(lesson) } else { :contradicted }
-      }
-      :renumbering(_, _, _, _) => return renumbered(numeral, stem, value, glossary)
-      else => {}
-    }
-  }
-
-  if glossary.is_joined_stem(stem) { return :unknown }
-  scheduled = @by_family[numeral.family]
-  installed = @by_stem[stem]
-  if line_up(scheduled, installed) is some(shift) {
-    // These may be machines that were confirmed under another wording.
-    if glossary.shifts_after(stem).any(known => known != shift)
-        or machine_shifts.any(known => known != shift) {
-      return :unknown
-    }
-
-    if not is_customary(shift, installed) {
-      return if seen == shift { :in_step } else { :out_of_step }
-    }
-
-    return if seen == shift { :lined_up } else { :contradicted }
-  }
-
-  if glossary.has_shifted_numbers or scheduled[0] != installed[0] { return :unknown }
-  if value == numeral.value { :equal } else { :unequal }
-}
-
 // Says whether a name is about another machine, however its letters are read. That's much quicker
 // to see than the letters are to read.
-pub fn Series.rules_out(self, description: Description, name: Name, glossary: Glossary) -> Bool {
+pub fn rules_out(series: Series, description: Description, name: Name, glossary: Glossary) -> Bool {
   not joining.is_known(description, name, glossary)
-    and description.numerals.any(numeral => @has_only_others(numeral, name, glossary))
+    and description.numerals.any(numeral => has_only_others(series, numeral, name, glossary))
 }
 
-fn Series.has_only_others(self, numeral: Numeral, name: Name, glossary: Glossary) -> Bool {
+fn has_only_others(series: Series, numeral: Numeral, name: Name, glossary: Glossary) -> Bool {
   if glossary.omitted_number(numeral.family, numeral.value) is not none { return false }
-  machine = machine_word(numeral.family)
   var has_other = false
   for at, run in name.runs {
     value = run.number else continue
     stem = name.stem(at)
-    machine_shifts: [Int] = if glossary.ends_with_word(stem, machine) {
-      []
-    } else {
-      glossary.shifts_of(machine)
-    }
-
-    verdict = @verdict(numeral, stem, value, glossary, is_anchored: true, machine_shifts)
+    verdict = series.verdict(numeral, stem, value, glossary, :unread)
     if glossary.tag_number(stem, value) is not none and verdict is not :lined_up | :learned(_) {
       continue
     }
@@ -392,23 +215,10 @@ fn Series.has_only_others(self, numeral: Numeral, name: Name, glossary: Glossary
   has_other
 }
 
-// Says whether the glossary can read a name's number as this one. With no lesson to the contrary, a
-// number reads as itself.
-fn Series.may_read(self, numeral: Numeral, stem: Str, value: Int, glossary: Glossary) -> Bool {
-  seen = value - numeral.value
-  match @verdict(numeral, stem, value, glossary, is_anchored: true) {
-    :learned(_) | :lined_up => true
-    :contradicted => seen == 0 and glossary.numbering(numeral.family).is_empty()
-    else => seen == 0
-      or glossary.has_offset(numeral.family, seen)
-      or glossary.shifts_after(stem).has(seen)
-  }
-}
-
 // Says whether the glossary reads this run as one of the description's numbers. Once CH3 is known
 // to be "chiller 3", it isn't the 3 of "chiller 2, see note 3".
-pub fn Series.has_number(
-  self,
+pub fn has_number(
+  series: Series,
   description: Description,
   name: Name,
   run: Size,
@@ -426,12 +236,12 @@ pub fn Series.has_number(
       or (description.words.get(numeral.end_word) is some(next) and machines.has(next))
   )
   numerals = if owners.is_empty() { description.numerals[..] } else { owners[..] }
-  numerals.any(numeral => @may_read(numeral, stem, name.number(run), glossary))
+  numerals.any(numeral => series.may_read(numeral, stem, name.number(run), glossary))
 }
 
 // Judges a group's numbers together, by the order that suits them best.
-fn Series.in_any_order(
-  self,
+fn in_any_order(
+  series: Series,
   group: Group,
   description: Description,
   name: Name,
@@ -440,13 +250,8 @@ fn Series.in_any_order(
   var verdicts = Map<(Size, Size), Verdict>()
   for at in group.numerals {
     for run in group.runs {
-      verdicts[(at, run)] = @verdict(
-        description.numerals[at],
-        name.stem(run),
-        name.number(run),
-        glossary,
-        is_anchored: true,
-      )
+      verdicts[(at, run)] =
+        series.verdict(description.numerals[at], name.stem(run), name.number(run), glossary)
     }
   }
 
@@ -462,8 +267,8 @@ fn Series.in_any_order(
 }
 
 // Judges again the numbers that follow the same letters, which were taken in the words' order.
-fn Series.reorder(
-  self,
+fn reorder(
+  series: Series,
   edit numbers: Numbers,
   group: Group,
   description: Description,
@@ -475,13 +280,7 @@ fn Series.reorder(
     numbers.orders.push(lesson)
     for place, at in numerals {
       run = group.runs[place]
-      verdict = @verdict(
-        description.numerals[at],
-        name.stem(run),
-        name.number(run),
-        glossary,
-        is_anchored: true,
-      )
+      verdict = series.verdict(description.numerals[at], name.stem(run), name.number(run), glossary)
       numbers.checks[at] = Check { partner: run, verdict }
     }
 
@@ -491,7 +290,7 @@ fn Series.reorder(
   // The numbers alone may still say whose is whose, which matters if the pair is confirmed.
   own = group.own_order(description, name)
   is_placed = own is not none or group.has_one_number(name)
-  verdict = @in_any_order(group, description, name, glossary)
+  verdict = in_any_order(series, group, description, name, glossary)
   for place, at in own else group.numerals {
     partner: Size? = if own is none { numbers.checks[at].partner } else { group.runs[place] }
     numbers.checks[at] = Check { partner, verdict, is_placed }
@@ -499,8 +298,8 @@ fn Series.reorder(
 }
 
 // The description and the name have to be among those that the series were made from.
-pub fn Series.compare(
-  self,
+pub fn compare(
+  series: Series,
   description: Description,
   name: Name,
   reading: Reading,
@@ -508,10 +307,10 @@ pub fn Series.compare(
   sides: [Sides] = [],
   is_confirmed: Bool = false,
 ) -> Numbers {
-  var partners = @partners(description, name, reading, glossary, sides, is_confirmed)
+  var partners = find_partners(series, description, name, reading, glossary, sides, is_confirmed)
   var numbers = Numbers { checks: [], unread_runs: [], tags: [] }
   may_join = joining.is_known(description, name, glossary)
-  if may_join and @joint(description, name, reading, partners) is some(joint) {
+  if may_join and find_joint(series, description, name, reading, partners) is some(joint) {
     for at in joint.numerals {
       partners[at] = if at == joint.lead { joint.run } else { none }
     }
@@ -521,22 +320,15 @@ pub fn Series.compare(
 
   for at, numeral in description.numerals {
     verdict: Verdict = if partners[at] is some(run) {
-      is_anchored = anchor(numeral, name, reading) == run
-      letters = if is_anchored { none } else { letters_apart(numeral, description, name, reading) }
-      elsewhere: List<Int> = if letters is some(apart) {
-        glossary.shifts_of(machine_word(numeral.family)) + glossary.shifts_of(apart)
-      } else {
-        []
-      }
-
-      @verdict(numeral, name.stem(run), name.number(run), glossary, is_anchored, elsewhere)
+      letters = machine_letters(numeral, run, description, name, reading)
+      series.verdict(numeral, name.stem(run), name.number(run), glossary, letters)
     } else if glossary.omitted_number(numeral.family, numeral.value) is some(lesson) {
       :omitted(lesson)
     } else {
       :unpaired
     }
 
-    is_recurring = partners[at] is some(run) and @recurring.has(placed(name, run))
+    is_recurring = partners[at] is some(run) and series.is_recurring(name, run)
     numbers.checks.push(Check { partner: partners[at], verdict, is_recurring })
   }
 
@@ -551,7 +343,7 @@ pub fn Series.compare(
   }
 
   for group in ordering.groups(description, name, reading, partners) {
-    @reorder(edit numbers, group, description, name, glossary)
+    reorder(series, edit numbers, group, description, name, glossary)
   }
 
   if may_join { rejoin(edit numbers, description, name, glossary) }

@@ -6,7 +6,7 @@ fn compared(texts: [Str], name_texts: [Str], lessons: [Lesson]) -> Numbers {
   controller = name_texts.map(names.cut)
   known = Glossary(lessons)
   cut = reading.read_as(schedule[0], controller[0], known, :by_spelling)
-  Series(schedule, controller).compare(schedule[0], controller[0], cut, known)
+  compare(Series(schedule, controller), schedule[0], controller[0], cut, known)
 }
 
 fn verdict_of(text: Str, name: Str, lessons: [Lesson]) -> Verdict {
@@ -15,29 +15,6 @@ fn verdict_of(text: Str, name: Str, lessons: [Lesson]) -> Verdict {
 
 fn partners_of(texts: [Str], name_texts: [Str]) -> List<Size?> {
   compared(texts, name_texts, []).checks.map(check => check.partner)
-}
-
-test "two series line up only if nothing else is likely" {
-  expect line_up([1, 2, 4], [11, 12, 14]) == 10
-  expect line_up([1, 2, 3], [0, 1, 2]) == -1
-  expect line_up([5], [5]) == 0
-  expect line_up([1, 2, 3], [2, 3, 4]) is none
-  expect line_up([1, 2, 3], [1, 2]) is none
-  expect line_up([1, 2, 3], [11, 12, 14]) is none
-  expect line_up([1], [7]) is none
-  expect line_up([0, Int.max_value()], [1, 2]) is none
-}
-
-test "the numbers that fit a shift are counted as a plain search counts them" (
-  a: List<u8>,
-  b: List<u8>,
-  step: u8,
-) {
-  scheduled = Set.of(a.map(each => Int(each) % 8)).keys().sorted()
-  installed = Set.of(b.map(each => Int(each) % 8)).keys().sorted()
-  shift = Int(step) % 7 - 3
-  expect count_fits(scheduled, installed, shift)
-    == scheduled.count(each => installed.has(each + shift))
 }
 
 test "a number goes with the one after the same word" {
@@ -65,7 +42,7 @@ test "a name is ruled out unread only if it has numbers, and they're all wrong" 
   description = descriptions.parse("Chiller 2")
   controller = ["B1CH2", "B1CH3", "B1CH", "CH2T3"].map(names.cut)
   series = Series([description], controller)
-  expect controller.map(name => series.rules_out(description, name, known))
+  expect controller.map(name => rules_out(series, description, name, known))
     == [true, false, false, false]
 }
 
