@@ -6,6 +6,7 @@ import ./joining { Joint }
 import ./ledger { Ledger }
 import ./names { Name }
 import ./numbering { Numbers }
+import ./partnering
 import ./pieces
 import ./points { Link }
 import ./reading { Mode, Reading }
@@ -68,6 +69,24 @@ pub data Comparison {
   sides: List<Sides> = [],  // one for each machine that the name gives before the function
 }
 
+// Compares the numbers, once the letters have been read.
+fn Parsed.compare_as_read(
+  self,
+  description: Description,
+  name: Name,
+  take cut: Reading,
+  glossary: Glossary,
+  take found: List<Sides> = [],
+  is_confirmed: Bool = false,
+) -> Comparison {
+  from description, name
+  claim result.reading == cut
+
+  partners = partnering.find(@series, description, name, cut, glossary, found, is_confirmed)
+  numbers = numbering.compare(@series, description, name, cut, glossary, partners)
+  Comparison { description, name, reading: cut, numbers, sides: found }
+}
+
 pub fn Parsed.compare(self, link: Link, glossary: Glossary, mode: Mode) -> Comparison {
   from self
   claim if mode == :by_glossary {
@@ -103,8 +122,7 @@ pub fn Parsed.compare_confirmed(self, link: Link, known: Glossary = Glossary([])
     mode,
     piece => piece.start > name.runs[site].end,
   )
-  numbers = numbering.compare(@series, description, name, cut, known)
-  @keep_to_sides(Comparison { description, name, reading: cut, numbers }, known, mode)
+  @keep_to_sides(@compare_as_read(description, name, cut, known), known, mode)
 }
 
 // Returns the 1 of B1BLR02SWT if it was taken for a boiler's number, but is the site's. Most names
@@ -141,8 +159,7 @@ fn Parsed.compare_plainly(self, link: Link, glossary: Glossary, mode: Mode) -> C
   description = @descriptions[link.point]
   name = @names[link.name]
   cut = reading.read_as(description, name, glossary, mode)
-  numbers = numbering.compare(@series, description, name, cut, glossary, [], mode == confirmed_mode)
-  Comparison { description, name, reading: cut, numbers }
+  @compare_as_read(description, name, cut, glossary, is_confirmed: mode == confirmed_mode)
 }
 
 // Returns the run that's likeliest to have the number of the machine that this numeral counts.
@@ -198,9 +215,7 @@ fn Parsed.keep_to_sides(
     mode,
     piece => found.all(each => each.allows(piece, description)),
   )
-  numbers =
-    numbering.compare(@series, description, name, cut, glossary, found, mode == confirmed_mode)
-  Comparison { description, name, reading: cut, numbers, sides: found }
+  @compare_as_read(description, name, cut, glossary, found, mode == confirmed_mode)
 }
 
 // Returns any numbers that the name runs together, even if the glossary knows of no such name.
@@ -245,7 +260,9 @@ pub fn Parsed.is_numbered_as(
 ) -> Bool {
   var other = copy comparison.description
   for at, value in values { other.numerals[at].value = value }
-  numbers = numbering.compare(@series, other, comparison.name, comparison.reading, glossary)
+  Comparison { name, reading: cut, .. } = comparison
+  partners = partnering.find(@series, other, name, cut, glossary)
+  numbers = numbering.compare(@series, other, name, cut, glossary, partners)
   numbers.unread_runs.is_empty()
     and numbers.checks.all(
       check => check.verdict == :unordered or agreement_of(check.verdict) is :likely | :certain

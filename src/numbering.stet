@@ -1,12 +1,12 @@
 // Compares the equipment numbers in a description with those in a name.
+import ./anchors
 import ./descriptions { Description, Numeral }
 import ./glossary { Glossary, machine_word }
 import ./joining { Joint }
 import ./names { Name }
 import ./ordering { Group }
 import ./reading { Reading }
-import ./series { MachineLetters, Series, Verdict }
-import ./sides { Sides }
+import ./series { Series, Verdict }
 
 // `partner` is the run of the name that has this number's counterpart. Unless it `is_placed`, that
 // may as well be another run that follows the same letters.
@@ -29,106 +29,6 @@ pub fn Numbers.is_joined(self, at: Size) -> Bool {
   @joint is some(joint) and joint.numerals.has(at)
 }
 
-// Returns the number that follows the letters for a numeral's last word, as 02 follows CH.
-pub fn anchor(numeral: Numeral, name: Name, reading: Reading) -> Size? {
-  if numeral.first_word == numeral.end_word { return none }
-  piece = try reading.pieces.first_where(piece => piece.words.has(numeral.last_word()))
-  name.number_after(piece.end)
-}
-
-// Returns the letters for a numeral's last word, if no number follows them, as none follows CH in
-// CH_FLW2. Letters that begin with the word will do, as CHLR does for CH-1.
-pub fn letters_apart(
-  numeral: Numeral,
-  description: Description,
-  name: Name,
-  reading: Reading,
-) -> Str? {
-  from name
-
-  if numeral.first_word == numeral.end_word { return none }
-  (start, end) = if reading.pieces.first_where(each => each.words.has(numeral.last_word()))
-      is some(piece) {
-    (piece.start, piece.end)
-  } else {
-    word = description.words[numeral.last_word()]
-    try reading.unread_letters.first_where(((from, to)) => name.spaced[from..to].starts_with(word))
-  }
-
-  // The TW of TWR1_SPD is only part of the machine's letters, but the CH of CHFLW2 may be all of
-  // them.
-  run = name.runs.first_where(each => end <= each.end) else panic("letters are in a run")
-  if name.number_after(run.end) is some(number)
-      and (end == run.end or number < name.runs.size - 1) {
-    return none
-  }
-
-  name.spaced[start..end]
-}
-
-// Says where the name has the letters for a numeral's machine, if this run has its number.
-fn machine_letters(
-  numeral: Numeral,
-  run: Size,
-  description: Description,
-  name: Name,
-  reading: Reading,
-) -> MachineLetters {
-  from name
-
-  if anchor(numeral, name, reading) == run { return :before_number }
-  :apart(letters_apart(numeral, description, name, reading) else return :nowhere)
-}
-
-// Returns a run for each numeral. Those with no anchor are taken in order, if the counts agree.
-fn find_partners(
-  series: Series,
-  description: Description,
-  name: Name,
-  reading: Reading,
-  glossary: Glossary,
-  sides: [Sides],
-  is_confirmed: Bool,
-) -> List<Size?> {
-  var partners = List<Size?>(), numerals = List<Size>(), runs = List<Size>()
-  for at, numeral in description.numerals {
-    run = sides.first_where(each => each.numeral == numeral)?.number
-      else anchor(numeral, name, reading)
-    partners.push(if partners.has(run) { none } else { run })
-    if partners[at] is none and glossary.omitted_number(numeral.family, numeral.value) is none {
-      numerals.push(at)
-    }
-  }
-
-  for at, run in name.runs {
-    value = run.number else continue
-    if not partners.has(at) and glossary.tag_number(name.stem(at), value) is none { runs.push(at) }
-  }
-
-  // A number that never varies, such as the building's, is the likeliest to have no counterpart.
-  if runs.size > numerals.size {
-    last = runs[runs.size - 1]
-    runs.retain(at => series.varies(name.stem(at)))
-
-    // Nor does a lone machine's vary, and the 2 of B1_CH_FLW2 mustn't be taken to mean nothing.
-    if is_confirmed and runs.is_empty() and numerals is [only] and last == name.runs.size - 1 {
-      numeral = description.numerals[only]
-      if name.number(last) != numeral.value
-          and letters_apart(numeral, description, name, reading) is not none {
-        runs.push(last)
-      }
-    }
-  } else if numerals.size > runs.size {
-    numerals.retain(at => series.has_several(description.numerals[at].family))
-  }
-
-  if runs.size == numerals.size {
-    for at, numeral in numerals { partners[numeral] = runs[at] }
-  }
-
-  partners
-}
-
 // Says whether the `other` run is likely to count a machine too, as the 1 does in TWR11_1 and
 // EQ1_EQ11, but not in B1_TWR11 or TWR11_SPD1.
 fn is_place(series: Series, other: Size, run: Size, name: Name) -> Bool {
@@ -145,21 +45,21 @@ pub fn find_joint(
   reading: Reading,
   partners: [Size?],
 ) -> Joint? {
-  anchors = description.numerals.map(numeral => anchor(numeral, name, reading))
+  anchored = description.numerals.map(numeral => anchors.find(numeral, name, reading))
   all: List<Size> = List.filled_by(partners.size, at => at)
   for run in 0..name.runs.size {
     owner = partners.find(run)
     if owner is some(at) and description.numerals[at].value == name.number(run) { continue }
     loose = all.filter(at => {
       other = partners[at] else return true
-      other == run or (other != anchors[at] and not is_place(series, other, run, name))
+      other == run or (other != anchored[at] and not is_place(series, other, run, name))
     })
 
     // In "Building 1 tower 1-1", TWR11 is sooner the last two.
     choices = loose.sorted_by(at => at < (owner else 0))
     numerals: List<Size> = joining.numerals_in(run, choices, description, name) else continue
     if owner is some(at) and not numerals.has(at) { continue }
-    lead = numerals.min_by(at => (anchors[at] != run, at)) else panic("a run has digits")
+    lead = numerals.min_by(at => (anchored[at] != run, at)) else panic("a run has digits")
     return Joint { run, numerals, lead }
   }
 
@@ -304,10 +204,8 @@ pub fn compare(
   name: Name,
   reading: Reading,
   glossary: Glossary,
-  sides: [Sides] = [],
-  is_confirmed: Bool = false,
+  take partners: List<Size?>,
 ) -> Numbers {
-  var partners = find_partners(series, description, name, reading, glossary, sides, is_confirmed)
   var numbers = Numbers { checks: [], unread_runs: [], tags: [] }
   may_join = joining.is_known(description, name, glossary)
   if may_join and find_joint(series, description, name, reading, partners) is some(joint) {
@@ -320,7 +218,7 @@ pub fn compare(
 
   for at, numeral in description.numerals {
     verdict: Verdict = if partners[at] is some(run) {
-      letters = machine_letters(numeral, run, description, name, reading)
+      letters = anchors.locate(numeral, run, description, name, reading)
       series.verdict(numeral, name.stem(run), name.number(run), glossary, letters)
     } else if glossary.omitted_number(numeral.family, numeral.value) is some(lesson) {
       :omitted(lesson)

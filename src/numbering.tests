@@ -1,4 +1,5 @@
 import ./glossary { Lesson }
+import ./partnering
 
 // Compares the first description with the first name.
 fn compared(texts: [Str], name_texts: [Str], lessons: [Lesson]) -> Numbers {
@@ -6,7 +7,9 @@ fn compared(texts: [Str], name_texts: [Str], lessons: [Lesson]) -> Numbers {
   controller = name_texts.map(names.cut)
   known = Glossary(lessons)
   cut = reading.read_as(schedule[0], controller[0], known, :by_spelling)
-  compare(Series(schedule, controller), schedule[0], controller[0], cut, known)
+  series = Series(schedule, controller)
+  partners = partnering.find(series, schedule[0], controller[0], cut, known)
+  compare(series, schedule[0], controller[0], cut, known, partners)
 }
 
 fn verdict_of(text: Str, name: Str, lessons: [Lesson]) -> Verdict {

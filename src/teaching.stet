@@ -1,8 +1,8 @@
 // Works out what settled pairs show about the installer's habits.
+import ./anchors
 import ./comparing { Comparison }
 import ./glossary { Lesson }
 import ./joining { Joint }
-import ./numbering
 import ./ordering
 import ./sides { first_loop_number }
 
@@ -40,13 +40,13 @@ fn scope(comparison: Comparison, at: Size) -> Scope {
   run = check.partner else return :family
   is_out_of_place = check.verdict is :unequal | :unknown
     and name.number(run) != numeral.value
-    and numbering.anchor(numeral, name, reading) is none
+    and anchors.find(numeral, name, reading) is none
     and not comparison.has_unread_stem(run)
   if not is_out_of_place { return :family }
 
   is_bare = name.stem(run).is_empty()
   is_loop_number = not is_bare and numeral.value < first_loop_number <= name.number(run)
-  is_spelled = numbering.letters_apart(numeral, description, name, reading) is not none
+  is_spelled = anchors.letters_apart(numeral, description, name, reading) is not none
   if is_spelled and not is_loop_number { return :family }
   has_spare_letters = (is_bare or name.letters_after(run).is_empty())
     and reading.unread_words.any(word => numeral.has_word(word))
