@@ -221,9 +221,7 @@ fn Parsed.keep_to_sides(
 // Returns any numbers that the name runs together, even if the glossary knows of no such name.
 pub fn Parsed.joint(self, comparison: Comparison) -> Joint? {
   partners = comparison.numbers.checks.map(check => check.partner)
-  numbering.find_joint(
-    @series, comparison.description, comparison.name, comparison.reading, partners,
-  )
+  joining.find(@series, comparison.description, comparison.name, comparison.reading, partners)
 }
 
 pub fn Parsed.rules_out(self, link: Link, glossary: Glossary) -> Bool {
