@@ -2,7 +2,6 @@
 import ./descriptions { Description }
 import ./families { Families }
 import ./glossary { Glossary, Lesson }
-import ./joining { Joint }
 import ./ledger { Ledger }
 import ./names { Name }
 import ./numbering { Numbers }
@@ -21,10 +20,10 @@ pub type Parsed {
   pub readonly descriptions: List<Description>,
   pub readonly names: List<Name>,
   pub readonly tag_links: Set<Link>,  // those whose name is the point's tag on the drawings
+  pub readonly series: Series,
   point_units: List<Unit>,
   name_units: List<Unit>,
   untagged: List<Name>,  // the names that weren't paired by their tags
-  series: Series,
   families: Families,
   wordings: Wordings,
 }
@@ -70,7 +69,7 @@ pub data Comparison {
 }
 
 // Compares the numbers, once the letters have been read.
-fn Parsed.compare_as_read(
+pub fn Parsed.compare_as_read(
   self,
   description: Description,
   name: Name,
@@ -95,71 +94,14 @@ pub fn Parsed.compare(self, link: Link, glossary: Glossary, mode: Mode) -> Compa
     }
   }
 
-  plain = @compare_plainly(link, glossary, mode)
+  description = @descriptions[link.point]
+  name = @names[link.name]
+  cut = reading.read_as(description, name, glossary, mode)
+  plain = @compare_as_read(description, name, cut, glossary)
 
   // Finding the sides takes guesses and time, so it's left to the readings that can settle a pair.
   if mode != :by_spelling or not plain.reading.is_complete() { return plain }
   @keep_to_sides(plain, glossary, mode)
-}
-
-// A confirmed pair is right, so it may show a short abbreviation of a word that was given another.
-const confirmed_mode = Mode.by_any_spelling
-
-// Reads a confirmed pair with no glossary but the given meanings, and the orders and joined numbers
-// that confirmed pairs show.
-pub fn Parsed.compare_confirmed(self, link: Link, known: Glossary = Glossary([])) -> Comparison {
-  from self
-
-  mode = confirmed_mode
-  plain = @compare_plainly(link, known, mode)
-  site = @mistaken_site_number(plain) else return @keep_to_sides(plain, known, mode)
-  description = plain.description
-  name = plain.name
-  cut = reading.read_allowing(
-    description,
-    name,
-    known,
-    mode,
-    piece => piece.start > name.runs[site].end,
-  )
-  @keep_to_sides(@compare_as_read(description, name, cut, known), known, mode)
-}
-
-// Returns the 1 of B1BLR02SWT if it was taken for a boiler's number, but is the site's. Most names
-// have it and it never varies, while the boilers' numbers do, as do those after the like letters.
-fn Parsed.mistaken_site_number(self, plain: Comparison) -> Size? {
-  name = plain.name
-  for at, numeral in plain.description.numerals {
-    site = plain.numbers.checks[at].partner else continue
-    stem = name.stem(site)
-    if stem.is_empty() or @series.varies(stem) or not @series.has_several(numeral.family) {
-      continue
-    }
-
-    has_machine = plain.numbers.unread_runs.any(
-      run => run > site
-        and plain.has_unread_stem(run)
-        and name.stem(run).contains(stem)
-        and @series.varies(name.stem(run))
-    )
-    code = name.spaced[..name.runs[site].end]
-    if has_machine
-        and 2 * @untagged.count(other => other.spaced.starts_with(code)) > @untagged.size {
-      return site
-    }
-  }
-
-  none
-}
-
-// Lets any letters stand for any word.
-fn Parsed.compare_plainly(self, link: Link, glossary: Glossary, mode: Mode) -> Comparison {
-  from self
-
-  description = @descriptions[link.point]
-  name = @names[link.name]
-  cut = reading.read_as(description, name, glossary, mode)
-  @compare_as_read(description, name, cut, glossary, is_confirmed: mode == confirmed_mode)
 }
 
 // Returns the run that's likeliest to have the number of the machine that this numeral counts.
@@ -186,11 +128,12 @@ fn Parsed.machine_number(self, plain: Comparison, at: Size) -> Size? {
 }
 
 // Spells the name again, with each machine's letters kept apart from the function's.
-fn Parsed.keep_to_sides(
+pub fn Parsed.keep_to_sides(
   self,
   take plain: Comparison,
   glossary: Glossary,
   mode: Mode,
+  is_confirmed: Bool = false,
 ) -> Comparison {
   from plain
 
@@ -215,13 +158,11 @@ fn Parsed.keep_to_sides(
     mode,
     piece => found.all(each => each.allows(piece, description)),
   )
-  @compare_as_read(description, name, cut, glossary, found, mode == confirmed_mode)
+  @compare_as_read(description, name, cut, glossary, found, is_confirmed)
 }
 
-// Returns any numbers that the name runs together, even if the glossary knows of no such name.
-pub fn Parsed.joint(self, comparison: Comparison) -> Joint? {
-  partners = comparison.numbers.checks.map(check => check.partner)
-  joining.find(@series, comparison.description, comparison.name, comparison.reading, partners)
+pub fn Parsed.most_names_begin_with(self, spaced: Str) -> Bool {
+  2 * @untagged.count(name => name.spaced.starts_with(spaced)) > @untagged.size
 }
 
 pub fn Parsed.rules_out(self, link: Link, glossary: Glossary) -> Bool {

@@ -1,5 +1,6 @@
 // Settles pairs and learns from them, in turn.
 import ./comparing { Comparison, Parsed }
+import ./confirming
 import ./fairness { are_absorbed, are_fair }
 import ./glossary { Glossary, Lesson }
 import ./ledger { Ledger, is_known }
@@ -27,30 +28,15 @@ fn learn(edit ledger: Ledger, taught: [(Size, List<Lesson>)], shuffled: [Text] =
   for lesson, cites in teaching.merge(taught, shuffled) { ledger.learn(lesson, cites) }
 }
 
-// One confirmed pair may show the order that another has to be read in, or that its own numbers are
-// run together.
-fn shown_layouts(confirmed: [Link], parsed: Parsed, given: Glossary) -> List<Lesson> {
-  var found = Set<Lesson>()
-  for link in confirmed {
-    if parsed.descriptions[link.point].numerals.size < 2 { continue }
-    comparison = parsed.compare_confirmed(link, given)
-    found.extend(teaching.from_confirmed(comparison).filter(lesson => lesson is :order(_, _)))
-    joint = parsed.joint(comparison) else continue
-    if teaching.from_joint(comparison, joint) is some(lesson) { found.add(lesson) }
-  }
-
-  found.keys()
-}
-
 fn learn_from_confirmed(edit ledger: Ledger, parsed: Parsed) {
   claim ledger.plant == old ledger.plant and ledger.confirmed == old ledger.confirmed
   claim ledger.pairs == old ledger.pairs
 
   given = ledger.plant.given.keys()
-  known = Glossary(given + shown_layouts(ledger.confirmed, parsed, Glossary(given)))
+  known = Glossary(given + confirming.shown_layouts(ledger.confirmed, parsed, Glossary(given)))
   var taught = List<(Size, List<Lesson>)>(), shuffled = List<Text>()
   for pair, link in ledger.confirmed {
-    comparison = parsed.compare_confirmed(link, known)
+    comparison = confirming.compare(link, parsed, known)
     taught.push((pair, teaching.from_confirmed(comparison)))
     shuffled.append(teaching.shuffled_families(comparison))
   }

@@ -25,6 +25,8 @@ pub data Numbers {
   joint: Joint? = none,     // of its numerals, only the lead has a partner
 }
 
+pub fn Numbers.partners(self) -> List<Size?> { @checks.map(check => check.partner) }
+
 pub fn Numbers.is_joined(self, at: Size) -> Bool {
   @joint is some(joint) and joint.numerals.has(at)
 }

@@ -8,6 +8,7 @@ import ./series { Series }
 import ./sides { Sides }
 
 // Returns a run for each numeral. Those with no anchor are taken in order, if the counts agree.
+// `is_confirmed` says that the engineer confirmed the pair.
 pub fn find(
   series: Series,
   description: Description,

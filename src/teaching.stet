@@ -129,7 +129,7 @@ fn from_unread_parts(comparison: Comparison) -> List<Lesson>? {
 // Returns what a confirmed pair shows of numbers that follow the same letters.
 fn from_groups(comparison: Comparison) -> List<Lesson> {
   checks = comparison.numbers.checks
-  partners = checks.map(check => check.partner)
+  partners = comparison.numbers.partners()
   groups = ordering.groups(comparison.description, comparison.name, comparison.reading, partners)
   groups.filter_map(group => {
     check = checks[group.numerals[0]]
@@ -143,7 +143,7 @@ fn from_groups(comparison: Comparison) -> List<Lesson> {
   })
 }
 
-// The comparison has to come from `compare_confirmed`.
+// The comparison has to come from `confirming.compare`.
 pub fn from_confirmed(comparison: Comparison) -> List<Lesson> {
   unread = from_unread_parts(comparison) else return comparison.guessed_abbreviations()
   var lessons = from_guesses(comparison) + from_groups(comparison)

@@ -1,11 +1,12 @@
 import ./comparing { Parsed }
+import ./confirming
 import ./ledger { Ledger }
 import ./points { Link, Plant }
 import ./samples { point }
 
 fn taught_by(text: Str, name: Str) -> List<Lesson> {
   parsed = Parsed(Ledger(Plant { schedule: [point(text)], controller: [point(name)] }, []))
-  from_confirmed(parsed.compare_confirmed(Link { point: 0, name: 0 }))
+  from_confirmed(confirming.compare(Link { point: 0, name: 0 }, parsed))
 }
 
 test "a confirmed pair teaches abbreviations, numbers and tags" {
