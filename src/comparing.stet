@@ -104,29 +104,6 @@ pub fn Parsed.compare(self, link: Link, glossary: Glossary, mode: Mode) -> Compa
   @keep_to_sides(plain, glossary, mode)
 }
 
-// Returns the run that's likeliest to have the number of the machine that this numeral counts.
-fn Parsed.machine_number(self, plain: Comparison, at: Size) -> Size? {
-  numeral = plain.description.numerals[at]
-  if numeral.first_word == numeral.end_word { return none }
-  name = plain.name
-  tag = plain.description.words[numeral.last_word()]
-
-  // A lone machine's number varies no more than the site's does, so it may have found no partner.
-  partner = plain.numbers.checks[at].partner
-  if partner is none and plain.numbers.is_joined(at) { return none }
-  number = try (partner else plain.numbers.unread_runs.last())
-  if not name.letters_after(number).is_empty() or name.stem(number).starts_with(tag) {
-    return number
-  }
-
-  // The function may end with a number of its own, as in PUMP1_DP1.
-  plain.numbers.unread_runs.last_where(
-    run => name.stem(run).starts_with(tag)
-      and name.number(run) == numeral.value
-      and (partner is none or @series.varies(name.stem(run)))
-  )
-}
-
 // Spells the name again, with each machine's letters kept apart from the function's.
 pub fn Parsed.keep_to_sides(
   self,
@@ -139,17 +116,7 @@ pub fn Parsed.keep_to_sides(
 
   description = plain.description
   name = plain.name
-  var found = List<Sides>()
-  for at, numeral in description.numerals {
-    partner = plain.numbers.checks[at].partner
-    number = @machine_number(plain, at) else continue
-    these = sides.around(number, numeral, description, name, plain.reading, glossary) else continue
-    is_likely = name.number(number) == numeral.value or not these.function_runs.is_empty()
-    if partner is not none or (is_likely and found.all(other => other.number != number)) {
-      found.push(these)
-    }
-  }
-
+  found = sides.find(description, name, plain.reading, plain.numbers, @series, glossary)
   if found.is_empty() { return plain }
   cut = reading.read_allowing(
     description,

@@ -3,8 +3,10 @@
 import ./descriptions { Description, Numeral, implied_word }
 import ./glossary { Glossary }
 import ./names { Name, Run }
+import ./numbering { Numbers }
 import ./pieces { Piece }
 import ./reading { Reading }
+import ./series { Series }
 
 pub data Sides {
   numeral: Numeral,
@@ -95,8 +97,8 @@ fn Sides.is_machine_elsewhere(self, description: Description, name: Name, plain:
     and (is_tag_alone or elsewhere.sum(piece => piece.end - piece.start) > 1)
 }
 
-// Returns none if the name is laid out in some other way. `plain` is how it reads with no sides.
-pub fn around(
+// Returns none if the name is laid out in some other way.
+fn around(
   number: Size,
   numeral: Numeral,
   description: Description,
@@ -130,4 +132,56 @@ pub fn around(
   }
 
   if sides.is_machine_elsewhere(description, name, plain) { none } else { sides }
+}
+
+// Returns the run that's likeliest to have the number of the machine that this numeral counts.
+fn machine_number(
+  at: Size,
+  description: Description,
+  name: Name,
+  numbers: Numbers,
+  series: Series,
+) -> Size? {
+  numeral = description.numerals[at]
+  if numeral.first_word == numeral.end_word { return none }
+  machine = description.words[numeral.last_word()]
+
+  // A lone machine's number varies no more than the site's does, so it may have found no partner.
+  partner = numbers.checks[at].partner
+  if partner is none and numbers.is_joined(at) { return none }
+  number = try (partner else numbers.unread_runs.last())
+  if not name.letters_after(number).is_empty() or name.stem(number).starts_with(machine) {
+    return number
+  }
+
+  // The function may end with a number of its own, as in PUMP1_DP1.
+  numbers.unread_runs.last_where(
+    run => name.stem(run).starts_with(machine)
+      and name.number(run) == numeral.value
+      and (partner is none or series.varies(name.stem(run)))
+  )
+}
+
+// Returns the sides of each machine that the name gives before the function. `plain` and `numbers`
+// are how the name reads with no sides.
+pub fn find(
+  description: Description,
+  name: Name,
+  plain: Reading,
+  numbers: Numbers,
+  series: Series,
+  glossary: Glossary,
+) -> List<Sides> {
+  var found = List<Sides>()
+  for at, numeral in description.numerals {
+    number = machine_number(at, description, name, numbers, series) else continue
+    sides = around(number, numeral, description, name, plain, glossary) else continue
+    is_likely = name.number(number) == numeral.value or not sides.function_runs.is_empty()
+    if numbers.checks[at].partner is not none
+        or (is_likely and found.all(other => other.number != number)) {
+      found.push(sides)
+    }
+  }
+
+  found
 }
