@@ -2,6 +2,7 @@
 // side of that number is then read only as its own words, however well it spells the other's.
 import ./descriptions { Description, Numeral, implied_word }
 import ./glossary { Glossary }
+import ./instruments
 import ./names { Name, Run }
 import ./numbering { Numbers }
 import ./pieces { Piece }
@@ -15,9 +16,6 @@ pub data Sides {
   stem_words: List<Size>,    // the machine's words that no other letters may stand for
   function_runs: List<Run>,  // the runs after the number that spell the point's own words
 }
-
-// Instruments are numbered from here up, as in TT201.
-pub const first_loop_number = 100
 
 fn is_inside(piece: Piece, run: Run) -> Bool { run.start <= piece.start and piece.end <= run.end }
 
@@ -71,8 +69,7 @@ fn Sides.is_function_first(
   looks_like_tag = own.size == 1 and letters.starts_with(tag) and (tag.size > 1 or spelled.size > 1)
   if looks_like_tag or (letters.contains("tw") and tag.has('t')) { return false }
 
-  value = name.number(@number)
-  is_instrument = value >= first_loop_number and value != @numeral.value
+  is_instrument = instruments.has_own_number(name, @number, @numeral) != :no
   own.any(word => is_instrument or not spelled.has(word))
 }
 

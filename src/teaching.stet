@@ -1,10 +1,9 @@
 // Works out what settled pairs show about the installer's habits.
-import ./anchors
 import ./comparing { Comparison }
 import ./glossary { Lesson }
 import ./joining { Joint }
 import ./ordering
-import ./sides { first_loop_number }
+import ./scopes
 
 // Returns the guessed abbreviations, and a renumbering for each number that's news.
 pub fn from_guesses(comparison: Comparison) -> List<Lesson> {
@@ -14,7 +13,9 @@ pub fn from_guesses(comparison: Comparison) -> List<Lesson> {
   for at, check in comparison.numbers.checks {
     run = check.partner else continue
     if comparison.numbers.is_joined(at) { continue }
-    if check.verdict is :learned(_) or not check.is_placed or is_serial_number(comparison, at) {
+    if check.verdict is :learned(_)
+        or not check.is_placed
+        or scopes.find(comparison, at) == :sensor {
       continue
     }
 
@@ -25,37 +26,6 @@ pub fn from_guesses(comparison: Comparison) -> List<Lesson> {
 
   lessons
 }
-
-// How much a confirmed name's number shows of the installer's numbering.
-type Scope = sensor | machine | family
-
-// A number that differs from the schedule's, and follows the function's letters, may be the
-// sensor's own, as in TT17. It's the machine's if the name has the machine's letters, as CH_FLW17
-// does. In CH_TT201 and EQ_FLW17 that's less sure, so it takes other names with that number, and
-// shows no offset.
-fn scope(comparison: Comparison, at: Size) -> Scope {
-  Comparison { description, name, reading, .. } = comparison
-  check = comparison.numbers.checks[at]
-  numeral = description.numerals[at]
-  run = check.partner else return :family
-  is_out_of_place = check.verdict is :unequal | :unknown
-    and name.number(run) != numeral.value
-    and anchors.find(numeral, name, reading) is none
-    and not comparison.has_unread_stem(run)
-  if not is_out_of_place { return :family }
-
-  is_bare = name.stem(run).is_empty()
-  is_loop_number = not is_bare and numeral.value < first_loop_number <= name.number(run)
-  is_spelled = anchors.letters_apart(numeral, description, name, reading) is not none
-  if is_spelled and not is_loop_number { return :family }
-  has_spare_letters = (is_bare or name.letters_after(run).is_empty())
-    and reading.unread_words.any(word => numeral.has_word(word))
-    and reading.unread_letters.any(((_, end)) => name.number_after(end) is none)
-  may_be_named = is_spelled or (has_spare_letters and not is_loop_number)
-  if may_be_named and (check.is_recurring or is_bare) { :machine } else { :sensor }
-}
-
-fn is_serial_number(comparison: Comparison, at: Size) -> Bool { scope(comparison, at) == :sensor }
 
 // Joins the byte ranges that have only a space between them.
 fn stretches(ranges: [(Size, Size)]) -> List<(Size, Size)> {
@@ -88,7 +58,7 @@ fn from_unread_parts(comparison: Comparison) -> List<Lesson>? {
   }
 
   for at, numeral in description.numerals {
-    if is_serial_number(comparison, at) { return none }
+    if scopes.find(comparison, at) == :sensor { return none }
     run = comparison.numbers.checks[at].partner else {
       if not comparison.numbers.is_joined(at) {
         lessons.push(:omitted_number(numeral.family, numeral.value))
@@ -158,7 +128,7 @@ pub fn from_confirmed(comparison: Comparison) -> List<Lesson> {
 // the sensor's own.
 pub fn from_joint(comparison: Comparison, joint: Joint) -> Lesson? {
   owner = comparison.numbers.checks.find_where(check => check.partner == joint.run)
-  if owner is some(at) and is_serial_number(comparison, at) { return none }
+  if owner is some(at) and scopes.find(comparison, at) == :sensor { return none }
   joint.lesson(comparison.description, comparison.name)
 }
 
@@ -167,7 +137,7 @@ pub fn from_joint(comparison: Comparison, joint: Joint) -> Lesson? {
 pub fn shuffled_families(comparison: Comparison) -> List<Text> {
   var families = List<Text>()
   for at, check in comparison.numbers.checks {
-    if check.verdict is :contradicted | :out_of_step or scope(comparison, at) == :machine {
+    if check.verdict is :contradicted | :out_of_step or scopes.find(comparison, at) == :machine {
       families.push(comparison.description.numerals[at].family)
     }
   }
