@@ -60,14 +60,14 @@
 - A guessed abbreviation keeps its word's first letter (or the X of "ex…") and the order of the rest, or
   is a unit of the quantity, as GPM is of flow. A word that already has one gets a second only of three
   letters or more.
-- A machine isn't guessed from letters that are another family's tag or abbreviation, as CWP would be for
+- A machine isn't guessed from letters that are another family's initials or abbreviation, as CWP would be for
   CHWP, or that also spell a family with no letters yet. So a schedule that has both "Chiller 1" and
   "CH-1" needs a confirmed pair for "Chiller".
 - Letters that also spell the word that another point has in the same place, as F does in "filter status"
   and "fan status", aren't learned unless kind, units or a `not` tell the two apart. They can still
   make a `spelling` pair.
 - Letters before a number are the machine, even if they spell a word of the function too, when they're
-  like its tag: CHL for CH-1, or TWR for CT-1. A one-letter tag also needs two of the function's words
+  like its initials: CHL for CH-1, or TWR for CT-1. A single initial also needs two of the function's words
   after the number.
 - The words before a number name its family, as in "condenser water pump 2", and each family has its own
   offset. "No. 1 pump" has no such words, so its offset can be lost. If confirmed pairs disagree about it, or

@@ -89,7 +89,7 @@ Where the letters after a machine's number can spell the point's own words, they
 and the letters just before the number stand for the machine, however unlike the schedule's word they
 look. So confirming "CH-1 condenser water flow" as `CHLR1_CW_FLW` teaches that CHLR is "ch" and C is
 "condenser". Only a confirmed pair teaches letters that don't spell the machine, so confirm one for each
-tag, or give it a `means`. Until then, that machine's sensors may be listed as in doubt or as never
+kind of machine, or give it a `means`. Until then, that machine's sensors may be listed as in doubt or as never
 installed.
 
 The rule's limit is that it goes by spelling and by where the number is. In these cases any letters may
@@ -259,16 +259,16 @@ than record any other. That the list is complete is only tested.
 
 | Plants | Pairs found | Wrong pairs | False entries | Installed, but called missing |
 |-|-|-|-|-|
-| Chillers, by words or by tags | all | 0 | 0 | 0 |
-| Chillers with the look-alike tags CH, CHWP and CWP | all | 0 | 0 | 0 |
+| Chillers, by words or by initials | all | 0 | 0 | 0 |
+| Chillers with the look-alike initials CH, CHWP and CWP | all | 0 | 0 | 0 |
 | Heating, by words | all | 0 | 0 | 0 |
-| Heating, by tags | 99% | 0 | 0 | 0 |
+| Heating, by initials | 99% | 0 | 0 | 0 |
 | Cold store, by words | 98% | 1, by `spelling` | 0 | some currents written `I` |
-| Cold store, by tags | 98% | 0 | 0 | some currents written `I` |
+| Cold store, by initials | 98% | 0 | 0 | some currents written `I` |
 
 The matcher was tuned on all but the cold store, so that's the best guide to a new plant, though the same
 code makes up its names. `I` isn't spelled like "current", so it takes a confirmed pair or a `means`.
 
-Confirming less found less, and nothing wrong, on the chillers by words and with look-alike tags. One pair
+Confirming less found less, and nothing wrong, on the chillers by words and with look-alike initials. One pair
 in all found at least 90% and 75% of their pairs, and none found at least 25% and 10%.
 In one run by hand on 600 heating plants, one confirmed pair in all gave one wrong `spelling` pair.

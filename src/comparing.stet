@@ -146,7 +146,7 @@ pub fn Parsed.reads_whole(self, link: Link, glossary: Glossary) -> Bool {
     value = run.number else continue
     if numbering.has_number(@series, description, name, at, glossary) {
       has_number = true
-    } else if glossary.tag_number(name.stem(at), value) is none {
+    } else if glossary.extra_number(name.stem(at), value) is none {
       return false
     }
   }
@@ -176,7 +176,7 @@ pub fn Parsed.is_numbered_as(
 }
 
 // Says whether a machine is guessed from letters that another family has as good a claim to.
-pub fn Parsed.borrows_tag(self, comparison: Comparison, glossary: Glossary) -> Bool {
+pub fn Parsed.borrows_letters(self, comparison: Comparison, glossary: Glossary) -> Bool {
   for at, numeral in comparison.description.numerals {
     run = comparison.numbers.checks[at].partner else continue
     is_guessed = comparison.reading.pieces.any(
@@ -281,7 +281,7 @@ pub fn Comparison.terms_read(self, counts_guesses: Bool) -> Int {
 }
 
 pub fn Comparison.lessons_used(self) -> List<Size> {
-  var used = @reading.omissions + @numbers.tags + @numbers.orders
+  var used = @reading.omissions + @numbers.extras + @numbers.orders
   for piece in @reading.pieces {
     if piece.source is :lesson(lesson) { used.push(lesson) }
   }

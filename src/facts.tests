@@ -100,12 +100,12 @@ test "at site C1, a sensor that's missing from chiller 1 is in doubt until the c
 test "a name that's only a site code reads as nothing" {
   expect outcome(settled(["Boiler 1"], ["B1"], 0, "site,B1,")) == ["Boiler 1: missing B1"]
   expect settled(["Boiler 1"], ["B1"], 1, "site,B1,").entries
-    .all(each => each.lesson is not :tag(_))
+    .all(each => each.lesson is not :extra_letters(_))
 }
 
 test "a plant whose site codes are named is matched as if its names had none" (seed: u32) {
   set_time_limit(120s)
-  site = sites.made_up(seed, each(4, 0), sites.by_alike_tags)
+  site = sites.made_up(seed, each(4, 0), sites.by_alike_initials)
   var coded = copy site.plant
   for at, edit name in coded.controller {
     name.id = ["Z1", "z1X", "Z12_"][at % 3] + name.id

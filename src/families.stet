@@ -1,4 +1,5 @@
-// Tells families with look-alike tags apart. CWP spells CHWP, but not in a plant that has a CWP.
+// Tells families with look-alike initials apart. CWP spells CHWP, but not in a plant that has a
+// CWP.
 import ./descriptions { Description }
 import ./glossary { Glossary }
 import ./names { Name }

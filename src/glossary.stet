@@ -3,12 +3,12 @@
 // A stem is the letters that a number follows in a name, as the "ch" of CH02.
 pub type Lesson =
   | abbreviation(letters: Text, words: List<Text>)
-  | tag(letters: Text)  // a whole run that stands for nothing in the schedule
+  | extra_letters(letters: Text)  // a whole run that stands for nothing in the schedule
   | omission(word: Text)  // a word that names leave out
   | offset(family: Text, stems: List<Text>, shift: Int)  // names have the number plus `shift`
   | renumbering(family: Text, stem: Text, from: Int, to: Int)  // where no one offset fits
   | omitted_number(family: Text, value: Int)  // a number that names leave out
-  | tag_number(stem: Text, value: Int)  // a number that stands for nothing, as the 1 of B1 may
+  | extra_number(stem: Text, value: Int)  // a number that stands for nothing, as the 1 of B1 may
   | order(stem: Text, families: List<Text>)  // whose numbers follow the same letters, from the left
   | unplaced(stem: Text, from: List<(Text, Int)>, to: List<Int>)  // such numbers, in no known order
   | joined(stem: Text, from: List<(Text, Int)>, to: Int)  // one machine's numbers, run together
@@ -16,7 +16,7 @@ pub type Lesson =
 // Finds lessons by what they're about. Each number is a position in `lessons`.
 pub type Glossary {
   pub readonly lessons: List<Lesson> = [],
-  pub readonly tags: List<Size> = [],
+  pub readonly extra_letters: List<Size> = [],
   pub readonly joined: List<Size> = [],
   pub readonly has_shifted_numbers: Bool,  // some family is numbered differently from the schedule
   abbreviated_here: Set<Text> = Set(),     // the words whose abbreviation some name has
@@ -53,7 +53,7 @@ pub fn Glossary.new(lessons: [Lesson], absent: Set<Lesson> = Set()) -> Glossary 
         glossary.by_first_word.get_or_insert(words[0], []).push(at)
         if words is [word] and not absent.has(lesson) { glossary.abbreviated_here.add(word) }
       }
-      :tag(_) => glossary.tags.push(at)
+      :extra_letters(_) => glossary.extra_letters.push(at)
       :omission(word) => glossary.by_omitted_word[word] = at
       :offset(family, stems, shift) => {
         glossary.by_family.get_or_insert(family, []).push(at)
@@ -64,7 +64,7 @@ pub fn Glossary.new(lessons: [Lesson], absent: Set<Lesson> = Set()) -> Glossary 
         glossary.add_shift(family, stem, to - from)
       }
       :omitted_number(family, _) => glossary.by_family.get_or_insert(family, []).push(at)
-      :tag_number(stem, _) | :order(stem, _) => glossary.by_stem.get_or_insert(stem, []).push(at)
+      :extra_number(stem, _) | :order(stem, _) => glossary.by_stem.get_or_insert(stem, []).push(at)
       :unplaced(stem, from, to) => for (_, planned) in from {
         glossary.shifts_by_stem.get_or_insert(stem, []).append(to.map(value => value - planned))
       }
@@ -153,6 +153,6 @@ pub fn Glossary.omitted_number(self, family: Str, value: Int) -> Size? {
     .first_where(at => @lessons[at] is :omitted_number(_, omitted) and omitted == value)
 }
 
-pub fn Glossary.tag_number(self, stem: Str, value: Int) -> Size? {
-  @after_stem(stem).first_where(at => @lessons[at] is :tag_number(_, tagged) and tagged == value)
+pub fn Glossary.extra_number(self, stem: Str, value: Int) -> Size? {
+  @after_stem(stem).first_where(at => @lessons[at] is :extra_number(_, extra) and extra == value)
 }

@@ -182,7 +182,7 @@ test "nor when a machine's number is apart from its letters" {
   }
 }
 
-test "one such pair shows the offset, even under a tag that the name doesn't spell" {
+test "one such pair shows the offset, even under initials that the name doesn't spell" {
   (machine, letters) = each(("Chiller ", "CH"), ("CH-", "CHLR"), ("Pump ", "P"))
   layout = each("M_F#", "#_M_F")
   schedule = ["{machine}1 flow", "{machine}2 flow"]

@@ -679,7 +679,7 @@ test "the printed report has every point and every name once, and keeps the rule
   is_all_confirmed: Bool,
 ) with scenarios {
   set_time_limit(120s)
-  site = sites.made_up(seed, if is_all_confirmed { 4 } else { 1 }, sites.by_alike_tags)
+  site = sites.made_up(seed, if is_all_confirmed { 4 } else { 1 }, sites.by_alike_initials)
   ids = site.plant.schedule.map(point => marks[mark] + point.id)
   names = site.plant.controller.map(name => marks[mark] + name.id)
   confirmed = site.confirmed.map(link => (ids[link.point], names[link.name]))

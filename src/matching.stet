@@ -96,7 +96,7 @@ fn may_teach(
   glossary: Glossary,
 ) -> Bool {
   spelled.is_certain()
-    and not parsed.borrows_tag(spelled, glossary)
+    and not parsed.borrows_letters(spelled, glossary)
     and parsed.other_spellings(spelled, glossary)
       .all(point => not plant.allows(Link { ..link, point }))
 }
@@ -174,7 +174,7 @@ fn play_round(edit ledger: Ledger, parsed: Parsed, round: Int) {
 fn may_guess(parsed: Parsed, link: Link, glossary: Glossary) -> Bool {
   if parsed.tag_links.has(link) { return false }
   spelled = parsed.compare(link, glossary, :by_spelling)
-  spelled.agreement() != :unknown and not parsed.borrows_tag(spelled, glossary)
+  spelled.agreement() != :unknown and not parsed.borrows_letters(spelled, glossary)
 }
 
 // Says whether a guess is short, and another spelling of its word is at least as common.

@@ -172,16 +172,21 @@ test "a guess that's dropped breaks no tie" {
 }
 
 test "a missing sensor doesn't take the name of another family's unscheduled one" {
-  tag = each("CWP", "CP", "CH")
+  letters = each("CWP", "CP", "CH")
   ledger = settled(
     ["CHWP-1 status", "CWP-1 status", "CH-1 status", "CHWP-1 speed|%"],
-    ["CHWP1_STS", "{if tag == "CH" { "CWP" } else { tag }}1_STS", "CH1_STS", "{tag}1_SPD|%"],
+    [
+      "CHWP1_STS",
+      "{if letters == "CH" { "CWP" } else { letters }}1_STS",
+      "CH1_STS",
+      "{letters}1_SPD|%",
+    ],
     3,
   )
   expect made(ledger).is_empty()
 }
 
-test "letters that spell two tags are guessed only once the other has its own" {
+test "letters that spell two families' initials are guessed only once the other has its own" {
   schedule = ["CHWP-1 speed|%", "CWP-1 status"]
   expect made(settled(schedule, ["CP1_SPD|%"], 0)).is_empty()
   expect made(settled(schedule, ["CP1_SPD|%", "CWP1_STS"], 0))
@@ -204,7 +209,7 @@ fn abbreviations_from(text: Str, name: Str) -> Text {
   settled([text], [name], 1).entries
     .filter_map(entry => match entry.lesson {
       :abbreviation(letters, words) => "{letters}={words.join("+")}"
-      :tag(letters) => "{letters}="
+      :extra_letters(letters) => "{letters}="
       :omission(word) => "={word}"
       else => none
     })

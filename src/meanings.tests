@@ -100,7 +100,7 @@ test "meanings whose letters no name has change no pair, and nothing that's lear
 
 test "nor do they change any doubt or missing sensor" (seed: u32) {
   set_time_limit(120s)
-  design = if seed % 2 == 0 { sites.by_words } else { sites.tagged_cold_store }
+  design = if seed % 2 == 0 { sites.by_words } else { sites.cold_store_by_initials }
   site = sites.made_up(seed, [5, 1, 0][seed % 3], design)
   rows =
     site.installer.written.keys().map(word => "means,QZQ,{word}\nmeans,ZQZ,{word} side").join("\n")

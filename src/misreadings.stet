@@ -8,7 +8,7 @@ import ./points { Link, Plant }
 
 fn is_omission(lesson: Lesson) -> Bool { lesson is :omission(_) | :omitted_number(_, _) }
 
-fn is_tag(lesson: Lesson) -> Bool { lesson is :tag(_) | :tag_number(_, _) }
+fn is_extra(lesson: Lesson) -> Bool { lesson is :extra_letters(_) | :extra_number(_, _) }
 
 // Returns the omissions that let a confirmed pair's name be read in full as another point.
 // Rejecting the name for that point doesn't help, since its siblings would still be misread.
@@ -28,9 +28,9 @@ fn misleading_omissions(link: Link, plant: Plant, parsed: Parsed, known: Glossar
   found
 }
 
-// Returns each confirmed pair with a lesson that it mustn't teach: a misleading omission, or a tag
-// that sets the misread name apart from those that teach the omission. `teachers` lists the pairs
-// behind each lesson.
+// Returns each confirmed pair with a lesson that it mustn't teach: a misleading omission, or an
+// extra that sets the misread name apart from those that teach the omission. `teachers` lists the
+// pairs behind each lesson.
 pub fn unsound(
   teachers: Map<Lesson, List<Size>>,
   ledger: Ledger,
@@ -46,7 +46,7 @@ pub fn unsound(
       omitters = teachers[omission]
       for omitter in omitters { found.add((omitter, omission)) }
       for lesson, pairs in teachers {
-        if is_tag(lesson) and pairs.has(pair) and not omitters.any(each => pairs.has(each)) {
+        if is_extra(lesson) and pairs.has(pair) and not omitters.any(each => pairs.has(each)) {
           found.add((pair, lesson))
         }
       }

@@ -20,7 +20,7 @@ pub data Check {
 pub data Numbers {
   checks: List<Check>,      // one for each numeral
   unread_runs: List<Size>,  // the name's numbers that nothing accounts for
-  tags: List<Size>,         // the lessons that account for others
+  extras: List<Size>,       // the lessons that account for others
   orders: List<Size> = [],  // the lessons that say whose number is whose
   joint: Joint? = none,     // of its numerals, only the lead has a partner
 }
@@ -78,7 +78,7 @@ pub fn compare(
   var numbers = Numbers {
     checks: [],
     unread_runs: [],
-    tags: [],
+    extras: [],
     orders: orders.filter_map(order => order.lesson),
     joint,
   }
@@ -100,8 +100,8 @@ pub fn compare(
   for at, run in name.runs {
     value = run.number else continue
     if partners.has(at) { continue }
-    if glossary.tag_number(name.stem(at), value) is some(lesson) {
-      numbers.tags.push(lesson)
+    if glossary.extra_number(name.stem(at), value) is some(lesson) {
+      numbers.extras.push(lesson)
     } else {
       numbers.unread_runs.push(at)
     }
@@ -124,7 +124,7 @@ fn has_only_others(series: Series, numeral: Numeral, name: Name, glossary: Gloss
     value = run.number else continue
     stem = name.stem(at)
     verdict = series.verdict(numeral, stem, value, glossary, :unread)
-    if glossary.tag_number(stem, value) is not none and verdict is not :lined_up | :learned(_) {
+    if glossary.extra_number(stem, value) is not none and verdict is not :lined_up | :learned(_) {
       continue
     }
 

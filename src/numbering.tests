@@ -41,7 +41,7 @@ test "a learned offset decides" {
 }
 
 test "a name is ruled out unread only if it has numbers, and they're all wrong" {
-  known = Glossary([:offset("chiller", ["ch"], 1), :tag_number("b", 1)])
+  known = Glossary([:offset("chiller", ["ch"], 1), :extra_number("b", 1)])
   description = descriptions.parse("Chiller 2")
   controller = ["B1CH2", "B1CH3", "B1CH", "CH2T3"].map(names.cut)
   series = Series([description], controller)
@@ -56,12 +56,12 @@ test "irregular numbers are known one at a time" {
   expect verdict_of("Chiller 3", "CH3", lessons) == :unknown
 }
 
-test "a tag's number is only that number" {
-  lessons: List<Lesson> = [:tag_number("b", 1), :omitted_number("site", 4)]
+test "an extra number is only that number" {
+  lessons: List<Lesson> = [:extra_number("b", 1), :omitted_number("site", 4)]
   expect compared(["Site 4"], ["B1"], lessons) == Numbers {
     checks: [Check { partner: none, verdict: :omitted(1) }],
     unread_runs: [],
-    tags: [0],
+    extras: [0],
   }
 
   expect compared(["Site 4"], ["B2"], lessons).unread_runs == [1]

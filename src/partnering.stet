@@ -30,7 +30,9 @@ pub fn find(
 
   for at, run in name.runs {
     value = run.number else continue
-    if not partners.has(at) and glossary.tag_number(name.stem(at), value) is none { runs.push(at) }
+    if not partners.has(at) and glossary.extra_number(name.stem(at), value) is none {
+      runs.push(at)
+    }
   }
 
   // A number that never varies, such as the building's, is the likeliest to have no counterpart.

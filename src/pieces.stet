@@ -7,7 +7,7 @@ import ./units { Quantity }
 // `lesson` holds a position in the glossary.
 pub type Source = literal | lesson(Size) | guess
 
-// These bytes of `Name.spaced` stand for the words at these positions. A tag has no words.
+// These bytes of `Name.spaced` stand for the words at these positions. Extra letters have none.
 pub data Piece { start: Size, end: Size, words: List<Size>, source: Source }
 
 // An installer who has an abbreviation for a word seldom makes up a second. So a careful guess for
@@ -79,13 +79,16 @@ fn unit_spellings(name: Name, word: Str) -> List<(Size, Size)> {
   ranges
 }
 
-// Says whether this byte is in a known tag that has its known number after it, as the B of B1 is.
+// Says whether this byte is in extra letters that have their extra number after them, as the B of
+// B1 is.
 fn is_in_site_code(name: Name, byte: Size, glossary: Glossary) -> Bool {
   run = name.runs.first_where(each => byte < each.end) else return false
   number = name.number_after(run.end) else return false
   stem = name.stem(number)
-  glossary.tag_number(stem, name.number(number)) is not none
-    and glossary.tags.any(lesson => glossary.lessons[lesson] is :tag(letters) and letters == stem)
+  glossary.extra_number(stem, name.number(number)) is not none
+    and glossary.extra_letters.any(
+      lesson => glossary.lessons[lesson] is :extra_letters(letters) and letters == stem
+    )
 }
 
 // Says whether a guess would break up a run that's known as a whole, as R for "run" would CHLR.
@@ -113,7 +116,7 @@ pub spec fn is_known(
       and description.words.get(word) is some(text)
       and is_at(piece, name, text)
     :lesson(at) => match glossary.lessons.get(at) {
-      some(:abbreviation(letters, _)) | some(:tag(letters)) => is_at(piece, name, letters)
+      some(:abbreviation(letters, _)) | some(:extra_letters(letters)) => is_at(piece, name, letters)
       else => false
     }
     :guess => false
@@ -159,8 +162,8 @@ pub fn find(
     }
   }
 
-  for lesson in glossary.tags {
-    :tag(letters) = glossary.lessons[lesson] else panic("it's a tag")
+  for lesson in glossary.extra_letters {
+    :extra_letters(letters) = glossary.lessons[lesson] else panic("they're extra letters")
     for at, run in name.runs {
       if name.run_text(at) == letters {
         found.push(Piece { start: run.start, end: run.end, words: [], source: :lesson(lesson) })

@@ -14,7 +14,7 @@ fn found(text: Str, name_text: Str, lessons: [Lesson], guessing: Guessing) -> Te
 test "without guessing, only whole words and lessons are found" {
   lessons: List<Lesson> = [
     :abbreviation("lt", ["supply", "temp"]),
-    :tag("b"),
+    :extra_letters("b"),
     :abbreviation("r", ["return"]),
   ]
   expect found("Fan supply temp", "B_FANLT_RB", lessons, :off) == "fan=fan lt=supply+temp b="
@@ -37,7 +37,7 @@ test "a careful guess doesn't give a word a second short abbreviation" {
 }
 
 test "a known site code isn't guessed to be a word, though the same letter elsewhere may be" {
-  lessons: List<Lesson> = [:tag("b"), :tag_number("b", 1)]
+  lessons: List<Lesson> = [:extra_letters("b"), :extra_number("b", 1)]
   expect found("bearing", "B1T", lessons, each(:careful, :free)) == "b="
   expect found("bearing", "B_T", lessons, :careful) == "b=bearing b="
 }

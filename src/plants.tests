@@ -71,9 +71,9 @@ test "one confirmed pair for each family finds every pair" {
   expect percent_found(4) == 100
 }
 
-test "so it does when the schedule calls machines by their tags" {
+test "one confirmed pair for each family finds every pair when machines go by their initials" {
   set_time_limit(120s)
-  expect percent_found(4, sites.by_tags) == 100
+  expect percent_found(4, sites.by_initials) == 100
 }
 
 test "one confirmed pair in all finds nearly every pair" {
@@ -86,10 +86,10 @@ test "with nothing confirmed, no pair is wrong" {
   expect percent_found(0) >= 25  // Two sites in three have a prefix, which takes a pair to learn.
 }
 
-test "families with look-alike tags aren't taken for each other" {
+test "families with look-alike initials aren't taken for each other" {
   set_time_limit(120s)
   (confirmed_families, least) = each((4, 100), (2, 80), (1, 75), (0, 10))
-  expect percent_found(confirmed_families, sites.by_alike_tags) >= least
+  expect percent_found(confirmed_families, sites.by_alike_initials) >= least
 }
 
 test "one confirmed pair for each family finds every pair of a heating plant" {
@@ -98,20 +98,20 @@ test "one confirmed pair for each family finds every pair of a heating plant" {
 }
 
 // The rest are in doubt, where F spells both "fan" and "filter".
-test "it finds nearly all by tags, though a site code may look like one of them" {
+test "nearly every pair of a heating plant is found by initials, though a site code may look like them" {
   set_time_limit(120s)
-  expect percent_found(5, sites.tagged_heating_plant) >= 99
+  expect percent_found(5, sites.heating_by_initials) >= 99
 }
 
 // These marks are a measurement, and not a target. The wrong pair is one that the report says to
 // check: DR is "drain", whose sensor isn't scheduled. No pair teaches that I is "current".
 test "on plants that it was never tuned on, one pair is wrong and no glossary entry is" {
   set_time_limit(120s)
-  is_tagged = each(false, true)
-  design = if is_tagged { sites.tagged_cold_store } else { sites.cold_store }
+  has_initials = each(false, true)
+  design = if has_initials { sites.cold_store_by_initials } else { sites.cold_store }
   marks = mark(5, design)
   wrong: List<(Int, Text, Text)> = [(65, "evaporator 2 defrost temperature", "B1EVAP12-DR-TEMP")]
-  expect marks.wrong_pairs == if is_tagged { [] } else { wrong }
+  expect marks.wrong_pairs == if has_initials { [] } else { wrong }
   expect marks.false_entries == [] and marks.percent_found >= 98
   for (seed, id) in marks.wrongly_missing {
     expect id.ends_with("current") and made_up(seed, 5, design).installer.written["current"] == "I"
@@ -120,8 +120,8 @@ test "on plants that it was never tuned on, one pair is wrong and no glossary en
 
 test "plants that once taught a look-alike word now have a true glossary" {
   site = each(
-    made_up(332, 5, sites.tagged_heating_plant),
-    made_up(473, 0, sites.by_alike_tags),
+    made_up(332, 5, sites.heating_by_initials),
+    made_up(473, 0, sites.by_alike_initials),
     made_up(each(128, 328, 474), 0, Design { odds: 5 }),
   )
   result = solved(site.plant, site.confirmed)
@@ -137,7 +137,11 @@ test "a false glossary entry is told from a true one" {
   }
 
   expect installer.agrees_with(
-    each(:abbreviation("ch w", ["chilled", "water"]), :offset("chiller", ["ch"], 10), :tag("b"))
+    each(
+      :abbreviation("ch w", ["chilled", "water"]),
+      :offset("chiller", ["ch"], 10),
+      :extra_letters("b"),
+    )
   )
   expect not installer.agrees_with(
     each(
@@ -145,8 +149,8 @@ test "a false glossary entry is told from a true one" {
       :abbreviation("chw", ["chilled"]),
       :offset("chiller", ["ch"], 0),
       :renumbering("chiller", "ch", 1, 2),
-      :tag("ch"),
-      :tag_number("b", 2),
+      :extra_letters("ch"),
+      :extra_number("b", 2),
       :omission("chilled"),
     )
   )
@@ -217,7 +221,7 @@ fn strength(link: Link, parsed: Parsed, known: Glossary) -> (Bool, Int) {
 }
 
 test "an abbreviation cites only pairs that have its letters and its words" (seed: u32) {
-  site = made_up(seed, each(4, 1), sites.by_alike_tags)
+  site = made_up(seed, each(4, 1), sites.by_alike_initials)
   result = solved(site.plant, site.confirmed)
   parsed = Parsed(result)
   for entry in result.entries {
@@ -232,7 +236,7 @@ test "an abbreviation cites only pairs that have its letters and its words" (see
 // The proof that no rival is overlooked takes the weighing as it is, with this shortcut in it.
 test "a name that's skipped unread for its number would have been no rival" {
   set_time_limit(120s)
-  site = made_up(each(0..20), each(4, 1), each(sites.by_words, sites.by_alike_tags))
+  site = made_up(each(0..20), each(4, 1), each(sites.by_words, sites.by_alike_initials))
   result = solved(site.plant, site.confirmed)
   known = result.glossary()
   parsed = Parsed(result)

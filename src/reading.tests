@@ -35,7 +35,7 @@ test "the glossary reads what it knows and leaves the rest" {
   lessons: List<Lesson> = [
     :abbreviation("t", ["temperature"]),
     :abbreviation("w", ["water"]),
-    :tag("b"),
+    :extra_letters("b"),
     :omission("chilled"),
   ]
   expect shown("Chilled water return temperature", "B1RWT", lessons, :by_glossary)

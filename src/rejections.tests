@@ -63,7 +63,7 @@ fn proposed(result: Ledger) -> List<Link> {
 
 test "whatever is rejected isn't proposed again" (seed: u32) {
   set_time_limit(120s)
-  site = sites.made_up(seed, each(4, 1), sites.by_alike_tags)
+  site = sites.made_up(seed, each(4, 1), sites.by_alike_initials)
   rejected =
     proposed(solved(site.plant, site.confirmed)).filter(link => (link.point + link.name) % 3 == 0)
   rows = rejected.map(link => rejection(link, site.plant)).join("\n")

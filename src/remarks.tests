@@ -19,7 +19,7 @@ const remarks: List<Str> = [
 
 test "however many remarks a description has, its point is in doubt over a name that's read whole" {
   set_time_limit(120s)
-  design = each(sites.by_words, sites.by_tags, sites.heating_plant)
+  design = each(sites.by_words, sites.by_initials, sites.heating_plant)
   for seed in 0..20 {
     site = sites.made_up(seed, 5, design)
     var rng = random.new(seed), plant = copy site.plant

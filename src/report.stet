@@ -119,7 +119,7 @@ fn guesses_text(basis: Basis) -> Text {
   :spelled(guesses) = basis else return ""
   guesses
     .map(guess => {
-      (written, meant) = sides(guess)
+      (written, meant) = written_and_meant(guess)
       "{written}={meant}"
     })
     .join(", ")
@@ -160,17 +160,17 @@ fn machine_text(numbers: [(Text, Int)]) -> Text {
 }
 
 // Returns what the controller has, and what the schedule has in its place.
-fn sides(lesson: Lesson) -> (Text, Text) {
+fn written_and_meant(lesson: Lesson) -> (Text, Text) {
   match lesson {
     :abbreviation(letters, words) => (unicode.upper(letters), words.join(" "))
-    :tag(letters) => (unicode.upper(letters), "(nothing)")
+    :extra_letters(letters) => (unicode.upper(letters), "(nothing)")
     :omission(word) => ("(nothing)", word)
     :offset(family, _, 0) => ("n", "{family} n".trim())
     :offset(family, _, shift) =>
       (if shift > 0 { "n+{shift}" } else { "n{shift}" }, "{family} n".trim())
     :renumbering(family, _, from, to) => ("{to}", "{family} {from}".trim())
     :omitted_number(family, value) => ("(nothing)", "the {value} of {family} {value}")
-    :tag_number(stem, value) => ("the {value} of {unicode.upper(stem)}{value}", "(nothing)")
+    :extra_number(stem, value) => ("the {value} of {unicode.upper(stem)}{value}", "(nothing)")
     :order(stem, families) => (
       families.map(_ => "{unicode.upper(stem)}n").join(" then "),
       families.map(family => copy "{family} n".trim()).join(" then "),
@@ -189,7 +189,7 @@ fn glossary_rows(ledger: Ledger, names_shown: Size) -> List<List<Text>> {
 
   var listed = List<List<Text>>()
   for at, entry in ledger.entries {
-    (written, meant) = sides(entry.lesson)
+    (written, meant) = written_and_meant(entry.lesson)
     cited = entry.cites.map(cite => ledger.pairs[cite].link.name)
     source: Text = if cited.is_empty() {
       "given"

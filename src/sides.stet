@@ -60,14 +60,15 @@ fn Sides.is_function_first(
   spelled: [Size],
 ) -> Bool {
   letters = name.stem(@number)
-  tag = description.words[@numeral.last_word()]
+  machine = description.words[@numeral.last_word()]
   own = words_in(@stem, plain)
     .filter(word => not @numeral.has_word(word) and description.words[word] != implied_word)
 
   // CHL is CH-1 sooner than "chilled". P-1 shares its one letter with too many words for that to be
   // enough. And TWR is CT-1 sooner than "temperature, water return".
-  looks_like_tag = own.size == 1 and letters.starts_with(tag) and (tag.size > 1 or spelled.size > 1)
-  if looks_like_tag or (letters.contains("tw") and tag.has('t')) { return false }
+  looks_like_machine =
+    own.size == 1 and letters.starts_with(machine) and (machine.size > 1 or spelled.size > 1)
+  if looks_like_machine or (letters.contains("tw") and machine.has('t')) { return false }
 
   is_instrument = instruments.has_own_number(name, @number, @numeral) != :no
   own.any(word => is_instrument or not spelled.has(word))
@@ -87,11 +88,11 @@ fn Sides.is_machine_elsewhere(self, description: Description, name: Name, plain:
   if name.spaced[last.start..last.end] == letters { return plain.unread_words.is_empty() }
 
   // B1_CH_SWT and CHILLER_NO1_STS are like this. One letter could be a coincidence, unless it's the
-  // schedule's own tag and stands alone.
-  is_tag_alone = last.source == :literal
+  // schedule's own word and stands alone.
+  is_word_alone = last.source == :literal
     and name.runs.any(run => run.start == last.start and run.end == last.end)
   letters.char_list()[0] != description.words[@numeral.last_word()].char_list()[0]
-    and (is_tag_alone or elsewhere.sum(piece => piece.end - piece.start) > 1)
+    and (is_word_alone or elsewhere.sum(piece => piece.end - piece.start) > 1)
 }
 
 // Returns none if the name is laid out in some other way.

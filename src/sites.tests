@@ -37,25 +37,25 @@ const chiller_families: List<Str> = [
   "cooling tower;fan status;fan speed|%|AO;basin temperature|F;fan alarm",
 ]
 
-// `tags` has each family's tag, and then the ways that an installer might write it. With no tags,
+// `initials` has each family's, and then the ways that an installer might write them. With none,
 // the schedule says "chiller 1" and not "CH 1". One point in `odds` is left out of each list.
 pub data Design {
   habits: List<Str> = chiller_habits,
   families: List<Str> = chiller_families,
-  tags: List<Str> = [],
+  initials: List<Str> = [],
   odds: Int = 15,
 }
 
 pub const by_words = Design {}
 
-pub const by_tags = Design {
-  tags: ["CH CH CHL CHLR EQ", "P P PMP PUMP", "CWP CWP CDP", "CT CT CTWR TWR"],
+pub const by_initials = Design {
+  initials: ["CH CH CHL CHLR EQ", "P P PMP PUMP", "CWP CWP CDP", "CT CT CTWR TWR"],
 }
 
 // CH and CWP both spell CHWP. So many points are left out that one family's missing sensor often
 // faces another's unscheduled one.
-pub const by_alike_tags = Design {
-  tags: ["CH CH CHL CHLR", "CHWP CHWP CHP", "CWP CWP CDP CP", "CT CT CTWR"],
+pub const by_alike_initials = Design {
+  initials: ["CH CH CHL CHLR", "CHWP CHWP CHP", "CWP CWP CDP CP", "CT CT CTWR"],
   odds: 5,
 }
 
@@ -100,9 +100,9 @@ pub const heating_plant = Design {
   ],
 }
 
-pub const tagged_heating_plant = Design {
+pub const heating_by_initials = Design {
   ..heating_plant,
-  tags: ["B B BLR", "HWP HWP HP", "SHWP SHWP SP", "AHU AHU AH", "EF EF EXF"],
+  initials: ["B B BLR", "HWP HWP HP", "SHWP SHWP SP", "AHU AHU AH", "EF EF EXF"],
 }
 
 // The matcher was never tuned on this plant. Before you tune on it, make up another to take its
@@ -144,9 +144,9 @@ pub const cold_store = Design {
   ],
 }
 
-pub const tagged_cold_store = Design {
+pub const cold_store_by_initials = Design {
   ..cold_store,
-  tags: ["COMP COMP CMP", "COND COND CND CD", "EVAP EVAP EV", "GCP GCP GP", "CP CP CIRCP"],
+  initials: ["COMP COMP CMP", "COND COND CND CD", "EVAP EVAP EV", "GCP GCP GP", "CP CP CIRCP"],
 }
 
 // What a glossary is trying to find out. Words and families are in lower case.
@@ -156,8 +156,8 @@ pub fn Installer.agrees_with(self, lesson: Lesson) -> Bool {
   match lesson {
     :abbreviation(letters, words) =>
       letters.replace(" ", "").upper_ascii() == words.map(word => @written[word]).join("")
-    :tag(letters) => letters.upper_ascii() == @prefix.trim_chars(ascii_set("1."))
-    :tag_number(stem, value) => "{stem}{value}".upper_ascii() == @prefix
+    :extra_letters(letters) => letters.upper_ascii() == @prefix.trim_chars(ascii_set("1."))
+    :extra_number(stem, value) => "{stem}{value}".upper_ascii() == @prefix
     :offset(family, _, shift) => @shifts.get(family) == shift
     :renumbering(family, _, from, to) => @shifts.get(family) == to - from
     :omission(_) | :omitted_number(_, _) => false  // These installers leave nothing out.
@@ -190,8 +190,8 @@ pub fn made_up(seed: Int, confirmed_families: Int, design: Design = by_words) ->
     parts = family.split(';').list()
     shift = [0, 0, 1, -1, 10][rng.below(5)]
     var machine = copy parts[0]
-    if not design.tags.is_empty() {
-      spellings = design.tags[rank].words().list()
+    if not design.initials.is_empty() {
+      spellings = design.initials[rank].words().list()
       machine = spellings[0]
       written[machine.lower_ascii()] = spellings[rng.between(1, spellings.size - 1)]
     }

@@ -50,9 +50,9 @@ fn from_unread_parts(comparison: Comparison) -> List<Lesson>? {
   var letters = copy comparison.reading.unread_letters, words = copy comparison.reading.unread_words
 
   for run in comparison.numbers.unread_runs {
-    lessons.push(:tag_number(name.stem(run), name.number(run)))
+    lessons.push(:extra_number(name.stem(run), name.number(run)))
     if comparison.has_unread_stem(run) {
-      lessons.push(:tag(name.stem(run)))
+      lessons.push(:extra_letters(name.stem(run)))
       letters.retain(((start, _)) => start != name.runs[run - 1].start)
     }
   }
@@ -91,7 +91,7 @@ fn from_unread_parts(comparison: Comparison) -> List<Lesson>? {
     piece => piece.words.any(word => not description.is_in_family(word))
   )
   if not names_function and words.any(word => not description.is_in_family(word)) { return none }
-  for (start, end) in letters { lessons.push(:tag(name.spaced[start..end])) }
+  for (start, end) in letters { lessons.push(:extra_letters(name.spaced[start..end])) }
   for word in words { lessons.push(:omission(description.words[word])) }
   lessons
 }

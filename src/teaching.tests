@@ -9,15 +9,15 @@ fn taught_by(text: Str, name: Str) -> List<Lesson> {
   from_confirmed(confirming.compare(Link { point: 0, name: 0 }, parsed))
 }
 
-test "a confirmed pair teaches abbreviations, numbers and tags" {
+test "a confirmed pair teaches abbreviations, numbers and extras" {
   expect taught_by("Supply temperature sensor on chiller two", "B1CH02SWT") == [
     :abbreviation("ch", ["chiller"]),
     :abbreviation("s", ["supply"]),
     :abbreviation("w", ["water"]),
     :abbreviation("t", ["temperature"]),
     :renumbering("chiller", "ch", 2, 2),
-    :tag_number("b", 1),
-    :tag("b"),
+    :extra_number("b", 1),
+    :extra_letters("b"),
   ]
 }
 
@@ -26,7 +26,7 @@ test "it teaches abbreviations that no spelling suggests" {
     :renumbering("chiller", "eq", 1, 11),
     :abbreviation("eq", ["chiller"]),
     :abbreviation("lvg h", ["supply", "temperature"]),
-    :tag("site"),
+    :extra_letters("site"),
   ]
 }
 
@@ -44,15 +44,21 @@ test "an opaque name teaches no numbering and no omissions" {
 test "renumberings merge into an offset only when they agree" {
   merged = merge(
     [
-      (0, [:renumbering("pump", "p", 1, 4), :renumbering("tower", "twr", 1, 2), :tag("b")]),
-      (1, [:renumbering("pump", "p", 2, 5), :renumbering("tower", "twr", 2, 1), :tag("b")]),
+      (
+        0,
+        [:renumbering("pump", "p", 1, 4), :renumbering("tower", "twr", 1, 2), :extra_letters("b")],
+      ),
+      (
+        1,
+        [:renumbering("pump", "p", 2, 5), :renumbering("tower", "twr", 2, 1), :extra_letters("b")],
+      ),
     ],
     [],
   )
   expect merged.keys() == [
     :offset("pump", ["p"], 3),
     :renumbering("tower", "twr", 1, 2),
-    :tag("b"),
+    :extra_letters("b"),
     :renumbering("tower", "twr", 2, 1),
   ]
   expect merged.values() == [[0, 1], [0], [0, 1], [1]]

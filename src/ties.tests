@@ -35,7 +35,7 @@ fn check_twins(plant: Plant, confirmed: [Link], link: Link, is_name: Bool) {
 
 test "a pair with a twin is in doubt, with both candidates" (seed: u32, pick: u16, is_name: Bool) {
   set_time_limit(120s)
-  design = each(sites.by_words, sites.by_alike_tags)
+  design = each(sites.by_words, sites.by_alike_initials)
   site = sites.made_up(seed, each(4, 1), design)
   made = solved(site.plant, site.confirmed).pairs[site.confirmed.size..]
   if made.is_empty() { return }
