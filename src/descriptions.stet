@@ -11,6 +11,11 @@ pub fn Numeral.has_word(self, word: Size) -> Bool { @first_word <= word < @end_w
 // Returns the word that the number follows. The family has to have words of its own.
 pub fn Numeral.last_word(self) -> Size { @end_word - 1 }
 
+// A type of equipment and its number. "Compressor 2 of chiller 1" is a machine with two of these.
+pub data Label { family: Text, number: Int }
+
+pub fn Numeral.label(self) -> Label { Label { family: @family, number: @value } }
+
 // The first `stated_words` were in the text. The implied word follows, unless it's among them.
 pub data Description { words: List<Text>, stated_words: Size, numerals: List<Numeral> }
 
@@ -107,4 +112,8 @@ pub fn Description.is_numbered(self, word: Size) -> Bool {
 // Says whether a word names a piece of equipment, as both do in "water pump 2".
 pub fn Description.is_in_family(self, word: Size) -> Bool {
   @numerals.any(numeral => numeral.has_word(word))
+}
+
+pub fn Description.labels_at(self, numerals: [Size]) -> List<Label> {
+  numerals.map(at => @numerals[at].label())
 }

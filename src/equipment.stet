@@ -1,10 +1,7 @@
 // Says which machine a point belongs to.
-import ./descriptions { Description, Numeral }
+import ./descriptions { Description, Label, Numeral }
 import ./points { Kind }
 import ./units { Quantity }
-
-// A type of equipment and its number. "Compressor 2 of chiller 1" is a machine with two of these.
-pub data Label { equipment: Text, number: Int }
 
 fn is_function(word: Str) -> Bool {
   Quantity.from_name(word) is not none or Kind.parse(word) is not none
@@ -27,10 +24,10 @@ fn equipment_of(numeral: Numeral, description: Description) -> Text {
   numeral.family
 }
 
-// Returns a label for each numeral.
+// Returns a label for each numeral, which is the same wherever the description has the function.
 pub fn labels(description: Description) -> List<Label> {
   description.numerals.map(numeral => Label {
-    equipment: equipment_of(numeral, description),
+    family: equipment_of(numeral, description),
     number: numeral.value,
   })
 }

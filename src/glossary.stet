@@ -1,4 +1,5 @@
 // What has been given or learned of the installer's habits. All text here is in lower case.
+import ./descriptions { Label }
 
 // A stem is the letters that a number follows in a name, as the "ch" of CH02.
 pub type Lesson =
@@ -10,8 +11,8 @@ pub type Lesson =
   | omitted_number(family: Text, value: Int)  // a number that names leave out
   | extra_number(stem: Text, value: Int)  // a number that stands for nothing, as the 1 of B1 may
   | order(stem: Text, families: List<Text>)  // whose numbers follow the same letters, from the left
-  | unplaced(stem: Text, from: List<(Text, Int)>, to: List<Int>)  // such numbers, in no known order
-  | joined(stem: Text, from: List<(Text, Int)>, to: Int)  // one machine's numbers, run together
+  | unplaced(stem: Text, from: List<Label>, to: List<Int>)  // such numbers, in no known order
+  | joined(stem: Text, from: List<Label>, to: Int)  // one machine's numbers, run together
 
 // Finds lessons by what they're about. Each number is a position in `lessons`.
 pub type Glossary {
@@ -65,13 +66,14 @@ pub fn Glossary.new(lessons: [Lesson], absent: Set<Lesson> = Set()) -> Glossary 
       }
       :omitted_number(family, _) => glossary.by_family.get_or_insert(family, []).push(at)
       :extra_number(stem, _) | :order(stem, _) => glossary.by_stem.get_or_insert(stem, []).push(at)
-      :unplaced(stem, from, to) => for (_, planned) in from {
-        glossary.shifts_by_stem.get_or_insert(stem, []).append(to.map(value => value - planned))
+      :unplaced(stem, from, to) => for label in from {
+        glossary.shifts_by_stem.get_or_insert(stem, [])
+          .append(to.map(value => value - label.number))
       }
       :joined(stem, from, _) => {
         glossary.joined.push(at)
         glossary.joined_stems.add(stem)
-        for (family, _) in from { glossary.joined_families.add(family) }
+        for label in from { glossary.joined_families.add(label.family) }
       }
     }
   }

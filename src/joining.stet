@@ -87,9 +87,7 @@ pub fn Joint.give_to_lead(self, edit partners: List<Size?>) {
 }
 
 pub fn Joint.lesson(self, description: Description, name: Name) -> Lesson {
-  machine =
-    @numerals.map(at => (copy description.numerals[at].family, description.numerals[at].value))
-  :joined(name.stem(@run), machine, name.number(@run))
+  :joined(name.stem(@run), description.labels_at(@numerals), name.number(@run))
 }
 
 // Says whether a confirmed name has run numbers together, for one of these families or after some
@@ -111,12 +109,12 @@ fn precedent(numerals: [Numeral], stem: Str, value: Int, glossary: Glossary) -> 
   for lesson in glossary.joined {
     :joined(own_stem, from, to) = glossary.lessons[lesson] else panic("it's a joined number")
     if own_stem != stem
-        or not from.all(((family, _)) => numerals.any(each => each.family == family)) {
+        or not from.all(label => numerals.any(each => each.family == label.family)) {
       continue
     }
 
     is_same_machine = from.all(
-      ((family, number)) => numerals.any(each => each.family == family and each.value == number)
+      label => numerals.any(each => each.family == label.family and each.value == label.number)
     )
     if is_same_machine and to == value {
       found.lesson = lesson

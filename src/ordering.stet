@@ -106,9 +106,7 @@ pub fn Group.shown_order(self, description: Description, name: Name) -> Lesson? 
 
 // Returns all that a confirmed pair shows, if it doesn't show whose number is whose.
 pub fn Group.unplaced(self, description: Description, name: Name) -> Lesson {
-  machines =
-    @numerals.map(at => (copy description.numerals[at].family, description.numerals[at].value))
-  :unplaced(@stem, machines, @installed(name))
+  :unplaced(@stem, description.labels_at(@numerals), @installed(name))
 }
 
 // Says whether every numeral has a run that it agrees with, and every run that's needed has a

@@ -1,6 +1,7 @@
 // Lays the result out as tables.
 import csv
 import unicode
+import ./descriptions { Label }
 import ./glossary { Lesson }
 import ./ledger { Basis, Ledger }
 import ./leftovers { Leftover, explains_all }
@@ -155,8 +156,8 @@ fn pair_rows(ledger: Ledger) -> List<List<Text>> {
   listed
 }
 
-fn machine_text(numbers: [(Text, Int)]) -> Text {
-  numbers.map(((family, value)) => copy "{family} {value}".trim()).join(" and ")
+fn machine_text(machine: [Label]) -> Text {
+  machine.map(label => copy "{label.family} {label.number}".trim()).join(" and ")
 }
 
 // Returns what the controller has, and what the schedule has in its place.

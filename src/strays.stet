@@ -2,7 +2,8 @@
 // no scheduled machine's, as CH201 is once chiller 1 is confirmed as CH101.
 import parallel
 import ./comparing { Parsed }
-import ./equipment { Label }
+import ./descriptions { Label }
+import ./equipment
 import ./glossary { Glossary }
 import ./ledger { Ledger, Pair }
 import ./names { Name }
@@ -65,7 +66,7 @@ fn numbers_on(scheduled: Set<List<Label>>, own: [Label]) -> Set<List<Int>> {
   var found = Set<List<Int>>()
   for labels in scheduled {
     numbers =
-      own.filter_map(label => labels.first_where(each => each.equipment == label.equipment)?.number)
+      own.filter_map(label => labels.first_where(each => each.family == label.family)?.number)
     if numbers.size == own.size { found.add(numbers) }
   }
 

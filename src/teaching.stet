@@ -149,9 +149,10 @@ pub fn shuffled_families(comparison: Comparison) -> List<Text> {
 fn families_at_odds(lesson: Lesson, shifts: Map<Text, List<Int>>) -> List<Text> {
   :unplaced(_, from, to) = lesson else return []
   var left = copy to
-  for (family, planned) in from {
-    some([shift]) = shifts.get(family) else continue
-    at = left.find_where(value => value - planned == shift) else return from.map(each => each.0)
+  for label in from {
+    some([shift]) = shifts.get(label.family) else continue
+    at = left.find_where(value => value - label.number == shift)
+      else return from.map(each => each.family)
     _ = left.remove(at)
   }
 
