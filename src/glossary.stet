@@ -41,8 +41,11 @@ fn Glossary.add_shift(edit self, family: Str, stem: Str, shift: Int) {
   @machines_by_stem.get_or_insert(stem, []).push_unique(machine_word(family))
 }
 
-// `absent` has the given abbreviations whose letters no name has.
-pub fn Glossary.new(lessons: [Lesson], absent: Set<Lesson> = Set()) -> Glossary {
+pub fn Glossary.new(lessons: [Lesson]) -> Glossary { Glossary.noting_absent(lessons, _ => false) }
+
+// `is_absent` says whether the lesson at a position is a given abbreviation whose letters no name
+// has.
+pub fn Glossary.noting_absent(lessons: [Lesson], is_absent: fn(Size) -> Bool) -> Glossary {
   has_shifted_numbers = lessons.any(
     lesson => (lesson is :offset(_, _, shift) and shift != 0)
       or lesson is :renumbering(_, _, _, _) | :unplaced(_, _, _) | :joined(_, _, _)
@@ -52,7 +55,7 @@ pub fn Glossary.new(lessons: [Lesson], absent: Set<Lesson> = Set()) -> Glossary 
     match lesson {
       :abbreviation(_, words) => {
         glossary.by_first_word.get_or_insert(words[0], []).push(at)
-        if words is [word] and not absent.has(lesson) { glossary.abbreviated_here.add(word) }
+        if words is [word] and not is_absent(at) { glossary.abbreviated_here.add(word) }
       }
       :extra_letters(_) => glossary.extra_letters.push(at)
       :omission(word) => glossary.by_omitted_word[word] = at
@@ -78,10 +81,10 @@ pub fn Glossary.new(lessons: [Lesson], absent: Set<Lesson> = Set()) -> Glossary 
     }
   }
 
-  for lesson in lessons {
+  for at, lesson in lessons {
     :abbreviation(letters, words) = lesson else continue
     shifts = copy glossary.shifts_of(words[words.size - 1])
-    if not shifts.is_empty() and not absent.has(lesson) {
+    if not shifts.is_empty() and not is_absent(at) {
       glossary.shifts_by_machine.get_or_insert(letters, []).append(shifts)
     }
   }

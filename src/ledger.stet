@@ -1,5 +1,6 @@
 // The record of what has been settled. Only this module can change it, so its claims hold whatever
 // the search does.
+import unicode
 import ./glossary { Glossary, Lesson }
 import ./points { Link, Plant }
 import ./units { Quantity }
@@ -110,6 +111,24 @@ pub spec fn can_stand(plant: Plant, confirmed: [Link]) -> Bool {
   }
 }
 
+// Says whether a meaning's letters are in none of these names, whose case has been folded.
+fn is_absent(meaning: Lesson, folded_names: [Text]) -> Bool {
+  :abbreviation(letters, _) = meaning else return false
+  folded = unicode.fold_simple(letters)
+  not folded_names.any(name => name.contains(folded))
+}
+
+fn given_entries(plant: Plant) -> List<Entry> {
+  claim result.size == plant.given.size and every at in 0..result.size {
+    result[at].lesson == plant.given.key_at(at) and result[at].cites.is_empty()
+  }
+
+  // The letters were put in lower case, which for İ isn't what folding does.
+  listed = plant.controller.map(name => unicode.fold_simple(unicode.lower_simple(name.id)))
+  plant.given.keys()
+    .map(lesson => Entry { lesson, cites: [], is_absent: is_absent(lesson, listed) })
+}
+
 pub fn Ledger.new(plant: Plant, confirmed: [Link]) -> Ledger {
   proved require every link in confirmed { not plant.rejected.has(link) }
   claim succeeds == can_stand(plant, confirmed)
@@ -122,13 +141,11 @@ pub fn Ledger.new(plant: Plant, confirmed: [Link]) -> Ledger {
     if overlap is some(earlier) { fail Refusal.overlaps(at, earlier) }
   }
 
-  absent = plant.absent_meanings()
   Ledger {
     plant,
     confirmed: copy confirmed,
     pairs: confirmed.map(link => Pair { link }),
-    entries: plant.given.keys()
-      .map(lesson => Entry { lesson, cites: [], is_absent: absent.has(lesson) }),
+    entries: given_entries(plant),
   }
 }
 
@@ -165,8 +182,7 @@ pub fn Ledger.learn(edit self, take lesson: Lesson, take cites: List<Size>) {
 pub fn glossary_of(entries: [Entry]) -> Glossary {
   claim result.lessons == entries.map(entry => entry.lesson)
 
-  absent = Set.of(entries.filter(entry => entry.is_absent).map(entry => entry.lesson))
-  Glossary(entries.map(entry => entry.lesson), absent)
+  Glossary.noting_absent(entries.map(entry => entry.lesson), at => entries[at].is_absent)
 }
 
 pub fn Ledger.glossary(self) -> Glossary { glossary_of(@entries) }

@@ -1,5 +1,4 @@
 // A point in either list, and whether two of them could be the same thing.
-import unicode
 import ./glossary { Lesson }
 import ./units { Fit, Unit }
 
@@ -56,17 +55,6 @@ pub data Plant {
   controller: List<Point>,
   rejected: Set<Link> = Set(),  // the links that the engineer says are no pair
   given: Set<Lesson> = Set(),   // the abbreviations that the engineer gave, in order
-}
-
-// Returns the given abbreviations whose letters are in no name as it's listed, in any case.
-pub fn Plant.absent_meanings(self) -> Set<Lesson> {
-  // The letters were put in lower case, which for İ isn't what folding does.
-  listed = @controller.map(name => unicode.fold_simple(unicode.lower_simple(name.id)))
-  @given.filter(lesson => {
-    :abbreviation(letters, _) = lesson else return false
-    folded = unicode.fold_simple(letters)
-    not listed.any(name => name.contains(folded))
-  })
 }
 
 // A position in the schedule, and one in the controller's list.
