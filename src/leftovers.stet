@@ -18,6 +18,8 @@ pub table Reason | text: Str {
   missing        | "no name resembles it"
 }
 
+fn Reason.is_closer_than(self, other: Reason) -> Bool { Int(self) < Int(other) }
+
 // `names` has the unpaired names that the reason applies to, with the likeliest first. For a
 // missing point, those are the ones that at least aren't ruled out by their kind, units or numbers.
 pub data Leftover { point: Size, reason: Reason, names: List<Size> }
@@ -49,28 +51,46 @@ fn is_half_read(comparison: Comparison) -> Bool {
   found > 0 and 2 * found >= comparison.description.stated_words + comparison.numbers.checks.size
 }
 
-// Returns none if the name has nothing to do with the point.
-fn reason_for(comparison: Comparison, fit: Fit, glossary: Glossary) -> Reason? {
+// How much of a point a name has, from the most to the least.
+type Likeness =
+  | full        // all of its words and numbers
+  | unordered   // all of them, if two of the name's numbers are taken in the right order
+  | unnumbered  // all of its words, and no number is known to be wrong
+  | half
+  | slight
+  | other_machine
+
+fn likeness(comparison: Comparison, glossary: Glossary) -> Likeness {
   agreement = comparison.agreement()
-  if agreement is :ruled_out | :unlikely { return none }
-  if comparison.is_fully_read() and agreement != :unknown {
-    return match fit {
-      :compatible => :ambiguous
-      :unsure => :unsure_fit
-      :incompatible => :clash
-    }
+  if agreement is :ruled_out | :unlikely { return :other_machine }
+  if comparison.is_fully_read() {
+    if agreement != :unknown { return :full }
+    if comparison.numbers.checks.any(check => check.verdict == :unordered) { return :unordered }
   }
 
-  // A name in either order is a candidate, and one that clashes mustn't hide the other.
-  is_unordered = comparison.numbers.checks.any(check => check.verdict == :unordered)
-  if is_unordered and comparison.is_fully_read() { return :numbering }
-  if fit == :incompatible { return none }
-  if comparison.reading.is_complete() { return :numbering }
+  if comparison.reading.is_complete() { return :unnumbered }
   if is_half_read(comparison) and not says_otherwise(comparison, glossary) {
-    :partial
+    :half
   } else {
-    :missing
+    :slight
   }
+}
+
+// Returns none if the name has nothing to do with the point. A name in either order is a candidate
+// even if it clashes, so that it doesn't hide the other. One that the glossary reads whole is at
+// least a partial match, however little of the description it has, and whatever other machines that
+// mentions.
+table reason_for(like: Likeness, fit: Fit, is_whole: Bool) -> Reason? {
+  :full          | :compatible   | _     => :ambiguous
+  :full          | :unsure       | _     => :unsure_fit
+  :full          | :incompatible | _     => :clash
+  :unordered     | _             | _     => :numbering
+  _              | :incompatible | _     => none
+  :unnumbered    | _             | _     => :numbering
+  :half          | _             | _     => :partial
+  _              | _             | true  => :partial
+  :slight        | _             | false => :missing
+  :other_machine | _             | false => none
 }
 
 // The name could be the point's pair, and the glossary reads all of it as the point.
@@ -78,8 +98,7 @@ fn is_read_whole(link: Link, plant: Plant, parsed: Parsed, glossary: Glossary) -
   plant.has(link) and plant.allows(link) and parsed.reads_whole(link, glossary)
 }
 
-// Returns the reason and the distance. A name that the glossary reads whole is at least a partial
-// match, however little of the description it has, and whatever other machines that mentions.
+// Returns the reason and the distance.
 fn judge(link: Link, plant: Plant, parsed: Parsed, glossary: Glossary) -> (Reason, (Int, Int))? {
   claim if is_read_whole(link, plant, parsed, glossary) {
     result is some((reason, _)) and reason != :missing
@@ -89,9 +108,8 @@ fn judge(link: Link, plant: Plant, parsed: Parsed, glossary: Glossary) -> (Reaso
   is_ruled_out = parsed.rules_out(link, glossary)
   if is_ruled_out and not is_whole { return none }
   comparison = parsed.compare(link, glossary, :loosely)
-  reason = if is_ruled_out { none } else { reason_for(comparison, plant.fit(link), glossary) }
-  if is_whole and reason is none | some(:missing) { return (:partial, distance(comparison)) }
-  (try reason, distance(comparison))
+  like: Likeness = if is_ruled_out { :other_machine } else { likeness(comparison, glossary) }
+  (try reason_for(like, plant.fit(link), is_whole), distance(comparison))
 }
 
 // If the name is read whole, the point is in doubt, and over that name unless another is closer.
@@ -108,7 +126,8 @@ spec fn heeds_reading(
   }
 }
 
-fn explain(
+// Returns the closest reason that any name's reading gives, with the names that give it.
+fn by_reading(
   point: Size,
   open_names: [Size],
   ledger: Ledger,
@@ -117,9 +136,11 @@ fn explain(
 ) -> Leftover {
   claim result.point == point and ledger.plant.rejects_none(point, result.names)
   claim every name in open_names { heeds_reading(result, name, ledger.plant, parsed, glossary) }
+  claim result.reason == :missing or not result.names.is_empty()
 
   var closest = Reason.missing, found = List<(Size, (Int, Int))>()
   for at, name in open_names {
+    invariant closest == :missing or not found.is_empty()
     invariant every each in found { not ledger.plant.rejected.has(Link { point, name: each.0 }) }
     invariant every done in open_names[..at] {
       if is_read_whole(Link { point, name: done }, ledger.plant, parsed, glossary) {
@@ -130,7 +151,7 @@ fn explain(
     link = Link { point, name }
     if ledger.plant.rejected.has(link) { continue }
     (reason, rank) = judge(link, ledger.plant, parsed, glossary) else continue
-    if Int(reason) < Int(closest) {
+    if reason.is_closer_than(closest) {
       closest = reason
       found.clear()
     }
@@ -142,17 +163,6 @@ fn explain(
   Leftover { point, reason: closest, names: found.map(((name, _)) => name) }
 }
 
-// Puts a point in doubt if a stray reads as it, unless it has a closer name.
-fn with_strays(take leftover: Leftover, by_point: Map<Size, List<Size>>) -> Leftover {
-  claim result.point == leftover.point
-  claim result == leftover or result.reason == :numbering
-
-  found = by_point.get(leftover.point) else return leftover
-  if found.is_empty() or Int(leftover.reason) < Int(Reason.numbering) { return leftover }
-  closer: List<Size> = if leftover.reason == :numbering { leftover.names } else { [] }
-  Leftover { point: leftover.point, reason: :numbering, names: Set.of(closer + found).keys() }
-}
-
 // If the name is the point's tag and isn't rejected, the point is in doubt. The name is a candidate
 // too, unless its kind or units are wrong.
 spec fn heeds_tag(leftover: Leftover, name: Size, plant: Plant, parsed: Parsed) -> Bool {
@@ -162,23 +172,34 @@ spec fn heeds_tag(leftover: Leftover, name: Size, plant: Plant, parsed: Parsed) 
   }
 }
 
-// Puts a point in doubt over its tags. One that could be its pair counts for more than any reading,
-// but one of the wrong kind or units mustn't hide a tie between other names.
-fn with_tags(
-  take leftover: Leftover,
-  open_names: [Size],
-  plant: Plant,
-  parsed: Parsed,
-) -> Leftover {
-  claim result.point == leftover.point
-  claim result == leftover or result.reason is not :partial | :missing
-  claim if plant.rejects_none(leftover.point, leftover.names) {
-    plant.rejects_none(result.point, result.names)
+// The closer reason wins. If it's the same one, these names go after those that are there.
+fn Leftover.consider(edit self, reason: Reason, take names: List<Size>) {
+  if names.is_empty() or @reason.is_closer_than(reason) { return }
+  if reason == @reason and not @names.is_empty() {
+    @names = Set.of(@names + names).keys()
+  } else {
+    @reason = reason
+    @names = names
   }
+}
 
-  claim every name in open_names { heeds_tag(result, name, plant, parsed) }
+// Decides a point's reason. A tag that could be its pair counts for more than anything else.
+// Otherwise the closest reason wins, so that a tag of the wrong kind or units hides no tie between
+// other names, and a stray gives way to a name with the right number.
+fn account_for(
+  point: Size,
+  open_names: [Size],
+  strays_by_point: Map<Size, List<Size>>,
+  ledger: Ledger,
+  parsed: Parsed,
+  glossary: Glossary,
+) -> Leftover {
+  proved require every each, names in strays_by_point { ledger.plant.rejects_none(each, names) }
+  claim result.point == point and ledger.plant.rejects_none(point, result.names)
+  claim every name in open_names { heeds_tag(result, name, ledger.plant, parsed) }
+  claim every name in open_names { heeds_reading(result, name, ledger.plant, parsed, glossary) }
 
-  point = leftover.point
+  plant = ledger.plant
   tags = open_names.filter(name => {
     link = Link { point, name }
     parsed.tag_links.has(link) and not plant.rejected.has(link)
@@ -194,26 +215,12 @@ fn with_tags(
     }
   }
 
-  if tags.is_empty() or Int(leftover.reason) < Int(Reason.clash) { return leftover }
-  others: List<Size> = if leftover.reason == :clash { leftover.names } else { [] }
-  Leftover { point, reason: :clash, names: Set.of(tags + others).keys() }
-}
-
-fn account_for(
-  point: Size,
-  open_names: [Size],
-  strays_by_point: Map<Size, List<Size>>,
-  ledger: Ledger,
-  parsed: Parsed,
-  glossary: Glossary,
-) -> Leftover {
-  proved require every each, names in strays_by_point { ledger.plant.rejects_none(each, names) }
-  claim result.point == point and ledger.plant.rejects_none(point, result.names)
-  claim every name in open_names { heeds_tag(result, name, ledger.plant, parsed) }
-  claim every name in open_names { heeds_reading(result, name, ledger.plant, parsed, glossary) }
-
-  described = with_strays(explain(point, open_names, ledger, parsed, glossary), strays_by_point)
-  with_tags(described, open_names, ledger.plant, parsed)
+  described = by_reading(point, open_names, ledger, parsed, glossary)
+  var leftover = Leftover { point, reason: :missing, names: [] }
+  leftover.consider(:clash, tags)
+  leftover.consider(described.reason, described.names)
+  if strays_by_point.get(point) is some(found) { leftover.consider(:numbering, found) }
+  leftover
 }
 
 // There's one leftover for each point that has no pair, and no other.
