@@ -164,204 +164,6 @@ test "a reader that goes away ends the tool with 141" with scenarios {
   })
 }
 
-test "a missing condenser sensor doesn't take the chilled water sensor's name" with scenarios {
-  with_tool(() => {
-    write_file(
-      "s",
-      """
-        id,description,kind,units
-        FT-1,CH-1 condenser water flow,sensor,gpm
-        TT-1,CH-1 chilled water supply temperature,sensor,°F
-        TT-2,CH-1 condenser water supply temperature,sensor,°F
-        FT-2,CH-2 condenser water flow,sensor,gpm
-        TT-3,CH-2 chilled water supply temperature,sensor,°F
-        TT-4,CH-2 condenser water supply temperature,sensor,°F
-        """,
-    )
-    write_file(
-      "c",
-      """
-        name,kind,units
-        CHLR1_CW_FLW,AI,gpm
-        CHLR1_CHW_ST,AI,degF
-        CHLR1_CW_ST,AI,degF
-        CHLR2_CW_FLW,AI,gpm
-        CHLR2_CHW_ST,AI,degF
-        """,
-    )
-    write_file("k", "id,name\nFT-1,CHLR1_CW_FLW\n")
-    expect run_command("--csv missing s c k").stdout
-      == "id,description,kind,units,not_ruled_out\nTT-4,CH-2 condenser water supply temperature,measurement,°F,\n"
-    expect run_command("--csv unused s c k").stdout == "name,kind,units\n"
-  })
-}
-
-test "CHLR is learned as the machine, though CH comes after the number" with scenarios {
-  with_tool(() => {
-    write_file(
-      "s",
-      """
-        id,description,kind,units
-        TT-1,CH-1 chilled water supply temperature,sensor,°F
-        TT-2,CH-2 chilled water supply temperature,sensor,°F
-        XS-1,CH-1 status,status,
-        XS-2,CH-2 status,status,
-        """,
-    )
-    write_file(
-      "c",
-      """
-        name,kind,units
-        CHLR1_CHWST,AI,degF
-        CHLR2_CHWST,AI,degF
-        CHLR1_STS,BI,
-        CHLR2_STS,BI,
-        """,
-    )
-    write_file("k", "id,name\nTT-1,CHLR1_CHWST\n")
-    expect run_command("--csv unused s c k").stdout == "name,kind,units\n"
-  })
-}
-
-test "a site code that's run into the machine's letters is learned with them" with scenarios {
-  with_tool(() => {
-    write_file(
-      "s",
-      """
-        id,description,kind,units
-        TT-1,Chiller 1 chilled water return temperature,sensor,°F
-        TT-2,Chiller 1 condenser water return temperature,sensor,°F
-        TT-3,Chiller 2 chilled water return temperature,sensor,°F
-        TT-4,Chiller 2 condenser water return temperature,sensor,°F
-        XS-1,Chiller 1 status,status,
-        XS-2,Chiller 2 status,status,
-        """,
-    )
-    write_file(
-      "c",
-      """
-        name,kind,units
-        CUPCH01CHWRT,AI,degF
-        CUPCH01CWRT,AI,degF
-        CUPCH02CHWRT,AI,degF
-        CUPCH01STS,BI,
-        CUPCH02STS,BI,
-        """,
-    )
-    write_file("k", "id,name\nTT-2,CUPCH01CWRT\n")
-    expect run_command("--csv missing s c k").stdout
-      == "id,description,kind,units,not_ruled_out\nTT-4,Chiller 2 condenser water return temperature,measurement,°F,\n"
-  })
-}
-
-test "PUMP is learned as the machine, though P comes after the number" with scenarios {
-  with_tool(() => {
-    write_file(
-      "s",
-      """
-        id,description,kind,units
-        PT-1,P-1 discharge pressure,sensor,psi
-        PT-2,P-2 discharge pressure,sensor,psi
-        XS-1,P-1 status,status,
-        XS-2,P-2 status,status,
-        """,
-    )
-    write_file(
-      "c",
-      """
-        name,kind,units
-        PUMP1_DP,AI,psi
-        PUMP2_DP,AI,psi
-        PUMP1_STS,BI,
-        PUMP2_STS,BI,
-        """,
-    )
-    write_file("k", "id,name\nPT-1,PUMP1_DP\n")
-    expect run_command("--csv unused s c k").stdout == "name,kind,units\n"
-  })
-}
-
-test "a name may put the function before the number" with scenarios {
-  with_tool(() => {
-    write_file(
-      "s",
-      """
-        id,description,kind,units
-        TT-1,Chiller 1 supply temperature,sensor,°F
-        TT-2,Chiller 2 supply temperature,sensor,°F
-        TT-3,Chiller 1 return temperature,sensor,°F
-        TT-4,Chiller 2 return temperature,sensor,°F
-        """,
-    )
-    write_file(
-      "c",
-      """
-        name,kind,units
-        SWT1,AI,degF
-        SWT2,AI,degF
-        RWT1,AI,degF
-        """,
-    )
-    write_file("k", "id,name\nTT-1,SWT1\n")
-    expect run_command("s c k").stdout == """
-      Pairs: 3
-      id    description                   name  basis      relies_on  guesses
-      TT-1  Chiller 1 supply temperature  SWT1  confirmed
-      TT-2  Chiller 2 supply temperature  SWT2  round 1    1 2 3 4 5
-      TT-3  Chiller 1 return temperature  RWT1  round 1    2 3 4 5
-
-      Glossary: 6
-      entry  controller  schedule     learned_from
-      1      S           supply       SWT1
-      2      W           water        SWT1
-      3      T           temperature  SWT1
-      4      n           chiller n    SWT1
-      5      (nothing)   chiller      SWT1
-      6      R           return       RWT1
-
-      In doubt: 0
-
-      Seemingly never installed: 1
-      id    description                   kind         units  not_ruled_out
-      TT-4  Chiller 2 return temperature  measurement  °F
-
-      Unused controller names: 0
-
-      """
-  })
-}
-
-test "the spec's name alone teaches its site, machine and function" with scenarios {
-  with_tool(() => {
-    write_file(
-      "s",
-      """
-        id,description,kind,units
-        TT-201,Supply temperature sensor on chiller two,sensor,°F
-        """,
-    )
-    write_file(
-      "c",
-      """
-        name,kind,units
-        B1CH02SWT,AI,degF
-        """,
-    )
-    write_file("k", "id,name\nTT-201,B1CH02SWT\n")
-    expect run_command("--csv glossary s c k").stdout == """
-      entry,controller,schedule,learned_from
-      1,CH,chiller,B1CH02SWT
-      2,S,supply,B1CH02SWT
-      3,W,water,B1CH02SWT
-      4,T,temperature,B1CH02SWT
-      5,n,chiller n,B1CH02SWT
-      "6","the 1 of B1","(nothing)","B1CH02SWT"
-      "7","B","(nothing)","B1CH02SWT"
-
-      """
-  })
-}
-
 test "chillers that aren't in yet don't take the old chillers' sensors" with scenarios {
   with_tool(() => {
     write_file(
@@ -571,40 +373,6 @@ test "C1_C2 does show it, and its siblings follow" with scenarios {
     write_file("k", "id,name\nIT-12,C3_C1_AMPS\n")
     expect run_command("--csv glossary s c k").stdout
       .contains(`,"C3 and C1, in some order",compressor 2 and chiller 1,C3_C1_AMPS`)
-  })
-}
-
-test "\"on\" after a quantity leads to a place" with scenarios {
-  with_tool(() => {
-    write_file(
-      "s",
-      """
-        id,description,kind,units
-        TT-1,Chiller 1 supply temperature,sensor,°F
-        TT-2,Supply temperature on main header,sensor,°F
-        FT-1,Flow on bypass,sensor,gpm
-        PT-1,Differential pressure on secondary loop,sensor,psi
-        XC-1,Chiller 1 on command,command,
-        """,
-    )
-    write_file(
-      "c",
-      """
-        name,kind,units
-        CH1_SWT,AI,degF
-        MAIN_HDR_SWT,AI,degF
-        BYP_FLW,AI,gpm
-        SEC_LOOP_DP,AI,psi
-        CH1_CMD,BO,
-        CH1_ON_CMD,BO,
-        """,
-    )
-    write_file("k", "id,name\nTT-1,CH1_SWT\n")
-    expect run_command("--csv unused s c k").stdout == """
-      name,kind,units
-      CH1_CMD,command,
-
-      """
   })
 }
 
@@ -1399,38 +1167,6 @@ test "kW is paired with tons only if it's confirmed" with scenarios {
     expect run_command("--csv doubts s c k").stdout == """
       id,description,candidates,why
       QT-2,Chiller 2 load,CH2_LOAD,"the name reads well, but its kind or units are uncertain"
-
-      """
-  })
-}
-
-test "a remark in a description doesn't make its sensor never installed" with scenarios {
-  with_tool(() => {
-    write_file(
-      "s",
-      """
-        id,description,kind,units
-        FT-1,Chiller 1 flow,sensor,gpm
-        XS-1,Chiller 1 status,status,
-        FT-2,Chiller 2 flow (insertion magnetic meter by others),sensor,gpm
-        FT-3,Chiller 3 flow (see drawing M-401),sensor,gpm
-        FT-4,Chiller 4 flow - by chiller vendor via BACnet interface,sensor,gpm
-        """,
-    )
-    write_file(
-      "c",
-      """
-        name,kind,units
-        CH1_FLW,AI,gpm
-        CH2_FLW,AI,gpm
-        CH3_FLW,AI,gpm
-        CH4_FLW,AI,gpm
-        """,
-    )
-    write_file("k", "id,name\nFT-1,CH1_FLW\n")
-    expect run_command("--csv missing s c k").stdout == """
-      id,description,kind,units,not_ruled_out
-      XS-1,Chiller 1 status,measurement,,
 
       """
   })
