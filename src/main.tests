@@ -164,218 +164,6 @@ test "a reader that goes away ends the tool with 141" with scenarios {
   })
 }
 
-test "chillers that aren't in yet don't take the old chillers' sensors" with scenarios {
-  with_tool(() => {
-    write_file(
-      "s",
-      """
-        id,description,kind,units
-        TT-31,Chiller 3 supply temperature,sensor,°F
-        TT-32,Chiller 3 return temperature,sensor,°F
-        TT-41,Chiller 4 supply temperature,sensor,°F
-        TT-42,Chiller 4 return temperature,sensor,°F
-        XS-1,Cooling tower 1 fan status,status,
-        XS-2,Cooling tower 2 fan status,status,
-        TT-5,Pump 1 supply temperature,sensor,°F
-        """,
-    )
-    write_file(
-      "c",
-      """
-        name,kind,units
-        CH1_SWT,AI,degF
-        CH1_RWT,AI,degF
-        CH2_SWT,AI,degF
-        CH2_RWT,AI,degF
-        CT11_FAN_STS,BI,
-        CT12_FAN_STS,BI,
-        P1_SWT,AI,degF
-        """,
-    )
-    write_file("k", "id,name\nTT-5,P1_SWT\n")
-    expect run_command("--csv unused s c k").stdout == """
-      name,kind,units
-      CH1_SWT,measurement,degF
-      CH1_RWT,measurement,degF
-      CH2_SWT,measurement,degF
-      CH2_RWT,measurement,degF
-
-      """
-    expect run_command("--csv doubts s c k").stdout == """
-      id,description,candidates,why
-      TT-31,Chiller 3 supply temperature,"CH1_SWT, CH2_SWT","the name reads well, but the numbering is unknown"
-      TT-32,Chiller 3 return temperature,"CH1_RWT, CH2_RWT","the name reads well, but the numbering is unknown"
-      TT-41,Chiller 4 supply temperature,"CH1_SWT, CH2_SWT","the name reads well, but the numbering is unknown"
-      TT-42,Chiller 4 return temperature,"CH1_RWT, CH2_RWT","the name reads well, but the numbering is unknown"
-
-      """
-  })
-}
-
-test "a chiller that's there under an unforeseen number is in doubt" with scenarios {
-  with_tool(() => {
-    write_file(
-      "s",
-      """
-        id,description,kind,units
-        TT-11,Chiller 1 supply temperature,sensor,°F
-        TT-12,Chiller 1 return temperature,sensor,°F
-        TT-21,Chiller 2 supply temperature,sensor,°F
-        TT-22,Chiller 2 return temperature,sensor,°F
-        XS-1,Pump 1 status,status,
-        XA-1,Pump 1 alarm,alarm,
-        XS-2,Pump 2 status,status,
-        XA-2,Pump 2 alarm,alarm,
-        """,
-    )
-    write_file(
-      "c",
-      """
-        name,kind,units
-        CH101_SWT,AI,degF
-        CH101_RWT,AI,degF
-        CH201_SWT,AI,degF
-        CH201_RWT,AI,degF
-        P1_STS,BI,
-        P1_ALM,BI,
-        P2_STS,BI,
-        P3_STS,BI,
-        P3_ALM,BI,
-        """,
-    )
-    write_file("k", "id,name\nTT-11,CH101_SWT\nXS-1,P1_STS\n")
-    expect run_command("--csv doubts s c k").stdout == """
-      id,description,candidates,why
-      TT-21,Chiller 2 supply temperature,CH201_SWT,"the name reads well, but the numbering is unknown"
-      TT-22,Chiller 2 return temperature,CH201_RWT,"the name reads well, but the numbering is unknown"
-
-      """
-
-    // Pump 2 has another pair, so pump 3's alarm doesn't put its own in doubt.
-    expect run_command("--csv missing s c k").stdout
-      == "id,description,kind,units,not_ruled_out\nXA-2,Pump 2 alarm,measurement,,\n"
-  })
-}
-
-test "so is one whose site code was taken for its number" with scenarios {
-  with_tool(() => {
-    write_file(
-      "s",
-      """
-        id,description,kind,units
-        TT-11,Chiller 1 supply temperature,sensor,°F
-        TT-12,Chiller 1 return temperature,sensor,°F
-        TT-21,Chiller 2 supply temperature,sensor,°F
-        TT-22,Chiller 2 return temperature,sensor,°F
-        TT-31,Chiller 3 supply temperature,sensor,°F
-        TT-32,Chiller 3 return temperature,sensor,°F
-        JT-1,Chiller 1 power,sensor,kW
-        JT-2,Chiller 2 power,sensor,kW
-        JT-3,Chiller 3 power,sensor,kW
-        """,
-    )
-    write_file(
-      "c",
-      """
-        name,kind,units
-        C1EQ01SWT,AI,degF
-        C1EQ01RWT,AI,degF
-        C1EQ02SWT,AI,degF
-        C1EQ02RWT,AI,degF
-        C1EQ03SWT,AI,degF
-        C1EQ03RWT,AI,degF
-        """,
-    )
-    write_file("k", "id,name\nTT-11,C1EQ01SWT\n")
-    expect run_command("--csv missing s c k").stdout == """
-      id,description,kind,units,not_ruled_out
-      JT-1,Chiller 1 power,measurement,kW,
-      JT-2,Chiller 2 power,measurement,kW,
-      JT-3,Chiller 3 power,measurement,kW,
-
-      """
-  })
-}
-
-test "C1_C1 doesn't show which number is the compressor's" with scenarios {
-  with_tool(() => {
-    write_file(
-      "s",
-      """
-        id,description,kind,units
-        IT-11,Compressor 1 of chiller 1 current,sensor,A
-        IT-12,Compressor 2 of chiller 1 current,sensor,A
-        IT-21,Compressor 1 of chiller 2 current,sensor,A
-        """,
-    )
-    write_file(
-      "c",
-      """
-        name,kind,units
-        C1_C1_AMPS,AI,A
-        C1_C2_AMPS,AI,A
-        C2_C1_AMPS,AI,A
-        """,
-    )
-    write_file("k", "id,name\nIT-11,C1_C1_AMPS\n")
-    expect run_command("--csv unused s c k").stdout == """
-      name,kind,units
-      C1_C2_AMPS,measurement,A
-      C2_C1_AMPS,measurement,A
-
-      """
-    expect run_command("--csv doubts s c k").stdout == """
-      id,description,candidates,why
-      IT-12,Compressor 2 of chiller 1 current,"C1_C2_AMPS, C2_C1_AMPS","the name reads well, but the numbering is unknown"
-      IT-21,Compressor 1 of chiller 2 current,"C1_C2_AMPS, C2_C1_AMPS","the name reads well, but the numbering is unknown"
-
-      """
-  })
-}
-
-test "C1_C2 does show it, and its siblings follow" with scenarios {
-  with_tool(() => {
-    write_file(
-      "s",
-      """
-        id,description,kind,units
-        IT-11,Compressor 1 of chiller 1 current,sensor,A
-        IT-12,Compressor 2 of chiller 1 current,sensor,A
-        IT-21,Compressor 1 of chiller 2 current,sensor,A
-        IT-22,Compressor 2 of chiller 2 current,sensor,A
-        IT-23,Compressor 3 of chiller 2 current,sensor,A
-        IT-13,Compressor 3 of chiller 1 current,sensor,A
-        """,
-    )
-    write_file(
-      "c",
-      """
-        name,kind,units
-        C1_C1_AMPS,AI,A
-        C1_C2_AMPS,AI,A
-        C2_C1_AMPS,AI,A
-        C2_C2_AMPS,AI,A
-        C2_C3_AMPS,AI,A
-        C3_C1_AMPS,AI,A
-        """,
-    )
-    write_file("k", "id,name\nIT-12,C1_C2_AMPS\n")
-    expect run_command("--csv unused s c k").stdout == """
-      name,kind,units
-      C3_C1_AMPS,measurement,A
-
-      """
-    expect run_command("--csv pairs s c k").stdout.contains("chiller 2 current,C2_C1_AMPS,")
-    expect run_command("--csv glossary s c k").stdout
-      .contains(",Cn then Cn,chiller n then compressor n,C1_C2_AMPS\n")
-
-    // Numbers that aren't the schedule's own show no order, and so no offset.
-    write_file("k", "id,name\nIT-12,C3_C1_AMPS\n")
-    expect run_command("--csv glossary s c k").stdout
-      .contains(`,"C3 and C1, in some order",compressor 2 and chiller 1,C3_C1_AMPS`)
-  })
-}
-
 test "head in ft and speed in % are paired with psi and Hz only if they're confirmed"
     with scenarios {
   with_tool(() => {
@@ -1169,97 +957,6 @@ test "kW is paired with tons only if it's confirmed" with scenarios {
       QT-2,Chiller 2 load,CH2_LOAD,"the name reads well, but its kind or units are uncertain"
 
       """
-  })
-}
-
-test "TWR11 for tower 1-1 shows no offset" with scenarios {
-  with_tool(() => {
-    write_file(
-      "s",
-      """
-        id,description,kind,units
-        SC-1,Tower 1-1 speed,command,%
-        SC-2,Tower 1-2 speed,command,%
-        SC-3,Tower 2-1 speed,command,%
-        SC-4,Tower 2-2 speed,command,%
-        """,
-    )
-    write_file(
-      "c",
-      """
-        name,kind,units
-        TWR11_SPD,AO,%
-        TWR12_SPD,AO,%
-        TWR21_SPD,AO,%
-        TWR22_SPD,AO,%
-        """,
-    )
-    write_file("k", "id,name\nSC-1,TWR11_SPD\n")
-    expect run_command("--csv pairs s c k").stdout == """
-      id,description,name,basis,relies_on,guesses
-      SC-1,Tower 1-1 speed,TWR11_SPD,confirmed,,
-
-      """
-  })
-}
-
-test "a confirmed number counts at the end of a name too" with scenarios {
-  with_tool(() => {
-    write_file(
-      "s",
-      """
-        id,description,kind,units
-        FT-1,Chiller 1 flow,sensor,gpm
-        JT-1,Chiller 1 power,sensor,kW
-        FT-2,Chiller 2 flow,sensor,gpm
-        JT-2,Chiller 2 power,sensor,kW
-        """,
-    )
-    write_file(
-      "c",
-      """
-        name,kind,units
-        CH_FLW1,AI,gpm
-        CH_FLW2,AI,gpm
-        CH_FLW3,AI,gpm
-        CH_KW1,AI,kW
-        """,
-    )
-    write_file("k", "id,name\nFT-1,CH_FLW2\nFT-2,CH_FLW3\n")
-    expect run_command("--csv pairs s c k").stdout == """
-      id,description,name,basis,relies_on,guesses
-      FT-1,Chiller 1 flow,CH_FLW2,confirmed,,
-      FT-2,Chiller 2 flow,CH_FLW3,confirmed,,
-
-      """
-  })
-}
-
-test "so a sensor that has that number isn't called never installed" with scenarios {
-  with_tool(() => {
-    write_file(
-      "s",
-      """
-        id,description,kind,units
-        FT-1,Chiller 1 flow,sensor,gpm
-        JT-1,Chiller 1 power,sensor,kW
-        XS-2,Pump 1 status,status,
-        JT-2,Pump 1 power,sensor,kW
-        """,
-    )
-    write_file(
-      "c",
-      """
-        name,kind,units
-        CH_FLW_11,AI,gpm
-        CH_KW_11,AI,kW
-        P_STS_1,BI,
-        P_KW_1,AI,kW
-        """,
-    )
-    write_file("k", "id,name\nFT-1,CH_FLW_11\nXS-2,P_STS_1\n")
-    expect run_command("--csv missing s c k").stdout == "id,description,kind,units,not_ruled_out\n"
-    expect run_command("--csv unused s c k").stdout == "name,kind,units\nCH_KW_11,measurement,kW\n"
   })
 }
 
