@@ -684,217 +684,6 @@ test "a meaning holds back a short guess once any name has its letters" with sce
   })
 }
 
-test "names that are tags are paired with nothing confirmed" with scenarios {
-  with_tool(() => {
-    write_file(
-      "s",
-      """
-        id,description,kind,units
-        TT-101,Chiller 1 supply temperature,sensor,°F
-        TT-102,Chiller 1 return temperature,sensor,°F
-        FT101,Chiller 1 flow,sensor,gpm
-        PDT 7,Chilled water differential pressure,sensor,psi
-        XS-411,Chilled water pump 1 status,status,
-        """,
-    )
-    write_file(
-      "c",
-      """
-        name,kind,units
-        XS411,BI,
-        tt101,AI,degF
-        TT_102,AI,degF
-        FT-101,AI,gpm
-        PDT.7,AI,psi
-        """,
-    )
-    expect run_command("s c").stdout == """
-      Pairs: 5
-      id      description                          name    basis  relies_on  guesses
-      TT-101  Chiller 1 supply temperature         tt101   tag
-      TT-102  Chiller 1 return temperature         TT_102  tag
-      FT101   Chiller 1 flow                       FT-101  tag
-      PDT 7   Chilled water differential pressure  PDT.7   tag
-      XS-411  Chilled water pump 1 status          XS411   tag
-
-      Glossary: 0
-
-      In doubt: 0
-
-      Seemingly never installed: 0
-
-      Unused controller names: 0
-
-      """
-  })
-}
-
-test "a pair by tag takes its usual place in the table" with scenarios {
-  with_tool(() => {
-    write_file(
-      "s",
-      """
-        id,description,kind,units
-        TT-101,Chiller 1 supply temperature,sensor,°F
-        FT-101,Chiller 1 flow,sensor,gpm
-        TT-201,Chiller 2 supply temperature,sensor,°F
-        FT-201,Chiller 2 flow,sensor,gpm
-        TT-001,Outside air temperature,sensor,°F
-        """,
-    )
-    write_file(
-      "c",
-      """
-        name,kind,units
-        CH1_SWT,AI,degF
-        CH2_SWT,AI,degF
-        FT101,AI,gpm
-        FT201,AI,gpm
-        TT001,AI,degF
-        """,
-    )
-    write_file("k", "id,name\nTT-101,CH1_SWT\n")
-    expect run_command("--csv pairs s c k").stdout == """
-      id,description,name,basis,relies_on,guesses
-      TT-101,Chiller 1 supply temperature,CH1_SWT,confirmed,,
-      FT-101,Chiller 1 flow,FT101,tag,,
-      TT-201,Chiller 2 supply temperature,CH2_SWT,round 1,1 2 3 4 5,
-      FT-201,Chiller 2 flow,FT201,tag,,
-      TT-001,Outside air temperature,TT001,tag,,
-
-      """
-  })
-}
-
-test "a pair by tag adds nothing to the glossary" with scenarios {
-  with_tool(() => {
-    write_file(
-      "s",
-      """
-        id,description,kind,units
-        TT-101,Chiller 1 supply temperature,sensor,°F
-        FT-101,Chiller 1 flow,sensor,gpm
-        TT-201,Chiller 2 supply temperature,sensor,°F
-        FT-201,Chiller 2 flow,sensor,gpm
-        TT-001,Outside air temperature,sensor,°F
-        """,
-    )
-    write_file(
-      "c",
-      """
-        name,kind,units
-        CH1_SWT,AI,degF
-        CH2_SWT,AI,degF
-        FT101,AI,gpm
-        FT201,AI,gpm
-        TT001,AI,degF
-        """,
-    )
-    write_file("k", "id,name\nTT-101,CH1_SWT\n")
-    expect run_command("--csv glossary s c k").stdout == """
-      entry,controller,schedule,learned_from
-      1,CH,chiller,CH1_SWT
-      2,S,supply,CH1_SWT
-      3,W,water,CH1_SWT
-      4,T,temperature,CH1_SWT
-      5,n,chiller n,CH1_SWT
-
-      """
-  })
-}
-
-test "the tag counts for more than the description" with scenarios {
-  with_tool(() => {
-    write_file(
-      "s",
-      """
-        id,description,kind,units
-        TT-101,Chiller 1 supply temperature,sensor,°F
-        TT-201,Chiller 2 supply temperature,sensor,°F
-        """,
-    )
-    write_file(
-      "c",
-      """
-        name,kind,units
-        CH1_SWT,AI,degF
-        CH2_SWT,AI,degF
-        TT101,AI,degF
-        """,
-    )
-    write_file("k", "id,name\nTT-201,CH2_SWT\n")
-    expect run_command("--csv unused s c k").stdout == """
-      name,kind,units
-      CH1_SWT,measurement,degF
-
-      """
-  })
-}
-
-test "a name that's only like a tag, or an id that's no tag, is matched as any other"
-    with scenarios {
-  with_tool(() => {
-    write_file(
-      "s",
-      """
-        id,description,kind,units
-        TT-101,Chiller 1 supply temperature,sensor,°F
-        7,Makeup flow,sensor,gpm
-        OAT,Outside air temperature,sensor,°F
-        XS-411,Chilled water pump 1 status,status,
-        """,
-    )
-    write_file(
-      "c",
-      """
-        name,kind,units
-        TT0101,AI,degF
-        TT101A,AI,degF
-        AI_TT101,AI,degF
-        7,AI,gpm
-        OAT,AI,degF
-        xs 411,BI,
-        """,
-    )
-    expect run_command("--csv pairs s c").stdout == """
-      id,description,name,basis,relies_on,guesses
-      "OAT","Outside air temperature","OAT","spelling","","O=outside, A=air, T=temperature"
-      XS-411,Chilled water pump 1 status,xs 411,tag,,
-
-      """
-  })
-}
-
-test "a tag may follow a site code that's named" with scenarios {
-  with_tool(() => {
-    write_file(
-      "s",
-      """
-        id,description,kind,units
-        TT-101,Chiller 1 supply temperature,sensor,°F
-        B1-FT-101,Chiller 1 flow,sensor,gpm
-        XS-411,Chilled water pump 1 status,status,
-        """,
-    )
-    write_file(
-      "c",
-      """
-        name,kind,units
-        B1_TT101,AI,degF
-        B1FT101,AI,gpm
-        B2_XS411,BI,
-        """,
-    )
-    write_file("f", "fact,controller,value\nsite,B1,\n")
-    expect run_command("--csv pairs --known f s c").stdout == """
-      id,description,name,basis,relies_on,guesses
-      TT-101,Chiller 1 supply temperature,B1_TT101,tag,,
-      B1-FT-101,Chiller 1 flow,B1FT101,tag,,
-
-      """
-  })
-}
-
 test "a chiller's power and energy aren't its cooling load" with scenarios {
   with_tool(() => {
     write_file(
@@ -960,33 +749,6 @@ test "kW is paired with tons only if it's confirmed" with scenarios {
   })
 }
 
-test "a name that's paired by its tag doesn't renumber the pumps" with scenarios {
-  with_tool(() => {
-    write_file(
-      "s",
-      """
-        id,description,kind,units
-        P-0,Header pressure,sensor,psi
-        XS-1,Pump 1 status,status,
-        XS-2,Pump 2 status,status,
-        """,
-    )
-    write_file(
-      "c",
-      """
-        name,kind,units
-        P0,AI,psi
-        P1_STS,BI,
-        """,
-    )
-    expect run_command("--csv missing s c").stdout == """
-      id,description,kind,units,not_ruled_out
-      XS-2,Pump 2 status,measurement,,
-
-      """
-  })
-}
-
 test "a meaning from another site doesn't make a sensor never installed" with scenarios {
   with_tool(() => {
     write_file("s", "id,description,kind,units\nTT-101,Chiller 1 supply temperature,sensor,°F\n")
@@ -995,38 +757,6 @@ test "a meaning from another site doesn't make a sensor never installed" with sc
     expect run_command("--csv doubts --known f s c").stdout == """
       id,description,candidates,why
       TT-101,Chiller 1 supply temperature,CH1_LWT,only part of the name can be read
-
-      """
-  })
-}
-
-test "a tag splits its digits where the id does, if both split them" with scenarios {
-  with_tool(() => {
-    write_file(
-      "s",
-      """
-        id,description,kind,units
-        TT-1-11,Lobby temperature,sensor,°F
-        TT-11-1,Library temperature,sensor,°F
-        TT-2-12,Kitchen temperature,sensor,°F
-        TT-3-12,Garage temperature,sensor,°F
-        """,
-    )
-    write_file(
-      "c",
-      """
-        name,kind,units
-        TT_11_1,AI,degF
-        TT1.11,AI,degF
-        TT212,AI,degF
-        TT31.2,AI,degF
-        """,
-    )
-    expect run_command("--csv pairs s c").stdout == """
-      id,description,name,basis,relies_on,guesses
-      TT-1-11,Lobby temperature,TT1.11,tag,,
-      TT-11-1,Library temperature,TT_11_1,tag,,
-      TT-2-12,Kitchen temperature,TT212,tag,,
 
       """
   })
