@@ -28,7 +28,7 @@ fn run_confirming(rows: Str) -> CommandResult {
   run_command("s c k")
 }
 
-fn refused(message: Str) -> CommandResult {
+pub fn refused(message: Str) -> CommandResult {
   CommandResult { exit_code: 1, stderr: "sensormatch: {message}\n" }
 }
 
@@ -161,43 +161,6 @@ test "a reader that goes away ends the tool with 141" with scenarios {
     process = start_command("s c")
     process.close_output()
     expect process.wait_for_exit(1m) == 141
-  })
-}
-
-test "head in ft and speed in % are paired with psi and Hz only if they're confirmed"
-    with scenarios {
-  with_tool(() => {
-    write_file(
-      "s",
-      """
-        id,description,kind,units
-        PT-1,Pump 1 head,sensor,ft
-        ST-1,Pump 1 speed,sensor,%
-        PT-2,Pump 2 head,sensor,ft
-        ST-2,Pump 2 speed,sensor,%
-        """,
-    )
-    write_file(
-      "c",
-      """
-        name,kind,units
-        P1_HEAD,AI,psi
-        P1_SPD,AI,Hz
-        P2_HEAD,AI,psi
-        P2_SPD,AI,Hz
-        """,
-    )
-    write_file("k", "id,name\nPT-1,P1_HEAD\nST-1,P1_SPD\n")
-    expect run_command("--csv doubts s c k").stdout == """
-      id,description,candidates,why
-      PT-2,Pump 2 head,P2_HEAD,"the name reads well, but its kind or units are uncertain"
-      ST-2,Pump 2 speed,P2_SPD,"the name reads well, but its kind or units are uncertain"
-
-      """
-    write_file("k", "id,name\nST-1,P1_HEAD\n")
-    expect run_command("s c k") == refused(
-      `k: line 2: "ST-1" (measurement, %) can't be paired with "P1_HEAD" (measurement, psi)`
-    )
   })
 }
 
@@ -679,71 +642,6 @@ test "a meaning holds back a short guess once any name has its letters" with sce
       id,description,candidates,why
       TT-101,Chiller 1 supply temperature,CH1_SWT,"the name can be read more than one way, or has a rival"
       TT-201,Chiller 2 supply temperature,CH2_SWT,"the name can be read more than one way, or has a rival"
-
-      """
-  })
-}
-
-test "a chiller's power and energy aren't its cooling load" with scenarios {
-  with_tool(() => {
-    write_file(
-      "s",
-      """
-        id,description,kind,units
-        FT-1,Chiller 1 flow,sensor,gpm
-        JT-1,Chiller 1 power,sensor,kW
-        JQ-1,Chiller 1 energy,sensor,kWh
-        JT-2,Chiller 2 power,sensor,kW
-        """,
-    )
-    write_file(
-      "c",
-      """
-        name,kind,units
-        CH1_FLW,AI,gpm
-        CH1_KW,AI,kW
-        CH1_TONS,AI,tons
-        CH1_KWH,AI,kWh
-        CH1_TONHR,AI,ton-hr
-        CH2_KW,AI,kW
-        CH2_MBH,AI,MBH
-        """,
-    )
-    write_file("k", "id,name\nFT-1,CH1_FLW\n")
-    expect run_command("--csv unused s c k").stdout == """
-      name,kind,units
-      CH1_TONS,measurement,tons
-      CH1_TONHR,measurement,ton-hr
-      CH2_MBH,measurement,MBH
-
-      """
-  })
-}
-
-test "kW is paired with tons only if it's confirmed" with scenarios {
-  with_tool(() => {
-    write_file(
-      "s",
-      """
-        id,description,kind,units
-        QT-1,Chiller 1 load,sensor,kW
-        QT-2,Chiller 2 load,sensor,kW
-        QT-3,Chiller 3 load,sensor,MBH
-        """,
-    )
-    write_file(
-      "c",
-      """
-        name,kind,units
-        CH1_LOAD,AI,tons
-        CH2_LOAD,AI,tons
-        CH3_LOAD,AI,tons
-        """,
-    )
-    write_file("k", "id,name\nQT-1,CH1_LOAD\n")
-    expect run_command("--csv doubts s c k").stdout == """
-      id,description,candidates,why
-      QT-2,Chiller 2 load,CH2_LOAD,"the name reads well, but its kind or units are uncertain"
 
       """
   })
