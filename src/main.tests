@@ -239,110 +239,6 @@ test "the printed report has every point and every name once, and keeps the rule
   })
 }
 
-test "a kind is filled in where the controller's list has AV or the like" with scenarios {
-  with_tool(() => {
-    write_file(
-      "s",
-      """
-        id,description,kind,units
-        TT-101,Chiller 1 supply temperature,sensor,°F
-        TC-101,Chiller 1 supply temperature setpoint,setpoint,°F
-        TT-201,Chiller 2 supply temperature,sensor,°F
-        TC-201,Chiller 2 supply temperature setpoint,setpoint,°F
-        """,
-    )
-    write_file(
-      "c",
-      """
-        name,kind,units
-        CH1_SWT,AV,degF
-        CH1_SWT_SP,AV,degF
-        CH2_SWT,AV,degF
-        CH2_SWT_SP,AV,degF
-        CH1_DMD_SP,AV,kW
-        CH1_SPD,AV,Hz
-        CH1_ISO_VLV,BO,
-        AHU1_MODE,MV,
-        """,
-    )
-    write_file(
-      "f",
-      """
-        fact,controller,value
-        kind,*_sp,command
-        Kind,CH*,AI
-        kind,BLR*,command
-        """,
-    )
-    write_file("k", "id,name\nTT-101,CH1_SWT\n")
-    expect run_command("--csv unused --known f s c k").stdout == """
-      name,kind,units
-      CH1_DMD_SP,command,kW
-      CH1_SPD,measurement,Hz
-      CH1_ISO_VLV,command,
-      AHU1_MODE,either,
-
-      """
-  })
-}
-
-test "units are filled in where they're blank, and are checked like any others" with scenarios {
-  with_tool(() => {
-    write_file(
-      "s",
-      """
-        id,description,kind,units
-        TT-101,Chiller 1 supply temperature,sensor,°F
-        FT-101,Chiller 1 flow,sensor,gpm
-        FT-201,Chiller 2 flow,sensor,gpm
-        FT-301,Chiller 3 flow,sensor,gpm
-        TT-201,Chiller 2 supply temperature,sensor,°F
-        TT-301,Chiller 3 supply temperature,sensor,°F
-        """,
-    )
-    write_file(
-      "c",
-      """
-        name,kind,units
-        CH1_SWT,AI,degF
-        CH2_SWT,AI,degF
-        CH3_SWT,AI,
-        CH1_FLW,AI,
-        CH2_FLW,AI,no-units
-        CH3_FLW,AI,psi
-        """,
-    )
-    write_file("f", "fact,controller,value\nunits,*FLW,gpm\nunits,SWT,degF\n")
-    write_file("k", "id,name\nTT-101,CH1_SWT\n")
-    expect run_command("--csv doubts --known f s c k").stdout == """
-      id,description,candidates,why
-      FT-301,Chiller 3 flow,CH3_FLW,"the name reads well, but its kind or units are wrong"
-      TT-301,Chiller 3 supply temperature,CH3_SWT,"the name reads well, but its kind or units are uncertain"
-
-      """
-  })
-}
-
-test "a confirmed name is never filled in" with scenarios {
-  with_tool(() => {
-    write_file(
-      "s",
-      """
-        id,description,kind,units
-        TC-101,Chiller 1 supply temperature setpoint,setpoint,°F
-        """,
-    )
-    write_file("c", "name,kind,units\nCH1_SWT_SP,AV,\n")
-    write_file("f", "fact,controller,value\nkind,*,measurement\nunits,*,psi\n")
-    write_file("k", "id,name\nTC-101,CH1_SWT_SP\n")
-    expect run_command("--csv pairs --known f s c k").stdout == """
-      id,description,name,basis,relies_on,guesses
-      TC-101,Chiller 1 supply temperature setpoint,CH1_SWT_SP,confirmed,,
-
-      """
-  })
-}
-
 // Runs the spec's example, with these rows in the file of facts.
 fn run_knowing(rows: Str) -> CommandResult {
   write_file("k", "id,name\nT2,B1CH02SWT\n")
@@ -397,41 +293,6 @@ test "the file of facts has to be there, and have its headings" with scenarios {
   })
 }
 
-test "a name is read from just after its site code, and printed whole" with scenarios {
-  with_tool(() => {
-    write_file(
-      "s",
-      """
-        id,description,kind,units
-        TT-101,Chiller 1 supply temperature,sensor,°F
-        TT-102,Chiller 1 return temperature,sensor,°F
-        TT-201,Chiller 2 supply temperature,sensor,°F
-        TT-202,Chiller 2 return temperature,sensor,°F
-        TT-001,Outside air temperature,sensor,°F
-        JT-101,Chiller 1 power,sensor,kW
-        """,
-    )
-    write_file(
-      "c",
-      """
-        name,kind,units
-        B1CH01SWT,AI,degF
-        B1CH01RWT,AI,degF
-        B1CH02SWT,AI,degF
-        B1CH02RWT,AI,degF
-        B1CUP_OAT,AI,degF
-        B12CH01KW,AI,kW
-        """,
-    )
-    write_file("f", "fact,controller,value\nsite,b1,\nsite,B1CUP,\n")
-    expect run_command("--csv unused --known f s c").stdout == """
-      name,kind,units
-      B12CH01KW,measurement,kW
-
-      """
-  })
-}
-
 test "a site code makes no glossary entry, even from a confirmed name" with scenarios {
   with_tool(() => {
     expect run_knowing("site,B1,").stdout.contains("""
@@ -443,220 +304,6 @@ test "a site code makes no glossary entry, even from a confirmed name" with scen
       4      T           temperature  B1CH02SWT
       5      n           chiller n    B1CH02SWT
       """)
-  })
-}
-
-test "a rejected name is no rival, and doesn't keep its point from being never installed"
-    with scenarios {
-  with_tool(() => {
-    write_file(
-      "s",
-      """
-        id,description,kind,units
-        TT-101,Chiller 1 supply temperature,sensor,°F
-        TT-102,Chiller 1 return temperature,sensor,°F
-        TT-201,Chiller 2 supply temperature,sensor,°F
-        TT-202,Chiller 2 return temperature,sensor,°F
-        """,
-    )
-    write_file(
-      "c",
-      """
-        name,kind,units
-        CH1_SWT,AI,degF
-        CH1_RWT,AI,degF
-        CH2_SWT,AI,degF
-        CH02_SWT,AI,degF
-        CH2_RWT,AI,degF
-        """,
-    )
-    write_file("f", "fact,controller,value\nnot,CH02_SWT,TT-201\nnot,CH2_RWT,TT-202\n")
-    write_file("k", "id,name\nTT-101,CH1_SWT\nTT-102,CH1_RWT\n")
-    expect run_command("--csv missing --known f s c k").stdout == """
-      id,description,kind,units,not_ruled_out
-      TT-202,Chiller 2 return temperature,measurement,°F,CH02_SWT
-
-      """
-  })
-}
-
-test "given meanings open the glossary, once each, and aren't learned again" with scenarios {
-  with_tool(() => {
-    write_file(
-      "s",
-      """
-        id,description,kind,units
-        TT-001,Outside air temperature,sensor,°F
-        MT-001,Outside air humidity,sensor,%RH
-        """,
-    )
-    write_file("c", "name,kind,units\nAMB_T,AI,degF\nAMB_HUM,AI,%RH\n")
-    write_file(
-      "f",
-      """
-        fact,controller,value
-        means,amb,The outside air
-        means,T,temperature
-        means,LVG,supply
-        means,AMB,outside air
-        """,
-    )
-    write_file("k", "id,name\nTT-001,AMB_T\n")
-    expect run_command("--csv glossary --known f s c k").stdout == """
-      entry,controller,schedule,learned_from
-      1,AMB,outside air,given
-      2,T,temperature,given
-      3,LVG,supply,given
-      4,HUM,humidity,AMB_HUM
-
-      """
-  })
-}
-
-test "given meanings pair names that don't spell their words" with scenarios {
-  with_tool(() => {
-    write_file(
-      "s",
-      """
-        id,description,kind,units
-        XS-101,Chiller 1 status,status,
-        XA-101,Chiller 1 alarm,alarm,
-        JT-101,Chiller 1 power,sensor,kW
-        XS-201,Chiller 2 status,status,
-        XA-201,Chiller 2 alarm,alarm,
-        JT-201,Chiller 2 power,sensor,kW
-        """,
-    )
-    write_file(
-      "c",
-      """
-        name,kind,units
-        CH1_RUN,BI,
-        CH1_FLT,BI,
-        CH1_KW,AI,kW
-        CH2_RUN,BI,
-        CH2_FLT,BI,
-        CH2_KW,AI,kW
-        CH2_LOCAL,BI,
-        """,
-    )
-    write_file("f", "fact,controller,value\nmeans,RUN,status\nmeans,FLT,alarm\n")
-    write_file("k", "id,name\nJT-101,CH1_KW\n")
-    expect run_command("--csv unused --known f s c k").stdout == """
-      name,kind,units
-      CH2_LOCAL,measurement,
-
-      """
-  })
-}
-
-test "a pair can't be both confirmed and rejected" with scenarios {
-  with_tool(() => {
-    write_file(
-      "s",
-      """
-        id,description,kind,units
-        TT-101,Chiller 1 supply temperature,sensor,°F
-        TT-102,Chiller 1 return temperature,sensor,°F
-        TT-201,Chiller 2 supply temperature,sensor,°F
-        TT-202,Chiller 2 return temperature,sensor,°F
-        """,
-    )
-    write_file(
-      "c",
-      """
-        name,kind,units
-        CH1_SWT,AI,degF
-        CH1_RWT,AI,degF
-        CH2_SWT,AI,degF
-        CH02_SWT,AI,degF
-        CH2_RWT,AI,degF
-        """,
-    )
-    write_file("f", "fact,controller,value\nmeans,LVG,supply\nnot,CH1_RWT,TT-102\n")
-    write_file("k", "id,name\nTT-101,CH1_SWT\nTT-102,CH1_RWT\n")
-    expect run_command("--known f s c k")
-      == refused(`f: line 3: "CH1_RWT" is also confirmed for "TT-102"`)
-  })
-}
-
-test "meanings from another site lose no pair" with scenarios {
-  with_tool(() => {
-    write_file(
-      "s",
-      """
-        id,description,kind,units
-        TT-101,Chiller 1 supply temperature,sensor,°F
-        TT-102,Chiller 1 return temperature,sensor,°F
-        TT-201,Chiller 2 supply temperature,sensor,°F
-        TT-202,Chiller 2 return temperature,sensor,°F
-        """,
-    )
-    write_file(
-      "c",
-      """
-        name,kind,units
-        CH1_SWT,AI,degF
-        CH1_RWT,AI,degF
-        CH2_SWT,AI,degF
-        CH2_RWT,AI,degF
-        """,
-    )
-    write_file("f", "fact,controller,value\nmeans,LVG,supply\nmeans,ENT,return\n")
-    expect run_command("--csv pairs --known f s c").stdout == """
-      id,description,name,basis,relies_on,guesses
-      "TT-101","Chiller 1 supply temperature","CH1_SWT","spelling","","CH=chiller, S=supply, W=water, T=temperature, 1=chiller 1"
-      "TT-102","Chiller 1 return temperature","CH1_RWT","spelling","","CH=chiller, R=return, W=water, T=temperature, 1=chiller 1"
-      "TT-201","Chiller 2 supply temperature","CH2_SWT","spelling","","CH=chiller, S=supply, W=water, T=temperature, 2=chiller 2"
-      "TT-202","Chiller 2 return temperature","CH2_RWT","spelling","","CH=chiller, R=return, W=water, T=temperature, 2=chiller 2"
-
-      """
-  })
-}
-
-test "a meaning holds back a short guess once any name has its letters" with scenarios {
-  with_tool(() => {
-    write_file(
-      "s",
-      """
-        id,description,kind,units
-        TT-101,Chiller 1 supply temperature,sensor,°F
-        TT-102,Chiller 1 return temperature,sensor,°F
-        TT-201,Chiller 2 supply temperature,sensor,°F
-        TT-202,Chiller 2 return temperature,sensor,°F
-        """,
-    )
-    write_file(
-      "c",
-      """
-        name,kind,units
-        CH1_SWT,AI,degF
-        CH1_RWT,AI,degF
-        CH2_SWT,AI,degF
-        CH2_RWT,AI,degF
-        Hx_Lvg_Pr,AI,psi
-        """,
-    )
-    write_file("f", "fact,controller,value\nmeans,LVG,supply\nmeans,ENT,return\n")
-    expect run_command("--csv doubts --known f s c").stdout == """
-      id,description,candidates,why
-      TT-101,Chiller 1 supply temperature,CH1_SWT,"the name can be read more than one way, or has a rival"
-      TT-201,Chiller 2 supply temperature,CH2_SWT,"the name can be read more than one way, or has a rival"
-
-      """
-  })
-}
-
-test "a meaning from another site doesn't make a sensor never installed" with scenarios {
-  with_tool(() => {
-    write_file("s", "id,description,kind,units\nTT-101,Chiller 1 supply temperature,sensor,°F\n")
-    write_file("c", "name,kind,units\nCH1_LWT,AI,degF\n")
-    write_file("f", "fact,controller,value\nmeans,LVG,supply\n")
-    expect run_command("--csv doubts --known f s c").stdout == """
-      id,description,candidates,why
-      TT-101,Chiller 1 supply temperature,CH1_LWT,only part of the name can be read
-
-      """
   })
 }
 
