@@ -1,59 +1,29 @@
-// These tests run the real main on a simulated machine.
+// Runs the real main on a simulated machine. The tests here are on the command line, the files and
+// the report. Those in command/ use the same helpers to show how plants are matched.
 import csv
 import server/scenarios { CommandResult, run_command, start_command, write_file }
 import ./sites
 
-const schedule = """
-  id,description,kind,units
-  T1,Supply temperature sensor on chiller one,sensor,°F
-  T2,Supply temperature sensor on chiller two,sensor,°F
-  T3,Supply temperature sensor on chiller three,sensor,°F
-  F3,Flow on chiller three,sensor,gpm
-  """
-
-const controller = """
-  name,kind,units
-  B1CH01SWT,AI,degF
-  B1CH02SWT,AI,degF
-  B1CH03SWT,AO,degF
-  B1CH03OP,AI,psi
-  """
-
-fn with_tool(scene: fn()) {
-  scenarios.run(main, autostart: false, files: [("s", schedule), ("c", controller)], scene)
-}
-
-fn run_confirming(rows: Str) -> CommandResult {
-  write_file("k", "id,name\n{rows}\n")
-  run_command("s c k")
-}
-
-pub fn refused(message: Str) -> CommandResult {
-  CommandResult { exit_code: 1, stderr: "sensormatch: {message}\n" }
-}
-
 // What the engineer supplies. Each file is given without its headings.
 pub data Files { schedule: Text, controller: Text, confirmed: Text? = none, facts: Text? = none }
 
-// Runs the command on these files, whose names are s, c, k and f.
-pub fn Files.run(self, options: Str = "") -> CommandResult {
-  var result = CommandResult {}, arguments = "{options} s c"
+// Runs the scene on a machine that has these files, as s, c, k and f.
+fn Files.with_tool(self, scene: fn()) {
   scenarios.run(main, autostart: false, () => {
     write_file("s", "id,description,kind,units\n{@schedule}\n")
     write_file("c", "name,kind,units\n{@controller}\n")
-    if @confirmed is some(rows) {
-      write_file("k", "id,name\n{rows}\n")
-      arguments.add(" k")
-    }
-
-    if @facts is some(rows) {
-      write_file("f", "fact,controller,value\n{rows}\n")
-      arguments = "--known f {arguments}"
-    }
-
-    result = run_command(arguments)
+    if @confirmed is some(rows) { write_file("k", "id,name\n{rows}\n") }
+    if @facts is some(rows) { write_file("f", "fact,controller,value\n{rows}\n") }
+    scene()
   })
+}
 
+// Runs the command on all of these files.
+pub fn Files.run(self, options: Str = "") -> CommandResult {
+  known = if @facts is none { "" } else { "--known f" }
+  confirmed = if @confirmed is none { "" } else { "k" }
+  var result = CommandResult {}
+  @with_tool(() => { result = run_command("{options} {known} s c {confirmed}") })
   result
 }
 
@@ -75,69 +45,120 @@ pub fn Files.rows(self, section: Section) -> Text {
   rows
 }
 
+pub fn refused(message: Str) -> CommandResult {
+  CommandResult { exit_code: 1, stderr: "sensormatch: {message}\n" }
+}
+
+pub const spec_example = Files {
+  schedule: """
+    T1,Supply temperature sensor on chiller one,sensor,°F
+    T2,Supply temperature sensor on chiller two,sensor,°F
+    T3,Supply temperature sensor on chiller three,sensor,°F
+    F3,Flow on chiller three,sensor,gpm
+    """,
+  controller: """
+    B1CH01SWT,AI,degF
+    B1CH02SWT,AI,degF
+    B1CH03SWT,AO,degF
+    B1CH03OP,AI,psi
+    """,
+  confirmed: "T2,B1CH02SWT",
+}
+
+fn run_confirming(rows: Text) -> CommandResult { Files { ..spec_example, confirmed: rows }.run() }
+
 test "the spec's example" with scenarios {
-  with_tool(() => {
-    expect run_confirming("T2,B1CH02SWT").stdout == """
-      Pairs: 2
-      id  description                               name       basis      relies_on      guesses
-      T1  Supply temperature sensor on chiller one  B1CH01SWT  round 1    1 2 3 4 5 6 7
-      T2  Supply temperature sensor on chiller two  B1CH02SWT  confirmed
+  expect spec_example.run().stdout == """
+    Pairs: 2
+    id  description                               name       basis      relies_on      guesses
+    T1  Supply temperature sensor on chiller one  B1CH01SWT  round 1    1 2 3 4 5 6 7
+    T2  Supply temperature sensor on chiller two  B1CH02SWT  confirmed
 
-      Glossary: 7
-      entry  controller   schedule     learned_from
-      1      CH           chiller      B1CH02SWT
-      2      S            supply       B1CH02SWT
-      3      W            water        B1CH02SWT
-      4      T            temperature  B1CH02SWT
-      5      n            chiller n    B1CH02SWT
-      6      the 1 of B1  (nothing)    B1CH02SWT
-      7      B            (nothing)    B1CH02SWT
+    Glossary: 7
+    entry  controller   schedule     learned_from
+    1      CH           chiller      B1CH02SWT
+    2      S            supply       B1CH02SWT
+    3      W            water        B1CH02SWT
+    4      T            temperature  B1CH02SWT
+    5      n            chiller n    B1CH02SWT
+    6      the 1 of B1  (nothing)    B1CH02SWT
+    7      B            (nothing)    B1CH02SWT
 
-      In doubt: 1
-      id  description                                 candidates  why
-      T3  Supply temperature sensor on chiller three  B1CH03SWT   the name reads well, but its kind or units are wrong
+    In doubt: 1
+    id  description                                 candidates  why
+    T3  Supply temperature sensor on chiller three  B1CH03SWT   the name reads well, but its kind or units are wrong
 
-      Seemingly never installed: 1
-      id  description            kind         units  not_ruled_out
-      F3  Flow on chiller three  measurement  gpm
+    Seemingly never installed: 1
+    id  description            kind         units  not_ruled_out
+    F3  Flow on chiller three  measurement  gpm
 
-      Unused controller names: 2
-      name       kind         units
-      B1CH03SWT  command      degF
-      B1CH03OP   measurement  psi
+    Unused controller names: 2
+    name       kind         units
+    B1CH03SWT  command      degF
+    B1CH03OP   measurement  psi
 
-      """
-  })
+    """
 }
 
 test "a confirmed pair that would break a rule stops the run" with scenarios {
-  with_tool(() => {
-    expect run_confirming("T3,B1CH03SWT") == refused(
-      `k: line 2: "T3" (measurement, °F) can't be paired with "B1CH03SWT" (command, degF)`
+  expect run_confirming("T3,B1CH03SWT")
+    == refused(`k: line 2: "T3" (measurement, °F) can't be paired with "B1CH03SWT" (command, degF)`)
+  expect run_confirming("T3,B1CH03OP") == refused(
+    `k: line 2: "T3" (measurement, °F) can't be paired with "B1CH03OP" (measurement, psi)`
+  )
+  expect run_confirming("T1,B1CH01SWT\nT2,B1CH01SWT")
+    == refused(`k: line 3: "B1CH01SWT" is already paired on line 2`)
+  expect run_confirming("T1,B1CH01SWT\nT1,B1CH02SWT")
+    == refused(`k: line 3: "T1" is already paired on line 2`)
+}
+
+test "a refusal names the line of the confirmed pair that's at fault" with scenarios {
+  files = Files {
+    schedule: """
+      TT-1,Chiller 1 supply temperature,sensor,°F
+      TT-2,Chiller 2 supply temperature,sensor,°F
+      """,
+    controller: "CH1_SWT,AI,degF\nCH2_SWT,AO,degF",
+    confirmed: "TT-1,CH1_SWT\nTT-2,CH2_SWT",
+  }
+
+  expect files.run()
+    == refused(`k: line 3: "TT-2" (measurement, °F) can't be paired with "CH2_SWT" (command, degF)`)
+}
+
+test "the lists may be separated by semicolons, and be in different units of one quantity"
+    with scenarios {
+  spec_example.with_tool(() => {
+    write_file(
+      "s",
+      """
+        id;description;kind;units
+        TT-1;Supply temperature, chiller 1;sensor;°C
+        TT-2;Supply temperature, chiller 2;sensor;°C
+        """,
     )
-    expect run_confirming("T3,B1CH03OP") == refused(
-      `k: line 2: "T3" (measurement, °F) can't be paired with "B1CH03OP" (measurement, psi)`
-    )
-    expect run_confirming("T1,B1CH01SWT\nT2,B1CH01SWT")
-      == refused(`k: line 3: "B1CH01SWT" is already paired on line 2`)
-    expect run_confirming("T1,B1CH01SWT\nT1,B1CH02SWT")
-      == refused(`k: line 3: "T1" is already paired on line 2`)
+    write_file("c", "name;kind;units\nCH1_SWT;AI;degF\nCH2_SWT;AI;degF\nCH2_SWT_SP;AO;degF\n")
+    write_file("k", "id,name\nTT-1,CH1_SWT\n")
+    expect run_command("--csv unused s c k")
+      == CommandResult { stdout: "name,kind,units\nCH2_SWT_SP,command,degF\n" }
+  })
+}
+
+test "the file of facts has to be there, and have its headings" with scenarios {
+  spec_example.with_tool(() => {
+    expect run_command("--known x s c").exit_code == 2
+    expect run_command("--known s s c") == refused(`s: line 1: there's no column called "fact"`)
   })
 }
 
 test "a table can be printed as CSV" with scenarios {
-  with_tool(() => {
-    write_file("k", "id,name\nT2,B1CH02SWT\n")
-    expect run_command("--csv missing s c k").stdout
-      == "id,description,kind,units,not_ruled_out\nF3,Flow on chiller three,measurement,gpm,\n"
-    expect run_command("--csv other s c k").exit_code == 2
-  })
+  expect spec_example.rows(:missing) == "F3,Flow on chiller three,measurement,gpm,"
+  expect spec_example.run("--csv other").exit_code == 2
 }
 
 test "the pairs can be fed back as confirmed, even if a name looks like a formula" with scenarios {
-  with_tool(() => {
-    write_file("c", "name,kind,units\n=CH1ST,AI,F\n=CH2ST,AI,F\n")
-    write_file("k", "id,name\nT1,=CH1ST\n")
+  files = Files { ..spec_example, controller: "=CH1ST,AI,F\n=CH2ST,AI,F", confirmed: "T1,=CH1ST" }
+  files.with_tool(() => {
     pairs = run_command("--csv pairs s c k").stdout
     expect pairs.count("'=CH") == 2
     write_file("k", pairs)
@@ -146,7 +167,7 @@ test "the pairs can be fed back as confirmed, even if a name looks like a formul
 }
 
 test "each exit code" with scenarios {
-  with_tool(() => {
+  spec_example.with_tool(() => {
     expect run_command("s c").exit_code == 0
     expect run_command("c s") == refused(`c: line 1: there's no column called "id"`)
     expect run_command("s x")
@@ -157,7 +178,7 @@ test "each exit code" with scenarios {
 }
 
 test "a reader that goes away ends the tool with 141" with scenarios {
-  with_tool(() => {
+  spec_example.with_tool(() => {
     process = start_command("s c")
     process.close_output()
     expect process.wait_for_exit(1m) == 141
@@ -221,7 +242,7 @@ test "the printed report has every point and every name once, and keeps the rule
     installed.push(row)
   }
 
-  with_tool(() => {
+  spec_example.with_tool(() => {
     write_csv("s", [["id", "description", "kind", "units"]] + points)
     write_csv("c", [["name", "kind", "units"]] + installed)
     write_csv("k", [["id", "name"]] + confirmed.map(((id, name)) => [id, name]))
@@ -237,104 +258,4 @@ test "the printed report has every point and every name once, and keeps the rule
       expect installed.has([row[2], point[2], point[3]])
     }
   })
-}
-
-// Runs the spec's example, with these rows in the file of facts.
-fn run_knowing(rows: Str) -> CommandResult {
-  write_file("k", "id,name\nT2,B1CH02SWT\n")
-  write_file("f", "fact,controller,value\n{rows}\n")
-  run_command("--known f s c k")
-}
-
-test "a file with no facts, or with patterns that match nothing, changes nothing" with scenarios {
-  with_tool(() => {
-    expect run_knowing(each("", "kind,BLR*,command\nunits,BLR*,psi"))
-      == run_confirming("T2,B1CH02SWT")
-  })
-}
-
-test "a mistake in a fact stops the run, and names the file and the line" with scenarios {
-  with_tool(() => {
-    (row, message) = each(
-      ("unit,*,psi", `"unit" isn't a fact: use kind, units, means, site or not`),
-      (",*,psi", "the fact is blank"),
-      ("kind,,AI", "the controller is blank"),
-      ("kind,*,", "the value is blank"),
-      ("units,,psi", "the controller is blank"),
-      ("units,*, ", "the value is blank"),
-      ("means,,supply", "the controller is blank"),
-      ("means,LVG,", "the value is blank"),
-      ("means,LVG_T,supply", `"LVG_T" has something other than letters`),
-      ("means,L T,supply", `"L T" has something other than letters`),
-      ("means,CH1,chiller", `"CH1" has something other than letters`),
-      ("means,CH,chiller 1", `"chiller 1" has a number`),
-      ("means,CH,chiller two", `"chiller two" has a number`),
-      ("means,CH,99999999999999999999", `"99999999999999999999" has a number`),
-      ("means,CH,the sensor", `"the sensor" has no word that a name could stand for`),
-      ("means,CH,%", `"%" has no word that a name could stand for`),
-      ("not,,T1", "the controller is blank"),
-      ("not,B1CH01SWT,", "the value is blank"),
-      ("not,B1CH01SWT,t1", `"t1" isn't in the schedule`),
-      ("not,b1ch01swt,T1", `"b1ch01swt" isn't in the controller's list`),
-      ("NOT,B1CH02SWT,T2", `"B1CH02SWT" is also confirmed for "T2"`),
-      ("site,,", "the controller is blank"),
-      ("site,B1,main", "a site has no value: its code goes under controller"),
-      ("kind,*,AV", `"AV" isn't a kind to fill in: use measurement, command, or a type such as AI`),
-      ("kind,*,up", `"up" isn't a kind to fill in: use measurement, command, or a type such as AI`),
-    )
-    expect run_knowing("kind,*,AI\n{row}") == refused("f: line 3: {message}")
-  })
-}
-
-test "the file of facts has to be there, and have its headings" with scenarios {
-  with_tool(() => {
-    expect run_command("--known x s c").exit_code == 2
-    expect run_command("--known s s c") == refused(`s: line 1: there's no column called "fact"`)
-  })
-}
-
-test "a site code makes no glossary entry, even from a confirmed name" with scenarios {
-  with_tool(() => {
-    expect run_knowing("site,B1,").stdout.contains("""
-      Glossary: 5
-      entry  controller  schedule     learned_from
-      1      CH          chiller      B1CH02SWT
-      2      S           supply       B1CH02SWT
-      3      W           water        B1CH02SWT
-      4      T           temperature  B1CH02SWT
-      5      n           chiller n    B1CH02SWT
-      """)
-  })
-}
-
-test "the lists may be separated by semicolons, and be in different units of one quantity"
-    with scenarios {
-  with_tool(() => {
-    write_file(
-      "s",
-      """
-        id;description;kind;units
-        TT-1;Supply temperature, chiller 1;sensor;°C
-        TT-2;Supply temperature, chiller 2;sensor;°C
-        """,
-    )
-    write_file("c", "name;kind;units\nCH1_SWT;AI;degF\nCH2_SWT;AI;degF\nCH2_SWT_SP;AO;degF\n")
-    write_file("k", "id,name\nTT-1,CH1_SWT\n")
-    expect run_command("--csv unused s c k")
-      == CommandResult { stdout: "name,kind,units\nCH2_SWT_SP,command,degF\n" }
-  })
-}
-
-test "a refusal names the line of the confirmed pair that's at fault" with scenarios {
-  files = Files {
-    schedule: """
-      TT-1,Chiller 1 supply temperature,sensor,°F
-      TT-2,Chiller 2 supply temperature,sensor,°F
-      """,
-    controller: "CH1_SWT,AI,degF\nCH2_SWT,AO,degF",
-    confirmed: "TT-1,CH1_SWT\nTT-2,CH2_SWT",
-  }
-
-  expect files.run()
-    == refused(`k: line 3: "TT-2" (measurement, °F) can't be paired with "CH2_SWT" (command, degF)`)
 }

@@ -1,6 +1,6 @@
 // Runs the command with a file of what the engineer already knows.
-import server/scenarios
-import ../main { Files, refused }
+import server/scenarios { CommandResult }
+import ../main { Files, refused, spec_example }
 
 // Every point has its own name, and there's no other.
 const two_chillers = Files {
@@ -16,6 +16,43 @@ const two_chillers = Files {
     CH2_SWT,AI,degF
     CH2_RWT,AI,degF
     """,
+}
+
+fn run_knowing(rows: Text) -> CommandResult { Files { ..spec_example, facts: rows }.run() }
+
+test "a file with no facts, or with patterns that match nothing, changes nothing" with scenarios {
+  expect run_knowing(each("", "kind,BLR*,command\nunits,BLR*,psi")) == spec_example.run()
+}
+
+test "a mistake in a fact stops the run, and names the file and the line" with scenarios {
+  (row, message) = each(
+    ("unit,*,psi", `"unit" isn't a fact: use kind, units, means, site or not`),
+    (",*,psi", "the fact is blank"),
+    ("kind,,AI", "the controller is blank"),
+    ("kind,*,", "the value is blank"),
+    ("units,,psi", "the controller is blank"),
+    ("units,*, ", "the value is blank"),
+    ("means,,supply", "the controller is blank"),
+    ("means,LVG,", "the value is blank"),
+    ("means,LVG_T,supply", `"LVG_T" has something other than letters`),
+    ("means,L T,supply", `"L T" has something other than letters`),
+    ("means,CH1,chiller", `"CH1" has something other than letters`),
+    ("means,CH,chiller 1", `"chiller 1" has a number`),
+    ("means,CH,chiller two", `"chiller two" has a number`),
+    ("means,CH,99999999999999999999", `"99999999999999999999" has a number`),
+    ("means,CH,the sensor", `"the sensor" has no word that a name could stand for`),
+    ("means,CH,%", `"%" has no word that a name could stand for`),
+    ("not,,T1", "the controller is blank"),
+    ("not,B1CH01SWT,", "the value is blank"),
+    ("not,B1CH01SWT,t1", `"t1" isn't in the schedule`),
+    ("not,b1ch01swt,T1", `"b1ch01swt" isn't in the controller's list`),
+    ("NOT,B1CH02SWT,T2", `"B1CH02SWT" is also confirmed for "T2"`),
+    ("site,,", "the controller is blank"),
+    ("site,B1,main", "a site has no value: its code goes under controller"),
+    ("kind,*,AV", `"AV" isn't a kind to fill in: use measurement, command, or a type such as AI`),
+    ("kind,*,up", `"up" isn't a kind to fill in: use measurement, command, or a type such as AI`),
+  )
+  expect run_knowing("kind,*,AI\n{row}") == refused("f: line 3: {message}")
 }
 
 test "a kind is filled in where the controller's list has AV or the like" with scenarios {
@@ -122,6 +159,18 @@ test "a name is read from just after its site code, and printed whole" with scen
   }
 
   expect files.rows(:unused) == "B12CH01KW,measurement,kW"
+}
+
+test "a site code makes no glossary entry, even from a confirmed name" with scenarios {
+  expect run_knowing("site,B1,").stdout.contains("""
+    Glossary: 5
+    entry  controller  schedule     learned_from
+    1      CH          chiller      B1CH02SWT
+    2      S           supply       B1CH02SWT
+    3      W           water        B1CH02SWT
+    4      T           temperature  B1CH02SWT
+    5      n           chiller n    B1CH02SWT
+    """)
 }
 
 test "given meanings open the glossary, once each, and aren't learned again" with scenarios {
