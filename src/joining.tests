@@ -102,6 +102,5 @@ test "an offset still shows where the other number has a place of its own" {
     each(("Tower #-1 speed", "TWR1#_1_SPD"), ("Tower # cell 1 speed", "TWR1#_C1_SPD"))
   schedule = [wording.replace("#", "1"), wording.replace("#", "2")]
   controller = [naming.replace("#", "1"), naming.replace("#", "2")]
-  expect outcome(settled(schedule.map(each => each[..]), controller.map(each => each[..]), 1))
-    == ["{schedule[1]} = {controller[1]}"]
+  expect outcome(settled(schedule, controller, 1)) == ["{schedule[1]} = {controller[1]}"]
 }

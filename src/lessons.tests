@@ -71,7 +71,7 @@ fn learned(machine: Part, function: Part, confirmed: Size, edit rng: random.Rng)
     controller.push("{site}{machine.letters}{number}{gap}{function.letters.replace("_", gap)}")
   }
 
-  ledger = samples.settled(schedule.map(row => row[..]), controller.map(row => row[..]), confirmed)
+  ledger = samples.settled(schedule, controller, confirmed)
   ledger.entries.map(entry => entry.lesson)
 }
 

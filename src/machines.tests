@@ -82,11 +82,7 @@ fn draw(scheme: Scheme, edit rng: random.Rng) -> Lists {
 }
 
 fn check_pairs(lists: Lists, seed: Int) {
-  result = settled(
-    lists.schedule.map(row => row[..]),
-    lists.controller.map(row => row[..]),
-    lists.confirmed,
-  )
+  result = settled(lists.schedule, lists.controller, lists.confirmed)
   plant = result.plant
   wrong = result.pairs
     .map(pair => (plant.schedule[pair.link.point].id, plant.controller[pair.link.name].id))
@@ -187,7 +183,7 @@ test "one such pair shows the offset, even under initials that the name doesn't 
   layout = each("M_F#", "#_M_F")
   schedule = ["{machine}1 flow", "{machine}2 flow"]
   controller = [2, 3, 1].map(number => laid_out(layout, letters, "FLW", number))
-  result = settled(schedule.map(row => row[..]), controller.map(row => row[..]), 1)
+  result = settled(schedule, controller, 1)
   expect result.pairs.map(pair => pair.link.name) == [0, 1]
 }
 
@@ -214,7 +210,7 @@ test "letters that don't spell the machine may be its own, if other names have t
     ((machine, ending, number)) => laid_out(layout, machine, ending, number)
   )
   schedule = ["Chiller 1 flow|gpm", "Pump 1 status", "Chiller 1 power|kW", "Pump 1 power|kW"]
-  result = settled(schedule, names.map(row => row[..]), 2)
+  result = settled(schedule, names, 2)
   expect result.pairs.all(pair => pair.link.point == pair.link.name)
   expect leftovers.find(result, Parsed(result))
     .all(each => each.reason == :numbering and each.names == [2])

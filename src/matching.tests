@@ -1,4 +1,4 @@
-import ./samples { settled }
+import ./samples { settled, solved }
 
 // Lists the pairs that the program made, in the order that it made them.
 fn made(ledger: Ledger) -> List<Text> {
@@ -195,14 +195,16 @@ test "letters that spell two families' initials are guessed only once the other 
 
 test "letters that spell a word in the same place elsewhere teach nothing" {
   schedule = ["AHU 1 status", "AHU 1 filter fault|A", "AHU 2 fan fault|{each("A", "psi")}"]
-  ledger = settled(schedule.map(row => row[..]), ["AHU1_STS", "AHU1_F_FLT|A"], 1)
+  ledger = settled(schedule, ["AHU1_STS", "AHU1_F_FLT|A"], 1)
   is_rival = schedule[2].ends_with("A")
   basis = if is_rival { "spelled" } else { "deduced(1)" }
   expect made(ledger) == ["AHU 1 filter fault = AHU1_F_FLT {basis}"]
   expect cited_for(ledger, :abbreviation("f", ["filter"])).is_empty() == is_rival
 }
 
-test "empty lists give nothing" { expect made(settled([], [], 0)).is_empty() }
+test "empty lists give nothing" {
+  expect made(solved(Plant { schedule: [], controller: [] }, [])).is_empty()
+}
 
 // Lists what's learned about letters from one confirmed pair.
 fn abbreviations_from(text: Str, name: Str) -> Text {
@@ -284,9 +286,12 @@ test "machines that are confirmed as swapped aren't lined up under another wordi
 }
 
 test "a meter's own number isn't taken for its chiller's" {
-  schedule = ["Chiller 2 power|kW", "Chiller 2 status", "Chiller 1 flow|gpm", "Chiller 2 flow|gpm"]
+  schedule = [
+    "Chiller 2 power|kW", "Chiller 2 status", "Chiller 1 flow|gpm", "Chiller 2 flow|gpm",
+    "Chiller 3 flow|gpm",
+  ]
   controller = ["MTR3_KW|kW", "CHLR2_STS", "CHLR1_FLW|gpm", "CHLR3_FLW|gpm"]
-  expect made(settled(schedule + ["Chiller 3 flow|gpm"], controller, each(1, 2))).is_empty()
+  expect made(settled(schedule, controller, each(1, 2))).is_empty()
 }
 
 test "a number that two confirmed machines share settles neither" {

@@ -1,4 +1,5 @@
-// Builds small plants for tests. Each row is "text", or "text|units", or "text|units|kind".
+// Builds small plants for tests. Each row is "text", or "text|units", or "text|units|kind". Its
+// text is its id too, unless it begins with "id: ".
 import ./comparing { Parsed }
 import ./ledger { Ledger }
 import ./leftovers
@@ -11,12 +12,22 @@ pub fn point(row: Str) -> Point {
   cells = row.split('|').list()
   unit_text = cells.get(1) else ""
   kind = Kind.parse(cells.get(2) else "AI") else panic("the test names a kind")
-  Point { id: cells[0], text: cells[0], kind, unit: units.parse(unit_text), unit_text }
+  (id, text) = cells[0].cut_text(": ")
+  Point { id, text: text else id, kind, unit: units.parse(unit_text), unit_text }
 }
 
-// The first `confirmed` rows of the two lists are confirmed as pairs.
-pub fn settled(schedule: [Str], controller: [Str], confirmed: Size, facts: Str = "") -> Ledger {
-  plant = Plant { schedule: schedule.map(point), controller: controller.map(point) }
+// The first `confirmed` rows of the two lists are confirmed as pairs. A row is a Str or a Text.
+pub fn settled<S: Shown, C: Shown>(
+  schedule: [S],
+  controller: [C],
+  confirmed: Size = 0,
+  facts: Str = "",
+) -> Ledger {
+  plant = Plant {
+    schedule: schedule.map(row => point("{row}")),
+    controller: controller.map(row => point("{row}")),
+  }
+
   solved(plant, List.filled_by(confirmed, at => Link { point: at, name: at }), facts)
 }
 

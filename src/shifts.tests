@@ -15,7 +15,7 @@ const layouts: List<(Str, Str)> = [
 fn chillers(scheduled: [Int], installed: [Int], layout: (Str, Str), confirmed: Size) -> Ledger {
   schedule = ["Pump 1 supply temperature|F"] + scheduled.map(n => layout.0.replace("#", "{n}"))
   controller = ["P3_SWT|F"] + installed.map(n => layout.1.replace("#", "{n}"))
-  settled(schedule.map(row => row[..]), controller.map(row => row[..]), 1 + confirmed)
+  settled(schedule, controller, 1 + confirmed)
 }
 
 // Returns each paired chiller's number in the schedule, and in the controller.

@@ -51,7 +51,7 @@ test "a machine with no pair is in doubt just where a name that's no machine's r
     })
 
     controller = names.map(slot => "{prefixes[slot.machine]}_{functions[slot.function].1}")
-    result = settled(schedule.map(row => row[..]), controller.map(row => row[..]), 1)
+    result = settled(schedule, controller, 1)
     expect result.pairs.all(pair => points[pair.link.point] == names[pair.link.name])
 
     // The confirmed pair shows whose a name is only for the first `regular` machines.
@@ -99,7 +99,7 @@ test "a machine's pair counts however it's worded, and so does a pair on one of 
     ("Chiller 1 flow 1", "Chiller 2 flow 1", "FLW1"),
   )
   names = ["CH1_{ending}", name, "CH3_{ending}"]
-  expect explained([first, paired, second], names.map(row => row[..]), 2) == "missing"
+  expect explained([first, paired, second], names, 2) == "missing"
 }
 
 test "another family's pair or number doesn't count" {

@@ -1,22 +1,10 @@
 import random
 import ./comparing { Parsed }
 import ./glossary { Lesson }
-import ./ledger { Ledger }
 import ./leftovers
 import ./points { Point }
-import ./samples { outcome, solved }
+import ./samples { outcome, settled, solved }
 import ./sites
-
-// Each point is "id: " and then a row as in samples.point. The first `confirmed` rows are pairs.
-fn settled(schedule: [Str], controller: [Str], confirmed: Size = 0, facts: Str = "") -> Ledger {
-  scheduled = schedule.map(row => {
-    (id, some(rest)) = row.cut_text(": ") else panic("the test gives an id")
-    Point { ..samples.point(rest), id }
-  })
-
-  plant = Plant { schedule: scheduled, controller: controller.map(samples.point) }
-  solved(plant, List.filled_by(confirmed, at => Link { point: at, name: at }), facts)
-}
 
 fn is_paired_by_tag(id: Str, name: Str, facts: Str = "") -> Bool {
   settled(["{id}: Flow"], [name], 0, facts).pairs.any(pair => pair.basis == :tagged)
@@ -258,7 +246,7 @@ fn pumps_beside(tags: [Text], seed: Int) -> (List<Text>, List<Lesson>) {
     controller.push("{tag}|psi")
   }
 
-  result = settled(schedule.map(row => row[..]), controller.map(row => row[..]), confirmed)
+  result = settled(schedule, controller, confirmed)
   expect result.pairs.count(pair => pair.basis == :tagged) == tags.size
   (outcome(result)[tags.size..].map(line => copy line), result.entries.map(entry => entry.lesson))
 }

@@ -68,7 +68,7 @@ test "so is a pair whose name could be read across its number" {
   )
   schedule = [text.replace("#", "1"), text.replace("#", "2")]
   controller = [name.replace("#", "1"), name.replace("#", "2")]
-  result = settled(schedule.map(row => row[..]), controller.map(row => row[..]), 1)
+  result = settled(schedule, controller, 1)
   expect result.pairs.size == 2
   check_twins(result.plant, result.confirmed, result.pairs[1].link, each(true, false))
 }
