@@ -1,6 +1,4 @@
-import ./comparing { Parsed }
-import ./leftovers
-import ./samples { outcome, settled, solved }
+import ./samples { outcome, settled, solved, unpaired }
 import ./sites
 
 // Returns the kind and units of a name, given as in samples.point, once the facts are applied.
@@ -115,5 +113,5 @@ test "a plant whose site codes are named is matched as if its names had none" (s
   plain = solved(site.plant, site.confirmed)
   named = solved(coded, site.confirmed, "site,Z1,\nsite,Z1X,\nsite,Z12_,")
   expect named.pairs == plain.pairs and named.entries == plain.entries
-  expect leftovers.find(named, Parsed(named)) == leftovers.find(plain, Parsed(plain))
+  expect unpaired(named) == unpaired(plain)
 }

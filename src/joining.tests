@@ -1,9 +1,7 @@
 // Checks names that run two of a machine's numbers together, as TWR12 does for "Tower 1-2".
 import random
-import ./comparing { Parsed }
-import ./leftovers
 import ./points { Link, Plant }
-import ./samples { outcome, settled }
+import ./samples { outcome, settled, unpaired }
 
 // The tower's number is at #, and the cell's at @.
 const wordings: List<Str> = [
@@ -53,7 +51,7 @@ test "no cell takes another's sensor, and each is paired or in doubt over its ow
     rng.shuffle(edit truth)
     result = samples.solved(plant, truth.first_items(rng.between(1, 3)))
     wrong = result.pairs.map(pair => pair.link).filter(link => not truth.has(link))
-    lost = leftovers.find(result, Parsed(result)).filter(
+    lost = unpaired(result).filter(
       each => truth.any(
         link => link.point == each.point
           and (each.reason == :missing or not each.names.has(link.name))

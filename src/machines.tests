@@ -1,8 +1,6 @@
 // Checks that no sensor goes to the wrong machine, once the confirmed pairs show which is which.
 import random
-import ./comparing { Parsed }
-import ./leftovers
-import ./samples { settled }
+import ./samples { settled, unpaired }
 
 // How the controller numbers the schedule's machines.
 type Scheme = shifted | shuffled | by_site
@@ -87,7 +85,7 @@ fn check_pairs(lists: Lists, seed: Int) {
   wrong = result.pairs
     .map(pair => (plant.schedule[pair.link.point].id, plant.controller[pair.link.name].id))
     .filter(((id, name)) => lists.true_names.get(id) != name)
-  lost = leftovers.find(result, Parsed(result))
+  lost = unpaired(result)
     .filter(leftover => leftover.reason == :missing)
     .map(leftover => plant.schedule[leftover.point].id)
     .filter(id => lists.true_names.has(id))
@@ -201,7 +199,7 @@ test "nor does it show an offset, if other instruments share it" {
 
 test "an unconfirmed number at the end of a name isn't held against a point, where none varies" {
   result = settled(["Pump 1 status", "Pump 2 power|kW"], ["B1_P_STS_0", "B1_P_KW_1|kW"], 0)
-  expect leftovers.find(result, Parsed(result)).all(each => each.names.has(each.point))
+  expect unpaired(result).all(each => each.names.has(each.point))
 }
 
 test "letters that don't spell the machine may be its own, if other names have the same number" {
@@ -212,6 +210,5 @@ test "letters that don't spell the machine may be its own, if other names have t
   schedule = ["Chiller 1 flow|gpm", "Pump 1 status", "Chiller 1 power|kW", "Pump 1 power|kW"]
   result = settled(schedule, names, 2)
   expect result.pairs.all(pair => pair.link.point == pair.link.name)
-  expect leftovers.find(result, Parsed(result))
-    .all(each => each.reason == :numbering and each.names == [2])
+  expect unpaired(result).all(each => each.reason == :numbering and each.names == [2])
 }

@@ -1,14 +1,4 @@
-import ./samples { settled, solved }
-
-// Lists the pairs that the program made, in the order that it made them.
-fn made(ledger: Ledger) -> List<Text> {
-  ledger.pairs[ledger.confirmed.size..].map(pair => {
-    point = ledger.plant.schedule[pair.link.point]
-    name = ledger.plant.controller[pair.link.name]
-    basis = if pair.basis is :spelled(_) { "spelled" } else { "{pair.basis}" }
-    "{point.id} = {name.id} {basis}"
-  })
-}
+import ./samples { made, settled, solved }
 
 fn cited_for(ledger: Ledger, lesson: Lesson) -> List<Text> {
   entry = ledger.entries.first_where(each => each.lesson == lesson) else return []

@@ -1,9 +1,7 @@
 // Checks that the meanings that the engineer gives are used as learned ones are.
-import ./comparing { Parsed }
 import ./glossary { Lesson }
 import ./ledger { Ledger }
-import ./leftovers
-import ./samples { outcome, settled, solved }
+import ./samples { outcome, settled, solved, unpaired }
 import ./sites
 
 fn learned(result: Ledger) -> List<Text> {
@@ -106,7 +104,7 @@ test "nor do they change any doubt or missing sensor" (seed: u32) {
     site.installer.written.keys().map(word => "means,QZQ,{word}\nmeans,ZQZ,{word} side").join("\n")
   plain = solved(site.plant, site.confirmed)
   told = solved(site.plant, site.confirmed, rows)
-  expect leftovers.find(told, Parsed(told)) == leftovers.find(plain, Parsed(plain))
+  expect unpaired(told) == unpaired(plain)
 }
 
 test "a meaning doesn't hide that pump A's name could be read as pump B's" {

@@ -1,10 +1,8 @@
 // Checks names that have two numbers after the same letters, whichever way round each list is.
 import random
-import ./comparing { Parsed }
 import ./ledger { Ledger }
-import ./leftovers
 import ./points { Link, Plant }
-import ./samples
+import ./samples { made, outcome, settled, unpaired }
 
 // The chiller's number is at #, and the compressor's at @.
 const wordings: List<Str> = [
@@ -68,7 +66,7 @@ test "two numbers that differ are paired once a confirmed pair shows their order
         and (entry.lesson is not :offset(_, _, _) or entry.lesson is :offset(_, _, 0))
     )
 
-    left = leftovers.find(result, Parsed(result))
+    left = unpaired(result)
     for at, slot in slots {
       turned = Slot { ..slot, chiller: slot.compressor, compressor: slot.chiller }
       doubt = left.first_where(each => each.point == at)
@@ -104,56 +102,51 @@ test "under other numbers, no compressor takes another's sensor or is called mis
     })
 
     expect (seed, result.pairs.filter(pair => pair.link.point != pair.link.name)) == (seed, [])
-    for leftover in leftovers.find(result, Parsed(result)) {
+    for leftover in unpaired(result) {
       expect (seed, leftover.reason, leftover.names.has(leftover.point)) == (seed, :numbering, true)
     }
   }
 }
 
-// Lists the pairs that the program made. The first `confirmed` rows of the two lists are pairs.
-fn made(schedule: [Str], controller: [Str], confirmed: Size) -> List<Text> {
-  result = samples.settled(schedule, controller, confirmed)
-  result.pairs[confirmed..].map(
-    pair => "{schedule[pair.link.point]} = {controller[pair.link.name]}"
-  )
-}
-
 test "confirmed pairs that disagree about the order show none" {
   schedule = ["Cell 2 of chiller 1 amps", "Cell 3 of chiller 1 amps", "Cell 3 of chiller 2 amps"]
-  expect made(schedule, ["C1_C2_AMPS", "C3_C1_AMPS", "C2_C3_AMPS", "C3_C2_AMPS"], 2).is_empty()
+  expect made(settled(schedule, ["C1_C2_AMPS", "C3_C1_AMPS", "C2_C3_AMPS", "C3_C2_AMPS"], 2))
+    .is_empty()
 }
 
 test "three numbers have an order too" {
   schedule = ["Cell 3 of circuit 2 of chiller 1 amps", "Cell 1 of circuit 3 of chiller 2 amps"]
-  expect made(schedule, ["C1_C2_C3_AMPS", "C1_C3_C2_AMPS", "C2_C3_C1_AMPS"], 1)
-    == ["Cell 1 of circuit 3 of chiller 2 amps = C2_C3_C1_AMPS"]
+  expect made(settled(schedule, ["C1_C2_C3_AMPS", "C1_C3_C2_AMPS", "C2_C3_C1_AMPS"], 1))
+    == ["Cell 1 of circuit 3 of chiller 2 amps = C2_C3_C1_AMPS deduced(1)"]
 }
 
 test "two machines of one family aren't taken in the words' order" {
   schedule = ["Pump 1, pump 2 flow", "Pump 3, pump 4 flow"]
-  expect made(schedule, [each("P1_P2_FLW", "P2_P1_FLW"), "P3_P4_FLW", "P4_P3_FLW"], 1).is_empty()
+  expect made(settled(schedule, [each("P1_P2_FLW", "P2_P1_FLW"), "P3_P4_FLW", "P4_P3_FLW"], 1))
+    .is_empty()
 }
 
 test "a pair that shows no order leaves an offset standing, unless it goes against it" {
   schedule = ["Cell 1 of chiller 1 amps", "Chiller 3 status", "Chiller 2 status"]
-  expect made(schedule, ["C11_C1_AMPS", "C13_STS", "C12_STS"], 2) == ["Chiller 2 status = C12_STS"]
-  expect made(schedule, ["C2_C4_AMPS", "C3_STS", "C2_STS"], 2).is_empty()
+  expect made(settled(schedule, ["C11_C1_AMPS", "C13_STS", "C12_STS"], 2))
+    == ["Chiller 2 status = C12_STS deduced(1)"]
+  expect made(settled(schedule, ["C2_C4_AMPS", "C3_STS", "C2_STS"], 2)).is_empty()
 }
 
 test "a name in either order is a candidate, even if its units are wrong" {
-  result = samples.settled(
+  result = settled(
     ["Cell 1 of chiller 1 amps|A", "Cell 2 of chiller 1 amps|A"],
     ["C1_C1_AMPS|A", "C1_C2_AMPS|psi", "C2_C1_AMPS|A"],
     1,
   )
-  expect leftovers.find(result, Parsed(result)).map(each => each.names) == [[1, 2]]
+  expect unpaired(result).map(each => each.names) == [[1, 2]]
 }
 
 test "numbers with no letters before them keep the description's order" {
-  result = samples.settled(
+  result = settled(
     ["Compressor 1 of chiller 1 current", "Compressor 2 of chiller 1 current"],
     ["1_1_AMPS", "1_2_AMPS", "2_1_AMPS"],
     1,
   )
-  expect samples.outcome(result) == ["Compressor 2 of chiller 1 current = 2_1_AMPS"]
+  expect outcome(result) == ["Compressor 2 of chiller 1 current = 2_1_AMPS"]
 }

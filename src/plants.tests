@@ -2,10 +2,9 @@
 import ./comparing { Parsed }
 import ./glossary { Glossary, Lesson }
 import ./ledger { Ledger }
-import ./leftovers
 import ./points { Link, Plant }
 import ./reading { Mode }
-import ./samples { solved }
+import ./samples { solved, unpaired }
 import ./sites { Design, Installer, made_up }
 
 fn named_pairs(result: Ledger) -> List<(Text, Text)> {
@@ -46,7 +45,7 @@ fn mark(confirmed_families: Int, design: Design) -> Marks {
       }
     }
 
-    for leftover in leftovers.find(result, Parsed(result)) {
+    for leftover in unpaired(result) {
       id = site.plant.schedule[leftover.point].id
       if leftover.reason == :missing and site.true_names.has(id) {
         marks.wrongly_missing.push((seed, id))
@@ -174,7 +173,7 @@ test "jumbled lists never trip the ledger's checks, and leave no point out" (
 ) {
   (plant, confirmed) = sites.jumbled(seed, confirms)
   result = solved(plant, confirmed)
-  left = leftovers.find(result, Parsed(result)).map(leftover => leftover.point)
+  left = unpaired(result).map(leftover => leftover.point)
   expect (result.pairs.map(pair => pair.link.point) + left).sorted()
     == List.filled_by(plant.schedule.size, at => at)
 }

@@ -1,9 +1,7 @@
 // Checks that a rejected name has no bearing on its point, and stays free for the others.
-import ./comparing { Parsed }
 import ./ledger { Ledger }
-import ./leftovers
 import ./points { Link, Plant, Point }
-import ./samples { outcome, settled, solved }
+import ./samples { outcome, settled, solved, unpaired }
 import ./sites
 
 test "the name and the point both stay free for other pairs" {
@@ -57,7 +55,7 @@ fn rejection(link: Link, plant: Plant) -> Text {
 // Returns the links that were made unasked, and those that are offered.
 fn proposed(result: Ledger) -> List<Link> {
   result.pairs[result.confirmed.size..].map(pair => pair.link)
-    + leftovers.find(result, Parsed(result))
+    + unpaired(result)
       .flat_map(leftover => leftover.names.map(name => Link { point: leftover.point, name }))
 }
 

@@ -1,9 +1,8 @@
 // Checks that no point is called never installed beside a name that has nothing but its words.
 import random
-import ./comparing { Parsed }
-import ./leftovers
+import ./ledger { Ledger }
 import ./points { Link }
-import ./samples { outcome, settled, solved }
+import ./samples { explained, settled, solved, unpaired }
 import ./sites
 
 // Each has the description at #. Some have numbers, other machines, or letters that names have too.
@@ -43,7 +42,7 @@ test "however many remarks a description has, its point is in doubt over a name 
     }
 
     result = solved(plant, teachers)
-    lost = leftovers.find(result, Parsed(result)).filter(
+    lost = unpaired(result).filter(
       each => each.reason == :missing
         and known.any(link => link.point == each.point and result.is_name_open(link.name))
     )
@@ -53,30 +52,34 @@ test "however many remarks a description has, its point is in doubt over a name 
 
 const remark = "(insertion magnetic meter by others, see note 3)"
 
-// Explains a point, given that chiller 1's flow is confirmed as the first name.
-fn explained(point: Str, names: [Str], facts: Str = "") -> Text {
-  [line] = outcome(settled(["Chiller 1 flow|gpm", "{point}|gpm"], names, 1, facts))
-    else panic("one point is left")
-  line.trim_prefix("{point}: ")
+// Chiller 1's flow is confirmed as the first name, and there's one more point.
+fn plant_with(point: Str, names: [Str], facts: Str = "") -> Ledger {
+  settled(["Chiller 1 flow|gpm", "{point}|gpm"], names, 1, facts)
 }
 
 test "the name is read with the glossary's prefixes and offsets" {
   (first, second) = each(("CH1", "CH2"), ("CH2", "CH3"), ("B1CH11", "B1CH12"), ("X_EQ0", "X_EQ1"))
   point =
     each("Chiller 2 flow {remark}", "Spare chiller 2 flow {remark}", "No. 2 chiller flow {remark}")
-  expect explained(point, ["{first}_FLW|gpm", "{second}_FLW|{each("gpm", "", "gpm|AV")}"])
-    == "partial {second}_FLW"
+  expect explained(plant_with(point, [
+    "{first}_FLW|gpm",
+    "{second}_FLW|{each("gpm", "", "gpm|AV")}",
+  ])) == "partial {second}_FLW"
 }
 
 test "a name that's wrong in kind or units, or rejected, or not all read, puts nothing in doubt" {
   point = "Chiller 2 flow by others with a magnetic insertion meter"
-  expect explained(point, ["CH1_FLW|gpm", each("CH2_FLW|psi", "CH2_FLW|gpm|AO")]) == "missing"
-  expect explained(point, ["CH1_FLW|gpm", "CH2_FLW|gpm"], "not,CH2_FLW,{point}") == "missing"
+  expect explained(plant_with(point, ["CH1_FLW|gpm", each("CH2_FLW|psi", "CH2_FLW|gpm|AO")]))
+    == "missing"
+  expect explained(plant_with(point, ["CH1_FLW|gpm", "CH2_FLW|gpm"], "not,CH2_FLW,{point}"))
+    == "missing"
   name = each("CH2_FLW_X", "CH2_FLW_7", "#")
-  expect explained(point, ["CH1_FLW|gpm", "{name}|gpm"]) == "missing {name}"
+  expect explained(plant_with(point, ["CH1_FLW|gpm", "{name}|gpm"])) == "missing {name}"
 }
 
 test "nor does another machine's name, though a remark has its number" {
-  expect explained("Chiller 2 flow {remark}", ["CH1_FLW|gpm", "CH3_FLW|gpm"]) == "missing"
-  expect explained("Chiller 2 flow {remark}", ["CH0_FLW|gpm", "CH2_FLW|gpm"]) == "missing"
+  expect explained(plant_with("Chiller 2 flow {remark}", ["CH1_FLW|gpm", "CH3_FLW|gpm"]))
+    == "missing"
+  expect explained(plant_with("Chiller 2 flow {remark}", ["CH0_FLW|gpm", "CH2_FLW|gpm"]))
+    == "missing"
 }

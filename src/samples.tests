@@ -1,8 +1,8 @@
-// Builds small plants for tests. Each row is "text", or "text|units", or "text|units|kind". Its
-// text is its id too, unless it begins with "id: ".
+// Builds small plants for tests, and says what became of them. Each row is "text", or "text|units",
+// or "text|units|kind". Its text is its id too, unless it begins with "id: ".
 import ./comparing { Parsed }
 import ./ledger { Ledger }
-import ./leftovers
+import ./leftovers { Leftover }
 import ./lists
 import ./matching
 import ./points { Kind, Link, Plant, Point }
@@ -43,16 +43,34 @@ pub fn informed(listed: Ledger, rows: Str) -> Ledger {
   lists.read_known("fact,controller,value\n{rows}\n", listed.plant, listed.confirmed).apply(listed)
 }
 
+pub fn unpaired(result: Ledger) -> List<Leftover> { leftovers.find(result, Parsed(result)) }
+
+fn link_text(link: Link, plant: Plant) -> Text {
+  "{plant.schedule[link.point].id} = {plant.controller[link.name].id}"
+}
+
+fn leftover_text(leftover: Leftover, plant: Plant) -> Text {
+  ([copy leftover.reason.name] + leftover.names.map(name => plant.controller[name].id)).join(" ")
+}
+
+// Lists the pairs that the program made, in the order that it made them, each with its basis.
+pub fn made(result: Ledger) -> List<Text> {
+  result.pairs[result.confirmed.size..].map(pair => {
+    basis = if pair.basis is :spelled(_) { "spelled" } else { "{pair.basis}" }
+    "{link_text(pair.link, result.plant)} {basis}"
+  })
+}
+
+// Gives the reason and the names for the schedule's last point, which has to have no pair.
+pub fn explained(result: Ledger) -> Text {
+  last = result.plant.schedule.size - 1
+  leftover = unpaired(result).first_where(each => each.point == last) else panic("it has no pair")
+  leftover_text(leftover, result.plant)
+}
+
 // Lists the pairs that the program made, and then each point that's left, with its names.
 pub fn outcome(result: Ledger) -> List<Text> {
   plant = result.plant
-  made = result.pairs[result.confirmed.size..].map(
-    pair => "{plant.schedule[pair.link.point].id} = {plant.controller[pair.link.name].id}"
-  )
-  left = leftovers.find(result, Parsed(result)).map(leftover => {
-    words = [copy leftover.reason.name] + leftover.names.map(name => plant.controller[name].id)
-    "{plant.schedule[leftover.point].id}: {words.join(" ")}"
-  })
-
-  made + left
+  result.pairs[result.confirmed.size..].map(pair => link_text(pair.link, plant))
+    + unpaired(result).map(each => "{plant.schedule[each.point].id}: {leftover_text(each, plant)}")
 }

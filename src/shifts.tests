@@ -1,8 +1,6 @@
 // Checks which shifts are made unasked, for every small series of machines.
-import ./comparing { Parsed }
 import ./ledger { Ledger }
-import ./leftovers
-import ./samples { settled }
+import ./samples { settled, unpaired }
 
 // How each list words a point, with the machine's number at #.
 const layouts: List<(Str, Str)> = [
@@ -39,7 +37,7 @@ test "a whole series is paired unasked only if it's equal, from 0 or tens apart"
     expect (first, paired(result, scheduled, installed)) == (first, if is_plain { all } else { [] })
 
     // The rest are in doubt, with their own names among the candidates, until one is confirmed.
-    for leftover in leftovers.find(result, Parsed(result)) {
+    for leftover in unpaired(result) {
       expect (first, leftover.reason, leftover.names.has(leftover.point))
         == (first, :numbering, true)
     }

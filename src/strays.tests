@@ -1,8 +1,6 @@
 // Checks when a machine that has no pair is in doubt, and when it's called never installed.
 import random
-import ./comparing { Parsed }
-import ./leftovers
-import ./samples { settled }
+import ./samples { explained, settled, unpaired }
 
 // How the names of chillers 1 to 5 begin, and how many of them keep to the first one's offset.
 const numberings: List<(List<Str>, Int)> = [
@@ -59,7 +57,7 @@ test "a machine with no pair is in doubt just where a name that's no machine's r
       name => names[name].machine >= regular
         or points.all(point => point.machine != names[name].machine)
     )
-    for leftover in leftovers.find(result, Parsed(result)) {
+    for leftover in unpaired(result) {
       point = points[leftover.point]
       has_pair = result.pairs.any(pair => points[pair.link.point].machine == point.machine)
 
@@ -77,16 +75,6 @@ test "a machine with no pair is in doubt just where a name that's no machine's r
   }
 }
 
-// Explains the last point. The first `confirmed` rows of the two lists are pairs.
-fn explained(schedule: [Str], controller: [Str], confirmed: Size) -> Text {
-  result = settled(schedule, controller, confirmed)
-  leftover = leftovers.find(result, Parsed(result))
-      .first_where(each => each.point == schedule.size - 1)
-    else panic("it has no pair")
-  names = leftover.names.map(name => result.plant.controller[name].id)
-  "{leftover.reason.name} {names.join(" ")}".trim()
-}
-
 test "a machine's pair counts however it's worded, and so does a pair on one of its parts" {
   (paired, name) = each(
     ("Status of chiller 2", "CH2_STS"),
@@ -99,7 +87,7 @@ test "a machine's pair counts however it's worded, and so does a pair on one of 
     ("Chiller 1 flow 1", "Chiller 2 flow 1", "FLW1"),
   )
   names = ["CH1_{ending}", name, "CH3_{ending}"]
-  expect explained([first, paired, second], names, 2) == "missing"
+  expect explained(settled([first, paired, second], names, 2)) == "missing"
 }
 
 test "another family's pair or number doesn't count" {
@@ -109,24 +97,27 @@ test "another family's pair or number doesn't count" {
     "Status hot pump 7",
     "Status chilled pump 2",
   ]
-  expect explained(schedule, ["CP1_STS", "HP2_STS", "CP7_STS"], 2) == "numbering CP7_STS"
+  expect explained(settled(schedule, ["CP1_STS", "HP2_STS", "CP7_STS"], 2)) == "numbering CP7_STS"
 }
 
 test "a part that has no pair is a machine of its own" {
   schedule = ["Chiller 1 motor 1 status", "Chiller 2 motor 2 status", "Chiller 1 motor 2 status"]
-  expect explained(schedule, ["CH1_M1_STS", "CH2_M2_STS", "CH2_M1_STS"], 1)
+  expect explained(settled(schedule, ["CH1_M1_STS", "CH2_M2_STS", "CH2_M1_STS"], 1))
     == "numbering CH2_M1_STS"
 }
 
 test "a name is no stray if it's numbered as another family's pair is" {
   schedule = ["Chilled pump 1 flow", "Hot pump 1 status", "Chilled pump 2 flow"]
-  expect explained(schedule, ["P1_FLW", "P3_STS", "P3_FLW"], 2) == "missing"
-  expect explained(schedule, ["P1_FLW", "P3_STS", "P4_FLW"], 2) == "numbering P4_FLW"
+  expect explained(settled(schedule, ["P1_FLW", "P3_STS", "P3_FLW"], 2)) == "missing"
+  expect explained(settled(schedule, ["P1_FLW", "P3_STS", "P4_FLW"], 2)) == "numbering P4_FLW"
 }
 
 test "a stray gives way to a name with the right number, and has to fit in kind and units" {
   schedule = ["Chiller 1 flow|gpm", "Chiller 2 flow|gpm"]
-  expect explained(schedule, ["CH1_FLW|gpm", "CH2_FLW", "CH7_FLW|gpm"], 1) == "unsure_fit CH2_FLW"
-  expect explained(schedule, ["CH1_FLW|gpm", "CH7_FLW|psi", "CH8_FLW|gpm|AO"], 1) == "missing"
-  expect explained(schedule, ["CH1_FLW|gpm", "CH2_X|gpm", "CH7_FLW"], 1) == "numbering CH7_FLW"
+  expect explained(settled(schedule, ["CH1_FLW|gpm", "CH2_FLW", "CH7_FLW|gpm"], 1))
+    == "unsure_fit CH2_FLW"
+  expect explained(settled(schedule, ["CH1_FLW|gpm", "CH7_FLW|psi", "CH8_FLW|gpm|AO"], 1))
+    == "missing"
+  expect explained(settled(schedule, ["CH1_FLW|gpm", "CH2_X|gpm", "CH7_FLW"], 1))
+    == "numbering CH7_FLW"
 }

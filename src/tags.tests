@@ -1,9 +1,7 @@
 import random
-import ./comparing { Parsed }
 import ./glossary { Lesson }
-import ./leftovers
 import ./points { Point }
-import ./samples { outcome, settled, solved }
+import ./samples { outcome, settled, solved, unpaired }
 import ./sites
 
 fn is_paired_by_tag(id: Str, name: Str, facts: Str = "") -> Bool {
@@ -207,7 +205,7 @@ test "tags are paired or offered just as a slow model says" {
     })
 
     result = solved(plant, [], "site,B1,")
-    left = leftovers.find(result, Parsed(result))
+    left = unpaired(result)
     expect result.pairs.all(pair => (pair.basis == :tagged) == links.has(pair.link))
     for link in links {
       rivals = links.filter(other => other.point == link.point or other.name == link.name)

@@ -1,14 +1,12 @@
 // Checks that a tie is never picked and is always reported, however evidence is weighed.
-import ./comparing { Parsed }
 import ./ledger { Ledger }
-import ./leftovers
 import ./points { Link, Plant, Point }
-import ./samples { settled, solved }
+import ./samples { settled, solved, unpaired }
 import ./sites
 
 // Returns the names that the report gives as candidates for a point that's in doubt.
 fn candidates(result: Ledger, point: Size) -> List<Size> {
-  left = leftovers.find(result, Parsed(result))
+  left = unpaired(result)
   doubt = left.first_where(each => each.point == point and each.reason != :missing) else return []
   doubt.names
 }
