@@ -1,7 +1,7 @@
 // Checks names that run two of a machine's numbers together, as TWR12 does for "Tower 1-2".
 import random
 import ./points { Link, Plant }
-import ./samples { outcome, settled, unpaired }
+import ./samples { fill, outcome, settled, unpaired }
 
 // The tower's number is at #, and the cell's at @.
 const wordings: List<Str> = [
@@ -15,12 +15,7 @@ const namings: List<Str> = [
   "TWR#@_F", "B1_TWR#@_F", "TWR#0@F", "TWR0#0@_F", "TWR@#_F", "F_TWR#@", "TWR#@_F1",
 ]
 
-const functions: List<(Str, Str, Str)> = [("speed", "SPD", "Hz"), ("current", "CUR", "A")]
-
-fn row(pattern: Str, function: Str, unit: Str, cell: Int) -> Text {
-  pattern.replace("F", function).replace("#", "{cell / 3 + 1}").replace("@", "{cell % 3 + 1}")
-    + "|{unit}"
-}
+const functions: List<(Str, Str)> = [("speed|Hz", "SPD|Hz"), ("current|A", "CUR|A")]
 
 test "no cell takes another's sensor, and each is paired or in doubt over its own" {
   set_time_limit(120s)
@@ -30,20 +25,21 @@ test "no cell takes another's sensor, and each is paired or in doubt over its ow
     var rng = random.new(seed), plant = Plant { schedule: [], controller: [] }, truth = List<Link>()
 
     // Some points are never installed, and others are installed but not in the schedule.
-    for cell in 0..9 {
+    for at in 0..9 {
       if rng.below(3) == 0 { continue }
-      for (word, letters, unit) in functions {
+      (tower, cell) = (at / 3 + 1, at % 3 + 1)
+      for (word, letters) in functions {
         fate = rng.below(6)
         if fate > 1 {
           truth.push(Link { point: plant.schedule.size, name: plant.controller.size })
         }
 
         if fate != 0 {
-          plant.schedule.push(samples.point(row(wording, word, unit, cell)))
+          plant.schedule.push(samples.point(fill(wording, word, tower, cell)))
         }
 
         if fate != 1 {
-          plant.controller.push(samples.point(row(naming, letters, unit, cell)))
+          plant.controller.push(samples.point(fill(naming, letters, tower, cell)))
         }
       }
     }

@@ -1,6 +1,6 @@
 // Checks that no sensor goes to the wrong machine, once the confirmed pairs show which is which.
 import random
-import ./samples { settled, unpaired }
+import ./samples { fill, settled, unpaired }
 
 // How the controller numbers the schedule's machines.
 type Scheme = shifted | shuffled | by_site
@@ -57,9 +57,8 @@ fn draw(scheme: Scheme, edit rng: random.Rng) -> Lists {
   machines = prefixes(scheme, rng.between(2, 4), edit rng)
   var lists = Lists {}
   confirmed_wording = rng.below(wordings.size)
-  status = wordings[confirmed_wording].replace("F", "status")
   for at, machine in machines {
-    lists.confirm(status.replace("#", "{at + 1}"), "{machine}_STS")
+    lists.confirm(fill(wordings[confirmed_wording], "status", at + 1), "{machine}_STS")
   }
 
   has_meter = rng.below(2) == 0
@@ -69,10 +68,9 @@ fn draw(scheme: Scheme, edit rng: random.Rng) -> Lists {
 
   for (word, ending) in functions {
     drawn = rng.below(wordings.size)
-    wording = wordings[drawn].replace("F", word)
     is_clear = max(drawn, confirmed_wording) <= 1 and scheme != :by_site and not has_meter
     for at, machine in machines {
-      lists.add(wording.replace("#", "{at + 1}"), "{machine}_{ending}", is_clear, edit rng)
+      lists.add(fill(wordings[drawn], word, at + 1), "{machine}_{ending}", is_clear, edit rng)
     }
   }
 
@@ -129,12 +127,6 @@ test "nor does one when the two lists tell machines apart in different ways" {
 // Each has the machine's letters at M, the function's at F and the machine's number at #.
 const layouts: List<Str> = ["M_F#", "M_F_#", "MF#", "#_M_F", "F#_M", "B1_M_F#"]
 
-fn laid_out(layout: Str, machine: Str, ending: Str, number: Int) -> Text {
-  (letters, units) = ending.cut('|')
-  name = layout.replace("#", "{number}").replace("M", machine).replace("F", letters)
-  "{name}|{units else ""}"
-}
-
 test "nor when a machine's number is apart from its letters" {
   set_time_limit(120s)
   layout = each(layouts)
@@ -144,31 +136,39 @@ test "nor when a machine's number is apart from its letters" {
     shift = [0, 1, -1, 2, 10, 100][rng.below(6)]
     var numbers = List.filled_by(count, at => at + 1 + shift)
     if rng.below(4) == 0 { rng.shuffle(edit numbers) }
-    status = wordings[rng.below(wordings.size)].replace("F", "status")
+    confirmed_wording = wordings[rng.below(wordings.size)]
     for at, number in numbers {
-      lists.confirm(status.replace("#", "{at + 1}"), laid_out(layout, "CHLR", "STS", number))
+      lists.confirm(
+        fill(confirmed_wording, "status", at + 1),
+        fill(layout, "STS", number, machine: "CHLR"),
+      )
     }
 
     // The pump's numbers follow the same letters, and so do those of a chiller that's not
     // scheduled.
     has_pump = rng.below(2) == 0
     if has_pump {
-      lists.confirm("Pump 1 status", laid_out(layout, "PMP", "STS", 1))
+      lists.confirm("Pump 1 status", fill(layout, "STS", 1, machine: "PMP"))
     }
 
     for (word, ending) in functions {
-      wording = wordings[rng.below(wordings.size)].replace("F", word)
+      wording = wordings[rng.below(wordings.size)]
       for at, number in numbers {
-        name = laid_out(layout, "CHLR", ending, number)
-        lists.add(wording.replace("#", "{at + 1}"), name, is_clear: false, edit rng)
+        name = fill(layout, ending, number, machine: "CHLR")
+        lists.add(fill(wording, word, at + 1), name, is_clear: false, edit rng)
       }
 
       if has_pump {
-        lists.add("Pump 1 {word}", laid_out(layout, "PMP", ending, 1), is_clear: false, edit rng)
+        lists.add(
+          "Pump 1 {word}",
+          fill(layout, ending, 1, machine: "PMP"),
+          is_clear: false,
+          edit rng,
+        )
       }
 
       if shift > 0 and rng.below(2) == 0 {
-        lists.controller.push(laid_out(layout, "CHLR", ending, shift))
+        lists.controller.push(fill(layout, ending, shift, machine: "CHLR"))
       }
     }
 
@@ -180,7 +180,7 @@ test "one such pair shows the offset, even under initials that the name doesn't 
   (machine, letters) = each(("Chiller ", "CH"), ("CH-", "CHLR"), ("Pump ", "P"))
   layout = each("M_F#", "#_M_F")
   schedule = ["{machine}1 flow", "{machine}2 flow"]
-  controller = [2, 3, 1].map(number => laid_out(layout, letters, "FLW", number))
+  controller = [2, 3, 1].map(number => fill(layout, "FLW", number, machine: letters))
   result = settled(schedule, controller, 1)
   expect result.pairs.map(pair => pair.link.name) == [0, 1]
 }
@@ -205,7 +205,7 @@ test "an unconfirmed number at the end of a name isn't held against a point, whe
 test "letters that don't spell the machine may be its own, if other names have the same number" {
   layout = each("M_F_#", "#_M_F")
   names = [("EQ", "FLW|gpm", 11), ("P", "STS", 1), ("EQ", "KW|kW", 11), ("P", "KW|kW", 1)].map(
-    ((machine, ending, number)) => laid_out(layout, machine, ending, number)
+    ((machine, ending, number)) => fill(layout, ending, number, machine: machine)
   )
   schedule = ["Chiller 1 flow|gpm", "Pump 1 status", "Chiller 1 power|kW", "Pump 1 power|kW"]
   result = settled(schedule, names, 2)

@@ -2,7 +2,7 @@
 import random
 import ./ledger { Ledger }
 import ./points { Link, Plant }
-import ./samples { made, outcome, settled, unpaired }
+import ./samples { fill, made, outcome, settled, unpaired }
 
 // The chiller's number is at #, and the compressor's at @.
 const wordings: List<Str> = [
@@ -13,13 +13,9 @@ const wordings: List<Str> = [
 
 const namings: List<Str> = ["C#_C@_F", "C@_C#_F", "B1C0#C0@F", "EQ@_EQ#_F", "FC#C@"]
 
-const functions: List<(Str, Str, Str)> = [("current", "AMPS", "A"), ("speed", "SPD", "Hz")]
+const functions: List<(Str, Str)> = [("current|A", "AMPS|A"), ("speed|Hz", "SPD|Hz")]
 
 data Slot { chiller: Int, compressor: Int, function: Size }
-
-fn Slot.fill(self, pattern: Str, function: Str) -> Text {
-  pattern.replace("F", function).replace("#", "{@chiller}").replace("@", "{@compressor}")
-}
 
 // Each function of 3 compressors on each of 3 chillers, in any order.
 fn all_slots(edit rng: random.Rng) -> List<Slot> {
@@ -43,10 +39,11 @@ fn solved(
 ) -> Ledger {
   var plant = Plant { schedule: [], controller: [] }
   for slot in slots {
-    (word, letters, unit) = functions[slot.function]
-    text = slot.fill(wordings[rng.below(wordings.size)], word)
-    plant.schedule.push(samples.point("{text}|{unit}"))
-    plant.controller.push(samples.point("{renumber(slot).fill(naming, letters)}|{unit}"))
+    (word, letters) = functions[slot.function]
+    wording = wordings[rng.below(wordings.size)]
+    named = renumber(slot)
+    plant.schedule.push(samples.point(fill(wording, word, slot.chiller, slot.compressor)))
+    plant.controller.push(samples.point(fill(naming, letters, named.chiller, named.compressor)))
   }
 
   samples.solved(plant, confirmed.map(at => Link { point: at, name: at }))

@@ -16,6 +16,18 @@ pub fn point(row: Str) -> Point {
   Point { id, text: text else id, kind, unit: units.parse(unit_text), unit_text }
 }
 
+// Makes a row from a pattern that has the function at F, the machine's number at #, its part's at @
+// and its letters at M. The function may have "|units" after it, which then end the row.
+pub fn fill(pattern: Str, function: Str, number: Int, part: Int = 0, machine: Str = "") -> Text {
+  (words, rest) = function.cut('|')
+  text = pattern
+    .replace("#", "{number}")
+    .replace("@", "{part}")
+    .replace("M", machine)
+    .replace("F", words)
+  if rest is some(cells) { "{text}|{cells}" } else { text }
+}
+
 // The first `confirmed` rows of the two lists are confirmed as pairs. A row is a Str or a Text.
 pub fn settled<S: Shown, C: Shown>(
   schedule: [S],

@@ -1,6 +1,6 @@
 // Checks when a machine that has no pair is in doubt, and when it's called never installed.
 import random
-import ./samples { explained, settled, unpaired }
+import ./samples { explained, fill, settled, unpaired }
 
 // How the names of chillers 1 to 5 begin, and how many of them keep to the first one's offset.
 const numberings: List<(List<Str>, Int)> = [
@@ -14,9 +14,9 @@ const numberings: List<(List<Str>, Int)> = [
 
 // The units all clash, so that no name is a partial match for another function.
 const functions: List<(Str, Str)> = [
-  ("status", "STS|on/off"),
-  ("flow", "FLW|gpm"),
-  ("speed", "SPD|Hz"),
+  ("status|on/off", "STS|on/off"),
+  ("flow|gpm", "FLW|gpm"),
+  ("speed|Hz", "SPD|Hz"),
 ]
 
 // A point or a name, by its positions in a numbering and in `functions`.
@@ -43,11 +43,7 @@ test "a machine with no pair is in doubt just where a name that's no machine's r
     var rng = random.new(seed)
     points = draw(4, edit rng)
     names = draw(5, edit rng)
-    schedule = points.map(slot => {
-      (word, ending) = functions[slot.function]
-      "{wording.replace("F", word).replace("#", "{slot.machine + 1}")}|{ending.cut('|').1 else ""}"
-    })
-
+    schedule = points.map(slot => fill(wording, functions[slot.function].0, slot.machine + 1))
     controller = names.map(slot => "{prefixes[slot.machine]}_{functions[slot.function].1}")
     result = settled(schedule, controller, 1)
     expect result.pairs.all(pair => points[pair.link.point] == names[pair.link.name])
