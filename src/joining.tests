@@ -85,7 +85,7 @@ test "a name with the point's own digits is a candidate, despite an offset or a 
     == "{point}: {if point.has('(') { "partial" } else { "numbering" }} TWR21_SPD"
 }
 
-test "three numbers may be run together too" {
+test "three numbers may be run together" {
   schedule = ["Tower 1-1-1 speed", "Tower 2-1-1 speed"]
   expect outcome(settled(schedule, ["TWR111_SPD", "TWR112_SPD", "TWR211_SPD"], 1))
     == ["Tower 2-1-1 speed: numbering TWR211_SPD TWR112_SPD"]

@@ -101,7 +101,7 @@ test "however machines are worded and numbered, none loses a sensor or takes ano
   }
 }
 
-test "nor does one when the two lists tell machines apart in different ways" {
+test "no machine loses a sensor or takes another's when the lists tell them apart in different ways" {
   set_time_limit(120s)
   scheduled = each(
     ["Pump 1", "Pump 2"],
@@ -127,7 +127,7 @@ test "nor does one when the two lists tell machines apart in different ways" {
 // Each has the machine's letters at M, the function's at F and the machine's number at #.
 const layouts: List<Str> = ["M_F#", "M_F_#", "MF#", "#_M_F", "F#_M", "B1_M_F#"]
 
-test "nor when a machine's number is apart from its letters" {
+test "no machine loses a sensor or takes another's when its number is apart from its letters" {
   set_time_limit(120s)
   layout = each(layouts)
   for seed in 0..400 {
@@ -176,7 +176,7 @@ test "nor when a machine's number is apart from its letters" {
   }
 }
 
-test "one such pair shows the offset, even under initials that the name doesn't spell" {
+test "a number that's apart from its letters shows the offset, even under other initials" {
   (machine, letters) = each(("Chiller ", "CH"), ("CH-", "CHLR"), ("Pump ", "P"))
   layout = each("M_F#", "#_M_F")
   schedule = ["{machine}1 flow", "{machine}2 flow"]
@@ -185,13 +185,13 @@ test "one such pair shows the offset, even under initials that the name doesn't 
   expect result.pairs.map(pair => pair.link.name) == [0, 1]
 }
 
-test "an instrument's own number still says nothing of its machine's" {
+test "an instrument's own number says nothing of its machine's" {
   schedule = ["Chiller 1 temperature|F", "Chiller 1 status", "Chiller 2 status"]
   result = settled(schedule, [each("TT17|F", "CH_TT201|F", "CUP_TT2|F"), "CH1_STS", "CH2_STS"], 1)
   expect result.pairs.map(pair => (pair.link.point, pair.link.name)) == [(0, 0), (1, 1), (2, 2)]
 }
 
-test "nor does it show an offset, if other instruments share it" {
+test "an instrument's own number shows no offset, even if other instruments share it" {
   schedule = ["Chiller 1 temperature|F", "Chiller 2 temperature|F"]
   expect settled(schedule, ["CH_TT101|F", "CH_TT102|F", "CH_TT105|F", "CH_FT101|gpm"], 1).pairs.size
     == 1

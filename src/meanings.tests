@@ -65,7 +65,7 @@ test "where a name has the given letters, a second abbreviation is guessed only 
     == ["Supply fan: ambiguous S_FAN"]
 }
 
-test "where no name has them in a row, a short one is guessed too, and they stay in the glossary" {
+test "given letters that no name has in a row hold back no guess, and stay in the glossary" {
   name = each("S_FAN", "SUP_FAN")
   other = each("L_VG", "LV1G", "LV", "GVL")
   result = settled(["Supply fan"], [name, "{other}|psi", "G|psi"], 0, "means,LVG,supply")
@@ -96,7 +96,7 @@ test "meanings whose letters no name has change no pair, and nothing that's lear
   expect told.entries[told.plant.given.size..] == plain.entries
 }
 
-test "nor do they change any doubt or missing sensor" (seed: u32) {
+test "meanings whose letters no name has change no doubt or missing sensor" (seed: u32) {
   set_time_limit(120s)
   design = if seed % 2 == 0 { sites.by_words } else { sites.cold_store_by_initials }
   site = sites.made_up(seed, [5, 1, 0][seed % 3], design)

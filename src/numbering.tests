@@ -25,7 +25,7 @@ test "a number goes with the one after the same word" {
   expect partners_of(["Cell 2 of tower 1"], ["T1C2"]) == [3, 1]
 }
 
-test "other numbers go in order, apart from those that never vary" {
+test "numbers that follow no machine's letters go in order, apart from those that never vary" {
   expect partners_of(["Tower 1-2"], ["X3_4"]) == [1, 2]
   expect partners_of(["Chiller 1"], ["B1EQ02", "B1EQ03"]) == [3]
   expect partners_of(["Site 1 chiller 1", "Site 1 chiller 2"], ["EQ02"]) == [none, 1]

@@ -81,7 +81,7 @@ test "two numbers that differ are paired once a confirmed pair shows their order
 // The last has chillers 1 and 2 swapped.
 const chiller_numbers: List<List<Int>> = [[11, 12, 13], [0, 1, 2], [4, 5, 6], [2, 1, 3]]
 
-test "under other numbers, no compressor takes another's sensor or is called missing" {
+test "when chillers are renumbered, no compressor takes another's sensor or is called missing" {
   set_time_limit(120s)
   naming = each(namings)
   numbers = each(chiller_numbers)
@@ -111,7 +111,7 @@ test "confirmed pairs that disagree about the order show none" {
     .is_empty()
 }
 
-test "three numbers have an order too" {
+test "three numbers after the same letters have an order" {
   schedule = ["Cell 3 of circuit 2 of chiller 1 amps", "Cell 1 of circuit 3 of chiller 2 amps"]
   expect made(settled(schedule, ["C1_C2_C3_AMPS", "C1_C3_C2_AMPS", "C2_C3_C1_AMPS"], 1))
     == ["Cell 1 of circuit 3 of chiller 2 amps = C2_C3_C1_AMPS deduced(1)"]

@@ -104,7 +104,7 @@ test "nearly every pair of a heating plant is found by initials, though a site c
 
 // These marks are a measurement, and not a target. The wrong pair is one that the report says to
 // check: DR is "drain", whose sensor isn't scheduled. No pair teaches that I is "current".
-test "on plants that it was never tuned on, one pair is wrong and no glossary entry is" {
+test "on plants that the matcher was never tuned on, one pair is wrong and no glossary entry is" {
   set_time_limit(120s)
   has_initials = each(false, true)
   design = if has_initials { sites.cold_store_by_initials } else { sites.cold_store }

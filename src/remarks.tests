@@ -77,7 +77,7 @@ test "a name that's wrong in kind or units, or rejected, or not all read, puts n
   expect explained(plant_with(point, ["CH1_FLW|gpm", "{name}|gpm"])) == "missing {name}"
 }
 
-test "nor does another machine's name, though a remark has its number" {
+test "another machine's name puts nothing in doubt, though a remark has its number" {
   expect explained(plant_with("Chiller 2 flow {remark}", ["CH1_FLW|gpm", "CH3_FLW|gpm"]))
     == "missing"
   expect explained(plant_with("Chiller 2 flow {remark}", ["CH0_FLW|gpm", "CH2_FLW|gpm"]))

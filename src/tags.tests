@@ -105,7 +105,7 @@ test "a tag teaches nothing, even if it spells its description" {
   expect result.pairs.map(pair => pair.basis) == [:tagged, :tagged] and result.entries == []
 }
 
-test "nor does it show how its machine is numbered, so the other sensors stay in doubt" {
+test "a tag doesn't show how its machine is numbered, so the other sensors stay in doubt" {
   tag = each("FT201", "CH201_FLW")
   schedule = ["A: Chiller 1 status", "B: Chiller 2 status", "{tag}: Chiller 2 flow|gpm"]
   expect outcome(settled(schedule, ["CH101_STS", "CH201_STS", "{tag}|gpm"], 1))
@@ -141,7 +141,7 @@ test "points that are named by their tags are all paired, and the rest teach the
   }
 }
 
-// Says whether a name is an id's tag, in the ticket's words, where the only site code is B1.
+// Says whether a name is an id's tag, by the rule in README.md, where the only site code is B1.
 fn is_slowly_tag(id: Str, name: Str) -> Bool {
   wanted = bare(id)
   rest = name.upper_ascii().strip_prefix("B1").map(text => copy text) else ""

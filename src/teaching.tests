@@ -21,7 +21,7 @@ test "a confirmed pair teaches abbreviations, numbers and extras" {
   ]
 }
 
-test "it teaches abbreviations that no spelling suggests" {
+test "a confirmed pair teaches abbreviations that no spelling suggests" {
   expect taught_by("Chiller 1 supply temperature", "SITE_EQ11_LVG_H") == [
     :renumbering("chiller", "eq", 1, 11),
     :abbreviation("eq", ["chiller"]),
@@ -30,7 +30,7 @@ test "it teaches abbreviations that no spelling suggests" {
   ]
 }
 
-test "it teaches what names leave out" {
+test "a confirmed pair teaches what names leave out" {
   expect taught_by("Zone 4 run status", "STATUS")
     == [:omitted_number("zone", 4), :omission("zone"), :omission("run")]
 }

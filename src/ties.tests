@@ -40,7 +40,7 @@ test "a pair with a twin is in doubt, with both candidates" (seed: u32, pick: u1
   check_twins(site.plant, site.confirmed, made[pick % made.size].link, is_name)
 }
 
-test "so is a pair from jumbled lists" {
+test "a pair from jumbled lists is in doubt once it has a twin" {
   is_name = each(true, false)
   var twinned = 0
   for seed in 0..20000 {
@@ -54,7 +54,7 @@ test "so is a pair from jumbled lists" {
   expect twinned > 100
 }
 
-test "so is a pair whose name could be read across its number" {
+test "a pair whose name could be read across its number is in doubt once it has a twin" {
   (text, name) = each(
     ("CH-# condenser water flow", "CHLR#_CW_FLW"),
     ("CH-# chilled water supply temperature", "B1CHL0#CHWST"),

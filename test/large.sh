@@ -1,7 +1,10 @@
 #!/bin/sh
-# Runs a campus of 2,160 points, with every 37th sensor missing and one pair confirmed per family.
+# Runs the built program on four plants of 2,160 points, and checks each answer. Three are one campus:
+# as it's listed, with thousands of facts, and with tags. The last has its numbers at the names' end,
+# and remarks in its descriptions.
 set -eu
 
+# A campus with every 37th sensor missing, and one pair confirmed for each family.
 awk 'BEGIN {
   split("Chiller,Chilled water pump,Condenser water pump,Cooling tower", family, ",")
   split("CH CHWP CDWP CT", family_code)
