@@ -9,12 +9,13 @@ import ./reading { Reading }
 import ./series { Series, Verdict }
 
 // `partner` is the run of the name that has this number's counterpart. Unless it `is_placed`, that
-// may as well be another run that follows the same letters.
+// may as well be another run that follows the same letters. `is_recurring` says that other letters
+// have the partner's number after them too, and is false for a numeral that's in an `Order`.
 pub data Check {
   partner: Size?,
   verdict: Verdict,
   is_placed: Bool = true,
-  is_recurring: Bool = false,  // other letters have the partner's number after them too
+  is_recurring: Bool = false,
 }
 
 pub data Numbers {
@@ -83,6 +84,7 @@ pub fn compare(
     joint,
   }
 
+  // What's known of joined numbers comes first, and then what's known of their order.
   for at, numeral in description.numerals {
     partner = partners[at]
     order: read Order? = orders.first_where(each => each.numerals.has(at))
